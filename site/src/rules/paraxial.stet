@@ -1,0 +1,42 @@
+// Traces a ray that stays near the axis, where a lens is linear.
+import ./design { Surface }
+
+// A ray as it leaves the last surface, having entered parallel to the axis at a height of 1.
+data Ray { height: F64, slope: F64 }
+
+// The curvatures are given apart from the surfaces, so that a search can try unrounded ones.
+fn trace_ray(surfaces: [Surface], curvatures: [F64]) -> Ray {
+  require curvatures.size == surfaces.size
+
+  var height = 1.0, slope = 0.0, index = 1.0, distance = 0.0
+  for at, surface in surfaces {
+    height += slope * distance
+    next_index = surface.index_after()
+    slope = (index * slope - height * curvatures[at] * (next_index - index)) / next_index
+    (index, distance) = (next_index, F64(surface.thickness))
+  }
+
+  Ray { height, slope }
+}
+
+pub fn curvatures_of(surfaces: [Surface]) -> List<F64> {
+  surfaces.map(surface => surface.curvature())
+}
+
+// The power is one over the focal length. Unlike that, it passes smoothly through zero.
+pub fn power_with(surfaces: [Surface], curvatures: [F64]) -> F64 {
+  require curvatures.size == surfaces.size
+
+  -trace_ray(surfaces, curvatures).slope
+}
+
+pub fn power(surfaces: [Surface]) -> F64 { power_with(surfaces, curvatures_of(surfaces)) }
+
+// This is infinite for a lens that has no power.
+pub fn focal_length(surfaces: [Surface]) -> F64 { 1.0 / power(surfaces) }
+
+// The distance from the last surface to the focus.
+pub fn back_focus(surfaces: [Surface]) -> F64 {
+  ray = trace_ray(surfaces, curvatures_of(surfaces))
+  -ray.height / ray.slope
+}
