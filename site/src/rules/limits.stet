@@ -1,0 +1,88 @@
+// Judges a revised lens against the limits of the design that it came from.
+import ./design { Design, Surface }
+import ./paraxial
+import ./shape
+
+// Elements, surfaces and air spaces are given by the position of their first surface.
+pub type Breach =
+  | focal_length(F64)
+  | too_steep(surface: Int)
+  | thin_edge(element: Int, thickness: F64)
+  | thick_edge(element: Int, thickness: F64)
+  | collision(air_space: Int)
+
+// The focal length to restore is that of the lens as it was drawn.
+pub fn target(design: Design) -> F64 { paraxial.focal_length(design.surfaces) }
+
+// How many millimetres the focal length may be from its target, either way.
+pub fn allowance(design: Design) -> F64 {
+  target(design).abs() * F64(design.limits.focal_tolerance) / 100.0
+}
+
+pub spec fn is_focal_length_within(design: Design, surfaces: [Surface]) -> Bool {
+  drawn = paraxial.focal_length(design.surfaces)
+  (paraxial.focal_length(surfaces) - drawn).abs()
+    <= drawn.abs() * F64(design.limits.focal_tolerance) / 100.0
+}
+
+pub spec fn is_edge_within(design: Design, surfaces: [Surface], at: Int) -> Bool {
+  if at < surfaces.size - 1 and surfaces[at].glass is not none {
+    edge = shape.edge_thickness(surfaces, at)
+    edge >= F64(design.limits.min_edge)
+      and if design.limits.max_edge is some(most) { edge <= F64(most) }
+  } else {
+    true
+  }
+}
+
+pub spec fn can_be_built(surfaces: [Surface], at: Int) -> Bool {
+  not shape.is_too_steep(surfaces, at)
+    and if shape.is_air_space(surfaces, at) { shape.clearance(surfaces, at) >= 0.0 }
+}
+
+pub spec fn is_within(design: Design, surfaces: [Surface]) -> Bool {
+  is_focal_length_within(design, surfaces) and every at in 0..surfaces.size {
+    is_edge_within(design, surfaces, at) and can_be_built(surfaces, at)
+  }
+}
+
+// Each test asks whether a figure is good, so one that isn't a number counts as a breach.
+pub fn breaches(design: Design, surfaces: [Surface]) -> List<Breach> {
+  claim result.is_empty() == is_within(design, surfaces)
+
+  var found = List<Breach>()
+  focal_length = paraxial.focal_length(surfaces)
+  if not ((focal_length - target(design)).abs() <= allowance(design)) {
+    found.push(:focal_length(focal_length))
+  }
+
+  for at in 0..surfaces.size {
+    invariant found.is_empty()
+      == (is_focal_length_within(design, surfaces) and every done in 0..at {
+        is_edge_within(design, surfaces, done) and can_be_built(surfaces, done)
+      })
+
+    if breach_at(design, surfaces, at) is some(breach) { found.push(breach) }
+  }
+
+  found
+}
+
+fn breach_at(design: Design, surfaces: [Surface], at: Int) -> Breach? {
+  require 0 <= at < surfaces.size
+  claim (result is none) == (is_edge_within(design, surfaces, at) and can_be_built(surfaces, at))
+
+  if shape.is_too_steep(surfaces, at) { return :too_steep(at) }
+  if shape.is_air_space(surfaces, at) and not (shape.clearance(surfaces, at) >= 0.0) {
+    return :collision(at)
+  }
+
+  if not shape.is_element(surfaces, at) { return none }
+  edge = shape.edge_thickness(surfaces, at)
+  if not (edge >= F64(design.limits.min_edge)) { return :thin_edge(at, edge) }
+  if design.limits.max_edge is some(most) and not (edge <= F64(most)) {
+    return :thick_edge(at, edge)
+  }
+
+  none
+}
