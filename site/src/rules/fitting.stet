@@ -1,0 +1,160 @@
+// A design, the plates that have been accepted for it, and the revised lens that they give.
+import ./design { Design, PlateRadius, Surface }
+import ./limits
+import ./paraxial
+import ./refocus
+
+// One plate, for the surfaces at these positions.
+pub data Substitution { surfaces: List<Int>, radius: PlateRadius }
+
+// The plate that each surface is held to, or none for one that's free or flat.
+pub type Accepted = List<PlateRadius?>
+
+// The revised lens depends only on the other two fields, so the order in which plates were accepted
+// makes no difference, and no error builds up.
+pub type Fitting {
+  pub readonly design: Design,
+  pub readonly accepted: Accepted,
+  pub readonly revised: List<Surface>,
+}
+  claim suits(@design, @accepted)
+  claim is_revision(@design, @accepted, @revised)
+
+spec fn is_revision(design: Design, accepted: Accepted, revised: [Surface]) -> Bool {
+  drawn = design.surfaces
+  revised.size == drawn.size
+    and accepted.size == drawn.size
+    // An accepted surface has exactly its plate's radius.
+    and every at in 0..drawn.size {
+      if accepted[at] is some(plate) { revised[at].radius == plate or revised[at].radius == -plate }
+    }
+    // Only radii change. No surface turns inside out, and a flat stays flat.
+    and every at in 0..drawn.size {
+      revised[at] == Surface { ..drawn[at], radius: revised[at].radius }
+        and (revised[at].radius > 0) == (drawn[at].radius > 0)
+        and (revised[at].radius < 0) == (drawn[at].radius < 0)
+    }
+    // Refocusing never makes two plates out of one.
+    and every a in 0..drawn.size {
+      every b in 0..drawn.size {
+        if accepted[a] is none
+            and accepted[b] is none
+            and drawn[a].plate_radius() == drawn[b].plate_radius() {
+          revised[a].plate_radius() == revised[b].plate_radius()
+        }
+      }
+    }
+}
+
+// There's an entry for each surface, and no flat has a plate.
+pub fn suits(design: Design, accepted: Accepted) -> Bool {
+  if accepted.size != design.surfaces.size { return false }
+  for at, plate in accepted {
+    if plate is not none and design.surfaces[at].is_flat() { return false }
+  }
+
+  true
+}
+
+pub fn Fitting.new(design: Design) -> Fitting {
+  claim result.design == design and result.accepted.all(plate => plate is none)
+
+  Fitting.of(design, List.filled(design.surfaces.size, none))
+}
+
+pub fn Fitting.of(take design: Design, take accepted: Accepted) -> Fitting {
+  proved require suits(design, accepted)
+  claim result.design == design and result.accepted == accepted
+
+  drawn = design.surfaces
+  on_plates = List.filled_by(drawn.size, at => ground(drawn[at], accepted[at]))
+  radii = refocus.new_radii(on_plates, unheld(accepted), paraxial.power(drawn))
+  revised = List.filled_by(drawn.size, at => revise(drawn[at], accepted[at], radii))
+  Fitting { design, accepted, revised }
+}
+
+fn ground(surface: Surface, plate: PlateRadius?) -> Surface {
+  if plate is some(radius) { surface.ground_to(radius) } else { surface }
+}
+
+fn revise(
+  drawn: Surface,
+  plate: PlateRadius?,
+  new_radii: Map<PlateRadius, PlateRadius>,
+) -> Surface {
+  if plate is some(radius) { return drawn.ground_to(radius) }
+  radius = drawn.plate_radius() else return drawn
+  drawn.ground_to(new_radii.get(radius) else radius)
+}
+
+fn unheld(accepted: Accepted) -> List<Int> {
+  var positions = List<Int>()
+  for at, plate in accepted {
+    if plate is none { positions.push(at) }
+  }
+
+  positions
+}
+
+// A free surface is a curved one that has no plate yet.
+pub fn Fitting.is_free(self, at: Int) -> Bool {
+  0 <= at < @accepted.size and @accepted[at] is none and not @design.surfaces[at].is_flat()
+}
+
+pub fn Fitting.breaches(self) -> List<limits.Breach> { limits.breaches(@design, @revised) }
+
+pub fn Fitting.can_take(self, substitution: Substitution) -> Bool {
+  substitution.surfaces.all(at => @is_free(at))
+}
+
+// The fitting that a substitution would lead to, whether or not that's within the limits.
+pub fn Fitting.after(self, substitution: Substitution) -> Fitting {
+  require @can_take(substitution)
+  claim is_step(self, substitution, result)
+
+  accepted: Accepted = List.filled_by(@accepted.size, at => {
+    if substitution.surfaces.has(at) { some(substitution.radius) } else { @accepted[at] }
+  })
+
+  Fitting.of(@design, accepted)
+}
+
+// The substitution's surfaces are held to its plate, and every other is as held or free as before.
+pub spec fn is_step(before: Fitting, substitution: Substitution, after: Fitting) -> Bool {
+  after.design == before.design and every at in 0..before.accepted.size {
+    after.accepted[at]
+      == if substitution.surfaces.has(at) { some(substitution.radius) } else { before.accepted[at] }
+  }
+}
+
+// Returns false if one of the surfaces isn't free, or if the lens would be outside its limits.
+pub fn Fitting.accept(edit self, substitution: Substitution) -> Bool {
+  claim result
+    == (old @can_take(substitution)
+      and limits.is_within(old @design, (old self).after(substitution).revised))
+  claim if result { is_step(old self, substitution, self) } else { identical(self, old self) }
+
+  // These are the two harms: a lens that's out of limits, and a settled surface that has moved.
+  claim if result { limits.is_within(@design, @revised) }
+  claim every at, plate in old @accepted {
+    if plate is not none { @revised[at].radius == old @revised[at].radius }
+  }
+
+  if not @can_take(substitution) { return false }
+  next = @after(substitution)
+  if not next.breaches().is_empty() { return false }
+  self = next
+  true
+}
+
+// Lets a surface go back to being adjusted.
+pub fn Fitting.release(edit self, surface: Int) {
+  claim @design == old @design
+  claim every at, plate in old @accepted {
+    @accepted[at] == if at == surface { none } else { plate }
+  }
+
+  accepted: Accepted =
+    List.filled_by(@accepted.size, at => if at == surface { none } else { @accepted[at] })
+  self = Fitting.of(@design, accepted)
+}
