@@ -1,0 +1,141 @@
+// The substitutions that a designer can choose from, ranked by their effect.
+import ./design { Mm, PlateRadius }
+import ./fitting { Fitting, Substitution }
+import ./limits
+import ./order { Need }
+import ./paraxial
+import ./rack { Plate }
+
+// How many plates on each side of a radius are tried.
+const neighbours = 3
+
+// Two curves may share a new plate if their radii are within this many percent.
+const sharing_percent = 6
+
+// `outcome` is the refocused lens, and `effect` is how far the focal length is pulled before that.
+pub type Offer {
+  pub readonly substitution: Substitution,
+  pub readonly effect: Mm,
+  pub readonly outcome: Fitting,
+  pub readonly breaches: List<limits.Breach>,
+}
+  claim @breaches.is_empty() == limits.is_within(@outcome.design, @outcome.revised)
+
+pub fn Offer.is_acceptable(self) -> Bool {
+  claim result == limits.is_within(@outcome.design, @outcome.revised)
+
+  @breaches.is_empty()
+}
+
+// The offer shows just what accepting it would do to this fitting.
+spec fn is_true_of(offer: Offer, fitting: Fitting) -> Bool {
+  fitting.can_take(offer.substitution)
+    and identical(offer.outcome, fitting.after(offer.substitution))
+}
+
+// Acceptable offers come first, and then those with the least effect.
+spec fn is_ranked(offers: [Offer]) -> Bool {
+  every at in 1..offers.size {
+    (earlier, later) = (offers[at - 1], offers[at])
+    if earlier.is_acceptable() == later.is_acceptable() {
+      earlier.effect <= later.effect
+    } else {
+      earlier.is_acceptable()
+    }
+  }
+}
+
+pub fn ranked(fitting: Fitting, plates: [Plate]) -> List<Offer> {
+  claim every offer in result { is_true_of(offer, fitting) }
+  claim is_ranked(result)
+
+  var offers = List<Offer>()
+  for substitution in substitutions(fitting, plates) {
+    if fitting.can_take(substitution) { offers.push(try_out(fitting, substitution)) }
+  }
+
+  offers.sort_by(offer => (not offer.is_acceptable(), offer.effect))
+  offers
+}
+
+// Keeps the first offer for each set of surfaces.
+pub fn best_of_each(offers: [Offer]) -> List<Offer> {
+  var seen = Set<List<Int>>(), best = List<Offer>()
+  for offer in offers {
+    if seen.has(offer.substitution.surfaces) { continue }
+    seen.add(offer.substitution.surfaces)
+    best.push(offer)
+  }
+
+  best
+}
+
+fn try_out(fitting: Fitting, substitution: Substitution) -> Offer {
+  require fitting.can_take(substitution)
+
+  outcome = fitting.after(substitution)
+  Offer {
+    substitution,
+    effect: effect_of(fitting, substitution),
+    breaches: outcome.breaches(),
+    outcome,
+  }
+}
+
+// Each surface is traced by itself, so that two large changes can't hide by cancelling.
+fn effect_of(fitting: Fitting, substitution: Substitution) -> Mm {
+  before = paraxial.focal_length(fitting.revised)
+  shift = substitution.surfaces.sum(at => {
+    var lens = copy fitting.revised
+    lens[at] = lens[at].ground_to(substitution.radius)
+    (paraxial.focal_length(lens) - before).abs()
+  })
+
+  Mm.from_float(shift, :half_up) else Mm.units(Int.max_value())
+}
+
+// Free surfaces that share a radius take a plate together, since moving just one would save none.
+fn substitutions(fitting: Fitting, plates: [Plate]) -> List<Substitution> {
+  curves = free_curves(fitting)
+
+  // A new plate that has been accepted is as good as one on the rack.
+  available =
+    Set.of(plates.map(plate => plate.radius) + fitting.accepted.filter_map(plate => plate))
+  radii = available.keys().sorted()
+  var found = List<Substitution>()
+  for curve in curves {
+    for radius in nearest(radii, curve.radius) {
+      found.push(Substitution { surfaces: curve.surfaces, radius })
+    }
+  }
+
+  found + sharings(curves.filter(curve => not available.has(curve.radius)))
+}
+
+fn free_curves(fitting: Fitting) -> List<Need> {
+  order.needs(fitting.revised)
+    .map(need => Need { ..need, surfaces: need.surfaces.filter(at => fitting.is_free(at)) })
+    .filter(need => not need.surfaces.is_empty())
+}
+
+fn nearest(sorted_radii: [PlateRadius], radius: PlateRadius) -> List<PlateRadius> {
+  middle = sorted_radii.partition_point(other => other < radius)
+  sorted_radii[max(0, middle - neighbours)..min(sorted_radii.size, middle + neighbours)]
+}
+
+// Two curves that are close can meet halfway, on one new plate in place of two.
+fn sharings(curves: [Need]) -> List<Substitution> {
+  by_radius = curves.sorted_by(curve => curve.radius)
+  var found = List<Substitution>()
+  for at in 1..by_radius.size {
+    (short, long) = (by_radius[at - 1], by_radius[at])
+    if long.radius * 100 > short.radius * (100 + sharing_percent) { continue }
+    halfway = Mm.units((short.radius.units + long.radius.units) / 2)
+    found.push(Substitution {
+      surfaces: (short.surfaces + long.surfaces).sorted(),
+      radius: halfway,
+    })
+  }
+
+  found
+}
