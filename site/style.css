@@ -1,3 +1,31 @@
 @import "stet/look";
 
 @palette { color: #0f7c86; gray: cool }
+
+:root {
+  --bad: light-dark(#b42318, #ff9c8f);
+}
+
+.page {
+  display: grid;
+  grid-template-columns: minmax(0, 1fr);
+  gap: 1rem;
+  max-width: 86rem;
+  margin: 0 auto;
+  padding: 1rem 1.5rem 4rem;
+}
+
+h2 { font-size: 1.0625rem }
+hgroup p { font-size: 0.8125rem }
+
+.bench {
+  display: grid;
+  grid-template-columns: minmax(0, 1fr) 25rem;
+  gap: 1.5rem;
+  align-items: start;
+}
+
+@media (max-width: 64rem) {
+  .page { padding-inline: 0.75rem }
+  .bench { grid-template-columns: minmax(0, 1fr) }
+}

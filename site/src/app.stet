@@ -1,10 +1,16 @@
 // Fits a lens design to the test plates that a workshop already has.
 import ./bench
+import ./views/choices { Choices }
 import ./views/drawing { Drawing }
 
 view Page() {
-  <main>
+  <main class="page">
     <h1>{bench.current.design.name}</h1>
-    <Drawing fitting={bench.current}/>
+    <div class="bench">
+      <div class="stack">
+        <Drawing fitting={bench.current}/>
+      </div>
+      <Choices/>
+    </div>
   </main>
 }

@@ -1,6 +1,7 @@
-// Classic lenses to try the page with.
+// Classic lenses, and a rack of plates, to try the page with.
 import ./design { Design, Limits, Surface }
 import ./glasses
+import ./rack { Plate, Rack }
 
 pub const triplet = Design {
   name: "Cooke triplet",
@@ -60,3 +61,57 @@ pub const double_gauss = Design {
 }
 
 pub const designs: List<Design> = [triplet, achromat, symmetric, double_gauss]
+
+// An invented workshop, many of whose plates were made to inch sizes.
+pub const plates: Rack = [
+  Plate { name: "A1", radius: 12.7 },
+  Plate { name: "A2", radius: 14.02 },
+  Plate { name: "A3", radius: 15.24 },
+  Plate { name: "A4", radius: 16.51 },
+  Plate { name: "A5", radius: 17.78 },
+  Plate { name: "A6", radius: 18.288 },
+  Plate { name: "A7", radius: 19.05 },
+  Plate { name: "A8", radius: 20.32 },
+  Plate { name: "A9", radius: 21.43 },
+  Plate { name: "A10", radius: 22.86 },
+  Plate { name: "A11", radius: 24.13 },
+  Plate { name: "A12", radius: 25.4 },
+  Plate { name: "A13", radius: 26.67 },
+  Plate { name: "A14", radius: 27.18 },
+  Plate { name: "A15", radius: 28.575 },
+  Plate { name: "B1", radius: 30.48 },
+  Plate { name: "B2", radius: 32.26 },
+  Plate { name: "B3", radius: 34.29 },
+  Plate { name: "B4", radius: 35.56 },
+  Plate { name: "B5", radius: 36.83 },
+  Plate { name: "B6", radius: 38.1 },
+  Plate { name: "B7", radius: 39.37 },
+  Plate { name: "B8", radius: 41.91 },
+  Plate { name: "B9", radius: 44.45 },
+  Plate { name: "B10", radius: 46.23 },
+  Plate { name: "B11", radius: 48.26 },
+  Plate { name: "B12", radius: 50.8 },
+  Plate { name: "B13", radius: 53.34 },
+  Plate { name: "B14", radius: 57.15 },
+  Plate { name: "C1", radius: 60.96 },
+  Plate { name: "C2", radius: 63.5 },
+  Plate { name: "C3", radius: 66.04 },
+  Plate { name: "C4", radius: 69.85 },
+  Plate { name: "C5", radius: 76.2 },
+  Plate { name: "C6", radius: 81.28 },
+  Plate { name: "C7", radius: 88.9 },
+  Plate { name: "C8", radius: 95.25 },
+  Plate { name: "C9", radius: 101.6 },
+  Plate { name: "C10", radius: 110.49 },
+  Plate { name: "C11", radius: 119.38 },
+  Plate { name: "C12", radius: 127 },
+  Plate { name: "D1", radius: 139.7 },
+  Plate { name: "D2", radius: 152.4 },
+  Plate { name: "D3", radius: 177.8 },
+  Plate { name: "D4", radius: 203.2 },
+  Plate { name: "D5", radius: 254 },
+  Plate { name: "D6", radius: 304.8 },
+  Plate { name: "D7", radius: 381 },
+  Plate { name: "D8", radius: 457.2 },
+  Plate { name: "D9", radius: 609.6 },
+]

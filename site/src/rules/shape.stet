@@ -81,3 +81,7 @@ pub fn elements(surfaces: [Surface]) -> List<Int> {
 pub fn vertex(surfaces: [Surface], at: Int) -> F64 {
   surfaces[..at].sum(surface => F64(surface.thickness))
 }
+
+pub fn thinnest_edge(surfaces: [Surface]) -> F64? {
+  elements(surfaces).map(element => edge_thickness(surfaces, element)).min()
+}

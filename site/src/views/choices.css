@@ -1,0 +1,27 @@
+.choices { display: grid; gap: 0.75rem; align-content: start }
+
+ol { display: grid; gap: 0.5rem; margin: 0; padding: 0; list-style: none; outline: none }
+
+.choice {
+  display: grid;
+  grid-template-columns: 1fr auto;
+  gap: 0.125rem 0.75rem;
+  align-items: center;
+  padding: 0.625rem 0.75rem;
+  background: var(--card);
+  border: 1px solid var(--border);
+  border-radius: var(--radius);
+  font-variant-numeric: tabular-nums;
+}
+
+.choice h3 { margin: 0; font-size: 0.9375rem }
+.choice p { margin: 0; font-size: 0.8125rem; color: var(--muted-foreground) }
+.choice :is(strong, b) { color: var(--foreground); font-weight: 500 }
+
+.outcome, .reason { grid-column: -3 / -1 }
+.outcome { display: flex; flex-wrap: wrap; gap: 0 0.875rem }
+
+.refused { background: transparent; border-style: dashed }
+.refused h3 { color: var(--muted-foreground) }
+.refused .reason, .verdict { color: var(--bad) }
+.verdict { display: flex; gap: 0.25rem; align-items: center; font-size: 0.8125rem; font-weight: 600 }
