@@ -4,7 +4,15 @@
 
 :root {
   --bad: light-dark(#b42318, #ff9c8f);
+  --free: light-dark(#1c66c4, #86bcff);
+  --rack: light-dark(#0b7a55, #5fe0ac);
+  --new: light-dark(#a85a00, #ffbe5c);
 }
+
+[data-standing="flat"] { --standing: light-dark(#5c6b73, #9db0b9) }
+[data-standing="free"] { --standing: var(--free) }
+[data-standing="rack"] { --standing: var(--rack) }
+[data-standing="new"] { --standing: var(--new) }
 
 .page {
   display: grid;

@@ -1,6 +1,7 @@
 // Fits a lens design to the test plates that a workshop already has.
 import ./bench
 import ./views/choices { Choices }
+import ./views/curves { Curves }
 import ./views/drawing { Drawing }
 
 view Page() {
@@ -8,7 +9,8 @@ view Page() {
     <h1>{bench.current.design.name}</h1>
     <div class="bench">
       <div class="stack">
-        <Drawing fitting={bench.current}/>
+        <Drawing fitting={bench.current} plates={bench.plates}/>
+        <Curves/>
       </div>
       <Choices/>
     </div>

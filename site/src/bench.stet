@@ -11,3 +11,5 @@ pub live ranked = offers.ranked(@current, @plates)
 
 // Returns false if the substitution isn't acceptable.
 pub fn accept(substitution: Substitution) -> Bool { @current.accept(substitution) }
+
+pub fn release(surface: Int) { @current.release(surface) }

@@ -44,8 +44,9 @@ test "a substitution that loses the focal length says so, and can't be accepted"
 }
 
 test "a double click accepts only one plate" {
-  test_tabs.browser_only()
   tab = open_tab("/")
+  pressed = tab.bounding_box("Accept Surface 4 to plate A8")
   tab.double_click("Accept Surface 4 to plate A8")
+  expect tab.bounding_box("Accept Surface 2 to plate D8").overlaps(pressed)
   expect tab.count(css(".choice")) == 6
 }

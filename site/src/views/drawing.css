@@ -1,4 +1,5 @@
 .drawing {
+  color-scheme: dark;
   display: block;
   width: 100%;
   background: radial-gradient(120% 140% at 20% 30%, #16303c, #0a141b);
@@ -14,7 +15,7 @@ polyline { fill: none; stroke-linejoin: round }
 .focus { fill: #fff8dc; filter: drop-shadow(0 0 6px #ffd84d) }
 .caption { fill: #a9c1cc; font-size: 13px; text-anchor: end }
 
-.face { color: #a9c1cc }
+.face { color: var(--standing) }
 .curve { stroke: currentColor; stroke-width: 2; transition: stroke 0.4s }
 .leader { stroke: currentColor; stroke-opacity: 0.35 }
 .marker { fill: #0d1b23; stroke: currentColor; stroke-width: 1.5; transition: stroke 0.4s }

@@ -1,12 +1,14 @@
 // The lens from the side, with light passing through it.
 import ../rules/fitting { Fitting }
 import ../rules/paraxial
+import ../rules/rack { Plate }
 import ../rules/shape
 import ../rules/sketch { Frame }
+import ./standing { Standing }
 
 const ray_count = 9
 
-pub view Drawing(fitting: Fitting) {
+pub view Drawing(fitting: Fitting, plates: [Plate]) {
   // The frame follows the drawn design, so that it holds still while the curves move.
   live frame = sketch.frame_for(fitting.design.surfaces)
   live lens = fitting.revised
@@ -25,12 +27,14 @@ pub view Drawing(fitting: Fitting) {
       height = F64(fitting.design.beam) * (F64(ray) / F64(ray_count - 1) - 0.5)
       <polyline class="ray" points={@frame.plot(@frame.ray(@lens, height))}/>
     }
-    for at in 0..@lens.size { <Face fitting={fitting} frame={@frame} at={at}/> }
+    for at in 0..@lens.size {
+      <Face fitting={fitting} frame={@frame} at={at} standing={standing.of(fitting, plates, at)}/>
+    }
     <Focus fitting={fitting} frame={@frame}/>
   </svg>
 }
 
-view Face(fitting: Fitting, frame: Frame, at: Int) {
+view Face(fitting: Fitting, frame: Frame, at: Int, standing: Standing) {
   lens = fitting.revised
 
   if at >= lens.size { return }
@@ -39,7 +43,7 @@ view Face(fitting: Fitting, frame: Frame, at: Int) {
   foot_x = frame.x(curve[0].z)
   marker_x = frame.marker_x(fitting.design.surfaces, at)
 
-  <g class="face">
+  <g class="face" data-standing={standing}>
     <polyline
       class="leader"
       points="{foot_x},{frame.y(curve[0].y) + 4.0} {foot_x},{sketch.marker_y - 34.0} {marker_x},{sketch.marker_y - 14.0}"

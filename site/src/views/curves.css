@@ -1,0 +1,48 @@
+.curves { font-variant-numeric: tabular-nums }
+.curves :global(td) { padding-block: 0.125rem; height: 2.375rem }
+.curves :global(.scale-cell) { width: 55%; min-width: 9rem; padding-inline: 1.5rem }
+
+.number-badge {
+  display: inline-grid;
+  place-items: center;
+  width: 1.625rem;
+  height: 1.625rem;
+  border: 1.5px solid var(--standing);
+  border-radius: 50%;
+  color: var(--standing);
+  font-weight: 600;
+}
+
+.drawn { color: var(--muted-foreground) }
+.now { font-weight: 600 }
+
+.hold { display: flex; gap: 0.75rem; justify-content: space-between; align-items: center; min-width: 8.5rem; color: var(--standing) }
+
+.scale { position: relative; height: 2rem; --line: 1.375rem }
+.scale > * { position: absolute; translate: -50% 0 }
+
+.scale::before {
+  content: "";
+  position: absolute;
+  inset: var(--line) 0 auto;
+  border-top: 1px solid var(--border);
+}
+
+.tick { top: 0; font-size: 0.6875rem; line-height: 1; color: var(--muted-foreground) }
+
+.tick::after {
+  content: "";
+  position: absolute;
+  top: calc(var(--line) - 0.5rem);
+  left: calc(50% - 1px);
+  height: 1rem;
+  border-left: 2px solid var(--rack);
+}
+
+.ring, .dot { top: var(--line); translate: -50% -50%; border-radius: 50%; aspect-ratio: 1 }
+.ring { left: 50%; width: 0.9375rem; border: 1px solid var(--muted-foreground) }
+.dot { width: 0.625rem; background: var(--standing); transition: left 0.6s, background 0.6s }
+
+@media (prefers-reduced-motion: reduce) {
+  .dot { transition: none }
+}

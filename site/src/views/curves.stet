@@ -1,0 +1,93 @@
+// The design's surfaces, each beside the shop's plates that are near it.
+import fields
+import extra/data_table
+import ../bench
+import ../rules/design { PlateRadius, Radius }
+import ../rules/fitting { Fitting }
+import ../rules/rack
+import ../rules/scale
+import ./standing
+import ./words
+
+data Row is fields.Fields { at: Int, drawn: Radius, revised: Radius, held_to: PlateRadius? }
+
+fn rows_of(fitting: Fitting) -> List<Row> {
+  List.filled_by(fitting.revised.size, at => Row {
+    at,
+    drawn: fitting.design.surfaces[at].radius,
+    revised: fitting.revised[at].radius,
+    held_to: fitting.accepted[at],
+  })
+}
+
+const columns = [
+  data_table.column("number", "No.", has_data: false),
+  data_table.column("drawn", "Drawn", sortable: false, cell_class: "wide-only"),
+  data_table.column("scale", "Plates within 8%", cell_class: "scale-cell", has_data: false),
+  data_table.column("revised", "Now", sortable: false),
+  data_table.column("hold", "Plate", has_data: false),
+]
+
+pub view Curves() {
+  live table = data_table.table(
+    rows_of(bench.current),
+    row => "{row.at}",
+    columns,
+    data_table.Query { page_size: design.max_surfaces },
+  )
+
+  <data_table.Table table={@table} label="Surfaces" class="curves" cards={false}>
+    view cell(row, field) {
+      match field {
+        "number" => <span
+          class="number-badge"
+          data-surface={row.at + 1}
+          data-standing={standing.of(bench.current, bench.plates, row.at)}
+        >
+          "{row.at + 1}"
+        </span>
+        "drawn" => <span class="drawn">{words.radius(row.drawn)}</span>
+        "scale" => <Scale row={row}/>
+        "revised" => <span class="now">{words.radius(row.revised)}</span>
+        else => <Hold row={row}/>
+      }
+    }
+  </data_table.Table>
+}
+
+// The dot is the surface's radius now, and the ring is where it was drawn.
+view Scale(row: Row) {
+  centre = PlateRadius.of(row.drawn.abs()) else return
+  now = PlateRadius.of(row.revised.abs()) else return
+
+  <div
+    class="scale"
+    aria-hidden="true"
+    data-standing={standing.of(bench.current, bench.plates, row.at)}
+  >
+    for tick in scale.ticks(centre, bench.plates) key tick.radius {
+      <span class="tick" style.left="{tick.percent.round_to(1)}%">{tick.label else ""}</span>
+    }
+    <span class="ring"></span>
+    <span class="dot" style.left="{scale.percent(centre, now).round_to(1)}%"></span>
+  </div>
+}
+
+view Hold(row: Row) {
+  <span class="hold" data-standing={standing.of(bench.current, bench.plates, row.at)}>
+    if row.held_to is some(radius) {
+      <b>{rack.find(bench.plates, radius)?.name else "New plate"}</b>
+      <button
+        class="link small"
+        aria-label="Release surface {row.at + 1}"
+        on.click={bench.release(row.at)}
+      >
+        "Release"
+      </button>
+    } else if row.drawn == 0 {
+      "None needed"
+    } else {
+      "Free"
+    }
+  </span>
+}

@@ -1,0 +1,39 @@
+import test_tabs { css, open_tab }
+
+with test_tabs
+
+test "an accepted surface takes its plate's radius, and the free curves move" {
+  tab = open_tab("/")
+  tab.click("Accept Surface 1 to plate A10")
+  expect tab.texts(css(".curves .drawn"))
+    == ["22.014", "-435.760", "-22.213", "20.292", "79.684", "-18.395"]
+  expect tab.texts(css(".curves .now"))
+    == ["22.860", "-435.525", "-22.404", "20.485", "79.419", "-18.110"]
+  expect tab.texts(css(".hold")) == ["A10 Release", "Free", "Free", "Free", "Free", "Free"]
+}
+
+test "accepted surfaces stay put while later plates are accepted and released" {
+  tab = open_tab("/")
+  tab.click("Accept Surfaces 1 and 3 to a new plate")
+  tab.click("Accept Surface 4 to plate A8")
+  tab.click("Accept Surface 6 to plate A6")
+  tab.click("Accept Surface 2 to plate D8")
+  tab.click("Release surface 6")
+  expect tab.texts(css(".curves .now"))
+    == ["22.113", "-457.200", "-22.113", "20.320", "79.578", "-18.280"]
+  expect tab.texts(css(".hold b")) == ["New plate", "D8", "New plate", "A8"]
+  expect tab.texts(css(".face[data-standing=new]")) == ["1", "3"]
+  expect tab.texts(css(".face[data-standing=rack]")) == ["2", "4"]
+}
+
+test "a surface's dot moves along its scale to its plate" {
+  tab = open_tab("/")
+  scale = "tr:has([data-surface='1']) .scale"
+  expect tab.texts(css("{scale} .tick")) == ["A8", "A9", "A10"]
+  expect tab.attribute(css("{scale} .dot"), "style") == "left: 50%;"
+  tab.click("Accept Surface 1 to plate A10")
+
+  // 22.860 is 3.84% more than 22.014, and the scale is 16% wide.
+  expect tab.attribute(css("{scale} .dot"), "style") == "left: 74%;"
+  expect tab.attribute(css("{scale} .tick", text: "A10"), "style") == "left: 74%;"
+}
