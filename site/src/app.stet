@@ -3,12 +3,14 @@ import ./bench
 import ./views/choices { Choices }
 import ./views/curves { Curves }
 import ./views/drawing { Drawing }
+import ./views/gauges { Gauges }
 
 view Page() {
   <main class="page">
     <h1>{bench.current.design.name}</h1>
     <div class="bench">
       <div class="stack">
+        <Gauges fitting={bench.current} plates={bench.plates}/>
         <Drawing fitting={bench.current} plates={bench.plates}/>
         <Curves/>
       </div>

@@ -82,6 +82,6 @@ pub fn vertex(surfaces: [Surface], at: Int) -> F64 {
   surfaces[..at].sum(surface => F64(surface.thickness))
 }
 
-pub fn thinnest_edge(surfaces: [Surface]) -> F64? {
-  elements(surfaces).map(element => edge_thickness(surfaces, element)).min()
+pub fn edges(surfaces: [Surface]) -> List<F64> {
+  elements(surfaces).map(element => edge_thickness(surfaces, element))
 }

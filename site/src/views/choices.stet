@@ -60,7 +60,7 @@ view Outcome(offer: Offer) {
 
   <p class="outcome">
     <span>"Focal " <b>{paraxial.focal_length(lens).to_fixed(3)}</b></span>
-    if shape.thinnest_edge(lens) is some(edge) { <span>"Edge " <b>{edge.to_fixed(3)}</b></span> }
-    if blur is some(size) { <span>"Blur " <b>"{size.to_fixed(1)} µm"</b></span> }
+    if shape.edges(lens).min() is some(edge) { <span>"Edge " <b>{edge.to_fixed(3)}</b></span> }
+    <span>"Blur " <b>{words.blur(blur)}</b></span>
   </p>
 }

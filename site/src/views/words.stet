@@ -26,6 +26,10 @@ pub fn mm(length: F64) -> Text {
   if length.is_finite() { "{length.to_fixed(3)} mm" } else { "infinite" }
 }
 
+pub fn blur(size: F64?) -> Text {
+  if size is some(microns) { "{microns.to_fixed(1)} µm" } else { "unknown" }
+}
+
 pub fn breach(design: Design, found: Breach) -> Text {
   match found {
     :focal_length(length) => {

@@ -1,0 +1,28 @@
+import test_tabs { css, open_tab }
+
+with test_tabs
+
+test "the gauges start at the drawn design's figures" {
+  tab = open_tab("/")
+  expect tab.texts(css(".figure")) == ["6", "50.022 mm", "1.469 mm", "4.1 µm"]
+  expect tab.texts(css(".gauges .note"))
+    == ["6 as drawn", "50.022 ± 0.250 mm", "At least 1.450 mm", "4.1 µm RMS as drawn"]
+  expect tab.attribute(css("#focal-gauge .band"), "style") == "left: 25%; right: 25%;"
+  expect tab.count(css("#edge-gauge .needle")) == 3
+}
+
+test "the gauges follow the revised lens" {
+  tab = open_tab("/")
+  tab.click("Accept Surface 1 to plate A10")
+  expect tab.texts(css(".figure")) == ["5", "50.021 mm", "1.479 mm", "6.7 µm"]
+  expect tab.texts(css("#plate-gauge .note, #blur-gauge .note"))
+    == ["6 as drawn", "4.1 µm RMS as drawn"]
+  expect tab.count(css(".discs .saved")) == 1
+  expect tab.attribute(css("#focal-gauge .needle"), "style") == "left: 49.9%;"
+}
+
+test "two surfaces on one new plate count once" {
+  tab = open_tab("/")
+  tab.click("Accept Surfaces 1 and 3 to a new plate")
+  expect tab.texts(css("#plate-gauge .figure")) == ["5"]
+}
