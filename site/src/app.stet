@@ -1,4 +1,5 @@
 // Fits a lens design to the test plates that a workshop already has.
+import widgets/toasts
 import ./bench
 import ./views/choices { Choices }
 import ./views/curves { Curves }
@@ -16,5 +17,6 @@ view Page() {
       </div>
       <Choices/>
     </div>
+    <toasts.ToastList/>
   </main>
 }

@@ -101,6 +101,8 @@ pub fn Fitting.is_free(self, at: Int) -> Bool {
   0 <= at < @accepted.size and @accepted[at] is none and not @design.surfaces[at].is_flat()
 }
 
+pub fn Fitting.has_free_surface(self) -> Bool { unheld(@accepted).any(at => @is_free(at)) }
+
 pub fn Fitting.breaches(self) -> List<limits.Breach> { limits.breaches(@design, @revised) }
 
 pub fn Fitting.can_take(self, substitution: Substitution) -> Bool {

@@ -1,6 +1,9 @@
-.choices { display: grid; gap: 0.75rem; align-content: start }
+.choices { display: grid; gap: 0.625rem; align-content: start; outline: none }
 
-ol { display: grid; gap: 0.5rem; margin: 0; padding: 0; list-style: none; outline: none }
+header { display: flex; flex-wrap: wrap; gap: 0.125rem 1rem; justify-content: space-between; align-items: baseline }
+header p { flex-basis: 100%; margin: 0; font-size: 0.8125rem; color: var(--muted-foreground) }
+
+ol { display: grid; gap: 0.5rem; margin: 0; padding: 0; list-style: none }
 
 .choice {
   display: grid;
@@ -14,6 +17,7 @@ ol { display: grid; gap: 0.5rem; margin: 0; padding: 0; list-style: none; outlin
   font-variant-numeric: tabular-nums;
 }
 
+.choice:is(:hover, :focus-within) { border-color: var(--primary) }
 .choice h3 { margin: 0; font-size: 0.9375rem }
 .choice p { margin: 0; font-size: 0.8125rem; color: var(--muted-foreground) }
 .choice :is(strong, b) { color: var(--foreground); font-weight: 500 }

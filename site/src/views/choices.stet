@@ -1,5 +1,7 @@
 // The ranked substitutions, each with what it would do to the lens.
 import icons { Icon }
+import widgets/toasts
+import ../attention
 import ../bench
 import ../rules/offers { Offer }
 import ../rules/paraxial
@@ -8,21 +10,39 @@ import ../rules/shape
 import ./words
 
 pub view Choices() {
-  live listed = offers.best_of_each(bench.ranked)
-
-  <section class="choices" aria-labelledby="choices-title">
-    <hgroup>
-      <h2 id="choices-title">"Substitutions"</h2>
-      <p>
-        "The best for each surface. Effect is the pull on the focal length, before the free curves restore it."
-      </p>
-    </hgroup>
-    <ol tabindex="-1">
-      for offer in @listed key (offer.substitution.surfaces, offer.substitution.radius) {
+  <section class="choices" aria-labelledby="choices-title" tabindex="-1">
+    <Heading/>
+    if attention.listed.is_empty() { <NothingLeft/> }
+    <ol>
+      for offer in attention.listed key (offer.substitution.surfaces, offer.substitution.radius) {
         <Choice offer={offer}/>
       }
     </ol>
   </section>
+}
+
+view Heading() {
+  <header>
+    if attention.surface is some(at) {
+      <h2 id="choices-title">"Plates for surface {at + 1}"</h2>
+      <button class="link small" on.click={attention.pick(none)}>"Show all surfaces"</button>
+    } else {
+      <h2 id="choices-title">"Best substitution for each surface"</h2>
+    }
+    <p>
+      "Least effect first. Effect is the pull on the focal length, and the other figures are for the lens once it’s refocused."
+    </p>
+  </header>
+}
+
+view NothingLeft() {
+  <p class="empty">
+    if bench.current.has_free_surface() {
+      "There are no plates to try. Add the shop’s plates below."
+    } else {
+      "Every curve has its plate. The revised design and the shop’s order are below."
+    }
+  </p>
 }
 
 view Choice(offer: Offer) {
@@ -30,12 +50,19 @@ view Choice(offer: Offer) {
   live title =
     "{words.surfaces(@substitution.surfaces)} to {words.plate(bench.plates, @substitution.radius)}"
 
-  // The list is ranked again at once, so a double click's second half would land on another plate.
-  fn accept(event: PointerEvent) {
-    if event.click_count <= 1 { _ = bench.accept(@substitution) }
+  fn accept() {
+    if bench.accept(@substitution) { return }
+    toasts.show("The design has changed, and that plate no longer fits.", kind: :warning)
   }
 
-  <li class="choice" class.refused={not offer.is_acceptable()}>
+  <li
+    class="choice"
+    class.refused={not offer.is_acceptable()}
+    on.pointerenter={attention.point_at(@substitution)}
+    on.pointerleave={attention.point_at(none)}
+    on.focusin={attention.point_at(@substitution)}
+    on.focusout={attention.point_at(none)}
+  >
     <div class="summary">
       <h3>{@title}</h3>
       <p class="change">
@@ -43,7 +70,7 @@ view Choice(offer: Offer) {
       </p>
     </div>
     if offer.is_acceptable() {
-      <button class="small" aria-label="Accept {@title}" on.click={accept(event)}>"Accept"</button>
+      <button class="small" aria-label="Accept {@title}" on.click={accept()}>"Accept"</button>
       <Outcome offer={offer}/>
     } else {
       <span class="verdict"><Icon name={icons.ban}/>"Out of limits"</span>

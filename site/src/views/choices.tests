@@ -50,3 +50,50 @@ test "a double click accepts only one plate" {
   expect tab.bounding_box("Accept Surface 2 to plate D8").overlaps(pressed)
   expect tab.count(css(".choice")) == 6
 }
+
+test "picking a surface lists all its plates, and says why one is refused" {
+  tab = open_tab("/")
+  tab.click("Plates for surface 1")
+  expect tab.count(css(".choice")) == 7
+  expect tab.texts(css(".choice h3"))
+    .all(title => title.starts_with("Surface 1 to") or title.starts_with("Surfaces 1 and"))
+  expect tab.texts(css(".refused h3")).first() == "Surface 1 to plate A9"
+  expect tab.texts(css(".reason")).first() == "Edge 1–2 is 1.418 mm, under the 1.450 mm limit."
+  expect tab.count(css(".refused button")) == 0
+  tab.click("Show all surfaces")
+  expect tab.is_visible("Best substitution for each surface")
+}
+
+test "a surface can be picked in the drawing, and is let go once it has a plate" {
+  tab = open_tab("/")
+  tab.click(css(".face text", text: "4"))
+  expect tab.texts(css("#choices-title")) == ["Plates for surface 4"]
+  tab.click("Accept Surface 4 to plate A8")
+  expect tab.is_disabled("Plates for surface 4")
+  tab.click("Release surface 4")
+  expect tab.texts(css("#choices-title")) == ["Best substitution for each surface"]
+}
+
+test "pointing at a substitution shows where the free curves would go, and changes nothing" {
+  tab = open_tab("/")
+  tab.click("Accept Surface 4 to plate A8")
+  tab.hover("Accept Surface 2 to plate D8")
+  expect tab.texts(css(".hold"))
+    == ["→ 22.007", "→ -457.200", "→ -22.218", "A8 Release", "→ 79.677", "→ -18.387"]
+  expect tab.texts(css(".face.highlighted")) == ["2"]
+  expect tab.texts(css(".curves .now")).first() == "22.021"
+  tab.hover(css("h1"))
+  expect tab.count(css(".foreseen, .ghost-dot, .highlighted")) == 0
+}
+
+test "when every curve has a plate, the list says so" {
+  tab = open_tab("/")
+  for choice in [
+    "4 to plate A8", "2 to plate D8", "6 to plate A6", "3 to plate A10", "1 to plate A10",
+    "5 to plate C5",
+  ] {
+    tab.click("Accept Surface {choice}")
+  }
+
+  expect tab.has_text(css(".choices .empty"), "Every curve has its plate.")
+}

@@ -11,7 +11,12 @@
   border-radius: 50%;
   color: var(--standing);
   font-weight: 600;
+  padding: 0;
+  min-height: 0;
+  opacity: 1;
 }
+
+.number-badge.highlighted, .number-badge:enabled:hover { background: var(--standing); color: var(--background) }
 
 .drawn { color: var(--muted-foreground) }
 .now { font-weight: 600 }
@@ -39,10 +44,11 @@
   border-left: 2px solid var(--rack);
 }
 
-.ring, .dot { top: var(--line); translate: -50% -50%; border-radius: 50%; aspect-ratio: 1 }
+.ring, .dot, .ghost-dot { top: var(--line); translate: -50% -50%; border-radius: 50%; aspect-ratio: 1 }
 .ring { left: 50%; width: 0.9375rem; border: 1px solid var(--muted-foreground) }
+.ghost-dot { width: 1.125rem; background: var(--standing); opacity: 0.35; transition: left 0.25s }
 .dot { width: 0.625rem; background: var(--standing); transition: left 0.6s, background 0.6s }
 
 @media (prefers-reduced-motion: reduce) {
-  .dot { transition: none }
+  .dot, .ghost-dot { transition: none }
 }

@@ -1,6 +1,7 @@
 // The design's surfaces, each beside the shop's plates that are near it.
 import fields
 import extra/data_table
+import ../attention
 import ../bench
 import ../rules/design { PlateRadius, Radius }
 import ../rules/fitting { Fitting }
@@ -39,13 +40,7 @@ pub view Curves() {
   <data_table.Table table={@table} label="Surfaces" class="curves" cards={false}>
     view cell(row, field) {
       match field {
-        "number" => <span
-          class="number-badge"
-          data-surface={row.at + 1}
-          data-standing={standing.of(bench.current, bench.plates, row.at)}
-        >
-          "{row.at + 1}"
-        </span>
+        "number" => <Number at={row.at}/>
         "drawn" => <span class="drawn">{words.radius(row.drawn)}</span>
         "scale" => <Scale row={row}/>
         "revised" => <span class="now">{words.radius(row.revised)}</span>
@@ -53,6 +48,27 @@ pub view Curves() {
       }
     }
   </data_table.Table>
+}
+
+view Number(at: Int) {
+  <button
+    class="plain number-badge"
+    class.highlighted={attention.is_highlighted(at)}
+    aria-label="Plates for surface {at + 1}"
+    aria-pressed={attention.surface == at}
+    disabled={not bench.current.is_free(at)}
+    data-surface={at + 1}
+    data-standing={standing.of(bench.current, bench.plates, at)}
+    on.click={attention.pick(at)}
+  >
+    "{at + 1}"
+  </button>
+}
+
+// The radius that a free surface would have, if the offer that's being weighed were accepted.
+fn foreseen(row: Row) -> Radius? {
+  if row.held_to is not none or row.drawn == 0 { return none }
+  (try (try attention.weighed).outcome.revised.get(row.at)).radius
 }
 
 // The dot is the surface's radius now, and the ring is where it was drawn.
@@ -69,6 +85,9 @@ view Scale(row: Row) {
       <span class="tick" style.left="{tick.percent.round_to(1)}%">{tick.label else ""}</span>
     }
     <span class="ring"></span>
+    if foreseen(row) is some(radius) and PlateRadius.of(radius.abs()) is some(next) {
+      <span class="ghost-dot" style.left="{scale.percent(centre, next).round_to(1)}%"></span>
+    }
     <span class="dot" style.left="{scale.percent(centre, now).round_to(1)}%"></span>
   </div>
 }
@@ -84,6 +103,8 @@ view Hold(row: Row) {
       >
         "Release"
       </button>
+    } else if foreseen(row) is some(radius) {
+      <span class="foreseen">"→ {radius}"</span>
     } else if row.drawn == 0 {
       "None needed"
     } else {

@@ -20,6 +20,11 @@ polyline { fill: none; stroke-linejoin: round }
 .leader { stroke: currentColor; stroke-opacity: 0.35 }
 .marker { fill: #0d1b23; stroke: currentColor; stroke-width: 1.5; transition: stroke 0.4s }
 
+.face[data-standing="free"] { cursor: pointer }
+.highlighted .curve { stroke-width: 4; filter: drop-shadow(0 0 5px currentColor) }
+.highlighted .marker { fill: currentColor }
+.face.highlighted text { fill: #0d1b23 }
+
 .face text {
   fill: currentColor;
   font-size: 13px;

@@ -1,4 +1,5 @@
 // The lens from the side, with light passing through it.
+import ../attention
 import ../rules/fitting { Fitting }
 import ../rules/paraxial
 import ../rules/rack { Plate }
@@ -43,7 +44,12 @@ view Face(fitting: Fitting, frame: Frame, at: Int, standing: Standing) {
   foot_x = frame.x(curve[0].z)
   marker_x = frame.marker_x(fitting.design.surfaces, at)
 
-  <g class="face" data-standing={standing}>
+  <g
+    class="face"
+    class.highlighted={attention.is_highlighted(at)}
+    data-standing={standing}
+    on.click={attention.pick(at)}
+  >
     <polyline
       class="leader"
       points="{foot_x},{frame.y(curve[0].y) + 4.0} {foot_x},{sketch.marker_y - 34.0} {marker_x},{sketch.marker_y - 14.0}"
