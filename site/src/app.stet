@@ -1,5 +1,6 @@
 // Fits a lens design to the test plates that a workshop already has.
 import widgets/toasts
+import widgets/tooltips
 import ./bench
 import ./views/choices { Choices }
 import ./views/curves { Curves }
@@ -18,5 +19,6 @@ view Page() {
       <Choices/>
     </div>
     <toasts.ToastList/>
+    <tooltips.Tooltips/>
   </main>
 }

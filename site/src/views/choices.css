@@ -7,7 +7,7 @@ ol { display: grid; gap: 0.5rem; margin: 0; padding: 0; list-style: none }
 
 .choice {
   display: grid;
-  grid-template-columns: 1fr auto;
+  grid-template-columns: auto 1fr auto;
   gap: 0.125rem 0.75rem;
   align-items: center;
   padding: 0.625rem 0.75rem;
@@ -21,6 +21,9 @@ ol { display: grid; gap: 0.5rem; margin: 0; padding: 0; list-style: none }
 .choice h3 { margin: 0; font-size: 0.9375rem }
 .choice p { margin: 0; font-size: 0.8125rem; color: var(--muted-foreground) }
 .choice :is(strong, b) { color: var(--foreground); font-weight: 500 }
+
+figure { grid-row: span 2; display: grid; margin: 0 }
+.refused figure { filter: grayscale(1); opacity: 0.5 }
 
 .outcome, .reason { grid-column: -3 / -1 }
 .outcome { display: flex; flex-wrap: wrap; gap: 0 0.875rem }

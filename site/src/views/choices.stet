@@ -3,10 +3,12 @@ import icons { Icon }
 import widgets/toasts
 import ../attention
 import ../bench
+import ../rules/fringes
 import ../rules/offers { Offer }
 import ../rules/paraxial
 import ../rules/rays
 import ../rules/shape
+import ./rings { Rings }
 import ./words
 
 pub view Choices() {
@@ -30,7 +32,7 @@ view Heading() {
       <h2 id="choices-title">"Best substitution for each surface"</h2>
     }
     <p>
-      "Least effect first. Effect is the pull on the focal length, and the other figures are for the lens once it’s refocused."
+      "Least effect first. Effect is the pull on the focal length, and the other figures are for the lens once it’s refocused. The fewer the rings, the closer the plate."
     </p>
   </header>
 }
@@ -49,6 +51,13 @@ view Choice(offer: Offer) {
   live substitution = offer.substitution
   live title =
     "{words.surfaces(@substitution.surfaces)} to {words.plate(bench.plates, @substitution.radius)}"
+  live mismatch = @substitution.surfaces
+      .filter_map(
+        at => bench.current.revised.get(at)
+          .map(surface => fringes.count(surface, @substitution.radius))
+      )
+      .max()
+    else 0.0
 
   fn accept() {
     if bench.accept(@substitution) { return }
@@ -63,6 +72,9 @@ view Choice(offer: Offer) {
     on.focusin={attention.point_at(@substitution)}
     on.focusout={attention.point_at(none)}
   >
+    <figure data-tip="The plate would show {@mismatch.to_fixed(0)} fringes on the surface as it is now">
+      <Rings count={@mismatch}/>
+    </figure>
     <div class="summary">
       <h3>{@title}</h3>
       <p class="change">

@@ -97,3 +97,12 @@ test "when every curve has a plate, the list says so" {
 
   expect tab.has_text(css(".choices .empty"), "Every curve has its plate.")
 }
+
+test "each plate shows the rings that it would make on its surface" {
+  tab = open_tab("/")
+
+  // The sags of 79.684 and 81.28 differ by 5.23 µm at a height of 6.5 mm.
+  expect tab.attribute(css(".choice:nth-child(3) figure"), "data-tip")
+    == "The plate would show 19 fringes on the surface as it is now"
+  expect tab.count(css(".choice:nth-child(3) circle")) == 5
+}
