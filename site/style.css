@@ -33,6 +33,8 @@ hgroup p { font-size: 0.8125rem }
   align-items: start;
 }
 
+.lens { display: grid; grid-template-columns: minmax(0, 1fr); gap: 0.75rem }
+
 @media (max-width: 64rem) {
   .page { padding-inline: 0.75rem }
   .bench { grid-template-columns: minmax(0, 1fr) }

@@ -1,17 +1,43 @@
 // Fits a lens design to the test plates that a workshop already has.
+import widgets/shortcuts { Command }
 import widgets/toasts
 import widgets/tooltips
+import ./attention
 import ./bench
 import ./views/choices { Choices }
 import ./views/curves { Curves }
 import ./views/drawing { Drawing }
 import ./views/gauges { Gauges }
+import ./views/toolbar { Toolbar }
+import ./views/words
+
+type Shortcut = undo | redo | show_all
+
+const commands = [
+  Command { id: Shortcut.undo, label: "Undo", keys: "mod+z" },
+  Command { id: Shortcut.redo, label: "Redo", keys: "mod+shift+z" },
+  Command { id: Shortcut.show_all, label: "Show all surfaces", keys: "escape" },
+]
+
+fn run(shortcut: Shortcut) {
+  match shortcut {
+    :undo => bench.undo()
+    :redo => bench.redo()
+    :show_all => attention.pick(none)
+  }
+}
 
 view Page() {
-  <main class="page">
-    <h1>{bench.current.design.name}</h1>
+  var listener = shortcuts.Listener()
+
+  <main
+    class="page"
+    on.keydown={if @listener.press(event, commands) is some(shortcut) { run(shortcut) }}
+  >
+    <Toolbar/>
+    <Warnings/>
     <div class="bench">
-      <div class="stack">
+      <div class="lens">
         <Gauges fitting={bench.current} plates={bench.plates}/>
         <Drawing fitting={bench.current} plates={bench.plates}/>
         <Curves/>
@@ -21,4 +47,20 @@ view Page() {
     <toasts.ToastList/>
     <tooltips.Tooltips/>
   </main>
+}
+
+// No plate can put the lens out of limits, but a change to the design or a release can.
+view Warnings() {
+  breaches = bench.current.breaches()
+
+  if bench.is_unreadable {
+    <p class="alert warning" role="alert">
+      "The saved job couldn’t be read, so this is the example."
+    </p>
+  }
+  if not breaches.is_empty() {
+    <p class="alert danger" role="alert">
+      "This lens is out of limits. {words.breaches(bench.current.design, breaches)}"
+    </p>
+  }
 }

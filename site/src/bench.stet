@@ -1,15 +1,58 @@
-// The job on the bench: a design that's being fitted, and the shop's plates.
+// The job on the bench: a design that's being fitted, and the shop's plates. It's saved in the
+// browser, and other files can change it only by calling the functions here.
+import json { Json }
+import storage
+import extra/undo
 import ./rules/fitting { Fitting, Substitution }
 import ./rules/offers
 import ./rules/rack { Rack }
 import ./rules/samples
 
-pub var current = Fitting(samples.triplet)
-pub var plates: Rack = samples.plates
+data Job is Json { fitting: Fitting, plates: Rack }
 
+var history = undo.History<Job>.new(max_steps: 200)
+
+// Undo would erase another tab's work, so it's forgotten when that tab saves.
+live store = storage.slot("job", first_job(), on.outside_change: @history.clear())
+
+pub live current = @store.value.fitting
+pub live plates = @store.value.plates
 pub live ranked = offers.ranked(@current, @plates)
+pub live is_unreadable = @store.is_unreadable
+pub live can_undo = @history.can_undo()
+pub live can_redo = @history.can_redo()
+
+fn first_job() -> Job {
+  Job { fitting: Fitting(samples.triplet), plates: samples.plates }
+}
+
+// Changes the newest saved job, as one step to undo. Returns false if nothing changed.
+fn change(make_change: pure fn(edit Job)) -> ignorable Bool {
+  before = @store.change(job => {
+    original = copy job
+    make_change(edit job)
+    if job == original { none } else { some(original) }
+  })
+
+  @history.record(before else return false)
+  true
+}
 
 // Returns false if the substitution isn't acceptable.
-pub fn accept(substitution: Substitution) -> Bool { @current.accept(substitution) }
+pub fn accept(substitution: Substitution) -> Bool {
+  change(job => _ = job.fitting.accept(substitution))
+}
 
-pub fn release(surface: Int) { @current.release(surface) }
+pub fn release(surface: Int) { change(job => job.fitting.release(surface)) }
+
+pub fn release_all() { change(job => job.fitting = Fitting(job.fitting.design)) }
+
+pub fn undo() {
+  var job = copy @store.value
+  if @history.undo(edit job) { @store.set(job) }
+}
+
+pub fn redo() {
+  var job = copy @store.value
+  if @history.redo(edit job) { @store.set(job) }
+}

@@ -160,3 +160,18 @@ pub fn Fitting.release(edit self, surface: Int) {
     List.filled_by(@accepted.size, at => if at == surface { none } else { @accepted[at] })
   self = Fitting.of(@design, accepted)
 }
+
+pub data Saved { design: Design, accepted: Accepted }
+
+// The revised lens isn't saved. It's worked out again, so it can't disagree with its plates.
+pub Fitting is StandIn {
+  fn stand_in(self) -> Saved { Saved { design: @design, accepted: @accepted } }
+
+  fn from_stand_in(take saved: Saved) -> Fitting? {
+    claim (result is none) == not suits(saved.design, saved.accepted)
+    claim if result is some(loaded) { loaded.stand_in() == saved }
+
+    if not suits(saved.design, saved.accepted) { return none }
+    Fitting.of(saved.design, saved.accepted)
+  }
+}

@@ -86,9 +86,7 @@ view Choice(offer: Offer) {
       <Outcome offer={offer}/>
     } else {
       <span class="verdict"><Icon name={icons.ban}/>"Out of limits"</span>
-      <p class="reason">
-        {offer.breaches.map(breach => words.breach(offer.outcome.design, breach)).join(" ")}
-      </p>
+      <p class="reason">{words.breaches(offer.outcome.design, offer.breaches)}</p>
     }
   </li>
 }

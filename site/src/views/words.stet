@@ -30,7 +30,11 @@ pub fn blur(size: F64?) -> Text {
   if size is some(microns) { "{microns.to_fixed(1)} µm" } else { "unknown" }
 }
 
-pub fn breach(design: Design, found: Breach) -> Text {
+pub fn breaches(design: Design, found: [Breach]) -> Text {
+  found.map(one => breach(design, one)).join(" ")
+}
+
+fn breach(design: Design, found: Breach) -> Text {
   match found {
     :focal_length(length) => {
       (target, allowance) = (limits.target(design), limits.allowance(design))

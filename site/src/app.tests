@@ -1,0 +1,65 @@
+import test_tabs { BrowserTab, css, open_blank_tab, open_tab, role }
+
+with test_tabs
+
+fn held(tab: BrowserTab) -> List<Text> { tab.texts(css(".hold b")) }
+
+test "the job is still there after a reload" {
+  tab = open_tab("/")
+  tab.click("Accept Surface 1 to plate A10")
+  before = tab.texts(css(".curves .now"))
+  tab.reload()
+  expect held(tab) == ["A10"]
+  expect tab.texts(css(".curves .now")) == before
+}
+
+test "each step can be undone and redone, by button or by key" {
+  tab = open_tab("/")
+  expect tab.is_disabled("Undo") and tab.is_disabled("Release all")
+  tab.click("Accept Surface 4 to plate A8")
+  tab.click("Accept Surface 2 to plate D8")
+  tab.click("Release all")
+  expect held(tab) == []
+  tab.click("Undo")
+  expect held(tab) == ["D8", "A8"]
+  tab.press("ctrl+z")
+  expect held(tab) == ["A8"]
+  tab.press("ctrl+shift+z")
+  expect held(tab) == ["D8", "A8"]
+  tab.click("Redo")
+  expect held(tab) == [] and tab.is_disabled("Redo")
+}
+
+test "two tabs work on one job, and neither can undo the other's plates" {
+  (first, second) = (open_tab("/"), open_tab("/"))
+  first.click("Accept Surface 4 to plate A8")
+  second.click("Accept Surface 2 to plate D8")
+  expect held(first) == ["D8", "A8"] and held(second) == ["D8", "A8"]
+  expect first.is_disabled("Undo") and second.is_enabled("Undo")
+}
+
+test "a plate can't replace one that another tab has just accepted" {
+  (tab, other) = (open_tab("/"), open_tab("/", browser: "other"))
+  other.click("Accept Surfaces 1 and 3 to a new plate")
+  tab.store(:local, "job", other.stored(:local, "job"), is_heard: false)
+  tab.click("Accept Surface 1 to plate A10")
+  expect held(tab) == ["New plate", "New plate"]
+  expect tab.is_visible("The design has changed, and that plate no longer fits.")
+}
+
+test "a damaged job gives way to the example, and the page says so" {
+  tab = open_tab("/")
+  tab.click("Accept Surface 4 to plate A8")
+  saved = tab.stored(:local, "job") else panic("nothing was saved")
+  tab.store(:local, "job", saved.replace("[null,null,null,20.320", "[20.320"))
+  tab.reload()
+  expect held(tab) == []
+  expect tab.is_visible("The saved job couldn’t be read, so this is the example.")
+}
+
+test "Escape goes back to all the surfaces" {
+  tab = open_tab("/")
+  tab.click("Plates for surface 2")
+  tab.press("escape")
+  expect tab.is_visible("Best substitution for each surface")
+}

@@ -1,0 +1,10 @@
+.toolbar { display: flex; flex-wrap: wrap; gap: 0.5rem 1.5rem; justify-content: space-between; align-items: center }
+.row { --gap: 0.375rem }
+
+h1 { font-size: 1.375rem; margin: 0 }
+hgroup p { margin: 0; font-size: 0.875rem }
+strong { color: var(--primary-text); overflow-wrap: anywhere }
+
+@media print {
+  .row { display: none }
+}

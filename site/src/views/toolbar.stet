@@ -1,0 +1,43 @@
+// The top of the page: what it is, which lens is on the bench, and what can be done with that.
+import icons { Icon }
+import ../bench
+
+pub view Toolbar() {
+  <header class="toolbar">
+    <hgroup>
+      <h1>"Lens Curves and Shop Gauges"</h1>
+      <p>
+        "Fit "
+        <strong>{bench.current.design.name}</strong>
+        " to the test plates that the shop already has."
+      </p>
+    </hgroup>
+    <div class="row">
+      <button
+        class="ghost icon"
+        aria-label="Undo"
+        data-tip="Undo"
+        disabled={not bench.can_undo}
+        on.click={bench.undo()}
+      >
+        <Icon name={icons.undo_2}/>
+      </button>
+      <button
+        class="ghost icon"
+        aria-label="Redo"
+        data-tip="Redo"
+        disabled={not bench.can_redo}
+        on.click={bench.redo()}
+      >
+        <Icon name={icons.redo_2}/>
+      </button>
+      <button
+        class="ghost"
+        disabled={bench.current.accepted.all(plate => plate is none)}
+        on.click={bench.release_all()}
+      >
+        "Release all"
+      </button>
+    </div>
+  </header>
+}
