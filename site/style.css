@@ -35,6 +35,25 @@ hgroup p { font-size: 0.8125rem }
 
 .lens { display: grid; grid-template-columns: minmax(0, 1fr); gap: 0.75rem }
 
+.part {
+  display: grid;
+  grid-template-columns: minmax(0, 1fr);
+  gap: 0.625rem;
+  padding: 1rem 1.25rem 1.25rem;
+  background: var(--card);
+  border: 1px solid var(--border);
+  border-radius: var(--radius);
+  font-variant-numeric: tabular-nums;
+  --row-background: var(--card);
+}
+
+.part > header { display: flex; flex-wrap: wrap; gap: 0.5rem; justify-content: space-between; align-items: start }
+
+@media print {
+  .no-print { display: none !important }
+  .part { break-inside: avoid }
+}
+
 @media (max-width: 64rem) {
   .page { padding-inline: 0.75rem }
   .bench { grid-template-columns: minmax(0, 1fr) }

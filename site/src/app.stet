@@ -8,6 +8,7 @@ import ./views/choices { Choices }
 import ./views/curves { Curves }
 import ./views/drawing { Drawing }
 import ./views/gauges { Gauges }
+import ./views/results { Order, RevisedDesign }
 import ./views/toolbar { Toolbar }
 import ./views/words
 
@@ -43,6 +44,10 @@ view Page() {
         <Curves/>
       </div>
       <Choices/>
+    </div>
+    <div class="bench">
+      <RevisedDesign/>
+      <Order/>
     </div>
     <toasts.ToastList/>
     <tooltips.Tooltips/>

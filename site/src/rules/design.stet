@@ -28,6 +28,10 @@ pub data Limits { focal_tolerance: Percent, min_edge: Length, max_edge: Length? 
 pub data Design { name: Text, surfaces: List<Surface>, beam: Diameter, limits: Limits }
   where 2 <= surfaces.size <= max_surfaces
 
+pub fn radius_text(radius: Radius) -> Text {
+  if radius == 0 { "flat" } else { "{radius}" }
+}
+
 pub fn Surface.is_flat(self) -> Bool { @radius == 0 }
 
 // The radius of the plate that tests this surface. A flat needs none.

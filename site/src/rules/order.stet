@@ -1,6 +1,7 @@
 // Which plates a lens needs, and which of those the shop has to make.
 import ./design { PlateRadius, Surface }
 import ./rack { Plate }
+import ./shape
 
 // One plate, and the positions of the surfaces that it tests.
 pub data Need { radius: PlateRadius, surfaces: List<Int> }
@@ -60,4 +61,9 @@ pub fn to_make(surfaces: [Surface], plates: [Plate]) -> List<Need> {
 
 pub fn in_stock(surfaces: [Surface], plates: [Plate]) -> List<Need> {
   needs(surfaces).filter(need => rack.stocks(plates, need.radius))
+}
+
+// A plate has to cover the whole of each curve that it tests.
+pub fn Need.diameter(self, lens: [Surface]) -> F64 {
+  2.0 * (@surfaces.map(at => shape.reach(lens, at)).max() else 0.0)
 }

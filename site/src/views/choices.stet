@@ -12,7 +12,7 @@ import ./rings { Rings }
 import ./words
 
 pub view Choices() {
-  <section class="choices" aria-labelledby="choices-title" tabindex="-1">
+  <section class="choices no-print" aria-labelledby="choices-title" tabindex="-1">
     <Heading/>
     if attention.listed.is_empty() { <NothingLeft/> }
     <ol>

@@ -8,7 +8,6 @@ import ../rules/fitting { Fitting }
 import ../rules/rack
 import ../rules/scale
 import ./standing
-import ./words
 
 data Row is fields.Fields { at: Int, drawn: Radius, revised: Radius, held_to: PlateRadius? }
 
@@ -41,9 +40,9 @@ pub view Curves() {
     view cell(row, field) {
       match field {
         "number" => <Number at={row.at}/>
-        "drawn" => <span class="drawn">{words.radius(row.drawn)}</span>
+        "drawn" => <span class="drawn">{design.radius_text(row.drawn)}</span>
         "scale" => <Scale row={row}/>
-        "revised" => <span class="now">{words.radius(row.revised)}</span>
+        "revised" => <span class="now">{design.radius_text(row.revised)}</span>
         else => <Hold row={row}/>
       }
     }

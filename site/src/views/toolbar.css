@@ -4,7 +4,3 @@
 h1 { font-size: 1.375rem; margin: 0 }
 hgroup p { margin: 0; font-size: 0.875rem }
 strong { color: var(--primary-text); overflow-wrap: anywhere }
-
-@media print {
-  .row { display: none }
-}

@@ -12,7 +12,7 @@ pub view Toolbar() {
         " to the test plates that the shop already has."
       </p>
     </hgroup>
-    <div class="row">
+    <div class="row no-print">
       <button
         class="ghost icon"
         aria-label="Undo"

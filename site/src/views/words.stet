@@ -1,5 +1,5 @@
 // How the page names surfaces, plates and breaches. People count surfaces from 1.
-import ../rules/design { Design, PlateRadius, Radius }
+import ../rules/design { Design, PlateRadius }
 import ../rules/limits { Breach }
 import ../rules/rack { Plate }
 
@@ -14,12 +14,8 @@ pub fn surfaces(positions: [Int]) -> Text {
   if positions.size == 1 { "Surface {numbers(positions)}" } else { "Surfaces {numbers(positions)}" }
 }
 
-pub fn plate(plates: [Plate], size: PlateRadius) -> Text {
-  if rack.find(plates, size) is some(found) { "plate {found.name}" } else { "a new plate" }
-}
-
-pub fn radius(signed: Radius) -> Text {
-  if signed == 0 { "flat" } else { "{signed}" }
+pub fn plate(plates: [Plate], radius: PlateRadius) -> Text {
+  if rack.find(plates, radius) is some(found) { "plate {found.name}" } else { "a new plate" }
 }
 
 pub fn mm(length: F64) -> Text {

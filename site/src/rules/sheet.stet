@@ -1,0 +1,63 @@
+// What the designer takes away: the revised design, line by line.
+import csv
+import fields
+import ./design { Surface }
+import ./rack { Plate }
+import ./shape
+
+// One surface. The last has no thickness, and only an element's front surface has an edge.
+pub data Line is fields.Fields {
+  number: Int,
+  radius: Text,
+  thickness: Text,
+  glass: Text,
+  index: Text,
+  diameter: Text,
+  edge: Text,
+  plate: Text,
+}
+
+pub fn lines(surfaces: [Surface], plates: [Plate]) -> List<Line> {
+  List.filled_by(surfaces.size, at => {
+    surface = surfaces[at]
+    Line {
+      number: at + 1,
+      radius: design.radius_text(surface.radius),
+      thickness: if at < surfaces.size - 1 { "{surface.thickness}" } else { "" },
+      glass: surface.glass?.name else "air",
+      index: if surface.glass is some(glass) { "{glass.index}" } else { "" },
+      diameter: "{surface.diameter}",
+      edge: if shape.is_element(surfaces, at) {
+        shape.edge_thickness(surfaces, at).to_fixed(3)
+      } else {
+        ""
+      },
+      plate: plate_name(surface, plates),
+    }
+  })
+}
+
+fn plate_name(surface: Surface, plates: [Plate]) -> Text {
+  radius = surface.plate_radius() else return "flat"
+  rack.find(plates, radius)?.name else "to make"
+}
+
+pub fn to_csv(surfaces: [Surface], plates: [Plate]) -> Text {
+  var out = csv.Writer.for_people(',')
+  out.write_row(["Surface", "Radius", "Thickness", "Glass", "Index", "Diameter", "Edge", "Plate"])
+  for line in lines(surfaces, plates) {
+    out.write_row([
+      "{line.number}",
+      line.radius,
+      line.thickness,
+      line.glass,
+      line.index,
+      line.diameter,
+      line.edge,
+      line.plate,
+    ])
+  }
+
+  // Without a byte-order mark, Excel garbles accented names.
+  "\u{feff}{out.take_text()}"
+}

@@ -1,0 +1,124 @@
+// The revised design, and the order for the shop.
+import browser
+import icons { Icon }
+import extra/data_table
+import widgets/toasts
+import ../bench
+import ../rules/design
+import ../rules/order { Need }
+import ../rules/paraxial
+import ../rules/sheet
+import ./words
+
+live lens = bench.current.revised
+live to_make = order.to_make(@lens, bench.plates)
+live in_stock = order.in_stock(@lens, bench.plates)
+
+const columns = [
+  data_table.column("number", "No.", sortable: false),
+  data_table.column("radius", "Radius", sortable: false, numeric: true),
+  data_table.column("thickness", "Thickness", sortable: false, numeric: true),
+  data_table.column("glass", "Then", sortable: false),
+  data_table.column("index", "Index", sortable: false, numeric: true),
+  data_table.column("diameter", "Diameter", sortable: false, numeric: true),
+  data_table.column("edge", "Edge", sortable: false, numeric: true),
+  data_table.column("plate", "Plate", sortable: false),
+]
+
+pub view RevisedDesign() {
+  live table = data_table.table(
+    sheet.lines(@lens, bench.plates),
+    line => "{line.number}",
+    columns,
+    data_table.Query { page_size: design.max_surfaces },
+  )
+
+  <section class="part" id="revised" aria-labelledby="revised-title">
+    <header>
+      <hgroup>
+        <h2 id="revised-title">"Revised design"</h2>
+        <p>{figures()}</p>
+      </hgroup>
+      <div class="row no-print">
+        <button class="ghost small" on.click={download()}>
+          <Icon name={icons.download}/>"Download CSV"
+        </button>
+        <button class="ghost small" on.click={Window.print()}>
+          <Icon name={icons.printer}/>"Print"
+        </button>
+      </div>
+    </header>
+    <data_table.Table table={@table} label="Revised design" cards={false}/>
+  </section>
+}
+
+fn figures() -> Text {
+  "Focal length {words.mm(paraxial.focal_length(@lens))}, back focus {words.mm(paraxial.back_focus(@lens))}"
+}
+
+fn download() {
+  Files.download(
+    File([sheet.to_csv(@lens, bench.plates)], "{bench.current.design.name}, revised.csv")
+  )
+}
+
+pub view Order() {
+  <section class="part order" aria-labelledby="order-title">
+    <header>
+      <h2 id="order-title">"Plates to make"</h2>
+      <button class="ghost small no-print" on.click={copy_order()}>
+        <Icon name={icons.clipboard_copy}/>"Copy order"
+      </button>
+    </header>
+    if @to_make.is_empty() {
+      <p class="alert success">"None. The shop has every plate that this lens needs."</p>
+    }
+    <ul id="to-make">
+      for need in @to_make key need.surfaces {
+        <li data-standing="new"><b>"R {need.radius}"</b><span>{new_plate_text(need)}</span></li>
+      }
+    </ul>
+    if not @in_stock.is_empty() {
+      <h3>"Take from the rack"</h3>
+      <ul id="in-stock">
+        for need in @in_stock key need.surfaces {
+          <li data-standing="rack">
+            <b>"R {need.radius}"</b><span>{stock_plate_text(need)}</span>
+          </li>
+        }
+      </ul>
+    }
+  </section>
+}
+
+fn new_plate_text(need: Need) -> Text {
+  "{words.surfaces(need.surfaces)}, at least {need.diameter(@lens).to_fixed(1)} mm across"
+}
+
+fn stock_plate_text(need: Need) -> Text {
+  "{words.surfaces(need.surfaces)}, {words.plate(bench.plates, need.radius)}"
+}
+
+fn order_text() -> Text {
+  var text = "{bench.current.design.name}\n{figures()}\n"
+  breaches = bench.current.breaches()
+  if not breaches.is_empty() {
+    text.add("OUT OF LIMITS. {words.breaches(bench.current.design, breaches)}\n")
+  }
+
+  text.add("\nPlates to make: {@to_make.size}\n")
+  for need in @to_make { text.add("R {need.radius}: {new_plate_text(need)}\n") }
+  text.add("\nPlates from the rack: {@in_stock.size}\n")
+  for need in @in_stock { text.add("R {need.radius}: {stock_plate_text(need)}\n") }
+  text
+}
+
+action copy_order() {
+  skip if running
+
+  if await Clipboard.write(order_text()) {
+    toasts.show("The order is copied.", kind: :success)
+  } else {
+    toasts.show("This browser wouldn’t copy the order.", kind: :error)
+  }
+}

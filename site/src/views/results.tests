@@ -1,0 +1,85 @@
+import csv
+import test_tabs { BrowserTab, css, open_tab }
+
+with test_tabs
+
+fn fitted_tab() -> BrowserTab {
+  tab = open_tab("/")
+  for choice in [
+    "Surfaces 1 and 3 to a new plate",
+    "Surface 4 to plate A8",
+    "Surface 2 to plate D8",
+  ] {
+    tab.click("Accept {choice}")
+  }
+
+  tab
+}
+
+test "the revised design gives every surface, with its edge and its plate" {
+  tab = fitted_tab()
+  expect tab.texts(css("#revised tbody tr")) == [
+    "1 22.113 3.259 N-SK16 1.62041 17.000 1.481 to make",
+    "2 -457.200 6.008 air 17.000 D8",
+    "3 -22.113 1.000 F2 1.62004 11.000 2.453 to make",
+    "4 20.320 4.750 air 11.000 A8",
+    "5 79.578 2.952 N-SK16 1.62041 13.000 1.491 to make",
+    "6 -18.280 air 13.000 to make",
+  ]
+}
+
+test "the order lists a shared plate once, large enough for its wider surface" {
+  tab = fitted_tab()
+  expect tab.texts(css("#to-make li")) == [
+    "R 22.113 Surfaces 1 and 3, at least 17.0 mm across",
+    "R 79.578 Surface 5, at least 13.0 mm across",
+    "R 18.280 Surface 6, at least 13.0 mm across",
+  ]
+  expect tab.texts(css("#in-stock li"))
+    == ["R 457.200 Surface 2, plate D8", "R 20.320 Surface 4, plate A8"]
+}
+
+test "the order can be copied" {
+  tab = fitted_tab()
+  tab.click("Copy order")
+  expect tab.copied() == """
+    Cooke triplet
+    Focal length 50.020 mm, back focus 42.623 mm
+
+    Plates to make: 3
+    R 22.113: Surfaces 1 and 3, at least 17.0 mm across
+    R 79.578: Surface 5, at least 13.0 mm across
+    R 18.280: Surface 6, at least 13.0 mm across
+
+    Plates from the rack: 2
+    R 457.200: Surface 2, plate D8
+    R 20.320: Surface 4, plate A8
+
+    """
+}
+
+test "the revised design can be downloaded" {
+  tab = fitted_tab()
+  tab.click("Download CSV")
+  [file] = tab.downloads() else panic("there should be one file")
+  expect file.name == "Cooke triplet, revised.csv"
+  expect csv.rows(file.text(), ',')[..3].map(row => row.join("|")) == [
+    "Surface|Radius|Thickness|Glass|Index|Diameter|Edge|Plate",
+    "1|22.113|3.259|N-SK16|1.62041|17.000|1.481|to make",
+    "2|-457.200|6.008|air||17.000||D8",
+  ]
+}
+
+test "with every surface on the rack, there's nothing to make" {
+  tab = open_tab("/")
+  for choice in [
+    "4 to plate A8", "2 to plate D8", "6 to plate A6", "3 to plate A10", "1 to plate A10",
+    "5 to plate C5",
+  ] {
+    tab.click("Accept Surface {choice}")
+  }
+
+  expect tab.is_visible("None. The shop has every plate that this lens needs.")
+  expect tab.texts(css("#in-stock li")).first() == "R 22.860 Surfaces 1 and 3, plate A10"
+  expect tab.texts(css(".figure"))[..2] == ["0", "49.775 mm"]
+}
