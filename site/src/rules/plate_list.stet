@@ -1,0 +1,66 @@
+// The shop's plates as text, with a line for each.
+import ./design { PlateRadius }
+import ./pasted { Line }
+import ./rack { Plate, Rack }
+
+// `rounded` counts the radii that were given more finely than a micrometre.
+pub data Reading { plates: Rack = [], problems: List<Text> = [], rounded: Int = 0 }
+
+data Columns { name: Int?, radius: Int }
+
+pub fn write(plates: [Plate]) -> Text {
+  plates.map(plate => "{plate.name}\t{plate.radius}\n").join("")
+}
+
+// The plates come out in order of radius.
+pub fn read(text: Str) -> Reading {
+  lines = pasted.lines(text)
+  headings = if lines.first() is some(first) { columns_named_in(first) } else { none }
+  var reading = Reading {}
+  for line in lines[if headings is none { 0 } else { 1 }..] {
+    if (headings else plain_columns(line)) is some(columns) {
+      reading.add(line, columns)
+    } else {
+      reading.problems.push("Line {line.number}: give a name and one radius, as in “A7 19.05”.")
+    }
+  }
+
+  reading.plates.sort_by(plate => plate.radius)
+  reading
+}
+
+fn columns_named_in(line: Line) -> Columns? {
+  if line.cells.any(cell => pasted.number(cell) is not none) { return none }
+  radius = try line.column("radius")
+  other = if radius == 0 { 1 } else { 0 }
+  Columns { name: line.column("name") else line.column("plate") else other, radius }
+}
+
+// Without headings, it would be a guess which of several numbers is the radius.
+fn plain_columns(line: Line) -> Columns? {
+  match line.cells.size {
+    1 => Columns { name: none, radius: 0 }
+    2 if not may_have_decimal_comma(line) => Columns { name: 0, radius: 1 }
+    else => none
+  }
+}
+
+// "19,05" could be one radius, or plate 19 with a radius of 5.
+fn may_have_decimal_comma(line: Line) -> Bool {
+  (before, after) = (line.cells[0], line.cells[1])
+  last_word = before.split(' ').list().last() else ""
+  line.text == "{before},{after}" and last_word.to_int() is not none and after.to_int() is not none
+}
+
+// A plate comes as a convex and concave pair, so the sign of its radius is dropped.
+fn Reading.add(edit self, line: Line, columns: Columns) {
+  (name, typed) = (line.cell(columns.name), line.cell(columns.radius))
+  if pasted.length(typed) is some(signed)
+      and signed > -1_000_000
+      and PlateRadius.of(signed.abs()) is some(radius) {
+    @plates.push(Plate { name: if name.is_empty() { "{radius}" } else { name }, radius })
+    if pasted.number(typed) != F64(signed) { @rounded += 1 }
+  } else {
+    @problems.push("Line {line.number}: “{typed}” isn’t a radius from 0.001 to 100000 mm.")
+  }
+}

@@ -1,0 +1,47 @@
+import ./samples
+
+fn plates_in(text: Str) -> List<Text> {
+  reading = read(text)
+  expect reading.problems == []
+  reading.plates.map(plate => "{plate.name}={plate.radius}")
+}
+
+test "a line can be a radius, or a name and a radius with any usual separator" {
+  expect plates_in("50.8\n\nA1 12.7\r\nOld one, 30\nB;20,5\nC, D\t-40\n7,60.5")
+    == ["A1=12.700", "B=20.500", "Old one=30.000", "C, D=40.000", "50.800=50.800", "7=60.500"]
+}
+
+test "headings say which columns to use" {
+  expect plates_in("\u{feff}Diameter,Radius (mm),Plate no.\n80,\"25.4\",K9") == ["K9=25.400"]
+}
+
+test "a finer radius is rounded, and counted" {
+  reading = read("A 25.4004\nB 25.4005\nC 30.1000")
+  expect reading.plates.map(plate => plate.radius) == [25.4, 25.401, 30.1]
+  expect reading.rounded == 2
+}
+
+test "a line that could be misread is refused" {
+  line = each("A1 25.4 80", "19,05", "A1 19,05", "A1", "A1 0", "A1 1e9", "A1 nan", "A1 -9e15")
+  reading = read("B1 30\n\n{line}")
+  expect reading.plates.size == 1
+  expect reading.problems is [problem] and problem.starts_with("Line 3: ")
+}
+
+test "the list that's written reads back the same" {
+  expect read(write(samples.plates)) == Reading { plates: samples.plates }
+}
+
+test "whatever was read survives being written and read again" (
+  names: List<Text>,
+  radius: PlateRadius,
+) {
+  plates = read(names.map(name => "{name};{radius}\n").join("")).plates
+  expect read(write(plates)) == Reading { plates }
+}
+
+test "a name can have quotes in it" {
+  plates = read("2\" flat,50\n\"\"\"Big\"\" one\",60").plates
+  expect plates.map(plate => plate.name) == ["2\" flat", "\"Big\" one"]
+  expect read(write(plates)).plates == plates
+}
