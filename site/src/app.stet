@@ -9,6 +9,7 @@ import ./views/curves { Curves }
 import ./views/drawing { Drawing }
 import ./views/gauges { Gauges }
 import ./views/results { Order, RevisedDesign }
+import ./views/shop { Shop }
 import ./views/toolbar { Toolbar }
 import ./views/words
 
@@ -49,6 +50,7 @@ view Page() {
       <RevisedDesign/>
       <Order/>
     </div>
+    <Shop/>
     <toasts.ToastList/>
     <tooltips.Tooltips/>
   </main>

@@ -1,0 +1,68 @@
+// The shop's rack of test plates, and the dialog that edits it.
+import icons { Icon }
+import widgets/dialog
+import ../bench
+import ../rules/order
+import ../rules/plate_list
+import ./paste_box { PasteBox, Problems }
+
+pub view Shop() {
+  var is_editing = false
+  live in_use = Set.of(order.in_stock(bench.current.revised, bench.plates).map(need => need.radius))
+
+  <section class="part no-print" aria-labelledby="shop-title">
+    <header>
+      <hgroup>
+        <h2 id="shop-title">"The shop’s plates"</h2>
+        <p>
+          "{bench.plates.size.with_noun("plate", "plates")} on the rack. Each tests both a convex and a concave surface."
+        </p>
+      </hgroup>
+      <button class="small" on.click={@is_editing = true}>
+        <Icon name={icons.pencil}/>"Edit plates"
+      </button>
+    </header>
+    <ul class="rack">
+      for i, plate in bench.plates key i {
+        <li class.in-use={@in_use.has(plate.radius)}>
+          <small>{plate.name}</small>" {plate.radius}"
+        </li>
+      }
+    </ul>
+    if @is_editing { <PlateEditor on.close={@is_editing = false}/> }
+  </section>
+}
+
+view PlateEditor(on.close) {
+  var text = plate_list.write(bench.plates)
+  live reading = plate_list.read(@text)
+
+  fn save() {
+    if not @reading.problems.is_empty() { return }
+    bench.set_plates(@reading.plates)
+    on.close()
+  }
+
+  <dialog.AlertDialog aria-label="Edit the shop’s plates" on.close={on.close()}>
+    <form on.submit={save()}>
+      <h2>"The shop’s plates"</h2>
+      <PasteBox
+        label="Plate list"
+        hint="A name and a radius in mm on each line. A wider table needs a heading that says Radius."
+        text={edit @text}
+      />
+      <Problems problems={@reading.problems}/>
+      if @reading.rounded > 0 {
+        <p class="alert warning">
+          "{@reading.rounded.with_noun("radius", "radii")} will be rounded to 0.001 mm."
+        </p>
+      }
+      <footer>
+        <button type="button" on.click={on.close()}>"Cancel"</button>
+        <button class="primary" disabled={not @reading.problems.is_empty()}>
+          "Save {@reading.plates.size.with_noun("plate", "plates")}"
+        </button>
+      </footer>
+    </form>
+  </dialog.AlertDialog>
+}

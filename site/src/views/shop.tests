@@ -1,0 +1,57 @@
+import test_tabs { css, open_tab }
+
+with test_tabs
+
+test "the rack shows which plates the lens uses" {
+  tab = open_tab("/")
+  expect tab.count(css(".rack li")) == 50
+  tab.click("Accept Surface 2 to plate D8")
+  expect tab.texts(css(".in-use")) == ["D8 457.200"]
+}
+
+test "a new list changes the choices, and can be undone" {
+  tab = open_tab("/")
+  tab.click("Edit plates")
+  tab.type(css("textarea"), "Exact 79.684\nFine 18.4001")
+  expect tab.is_visible("1 radius will be rounded to 0.001 mm.")
+  tab.click("Save 2 plates")
+  expect tab.texts(css(".rack li")) == ["Fine 18.400", "Exact 79.684"]
+  expect tab.texts(css(".choice .summary")).first()
+    == "Surface 5 to plate Exact R 79.684 · effect 0.000 mm"
+  expect tab.texts(css("#plate-gauge .figure")) == ["5"]
+  tab.click("Undo")
+  expect tab.count(css(".rack li")) == 50
+}
+
+test "a surface keeps its radius when its plate leaves the rack, and the plate has to be made" {
+  tab = open_tab("/")
+  tab.click("Accept Surface 4 to plate A8")
+  tab.click("Edit plates")
+  tab.type(css("textarea"), "")
+  tab.click("Save 0 plates")
+  expect tab.texts(css(".hold b")) == ["New plate"]
+  expect tab.texts(css("#to-make b")).has("R 20.320")
+}
+
+test "a list with a mistake can't be saved, and cancelling forgets it" {
+  tab = open_tab("/")
+  tab.click("Edit plates")
+  tab.type(css("textarea"), "A 20\nB 2o")
+  expect tab.is_visible("Line 2: “2o” isn’t a radius from 0.001 to 100000 mm.")
+  expect tab.is_disabled("Save 1 plate")
+  tab.click("Cancel")
+  tab.click("Edit plates")
+  expect tab.is_enabled("Save 50 plates")
+}
+
+test "a list can come from a file, unless that isn't text" {
+  tab = open_tab("/")
+  tab.add_file("plates.csv", "text/csv", "Name,Radius\nK1,22\nK2,80\n".bytes)
+  tab.add_file("photo.png", "image/png", [0x89, 0xff, 0xfe])
+  tab.click("Edit plates")
+  tab.drop_files(css(".drop-zone"), ["photo.png"])
+  expect tab.is_visible("That isn’t a text or CSV file of up to 1 MB.")
+  tab.drop_files(css(".drop-zone"), ["plates.csv"])
+  tab.click("Save 2 plates")
+  expect tab.texts(css(".rack li")) == ["K1 22.000", "K2 80.000"]
+}
