@@ -12,8 +12,11 @@ pub type PlateRadius = Mm where 0 < it <= 100_000
 
 pub type Length = Mm where 0 <= it <= 10_000
 pub type Diameter = Mm where 0 < it <= 10_000
-pub type Index = Decimal(5) where 1 < it <= 5
-pub type Percent = Decimal(2) where 0 < it <= 50
+
+pub type FivePlaces = Decimal(5)
+pub type TwoPlaces = Decimal(2)
+pub type Index = FivePlaces where 1 < it <= 5
+pub type Percent = TwoPlaces where 0 < it <= 50
 
 pub const max_surfaces = 40
 

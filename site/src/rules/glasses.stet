@@ -1,5 +1,6 @@
 // Common optical glasses, with their refractive indices in the yellow light of helium's d line.
-import ./design { Glass }
+import ./design { FivePlaces, Glass, Index }
+import ./pasted
 
 pub const n_bk7 = Glass { name: "N-BK7", index: 1.5168 }
 pub const n_sk2 = Glass { name: "N-SK2", index: 1.60738 }
@@ -7,3 +8,58 @@ pub const n_sk16 = Glass { name: "N-SK16", index: 1.62041 }
 pub const f2 = Glass { name: "F2", index: 1.62004 }
 pub const f5 = Glass { name: "F5", index: 1.60342 }
 pub const sf5 = Glass { name: "SF5", index: 1.6727 }
+
+pub const catalogue: List<Glass> = [
+  Glass { name: "CaF2", index: 1.43385 },
+  Glass { name: "Silica", index: 1.45846 },
+  Glass { name: "N-FK5", index: 1.48749 },
+  n_bk7,
+  Glass { name: "N-K5", index: 1.52249 },
+  Glass { name: "N-BAK4", index: 1.56883 },
+  Glass { name: "N-BAK1", index: 1.5725 },
+  f5,
+  n_sk2,
+  Glass { name: "N-SK4", index: 1.61272 },
+  f2,
+  n_sk16,
+  Glass { name: "SF2", index: 1.64769 },
+  Glass { name: "N-LAK22", index: 1.65113 },
+  Glass { name: "N-BAF10", index: 1.67003 },
+  sf5,
+  Glass { name: "N-LAK9", index: 1.691 },
+  Glass { name: "N-SF10", index: 1.72828 },
+  Glass { name: "N-LAF2", index: 1.74397 },
+  Glass { name: "N-SF11", index: 1.78472 },
+  Glass { name: "N-SF6", index: 1.80518 },
+  Glass { name: "N-LASF9", index: 1.85025 },
+]
+
+pub fn is_air(text: Str) -> Bool { text.is_blank() or text.trim().equals_no_case_ascii("air") }
+
+// Reads a name from the catalogue, an index, or any name and then its index.
+pub fn read(text: Str) -> Glass? {
+  typed = text.trim()
+  if catalogue.first_where(glass => glass.name.equals_no_case_ascii(typed)) is some(glass) {
+    return glass
+  }
+
+  (before, last_word) = typed.cut_last(' ')
+  index = try Index.of(try FivePlaces.from_float(try pasted.number(last_word else typed), :half_up))
+  Glass { name: if last_word is none { "Glass" } else { before.trim() }, index }
+}
+
+pub fn write(glass: Glass) -> Text {
+  if catalogue.has(glass) { glass.name } else { "{glass.name} {glass.index}" }
+}
+
+test "a glass is a known name, an index, or both" {
+  expect read(" n-bk7 ") == n_bk7
+  expect read("1,5") == Glass { name: "Glass", index: 1.5 }
+  expect read("F2 melt 9 1.6203") == Glass { name: "F2 melt 9", index: 1.6203 }
+  expect read(each("Unknown", "1", "0.9", "Lead 7", "")) is none
+}
+
+test "a glass reads back as it was written" (index: Index) {
+  glass = Glass { name: each("Glass", "N-BK7", "Old crown"), index }
+  expect read(write(glass)) == glass
+}

@@ -1,0 +1,169 @@
+// A design while it's being edited. It's all text, since a half-typed number isn't a number yet.
+import ./design { Design, Diameter, Length, Limits, Percent, PlateRadius, Radius, Surface }
+import ./fitting { Accepted, Fitting }
+import ./glasses
+import ./paraxial
+import ./pasted
+
+// A row carries its accepted plate with it, whatever is added or removed around it.
+pub data Row {
+  id: Int = 0,
+  radius: Text = "",
+  thickness: Text = "",
+  glass: Text = "",
+  diameter: Text = "",
+  plate: PlateRadius? = none,
+}
+
+pub data Draft {
+  name: Text,
+  rows: List<Row>,
+  beam: Text,
+  tolerance: Text,
+  min_edge: Text,
+  max_edge: Text,
+}
+
+// A mistake in a `row`'s field has that row's position.
+pub data Mistake { message: Text, field: Text = "", row: Int? = none }
+
+pub fn Draft.of(fitting: Fitting) -> Draft {
+  (drawn, limits) = (fitting.design, fitting.design.limits)
+  Draft {
+    name: drawn.name,
+    rows: List.filled_by(
+      drawn.surfaces.size,
+      at => row_of(at, drawn.surfaces[at], fitting.accepted[at]),
+    ),
+    beam: short(drawn.beam),
+    tolerance: short(limits.focal_tolerance),
+    min_edge: short(limits.min_edge),
+    max_edge: if limits.max_edge is some(most) { short(most) } else { "" },
+  }
+}
+
+fn row_of(id: Int, surface: Surface, plate: PlateRadius?) -> Row {
+  Row {
+    id,
+    radius: if surface.is_flat() { "flat" } else { short(surface.radius) },
+    thickness: short(surface.thickness),
+    glass: if surface.glass is some(glass) { glasses.write(glass) } else { "air" },
+    diameter: short(surface.diameter),
+    plate,
+  }
+}
+
+// A number without its trailing zeros.
+fn short<D: Decimal>(number: D) -> Text { "{F64(number.units) / F64(10).powi(D.places)}" }
+
+// Adds a flat surface behind the one at `at`, as wide as that one.
+pub fn Draft.insert_after(edit self, at: Int, glass: Str = "air") {
+  id = (@rows.map(row => row.id).max() else 0) + 1
+  @rows.insert(at + 1, Row {
+    id,
+    radius: "flat",
+    thickness: "2",
+    glass,
+    diameter: @rows[at].diameter,
+  })
+}
+
+// Adds a plain window behind the lens, to be given its curves.
+pub fn Draft.add_element(edit self) {
+  last = @rows.size - 1
+  (@rows[last].thickness, @rows[last].glass) = ("5", "air")
+  @insert_after(last, glass: glasses.n_bk7.name)
+  @insert_after(last + 1)
+}
+
+// Fails with the first Mistake.
+pub fn Draft.read(self) -> Fitting {
+  // No edit changes the plate of a surface that's still there.
+  claim if succeeds { result.accepted == @rows.map(row => row.plate) }
+
+  if @name.is_blank() {
+    fail Mistake { message: "Give the design a name.", field: "name" }
+  }
+
+  if not (2 <= @rows.size <= design.max_surfaces) {
+    fail Mistake { message: "A lens has from 2 to {design.max_surfaces} surfaces." }
+  }
+
+  surfaces = List.filled_by(@rows.size, at => read_surface(@rows, at))
+  if not (paraxial.focal_length(surfaces).abs() <= 1e6) {
+    fail Mistake {
+      message: "This lens has no focal length to restore, since it doesn’t bend the light.",
+    }
+  }
+
+  beam = read_diameter(@beam)
+    else fail Mistake { message: "The beam has to be from 0.001 to 10000 mm.", field: "beam" }
+  drawn = Design { name: @name.trim(), surfaces, beam, limits: @read_limits() }
+  accepted: Accepted = @rows.map(row => row.plate)
+  if not fitting.suits(drawn, accepted) {
+    fail Mistake { message: "A surface that has a plate can’t be flat." }
+  }
+
+  Fitting.of(drawn, accepted)
+}
+
+fn Draft.read_limits(self) -> Limits {
+  focal_tolerance = read_percent(@tolerance) else fail Mistake {
+    message: "The tolerance has to be from 0.01 to 50%, to two places.",
+    field: "tolerance",
+  }
+
+  min_edge = read_length(@min_edge) else fail Mistake {
+    message: "The thinnest edge has to be from 0 to 10000 mm.",
+    field: "min_edge",
+  }
+
+  if @max_edge.is_blank() { return Limits { focal_tolerance, min_edge } }
+  if read_length(@max_edge) is some(max_edge) and max_edge >= min_edge {
+    return Limits { focal_tolerance, min_edge, max_edge }
+  }
+
+  fail Mistake {
+    message: "The thickest edge has to be blank, or from the thinnest to 10000 mm.",
+    field: "max_edge",
+  }
+}
+
+// Air lies behind the last surface, whatever its row says.
+fn read_surface(rows: [Row], at: Int) -> Surface {
+  (row, is_last) = (rows[at], at == rows.size - 1)
+  radius = read_radius(row.radius)
+    else fail mistake(at, "radius", "needs a radius of up to 100000 mm, or “flat”")
+  thickness = (if is_last { some(Length(0)) } else { read_length(row.thickness) })
+    else fail mistake(at, "thickness", "needs a thickness from 0 to 10000 mm")
+  has_glass = not is_last and not glasses.is_air(row.glass)
+  glass = if has_glass { glasses.read(row.glass) } else { none }
+  if has_glass and glass is none {
+    fail mistake(at, "glass", "needs a known glass, or an index such as 1.5168")
+  }
+
+  if not has_glass and (at == 0 or glasses.is_air(rows[at - 1].glass)) {
+    fail mistake(at, "glass", "has air on both sides")
+  }
+
+  diameter = read_diameter(row.diameter)
+    else fail mistake(at, "diameter", "needs a diameter from 0.001 to 10000 mm")
+  Surface { radius, thickness, glass, diameter }
+}
+
+fn mistake(at: Int, field: Str, complaint: Str) -> Mistake {
+  Mistake { message: "Surface {at + 1} {complaint}.", field, row: at }
+}
+
+pub fn read_radius(text: Str) -> Radius? {
+  if text.trim().lower_ascii() is "flat" | "plano" | "inf" | "infinity" | "∞" { return 0 }
+  Radius.of(try pasted.length(text))
+}
+
+fn read_length(text: Str) -> Length? { Length.of(try pasted.length(text)) }
+
+fn read_diameter(text: Str) -> Diameter? { Diameter.of(try pasted.length(text)) }
+
+fn read_percent(text: Str) -> Percent? {
+  Percent.of(try design.TwoPlaces.read(text.trim().replace(",", ".")))
+}

@@ -1,0 +1,57 @@
+import ./fitting { Substitution }
+import ./samples
+
+fn triplet() -> Draft { Draft.of(Fitting(samples.triplet)) }
+
+fn complaint(draft: Draft) -> Text {
+  _ = draft.read() catch mistake { return mistake.message }
+  ""
+}
+
+test "a design that isn't edited reads back the same" {
+  for sample in samples.designs { expect Draft.of(Fitting(sample)).read() == Fitting(sample) }
+}
+
+test "a plate stays with its surface when others are added, removed or changed" {
+  var fitted = Fitting(samples.triplet)
+  expect fitted.accept(Substitution { surfaces: [3], radius: 20.32 })
+  var draft = Draft.of(fitted)
+  draft.add_element()
+  _ = draft.rows.remove(0)
+  _ = draft.rows.remove(0)
+  draft.rows[0].glass = "N-SF11"
+  edited = draft.read()
+  expect edited.accepted == [none, 20.32, none, none, none, none]
+  expect edited.revised[1].radius == 20.32
+}
+
+test "each mistake in a row names its surface" {
+  var draft = triplet()
+  draft.rows[4].diameter = "0"
+  expect complaint(draft) == "Surface 5 needs a diameter from 0.001 to 10000 mm."
+  draft.rows[2].glass = ""
+  expect complaint(draft) == "Surface 3 has air on both sides."
+  draft.rows[2].glass = "cheese"
+  expect complaint(draft) == "Surface 3 needs a known glass, or an index such as 1.5168."
+  draft.rows[1].thickness = "-1"
+  expect complaint(draft) == "Surface 2 needs a thickness from 0 to 10000 mm."
+  draft.rows[0].radius = ""
+  expect complaint(draft) == "Surface 1 needs a radius of up to 100000 mm, or “flat”."
+}
+
+test "limits that make no sense are refused" {
+  expect Draft { ..triplet(), tolerance: each("", "0", "0.005", "51") }.read() fails Mistake {
+    field: "tolerance",
+    ..,
+  }
+
+  expect Draft { ..triplet(), min_edge: "-1" }.read() fails Mistake { field: "min_edge", .. }
+  expect Draft { ..triplet(), max_edge: "1.4" }.read() fails Mistake { field: "max_edge", .. }
+}
+
+test "a lens of flats is refused" {
+  var draft = triplet()
+  for edit row in draft.rows { row.radius = "Infinity" }
+  expect complaint(draft)
+    == "This lens has no focal length to restore, since it doesn’t bend the light."
+}
