@@ -41,7 +41,12 @@ view Page() {
     <div class="bench">
       <div class="lens">
         <Gauges fitting={bench.current} plates={bench.plates}/>
-        <Drawing fitting={bench.current} plates={bench.plates}/>
+        <Drawing
+          fitting={bench.current}
+          plates={bench.plates}
+          highlighted={attention.highlighted}
+          on.pick={attention.pick(value)}
+        />
         <Curves/>
       </div>
       <Choices/>

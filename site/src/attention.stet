@@ -16,16 +16,18 @@ pub live listed: List<Offer> = if @surface is some(at) {
 
 pub live weighed: Offer? = @listed.first_where(offer => offer.substitution == @pointed_at)
 
+pub live highlighted: List<Int> = match (@weighed, @surface) {
+  (some(offer), _) => offer.substitution.surfaces
+  (none, some(at)) => [at]
+  (none, none) => []
+}
+
 // Picking a surface a second time lets it go.
 pub fn pick(at: Int?) {
   @picked = if at == @picked { none } else { at }
 }
 
 pub fn point_at(substitution: Substitution?) { @pointed_at = substitution }
-
-pub fn is_highlighted(at: Int) -> Bool {
-  if @weighed is some(offer) { offer.substitution.surfaces.has(at) } else { @surface == at }
-}
 
 // After any change to the lens, the list goes back to showing every surface.
 task start_afresh {

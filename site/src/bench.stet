@@ -47,6 +47,8 @@ pub fn release(surface: Int) { change(job => job.fitting.release(surface)) }
 
 pub fn release_all() { change(job => job.fitting = Fitting(job.fitting.design)) }
 
+pub fn put_on_bench(lens: Fitting) { change(job => job.fitting = copy lens) }
+
 pub fn set_plates(rack: Rack) { change(job => job.plates = copy rack) }
 
 pub fn undo() {

@@ -56,10 +56,11 @@ pub fn suits(design: Design, accepted: Accepted) -> Bool {
   true
 }
 
-pub fn Fitting.new(design: Design) -> Fitting {
+pub fn Fitting.new(take design: Design) -> Fitting {
   claim result.design == design and result.accepted.all(plate => plate is none)
 
-  Fitting.of(design, List.filled(design.surfaces.size, none))
+  accepted: Accepted = List.filled(design.surfaces.size, none)
+  Fitting.of(design, accepted)
 }
 
 pub fn Fitting.of(take design: Design, take accepted: Accepted) -> Fitting {

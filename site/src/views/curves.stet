@@ -52,7 +52,7 @@ pub view Curves() {
 view Number(at: Int) {
   <button
     class="plain number-badge"
-    class.highlighted={attention.is_highlighted(at)}
+    class.highlighted={attention.highlighted.has(at)}
     aria-label="Plates for surface {at + 1}"
     aria-pressed={attention.surface == at}
     disabled={not bench.current.is_free(at)}

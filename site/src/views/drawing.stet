@@ -1,5 +1,4 @@
 // The lens from the side, with light passing through it.
-import ../attention
 import ../rules/fitting { Fitting }
 import ../rules/paraxial
 import ../rules/rack { Plate }
@@ -9,7 +8,7 @@ import ./standing { Standing }
 
 const ray_count = 9
 
-pub view Drawing(fitting: Fitting, plates: [Plate]) {
+pub view Drawing(fitting: Fitting, plates: [Plate], highlighted: [Int] = [], on.pick: Int) {
   // The frame follows the drawn design, so that it holds still while the curves move.
   live frame = sketch.frame_for(fitting.design.surfaces)
   live lens = fitting.revised
@@ -29,13 +28,28 @@ pub view Drawing(fitting: Fitting, plates: [Plate]) {
       <polyline class="ray" points={@frame.plot(@frame.ray(@lens, height))}/>
     }
     for at in 0..@lens.size {
-      <Face fitting={fitting} frame={@frame} at={at} standing={standing.of(fitting, plates, at)}/>
+      <Face
+        fitting={fitting}
+        frame={@frame}
+        at={at}
+        standing={standing.of(fitting, plates, at)}
+        is_highlighted={highlighted.has(at)}
+        on.pick={on.pick(at)}
+      />
     }
     <Focus fitting={fitting} frame={@frame}/>
   </svg>
 }
 
-view Face(fitting: Fitting, frame: Frame, at: Int, standing: Standing) {
+// A click here is only a short cut. The table of surfaces has a button that does the same.
+view Face(
+  fitting: Fitting,
+  frame: Frame,
+  at: Int,
+  standing: Standing,
+  is_highlighted: Bool,
+  on.pick,
+) {
   lens = fitting.revised
 
   if at >= lens.size { return }
@@ -46,9 +60,10 @@ view Face(fitting: Fitting, frame: Frame, at: Int, standing: Standing) {
 
   <g
     class="face"
-    class.highlighted={attention.is_highlighted(at)}
+    role="presentation"
+    class.highlighted={is_highlighted}
     data-standing={standing}
-    on.click={attention.pick(at)}
+    on.click={on.pick()}
   >
     <polyline
       class="leader"

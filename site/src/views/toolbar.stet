@@ -1,8 +1,11 @@
 // The top of the page: what it is, which lens is on the bench, and what can be done with that.
 import icons { Icon }
 import ../bench
+import ./editor { DesignEditor }
 
 pub view Toolbar() {
+  var is_editing = false
+
   <header class="toolbar">
     <hgroup>
       <h1>"Lens Curves and Shop Gauges"</h1>
@@ -38,6 +41,10 @@ pub view Toolbar() {
       >
         "Release all"
       </button>
+      <button class="primary" on.click={@is_editing = true}>
+        <Icon name={icons.pencil}/>"Edit design"
+      </button>
     </div>
   </header>
+  if @is_editing { <DesignEditor on.close={@is_editing = false}/> }
 }

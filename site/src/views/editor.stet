@@ -1,0 +1,103 @@
+// The dialog in which a design and its limits are edited.
+import icons { Icon }
+import widgets/dialog
+import ../bench
+import ../rules/design
+import ../rules/draft { Draft, Mistake }
+import ../rules/fitting { Fitting }
+import ../rules/limits
+import ./drawing { Drawing }
+import ./editor_rows { SurfaceRows }
+import ./words
+
+type Reading = lens(Fitting) | mistake(Mistake)
+
+fn reading_of(edited: Draft) -> Reading {
+  :lens(edited.read() catch mistake { return :mistake(mistake) })
+}
+
+pub view DesignEditor(on.close) {
+  var opened_on = bench.current
+  var edited = Draft.of(bench.current)
+  live reading = reading_of(@edited)
+  live mistake: Mistake? = if @reading is :mistake(found) { found } else { none }
+
+  fn save() {
+    :lens(lens) = @reading else return
+    bench.put_on_bench(lens)
+    on.close()
+  }
+
+  <dialog.AlertDialog class="editor" aria-label="Edit the design" on.close={on.close()}>
+    <form on.submit={save()}>
+      <h2>"The design, as drawn"</h2>
+      <Settings edited={edit @edited} faulty={@mistake?.field else ""}/>
+      <SurfaceRows edited={edit @edited} mistake={@mistake}/>
+      <div class="row">
+        <button
+          type="button"
+          class="small"
+          disabled={@edited.rows.size + 2 > design.max_surfaces}
+          on.click={@edited.add_element()}
+        >
+          <Icon name={icons.plus}/>"Add an element"
+        </button>
+        <small class="muted">
+          "Lengths are in mm. A radius is positive if its centre is to the right."
+        </small>
+      </div>
+      if bench.current != @opened_on {
+        <p class="alert warning">
+          "Another tab has changed this job. Saving will replace its changes."
+        </p>
+      }
+      <footer>
+        <Verdict reading={@reading}/>
+        <button type="button" on.click={on.close()}>"Cancel"</button>
+        <button class="primary" disabled={@mistake is not none}>"Save design"</button>
+      </footer>
+    </form>
+  </dialog.AlertDialog>
+}
+
+view Settings(edit edited: Draft, faulty: Str) {
+  <div class="settings">
+    <label>"Name" <input aria-invalid={faulty == "name"} value={edit @edited.name}/></label>
+    <Number label="Beam, mm" text={edit @edited.beam} is_faulty={faulty == "beam"}/>
+    <Number
+      label="Focal length ± %"
+      text={edit @edited.tolerance}
+      is_faulty={faulty == "tolerance"}
+    />
+    <Number label="Thinnest edge" text={edit @edited.min_edge} is_faulty={faulty == "min_edge"}/>
+    <Number
+      label="Thickest edge"
+      text={edit @edited.max_edge}
+      is_faulty={faulty == "max_edge"}
+      placeholder="No limit"
+    />
+  </div>
+}
+
+view Number(label: Str, edit text: Text, is_faulty: Bool, ...input) {
+  <label>
+    {label} <input inputmode="decimal" aria-invalid={is_faulty} value={edit @text} .../>
+  </label>
+}
+
+view Verdict(reading: Reading) {
+  <div class="verdict">
+    <div class="preview">
+      if reading is :lens(lens) { <Drawing fitting={lens} plates={bench.plates}/> }
+    </div>
+    <p role="status">
+      match reading {
+        :mistake(mistake) => <span class="danger">{mistake.message}</span>
+        :lens(lens) => {
+          <b>"Focal length {words.mm(limits.target(lens.design))}. "</b>
+          <span class="warning">{words.breaches(lens.design, lens.breaches())}</span>
+        }
+      }
+    </p>
+  </div>
+}

@@ -1,0 +1,85 @@
+import test_tabs { BrowserTab, css, open_tab }
+
+with test_tabs
+
+fn verdict(tab: BrowserTab) -> Text { tab.texts(css("dialog [role=status]:is(p)")).join("") }
+
+test "a designer can turn the example into a lens of her own" {
+  tab = open_tab("/")
+  tab.click("Edit design")
+  for number in reverse 3..=6 { tab.click("Remove surface {number}") }
+  expect tab.is_disabled("Remove surface 1")
+  tab.type("Name", "Magnifier")
+  tab.type("Radius 1", "51")
+  tab.type("Radius 2", "flat")
+  tab.type("Glass 1", "1.5")
+  expect verdict(tab) == "Focal length 102.000 mm."
+  tab.click("Save design")
+  expect tab.texts(css("#revised tbody tr"))
+    == ["1 51.000 3.259 Glass 1.50000 17.000 2.546 to make", "2 flat air 17.000 flat"]
+  expect tab.texts(css(".choice .summary")) == ["Surface 1 to plate B12 R 50.800 · effect 0.400 mm"]
+  expect tab.texts(css(".hold")).last() == "None needed"
+  tab.click("Undo")
+  expect tab.is_visible("Cooke triplet")
+}
+
+test "an accepted surface keeps its plate's radius through a change to the design" {
+  tab = open_tab("/")
+  tab.click("Accept Surface 4 to plate A8")
+  tab.click("Edit design")
+  expect tab.is_disabled("Radius 4") and tab.is_enabled("Radius 3")
+  tab.type("Thickness 2", "7")
+  tab.click("Insert a surface after 1")
+  tab.type("Glass 2", "N-BK")
+  tab.click(css("[role=option]", text: "N-BK7 1.51680"))
+  tab.click("Save design")
+  expect tab.texts(css(".curves .now"))[4] == "20.320"
+  expect tab.texts(css(".face[data-standing=rack]")) == ["5"]
+}
+
+test "a tighter limit refuses plates that were acceptable" {
+  tab = open_tab("/")
+  tab.click("Edit design")
+  tab.type("Thinnest edge", "1.468")
+  tab.type("Thickest edge", "2.453")
+  tab.click("Save design")
+  expect tab.texts(css(".reason")).has("Edge 3–4 is 2.455 mm, over the 2.453 mm limit.")
+  tab.click("Plates for surface 5")
+  expect tab.texts(css(".reason")).has("Edge 1–2 is 1.466 mm, under the 1.468 mm limit.")
+}
+
+test "a design that's out of its own limits can be saved, and the page and the order say so" {
+  tab = open_tab("/")
+  tab.click("Edit design")
+  tab.type("Thickness 1", "3")
+  tab.click("Save design")
+  complaint = "Edge 1–2 is 1.210 mm, under the 1.450 mm limit."
+  expect tab.is_visible("This lens is out of limits. {complaint}")
+  expect tab.count(css("#edge-gauge.breached")) == 1
+    and tab.count(css("#focal-gauge.breached")) == 0
+  expect tab.count(css(".choice button")) == 0
+  tab.click("Copy order")
+  expect (tab.copied() else "").contains("OUT OF LIMITS. {complaint}")
+}
+
+test "a half-filled design can't be saved, and Escape leaves the job alone" {
+  tab = open_tab("/")
+  tab.click("Edit design")
+  tab.click("Add an element")
+  tab.type("Diameter 8", "")
+  expect verdict(tab) == "Surface 8 needs a diameter from 0.001 to 10000 mm."
+  expect tab.attribute("Diameter 8", "aria-invalid") == "true"
+  tab.press_in("Diameter 8", "enter")
+  expect tab.is_disabled("Save design")
+  tab.press("escape")
+  expect tab.count(css("dialog")) == 0 and tab.is_disabled("Undo")
+}
+
+test "the editor warns if another tab changes the job meanwhile" {
+  (tab, other) = (open_tab("/"), open_tab("/"))
+  warning = "Another tab has changed this job. Saving will replace its changes."
+  tab.click("Edit design")
+  expect not tab.is_visible(warning)
+  other.click("Accept Surface 4 to plate A8")
+  expect tab.is_visible(warning)
+}
