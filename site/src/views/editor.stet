@@ -8,6 +8,7 @@ import ../rules/fitting { Fitting }
 import ../rules/limits
 import ./drawing { Drawing }
 import ./editor_rows { SurfaceRows }
+import ./importer { Importer }
 import ./words
 
 type Reading = lens(Fitting) | mistake(Mistake)
@@ -19,6 +20,7 @@ fn reading_of(edited: Draft) -> Reading {
 pub view DesignEditor(on.close) {
   var opened_on = bench.current
   var edited = Draft.of(bench.current)
+  var is_pasting = false
   live reading = reading_of(@edited)
   live mistake: Mistake? = if @reading is :mistake(found) { found } else { none }
 
@@ -42,6 +44,9 @@ pub view DesignEditor(on.close) {
         >
           <Icon name={icons.plus}/>"Add an element"
         </button>
+        <button type="button" class="small" on.click={@is_pasting = true}>
+          <Icon name={icons.clipboard_paste}/>"Paste a prescription"
+        </button>
         <small class="muted">
           "Lengths are in mm. A radius is positive if its centre is to the right."
         </small>
@@ -58,6 +63,9 @@ pub view DesignEditor(on.close) {
       </footer>
     </form>
   </dialog.AlertDialog>
+  if @is_pasting {
+    <Importer on.rows={@edited.rows = value} on.close={@is_pasting = false}/>
+  }
 }
 
 view Settings(edit edited: Draft, faulty: Str) {

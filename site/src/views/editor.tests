@@ -83,3 +83,19 @@ test "the editor warns if another tab changes the job meanwhile" {
   other.click("Accept Surface 4 to plate A8")
   expect tab.is_visible(warning)
 }
+
+test "a pasted prescription replaces the surfaces and their plates" {
+  tab = open_tab("/")
+  tab.click("Accept Surface 2 to plate D8")
+  tab.click("Edit design")
+  tab.click("Paste a prescription")
+  tab.type(css("textarea"), "62.8 4")
+  tab.click("Use these surfaces")
+  expect tab.is_visible("Line 1: give a radius, a thickness, a glass and a diameter.")
+  tab.type(css("textarea"), "62.8 4 N-BK7 20\n-45.7 2.5 SF5 20\n-128.2 97 air 20")
+  tab.click("Use these surfaces")
+  expect verdict(tab) == "Focal length 100.130 mm."
+  tab.click("Save design")
+  expect tab.texts(css(".curves .now")) == ["62.800", "-45.700", "-128.200"]
+  expect tab.texts(css(".hold b")) == []
+}

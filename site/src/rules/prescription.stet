@@ -1,0 +1,112 @@
+// Turns a pasted table of surfaces into a draft's rows. The draft then checks each field.
+import ./design
+import ./draft { Mistake, Row }
+import ./glasses
+import ./pasted { Line }
+
+data Columns {
+  radius: Int,
+  thickness: Int,
+  glass: Int?,
+  index: Int? = none,
+  diameter: Int,
+  is_semi: Bool = false,
+}
+
+// Fails with a Mistake.
+pub fn read(text: Str) -> List<Row> {
+  lines = pasted.lines(text)
+  headings = if lines.first() is some(first) and first.column("radius") is not none {
+    some(columns_named_in(first))
+  } else {
+    none
+  }
+
+  var rows = List<Row>()
+  for line in lines[if headings is none { 0 } else { 1 }..] {
+    row = Row { ..row_of(line, headings else plain_columns(line)), id: line.number }
+    if not is_bare_plane(row, rows) {
+      rows.push(row)
+    } else if rows.size > 0 {
+      lengthen(edit rows[rows.size - 1], row.thickness, line)
+    }
+  }
+
+  if not (2 <= rows.size <= design.max_surfaces) {
+    fail Mistake {
+      message: "A lens has from 2 to {design.max_surfaces} surfaces, and this has {rows.size}.",
+    }
+  }
+
+  if not glasses.is_air(rows[rows.size - 1].glass) {
+    fail Mistake { message: "The last surface has glass behind it, so one seems to be missing." }
+  }
+
+  rows
+}
+
+fn columns_named_in(line: Line) -> Columns {
+  semi = line.cells.find_where(cell => cell.lower_ascii().contains("semi"))
+  (glass, index) = (line.column("glass") else line.column("material"), line.column("index"))
+  if line.column("radius") is some(radius)
+      and line.column("thick") is some(thickness)
+      and (line.column("diam") else semi) is some(diameter)
+      and (glass else index) is not none {
+    return Columns { radius, thickness, glass, index, diameter, is_semi: diameter == semi }
+  }
+
+  fail Mistake { message: "The headings need Radius, Thickness, Glass or Index, and Diameter." }
+}
+
+// A line that's split at its spaces has no cell for air.
+fn plain_columns(line: Line) -> Columns {
+  match line.cells.size {
+    3 => Columns { radius: 0, thickness: 1, glass: none, diameter: 2 }
+    4 => Columns { radius: 0, thickness: 1, glass: 2, diameter: 3 }
+    else => fail Mistake {
+      message: "Line {line.number}: give a radius, a thickness, a glass and a diameter.",
+    }
+  }
+}
+
+fn row_of(line: Line, columns: Columns) -> Row {
+  width = line.cell(columns.diameter)
+  Row {
+    radius: line.cell(columns.radius),
+    thickness: line.cell(columns.thickness),
+    glass: glass_text(line.cell(columns.glass), line.cell(columns.index)),
+    diameter: if columns.is_semi and pasted.number(width) is some(half) {
+      "{2.0 * half}"
+    } else {
+      width
+    },
+  }
+}
+
+// A given index overrides the catalogue's.
+fn glass_text(name: Str, index: Str) -> Text {
+  text = "{name} {index}"
+  if glasses.is_air(text) or pasted.number(name) == 1.0 or pasted.number(index) == 1.0 {
+    return "air"
+  }
+
+  if glasses.read(text) is some(glass) { glasses.write(glass) } else { text.trim() }
+}
+
+// Design programs list the object, the stop and the image as flat surfaces in air.
+fn is_bare_plane(row: Row, earlier: [Row]) -> Bool {
+  draft.read_radius(row.radius) == 0
+    and glasses.is_air(row.glass)
+    and glasses.is_air(earlier.last()?.glass else "")
+}
+
+fn lengthen(edit row: Row, extra: Str, line: Line) {
+  if extra.is_blank() or extra == "-" { return }
+  if pasted.number(row.thickness) is some(before) and pasted.number(extra) is some(after) {
+    row.thickness = "{(before + after).round_to(6)}"
+  } else {
+    fail Mistake {
+      message: "Line {line.number}: the thicknesses on each side of this plane have to be numbers.",
+    }
+  }
+}

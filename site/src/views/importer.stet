@@ -1,0 +1,36 @@
+// The dialog that replaces a draft's surfaces with a pasted table.
+import widgets/dialog
+import ../rules/draft { Mistake, Row }
+import ../rules/prescription
+import ./paste_box { PasteBox, Problems }
+
+pub view Importer(on.rows: List<Row>, on.close) {
+  var text = ""
+  var problems = List<Text>()
+
+  fn use_table() {
+    rows = prescription.read(@text) catch mistake {
+      @problems = [mistake.message]
+      return
+    }
+
+    on.rows(rows)
+    on.close()
+  }
+
+  <dialog.AlertDialog aria-label="Paste a prescription" on.close={on.close()}>
+    <form on.submit={use_table()}>
+      <h2>"Paste a prescription"</h2>
+      <PasteBox
+        label="Surfaces"
+        hint="A radius, a thickness, a glass and a diameter on each line, as in “62.8 4 N-BK7 25.4”, or any table with those headings. These replace the surfaces and their accepted plates."
+        text={edit @text}
+      />
+      <Problems problems={@problems}/>
+      <footer>
+        <button type="button" on.click={on.close()}>"Back"</button>
+        <button class="primary" disabled={@text.is_blank()}>"Use these surfaces"</button>
+      </footer>
+    </form>
+  </dialog.AlertDialog>
+}
