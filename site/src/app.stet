@@ -1,4 +1,5 @@
 // Fits a lens design to the test plates that a workshop already has.
+import widgets/dialog
 import widgets/shortcuts { Command }
 import widgets/toasts
 import widgets/tooltips
@@ -56,6 +57,7 @@ view Page() {
       <Order/>
     </div>
     <Shop/>
+    <dialog.ConfirmDialog/>
     <toasts.ToastList/>
     <tooltips.Tooltips/>
   </main>

@@ -1,6 +1,11 @@
 // The top of the page: what it is, which lens is on the bench, and what can be done with that.
 import icons { Icon }
+import widgets/dialog
+import widgets/menus
 import ../bench
+import ../rules/design { Design }
+import ../rules/fitting { Fitting }
+import ../rules/samples
 import ./editor { DesignEditor }
 
 pub view Toolbar() {
@@ -41,10 +46,38 @@ pub view Toolbar() {
       >
         "Release all"
       </button>
+      <Examples/>
       <button class="primary" on.click={@is_editing = true}>
         <Icon name={icons.pencil}/>"Edit design"
       </button>
     </div>
   </header>
   if @is_editing { <DesignEditor on.close={@is_editing = false}/> }
+}
+
+view Examples() {
+  <menus.Menu>
+    view label() { "Examples" <Icon name={icons.chevron_down}/> }
+    for sample in samples.designs key sample.name {
+      <menus.MenuItem on.click={open_example(sample)}>{sample.name}</menus.MenuItem>
+    }
+  </menus.Menu>
+}
+
+// Undo doesn't outlast a reload, so a design of one's own isn't replaced without asking.
+action open_example(sample: Design) {
+  skip if running
+
+  if not samples.designs.has(bench.current.design) {
+    detail = "This page keeps one design. To keep yours too, download it first."
+    if not await dialog.confirm(
+      "Replace {bench.current.design.name}?",
+      detail: detail,
+      accept: "Replace",
+    ) {
+      return
+    }
+  }
+
+  bench.put_on_bench(Fitting(sample))
 }
