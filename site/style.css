@@ -51,6 +51,7 @@ hgroup p { font-size: 0.8125rem }
 
 @media print {
   .no-print { display: none !important }
+  .bench { grid-template-columns: minmax(0, 1fr) }
   .part { break-inside: avoid }
 }
 

@@ -1,4 +1,4 @@
-import test_tabs { BrowserTab, css, open_blank_tab, open_tab, role }
+import test_tabs { BrowserTab, css, open_tab, role }
 
 with test_tabs
 
@@ -62,4 +62,12 @@ test "Escape goes back to all the surfaces" {
   tab.click("Plates for surface 2")
   tab.press("escape")
   expect tab.is_visible("Best substitution for each surface")
+}
+
+test "the page fits a phone, with no column of the surfaces cut off" {
+  tab = open_tab("/")
+  tab.resize(375, 800)
+  tab.click("Accept Surfaces 1 and 3 to a new plate")
+  expect not tab.overflows_horizontally(css("html"))
+  expect not tab.overflows_horizontally(css(".curves"))
 }

@@ -30,5 +30,6 @@ figure { grid-row: span 2; display: grid; margin: 0 }
 
 .refused { background: transparent; border-style: dashed }
 .refused h3 { color: var(--muted-foreground) }
-.refused .reason, .verdict { color: var(--bad) }
+.refused .reason { color: var(--foreground) }
+.verdict { color: var(--bad) }
 .verdict { display: flex; gap: 0.25rem; align-items: center; font-size: 0.8125rem; font-weight: 600 }

@@ -32,7 +32,7 @@ view Heading() {
       <h2 id="choices-title">"Best substitution for each surface"</h2>
     }
     <p>
-      "Least effect first. Effect is the pull on the focal length, and the other figures are for the lens once it’s refocused. The fewer the rings, the closer the plate."
+      "Least effect first: that’s the pull on the focal length, which the free curves then restore. Click a surface’s number for more plates."
     </p>
   </header>
 }

@@ -104,5 +104,5 @@ test "each plate shows the rings that it would make on its surface" {
   // The sags of 79.684 and 81.28 differ by 5.23 µm at a height of 6.5 mm.
   expect tab.attribute(css(".choice:nth-child(3) figure"), "data-tip")
     == "The plate would show 19 fringes on the surface as it is now"
-  expect tab.count(css(".choice:nth-child(3) circle")) == 5
+  expect tab.count(css(".choice:nth-child(3) circle")) == 3
 }

@@ -23,6 +23,8 @@
 
 .hold { display: flex; gap: 0.75rem; justify-content: space-between; align-items: center; min-width: 8.5rem; color: var(--standing) }
 
+.hold b { max-width: 7rem; overflow: hidden; text-overflow: ellipsis }
+
 .scale { position: relative; height: 2rem; --line: 1.375rem }
 .scale > * { position: absolute; translate: -50% 0 }
 
@@ -34,6 +36,8 @@
 }
 
 .tick { top: 0; font-size: 0.6875rem; line-height: 1; color: var(--muted-foreground) }
+
+.tick span { display: block; max-width: 3rem; overflow: hidden; text-overflow: ellipsis; white-space: nowrap }
 
 .tick::after {
   content: "";
@@ -51,4 +55,12 @@
 
 @media (prefers-reduced-motion: reduce) {
   .dot, .ghost-dot { transition: none }
+}
+
+/* A phone has no room for the drawn radius, which the ring on the scale still shows. */
+@media (max-width: 40rem) {
+  .curves :global(tr > :nth-child(2)) { display: none }
+  .curves :global(tr > *) { padding-inline: 0.375rem !important }
+  .curves :global(.scale-cell) { min-width: 0 }
+  .hold { min-width: 5.25rem; flex-wrap: wrap; gap: 0 0.375rem; font-size: 0.8125rem }
 }

@@ -22,8 +22,8 @@ fn rows_of(fitting: Fitting) -> List<Row> {
 
 const columns = [
   data_table.column("number", "No.", has_data: false),
-  data_table.column("drawn", "Drawn", sortable: false, cell_class: "wide-only"),
-  data_table.column("scale", "Plates within 8%", cell_class: "scale-cell", has_data: false),
+  data_table.column("drawn", "Drawn", sortable: false),
+  data_table.column("scale", "Plates ± 8%", cell_class: "scale-cell", has_data: false),
   data_table.column("revised", "Now", sortable: false),
   data_table.column("hold", "Plate", has_data: false),
 ]
@@ -36,7 +36,7 @@ pub view Curves() {
     data_table.Query { page_size: design.max_surfaces },
   )
 
-  <data_table.Table table={@table} label="Surfaces" class="curves" cards={false}>
+  <data_table.Table table={@table} label="Surfaces" class="curves no-print" cards={false}>
     view cell(row, field) {
       match field {
         "number" => <Number at={row.at}/>
@@ -81,7 +81,9 @@ view Scale(row: Row) {
     data-standing={standing.of(bench.current, bench.plates, row.at)}
   >
     for tick in scale.ticks(centre, bench.plates) key tick.radius {
-      <span class="tick" style.left="{tick.percent.round_to(1)}%">{tick.label else ""}</span>
+      <span class="tick" style.left="{tick.percent.round_to(1)}%">
+        <span>{tick.label else ""}</span>
+      </span>
     }
     <span class="ring"></span>
     if foreseen(row) is some(radius) and PlateRadius.of(radius.abs()) is some(next) {

@@ -1,5 +1,6 @@
 .drawing {
   color-scheme: dark;
+  print-color-adjust: exact;
   display: block;
   width: 100%;
   background: radial-gradient(120% 140% at 20% 30%, #16303c, #0a141b);

@@ -5,3 +5,8 @@
 .last { padding-inline: 0.75rem }
 .index { margin-inline-start: auto; padding-inline-start: 1rem }
 .buttons { display: flex }
+
+@media (max-width: 40rem) {
+  .rows :global(tr > *) { padding-inline: 0.1875rem !important }
+  .rows :global(input) { min-width: 4.5rem; padding-inline: 0.375rem }
+}

@@ -14,7 +14,7 @@ const columns = [
   data_table.column("number", "No.", has_data: false),
   data_table.column("radius", "Radius", has_data: false),
   data_table.column("thickness", "Thickness", has_data: false),
-  data_table.column("glass", "Then", has_data: false),
+  data_table.column("glass", "Glass", has_data: false),
   data_table.column("diameter", "Diameter", has_data: false),
   data_table.actions_column("Actions", width: 84),
 ]

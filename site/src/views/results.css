@@ -3,7 +3,7 @@ ul:empty { display: none }
 
 li {
   display: grid;
-  grid-template-columns: auto 5.5rem 1fr;
+  grid-template-columns: auto minmax(4.75rem, auto) 1fr;
   gap: 0.625rem;
   align-items: center;
   font-size: 0.875rem;
@@ -20,3 +20,10 @@ li::before {
 
 li span { color: var(--muted-foreground) }
 h3 { margin: 0.5rem 0 0; font-size: 0.9375rem }
+
+.lines :global(td) { height: 2.125rem; padding-block: 0.25rem }
+
+@media (max-width: 40rem) {
+  .lines { font-size: 0.8125rem }
+  .lines :global(tr > *) { padding-inline: 0.375rem !important }
+}

@@ -18,7 +18,7 @@ const columns = [
   data_table.column("number", "No.", sortable: false),
   data_table.column("radius", "Radius", sortable: false, numeric: true),
   data_table.column("thickness", "Thickness", sortable: false, numeric: true),
-  data_table.column("glass", "Then", sortable: false),
+  data_table.column("glass", "Glass", sortable: false),
   data_table.column("index", "Index", sortable: false, numeric: true),
   data_table.column("diameter", "Diameter", sortable: false, numeric: true),
   data_table.column("edge", "Edge", sortable: false, numeric: true),
@@ -48,7 +48,7 @@ pub view RevisedDesign() {
         </button>
       </div>
     </header>
-    <data_table.Table table={@table} label="Revised design" cards={false}/>
+    <data_table.Table table={@table} label="Revised design" class="lines" cards={false}/>
   </section>
 }
 
@@ -92,7 +92,7 @@ pub view Order() {
 }
 
 fn new_plate_text(need: Need) -> Text {
-  "{words.surfaces(need.surfaces)}, at least {need.diameter(@lens).to_fixed(1)} mm across"
+  "{words.surfaces(need.surfaces)}, Ø {need.diameter(@lens).ceil()} mm or more"
 }
 
 fn stock_plate_text(need: Need) -> Text {

@@ -31,9 +31,9 @@ test "the revised design gives every surface, with its edge and its plate" {
 test "the order lists a shared plate once, large enough for its wider surface" {
   tab = fitted_tab()
   expect tab.texts(css("#to-make li")) == [
-    "R 22.113 Surfaces 1 and 3, at least 17.0 mm across",
-    "R 79.578 Surface 5, at least 13.0 mm across",
-    "R 18.280 Surface 6, at least 13.0 mm across",
+    "R 22.113 Surfaces 1 and 3, Ø 17 mm or more",
+    "R 79.578 Surface 5, Ø 13 mm or more",
+    "R 18.280 Surface 6, Ø 13 mm or more",
   ]
   expect tab.texts(css("#in-stock li"))
     == ["R 457.200 Surface 2, plate D8", "R 20.320 Surface 4, plate A8"]
@@ -47,9 +47,9 @@ test "the order can be copied" {
     Focal length 50.020 mm, back focus 42.623 mm
 
     Plates to make: 3
-    R 22.113: Surfaces 1 and 3, at least 17.0 mm across
-    R 79.578: Surface 5, at least 13.0 mm across
-    R 18.280: Surface 6, at least 13.0 mm across
+    R 22.113: Surfaces 1 and 3, Ø 17 mm or more
+    R 79.578: Surface 5, Ø 13 mm or more
+    R 18.280: Surface 6, Ø 13 mm or more
 
     Plates from the rack: 2
     R 457.200: Surface 2, plate D8

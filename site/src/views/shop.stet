@@ -10,7 +10,7 @@ pub view Shop() {
   var is_editing = false
   live in_use = Set.of(order.in_stock(bench.current.revised, bench.plates).map(need => need.radius))
 
-  <section class="part no-print" aria-labelledby="shop-title">
+  <section id="shop" class="part no-print" aria-labelledby="shop-title">
     <header>
       <hgroup>
         <h2 id="shop-title">"The shop’s plates"</h2>

@@ -17,7 +17,9 @@ pub view Toolbar() {
       <p>
         "Fit "
         <strong>{bench.current.design.name}</strong>
-        " to the test plates that the shop already has."
+        " to "
+        <a href="#shop">"the shop’s {bench.plates.size.with_noun("test plate", "test plates")}"</a>
+        ", so that fewer have to be made."
       </p>
     </hgroup>
     <div class="row no-print">
@@ -56,7 +58,7 @@ pub view Toolbar() {
 }
 
 view Examples() {
-  <menus.Menu>
+  <menus.Menu class="ghost">
     view label() { "Examples" <Icon name={icons.chevron_down}/> }
     for sample in samples.designs key sample.name {
       <menus.MenuItem on.click={open_example(sample)}>{sample.name}</menus.MenuItem>

@@ -22,7 +22,7 @@ test "a symmetrical lens stays symmetrical, and its twin surfaces share plates" 
   expect tab.texts(css("#plate-gauge .figure")) == ["3"]
   tab.click("Accept Surfaces 3 and 4 to plate B7")
   expect tab.texts(css("#to-make span"))
-    == ["Surfaces 1 and 6, at least 24.0 mm across", "Surfaces 2 and 5, at least 24.0 mm across"]
+    == ["Surfaces 1 and 6, Ø 24 mm or more", "Surfaces 2 and 5, Ø 24 mm or more"]
 }
 
 test "an example replaces a designer's own lens only if she agrees" {
