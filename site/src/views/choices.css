@@ -28,6 +28,9 @@ figure { grid-row: span 2; display: grid; margin: 0 }
 .outcome, .reason { grid-column: -3 / -1 }
 .outcome { display: flex; flex-wrap: wrap; gap: 0 0.875rem }
 
+.choice .soft, .choice .soft b { color: var(--new); font-weight: 600 }
+.dead-end { margin: 0; font-size: 0.875rem }
+
 .refused { background: transparent; border-style: dashed }
 .refused h3 { color: var(--muted-foreground) }
 .refused .reason { color: var(--foreground) }

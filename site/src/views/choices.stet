@@ -14,7 +14,13 @@ import ./words
 pub view Choices() {
   <section class="choices no-print" aria-labelledby="choices-title" tabindex="-1">
     <Heading/>
-    if attention.listed.is_empty() { <NothingLeft/> }
+    if attention.listed.is_empty() {
+      <NothingLeft/>
+    } else if not bench.ranked.any(offer => offer.is_acceptable()) {
+      <p class="alert dead-end">
+        "No plate that’s left keeps the lens within its limits. Order what remains, or release a surface and try another way."
+      </p>
+    }
     <ol>
       for offer in attention.listed key (offer.substitution.surfaces, offer.substitution.radius) {
         <Choice offer={offer}/>
@@ -93,11 +99,21 @@ view Choice(offer: Offer) {
 
 view Outcome(offer: Offer) {
   lens = offer.outcome.revised
-  blur = rays.blur(lens, F64(offer.outcome.design.beam))
+  drawn = offer.outcome.design
+  blur = rays.blur(lens, F64(drawn.beam))
+
+  // The limits say nothing of sharpness, so a plate that spoils it is pointed out.
+  is_soft = rays.blur(drawn.surfaces, F64(drawn.beam)) is some(at_first)
+    and (blur else F64.infinity()) > 1.5 * at_first
 
   <p class="outcome">
     <span>"Focal " <b>{paraxial.focal_length(lens).to_fixed(3)}</b></span>
     if shape.edges(lens).min() is some(edge) { <span>"Edge " <b>{edge.to_fixed(3)}</b></span> }
-    <span>"Blur " <b>{words.blur(blur)}</b></span>
+    <span
+      class.soft={is_soft}
+      data-tip={if is_soft { some("Over half as much again as the drawn lens has") } else { none }}
+    >
+      "Blur " <b>{words.blur(blur)}</b>
+    </span>
   </p>
 }

@@ -106,3 +106,24 @@ test "each plate shows the rings that it would make on its surface" {
     == "The plate would show 19 fringes on the surface as it is now"
   expect tab.count(css(".choice:nth-child(3) circle")) == 3
 }
+
+test "a plate that spoils the sharpness is pointed out" {
+  tab = open_tab("/")
+  expect tab.texts(css(".soft")) == ["Blur 6.7 µm"]
+}
+
+test "when no plate that's left is acceptable, the list says what to do" {
+  tab = open_tab("/")
+  for choice in [
+    "Surfaces 1 and 3 to a new plate",
+    "Surface 4 to plate A8",
+    "Surface 2 to plate D8",
+  ] {
+    tab.click("Accept {choice}")
+  }
+
+  expect tab.count(css(".dead-end")) == 0
+  tab.click("Accept Surface 5 to plate C6")
+  expect tab.has_text(css(".dead-end"), "Order what remains, or release a surface")
+  expect tab.texts(css(".reason")) == ["Focal length 50.375 mm, outside 49.772 to 50.272 mm."]
+}
