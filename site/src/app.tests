@@ -71,3 +71,29 @@ test "the page fits a phone, with no column of the surfaces cut off" {
   expect not tab.overflows_horizontally(css("html"))
   expect not tab.overflows_horizontally(css(".curves"))
 }
+
+test "clicking and typing at random breaks nothing" {
+  set_time_limit(120s)
+  open_tab("/").run_random_steps(80)
+}
+
+test "the largest lens can be fitted to a large rack" {
+  set_time_limit(120s)
+  tab = open_tab("/")
+  tab.click("Edit plates")
+  tab.type(css("textarea"), "")
+  tab.paste(css("textarea"), List.filled_by(2000, n => "P{n} {100 + n}.5").join("\n"))
+  tab.click("Save 2,000 plates")
+  tab.click("Edit design")
+  tab.click("Paste a prescription")
+  tab.paste(
+    css("textarea"),
+    List.filled_by(20, n => "{900 + 17 * n} 3 F2 30\n{-700 - 23 * n} 1 air 30").join("\n"),
+  )
+  tab.click("Use these surfaces")
+  expect tab.is_disabled("Add an element")
+  tab.click("Save design")
+  expect tab.count(css(".curves .now")) == 40
+  tab.click(css(".choice:first-child button"))
+  expect tab.count(css(".hold b")) >= 1
+}

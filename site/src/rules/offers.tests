@@ -55,3 +55,8 @@ test "a new plate that has been accepted is offered to the other surfaces" {
   expect offers.map(offer => offer.substitution.surfaces[0]).sorted() == [1, 3, 4, 5]
   expect offers.all(offer => offer.substitution.radius == 22.1)
 }
+
+test "any design and any rack can be ranked" (drawn: design.Design, plates: List<Plate>) {
+  offers = ranked(Fitting(drawn), plates)
+  expect Set.of(offers.map(offer => offer.substitution)).size == offers.size
+}

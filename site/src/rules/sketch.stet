@@ -77,3 +77,11 @@ pub fn Frame.marker_x(self, surfaces: [Surface], at: Int) -> F64 {
   )
   left + span * F64(at) / gaps
 }
+
+test "any lens can be laid out" (drawn: design.Design) {
+  lens = drawn.surfaces
+  frame = frame_for(lens)
+  expect frame.scale > 0.0 and frame.origin.is_finite()
+  for at in 0..lens.size { expect 0.0 < frame.marker_x(lens, at) < width }
+  expect not frame.plot(frame.ray(lens, F64(drawn.beam) / 2.0)).contains("NaN")
+}
