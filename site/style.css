@@ -23,6 +23,8 @@
   padding: 1rem 1.5rem 4rem;
 }
 
+.page > .alert { margin: 0 }
+
 h2 { font-size: 1.0625rem }
 hgroup p { font-size: 0.8125rem }
 

@@ -7,7 +7,7 @@ import ./pasted
 
 // A row carries its accepted plate with it, whatever is added or removed around it.
 pub data Row {
-  id: Int = 0,
+  key id: Int = 0,
   radius: Text = "",
   thickness: Text = "",
   glass: Text = "",

@@ -18,7 +18,7 @@ ol { display: grid; gap: 0.5rem; margin: 0; padding: 0; list-style: none }
 }
 
 .choice:is(:hover, :focus-within) { border-color: var(--primary) }
-.choice h3 { margin: 0; font-size: 0.9375rem }
+.choice h3 { margin: 0; font-size: 0.9375rem; text-wrap: wrap; overflow-wrap: anywhere }
 .choice p { margin: 0; font-size: 0.8125rem; color: var(--muted-foreground) }
 .choice :is(strong, b) { color: var(--foreground); font-weight: 500 }
 

@@ -17,9 +17,7 @@ pub view Choices() {
     if attention.listed.is_empty() {
       <NothingLeft/>
     } else if not bench.ranked.any(offer => offer.is_acceptable()) {
-      <p class="alert dead-end">
-        "No plate that’s left keeps the lens within its limits. Order what remains, or release a surface and try another way."
-      </p>
+      <DeadEnd/>
     }
     <ol>
       for offer in attention.listed key (offer.substitution.surfaces, offer.substitution.radius) {
@@ -49,6 +47,16 @@ view NothingLeft() {
       "There are no plates to try. Add the shop’s plates below."
     } else {
       "Every curve has its plate. The revised design and the shop’s order are below."
+    }
+  </p>
+}
+
+view DeadEnd() {
+  <p class="alert dead-end">
+    if bench.current.breaches().is_empty() {
+      "No nearby plate keeps the lens within its limits. Order what remains, or release a surface and try another way."
+    } else {
+      "No nearby plate brings the lens within its limits. Edit the design, or release a surface."
     }
   </p>
 }

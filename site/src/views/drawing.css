@@ -14,7 +14,7 @@ polyline { fill: none; stroke-linejoin: round }
 .ray { stroke: #ffe9a6; stroke-opacity: 0.6 }
 .focal-plane { stroke: #a9c1cc }
 .focus { fill: #fff8dc; filter: drop-shadow(0 0 6px #ffd84d) }
-.caption { fill: #a9c1cc; font-size: 13px; text-anchor: end }
+.caption { fill: #a9c1cc; font-size: 13px; text-anchor: end; paint-order: stroke; stroke: #0c1820; stroke-width: 5 }
 
 .face { color: var(--standing) }
 .curve { stroke: currentColor; stroke-width: 2; transition: stroke 0.4s }

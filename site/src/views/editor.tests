@@ -58,6 +58,7 @@ test "a design that's out of its own limits can be saved, and the page and the o
   expect tab.count(css("#edge-gauge.breached")) == 1
     and tab.count(css("#focal-gauge.breached")) == 0
   expect tab.count(css(".choice button")) == 0
+  expect tab.has_text(css(".dead-end"), "Edit the design, or release a surface.")
   tab.click("Copy order")
   expect (tab.copied() else "").contains("OUT OF LIMITS. {complaint}")
 }

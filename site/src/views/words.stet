@@ -1,5 +1,5 @@
 // How the page names surfaces, plates and breaches. People count surfaces from 1.
-import ../rules/design { Design, PlateRadius }
+import ../rules/design { Design, Length, PlateRadius }
 import ../rules/limits { Breach }
 import ../rules/rack { Plate }
 
@@ -32,15 +32,32 @@ pub fn breaches(design: Design, found: [Breach]) -> Text {
 
 fn breach(design: Design, found: Breach) -> Text {
   match found {
-    :focal_length(length) => {
-      (target, allowance) = (limits.target(design), limits.allowance(design))
-      "Focal length {mm(length)}, outside {(target - allowance).to_fixed(3)} to {mm(target + allowance)}."
-    }
+    :focal_length(length) => focal_breach(design, length)
     :too_steep(at) => "Surface {at + 1} is too steep to span its diameter."
-    :thin_edge(at, edge) =>
-      "Edge {at + 1}–{at + 2} is {mm(edge)}, under the {design.limits.min_edge} mm limit."
-    :thick_edge(at, edge) =>
-      "Edge {at + 1}–{at + 2} is {mm(edge)}, over the {design.limits.max_edge else 0} mm limit."
+    :thin_edge(at, edge) => edge_breach(at, edge, "under", design.limits.min_edge)
+    :thick_edge(at, edge) => edge_breach(at, edge, "over", design.limits.max_edge else 0)
     :collision(at) => "Surfaces {at + 1} and {at + 2} run into each other."
   }
+}
+
+fn focal_breach(design: Design, length: F64) -> Text {
+  if not length.is_finite() { return "The lens has no focus." }
+  (target, allowance) = (limits.target(design), limits.allowance(design))
+  (low, high) = (target - allowance, target + allowance)
+  places = places_to_part(length, if length < low { low } else { high })
+  "Focal length {length.to_fixed(places)} mm, outside {low.to_fixed(places)} to {high.to_fixed(places)} mm."
+}
+
+fn edge_breach(at: Int, edge: F64, side: Str, limit: Length) -> Text {
+  "Edge {at + 1}–{at + 2} is {edge.to_fixed(places_to_part(edge, F64(limit)))} mm, {side} the {limit} mm limit."
+}
+
+// A figure that misses its limit by a hair gets more decimal places, so that they look different.
+fn places_to_part(figure: F64, limit: F64) -> Int {
+  if figure.to_fixed(3) == limit.to_fixed(3) { 6 } else { 3 }
+}
+
+test "a near miss doesn't read as equal to its limit" {
+  expect edge_breach(0, 1.4498, "under", 1.45)
+    == "Edge 1–2 is 1.449800 mm, under the 1.450 mm limit."
 }
