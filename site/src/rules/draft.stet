@@ -28,6 +28,9 @@ pub data Draft {
 pub data Mistake { message: Text, field: Text = "", row: Int? = none }
 
 pub fn Draft.of(fitting: Fitting) -> Draft {
+  claim result.rows.size == fitting.accepted.size
+  claim every at, row in result.rows { row.plate == fitting.accepted[at] }
+
   (drawn, limits) = (fitting.design, fitting.design.limits)
   Draft {
     name: drawn.name,

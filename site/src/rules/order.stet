@@ -56,6 +56,13 @@ pub fn to_make(surfaces: [Surface], plates: [Plate]) -> List<Need> {
         and every plate in plates { plate.radius != radius })
   }
 
+  // Each plate lists just the surfaces that it tests.
+  claim every need in result {
+    every at: Int {
+      need.surfaces.has(at) == is_tested_by(surfaces, at, need.radius)
+    }
+  }
+
   needs(surfaces).filter(need => not rack.stocks(plates, need.radius))
 }
 
