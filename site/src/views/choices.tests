@@ -105,6 +105,11 @@ test "each plate shows the rings that it would make on its surface" {
   expect tab.attribute(css(".choice:nth-child(3) figure"), "data-tip")
     == "The plate would show 19 fringes on the surface as it is now"
   expect tab.count(css(".choice:nth-child(3) circle")) == 3
+
+  // That surface then moves to 79.419, and the gap grows to 6.12 µm.
+  tab.click("Accept Surface 1 to plate A10")
+  expect tab.attribute(css(".choice:nth-child(3) figure"), "data-tip")
+    == "The plate would show 22 fringes on the surface as it is now"
 }
 
 test "a plate that spoils the sharpness is pointed out" {

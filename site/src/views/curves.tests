@@ -31,6 +31,8 @@ test "a surface's dot moves along its scale to its plate" {
   scale = "tr:has([data-surface='1']) .scale"
   expect tab.texts(css("{scale} .tick")) == ["A8", "A9", "A10"]
   expect tab.attribute(css("{scale} .dot"), "style") == "left: 50%;"
+  tab.hover("Accept Surface 1 to plate A10")
+  expect tab.attribute(css("{scale} .ghost-dot"), "style") == "left: 74%;"
   tab.click("Accept Surface 1 to plate A10")
 
   // 22.860 is 3.84% more than 22.014, and the scale is 16% wide.

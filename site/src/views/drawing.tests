@@ -30,3 +30,16 @@ test "the drawing shows the triplet to scale, with its rays meeting at the focus
   crossing = x1 + (x2 - x1) * (axis - y1) / (y2 - y1)
   expect ((crossing - glass[17].0) / scale - 60.405).abs() < 0.3
 }
+
+test "the glass, its faces and the focus are drawn from the revised lens" {
+  tab = open_tab("/")
+  tab.click("Accept Surface 1 to plate A10")
+
+  // The first element's edge is now 1.537 mm, and the focus is 61.218 mm from its vertex.
+  glass = points_of(tab, "polygon:nth-of-type(1)")
+  scale = (glass[0].1 - glass[34].1) / 17.0
+  expect ((glass[35].0 - glass[34].0) / scale - 1.537).abs() < 0.02
+  expect points_of(tab, "g:nth-of-type(1) .curve") == glass[..35]
+  focus = (tab.attribute(css(".focus"), "cx") else "").to_float() else F64.nan()
+  expect ((focus - glass[17].0) / scale - 61.218).abs() < 0.05
+}

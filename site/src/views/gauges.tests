@@ -9,6 +9,9 @@ test "the gauges start at the drawn design's figures" {
     == ["6 as drawn", "50.022 ± 0.250 mm", "At least 1.450 mm", "4.1 µm RMS as drawn"]
   expect tab.attribute(css("#focal-gauge .band"), "style") == "left: 25%; right: 25%;"
   expect tab.count(css("#edge-gauge .needle")) == 3
+
+  // The edges' scale ends 15% past the thickest one, which is 2.451 mm.
+  expect tab.attribute(css("#edge-gauge .band"), "style") == "left: 51.4%; right: 0%;"
 }
 
 test "the gauges follow the revised lens" {
@@ -25,4 +28,20 @@ test "two surfaces on one new plate count once" {
   tab = open_tab("/")
   tab.click("Accept Surfaces 1 and 3 to a new plate")
   expect tab.texts(css("#plate-gauge .figure")) == ["5"]
+}
+
+test "the focal gauge warns when a tighter tolerance leaves the held lens outside it" {
+  tab = open_tab("/")
+  for choice in [
+    "4 to plate A8", "2 to plate D8", "6 to plate A6", "3 to plate A10", "1 to plate A10",
+    "5 to plate C5",
+  ] {
+    tab.click("Accept Surface {choice}")
+  }
+
+  expect tab.count(css(".breached")) == 0
+  tab.click("Edit design")
+  tab.type("Focal length ± %", "0.4")
+  tab.click("Save design")
+  expect tab.texts(css(".breached .figure")) == ["49.775 mm"]
 }

@@ -83,3 +83,10 @@ test "with every surface on the rack, there's nothing to make" {
   expect tab.texts(css("#in-stock li")).first() == "R 22.860 Surfaces 1 and 3, plate A10"
   expect tab.texts(css(".figure"))[..2] == ["0", "49.775 mm"]
 }
+
+test "a plate's diameter is rounded up" {
+  tab = open_tab("/")
+  tab.click("Examples")
+  tab.click("Cemented achromat")
+  expect tab.texts(css("#to-make span")).first() == "Surface 1, Ø 26 mm or more"
+}
