@@ -1,5 +1,6 @@
 // Newton's rings, which an optician sees when she lays a plate on a surface that doesn't match it.
 import ./design { PlateRadius, Surface }
+import ./fitting { Substitution }
 import ./shape
 
 // The green line of a mercury lamp, in millimetres.
@@ -11,6 +12,12 @@ pub fn count(surface: Surface, plate: PlateRadius) -> F64 {
   gap = shape.sag(surface.curvature(), height)
     - shape.sag(surface.ground_to(plate).curvature(), height)
   gap.abs() / (wavelength / 2.0)
+}
+
+// The count on whichever of a substitution's surfaces matches its plate least well.
+pub fn worst_count(lens: [Surface], substitution: Substitution) -> F64 {
+  surfaces = substitution.surfaces.filter_map(at => lens.get(at))
+  surfaces.map(surface => count(surface, substitution.radius)).max() else 0.0
 }
 
 pub data Ring { radius: F64, width: F64, brightness: F64 = 1.0 }

@@ -65,13 +65,7 @@ view Choice(offer: Offer) {
   live substitution = offer.substitution
   live title =
     "{words.surfaces(@substitution.surfaces)} to {words.plate(bench.plates, @substitution.radius)}"
-  live mismatch = @substitution.surfaces
-      .filter_map(
-        at => bench.current.revised.get(at)
-          .map(surface => fringes.count(surface, @substitution.radius))
-      )
-      .max()
-    else 0.0
+  live mismatch = fringes.worst_count(bench.current.revised, @substitution)
 
   fn accept() {
     if bench.accept(@substitution) { return }
@@ -119,7 +113,7 @@ view Outcome(offer: Offer) {
     if shape.edges(lens).min() is some(edge) { <span>"Edge " <b>{edge.to_fixed(3)}</b></span> }
     <span
       class.soft={is_soft}
-      data-tip={if is_soft { some("Over half as much again as the drawn lens has") } else { none }}
+      data-tip={if is_soft { some("Clearly less sharp than the lens as drawn") } else { none }}
     >
       "Blur " <b>{words.blur(blur)}</b>
     </span>
