@@ -6,8 +6,10 @@ import ./design { Mm }
 pub data Line { number: Int, text: Text, cells: List<Text> }
 
 pub fn lines(text: Str) -> List<Line> {
+  // Files that were joined together have a byte-order mark each, and old ones end lines with CR.
+  plain = text.replace("\u{feff}", "").replace("\r\n", "\n").replace("\r", "\n")
   var found = List<Line>()
-  for at, line in (text.strip_prefix("\u{feff}") else text).lines() {
+  for at, line in plain.lines() {
     cells = cells_of(line).map(cell => Text(cell.trim()))
     if cells.any(cell => not cell.is_empty()) {
       found.push(Line { number: at + 1, text: line.trim(), cells })

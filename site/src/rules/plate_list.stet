@@ -1,4 +1,5 @@
 // The shop's plates as text, with a line for each.
+import csv
 import ./design { PlateRadius }
 import ./pasted { Line }
 import ./rack { Plate, Rack }
@@ -9,7 +10,9 @@ pub data Reading { plates: Rack = [], problems: List<Text> = [], rounded: Int = 
 data Columns { name: Int?, radius: Int }
 
 pub fn write(plates: [Plate]) -> Text {
-  plates.map(plate => "{plate.name}\t{plate.radius}\n").join("")
+  var out = csv.Writer.for_programs('\t', line_ending: :lf)
+  for plate in plates { out.write_row([plate.name, "{plate.radius}"]) }
+  out.take_text()
 }
 
 // The plates come out in order of radius.

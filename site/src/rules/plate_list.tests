@@ -45,3 +45,13 @@ test "a name can have quotes in it" {
   expect plates.map(plate => plate.name) == ["2\" flat", "\"Big\" one"]
   expect read(write(plates)).plates == plates
 }
+
+test "a name that's all in quotes keeps them" {
+  plates = [Plate { name: `"Big"`, radius: 60 }]
+  expect read(write(plates)).plates == plates
+}
+
+test "byte-order marks are dropped wherever they are, and a line may end in CR" {
+  expect plates_in("\u{feff}\u{feff}\u{feff}\u{feff};0.001\r\u{feff}B;2")
+    == ["0.001=0.001", "B=2.000"]
+}
