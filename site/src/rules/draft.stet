@@ -61,6 +61,16 @@ fn short<D: Decimal>(number: D) -> Text { "{F64(number.units) / F64(10).powi(D.p
 
 // Adds a flat surface behind the one at `at`, as wide as that one.
 pub fn Draft.insert_after(edit self, at: Int, glass: Str = "air") {
+  require 0 <= at < @rows.size
+  claim @rows.size == old @rows.size + 1
+  claim every other, row in old @rows {
+    @rows[if other <= at { other } else { other + 1 }] == row
+  }
+
+  // The new row has no plate, and the table can't mistake it for a row that has.
+  claim @rows[at + 1].plate is none
+  claim every row in old @rows { row.id != @rows[at + 1].id }
+
   id = (@rows.map(row => row.id).max() else 0) + 1
   @rows.insert(at + 1, Row {
     id,
@@ -73,10 +83,26 @@ pub fn Draft.insert_after(edit self, at: Int, glass: Str = "air") {
 
 // Adds a plain window behind the lens, to be given its curves.
 pub fn Draft.add_element(edit self) {
+  require @rows.size > 0
+  claim @rows.size == old @rows.size + 2
+  claim every at, row in old @rows {
+    @rows[at].plate == row.plate and @rows[at].radius == row.radius
+  }
+
+  claim every at in old @rows.size..@rows.size { @rows[at].plate is none }
+
   last = @rows.size - 1
   (@rows[last].thickness, @rows[last].glass) = ("5", "air")
   @insert_after(last, glass: glasses.n_bk7.name)
   @insert_after(last + 1)
+}
+
+// The surface's plate goes with it.
+pub fn Draft.remove(edit self, at: Int) {
+  require 0 <= at < @rows.size
+  claim @rows == old @rows[..at] + old @rows[at + 1..]
+
+  _ = @rows.remove(at)
 }
 
 // Fails with the first Mistake.

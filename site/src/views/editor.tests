@@ -37,6 +37,24 @@ test "an accepted surface keeps its plate's radius through a change to the desig
   expect tab.texts(css(".face[data-standing=rack]")) == ["5"]
 }
 
+test "the first and the last surface keep their plates as rows come and go around them" {
+  tab = open_tab("/")
+  tab.click("Accept Surface 6 to plate A6")
+  tab.click("Accept Surface 1 to plate A10")
+  tab.click("Edit design")
+  tab.click("Add an element")
+  tab.click("Insert a surface after 1")
+  tab.type("Glass 2", "1.5")
+  tab.click("Remove surface 5")
+  tab.click("Remove surface 4")
+  expect [1, 2, 3, 4, 5, 6, 7].filter(number => tab.is_disabled("Radius {number}")) == [1, 5]
+  tab.click("Save design")
+  tab.reload()
+  expect tab.texts(css(".face[data-standing=rack]")) == ["1", "5"]
+  now = tab.texts(css(".curves .now"))
+  expect (now[0], now[4]) == ("22.860", "-18.288")
+}
+
 test "a tighter limit refuses plates that were acceptable" {
   tab = open_tab("/")
   tab.click("Edit design")

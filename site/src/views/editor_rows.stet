@@ -111,7 +111,7 @@ view RowButtons(edit edited: Draft, at: Int) {
       aria-label="Remove surface {at + 1}"
       data-tip="Remove this surface"
       disabled={@edited.rows.size <= 2}
-      on.click={_ = @edited.rows.remove(at)}
+      on.click={@edited.remove(at)}
     >
       <Icon name={icons.trash}/>
     </button>
