@@ -5,14 +5,21 @@ import ./glasses
 import ./paraxial
 import ./pasted
 
-// A row carries its accepted plate with it, whatever is added or removed around it.
-pub data Row {
-  key id: Int = 0,
-  radius: Text = "",
-  thickness: Text = "",
-  glass: Text = "",
-  diameter: Text = "",
-  plate: PlateRadius? = none,
+// A row carries its accepted plate with it, whatever is added or removed around it. Other files can
+// type in a row, but can't change its plate.
+pub type Row {
+  pub readonly key id: Int,
+  pub radius: Text,
+  pub thickness: Text,
+  pub glass: Text,
+  pub diameter: Text,
+  pub readonly plate: PlateRadius? = none,
+}
+
+pub fn Row.new(id: Int, radius: Str, thickness: Str, glass: Str, diameter: Str) -> Row {
+  claim result.plate is none
+
+  Row { id, radius, thickness, glass, diameter }
 }
 
 pub data Draft {

@@ -24,7 +24,7 @@ pub fn read(text: Str) -> List<Row> {
 
   var rows = List<Row>()
   for line in lines[if headings is none { 0 } else { 1 }..] {
-    row = Row { ..row_of(line, headings else plain_columns(line)), id: line.number }
+    row = row_of(line, headings else plain_columns(line))
     if not is_bare_plane(row, rows) {
       rows.push(row)
     } else if rows.size > 0 {
@@ -71,16 +71,14 @@ fn plain_columns(line: Line) -> Columns {
 
 fn row_of(line: Line, columns: Columns) -> Row {
   width = line.cell(columns.diameter)
-  Row {
-    radius: line.cell(columns.radius),
-    thickness: line.cell(columns.thickness),
-    glass: glass_text(line.cell(columns.glass), line.cell(columns.index)),
-    diameter: if columns.is_semi and pasted.number(width) is some(half) {
-      "{2.0 * half}"
-    } else {
-      width
-    },
+  diameter: Text = if columns.is_semi and pasted.number(width) is some(half) {
+    "{2.0 * half}"
+  } else {
+    width
   }
+
+  glass = glass_text(line.cell(columns.glass), line.cell(columns.index))
+  Row(line.number, line.cell(columns.radius), line.cell(columns.thickness), glass, diameter)
 }
 
 // A given index overrides the catalogue's.
