@@ -1,4 +1,6 @@
+import random
 import ./fitting { Substitution }
+import ./random_lenses
 import ./samples
 
 fn triplet() -> Draft { Draft.of(Fitting(samples.triplet)) }
@@ -10,6 +12,19 @@ fn complaint(draft: Draft) -> Text {
 
 test "a design that isn't edited reads back the same" {
   for sample in samples.designs { expect Draft.of(Fitting(sample)).read() == Fitting(sample) }
+}
+
+test "saving without an edit changes no figure and no plate of any design" (seed: u32) {
+  var rng = random.new(seed)
+  var fitted = Fitting(random_lenses.sound_design(edit rng))
+  for at, surface in copy fitted.design.surfaces {
+    radius = surface.plate_radius() else continue
+    if rng.chance(0.5) {
+      fitted = fitted.after(Substitution { surfaces: [at], radius: radius + 0.123 })
+    }
+  }
+
+  expect Draft.of(fitted).read() == fitted
 }
 
 test "a plate stays with its surface when others are added, removed or changed" {

@@ -4,9 +4,22 @@ import ./design { Surface }
 // How far a sphere lies to the right of its vertex, at a height from the axis. A sphere that's too
 // small to reach the height is taken at its equator.
 pub fn sag(curvature: F64, height: F64) -> F64 {
+  // The point is on the sphere, and on the half of it that has the vertex.
+  claim if curvature.abs() <= 1000.0
+      and height.abs() <= 5000.0
+      and (curvature * height).abs() < 1.0 {
+    (curvature * (result * result + height * height) - 2.0 * result).abs() <= 1e-6
+      and result.abs() <= height.abs() + 1e-9
+  }
+
   sine = curvature * height
   if sine.abs() >= 1.0 { return 1.0 / curvature }
-  sine * height / (1.0 + (1.0 - sine * sine).sqrt())
+  cosine = (1.0 - sine * sine).sqrt()
+  prove if sine.abs() < 1.0 {
+    0.0 <= cosine <= 1.001 and (cosine * cosine + sine * sine - 1.0).abs() <= 1e-14
+  }
+
+  sine * height / (1.0 + cosine)
 }
 
 pub fn is_element(surfaces: [Surface], at: Int) -> Bool {
@@ -19,12 +32,37 @@ pub fn is_air_space(surfaces: [Surface], at: Int) -> Bool {
 
 // An element is as wide as its wider face.
 pub fn rim(surfaces: [Surface], element: Int) -> F64 {
+  spec front = F64(surfaces[element].diameter) / 2.0
+  spec back = F64(surfaces[element + 1].diameter) / 2.0
+  claim result >= front and result >= back and (result == front or result == back)
+
   max(surfaces[element].semi_diameter(), surfaces[element + 1].semi_diameter())
+}
+
+// The surface at `at` is a convex face of this element, whether or not it's cemented to another.
+spec fn bulges_from(surfaces: [Surface], at: Int, element: Int) -> Bool {
+  0 <= element < surfaces.size - 1
+    and surfaces[element].glass is not none
+    and ((at == element and surfaces[at].radius > 0)
+      or (at == element + 1 and surfaces[at].radius < 0))
 }
 
 // The height at which a surface's curve ends. A hollow face can stop short, inside a flat ring, but
 // a bulging one has to be polished right out to the rim.
 pub fn reach(surfaces: [Surface], at: Int) -> F64 {
+  claim every element in 0..surfaces.size {
+    if bulges_from(surfaces, at, element) { result == rim(surfaces, element) }
+  }
+
+  claim if surfaces[at].radius != 0
+      and not bulges_from(surfaces, at, at)
+      and not bulges_from(surfaces, at, at - 1) {
+    result == F64(surfaces[at].diameter) / 2.0
+  }
+
+  // No curve stops short of the diameter that it was drawn with.
+  claim result >= F64(surfaces[at].diameter) / 2.0
+
   bulging_element = if surfaces[at].radius > 0 { at } else { at - 1 }
   if is_element(surfaces, bulging_element) {
     rim(surfaces, bulging_element)
@@ -47,7 +85,20 @@ fn spacing(surfaces: [Surface], at: Int, height: F64) -> F64 {
   F64(surfaces[at].thickness) - depth(surfaces, at, height) + depth(surfaces, at + 1, height)
 }
 
+// A curve that ends before the element's rim goes on from there as a flat ring.
+spec fn sag_at_rim(surfaces: [Surface], at: Int, element: Int) -> F64 {
+  sag(surfaces[at].curvature(), min(rim(surfaces, element), reach(surfaces, at)))
+}
+
 pub fn edge_thickness(surfaces: [Surface], element: Int) -> F64 {
+  claim identical(
+    result,
+    F64(surfaces[element].thickness)
+      - sag_at_rim(surfaces, element, element)
+      + sag_at_rim(surfaces, element + 1, element),
+  )
+
+  prove identical(rim(surfaces, element).abs(), rim(surfaces, element))
   spacing(surfaces, element, rim(surfaces, element))
 }
 

@@ -1,5 +1,8 @@
+import random
 import ./helpers { crown, is_close, singlet }
+import ./random_lenses
 import ./samples
+import ./slow_optics
 
 // The figures here come from right triangles such as 10, 24, 26, whose sag is 2.
 test "an edge is the centre less what each face takes off" {
@@ -17,6 +20,42 @@ test "a narrow hollow face ends in a flat ring, but a narrow bulging one runs to
   expect is_close(edge_thickness(lens, 0), 4.0)
   lens[1].radius = -9
   expect is_too_steep(lens, 1)
+}
+
+test "a narrow cemented face runs to the rim of the element that it bulges from" {
+  // The cement is drawn 12 mm across, between elements of 20 mm and 48 mm.
+  var lens: List<Surface> = [
+    Surface { radius: 0, thickness: 5, glass: crown, diameter: 20 },
+    Surface { radius: -26, thickness: 20, glass: crown, diameter: 12 },
+    Surface { radius: 0, thickness: 0, diameter: 48 },
+  ]
+  expect is_close(edges(lens)[0], 3.0) and is_close(edges(lens)[1], 22.0)
+  lens[1].radius = 26
+  expect is_close(edges(lens)[0], 7.0) and is_close(edges(lens)[1], 4.0)
+  lens[1].radius = 23
+  expect is_too_steep(lens, 1)
+}
+
+test "any lens has the model's edges and air spaces" (seed: u32) {
+  var rng = random.new(seed)
+  lens = random_lenses.any_lens(edit rng)
+  modelled = slow_optics.elements(lens)
+  expect elements(lens) == modelled.map(element => element.at)
+  for element in modelled {
+    expect is_too_steep(lens, element.at) == element.front.is_too_steep()
+    expect is_too_steep(lens, element.at + 1) == element.back.is_too_steep()
+  }
+
+  if slow_optics.is_too_steep(lens) { return }
+  for number, element in modelled {
+    expect is_close(edges(lens)[number], element.edge())
+    if is_air_space(lens, element.at + 1) {
+      expect is_close(
+        clearance(lens, element.at + 1),
+        slow_optics.gap(element, modelled[number + 1]),
+      )
+    }
+  }
 }
 
 test "a hemisphere is the steepest surface" {
