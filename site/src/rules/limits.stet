@@ -3,13 +3,13 @@ import ./design { Design, Surface }
 import ./paraxial
 import ./shape
 
-// Elements, surfaces and air spaces are given by the position of their first surface.
+// Surfaces are given by their positions, and an element by that of its first surface.
 pub type Breach =
   | focal_length(F64)
   | too_steep(surface: Int)
   | thin_edge(element: Int, thickness: F64)
   | thick_edge(element: Int, thickness: F64)
-  | collision(air_space: Int)
+  | collision(front: Int, back: Int)
 
 // The focal length to restore is that of the lens as it was drawn.
 pub fn target(design: Design) -> F64 { paraxial.focal_length(design.surfaces) }
@@ -36,8 +36,9 @@ pub spec fn is_edge_within(design: Design, surfaces: [Surface], at: Int) -> Bool
 }
 
 pub spec fn can_be_built(surfaces: [Surface], at: Int) -> Bool {
-  not shape.is_too_steep(surfaces, at)
-    and if shape.is_air_space(surfaces, at) { shape.clearance(surfaces, at) >= 0.0 }
+  not shape.is_too_steep(surfaces, at) and every later in at + 1..surfaces.size {
+    if shape.face_each_other(surfaces, at, later) { shape.clearance(surfaces, at, later) >= 0.0 }
+  }
 }
 
 pub spec fn is_within(design: Design, surfaces: [Surface]) -> Bool {
@@ -73,15 +74,19 @@ fn breach_at(design: Design, surfaces: [Surface], at: Int) -> Breach? {
   claim (result is none) == (is_edge_within(design, surfaces, at) and can_be_built(surfaces, at))
 
   if shape.is_too_steep(surfaces, at) { return :too_steep(at) }
-  if shape.is_air_space(surfaces, at) and not (shape.clearance(surfaces, at) >= 0.0) {
-    return :collision(at)
+  if shape.is_element(surfaces, at) {
+    edge = shape.edge_thickness(surfaces, at)
+    if not (edge >= F64(design.limits.min_edge)) { return :thin_edge(at, edge) }
+    if design.limits.max_edge is some(most) and not (edge <= F64(most)) {
+      return :thick_edge(at, edge)
+    }
   }
 
-  if not shape.is_element(surfaces, at) { return none }
-  edge = shape.edge_thickness(surfaces, at)
-  if not (edge >= F64(design.limits.min_edge)) { return :thin_edge(at, edge) }
-  if design.limits.max_edge is some(most) and not (edge <= F64(most)) {
-    return :thick_edge(at, edge)
+  for later in at + 1..surfaces.size {
+    if shape.face_each_other(surfaces, at, later)
+        and not (shape.clearance(surfaces, at, later) >= 0.0) {
+      return :collision(at, later)
+    }
   }
 
   none

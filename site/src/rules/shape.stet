@@ -26,10 +26,6 @@ pub fn is_element(surfaces: [Surface], at: Int) -> Bool {
   0 <= at < surfaces.size - 1 and surfaces[at].glass is not none
 }
 
-pub fn is_air_space(surfaces: [Surface], at: Int) -> Bool {
-  0 <= at < surfaces.size - 1 and surfaces[at].glass is none
-}
-
 // An element is as wide as its wider face.
 pub fn rim(surfaces: [Surface], element: Int) -> F64 {
   spec front = F64(surfaces[element].diameter) / 2.0
@@ -80,9 +76,10 @@ pub fn depth(surfaces: [Surface], at: Int, height: F64) -> F64 {
   sag(surfaces[at].curvature(), min(height.abs(), reach(surfaces, at)))
 }
 
-// The distance from a surface to the next, at a height from the axis.
-fn spacing(surfaces: [Surface], at: Int, height: F64) -> F64 {
-  F64(surfaces[at].thickness) - depth(surfaces, at, height) + depth(surfaces, at + 1, height)
+// The distance from a surface to a later one, at a height from the axis.
+fn spacing(surfaces: [Surface], front: Int, back: Int, height: F64) -> F64 {
+  on_axis = surfaces[front..back].sum(surface => surface.thickness)
+  F64(on_axis) - depth(surfaces, front, height) + depth(surfaces, back, height)
 }
 
 // A curve that ends before the element's rim goes on from there as a flat ring.
@@ -99,16 +96,42 @@ pub fn edge_thickness(surfaces: [Surface], element: Int) -> F64 {
   )
 
   prove identical(rim(surfaces, element).abs(), rim(surfaces, element))
-  spacing(surfaces, element, rim(surfaces, element))
+  spacing(surfaces, element, element + 1, rim(surfaces, element))
 }
 
-// The least distance across an air space, which is negative if its two elements overlap. Away from
-// the axis, that can only be where a curve or an element ends.
-pub fn clearance(surfaces: [Surface], at: Int) -> F64 {
-  overlap = min(outer_height(surfaces, at), outer_height(surfaces, at + 1))
-  front_end = spacing(surfaces, at, min(reach(surfaces, at), overlap))
-  back_end = spacing(surfaces, at, min(reach(surfaces, at + 1), overlap))
-  min(min(front_end, back_end), min(spacing(surfaces, at, overlap), F64(surfaces[at].thickness)))
+// Whether two surfaces could touch. They have air between them, and any glass that's there too is
+// narrower than both.
+pub fn face_each_other(surfaces: [Surface], front: Int, back: Int) -> Bool {
+  require 0 <= front < back < surfaces.size
+  claim if back == front + 1 { result == (surfaces[front].glass is none) }
+
+  var has_air = false
+  for at in front..back {
+    if surfaces[at].glass is none {
+      has_air = true
+    } else if rim(surfaces, at) >= overlap(surfaces, front, back) {
+      return false
+    }
+  }
+
+  has_air
+}
+
+// The least distance between two surfaces, which is negative if their elements run into each other.
+// It can only be on the axis, or where a curve or an element ends.
+pub fn clearance(surfaces: [Surface], front: Int, back: Int) -> F64 {
+  outermost = overlap(surfaces, front, back)
+  front_end = spacing(surfaces, front, back, min(reach(surfaces, front), outermost))
+  back_end = spacing(surfaces, front, back, min(reach(surfaces, back), outermost))
+  min(
+    min(front_end, back_end),
+    min(spacing(surfaces, front, back, outermost), spacing(surfaces, front, back, 0.0)),
+  )
+}
+
+// The height up to which both surfaces have glass.
+fn overlap(surfaces: [Surface], front: Int, back: Int) -> F64 {
+  min(outer_height(surfaces, front), outer_height(surfaces, back))
 }
 
 // How far the glass on either side of a surface stands from the axis.

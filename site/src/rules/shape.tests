@@ -49,9 +49,9 @@ test "any lens has the model's edges and air spaces" (seed: u32) {
   if slow_optics.is_too_steep(lens) { return }
   for number, element in modelled {
     expect is_close(edges(lens)[number], element.edge())
-    if is_air_space(lens, element.at + 1) {
+    if number + 1 < modelled.size and lens[element.at + 1].glass is none {
       expect is_close(
-        clearance(lens, element.at + 1),
+        clearance(lens, element.at + 1, element.at + 2),
         slow_optics.gap(element, modelled[number + 1]),
       )
     }
@@ -71,7 +71,7 @@ test "two elements can collide inside their rims" {
     Surface { radius: 18.5, thickness: 8, glass: crown, diameter: 20 },
     Surface { radius: 0, thickness: 0, diameter: 20 },
   ]
-  expect is_close(clearance(lens, 1), -0.5)
+  expect is_close(clearance(lens, 1, 2), -0.5)
 }
 
 test "the double Gauss has six elements, with these edges" {

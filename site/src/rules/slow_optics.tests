@@ -80,7 +80,7 @@ pub fn gap(earlier: Element, later: Element) -> F64 {
 pub fn has_collision(lens: [Surface]) -> Bool {
   all = elements(lens)
   for later in 1..all.size {
-    if gap(all[later - 1], all[later]) < 0.0 { return true }
+    if all[..later].any(earlier => gap(earlier, all[later]) < 0.0) { return true }
   }
 
   false

@@ -81,6 +81,25 @@ test "a design that's out of its own limits can be saved, and the page and the o
   expect (tab.copied() else "").contains("OUT OF LIMITS. {complaint}")
 }
 
+test "a plate that would make two elements meet around a third is refused" {
+  tab = open_tab("/")
+  tab.click("Edit design")
+  tab.click("Paste a prescription")
+
+  // As drawn, the two hollow faces are 0.01 mm apart at their rims.
+  tab.type(
+    css("textarea"),
+    "flat 3 1.5 48\n26 13 48\nflat 6 1.5 8\nflat 13.01 8\n-26 3 1.5 48\nflat 0 48",
+  )
+  tab.click("Use these surfaces")
+  tab.type("Focal length ± %", "10")
+  tab.click("Save design")
+  tab.click("Plates for surface 2")
+  expect tab.is_visible("Accept Surfaces 2 and 5 to plate A13")
+  expect tab.texts(css(".refused h3")).first() == "Surfaces 2 and 5 to plate A12"
+  expect tab.texts(css(".reason")).first() == "Surfaces 2 and 5 run into each other."
+}
+
 test "a half-filled design can't be saved, and Escape leaves the job alone" {
   tab = open_tab("/")
   tab.click("Edit design")

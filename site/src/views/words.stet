@@ -36,7 +36,7 @@ fn breach(design: Design, found: Breach) -> Text {
     :too_steep(at) => "Surface {at + 1} is too steep to span its diameter."
     :thin_edge(at, edge) => edge_breach(at, edge, "under", design.limits.min_edge)
     :thick_edge(at, edge) => edge_breach(at, edge, "over", design.limits.max_edge else 0)
-    :collision(at) => "Surfaces {at + 1} and {at + 2} run into each other."
+    :collision(front, back) => "Surfaces {front + 1} and {back + 1} run into each other."
   }
 }
 
