@@ -13,6 +13,23 @@ test "the job is still there after a reload" {
   expect tab.texts(css(".curves .now")) == before
 }
 
+// A designer may have ordered plates for these free radii, so they shouldn't drift.
+test "a job that the first version saved opens with the same radii" {
+  saved = [
+    `{"fitting":{"design":{"name":"Cemented achromat","surfaces":[`,
+    `{"radius":62.800,"thickness":4.000,"glass":{"name":"N-BK7","index":1.51680},"diameter":25.400},`,
+    `{"radius":-45.700,"thickness":2.500,"glass":{"name":"SF5","index":1.67270},"diameter":25.400},`,
+    `{"radius":-128.200,"thickness":0.000,"diameter":25.400}],`,
+    `"beam":22.000,"limits":{"focal_tolerance":1.00,"min_edge":0.850}},`,
+    `"accepted":[63.500,null,null]},"plates":[{"name":"C2","radius":63.500}]}`,
+  ]
+  tab = open_tab("/")
+  tab.store(:local, "job", saved.join(""))
+  tab.reload()
+  expect held(tab) == ["C2"]
+  expect tab.texts(css(".curves .now")) == ["63.500", "-46.070", "-126.635"]
+}
+
 test "each step can be undone and redone, by button or by key" {
   tab = open_tab("/")
   expect tab.is_disabled("Undo") and tab.is_disabled("Release all")

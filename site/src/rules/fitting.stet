@@ -19,6 +19,9 @@ pub type Fitting {
 }
   claim suits(@design, @accepted)
   claim is_revision(@design, @accepted, @revised)
+  claim every at, drawn in @design.surfaces {
+    if @accepted[at] is none { refocus.is_near(drawn.radius, @revised[at].radius) }
+  }
 
 spec fn is_revision(design: Design, accepted: Accepted, revised: [Surface]) -> Bool {
   drawn = design.surfaces
@@ -85,7 +88,7 @@ fn revise(
 ) -> Surface {
   if plate is some(radius) { return drawn.ground_to(radius) }
   radius = drawn.plate_radius() else return drawn
-  drawn.ground_to(new_radii.get(radius) else radius)
+  drawn.ground_to(refocus.kept_near(radius, new_radii.get(radius) else radius))
 }
 
 fn unheld(accepted: Accepted) -> List<Int> {

@@ -39,6 +39,12 @@ test "a weak curve goes as far as it may, and no further" {
   expect radii(fitting.after(plate(0, 45))) == [45, -1333.333]
 }
 
+test "rounding doesn't take a curve past 25%" {
+  // The limits are 666.6667 and 400.0024, and the nearest micrometre to each is beyond it.
+  expect radii(Fitting(design_of(singlet(50, -500))).after(plate(0, 40))) == [40, -666.666]
+  expect radii(Fitting(design_of(singlet(50, -500.003))).after(plate(0, 70))) == [70, -400.003]
+}
+
 test "weaker curves carry on once the strongest has gone as far as it may" {
   lens = singlet(50, -100, thickness: 0) + singlet(200, 0, thickness: 0)
 

@@ -2,11 +2,27 @@
 //
 // Each curve gives way in proportion to its pull on the lens's power, which is the direction of
 // least change. This only proposes radii. The lens that they make is judged by limits.stet.
-import ./design { Mm, PlateRadius, Surface }
+import ./design { Mm, PlateRadius, Radius, Surface }
 import ./paraxial
 
-// No free curvature strays further than this share from its drawing. Past that it's another design.
-pub const max_change = 0.25
+// No free curvature strays further than this from its drawing. Past that it's another design.
+const max_percent = 25
+const max_change = F64(max_percent) / 100.0
+
+// The revised curvature is from 75% to 125% of the drawn one. A curvature is one over a radius.
+pub spec fn is_near(drawn: Radius, revised: Radius) -> Bool {
+  75 * revised.units.abs() <= 100 * drawn.units.abs() <= 125 * revised.units.abs()
+}
+
+// The search keeps to the limit in floats, but rounding its answer can step over it.
+pub fn kept_near(drawn: PlateRadius, proposed: PlateRadius) -> PlateRadius {
+  claim is_near(drawn, result)
+  claim if is_near(drawn, proposed) { result == proposed }
+
+  shortest = (100 * drawn.units).ceil_div(100 + max_percent)
+  longest = 100 * drawn.units / (100 - max_percent)
+  Mm.units(proposed.units.clamp(shortest, longest))
+}
 
 // A curve is all the free surfaces that were drawn with one radius. They move together, so that
 // they go on sharing a plate. `pull` is how the power changes as the curve is deepened.
