@@ -3,19 +3,19 @@
 import json { Json }
 import storage
 import extra/undo
-import ./rules/fitting { Fitting, Substitution }
+import ./rules/fitting { Fitting, Plan, Substitution }
 import ./rules/offers
 import ./rules/rack { Rack }
 import ./rules/samples
 
-data Job is Json { fitting: Fitting, plates: Rack }
+data Job is Json { fitting: Plan, plates: Rack }
 
 var history = undo.History<Job>.new(max_steps: 200)
 
 // Undo would erase another tab's work, so it's forgotten when that tab saves.
 live store = storage.slot("job", first_job(), on.outside_change: @history.clear())
 
-pub live current = @store.value.fitting
+pub live current = @store.value.fitting.open()
 pub live plates = @store.value.plates
 pub live ranked = offers.ranked(@current, @plates)
 pub live is_unreadable = @store.is_unreadable
@@ -23,7 +23,7 @@ pub live can_undo = @history.can_undo()
 pub live can_redo = @history.can_redo()
 
 fn first_job() -> Job {
-  Job { fitting: Fitting(samples.triplet), plates: samples.plates }
+  Job { fitting: Fitting(samples.triplet).plan(), plates: samples.plates }
 }
 
 // Changes the newest saved job, as one step to undo. Returns false if nothing changed.
@@ -38,16 +38,22 @@ fn change(make_change: pure fn(edit Job)) -> ignorable Bool {
   true
 }
 
-// Returns false if the substitution isn't acceptable.
-pub fn accept(substitution: Substitution) -> Bool {
-  change(job => _ = job.fitting.accept(substitution))
+fn refit(make_change: pure fn(edit Fitting)) -> ignorable Bool {
+  change(job => {
+    var lens = job.fitting.open()
+    make_change(edit lens)
+    job.fitting = lens.plan()
+  })
 }
 
-pub fn release(surface: Int) { change(job => job.fitting.release(surface)) }
+// Returns false if the substitution isn't acceptable.
+pub fn accept(substitution: Substitution) -> Bool { refit(lens => _ = lens.accept(substitution)) }
 
-pub fn release_all() { change(job => job.fitting = Fitting(job.fitting.design)) }
+pub fn release(surface: Int) { refit(lens => lens.release(surface)) }
 
-pub fn put_on_bench(lens: Fitting) { change(job => job.fitting = copy lens) }
+pub fn release_all() { refit(lens => lens = Fitting(lens.design)) }
+
+pub fn put_on_bench(lens: Fitting) { change(job => job.fitting = lens.plan()) }
 
 pub fn set_plates(rack: Rack) { change(job => job.plates = copy rack) }
 

@@ -165,17 +165,33 @@ pub fn Fitting.release(edit self, surface: Int) {
   self = Fitting.of(@design, accepted)
 }
 
+// What's kept of a fitting. The revised lens is worked out again, so it can't disagree with its
+// plates, and refocusing is no part of the saved format.
+pub type Plan { pub readonly design: Design, pub readonly accepted: Accepted }
+  claim suits(@design, @accepted)
+
+pub fn Fitting.plan(self) -> Plan {
+  claim result.design == @design and result.accepted == @accepted
+
+  Plan { design: @design, accepted: @accepted }
+}
+
+pub fn Plan.open(self) -> Fitting {
+  claim result.design == @design and result.accepted == @accepted
+
+  Fitting.of(@design, @accepted)
+}
+
 pub data Saved { design: Design, accepted: Accepted }
 
-// The revised lens isn't saved. It's worked out again, so it can't disagree with its plates.
-pub Fitting is StandIn {
+pub Plan is StandIn {
   fn stand_in(self) -> Saved { Saved { design: @design, accepted: @accepted } }
 
-  fn from_stand_in(take saved: Saved) -> Fitting? {
+  fn from_stand_in(take saved: Saved) -> Plan? {
     claim (result is none) == not suits(saved.design, saved.accepted)
     claim if result is some(loaded) { loaded.stand_in() == saved }
 
     if not suits(saved.design, saved.accepted) { return none }
-    Fitting.of(saved.design, saved.accepted)
+    Plan { design: saved.design, accepted: saved.accepted }
   }
 }
