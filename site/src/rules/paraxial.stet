@@ -30,6 +30,31 @@ pub fn power_with(surfaces: [Surface], curvatures: [F64]) -> F64 {
   -trace_ray(surfaces, curvatures).slope
 }
 
+// How fast the power grows with each surface's curvature. That's the step in the index there, times
+// the heights of two rays that come in parallel to the axis, one from each end of the lens.
+pub fn power_slopes(surfaces: [Surface], curvatures: [F64]) -> List<F64> {
+  require curvatures.size == surfaces.size
+
+  // A ray's `lean` is its slope times the index that it's in.
+  indices = [1.0] + surfaces.map(surface => surface.index_after())
+  var slopes = List<F64>(), height = 1.0, lean = 0.0
+  for at, surface in surfaces {
+    step = indices[at + 1] - indices[at]
+    slopes.push(step * height / indices[surfaces.size])
+    lean -= height * curvatures[at] * step
+    height += lean * F64(surface.thickness) / indices[at + 1]
+  }
+
+  (height, lean) = (1.0, 0.0)
+  for at, surface in reverse surfaces {
+    height += lean * F64(surface.thickness) / indices[at + 1]
+    slopes[at] *= height
+    lean -= height * curvatures[at] * (indices[at + 1] - indices[at])
+  }
+
+  slopes
+}
+
 pub fn power(surfaces: [Surface]) -> F64 { power_with(surfaces, curvatures_of(surfaces)) }
 
 // This is infinite for a lens that has no power.

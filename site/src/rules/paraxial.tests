@@ -1,6 +1,9 @@
+import random
 import ./design
 import ./helpers { is_close, singlet }
+import ./random_lenses
 import ./samples
+import ./slow_optics
 
 test "a plano-convex lens has a focal length of its radius over n - 1" {
   expect is_close(focal_length(singlet(50, 0)), 100.0)
@@ -29,4 +32,24 @@ test "a thick lens obeys the lensmaker's equation" (
   (c1, c2) = (surfaces[0].curvature(), surfaces[1].curvature())
   terms = [0.5 * c1, -0.5 * c2, 0.25 * F64(thickness) * c1 * c2 / 1.5]
   expect is_close(power(surfaces), terms.sum(), tolerance: 1e-12 * terms.sum(term => term.abs()))
+}
+
+test "any lens has the model's power, which grows with each curvature as its slope says" (
+  seed: u32,
+) {
+  var rng = random.new(seed)
+  lens = random_lenses.any_lens(edit rng)
+  drawn = slow_optics.power(lens, List.filled(lens.size, 0.0))
+  expect is_close(power(lens), drawn, tolerance: 1e-12)
+
+  curvatures = curvatures_of(lens)
+  for at, slope in power_slopes(lens, curvatures) {
+    doubled = slow_optics.power(lens, List.filled_by(lens.size, other => if other == at {
+      1.0
+    } else {
+      0.0
+    }))
+
+    expect is_close(slope * curvatures[at], doubled - drawn, tolerance: 1e-12)
+  }
 }

@@ -1,7 +1,8 @@
 // Finds new radii for the free curves, which restore a lens's focal length.
 //
-// Each curve gives way in proportion to its pull on the lens's power, which is the direction of
-// least change. This only proposes radii. The lens that they make is judged by limits.stet.
+// A change is measured by the root of the sum of the squares of the shares by which the curvatures
+// move. That's least when each curve gives way in proportion to its pull on the lens's power. This
+// only proposes radii. The lens that they make is judged by limits.stet.
 import ./design { Mm, PlateRadius, Radius, Surface }
 import ./paraxial
 
@@ -25,8 +26,21 @@ pub fn kept_near(drawn: PlateRadius, proposed: PlateRadius) -> PlateRadius {
 }
 
 // A curve is all the free surfaces that were drawn with one radius. They move together, so that
-// they go on sharing a plate. `pull` is how the power changes as the curve is deepened.
-data Curve { radius: PlateRadius, surfaces: List<Int>, pull: F64 = 0.0 }
+// they go on sharing a plate.
+data Curve { radius: PlateRadius, surfaces: List<Int> }
+
+// `sign` is 1 if the lens has to gain power, and -1 if it has to lose some.
+data Search {
+  surfaces: [Surface],
+  curvatures: List<F64>,
+  curves: List<Curve>,
+  target_power: F64,
+  sign: F64,
+}
+
+// `aim` is the proportion in which the curves give way, and `shares` is how much each is deepened.
+// `miss` is how far the power falls short of its target, which is 0 once it's restored.
+data Attempt { aim: List<F64>, shares: List<F64>, miss: F64 }
 
 // Maps each drawn radius of the `free` surfaces to the radius that should replace it.
 pub fn new_radii(
@@ -34,9 +48,21 @@ pub fn new_radii(
   free: [Int],
   target_power: F64,
 ) -> Map<PlateRadius, PlateRadius> {
-  curves = curves_of(surfaces, free)
-  effort = find_effort(curves, effort => power_at(surfaces, curves, effort) - target_power)
-  Map.of(curves, curve => (curve.radius, rounded(F64(curve.radius) / curve.scale(effort))))
+  search = Search {
+    surfaces,
+    curvatures: paraxial.curvatures_of(surfaces),
+    curves: curves_of(surfaces, free),
+    target_power,
+    sign: if paraxial.power(surfaces) < target_power { 1.0 } else { -1.0 },
+  }
+
+  shares = search.least_change()
+  var radii = Map<PlateRadius, PlateRadius>()
+  for number, curve in search.curves {
+    radii[curve.radius] = rounded(F64(curve.radius) / (1.0 + shares[number]))
+  }
+
+  radii
 }
 
 fn curves_of(surfaces: [Surface], free: [Int]) -> List<Curve> {
@@ -46,56 +72,127 @@ fn curves_of(surfaces: [Surface], free: [Int]) -> List<Curve> {
     curves.get_or_insert(radius, Curve { radius, surfaces: [] }).surfaces.push(at)
   }
 
-  curves.values().map(curve => Curve { ..curve, pull: pull_of(surfaces, curve) })
+  curves.values()
 }
 
-fn pull_of(surfaces: [Surface], curve: Curve) -> F64 {
-  nudge = 1e-6
-  var curvatures = paraxial.curvatures_of(surfaces)
-  for at in curve.surfaces { curvatures[at] *= 1.0 + nudge }
-  (paraxial.power_with(surfaces, curvatures) - paraxial.power(surfaces)) / nudge
-}
-
-// What the curve's curvature is multiplied by. More effort gives the lens more power.
-fn Curve.scale(self, effort: F64) -> F64 { 1.0 + (effort * @pull).clamp(-max_change, max_change) }
-
-fn power_at(surfaces: [Surface], curves: [Curve], effort: F64) -> F64 {
-  var curvatures = paraxial.curvatures_of(surfaces)
-  for curve in curves {
-    for at in curve.surfaces { curvatures[at] *= curve.scale(effort) }
+// If a curve has run into its limit, or the power isn't restored, there may be a better way that
+// starts off in another direction.
+fn Search.least_change(self) -> List<F64> {
+  first = @refine(@pulls_at(List.filled(@curves.size, 0.0)))
+  if first.miss == 0.0 and first.shares.all(share => share.abs() < max_change) {
+    return first.shares
   }
 
-  paraxial.power_with(surfaces, curvatures)
+  second = @refine(@furthest_corner(first.shares))
+  if second.beats(first) { second.shares } else { first.shares }
 }
 
-// Returns the least effort that makes `error` zero, or else the one that came nearest. It doubles
-// the effort until the error changes sign, starting from a millionth of the strongest curve.
-fn find_effort(curves: [Curve], error: fn(F64) -> F64) -> F64 {
-  strongest = curves.map(curve => curve.pull.abs()).max() else 0.0
-  at_rest = error(0.0)
-  if strongest == 0.0 or at_rest == 0.0 { return 0.0 }
-
-  var near = 0.0, far = -at_rest.sign() * 1e-6 / strongest
-  var best = 0.0, least_error = at_rest.abs()
+// The pulls change as the curves move, and across a long air space they can even reverse. So the
+// search turns its aim toward the pulls that it ended on, but only partway, or it would zigzag.
+fn Search.refine(self, aim: [F64]) -> Attempt {
+  var best = @follow(aim), turn = 0.5
   for _ in 0..32 {
-    found = error(far)
-    if found.sign() != at_rest.sign() { return bisect(near, far, error) }
-    if found.abs() < least_error { (best, least_error) = (far, found.abs()) }
-    (near, far) = (far, far * 2.0)
+    pulls = @pulls_at(best.shares)
+    next = @follow(List.filled_by(pulls.size, n => (1.0 - turn) * best.aim[n] + turn * pulls[n]))
+    if next.beats(best) { best = next } else if best.beats(next) { turn /= 2.0 } else { break }
   }
 
   best
 }
 
-fn bisect(from: F64, to: F64, error: fn(F64) -> F64) -> F64 {
-  var near = from, far = to
-  near_sign = error(near).sign()
-  for _ in 0..32 {
-    middle = (near + far) / 2.0
-    if error(middle).sign() == near_sign { near = middle } else { far = middle }
+// A gain of under a ten-thousandth doesn't count.
+fn Attempt.beats(self, other: Attempt) -> Bool {
+  if @miss > 0.0 or other.miss > 0.0 { return @miss < 0.9999 * other.miss }
+  @change() < 0.9999 * other.change()
+}
+
+fn Attempt.change(self) -> F64 { @shares.sum(share => share * share).sqrt() }
+
+fn Search.curvatures_at(self, shares: [F64]) -> List<F64> {
+  var curvatures = copy @curvatures
+  for number, curve in @curves {
+    for at in curve.surfaces { curvatures[at] *= 1.0 + shares[number] }
   }
 
-  far
+  curvatures
+}
+
+// How much power is still to be made up, with each curve deepened by its share.
+fn Search.shortfall(self, shares: [F64]) -> F64 {
+  @sign * (@target_power - paraxial.power_with(@surfaces, @curvatures_at(shares)))
+}
+
+// How much it helps to deepen each curve a little further, as a share of the strongest pull.
+fn Search.pulls_at(self, shares: [F64]) -> List<F64> {
+  slopes = paraxial.power_slopes(@surfaces, @curvatures_at(shares))
+  pulls = @curves.map(curve => @sign * curve.surfaces.sum(at => slopes[at] * @curvatures[at]))
+  strongest = pulls.map(pull => pull.abs()).max() else 0.0
+  if strongest > 0.0 { pulls.map(pull => pull / strongest) } else { pulls }
+}
+
+// The power is linear in each surface's curvature, so it goes furthest with each at one of its
+// limits. This tries every such corner for the first eight curves, and leaves the rest as they are.
+fn Search.furthest_corner(self, shares: [F64]) -> List<F64> {
+  tried = min(shares.size, 8)
+  var corner: List<F64> = copy shares
+  var best = copy corner, least = F64.infinity()
+  for bits in 0..1 << tried {
+    for n in 0..tried {
+      corner[n] = if (bits >> n) & 1 == 1 { max_change } else { -max_change }
+    }
+
+    found = @shortfall(corner)
+    if found < least { (best, least) = (corner, found) }
+  }
+
+  best.map(share => share / max_change)
+}
+
+fn shares_at(aim: [F64], effort: F64) -> List<F64> {
+  aim.map(part => (effort * part).clamp(-max_change, max_change))
+}
+
+// Raises the effort until the power is restored, in steps that are small because it may only just
+// get there before it falls back. If it never does, this is the attempt that came nearest.
+fn Search.follow(self, aim: [F64]) -> Attempt {
+  var best = Attempt { aim, shares: shares_at(aim, 0.0), miss: @shortfall(shares_at(aim, 0.0)) }
+  if best.miss == 0.0 { return best }
+
+  var near = 0.0, far = 1.0 / 64.0
+  for _ in 0..64 {
+    shares = shares_at(aim, far)
+    miss = @shortfall(shares)
+    if miss <= 0.0 {
+      effort = find_zero(near, far, between => @shortfall(shares_at(aim, between)))
+      return Attempt { aim, shares: shares_at(aim, effort), miss: 0.0 }
+    }
+
+    if miss < best.miss { (best.shares, best.miss) = (shares, miss) }
+    if shares.all(share => share.abs() == max_change) { break }
+    (near, far) = (far, far * 1.25)
+  }
+
+  best
+}
+
+// False position, in its Illinois form. `error` has to change sign between the two ends.
+fn find_zero(from: F64, to: F64, error: fn(F64) -> F64) -> F64 {
+  var other = from, other_error = error(from), last = to, last_error = error(to)
+  close_enough = 1e-10 * other_error.abs()
+  for _ in 0..40 {
+    if last_error.abs() <= close_enough { break }
+    next = last - last_error * (last - other) / (last_error - other_error)
+    next_error = error(next)
+    if next_error.sign() == last_error.sign() {
+      other_error /= 2.0
+    } else {
+      (other, other_error) = (last, last_error)
+    }
+
+    (last, last_error) = (next, next_error)
+  }
+
+  last
 }
 
 // The nearest radius that a plate can have.
