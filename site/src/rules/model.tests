@@ -1,7 +1,8 @@
 // Plays generated sessions, and checks each offer against the model in slow_optics.tests.
 import random
 import ./design { Design, Glass, Limits, Mm, PlateRadius, Radius, Surface }
-import ./fitting { Fitting }
+import ./fitting { Fitting, Substitution }
+import ./helpers { is_close }
 import ./offers
 import ./order
 import ./rack { Plate }
@@ -28,12 +29,61 @@ fn two_elements(faces: [Face]) -> Design {
   }
 }
 
+// The substitutions that README.md says are offered.
+fn model_offers(
+  lens: [Surface],
+  held: Map<Int, PlateRadius>,
+  plates: [Plate],
+) -> Set<Substitution> {
+  var curves = Map<PlateRadius, List<Int>>()
+  for at, surface in lens {
+    if surface.radius != 0 and not held.has(at) {
+      curves.get_or_insert(surface.radius.abs(), []).push(at)
+    }
+  }
+
+  available = Set.of(plates.map(plate => plate.radius) + held.values()).keys()
+  unmatched = curves.keys().filter(radius => not available.has(radius))
+  var found = Set<Substitution>()
+  for radius, surfaces in curves {
+    for plate in available {
+      nearer = available.count(other => plate < other < radius or radius <= other < plate)
+      if nearer < 3 { found.add(Substitution { surfaces, radius: plate }) }
+    }
+
+    next = unmatched.filter(other => other > radius).min() else continue
+    if unmatched.has(radius) and (next - radius) * 100 <= radius * 6 {
+      halfway = Mm.units(radius.units + (next - radius).units / 2)
+      found.add(Substitution { surfaces: (surfaces + curves[next]).sorted(), radius: halfway })
+    }
+  }
+
+  found
+}
+
+fn model_effect(lens: [Surface], substitution: Substitution) -> F64 {
+  substitution.surfaces.sum(at => {
+    growth = F64(lens[at].radius).abs() / F64(substitution.radius) - 1.0
+    shares = List.filled_by(lens.size, other => if other == at { growth } else { 0.0 })
+    (1.0 / slow_optics.power(lens, shares) - slow_optics.focal_length(lens)).abs()
+  })
+}
+
 // Each choice picks one of the acceptable offers.
 fn play(drawn: Design, plates: [Plate], choices: [u8]) {
   var current = Fitting(drawn), held = Map<Int, PlateRadius>()
   for choice in choices {
     ranked = offers.ranked(current, plates)
+    expect Set.of(ranked.map(offer => offer.substitution))
+      == model_offers(current.revised, held, plates)
     for offer in ranked {
+      effect = model_effect(current.revised, offer.substitution)
+      if effect < 1e6 {
+        expect is_close(F64(offer.effect), effect, tolerance: 0.0006)
+      } else {
+        expect offer.effect > 999_999
+      }
+
       expect offer.is_acceptable() == slow_optics.is_within(drawn, offer.outcome.revised)
     }
 

@@ -58,10 +58,32 @@ pub fn ranked(fitting: Fitting, plates: [Plate]) -> List<Offer> {
   offers
 }
 
-// Keeps the first offer for each set of surfaces.
+spec fn is_first_for_its_surfaces(offers: [Offer], at: Int) -> Bool {
+  0 <= at < offers.size and every earlier in 0..at {
+    offers[earlier].substitution.surfaces != offers[at].substitution.surfaces
+  }
+}
+
+// The first offer for each set of surfaces among the first `count`, in the order that they came.
+spec fn firsts(offers: [Offer], count: Int) -> [Offer] {
+  require 0 <= count <= offers.size
+
+  range_list(0, count)
+    .filter(at => is_first_for_its_surfaces(offers, at))
+    .filter_map(at => offers.get(at))
+}
+
+// The page lists these, unless a surface has been picked.
 pub fn best_of_each(offers: [Offer]) -> List<Offer> {
+  claim identical(result, firsts(offers, offers.size))
+
   var seen = Set<List<Int>>(), best = List<Offer>()
-  for offer in offers {
+  for at, offer in offers {
+    invariant identical(best, firsts(offers, at))
+    invariant every surfaces: List<Int> {
+      seen.has(surfaces) == any done in 0..at { offers[done].substitution.surfaces == surfaces }
+    }
+
     if seen.has(offer.substitution.surfaces) { continue }
     seen.add(offer.substitution.surfaces)
     best.push(offer)

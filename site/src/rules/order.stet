@@ -67,6 +67,13 @@ pub fn to_make(surfaces: [Surface], plates: [Plate]) -> List<Need> {
 }
 
 pub fn in_stock(surfaces: [Surface], plates: [Plate]) -> List<Need> {
+  claim has_no_repeats(result)
+  claim every radius: PlateRadius {
+    (any need in result { need.radius == radius })
+      == ((any at in 0..surfaces.size { is_tested_by(surfaces, at, radius) })
+        and any plate in plates { plate.radius == radius })
+  }
+
   needs(surfaces).filter(need => rack.stocks(plates, need.radius))
 }
 

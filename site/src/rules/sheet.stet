@@ -18,6 +18,13 @@ pub data Line is fields.Fields {
 }
 
 pub fn lines(surfaces: [Surface], plates: [Plate]) -> List<Line> {
+  // Each surface has a line, which gives its radius exactly, with its sign.
+  claim result.size == surfaces.size
+  claim every at, surface in surfaces {
+    result[at].number == at + 1
+      and result[at].radius == if surface.radius == 0 { "flat" } else { "{surface.radius}" }
+  }
+
   List.filled_by(surfaces.size, at => {
     surface = surfaces[at]
     Line {
