@@ -5,6 +5,9 @@ import widgets/toasts
 import widgets/tooltips
 import ./attention
 import ./bench
+import ./rules/draft
+import ./rules/fitting
+import ./rules/offers
 import ./views/choices { Choices }
 import ./views/curves { Curves }
 import ./views/drawing { Drawing }
@@ -13,6 +16,18 @@ import ./views/results { Order, RevisedDesign }
 import ./views/shop { Shop }
 import ./views/toolbar { Toolbar }
 import ./views/words
+
+// `after` and `of` put surfaces on plates without asking the limits, so no handler may call them.
+claim never uses fitting.Fitting.after except [fitting.Fitting.accept, offers.ranked]
+
+claim never uses fitting.Fitting.of except [
+  fitting.Fitting.new,
+  fitting.Fitting.accept,
+  fitting.Fitting.release,
+  fitting.Plan.open,
+  draft.Draft.read,
+  offers.ranked,
+]
 
 type Shortcut = undo | redo | show_all
 

@@ -64,6 +64,17 @@ test "a plate can't replace one that another tab has just accepted" {
   expect tab.is_visible("The design has changed, and that plate no longer fits.")
 }
 
+test "a plate is judged by the limits that another tab has just tightened" {
+  (tab, other) = (open_tab("/"), open_tab("/", browser: "other"))
+  other.click("Edit design")
+  other.type("Thinnest edge", "1.5")
+  other.click("Save design")
+  tab.store(:local, "job", other.stored(:local, "job"), is_heard: false)
+  tab.click("Accept Surface 4 to plate A8")
+  expect held(tab) == []
+  expect tab.is_visible("The design has changed, and that plate no longer fits.")
+}
+
 test "a damaged job gives way to the example, and the page says so" {
   tab = open_tab("/")
   tab.click("Accept Surface 4 to plate A8")

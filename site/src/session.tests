@@ -1,0 +1,90 @@
+// Plays generated sessions on the page, and checks the brief's three rules against what it shows.
+import random
+import test_tabs { BrowserTab, css, open_tab, wait }
+import ./rules/samples
+
+with test_tabs
+
+type Step = accept | release | widen_air_space | add_element | undo
+
+// A page is slow to drive, so every session has each kind of step, and only the order is drawn.
+const kinds: List<Step> = [
+  :accept, :accept, :accept, :accept, :accept, :accept, :release, :release, :widen_air_space,
+  :add_element, :undo, :undo,
+]
+
+// The plate's radius, as it was offered, for each surface's number.
+type Held = Map<Int, Text>
+
+fn accept(tab: BrowserTab, choice: Int, edit held: Held) {
+  titles = tab.texts(css(".choice:not(.refused) h3"))
+  if titles.is_empty() { return }
+  at = choice % titles.size
+  radius = tab.texts(css(".choice:not(.refused) .change"))[at].words().list()[1]
+  for word in titles[at].words() { held[word.to_int() else continue] = radius }
+  tab.click("Accept {titles[at]}")
+
+  // No lens that it offers as acceptable is outside the limits that its gauges give.
+  [focal_length, target, allowance] =
+    figures(tab, "#focal-gauge .figure, #focal-gauge .note") else panic("the gauge has changed")
+  expect (focal_length - target).abs() <= allowance + 0.0015
+  expect figures(tab, "#revised td:nth-child(7)").all(edge => edge >= 1.45)
+}
+
+fn figures(tab: BrowserTab, selector: Literal) -> List<F64> {
+  tab.texts(css(selector)).join(" ").words().list().filter_map(word => word.to_float())
+}
+
+fn expect_plates(tab: BrowserTab, held: Held) {
+  radii = tab.texts(css("#revised td:nth-child(2)")).map(radius => radius.replace("-", ""))
+  for number, radius in held { expect radii[number - 1] == radius }
+  expect tab.count(css(".hold b")) == held.size
+
+  on_rack = samples.plates.map(plate => "{plate.radius}")
+  new_radii = Set.of(radii.filter(radius => radius != "flat" and not on_rack.has(radius)))
+  expect tab.texts(css("#to-make b")) == new_radii.keys().map(radius => "R {radius}")
+  expect tab.texts(css("#plate-gauge .figure")) == ["{new_radii.size}"]
+}
+
+test "all through a session, plates are kept, limits hold and each new radius is one plate" {
+  set_time_limit(120s)
+  var rng = random.new(each(0..4)), steps = copy kinds
+  rng.shuffle(edit steps)
+  tab = open_tab("/")
+  var held = Held(), history = List<Held>(), air_space = 6008
+  for step in [Step.accept] + steps {
+    choice = rng.below(1000)
+    before = copy held
+    var is_edited = false
+    match step {
+      :accept => accept(tab, choice, edit held)
+      :release => if held.size > 0 {
+        number = held.keys()[choice % held.size]
+        tab.click("Release surface {number}")
+        _ = held.swap_remove(number)
+      }
+      :widen_air_space | :add_element => {
+        tab.click("Edit design")
+        air_space += 50
+        if step is :add_element {
+          tab.click("Add an element")
+        } else {
+          tab.type("Thickness 2", "{F64(air_space) / 1000.0}")
+        }
+
+        tab.click("Save design")
+        is_edited = true
+      }
+      :undo => if history.pop() is some(earlier) {
+        tab.click("Undo")
+        held = earlier
+      }
+    }
+
+    if step is not :undo and (is_edited or held != before) { history.push(before) }
+    expect_plates(tab, held)
+
+    // A second press in the same place would be ignored as a double click.
+    wait(1s)
+  }
+}
