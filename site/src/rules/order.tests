@@ -17,3 +17,10 @@ test "neither a flat nor a radius that's in stock needs a new plate" {
   expect to_make(lens, plates) == [Need { radius: 50, surfaces: [0] }]
   expect in_stock(lens, plates) == [Need { radius: 80, surfaces: [2] }]
 }
+
+test "a plate covers a bulging face out to its rim, and a hollow one to its flat ring" {
+  var lens = singlet(50, 80, diameter: 30)
+  lens[each(0, 1)].diameter = 12
+  diameters = to_make(lens, []).map(need => need.diameter(lens))
+  expect diameters == [30.0, F64(lens[1].diameter)]
+}

@@ -151,6 +151,27 @@ test "of two far apart ways to restore it, the smaller is taken" {
     (-216.455, 9.006, 1.48438, none),
     (214.06, 0, 1, none),
   ])
+  expect_no_better_way_for([
+    (-29.122, 4.017, 1.5087, none),
+    (-197.676, 7.503, 1, 187.549),
+    (-29.122, 1.45, 1.72052, none),
+    (0, 10.566, 1.58821, none),
+    (126.037, 2.338, 1.79015, none),
+    (58.25, 11.088, 1, 46.435),
+    (29.122, 6.237, 1.55565, none),
+    (81.368, 0, 1, none),
+  ])
+}
+
+test "the focal length is restored even if following the pulls leads to a dead end" {
+  expect_no_better_way_for([
+    (352.117, 3.365, 1.45596, none),
+    (32.323, 6.885, 1.65436, none),
+    (-32.323, 8.275, 1.49486, 23.292),
+    (106.489, 121.997, 1, 103.408),
+    (352.117, 10.912, 1.84971, none),
+    (-353.629, 0, 1, none),
+  ])
 }
 
 test "the search doesn't zigzag across the least change" {
