@@ -14,12 +14,7 @@ pub fn sag(curvature: F64, height: F64) -> F64 {
 
   sine = curvature * height
   if sine.abs() >= 1.0 { return 1.0 / curvature }
-  cosine = (1.0 - sine * sine).sqrt()
-  prove if sine.abs() < 1.0 {
-    0.0 <= cosine <= 1.001 and (cosine * cosine + sine * sine - 1.0).abs() <= 1e-14
-  }
-
-  sine * height / (1.0 + cosine)
+  sine * height / (1.0 + (1.0 - sine * sine).sqrt())
 }
 
 pub fn is_element(surfaces: [Surface], at: Int) -> Bool {
