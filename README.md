@@ -22,28 +22,34 @@ The job is saved in the browser. The Cooke triplet can be fitted with no new pla
 
 ### What's proved
 
-The claims are in site/src/rules, and `stet prove` checks them.
+The claims are in site/src/rules, and `stet prove` checks them. They're about calls that return, and none says what a view draws.
 
-- **Plates are kept** (fitting.stet). In every revised lens, an accepted surface has exactly its plate's radius. Accepting or releasing a plate leaves every other surface's plate alone. Refocusing changes only radii, never turns a surface inside out or curves a flat, and never parts free surfaces that were drawn with one radius.
-- **The editor keeps them too** (draft.stet). Its rows start with their surfaces' plates, and are saved with the plates that they carry. Adding, removing and typing in rows is only tested.
-- **Limits hold** (limits.stet, offers.stet, fitting.stet). An offer is marked acceptable if, and only if, its refocused lens is within the limits. That lens is the very one that accepting it gives, and accepting checks it again. This is about the focal length and the edges as the page computes them. The optics behind those figures is only tested.
-- **Offers are in order** (offers.stet). Acceptable ones come first, and then those with the least effect. Which plates are offered, and the size of each effect, are only tested.
-- **Plates are counted once** (order.stet). A radius is on the list to make if, and only if, some surface has it and the rack doesn't. It's there once, with just the surfaces that have it.
+- **Plates are kept** (fitting.stet). In every revised lens, an accepted surface has exactly its plate's radius. Accepting or releasing a plate leaves every other surface's plate alone. What's saved is the design and its plates, and it opens with just those. Turning that into text and back is only tested.
+- **Refocusing stays in bounds** (fitting.stet, refocus.stet). It changes only radii, and no free curvature by more than 25% of its drawn value, even after rounding. It never turns a surface inside out or curves a flat, and never parts free surfaces that were drawn with one radius. A refocus that did nothing would keep these claims, so that it works is only tested.
+- **The editor keeps plates too** (draft.stet). Its rows start with their surfaces' plates, and are saved with the plates that they carry. Inserting a surface, adding an element or removing a surface leaves every other row's plate and radius alone, and a new row has no plate. No other file can write a row's plate. That each button acts on the right row, and that the rows' figures read back, are only tested.
+- **Limits hold** (limits.stet, offers.stet, fitting.stet). An offer is marked acceptable if, and only if, its refocused lens is within the limits. That lens is the very one that accepting it gives, and accepting checks it again. The compiler checks that no handler calls the two functions that skip this (app.stet). The focal length, and whether a curve is too steep or two elements collide, are taken as the page computes them, which is only tested.
+- **Edges are taken at the rim** (shape.stet). An element is as wide as its wider face. A bulging face runs to its element's rim, cemented or not, and a curved face that bulges from no element ends at its own diameter. An edge is the centre thickness adjusted by the two faces' sags, each taken at the rim or where its curve ends. Short of a hemisphere, a sag puts its point within a millionth of a millimetre of the sphere that has the given curvature. Turning a radius into that curvature is only tested.
+- **Offers are in order** (offers.stet). Acceptable ones come first, and then those with the least effect. The list of best substitutions is the first offer for each set of surfaces, in that order. Which plates are offered, and the size of each effect, are only tested.
+- **Plates are counted once** (order.stet). A radius is on the list to make if, and only if, some surface has it and the rack doesn't. It's there once, with just the surfaces that have it. Every other radius that a surface has is once on the list to take from the rack.
+- **The revised design's lines give each radius exactly** (sheet.stet). The other columns, and writing the CSV, are only tested.
 
 ### What's only tested
 
-- The ray traces, the edges and air spaces, the blur and the fringes are compared with hand calculations and with figures from a separate program. model.tests plays generated sessions against optics of its own.
-- That refocusing does restore the focal length. If it failed, the offer would be refused.
-- Reading pasted tables, saving, undo, two tabs at once, and all that the page shows. Page tests read back the figures, the lists and the drawing.
+slow_optics.tests is a model that shares no optics with the page. The generated lenses that it judges have up to twelve surfaces, with cemented doublets and triplets, flats, shared radii and faces of different widths.
+
+- **The optics.** Focal lengths, edges, steepness and collisions are compared with the model and with hand calculations. The blur and the fringes are compared with hand calculations and with figures from a separate program.
+- **The offers.** model.tests plays generated sessions, and asks the model which plates should be offered, what effect each has, and which are acceptable.
+- **That refocusing restores the focal length, with the least change.** refocus.tests puts plates up to 40% from the drawn radii, and searches blindly for other ways to restore it. If there's one, the page has to restore it too, with a change at most 0.1% larger, apart from rounding. Refocusing is a search, and can't promise the very least. In one run of 1.2 million such cases it never failed to restore the focal length where the other search did, and passed that margin once, at 0.24%. An offer that it leaves outside the limits is refused.
+- **The page.** That covers reading pasted tables, saving, undo, two tabs at once, and all that's shown. Page tests read back the figures, the lists and the drawing, and session.tests checks the three rules on the screen through shuffled sessions.
 
 ## Where the brief was silent
 
-- **The focal length to restore** is that of the design as drawn, and its limit is a percentage either way. Edges have a least thickness, and may have a greatest. A substitution is also refused if two elements would collide, or a curve couldn't span its diameter.
+- **The focal length to restore** is that of the design as drawn, and its limit is a percentage either way. Edges have a least thickness, and may have a greatest. A substitution is also refused if any two elements would collide, even around a narrower one, or a curve couldn't span its diameter.
 - **Effect** is how far a substitution moves the paraxial focal length before refocusing. For several surfaces it's the sum of their separate shifts, so they can't cancel.
-- **Refocusing** changes the free curvatures as little as it can, and none by more than 25% of its drawn value. It doesn't correct aberrations. The page shows the blur on the axis, in one colour and for a distant object, and marks an offer that has over 1.5 times the drawn blur. Check the revised design off the axis and in colour before you order it.
+- **Refocusing** changes the free curvatures as little as it can, and none by more than 25% of its drawn value. The measure is the root of the sum of the squares of those percentages, in which free surfaces of one radius count once. If that can't restore the focal length, it comes as near as it can. It doesn't correct aberrations. The page shows the blur on the axis, in one colour and for a distant object, and marks an offer that has over 1.5 times the drawn blur. Check the revised design off the axis and in colour before you order it.
 - **The offers** are the three nearest plates on each side of a curve, counting new plates that have been accepted, and a shared new plate for neighbouring radii within 6%. Free surfaces of one radius take a plate together.
 - **A plate** is a convex and concave pair, wide enough for any surface. Flats need none. Lengths are rounded to 0.001 mm as they're entered, and a lens has up to 40 spherical surfaces.
-- **An element** is as wide as its wider face. A narrower hollow face ends in a flat ring, and a bulging one runs to the rim.
+- **An element** is as wide as its wider face. A narrower hollow face ends in a flat ring, and a bulging one runs to the rim. A cemented face runs to the rim of the element that it bulges from.
 - **Editing the design or releasing a plate** can leave the lens out of limits, and the page and the copied order then say so. If an accepted plate is taken off the rack, its surface keeps that radius and the plate has to be made.
 
 The example shop is invented, and the glasses' indices are catalogue values for the d line. For a measured melt, type its index.
