@@ -90,3 +90,20 @@ test "a plate's diameter is rounded up" {
   tab.click("Cemented achromat")
   expect tab.texts(css("#to-make span")).first() == "Surface 1, Ø 26 mm or more"
 }
+
+// Both plates are acceptable, but the second is only so while the first is held.
+fn release_too_much(tab: BrowserTab) {
+  tab.click("Accept Surface 2 to plate D8")
+  tab.click("Plates for surface 5")
+  tab.click("Accept Surface 5 to plate C8")
+  tab.click("Release surface 2")
+}
+
+test "the download says that a release has left the lens out of limits" {
+  tab = open_tab("/")
+  release_too_much(tab)
+  tab.click("Download CSV")
+  expect tab.downloads()[0]
+    .text()
+    .contains("OUT OF LIMITS. Edge 1–2 is 1.447 mm, under the 1.450 mm limit.")
+}
