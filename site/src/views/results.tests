@@ -107,3 +107,48 @@ test "the download says that a release has left the lens out of limits" {
     .text()
     .contains("OUT OF LIMITS. Edge 1–2 is 1.447 mm, under the 1.450 mm limit.")
 }
+
+type Outlet = copied | downloaded | printed
+
+fn taken_away(tab: BrowserTab, outlet: Outlet) -> Text {
+  match outlet {
+    :copied => {
+      tab.click("Copy order")
+      tab.copied() else panic("nothing was copied")
+    }
+    :downloaded => {
+      tab.click("Download CSV")
+      tab.downloads().last()?.text() else panic("nothing was downloaded")
+    }
+    :printed => {
+      tab.set_printing(true)
+      paper = tab.screen()
+      tab.set_printing(false)
+      paper
+    }
+  }
+}
+
+test "all that leaves the page names each breach of the limits, and none if there's none" {
+  set_time_limit(120s)
+  (field, figure, complaints) = each(
+    ("Beam, mm", "9", List<Text>()),
+    ("Thickest edge", "2", ["Edge 3–4 is 2.451 mm, over the 2.000 mm limit."]),
+    ("Thickness 4", "0.1", ["Surfaces 4 and 5 run into each other."]),
+    ("Thinnest edge", "2", ["Edge 1–2 is 1.469 mm, under", "Edge 5–6 is 1.500 mm, under"]),
+  )
+
+  tab = open_tab("/")
+  tab.click("Edit design")
+  tab.type(field, figure)
+  tab.click("Save design")
+
+  // A new way to take the lens away needs an Outlet.
+  expect tab.count(css("#revised header button, .order header button")) == Outlet.all.size
+  for outlet in Outlet.all {
+    text = taken_away(tab, outlet)
+    expect (outlet, complaints.filter(complaint => text.contains(complaint)))
+      == (outlet, complaints)
+    expect text.lower_ascii().contains("out of limits.") == not complaints.is_empty()
+  }
+}
