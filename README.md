@@ -50,7 +50,7 @@ slow_optics.tests is a model that shares no optics with the page. The generated 
 - **The offers** are the three nearest plates on each side of a curve, counting new plates that have been accepted, and a shared new plate for neighbouring radii within 6%. Free surfaces of one radius take a plate together.
 - **A plate** is a convex and concave pair, wide enough for any surface. Flats need none. Lengths are rounded to 0.001 mm as they're entered, and a lens has up to 40 spherical surfaces.
 - **An element** is as wide as its wider face. A narrower hollow face ends in a flat ring, and a bulging one runs to the rim. A cemented face runs to the rim of the element that it bulges from.
-- **Editing the design or releasing a plate** can leave the lens out of limits, and the page and the copied order then say so. If an accepted plate is taken off the rack, its surface keeps that radius and the plate has to be made.
+- **Editing the design or releasing a plate** can leave the lens out of limits, and the page, the print, the download and the copied order then say so. If an accepted plate is taken off the rack, its surface keeps that radius and the plate has to be made.
 
 The example shop is invented, and the glasses' indices are catalogue values for the d line. For a measured melt, type its index.
 

@@ -29,8 +29,9 @@ test "a design program's table loses its object, stop and image, and keeps its s
 }
 
 test "a downloaded design can be read back in" {
+  warning = each(none, some(Text("OUT OF LIMITS. Edge 1–2 is 1.2 mm, under the 1.450 mm limit.")))
   for sample in samples.designs {
-    rows = read(sheet.to_csv(sample.surfaces, samples.plates))
+    rows = read(sheet.to_csv(sample.surfaces, samples.plates, warning))
     expect Draft { ..Draft.of(Fitting(sample)), rows }.read().design == sample
   }
 }

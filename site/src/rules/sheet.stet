@@ -49,11 +49,12 @@ fn plate_name(surface: Surface, plates: [Plate]) -> Text {
   rack.find(plates, radius)?.name else "to make"
 }
 
-pub fn to_csv(surfaces: [Surface], plates: [Plate]) -> Text {
-  var out = csv.Writer.for_people(',')
-  out.write_row(["Surface", "Radius", "Thickness", "Glass", "Index", "Diameter", "Edge", "Plate"])
+// A warning goes in a column of its own, so that the file can still be read back as a prescription.
+pub fn to_csv(surfaces: [Surface], plates: [Plate], warning: Text?) -> Text {
+  var rows: List<List<Text>> =
+    [["Surface", "Radius", "Thickness", "Glass", "Index", "Diameter", "Edge", "Plate"]]
   for line in lines(surfaces, plates) {
-    out.write_row([
+    rows.push([
       "{line.number}",
       line.radius,
       line.thickness,
@@ -64,6 +65,14 @@ pub fn to_csv(surfaces: [Surface], plates: [Plate]) -> Text {
       line.plate,
     ])
   }
+
+  if warning is some(text) {
+    rows[0].push("Warning")
+    for at in 1..rows.size { rows[at].push(if at == 1 { text } else { "" }) }
+  }
+
+  var out = csv.Writer.for_people(',')
+  for row in rows { out.write_row(row) }
 
   // Without a byte-order mark, Excel garbles accented names.
   "\u{feff}{out.take_text()}"

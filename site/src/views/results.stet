@@ -56,10 +56,16 @@ fn figures() -> Text {
   "Focal length {words.mm(paraxial.focal_length(@lens))}, back focus {words.mm(paraxial.back_focus(@lens))}"
 }
 
+// The shop doesn't see the page, so this goes with whatever is sent there.
+fn warning() -> Text? {
+  breaches = bench.current.breaches()
+  if breaches.is_empty() { return none }
+  "OUT OF LIMITS. {words.breaches(bench.current.design, breaches)}"
+}
+
 fn download() {
-  Files.download(
-    File([sheet.to_csv(@lens, bench.plates)], "{bench.current.design.name}, revised.csv")
-  )
+  table = sheet.to_csv(@lens, bench.plates, warning())
+  Files.download(File([table], "{bench.current.design.name}, revised.csv"))
 }
 
 pub view Order() {
@@ -101,11 +107,7 @@ fn stock_plate_text(need: Need) -> Text {
 
 fn order_text() -> Text {
   var text = "{bench.current.design.name}\n{figures()}\n"
-  breaches = bench.current.breaches()
-  if not breaches.is_empty() {
-    text.add("OUT OF LIMITS. {words.breaches(bench.current.design, breaches)}\n")
-  }
-
+  if warning() is some(complaint) { text.add("{complaint}\n") }
   text.add("\nPlates to make: {@to_make.size}\n")
   for need in @to_make { text.add("R {need.radius}: {new_plate_text(need)}\n") }
   text.add("\nPlates from the rack: {@in_stock.size}\n")
