@@ -55,3 +55,28 @@ test "byte-order marks are dropped wherever they are, and a line may end in CR" 
   expect plates_in("\u{feff}\u{feff}\u{feff}\u{feff};0.001\r\u{feff}B;2")
     == ["0.001=0.001", "B=2.000"]
 }
+
+test "a line that doesn't line up with its headings is refused" {
+  reading = read(
+    each(
+      "Name,Radius\nA1,19,05",
+      "Name,Radius,Notes\nA1,19,05,",
+      "Name,Radius\nA1;19,05",
+      "Name Radius Diameter\nOld 7 25.4 80",
+      "Plate no. Radius Diameter\nA1 25.4 80",
+    )
+  )
+  expect reading.plates == []
+  expect reading.problems is [problem] and problem.starts_with("Line 2: ")
+}
+
+test "a line is split as its headings are" {
+  expect plates_in("Name,Radius,Notes\nA1,25.4,recoated; 2019") == ["A1=25.400"]
+  expect plates_in("Name Radius\nA1 19,05") == ["A1=19.050"]
+  expect plates_in("Radius\n19,05") == ["19.050=19.050"]
+}
+
+test "a line can be typed with spaces, under a table that was pasted" {
+  expect plates_in("Name\tRadius\nA1\t20\t\nA2 30") == ["A1=20.000", "A2=30.000"]
+  expect plates_in("Name Radius (mm)\nA1 20\nOld one\t30") == ["A1=20.000", "Old one=30.000"]
+}

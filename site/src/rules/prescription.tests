@@ -41,3 +41,11 @@ test "a table that can't be a lens is refused" {
     each("", "50 4 F2 25", "50 4\n-50 0", "50 4 F2 25\n-50 2 F5 25", "Radius,Glass\n50,F2\n-50,")
   expect read(text) fails Mistake { .. }
 }
+
+test "a line that doesn't line up with its headings is refused" {
+  text = each(
+    "Radius,Thickness,Glass,Diameter\n50,4,F2,25,4\n-50,0,,25,4",
+    "Radius Thickness Glass Diameter Edge\n9 2 F2 4 3\n-9 2 4 3\n9 2 F2 4 3\n-9 0 air 4 3",
+  )
+  expect read(text) fails Mistake { .. }
+}
