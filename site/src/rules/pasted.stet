@@ -10,9 +10,9 @@ pub fn lines(text: Str) -> List<Line> {
   plain = text.replace("\u{feff}", "").replace("\r\n", "\n").replace("\r", "\n")
   var found = List<Line>()
   for at, line in plain.lines() {
-    cells = cells_of(line).map(cell => Text(cell.trim()))
+    cells = cells_of(line, separator_in(line))
     if cells.any(cell => not cell.is_empty()) {
-      found.push(Line { number: at + 1, text: line.trim(), cells })
+      found.push(Line { number: at + 1, text: line, cells })
     }
   }
 
@@ -20,14 +20,54 @@ pub fn lines(text: Str) -> List<Line> {
 }
 
 // Tabs and semicolons come first, since the tables that use them may have decimal commas.
-fn cells_of(line: Str) -> List<Text> {
-  separator: csv.Separator = if line.has('\t') { '\t' } else if line.has(';') { ';' } else { ',' }
-  if not line.has(separator) { return line.words().list().map(word => Text(word)) }
+fn separator_in(line: Str) -> csv.Separator {
+  if line.has('\t') { '\t' } else if line.has(';') { ';' } else if line.has(',') { ',' } else { ' ' }
+}
+
+fn cells_of(line: Str, separator: csv.Separator) -> List<Text> {
+  if separator == ' ' { return words_of(line) }
   rows = csv.rows(line, separator) catch _ {
-    return line.split(separator).list().map(cell => Text(cell))
+    return line.split(separator).list().map(cell => Text(cell.trim()))
   }
 
-  rows.first() else []
+  (rows.first() else []).map(cell => Text(cell.trim()))
+}
+
+// A heading keeps its unit, as in "Radius (mm)".
+fn words_of(line: Str) -> List<Text> {
+  var cells = List<Text>()
+  for word in line.words() {
+    is_unit = word.starts_with("(") or word.starts_with("[") or word.lower_ascii() is "in" | "mm"
+    if is_unit and cells.size > 0 and number(cells[cells.size - 1]) is none {
+      cells[cells.size - 1].add(" {word}")
+    } else {
+      cells.push(word)
+    }
+  }
+
+  cells
+}
+
+// This line with each cell under its own heading, or none if they don't line up. It's split as the
+// headings are, though one that was added by hand may have spaces, and a pasted one tabs.
+pub fn Line.under(self, headings: Line) -> Line? {
+  (usual, width) = (separator_in(headings.text), headings.cells.size)
+  separator: csv.Separator = if @text.has('\t') { '\t' } else if @text.has(usual) { usual } else { ' ' }
+  cells = cells_of(@text, separator)
+  lines_up = match separator {
+    // Spaces can't show which cell is empty.
+    ' ' => cells.size == width or cells.size == 1
+    '\t' => cells[min(width, cells.size)..].all(cell => cell.is_empty())
+    // "A1;19,05" has two cells whichever way it's split.
+    ',' => cells.size <= width and not (@text.has(';') and @cells.size == width)
+    else => cells.size <= width
+  }
+
+  if lines_up { Line { ..self, cells } } else { none }
+}
+
+pub fn Line.misalignment(self) -> Text {
+  "Line {@number}: this doesn’t line up with the headings. Look for a stray comma or space."
 }
 
 // A cell that's past the end of its line is empty.

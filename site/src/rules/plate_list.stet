@@ -18,13 +18,22 @@ pub fn write(plates: [Plate]) -> Text {
 // The plates come out in order of radius.
 pub fn read(text: Str) -> Reading {
   lines = pasted.lines(text)
-  headings = if lines.first() is some(first) { columns_named_in(first) } else { none }
   var reading = Reading {}
-  for line in lines[if headings is none { 0 } else { 1 }..] {
-    if (headings else plain_columns(line)) is some(columns) {
-      reading.add(line, columns)
-    } else {
-      reading.problems.push("Line {line.number}: give a name and one radius, as in “A7 19.05”.")
+  if lines.first() is some(headings) and columns_named_in(headings) is some(columns) {
+    for line in lines[1..] {
+      if line.under(headings) is some(aligned) {
+        reading.add(aligned, columns)
+      } else {
+        reading.problems.push(line.misalignment())
+      }
+    }
+  } else {
+    for line in lines {
+      if plain_columns(line) is some(columns) {
+        reading.add(line, columns)
+      } else {
+        reading.problems.push("Line {line.number}: give a name and one radius, as in “A7 19.05”.")
+      }
     }
   }
 
@@ -52,7 +61,9 @@ fn plain_columns(line: Line) -> Columns? {
 fn may_have_decimal_comma(line: Line) -> Bool {
   (before, after) = (line.cells[0], line.cells[1])
   last_word = before.split(' ').list().last() else ""
-  line.text == "{before},{after}" and last_word.to_int() is not none and after.to_int() is not none
+  line.text.trim() == "{before},{after}"
+    and last_word.to_int() is not none
+    and after.to_int() is not none
 }
 
 // A plate comes as a convex and concave pair, so the sign of its radius is dropped.

@@ -73,6 +73,7 @@ test "a line that doesn't line up with its headings is refused" {
 test "a line is split as its headings are" {
   expect plates_in("Name,Radius,Notes\nA1,25.4,recoated; 2019") == ["A1=25.400"]
   expect plates_in("Name Radius\nA1 19,05") == ["A1=19.050"]
+  expect plates_in("Radius,Name\n20,A1\n30") == ["A1=20.000", "30.000=30.000"]
   expect plates_in("Radius\n19,05") == ["19.050=19.050"]
 }
 

@@ -15,20 +15,12 @@ data Columns {
 
 // Fails with a Mistake.
 pub fn read(text: Str) -> List<Row> {
-  lines = pasted.lines(text)
-  headings = if lines.first() is some(first) and first.column("radius") is not none {
-    some(columns_named_in(first))
-  } else {
-    none
-  }
-
   var rows = List<Row>()
-  for line in lines[if headings is none { 0 } else { 1 }..] {
-    row = row_of(line, headings else plain_columns(line))
+  for row in listed_rows(pasted.lines(text)) {
     if not is_bare_plane(row, rows) {
       rows.push(row)
     } else if rows.size > 0 {
-      lengthen(edit rows[rows.size - 1], row.thickness, line)
+      lengthen(edit rows[rows.size - 1], row)
     }
   }
 
@@ -43,6 +35,18 @@ pub fn read(text: Str) -> List<Row> {
   }
 
   rows
+}
+
+// A row's id is the number of its line.
+fn listed_rows(lines: [Line]) -> List<Row> {
+  if lines.first() is some(headings) and headings.column("radius") is not none {
+    columns = columns_named_in(headings)
+    return lines[1..].map(line => {
+      row_of(line.under(headings) else fail Mistake { message: line.misalignment() }, columns)
+    })
+  }
+
+  lines.map(line => row_of(line, plain_columns(line)))
 }
 
 fn columns_named_in(line: Line) -> Columns {
@@ -98,13 +102,14 @@ fn is_bare_plane(row: Row, earlier: [Row]) -> Bool {
     and glasses.is_air(earlier.last()?.glass else "")
 }
 
-fn lengthen(edit row: Row, extra: Str, line: Line) {
+fn lengthen(edit row: Row, plane: Row) {
+  extra = plane.thickness
   if extra.is_blank() or extra == "-" { return }
   if pasted.number(row.thickness) is some(before) and pasted.number(extra) is some(after) {
     row.thickness = "{(before + after).round_to(6)}"
   } else {
     fail Mistake {
-      message: "Line {line.number}: the thicknesses on each side of this plane have to be numbers.",
+      message: "Line {plane.id}: the thicknesses on each side of this plane have to be numbers.",
     }
   }
 }
