@@ -81,3 +81,10 @@ test "a line can be typed with spaces, under a table that was pasted" {
   expect plates_in("Name\tRadius\nA1\t20\t\nA2 30") == ["A1=20.000", "A2=30.000"]
   expect plates_in("Name Radius (mm)\nA1 20\nOld one\t30") == ["A1=20.000", "Old one=30.000"]
 }
+
+test "the radius comes from the column that has it in millimetres" {
+  expect plates_in("Name,Radius (in),Radius (mm)\nA1,1,25.4") == ["A1=25.400"]
+  expect plates_in("Name,Radius tolerance,Radius\nA1,0.01,25.4") == ["A1=25.400"]
+  expect read("Name,Radius (in)\nA1,1")
+    == Reading { problems: ["Line 1: lengths have to be in mm, and “Radius (in)” isn’t."] }
+}

@@ -49,3 +49,9 @@ test "a line that doesn't line up with its headings is refused" {
   )
   expect read(text) fails Mistake { .. }
 }
+
+test "a table in inches is refused" {
+  expect read("Radius (in),Thickness (in),Glass,Diameter (in)\n2,0.2,F2,1\n-2,0,,1") fails Mistake {
+    ..,
+  }
+}
