@@ -46,7 +46,7 @@ fn Style.is_clear(self, rows: [List<Text>]) -> Bool {
   }))
 }
 
-fn pick(edit rng: Rng, words: [Str]) -> Text { words[rng.below(words.size)] }
+fn pick(edit rng: Rng, words: [Text]) -> Text { words[rng.below(words.size)] }
 
 test "a plate list is read with its true radii, or refused if it isn't clear" (seed: u32) {
   var rng = random.new(seed)
@@ -98,4 +98,52 @@ test "a prescription is read with its true figures, or refused if it isn't clear
       expect pasted.length(found[at].diameter) == surface.diameter
     }
   }
+}
+
+const millimetres: List<Text> = ["", " (mm)", " [MM]", " mm", " in mm"]
+
+const other_units: List<Text> = [
+  " (in)",
+  " [inch]",
+  " inches",
+  " in",
+  " (cm)",
+  " m",
+  " (µm)",
+  `(")`,
+]
+
+test "a length comes from its own column in millimetres, whatever is beside it" (seed: u32) {
+  var rng = random.new(seed)
+  style = Style { ..any_style(edit rng), has_decimal_comma: false }
+  extra = if style.separator != ' ' and rng.chance(0.3) {
+    pick(edit rng, [" tolerance", " error (mm)", " tol"])
+  } else {
+    pick(edit rng, other_units)
+  }
+
+  var rows: List<List<Text>> = [["Glass"], ["F2"], ["air"]]
+  for (heading, length) in [("Radius", "50"), ("Thickness", "4"), ("Diameter", "25")] {
+    rows[0] += ["{heading}{pick(edit rng, millimetres)}", "{heading}{extra}"]
+    for at in 1..=2 { rows[at] += [length, "1"] }
+  }
+
+  text = style.write(rows, edit rng)
+  expect plate_list.read(text).plates.map(plate => plate.radius) == [50, 50]
+  expect prescription.read(text).map(row => "{row.radius} {row.thickness} {row.diameter}")
+    == ["50 4 25", "50 4 25"]
+}
+
+test "a length that's given only in another unit is refused" (seed: u32) {
+  var rng = random.new(seed)
+  var rows: List<List<Text>> = [
+    ["Radius", "Thickness", pick(edit rng, ["Diameter", "Semi-diameter"]), "Glass"],
+    ["2", "1", "1", "F2"],
+    ["2", "1", "1", "air"],
+  ]
+  column = rng.below(3)
+  rows[0][column].add(pick(edit rng, other_units))
+  text = any_style(edit rng).write(rows, edit rng)
+  expect prescription.read(text) fails _
+  expect plate_list.read(text).plates.is_empty() == (column == 0)
 }
