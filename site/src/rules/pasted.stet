@@ -2,6 +2,10 @@
 import csv
 import ./design { Mm }
 
+// The units that a heading may name.
+const units: List<Text> = ["mm", "in", "inch", "inches", "cm", "m", "um"]
+const not_letters = ascii_set_where(c => c is not 'a'..='z')
+
 // `number` counts every line of the text from 1, though blank ones are left out.
 pub data Line { number: Int, text: Text, cells: List<Text> }
 
@@ -37,7 +41,7 @@ fn cells_of(line: Str, separator: csv.Separator) -> List<Text> {
 fn words_of(line: Str) -> List<Text> {
   var cells = List<Text>()
   for word in line.words() {
-    is_unit = word.starts_with("(") or word.starts_with("[") or word.lower_ascii() is "in" | "mm"
+    is_unit = word.starts_with("(") or word.starts_with("[") or units.has(word.lower_ascii())
     if is_unit and cells.size > 0 and number(cells[cells.size - 1]) is none {
       cells[cells.size - 1].add(" {word}")
     } else {
@@ -73,9 +77,29 @@ pub fn Line.misalignment(self) -> Text {
 // A cell that's past the end of its line is empty.
 pub fn Line.cell(self, column: Int?) -> Str { @cells.get(column else return "") else "" }
 
-// The first cell that starts with a lower-case word, if this line is a row of headings.
+// The cell that starts with a lower-case word, if this line is a row of headings. Of several it's
+// the plainest, so "Radius (mm)" wins over "Radius (in)" and "Radius tolerance".
 pub fn Line.column(self, word: Str) -> Int? {
-  @cells.find_where(cell => cell.lower_ascii().starts_with(word))
+  named = List.filled_by(@cells.size, at => at).filter(at => @cells[at].lower_ascii().starts_with(word))
+  named.min_by(at => {
+    (is_in_other_unit(@cells[at]), terms(@cells[at]).count(term => not units.has(term)))
+  })
+}
+
+// What's wrong, if one of these headings is of a length that isn't in millimetres.
+pub fn Line.unit_problem(self, columns: [Int]) -> Text? {
+  column = try columns.first_where(at => is_in_other_unit(@cells[at]))
+  "Line {@number}: lengths have to be in mm, and “{@cells[column]}” isn’t."
+}
+
+fn is_in_other_unit(heading: Str) -> Bool {
+  named = terms(heading)
+  not named.has("mm") and (heading.has('"') or named.any(term => units.has(term)))
+}
+
+fn terms(heading: Str) -> List<Text> {
+  plain = heading.replace("µ", "u").replace("μ", "u").lower_ascii()
+  plain.split_in(not_letters).filter(term => not term.is_empty()).map(term => Text(term))
 }
 
 pub fn number(text: Str) -> F64? {

@@ -20,6 +20,10 @@ pub fn read(text: Str) -> Reading {
   lines = pasted.lines(text)
   var reading = Reading {}
   if lines.first() is some(headings) and columns_named_in(headings) is some(columns) {
+    if headings.unit_problem([columns.radius]) is some(problem) {
+      return Reading { problems: [problem] }
+    }
+
     for line in lines[1..] {
       if line.under(headings) is some(aligned) {
         reading.add(aligned, columns)

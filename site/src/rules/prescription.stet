@@ -56,6 +56,10 @@ fn columns_named_in(line: Line) -> Columns {
       and line.column("thick") is some(thickness)
       and (line.column("diam") else semi) is some(diameter)
       and (glass else index) is not none {
+    if line.unit_problem([radius, thickness, diameter]) is some(message) {
+      fail Mistake { message }
+    }
+
     return Columns { radius, thickness, glass, index, diameter, is_semi: diameter == semi }
   }
 
