@@ -63,3 +63,7 @@ test "a glass reads back as it was written" (index: Index) {
   glass = Glass { name: each("Glass", "N-BK7", "Old crown"), index }
   expect read(write(glass)) == glass
 }
+
+test "the number in a glass's name isn't its index" {
+  expect read(each("SF 5", "F 2", "SK 4")) is none
+}
