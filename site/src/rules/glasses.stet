@@ -67,3 +67,13 @@ test "a glass reads back as it was written" (index: Index) {
 test "the number in a glass's name isn't its index" {
   expect read(each("SF 5", "F 2", "SK 4")) is none
 }
+
+test "however a glass's name is spaced, it has that glass's index or is refused" {
+  space = each(" ", "  ", "- ")
+  for glass in catalogue {
+    for at in 0..glass.name.size {
+      spaced = "{glass.name[..at]}{space}{glass.name[at..]}"
+      expect (read(spaced) else glass).index == glass.index
+    }
+  }
+}
