@@ -53,7 +53,7 @@ slow_optics.tests is a model that shares no optics with the page. The generated 
 - **An element** is as wide as its wider face. A narrower hollow face ends in a flat ring, and a bulging one runs to the rim. A cemented face runs to the rim of the element that it bulges from.
 - **Editing the design or releasing a plate** can leave the lens out of limits, and the page, the print, the download and the copied order then say so. If an accepted plate is taken off the rack, its surface keeps that radius and the plate has to be made.
 
-The example shop is invented, and the glasses' indices are catalogue values for the d line. For a measured melt, type its index.
+The example shop is invented, and the glasses' indices are catalogue values for the d line. For a measured melt, type its index. An index that follows a name needs a decimal point, so "SF 5" is refused.
 
 ## The code
 

@@ -44,6 +44,9 @@ pub fn read(text: Str) -> Glass? {
   }
 
   (before, last_word) = typed.cut_last(' ')
+
+  // A whole number after a name is part of it, as in "SF 5".
+  if last_word?.to_int() is not none { return none }
   index = try Index.of(try FivePlaces.from_float(try pasted.number(last_word else typed), :half_up))
   Glass { name: if last_word is none { "Glass" } else { before.trim() }, index }
 }
@@ -66,6 +69,7 @@ test "a glass reads back as it was written" (index: Index) {
 
 test "the number in a glass's name isn't its index" {
   expect read(each("SF 5", "F 2", "SK 4")) is none
+  expect read("Germanium 4.0") == Glass { name: "Germanium", index: 4 }
 }
 
 test "however a glass's name is spaced, it has that glass's index or is refused" {
