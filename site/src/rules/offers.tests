@@ -1,3 +1,5 @@
+import ./design { Surface }
+import ./glasses
 import ./helpers { design_of, singlet }
 import ./samples
 
@@ -59,4 +61,15 @@ test "a new plate that has been accepted is offered to the other surfaces" {
 test "any design and any rack can be ranked" (drawn: design.Design, plates: List<Plate>) {
   offers = ranked(Fitting(drawn), plates)
   expect Set.of(offers.map(offer => offer.substitution)).size == offers.size
+}
+
+test "a plate that fits exactly comes first, even on a surface that hardly bends the light" {
+  // These two glasses have nearly one index, so the cement between them only corrects the colour.
+  lens = [
+    Surface { radius: 22.86, thickness: 4, glass: glasses.n_sk16, diameter: 12 },
+    Surface { radius: -63.5, thickness: 2, glass: glasses.f2, diameter: 12 },
+    Surface { radius: -101.6, thickness: 0, diameter: 12 },
+  ]
+  best = best_of_each(ranked(Fitting(design_of(lens)), samples.plates))
+  expect summary(best) == ["0 to 22.860: 0.000", "1 to 63.500: 0.000", "2 to 101.600: 0.000"]
 }
