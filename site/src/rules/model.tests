@@ -119,3 +119,23 @@ test "so it is with cemented elements, flats, shared radii and faces of differen
     List.filled_by(40, _ => Plate { name: "P", radius: random_lenses.length(edit rng, 9.0, 450.0) })
   play(drawn, plates, choices)
 }
+
+test "a curve that has a plate on the rack is never told to change" (seed: u32) {
+  var rng = random.new(seed)
+  var drawn = random_lenses.sound_design(edit rng)
+
+  // With glasses this alike, the plates for a cemented surface have much the same effect.
+  for edit surface in drawn.surfaces {
+    if edit surface.glass is some(glass) {
+      glass.index = if rng.chance(0.5) { 1.62 } else { 1.6201 }
+    }
+  }
+
+  own = drawn.surfaces.filter_map(surface => surface.plate_radius())
+  others = List.filled_by(40, _ => PlateRadius(random_lenses.length(edit rng, 9.0, 450.0)))
+  plates = (others + own).map(radius => Plate { name: "P", radius })
+  if not slow_optics.is_within(drawn, drawn.surfaces) { return }
+  for offer in offers.best_of_each(offers.ranked(Fitting(drawn), plates)) {
+    expect offer.outcome.revised == drawn.surfaces
+  }
+}

@@ -33,21 +33,28 @@ spec fn is_true_of(offer: Offer, fitting: Fitting) -> Bool {
     and identical(offer.outcome, fitting.after(offer.substitution))
 }
 
-// Acceptable offers come first, and then those with the least effect.
-spec fn is_ranked(offers: [Offer]) -> Bool {
+// How far a plate is from the curves that it would replace.
+fn distance(fitting: Fitting, substitution: Substitution) -> Mm {
+  substitution.surfaces.sum(at => (fitting.revised[at].radius.abs() - substitution.radius).abs())
+}
+
+// Acceptable offers come first, then those with the least effect, and then the nearest plates.
+spec fn is_ranked(offers: [Offer], fitting: Fitting) -> Bool {
   every at in 1..offers.size {
     (earlier, later) = (offers[at - 1], offers[at])
-    if earlier.is_acceptable() == later.is_acceptable() {
-      earlier.effect <= later.effect
-    } else {
+    if earlier.is_acceptable() != later.is_acceptable() {
       earlier.is_acceptable()
+    } else if earlier.effect != later.effect {
+      earlier.effect < later.effect
+    } else {
+      distance(fitting, earlier.substitution) <= distance(fitting, later.substitution)
     }
   }
 }
 
 pub fn ranked(fitting: Fitting, plates: [Plate]) -> List<Offer> {
   claim every offer in result { is_true_of(offer, fitting) }
-  claim is_ranked(result)
+  claim is_ranked(result, fitting)
 
   var offers = List<Offer>()
   for substitution in substitutions(fitting, plates) {
