@@ -29,7 +29,7 @@ The claims are in site/src/rules, and `stet prove` checks them. They're about ca
 - **The editor keeps plates too** (draft.stet). Its rows start with their surfaces' plates, and are saved with the plates that they carry. Inserting a surface, adding an element or removing a surface leaves every other row's plate and radius alone, and a new row has no plate. No other file can write a row's plate. That each button acts on the right row, and that the rows' figures read back, are only tested.
 - **Limits hold** (limits.stet, offers.stet, fitting.stet). An offer is marked acceptable if, and only if, its refocused lens is within the limits. That lens is the very one that accepting it gives, and accepting checks it again. The compiler checks that no handler calls the two functions that skip this (app.stet). The focal length, and whether a curve is too steep or two elements collide, are taken as the page computes them, which is only tested.
 - **Edges are taken at the rim** (shape.stet). An element is as wide as its wider face. A bulging face runs to its element's rim, cemented or not, and a curved face that bulges from no element ends at its own diameter. An edge is the centre thickness adjusted by the two faces' sags, each taken at the rim or where its curve ends. Short of a hemisphere, a sag puts its point within a millionth of a millimetre of the sphere that has the given curvature. Turning a radius into that curvature is only tested.
-- **Offers are in order** (offers.stet). Acceptable ones come first, and then those with the least effect. The list of best substitutions is the first offer for each set of surfaces, in that order. Which plates are offered, and the size of each effect, are only tested.
+- **Offers are in order** (offers.stet). Acceptable ones come first, then those with the least effect, and on a tie the plate whose radius is nearest. The list of best substitutions is the first offer for each set of surfaces, in that order. Which plates are offered, and the size of each effect, are only tested.
 - **Plates are counted once** (order.stet). A radius is on the list to make if, and only if, some surface has it and the rack doesn't. It's there once, with just the surfaces that have it. Every other radius that a surface has is once on the list to take from the rack.
 - **The revised design's lines give each radius exactly** (sheet.stet). The other columns, and writing the CSV, are only tested.
 
@@ -45,7 +45,7 @@ slow_optics.tests is a model that shares no optics with the page. The generated 
 ## Where the brief was silent
 
 - **The focal length to restore** is that of the design as drawn, and its limit is a percentage either way. Edges have a least thickness, and may have a greatest. A substitution is also refused if any two elements would collide, even around a narrower one, or a curve couldn't span its diameter.
-- **Effect** is how far a substitution moves the paraxial focal length before refocusing. For several surfaces it's the sum of their separate shifts, so they can't cancel.
+- **Effect** is how far a substitution moves the paraxial focal length before refocusing, to 0.001 mm. For several surfaces it's the sum of their separate shifts, so they can't cancel.
 - **Refocusing** changes the free curvatures as little as it can, and none by more than 25% of its drawn value. The measure is the root of the sum of the squares of those percentages, in which free surfaces of one radius count once. If it can't restore the focal length, it keeps the attempt that came nearest. It doesn't correct aberrations. The page shows the blur on the axis, in one colour and for a distant object, and marks an offer that has over 1.5 times the drawn blur. Check the revised design off the axis and in colour before you order it.
 - **The offers** are the three nearest plates on each side of a curve, counting new plates that have been accepted, and a shared new plate for neighbouring radii within 6%. Free surfaces of one radius take a plate together.
 - **A plate** is a convex and concave pair, wide enough for any surface. Flats need none. Lengths are rounded to 0.001 mm as they're entered, and a lens has up to 40 spherical surfaces.

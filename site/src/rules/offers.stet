@@ -61,7 +61,9 @@ pub fn ranked(fitting: Fitting, plates: [Plate]) -> List<Offer> {
     if fitting.can_take(substitution) { offers.push(try_out(fitting, substitution)) }
   }
 
-  offers.sort_by(offer => (not offer.is_acceptable(), offer.effect))
+  offers.sort_by(
+    offer => (not offer.is_acceptable(), offer.effect, distance(fitting, offer.substitution))
+  )
   offers
 }
 
