@@ -91,6 +91,16 @@ test "a plate's diameter is rounded up" {
   expect tab.texts(css("#to-make span")).first() == "Surface 1, Ø 26 mm or more"
 }
 
+test "a plate's diameter isn't rounded up past its sphere" {
+  tab = open_tab("/")
+  tab.click("Edit design")
+  tab.click("Paste a prescription")
+  tab.type(css("textarea"), "1.6 3 N-BK7 3.1\nflat 0 air 3.1")
+  tab.click("Use these surfaces")
+  tab.click("Save design")
+  expect tab.texts(css("#to-make li")) == ["R 1.600 Surface 1, Ø 3.1 mm or more"]
+}
+
 // Both plates are acceptable, but the second is only so while the first is held.
 fn release_too_much(tab: BrowserTab) {
   tab.click("Accept Surface 2 to plate D8")
