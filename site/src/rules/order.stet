@@ -77,7 +77,7 @@ pub fn in_stock(surfaces: [Surface], plates: [Plate]) -> List<Need> {
   needs(surfaces).filter(need => rack.stocks(plates, need.radius))
 }
 
-// A plate has to cover the whole of each curve that it tests.
+// A plate has to cover the whole of each curve that it tests. It's ordered in whole millimetres.
 pub fn Need.diameter(self, lens: [Surface]) -> F64 {
-  2.0 * (@surfaces.map(at => shape.reach(lens, at)).max() else 0.0)
+  (2.0 * (@surfaces.map(at => shape.reach(lens, at)).max() else 0.0)).ceil()
 }

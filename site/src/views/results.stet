@@ -98,7 +98,7 @@ pub view Order() {
 }
 
 fn new_plate_text(need: Need) -> Text {
-  "{words.surfaces(need.surfaces)}, Ø {need.diameter(@lens).ceil()} mm or more"
+  "{words.surfaces(need.surfaces)}, Ø {need.diameter(@lens)} mm or more"
 }
 
 fn stock_plate_text(need: Need) -> Text {
