@@ -77,7 +77,10 @@ pub fn in_stock(surfaces: [Surface], plates: [Plate]) -> List<Need> {
   needs(surfaces).filter(need => rack.stocks(plates, need.radius))
 }
 
-// A plate has to cover the whole of each curve that it tests. It's ordered in whole millimetres.
+// A plate has to cover the whole of each curve that it tests. It's ordered in whole millimetres,
+// unless that would be wider than its sphere.
 pub fn Need.diameter(self, lens: [Surface]) -> F64 {
-  (2.0 * (@surfaces.map(at => shape.reach(lens, at)).max() else 0.0)).ceil()
+  reach = @surfaces.map(at => shape.reach(lens, at)).max() else panic("a plate tests some surface")
+  whole = (2.0 * reach).ceil()
+  if whole <= 2.0 * F64(@radius) { whole } else { 2.0 * reach }
 }
