@@ -55,3 +55,12 @@ test "a list can come from a file, unless that isn't text" {
   tab.click("Save 2 plates")
   expect tab.texts(css(".rack li")) == ["K1 22.000", "K2 80.000"]
 }
+
+test "the list's editor warns if another tab changes the rack meanwhile" {
+  (tab, other) = (open_tab("/"), open_tab("/"))
+  tab.click("Edit plates")
+  other.click("Edit plates")
+  other.type(css("textarea"), "K1 22")
+  other.click("Save 1 plate")
+  expect tab.is_visible("Another tab has changed the plates. Saving will replace its changes.")
+}
