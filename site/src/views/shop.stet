@@ -34,6 +34,7 @@ pub view Shop() {
 }
 
 view PlateEditor(on.close) {
+  var opened_on = bench.plates
   var text = plate_list.write(bench.plates)
   live reading = plate_list.read(@text)
 
@@ -55,6 +56,11 @@ view PlateEditor(on.close) {
       if @reading.rounded > 0 {
         <p class="alert warning">
           "{@reading.rounded.with_noun("radius", "radii")} will be rounded to 0.001 mm."
+        </p>
+      }
+      if bench.plates != @opened_on {
+        <p class="alert warning">
+          "Another tab has changed the plates. Saving will replace its changes."
         </p>
       }
       <footer>
