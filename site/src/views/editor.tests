@@ -137,3 +137,15 @@ test "a pasted prescription replaces the surfaces and their plates" {
   expect tab.texts(css(".curves .now")) == ["62.800", "-45.700", "-128.200"]
   expect tab.texts(css(".hold b")) == []
 }
+
+test "a second Escape at the list of glasses doesn't throw the design away" {
+  tab = open_tab("/")
+  tab.click("Edit design")
+  tab.type("Radius 1", "25")
+  tab.type("Glass 1", "F2")
+  tab.press("escape")
+  tab.press("escape")
+  expect tab.is_visible("Discard your changes?")
+  tab.click("Keep editing")
+  expect tab.value("Radius 1") == "25"
+}
