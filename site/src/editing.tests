@@ -3,16 +3,19 @@ import test_tabs { BrowserTab, css, open_tab }
 
 with test_tabs
 
-type Editor = design | plates
+type Editor = design | plates | prescription
 
 fn Editor.open(self, tab: BrowserTab) {
-  tab.click(if self is :design { "Edit design" } else { "Edit plates" })
+  tab.click(if self is :plates { "Edit plates" } else { "Edit design" })
+  if self is :prescription { tab.click("Paste a prescription") }
 }
 
-fn Editor.change(self, tab: BrowserTab) {
+// A field, and something new to type in it.
+fn Editor.entry(self) -> (Text, Text) {
   match self {
-    :design => tab.type("Thickness 2", "6.5")
-    :plates => tab.type(css("textarea"), "K1 22")
+    :design => ("Thickness 2", "6.5")
+    :plates => (css("textarea"), "K1 22")
+    :prescription => (css("textarea"), "50 4 F2 25")
   }
 }
 
@@ -28,11 +31,58 @@ test "an editor warns just when saving would replace another tab's work" {
   (tab, other) = (open_tab("/"), open_tab("/"))
   mine.open(tab)
   theirs.open(other)
-  theirs.change(other)
+  (field, text) = theirs.entry()
+  other.type(field, text)
   save(other)
   their_work = shown(other, theirs)
 
   has_warned = tab.has_text(css("dialog"), "Saving will replace its changes.")
   save(tab)
   expect has_warned == (shown(other, theirs) != their_work)
+}
+
+test "Escape asks before it discards any typing, however often it's pressed" {
+  set_time_limit(120s)
+  editor = each(Editor.design, :plates, :prescription)
+  (field, text) = editor.entry()
+  tab = open_tab("/")
+  editor.open(tab)
+  tab.type(field, text)
+  for _ in 0..4 { tab.press("escape") }
+  expect tab.is_visible(field) and tab.value(field) == text
+
+  tab.press("escape")
+  tab.click("Discard")
+  expect not tab.is_visible(field)
+}
+
+test "the browser asks before a reload just when there's typing to lose" {
+  set_time_limit(120s)
+  editor = each(Editor.design, :plates, :prescription)
+  (field, text) = editor.entry()
+  tab = open_tab("/")
+  editor.open(tab)
+  tab.reload()
+  expect tab.browser_messages() == []
+
+  editor.open(tab)
+  tab.type(field, text)
+  tab.reload()
+  expect tab.browser_messages() == ["Leave site?"]
+}
+
+test "an editor that's untouched or saved goes without a question" {
+  set_time_limit(120s)
+  editor = each(Editor.design, :plates)
+  (field, text) = editor.entry()
+  tab = open_tab("/")
+  editor.open(tab)
+  tab.press("escape")
+  expect tab.count(css("dialog")) == 0
+
+  editor.open(tab)
+  tab.type(field, text)
+  save(tab)
+  tab.reload()
+  expect tab.browser_messages() == []
 }
