@@ -12,7 +12,7 @@ Lens makers check each polished surface against a *test plate*, a reference glas
 3. **Accept** one. The free curves move to restore the focal length, and the rest are ranked again. Two close curves can also share one new plate. **Release** and **Undo** take a choice back.
 4. Download or print the revised design, and copy the order for the plates still to make.
 
-The job is saved in the browser. The Cooke triplet can be fitted with no new plate at all, though not by always taking the first offer.
+The job is saved in the browser. What's typed in a dialog isn't until you save it, so Escape and a reload ask first. The Cooke triplet can be fitted with no new plate at all, though not by always taking the first offer.
 
 ## The rules it keeps
 

@@ -1,6 +1,5 @@
 // The dialog in which a design and its limits are edited.
 import icons { Icon }
-import widgets/dialog
 import ../bench
 import ../rules/design
 import ../rules/draft { Draft, Mistake }
@@ -9,6 +8,7 @@ import ../rules/limits
 import ./drawing { Drawing }
 import ./editor_rows { SurfaceRows }
 import ./importer { Importer }
+import ./typing_dialog { TypingDialog }
 import ./words
 
 type Reading = lens(Fitting) | mistake(Mistake)
@@ -30,7 +30,12 @@ pub view DesignEditor(on.close) {
     on.close()
   }
 
-  <dialog.AlertDialog class="editor" aria-label="Edit the design" on.close={on.close()}>
+  <TypingDialog
+    has_changes={@edited != Draft.of(@opened_on)}
+    class="editor"
+    aria-label="Edit the design"
+    on.close={on.close()}
+  >
     <form on.submit={save()}>
       <h2>"The design, as drawn"</h2>
       <Settings edited={edit @edited} faulty={@mistake?.field else ""}/>
@@ -62,7 +67,7 @@ pub view DesignEditor(on.close) {
         <button class="primary" disabled={@mistake is not none}>"Save design"</button>
       </footer>
     </form>
-  </dialog.AlertDialog>
+  </TypingDialog>
   if @is_pasting {
     <Importer on.rows={@edited.rows = value} on.close={@is_pasting = false}/>
   }

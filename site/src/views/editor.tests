@@ -110,6 +110,7 @@ test "a half-filled design can't be saved, and Escape leaves the job alone" {
   tab.press_in("Diameter 8", "enter")
   expect tab.is_disabled("Save design")
   tab.press("escape")
+  tab.click("Discard")
   expect tab.count(css("dialog")) == 0 and tab.is_disabled("Undo")
 }
 

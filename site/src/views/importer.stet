@@ -1,8 +1,8 @@
 // The dialog that replaces a draft's surfaces with a pasted table.
-import widgets/dialog
 import ../rules/draft { Mistake, Row }
 import ../rules/prescription
 import ./paste_box { PasteBox, Problems }
+import ./typing_dialog { TypingDialog }
 
 pub view Importer(on.rows: List<Row>, on.close) {
   var text = ""
@@ -18,7 +18,7 @@ pub view Importer(on.rows: List<Row>, on.close) {
     on.close()
   }
 
-  <dialog.AlertDialog aria-label="Paste a prescription" on.close={on.close()}>
+  <TypingDialog has_changes={not @text.is_blank()} aria-label="Paste a prescription" on.close={on.close()}>
     <form on.submit={use_table()}>
       <h2>"Paste a prescription"</h2>
       <PasteBox
@@ -32,5 +32,5 @@ pub view Importer(on.rows: List<Row>, on.close) {
         <button class="primary" disabled={@text.is_blank()}>"Use these surfaces"</button>
       </footer>
     </form>
-  </dialog.AlertDialog>
+  </TypingDialog>
 }

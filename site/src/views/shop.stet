@@ -1,10 +1,10 @@
 // The shop's rack of test plates, and the dialog that edits it.
 import icons { Icon }
-import widgets/dialog
 import ../bench
 import ../rules/order
 import ../rules/plate_list
 import ./paste_box { PasteBox, Problems }
+import ./typing_dialog { TypingDialog }
 
 pub view Shop() {
   var is_editing = false
@@ -44,7 +44,11 @@ view PlateEditor(on.close) {
     on.close()
   }
 
-  <dialog.AlertDialog aria-label="Edit the shop’s plates" on.close={on.close()}>
+  <TypingDialog
+    has_changes={@text != plate_list.write(@opened_on)}
+    aria-label="Edit the shop’s plates"
+    on.close={on.close()}
+  >
     <form on.submit={save()}>
       <h2>"The shop’s plates"</h2>
       <PasteBox
@@ -70,5 +74,5 @@ view PlateEditor(on.close) {
         </button>
       </footer>
     </form>
-  </dialog.AlertDialog>
+  </TypingDialog>
 }
