@@ -1,6 +1,6 @@
 // The figures in the page's tests were worked out by a separate program, with ray-transfer matrices
 // for the focal length and Newton's method to refocus.
-import test_tabs { css, open_tab }
+import test_tabs { css, open_tab, role, wait }
 
 with test_tabs
 
@@ -131,4 +131,19 @@ test "when no plate that's left is acceptable, the list says what to do" {
   tab.click("Accept Surface 5 to plate C6")
   expect tab.has_text(css(".dead-end"), "Order what remains, or release a surface")
   expect tab.texts(css(".reason")) == ["Focal length 50.375 mm, outside 49.772 to 50.272 mm."]
+}
+
+test "the keyboard finds a plate's fringes, and where a refused one would take the curves" {
+  tab = open_tab("/")
+  tab.focus("Accept Surface 2 to plate D8")
+  tab.press("tab")
+  wait(1s)
+  expect tab.texts(role(:tooltip))
+    == ["The plate would show 19 fringes on the surface as it is now"]
+
+  tab.click("Plates for surface 1")
+  tab.focus(css(".choice:not(.refused):has(+ .refused) button"))
+  tab.press("tab")
+  tab.press("tab")
+  expect tab.texts(css(".foreseen")).first() == "→ 21.430"
 }
