@@ -92,6 +92,22 @@ test "Escape goes back to all the surfaces" {
   expect tab.is_visible("Best substitution for each surface")
 }
 
+test "all that answers to the pointer can also take the keyboard's focus" {
+  tab = open_tab("/")
+  tab.click("Accept Surface 4 to plate A8")
+  tab.click("Plates for surface 1")
+  tab.click("Edit design")
+  expect tab.count(css(".refused")) > 0 and tab.count(css(".soft")) > 0
+
+  // The browser shows a title only to the pointer.
+  out_of_reach = [
+    css("[data-tip]:not(button, [tabindex='0'])"),
+    css("[title]"),
+    css(".choice:not(:has(button, [tabindex='0']))"),
+  ]
+  expect out_of_reach.map(target => tab.count(target)) == [0, 0, 0]
+}
+
 test "the page fits a phone, with no column of the surfaces cut off" {
   tab = open_tab("/")
   tab.resize(375, 800)
