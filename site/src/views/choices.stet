@@ -80,7 +80,11 @@ view Choice(offer: Offer) {
     on.focusin={attention.point_at(@substitution)}
     on.focusout={attention.point_at(none)}
   >
-    <figure data-tip="The plate would show {@mismatch.to_fixed(0)} fringes on the surface as it is now">
+    <figure
+      tabindex="0"
+      aria-label="Fringes"
+      data-tip="The plate would show {@mismatch.to_fixed(0)} fringes on the surface as it is now"
+    >
       <Rings count={@mismatch}/>
     </figure>
     <div class="summary">
@@ -113,6 +117,7 @@ view Outcome(offer: Offer) {
     if shape.edges(lens).min() is some(edge) { <span>"Edge " <b>{edge.to_fixed(3)}</b></span> }
     <span
       class.soft={is_soft}
+      tabindex={if is_soft { some(0) } else { none }}
       data-tip={if is_soft { some("Clearly less sharp than the lens as drawn") } else { none }}
     >
       "Blur " <b>{words.blur(blur)}</b>

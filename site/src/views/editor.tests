@@ -1,4 +1,4 @@
-import test_tabs { BrowserTab, css, open_tab }
+import test_tabs { BrowserTab, css, open_tab, role, wait }
 
 with test_tabs
 
@@ -35,6 +35,16 @@ test "an accepted surface keeps its plate's radius through a change to the desig
   tab.click("Save design")
   expect tab.texts(css(".curves .now"))[4] == "20.320"
   expect tab.texts(css(".face[data-standing=rack]")) == ["5"]
+}
+
+test "the keyboard finds why a radius is locked" {
+  tab = open_tab("/")
+  tab.click("Accept Surface 4 to plate A8")
+  tab.click("Edit design")
+  tab.press_in("Remove surface 3", "tab")
+  wait(1s)
+  expect tab.texts(role(:tooltip))
+    == ["Held to a plate of 20.320. Release it to change its radius."]
 }
 
 test "the first and the last surface keep their plates as rows come and go around them" {

@@ -45,15 +45,20 @@ pub view SurfaceRows(edit edited: Draft, mistake: Mistake?) {
 
 view Field(edit row: draft.Row, field: Str, number: Int, is_last: Bool, is_faulty: Bool) {
   match field {
-    "radius" => <input
-      aria-label="Radius {number}"
-      aria-invalid={is_faulty}
-      disabled={@row.plate is not none}
-      title={@row.plate.map(
+    // A disabled field can't take the focus, so the box around it does, to say why.
+    "radius" => <div
+      tabindex={@row.plate.map(_ => 0)}
+      data-tip={@row.plate.map(
         plate => "Held to a plate of {plate}. Release it to change its radius."
       )}
-      value={edit @row.radius}
-    />
+    >
+      <input
+        aria-label="Radius {number}"
+        aria-invalid={is_faulty}
+        disabled={@row.plate is not none}
+        value={edit @row.radius}
+      />
+    </div>
     "diameter" => <input
       aria-label="Diameter {number}"
       inputmode="decimal"
