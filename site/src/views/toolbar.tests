@@ -37,3 +37,12 @@ test "an example replaces a designer's own lens only if she agrees" {
   tab.click("Replace")
   expect tab.texts(css(".toolbar strong")) == ["Cemented achromat"]
 }
+
+test "the question doesn't promise that a download keeps the design" {
+  tab = open_tab("/")
+  tab.click("Edit design")
+  tab.type("Name", "My triplet")
+  tab.click("Save design")
+  choose_example(tab, "Cemented achromat")
+  expect tab.has_text(css("dialog"), "A download has only the revised surfaces")
+}
