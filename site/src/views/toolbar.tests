@@ -46,3 +46,36 @@ test "the question doesn't promise that a download keeps the design" {
   choose_example(tab, "Cemented achromat")
   expect tab.has_text(css("dialog"), "A download has only the revised surfaces")
 }
+
+// The parts of a job that a designer would miss, each by the question's name for it.
+fn parts_of_job(tab: BrowserTab) -> List<(Text, List<Text>)> {
+  [
+    ("drawn radii", tab.texts(css(".curves .drawn"))),
+    ("limits", tab.texts(css("#edge-gauge .note"))),
+    ("accepted plates", tab.texts(css(".hold b"))),
+    ("glasses", tab.texts(css("#revised td:nth-child(4)"))),
+    ("thicknesses", tab.texts(css("#revised td:nth-child(3)"))),
+  ]
+}
+
+test "the question names just what a download wouldn't bring back" {
+  tab = open_tab("/")
+  tab.click("Accept Surface 4 to plate A8")
+  tab.click("Edit design")
+  tab.type("Thinnest edge", "1.2")
+  tab.click("Save design")
+  before = parts_of_job(tab)
+  tab.click("Download CSV")
+  choose_example(tab, "Cemented achromat")
+  question = tab.texts(css("dialog")).join("")
+  tab.click("Replace")
+
+  tab.click("Edit design")
+  tab.click("Paste a prescription")
+  tab.paste(css("textarea"), tab.downloads()[0].text())
+  tab.click("Use these surfaces")
+  tab.click("Save design")
+  after = parts_of_job(tab)
+  named = before.filter(part => question.contains(part.0))
+  expect named.map(part => part.0) == before.filter(part => not after.has(part)).map(part => part.0)
+}
