@@ -71,7 +71,7 @@ action open_example(sample: Design) {
   skip if running
 
   if not samples.designs.has(bench.current.design) {
-    detail = "This page keeps one design. To keep yours too, download it first."
+    detail = "This page keeps one design. A download has only the revised surfaces, and not your drawn radii, limits or accepted plates."
     if not await dialog.confirm(
       "Replace {bench.current.design.name}?",
       detail: detail,
