@@ -11,6 +11,7 @@ import ./rules/offers
 import ./views/choices { Choices }
 import ./views/curves { Curves }
 import ./views/drawing { Drawing }
+import ./views/editor
 import ./views/gauges { Gauges }
 import ./views/results { Order, RevisedDesign }
 import ./views/shop { Shop }
@@ -28,6 +29,9 @@ claim never uses fitting.Fitting.of except [
   draft.Draft.read,
   offers.ranked,
 ]
+
+// Nor may one put a refused offer's lens on the bench. Only a whole new design goes there unjudged.
+claim never uses bench.put_on_bench except [editor.DesignEditor, toolbar.open_example]
 
 type Shortcut = undo | redo | show_all
 
