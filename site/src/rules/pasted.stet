@@ -25,7 +25,15 @@ pub fn lines(text: Str) -> List<Line> {
 
 // Tabs and semicolons come first, since the tables that use them may have decimal commas.
 fn separator_in(line: Str) -> csv.Separator {
-  if line.has('\t') { '\t' } else if line.has(';') { ';' } else if line.has(',') { ',' } else { ' ' }
+  if line.has('\t') {
+    '\t'
+  } else if line.has(';') {
+    ';'
+  } else if line.has(',') {
+    ','
+  } else {
+    ' '
+  }
 }
 
 fn cells_of(line: Str, separator: csv.Separator) -> List<Text> {
@@ -56,7 +64,14 @@ fn words_of(line: Str) -> List<Text> {
 // headings are, though one that was added by hand may have spaces, and a pasted one tabs.
 pub fn Line.under(self, headings: Line) -> Line? {
   (usual, width) = (separator_in(headings.text), headings.cells.size)
-  separator: csv.Separator = if @text.has('\t') { '\t' } else if @text.has(usual) { usual } else { ' ' }
+  separator: csv.Separator = if @text.has('\t') {
+    '\t'
+  } else if @text.has(usual) {
+    usual
+  } else {
+    ' '
+  }
+
   cells = cells_of(@text, separator)
   lines_up = match separator {
     // Spaces can't show which cell is empty.
@@ -80,7 +95,8 @@ pub fn Line.cell(self, column: Int?) -> Str { @cells.get(column else return "") 
 // The cell that starts with a lower-case word, if this line is a row of headings. Of several it's
 // the plainest, so "Radius (mm)" wins over "Radius (in)" and "Radius tolerance".
 pub fn Line.column(self, word: Str) -> Int? {
-  named = List.filled_by(@cells.size, at => at).filter(at => @cells[at].lower_ascii().starts_with(word))
+  named =
+    List.filled_by(@cells.size, at => at).filter(at => @cells[at].lower_ascii().starts_with(word))
   named.min_by(at => {
     (is_in_other_unit(@cells[at]), terms(@cells[at]).count(term => not units.has(term)))
   })

@@ -51,8 +51,9 @@ fn plate_name(surface: Surface, plates: [Plate]) -> Text {
 
 // A warning goes in a column of its own, so that the file can still be read back as a prescription.
 pub fn to_csv(surfaces: [Surface], plates: [Plate], warning: Text?) -> Text {
-  var rows: List<List<Text>> =
-    [["Surface", "Radius", "Thickness", "Glass", "Index", "Diameter", "Edge", "Plate"]]
+  var rows: List<List<Text>> = [
+    ["Surface", "Radius", "Thickness", "Glass", "Index", "Diameter", "Edge", "Plate"],
+  ]
   for line in lines(surfaces, plates) {
     rows.push([
       "{line.number}",
@@ -68,7 +69,9 @@ pub fn to_csv(surfaces: [Surface], plates: [Plate], warning: Text?) -> Text {
 
   if warning is some(text) {
     rows[0].push("Warning")
-    for at in 1..rows.size { rows[at].push(if at == 1 { text } else { "" }) }
+    for at in 1..rows.size {
+      rows[at].push(if at == 1 { text } else { "" })
+    }
   }
 
   var out = csv.Writer.for_people(',')

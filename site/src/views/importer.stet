@@ -18,7 +18,11 @@ pub view Importer(on.rows: List<Row>, on.close) {
     on.close()
   }
 
-  <TypingDialog has_changes={not @text.is_blank()} aria-label="Paste a prescription" on.close={on.close()}>
+  <TypingDialog
+    has_changes={not @text.is_blank()}
+    aria-label="Paste a prescription"
+    on.close={on.close()}
+  >
     <form on.submit={use_table()}>
       <h2>"Paste a prescription"</h2>
       <PasteBox
