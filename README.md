@@ -30,7 +30,7 @@ The claims are in site/src/rules, and `stet prove` checks them. They're about ca
 - **Limits hold** (limits.stet, offers.stet, fitting.stet). An offer is marked acceptable if, and only if, its refocused lens is within the limits. That lens is the very one that accepting it gives, and accepting checks it again. The compiler checks that no handler calls the two functions that skip this, and that only the editor and the examples put a whole lens on the bench (app.stet). Neither of those asks the limits, and nor does a release. The focal length, and whether a curve is too steep or two elements collide, are taken as the page computes them, which is only tested.
 - **Edges are taken at the rim** (shape.stet). An element is as wide as its wider face. A bulging face runs to its element's rim, cemented or not, and a curved face that bulges from no element ends at its own diameter. An edge is the centre thickness adjusted by the two faces' sags, each taken at the rim or where its curve ends. Short of a hemisphere, a sag puts its point within a millionth of a millimetre of the sphere that has the given curvature. Turning a radius into that curvature is only tested.
 - **Offers are in order** (offers.stet). Acceptable ones come first, then those with the least effect, and on a tie the plate whose radius is nearest. The list of best substitutions is the first offer for each set of surfaces, in that order. Which plates are offered, and the size of each effect, are only tested.
-- **Plates are counted once** (order.stet). A radius is on the list to make if, and only if, some surface has it and the rack doesn't. It's there once, with just the surfaces that have it. Every other radius that a surface has is once on the list to take from the rack.
+- **Plates are counted once** (order.stet). A radius is on the list to make if, and only if, some surface has it and the rack doesn't. It's there once, with just the surfaces that have it. Every other radius that a surface has is once on the list to take from the rack, also with just its surfaces.
 - **The revised design's lines give each radius exactly** (sheet.stet). The other columns, and writing the CSV, are only tested.
 
 ### What's only tested

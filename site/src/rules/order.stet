@@ -74,6 +74,12 @@ pub fn in_stock(surfaces: [Surface], plates: [Plate]) -> List<Need> {
         and any plate in plates { plate.radius == radius })
   }
 
+  claim every need in result {
+    every at: Int {
+      need.surfaces.has(at) == is_tested_by(surfaces, at, need.radius)
+    }
+  }
+
   needs(surfaces).filter(need => rack.stocks(plates, need.radius))
 }
 
