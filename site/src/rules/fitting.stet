@@ -88,7 +88,8 @@ fn revise(
 ) -> Surface {
   if plate is some(radius) { return drawn.ground_to(radius) }
   radius = drawn.plate_radius() else return drawn
-  drawn.ground_to(refocus.kept_near(radius, new_radii.get(radius) else radius))
+  proposed = new_radii.get(radius) else panic("every free curve is refocused")
+  drawn.ground_to(refocus.kept_near(radius, proposed))
 }
 
 fn unheld(accepted: Accepted) -> List<Int> {

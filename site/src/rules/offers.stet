@@ -57,9 +57,7 @@ pub fn ranked(fitting: Fitting, plates: [Plate]) -> List<Offer> {
   claim is_ranked(result, fitting)
 
   var offers = List<Offer>()
-  for substitution in substitutions(fitting, plates) {
-    if fitting.can_take(substitution) { offers.push(try_out(fitting, substitution)) }
-  }
+  for substitution in substitutions(fitting, plates) { offers.push(try_out(fitting, substitution)) }
 
   offers.sort_by(
     offer => (not offer.is_acceptable(), offer.effect, distance(fitting, offer.substitution))
