@@ -5,6 +5,19 @@ Lens makers check each polished surface against a *test plate*, a reference glas
     stet run --watch    # serves it at http://127.0.0.1:8080, and needs Node 22.15 or later
     stet release        # writes the site to site/dist
 
+## Questions for the owner
+
+The brief doesn't settle these. Each says what the page does today, and then the other way.
+
+1. **May a release or an edit leave the lens out of limits?** Today it may, with a warning. On the triplet, accept D8 for surface 2 and C8 for surface 5, then release surface 2, and an edge is 1.447 mm against 1.450. The page could refuse such a release, or release the plates that depend on it.
+2. **Should a free curve stay put if it already matches a plate?** Today it moves until it's accepted, so accepting another plate first can raise the count to make, as from 1 to 4. The page could hold such curves from the start, or show each offer's count.
+3. **Should a new plate's radius be fixed once it's ordered?** Today a curve with a new plate of its own stays free, so a later choice, or a new version of refocusing, moves it. The page could offer to hold it where it is.
+4. **Is 0.001 mm exact enough?** A plate of 25.4004 is taken as 25.400, with a warning. More places would change the saved format.
+5. **Is every plate a pair, and wide enough?** The rack has neither a sign nor a diameter, so a plate that's too small is still offered.
+6. **Should refocusing look at the edges?** Today it only restores the focal length, so a plate can be refused for an edge that another way of refocusing would have kept.
+7. **Should a whole job be saved to a file?** Today the browser has the only copy, and the download has just the revised surfaces.
+8. **Should the page refuse more tables?** Today it ignores a column of conic constants, so an asphere is read as a sphere, and it reads "1,250" as 1.25.
+
 ## Using it
 
 1. Start from an example, or choose **Edit design** to type or paste your surfaces and set your limits. **Edit plates** takes the shop's list, typed, pasted or from a CSV file.
@@ -12,7 +25,7 @@ Lens makers check each polished surface against a *test plate*, a reference glas
 3. **Accept** one. The free curves move to restore the focal length, and the rest are ranked again. Two close curves can also share one new plate. **Release** and **Undo** take a choice back.
 4. Download or print the revised design, and copy the order for the plates still to make.
 
-The job is saved in the browser. What's typed in a dialog isn't until you save it, so Escape and a reload ask first. The Cooke triplet can be fitted with no new plate at all, though not by always taking the first offer.
+The job is saved in the browser. Escape and a reload ask before they discard what's been typed in a dialog. The Cooke triplet can be fitted with no new plate at all, though not by always taking the first offer.
 
 ## The rules it keeps
 
@@ -29,7 +42,7 @@ The claims are in site/src/rules, and `stet prove` checks them. They're about ca
 - **The editor keeps plates too** (draft.stet). Its rows start with their surfaces' plates, and are saved with the plates that they carry. Inserting a surface, adding an element or removing a surface leaves every other row's plate and radius alone, and a new row has no plate. No other file can write a row's plate. That each button acts on the right row, and that the rows' figures read back, are only tested.
 - **Limits hold** (limits.stet, offers.stet, fitting.stet). An offer is marked acceptable if, and only if, its refocused lens is within the limits. That lens is the very one that accepting it gives, and accepting checks it again. The compiler checks that no handler calls the two functions that skip this, and that only the editor and the examples put a whole lens on the bench (app.stet). Neither of those asks the limits, and nor does a release. The focal length, and whether a curve is too steep or two elements collide, are taken as the page computes them, which is only tested.
 - **Edges are taken at the rim** (shape.stet). An element is as wide as its wider face. A bulging face runs to its element's rim, cemented or not, and a curved face that bulges from no element ends at its own diameter. An edge is the centre thickness adjusted by the two faces' sags, each taken at the rim or where its curve ends. Short of a hemisphere, a sag puts its point within a millionth of a millimetre of the sphere that has the given curvature. Turning a radius into that curvature is only tested.
-- **Offers are in order** (offers.stet). Acceptable ones come first, then those with the least effect, and on a tie the plate whose radius is nearest. The list of best substitutions is the first offer for each set of surfaces, in that order. Which plates are offered, and the size of each effect, are only tested.
+- **Offers are in order** (offers.stet). Acceptable ones come first, then those with the least effect, and on a tie the plate whose radius is nearest. The list of best substitutions is the first offer for each set of surfaces, in that order. Which plates are offered, the size of each effect and how near a plate is are only tested.
 - **Plates are counted once** (order.stet). A radius is on the list to make if, and only if, some surface has it and the rack doesn't. It's there once, with just the surfaces that have it. Every other radius that a surface has is once on the list to take from the rack, also with just its surfaces.
 - **The revised design's lines give each radius exactly** (sheet.stet). The other columns, and writing the CSV, are only tested.
 
@@ -40,16 +53,16 @@ slow_optics.tests is a model that shares no optics with the page. The generated 
 - **The optics.** Focal lengths, edges, steepness and collisions are compared with the model and with hand calculations. The blur and the fringes are compared with hand calculations and with figures from a separate program.
 - **The offers.** model.tests plays generated sessions, and asks the model which plates should be offered, what effect each has, and which are acceptable.
 - **That refocusing restores the focal length, with the least change.** refocus.tests puts plates up to 40% from the drawn radii, and searches blindly for other ways to restore it. If there's one, the page has to restore it too, with a change at most 0.1% larger, apart from rounding. Refocusing is a search, and can't promise the very least. In one run of 1.2 million such cases it never failed to restore the focal length where the other search did, and passed that margin once, at 0.24%. An offer that it leaves outside the limits is refused.
-- **The page.** That covers reading pasted tables, saving, undo, two tabs at once, and all that's shown. Page tests read back the figures, the lists and the drawing, and session.tests checks the three rules on the screen through shuffled sessions.
+- **The page.** That covers reading pasted tables, saving, undo, two tabs at once, the keyboard, and all that's shown. tables.tests writes tables in each style, and expects their true figures or a refusal. Page tests read back the figures, the lists and the drawing, and session.tests checks the three rules on the screen through shuffled sessions.
 
 ## Where the brief was silent
 
-- **The focal length to restore** is that of the design as drawn, and its limit is a percentage either way. Edges have a least thickness, and may have a greatest. A substitution is also refused if any two elements would collide, even around a narrower one, or a curve couldn't span its diameter.
+- **The focal length to restore** is that of the design as drawn, and its limit is a percentage either way. Edges have a least thickness, and may have a greatest. A substitution is also refused if any two elements would collide, even around a narrower one, or a curve couldn't span its diameter. A figure that's exactly on its limit may be refused, since it's worked out in floating point.
 - **Effect** is how far a substitution moves the paraxial focal length before refocusing, to 0.001 mm. For several surfaces it's the sum of their separate shifts, so they can't cancel.
 - **Refocusing** changes the free curvatures as little as it can, and none by more than 25% of its drawn value. The measure is the root of the sum of the squares of those percentages, in which free surfaces of one radius count once. If it can't restore the focal length, it keeps the attempt that came nearest. It doesn't correct aberrations. The page shows the blur on the axis, in one colour and for a distant object, and marks an offer that has over 1.5 times the drawn blur. Check the revised design off the axis and in colour before you order it.
 - **The offers** are the three nearest plates on each side of a curve, counting new plates that have been accepted, and a shared new plate for neighbouring radii within 6%. Free surfaces of one radius take a plate together.
-- **A plate** is a convex and concave pair, wide enough for any surface. Flats need none. Lengths are rounded to 0.001 mm as they're entered, and a lens has up to 40 spherical surfaces.
-- **A table with headings** is split as its headings are, though a line may have tabs or spaces instead. A line with too many cells is refused, and so is one that's split at spaces and has too few. Lengths are in mm: a column whose heading names inches, cm, m or µm is passed over, and the table is refused if it has no other.
+- **A plate** is a convex and concave pair, wide enough for any surface. Flats need none. A new one is ordered in whole millimetres across, unless that's wider than its sphere. Lengths are rounded to 0.001 mm as they're entered, and a lens has up to 40 spherical surfaces.
+- **A table with headings** is split as its headings are, though a line may have tabs or spaces instead. A line with too many cells is refused, and so is one that's split at spaces and has too few. Of several headings that start alike, the plainest one in mm is taken. A length whose heading names inches, cm, m or µm is refused.
 - **An element** is as wide as its wider face. A narrower hollow face ends in a flat ring, and a bulging one runs to the rim. A cemented face runs to the rim of the element that it bulges from.
 - **Editing the design or releasing a plate** can leave the lens out of limits, and the page, the print, the download and the copied order then say so. If an accepted plate is taken off the rack, its surface keeps that radius and the plate has to be made.
 
