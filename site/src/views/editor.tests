@@ -160,3 +160,21 @@ test "a second Escape at the list of glasses doesn't throw the design away" {
   tab.click("Keep editing")
   expect tab.value("Radius 1") == "25"
 }
+
+test "a pasted asphere is refused, so no spherical plate is ordered for it" {
+  (heading, asphere, sphere, back) =
+    each(("Conic", "-1", "0", ""), ("Type", "EVENASPH", "STANDARD", "STANDARD"))
+  start = "Radius,Thickness,Glass,Diameter,{heading}\n50,5,N-BK7,25,"
+  tab = open_tab("/")
+  tab.click("Edit design")
+  tab.click("Paste a prescription")
+  tab.type(css("textarea"), "{start}{asphere}\n-200,0,air,25,{back}")
+  tab.click("Use these surfaces")
+  expect tab.texts(css(".problems li")) == [
+    "Line 2: “{asphere}” under {heading} makes this an asphere, which a spherical plate can’t test.",
+  ]
+
+  tab.type(css("textarea"), "{start}{sphere}\n-200,0,air,25,{back}")
+  tab.click("Use these surfaces")
+  expect verdict(tab) == "Focal length 77.930 mm."
+}
