@@ -42,7 +42,9 @@ fn listed_rows(lines: [Line]) -> List<Row> {
   if lines.first() is some(headings) and headings.column("radius") is not none {
     columns = columns_named_in(headings)
     return lines[1..].map(line => {
-      row_of(line.under(headings) else fail Mistake { message: line.misalignment() }, columns)
+      aligned = line.under(headings) else fail Mistake { message: line.misalignment() }
+      refuse_asphere(aligned, headings)
+      row_of(aligned, columns)
     })
   }
 
@@ -64,6 +66,29 @@ fn columns_named_in(line: Line) -> Columns {
   }
 
   fail Mistake { message: "The headings need Radius, Thickness, Glass or Index, and Diameter." }
+}
+
+fn refuse_asphere(line: Line, headings: Line) {
+  for column, cell in line.cells {
+    heading = headings.cell(column)
+    if marks_asphere(heading.lower_ascii(), cell.lower_ascii()) {
+      fail Mistake {
+        message: "Line {line.number}: “{cell}” under {heading} makes this an asphere, which a spherical plate can’t test.",
+      }
+    }
+  }
+}
+
+// Design programs also head a column "Surf:Type".
+fn marks_asphere(heading: Str, cell: Str) -> Bool {
+  (heading.starts_with("conic") and has_nonzero_number(cell))
+    or (heading.contains("type") and cell.contains("asph"))
+}
+
+// The number may have a mark beside it, as in "-1 V", or a dash for its sign.
+fn has_nonzero_number(cell: Str) -> Bool {
+  if pasted.number(cell) is some(value) { return value != 0.0 }
+  cell.bytes.any(byte => byte is '1'..='9')
 }
 
 // A line that's split at its spaces has no cell for air.
