@@ -88,3 +88,16 @@ test "the radius comes from the column that has it in millimetres" {
   expect read("Name,Radius (in)\nA1,1")
     == Reading { problems: ["Line 1: lengths have to be in mm, and “Radius (in)” isn’t."] }
 }
+
+test "a comma that may mark thousands is refused beside a decimal point" {
+  reading = read("Name,Radius\nA1,914.4\nA2,\"1,250\"")
+  expect reading.plates.map(plate => plate.name) == ["A1"]
+  expect reading.problems == [
+    "Line 3: the comma in “1,250” may mark thousands, since another length has a decimal point. Leave it out, or make it a point.",
+  ]
+}
+
+test "any other comma is a decimal one" {
+  expect plates_in("Name;Radius\nA1;25,400\nA2;1,250") == ["A2=1.250", "A1=25.400"]
+  expect plates_in("Name;Radius\nA1;25.4\nA2;19,05") == ["A2=19.050", "A1=25.400"]
+}

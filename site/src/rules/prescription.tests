@@ -55,3 +55,10 @@ test "a table in inches is refused" {
     ..,
   }
 }
+
+test "a comma that may mark thousands is refused beside a decimal point" {
+  expect read("50.8;5;N-BK7;25\n-1,250;0;air;25") fails Mistake {
+    message: "Line 2: the comma in “-1,250” may mark thousands, since another length has a decimal point. Leave it out, or make it a point.",
+    ..,
+  }
+}
