@@ -16,7 +16,6 @@ The brief doesn't settle these. Each says what the page does today, and then the
 5. **Is every plate a pair, and wide enough?** The rack has neither a sign nor a diameter, so a plate that's too small is still offered.
 6. **Should refocusing look at the edges?** Today it only restores the focal length, so a plate can be refused for an edge that another way of refocusing would have kept.
 7. **Should a whole job be saved to a file?** Today the browser has the only copy, and the download has just the revised surfaces.
-8. **Should the page refuse more tables?** Today it reads "1,250" as 1.25.
 
 ## Using it
 
@@ -63,6 +62,7 @@ slow_optics.tests is a model that shares no optics with the page. The generated 
 - **The offers** are the three nearest plates on each side of a curve, counting new plates that have been accepted, and a shared new plate for neighbouring radii within 6%. Free surfaces of one radius take a plate together.
 - **A plate** is a convex and concave pair, wide enough for any surface. Flats need none. A new one is ordered in whole millimetres across, unless that's wider than its sphere. Lengths are rounded to 0.001 mm as they're entered, and a lens has up to 40 spherical surfaces.
 - **A table with headings** is split as its headings are, though a line may have tabs or spaces instead. A line with too many cells is refused, and so is one that's split at spaces and has too few. Of several headings that start alike, the plainest one in mm is taken. A length whose heading names inches, cm, m or µm is refused.
+- **Thousands separators aren't read.** A comma in a length is a decimal comma, so "1,250" by itself is 1.250 mm. But a length with a comma and then exactly three digits is refused, with its line, if another length in that table has a decimal point. The lengths are a plate list's radii, and a prescription's radii, thicknesses and diameters. A name, an index or an ignored column doesn't count.
 - **An asphere** is refused, with its line, since a spherical plate can't test it. That's a surface with a number other than zero under any heading that starts with "Conic", or with "asph" under one that has "Type" in it, in capitals or not. No other column is looked at for this, so one of aspheric coefficients is ignored.
 - **An element** is as wide as its wider face. A narrower hollow face ends in a flat ring, and a bulging one runs to the rim. A cemented face runs to the rim of the element that it bulges from.
 - **Editing the design or releasing a plate** can leave the lens out of limits, and the page, the print, the download and the copied order then say so. If an accepted plate is taken off the rack, its surface keeps that radius and the plate has to be made.

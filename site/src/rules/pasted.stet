@@ -5,6 +5,7 @@ import ./design { Mm }
 // The units that a heading may name.
 const units: List<Text> = ["mm", "in", "inch", "inches", "cm", "m", "um"]
 const not_letters = ascii_set_where(c => c is not 'a'..='z')
+const digits = ascii_set_where(c => c is '0'..='9')
 
 // `number` counts every line of the text from 1, though blank ones are left out.
 pub data Line { number: Int, text: Text, cells: List<Text> }
@@ -125,3 +126,11 @@ pub fn number(text: Str) -> F64? {
 
 // A length, rounded to the nearest micrometre.
 pub fn length(text: Str) -> Mm? { Mm.from_float(try number(text), :half_up) }
+
+pub fn has_decimal_point(typed: Str) -> Bool { typed.has('.') and number(typed) is not none }
+
+// What's wrong with a length such as "1,250", in a table where another has a decimal point.
+pub fn thousands_problem(line_number: Int, typed: Str) -> Text? {
+  if not typed.split(',').list()[1..].any(rest => rest.bytes.skip(0, digits) == 3) { return none }
+  "Line {line_number}: the comma in “{typed}” may mark thousands, since another length has a decimal point. Leave it out, or make it a point."
+}

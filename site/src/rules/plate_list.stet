@@ -9,6 +9,9 @@ pub data Reading { plates: Rack = [], problems: List<Text> = [], rounded: Int = 
 
 data Columns { name: Int?, radius: Int }
 
+// What one line says, as it was typed.
+type Entry = plate(line_number: Int, name: Text, radius: Text) | unclear(problem: Text)
+
 pub fn write(plates: [Plate]) -> Text {
   var out = csv.Writer.for_programs('\t', line_ending: :lf)
   for plate in plates { out.write_row([plate.name, "{plate.radius}"]) }
@@ -18,25 +21,44 @@ pub fn write(plates: [Plate]) -> Text {
 // The plates come out in order of radius.
 pub fn read(text: Str) -> Reading {
   lines = pasted.lines(text)
-  var reading = Reading {}
   if lines.first() is some(headings) and columns_named_in(headings) is some(columns) {
     if headings.unit_problem([columns.radius]) is some(problem) {
       return Reading { problems: [problem] }
     }
 
-    for line in lines[1..] {
-      if line.under(headings) is some(aligned) {
-        reading.add(aligned, columns)
-      } else {
-        reading.problems.push(line.misalignment())
-      }
-    }
-  } else {
-    for line in lines {
-      if plain_columns(line) is some(columns) {
-        reading.add(line, columns)
-      } else {
-        reading.problems.push("Line {line.number}: give a name and one radius, as in “A7 19.05”.")
+    return reading_of(lines[1..].map(line => headed_entry(line, headings, columns)))
+  }
+
+  reading_of(lines.map(plain_entry))
+}
+
+fn headed_entry(line: Line, headings: Line, columns: Columns) -> Entry {
+  aligned = line.under(headings) else return :unclear(line.misalignment())
+  entry_of(aligned, columns)
+}
+
+fn plain_entry(line: Line) -> Entry {
+  columns = plain_columns(line)
+    else return :unclear("Line {line.number}: give a name and one radius, as in “A7 19.05”.")
+  entry_of(line, columns)
+}
+
+fn entry_of(line: Line, columns: Columns) -> Entry {
+  :plate(line.number, line.cell(columns.name), line.cell(columns.radius))
+}
+
+fn reading_of(entries: [Entry]) -> Reading {
+  has_point = entries.any(entry => entry is :plate(_, _, typed) and pasted.has_decimal_point(typed))
+  var reading = Reading {}
+  for entry in entries {
+    match entry {
+      :unclear(problem) => reading.problems.push(problem)
+      :plate(line_number, name, typed) => {
+        if has_point and pasted.thousands_problem(line_number, typed) is some(problem) {
+          reading.problems.push(problem)
+        } else {
+          reading.add(line_number, name, typed)
+        }
       }
     }
   }
@@ -71,14 +93,13 @@ fn may_have_decimal_comma(line: Line) -> Bool {
 }
 
 // A plate comes as a convex and concave pair, so the sign of its radius is dropped.
-fn Reading.add(edit self, line: Line, columns: Columns) {
-  (name, typed) = (line.cell(columns.name), line.cell(columns.radius))
+fn Reading.add(edit self, line_number: Int, name: Str, typed: Str) {
   if pasted.length(typed) is some(signed)
       and signed > -1_000_000
       and PlateRadius.of(signed.abs()) is some(radius) {
     @plates.push(Plate { name: if name.is_empty() { "{radius}" } else { name }, radius })
     if pasted.number(typed) != F64(signed) { @rounded += 1 }
   } else {
-    @problems.push("Line {line.number}: “{typed}” isn’t a radius from 0.001 to 100000 mm.")
+    @problems.push("Line {line_number}: “{typed}” isn’t a radius from 0.001 to 100000 mm.")
   }
 }

@@ -13,10 +13,16 @@ data Columns {
   is_semi: Bool = false,
 }
 
+// One surface's line, and where its figures are.
+data Entry { line: Line, columns: Columns }
+
 // Fails with a Mistake.
 pub fn read(text: Str) -> List<Row> {
+  entries = entries_of(pasted.lines(text))
+  refuse_thousands(entries)
   var rows = List<Row>()
-  for row in listed_rows(pasted.lines(text)) {
+  for entry in entries {
+    row = row_of(entry.line, entry.columns)
     if not is_bare_plane(row, rows) {
       rows.push(row)
     } else if rows.size > 0 {
@@ -37,18 +43,17 @@ pub fn read(text: Str) -> List<Row> {
   rows
 }
 
-// A row's id is the number of its line.
-fn listed_rows(lines: [Line]) -> List<Row> {
+fn entries_of(lines: [Line]) -> List<Entry> {
   if lines.first() is some(headings) and headings.column("radius") is not none {
     columns = columns_named_in(headings)
     return lines[1..].map(line => {
       aligned = line.under(headings) else fail Mistake { message: line.misalignment() }
       refuse_asphere(aligned, headings)
-      row_of(aligned, columns)
+      Entry { line: aligned, columns }
     })
   }
 
-  lines.map(line => row_of(line, plain_columns(line)))
+  lines.map(line => Entry { line, columns: plain_columns(line) })
 }
 
 fn columns_named_in(line: Line) -> Columns {
@@ -102,6 +107,23 @@ fn plain_columns(line: Line) -> Columns {
   }
 }
 
+fn refuse_thousands(entries: [Entry]) {
+  if not entries.any(entry => entry.lengths().any(pasted.has_decimal_point)) { return }
+  for entry in entries {
+    for typed in entry.lengths() {
+      if pasted.thousands_problem(entry.line.number, typed) is some(message) {
+        fail Mistake { message }
+      }
+    }
+  }
+}
+
+// These are as typed, before a semi-diameter is doubled or two thicknesses are added.
+fn Entry.lengths(self) -> List<Str> {
+  [@line.cell(@columns.radius), @line.cell(@columns.thickness), @line.cell(@columns.diameter)]
+}
+
+// A row's id is the number of its line.
 fn row_of(line: Line, columns: Columns) -> Row {
   width = line.cell(columns.diameter)
   diameter: Text = if columns.is_semi and pasted.number(width) is some(half) {
