@@ -5,24 +5,13 @@ Lens makers check each polished surface against a *test plate*, a reference glas
     stet run --watch    # serves it at http://127.0.0.1:8080, and needs Node 22.15 or later
     stet release        # writes the site to site/dist
 
-## Questions for the owner
-
-The brief doesn't settle these. Each says what the page does today, and then the other way.
-
-1. **May a release or an edit leave the lens out of limits?** Today it may, with a warning. On the triplet, accept D8 for surface 2 and C8 for surface 5, then release surface 2, and an edge is 1.447 mm against 1.450. The page could refuse such a release, or release the plates that depend on it.
-2. **Should a free curve stay put if it already matches a plate?** Today it moves until it's accepted, so accepting another plate first can raise the count to make, as from 1 to 4. The page could hold such curves from the start, or show each offer's count.
-3. **Should a new plate's radius be fixed once it's ordered?** Today a curve with a new plate of its own stays free, so a later choice, or a new version of refocusing, moves it. The page could offer to hold it where it is.
-4. **Is 0.001 mm exact enough?** A plate of 25.4004 is taken as 25.400, with a warning. More places would change the saved format.
-5. **Is every plate a pair, and wide enough?** The rack has neither a sign nor a diameter, so a plate that's too small is still offered.
-6. **Should refocusing look at the edges?** Today it only restores the focal length, so a plate can be refused for an edge that another way of refocusing would have kept.
-7. **Should a whole job be saved to a file?** Today the browser has the only copy, and the download has just the revised surfaces.
-
 ## Using it
 
 1. Start from an example, or choose **Edit design** to type or paste your surfaces and set your limits. **Edit plates** takes the shop's list, typed, pasted or from a CSV file.
-2. Look down the substitutions, which have the least effect first. Point at one to see where the free curves would go, or click a surface's number for more of its plates. The green rings are what the plate would show on that surface now, and the fewer the better.
+2. Look down the substitutions, which have the least effect first. Point at one to see where the free curves would go, or click a surface's number for more of its plates. The green rings are what the plate would show on that surface now, and the fewer the better. Each acceptable offer says how many plates would be left to make, and is marked if that's more than now.
 3. **Accept** one. The free curves move to restore the focal length, and the rest are ranked again. Two close curves can also share one new plate. **Release** and **Undo** take a choice back.
-4. Download or print the revised design, and copy the order for the plates still to make.
+4. Before you order, choose **Hold these radii**, so that no later choice moves a curve whose plate is being made.
+5. Download or print the revised design, and copy the order for the plates still to make.
 
 The job is saved in the browser. Escape and a reload ask before they discard what's been typed in a dialog. The Cooke triplet can be fitted with no new plate at all, though not by always taking the first offer.
 
@@ -30,7 +19,9 @@ The job is saved in the browser. Escape and a reload ask before they discard wha
 
 - An accepted surface keeps exactly its plate's radius through all later adjustments.
 - A substitution is never shown as acceptable if the focal length or an edge thickness leaves its limits.
-- Surfaces that share a new radius count as one plate to make.
+- Surfaces that share a new radius count as one plate to make, held or free.
+- Holding changes no radius, and a held curve keeps exactly that radius until it's released.
+- The count on an offer is the count that accepting it gives.
 
 ### What's proved
 
@@ -54,18 +45,29 @@ slow_optics.tests is a model that shares no optics with the page. The generated 
 - **That refocusing restores the focal length, with the least change.** refocus.tests puts plates up to 40% from the drawn radii, and searches blindly for other ways to restore it. If there's one, the page has to restore it too, with a change at most 0.1% larger, apart from rounding. Refocusing is a search, and can't promise the very least. In one run of 1.2 million such cases it never failed to restore the focal length where the other search did, and passed that margin once, at 0.24%. An offer that it leaves outside the limits is refused.
 - **The page.** That covers reading pasted tables, saving, undo, two tabs at once, the keyboard, and all that's shown. tables.tests writes tables in each style, and expects their true figures or a refusal. Page tests read back the figures, the lists and the drawing, and session.tests checks the three rules on the screen through shuffled sessions.
 
+## Limits
+
+- **A release or an edit may leave the lens out of limits.** The page, the print, the download and the copied order then say so.
+- **Lengths are kept to 0.001 mm,** and are rounded as they're entered. A plate of 25.4004 is taken as 25.400, with a warning.
+- **Every plate is taken as a convex and concave pair, wide enough for any surface.** If a plate list has headed columns besides the name and the radius, the editor says that they're ignored. With no heading that starts with "Name" or "Plate", the first column that isn't the radius is the name.
+- **Refocusing doesn't look at edges.** So a plate can be refused for an edge that another way of refocusing would have kept.
+- **A figure that's exactly on its limit may be refused,** since it's worked out in floating point.
+- **There's no file for a whole job.** The browser has the only copy, and the download has just the revised surfaces.
+- **Thousands separators aren't read.** A comma in a length is a decimal comma, so "1,250" by itself is 1.250 mm. But a length with a comma and then exactly three digits is refused, with its line, if another length in that table has a decimal point. The lengths are a plate list's radii, and a prescription's radii, thicknesses and diameters. A name, an index or an ignored column doesn't count.
+- **An asphere** is refused, with its line, since a spherical plate can't test it. That's a surface with a number other than zero under any heading that starts with "Conic", or with "asph" under one that has "Type" in it, in capitals or not. No other column is looked at for this, so one of aspheric coefficients is ignored.
+
 ## Where the brief was silent
 
-- **The focal length to restore** is that of the design as drawn, and its limit is a percentage either way. Edges have a least thickness, and may have a greatest. A substitution is also refused if any two elements would collide, even around a narrower one, or a curve couldn't span its diameter. A figure that's exactly on its limit may be refused, since it's worked out in floating point.
+- **The focal length to restore** is that of the design as drawn, and its limit is a percentage either way. Edges have a least thickness, and may have a greatest. A substitution is also refused if any two elements would collide, even around a narrower one, or a curve couldn't span its diameter.
 - **Effect** is how far a substitution moves the paraxial focal length before refocusing, to 0.001 mm. For several surfaces it's the sum of their separate shifts, so they can't cancel.
 - **Refocusing** changes the free curvatures as little as it can, and none by more than 25% of its drawn value. The measure is the root of the sum of the squares of those percentages, in which free surfaces of one radius count once. If it can't restore the focal length, it keeps the attempt that came nearest. It doesn't correct aberrations. The page shows the blur on the axis, in one colour and for a distant object, and marks an offer that has over 1.5 times the drawn blur. Check the revised design off the axis and in colour before you order it.
 - **The offers** are the three nearest plates on each side of a curve, counting new plates that have been accepted, and a shared new plate for neighbouring radii within 6%. Free surfaces of one radius take a plate together.
-- **A plate** is a convex and concave pair, wide enough for any surface. Flats need none. A new one is ordered in whole millimetres across, unless that's wider than its sphere. Lengths are rounded to 0.001 mm as they're entered, and a lens has up to 40 spherical surfaces.
+- **A free curve** moves with each choice, even if it matches a plate, until it's accepted or held. While any is free, the order names them and says that their radii may still move. Copying, printing and downloading hold nothing.
+- **Hold these radii** accepts every free curve at the radius shown, as one step to undo. Each is held to the rack's plate if there is one, and otherwise to a new plate. It can't be used when no curve is free, or when the lens is out of limits.
+- **A new plate** is ordered in whole millimetres across, unless that's wider than its sphere. Flats need none. A lens has up to 40 spherical surfaces.
 - **A table with headings** is split as its headings are, though a line may have tabs or spaces instead. A line with too many cells is refused, and so is one that's split at spaces and has too few. Of several headings that start alike, the plainest one in mm is taken. A length whose heading names inches, cm, m or µm is refused.
-- **Thousands separators aren't read.** A comma in a length is a decimal comma, so "1,250" by itself is 1.250 mm. But a length with a comma and then exactly three digits is refused, with its line, if another length in that table has a decimal point. The lengths are a plate list's radii, and a prescription's radii, thicknesses and diameters. A name, an index or an ignored column doesn't count.
-- **An asphere** is refused, with its line, since a spherical plate can't test it. That's a surface with a number other than zero under any heading that starts with "Conic", or with "asph" under one that has "Type" in it, in capitals or not. No other column is looked at for this, so one of aspheric coefficients is ignored.
 - **An element** is as wide as its wider face. A narrower hollow face ends in a flat ring, and a bulging one runs to the rim. A cemented face runs to the rim of the element that it bulges from.
-- **Editing the design or releasing a plate** can leave the lens out of limits, and the page, the print, the download and the copied order then say so. If an accepted plate is taken off the rack, its surface keeps that radius and the plate has to be made.
+- **If an accepted plate is taken off the rack,** its surface keeps that radius and the plate has to be made.
 
 The example shop is invented, and the glasses' indices are catalogue values for the d line. For a measured melt, type its index. An index that follows a name needs a decimal point, so "SF 5" is refused.
 
