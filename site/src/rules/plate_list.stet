@@ -4,8 +4,14 @@ import ./design { PlateRadius }
 import ./pasted { Line }
 import ./rack { Plate, Rack }
 
-// `rounded` counts the radii that were given more finely than a micrometre.
-pub data Reading { plates: Rack = [], problems: List<Text> = [], rounded: Int = 0 }
+// `rounded` counts the radii that were given more finely than a micrometre, and `ignored` has the
+// headings of the columns that weren't read.
+pub data Reading {
+  plates: Rack = [],
+  problems: List<Text> = [],
+  rounded: Int = 0,
+  ignored: List<Text> = [],
+}
 
 data Columns { name: Int?, radius: Int }
 
@@ -26,7 +32,8 @@ pub fn read(text: Str) -> Reading {
       return Reading { problems: [problem] }
     }
 
-    return reading_of(lines[1..].map(line => headed_entry(line, headings, columns)))
+    entries = lines[1..].map(line => headed_entry(line, headings, columns))
+    return Reading { ..reading_of(entries), ignored: other_headings(headings, columns) }
   }
 
   reading_of(lines.map(plain_entry))
@@ -72,6 +79,17 @@ fn columns_named_in(line: Line) -> Columns? {
   radius = try line.column("radius")
   other = if radius == 0 { 1 } else { 0 }
   Columns { name: line.column("name") else line.column("plate") else other, radius }
+}
+
+fn other_headings(headings: Line, columns: Columns) -> List<Text> {
+  var others = List<Text>()
+  for at, heading in headings.cells {
+    if at != columns.radius and at != columns.name and not heading.is_empty() {
+      others.push(heading)
+    }
+  }
+
+  others
 }
 
 // Without headings, it would be a guess which of several numbers is the radius.

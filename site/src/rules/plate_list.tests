@@ -101,3 +101,14 @@ test "any other comma is a decimal one" {
   expect plates_in("Name;Radius\nA1;25,400\nA2;1,250") == ["A2=1.250", "A1=25.400"]
   expect plates_in("Name;Radius\nA1;25.4\nA2;19,05") == ["A2=19.050", "A1=25.400"]
 }
+
+fn ignored_in(text: Str) -> List<Text> { read(text).ignored }
+
+test ignored_in {
+  "Side,Radius,Notes,Name\nCX,25.4,,A" => ["Side", "Notes"]
+  "Name,Plate no.,Radius (in),Radius (mm)\nA,1,1,25.4" => ["Plate no.", "Radius (in)"]
+  "Plate,,Radius,\nA,x,25.4,y"         => []
+  "ID,Radius,Diameter\nA,25.4,10"      => ["Diameter"]
+  "Radius\n25.4"                       => []
+  "A 25.4"                             => []
+}

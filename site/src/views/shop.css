@@ -24,3 +24,5 @@
 
 .rack .in-use { background: var(--rack); border-color: var(--rack); color: var(--background); font-weight: 600 }
 .rack .in-use small { color: inherit }
+
+.ignored { overflow-wrap: anywhere }

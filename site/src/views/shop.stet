@@ -5,6 +5,7 @@ import ../rules/order
 import ../rules/plate_list
 import ./paste_box { PasteBox, Problems }
 import ./typing_dialog { TypingDialog }
+import ./words
 
 pub view Shop() {
   var is_editing = false
@@ -62,6 +63,7 @@ view PlateEditor(on.close) {
           "{@reading.rounded.with_noun("radius", "radii")} will be rounded to 0.001 mm."
         </p>
       }
+      <IgnoredColumns headings={@reading.ignored}/>
       if bench.plates != @opened_on {
         <p class="alert warning">
           "Another tab has changed the plates. Saving will replace its changes."
@@ -75,4 +77,19 @@ view PlateEditor(on.close) {
       </footer>
     </form>
   </TypingDialog>
+}
+
+view IgnoredColumns(headings: [Text]) {
+  if headings.is_empty() { return }
+
+  names = words.series(headings)
+
+  <p class="alert warning ignored">
+    if headings.size == 1 {
+      "The column {names} is ignored. "
+    } else {
+      "The columns {names} are ignored. "
+    }
+    "Every plate is taken as a convex and concave pair that’s wide enough for any surface."
+  </p>
 }

@@ -64,3 +64,17 @@ test "the list's editor warns if another tab changes the rack meanwhile" {
   other.click("Save 1 plate")
   expect tab.is_visible("Another tab has changed the plates. Saving will replace its changes.")
 }
+
+test "the list's editor names the columns that it ignores, and still saves" {
+  pair = "Every plate is taken as a convex and concave pair that’s wide enough for any surface."
+  tab = open_tab("/")
+  tab.click("Edit plates")
+  tab.type(css("textarea"), "Plate,Radius\nA,25.4")
+  expect tab.count(css("dialog .alert")) == 0
+  tab.type(css("textarea"), "Plate,Radius,Side\nA,25.4,CX")
+  expect tab.texts(css("dialog .alert")) == ["The column Side is ignored. {pair}"]
+  tab.type(css("textarea"), "Plate,Radius,Diameter,Side\nA,25.4,10,CX")
+  expect tab.texts(css("dialog .alert")) == ["The columns Diameter and Side are ignored. {pair}"]
+  tab.click("Save 1 plate")
+  expect tab.texts(css(".rack li")) == ["A 25.400"]
+}

@@ -4,8 +4,9 @@ import ../rules/limits { Breach }
 import ../rules/rack { Plate }
 
 // For example "1, 3 and 4".
-pub fn numbers(surfaces: [Int]) -> Text {
-  names = surfaces.map(at => "{at + 1}")
+pub fn numbers(surfaces: [Int]) -> Text { series(surfaces.map(at => "{at + 1}")) }
+
+pub fn series(names: [Text]) -> Text {
   if names.size < 2 { return names.join("") }
   "{names[..names.size - 1].join(", ")} and {names[names.size - 1]}"
 }
