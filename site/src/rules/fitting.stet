@@ -106,7 +106,13 @@ pub fn Fitting.is_free(self, at: Int) -> Bool {
   0 <= at < @accepted.size and @accepted[at] is none and not @design.surfaces[at].is_flat()
 }
 
-pub fn Fitting.has_free_surface(self) -> Bool { unheld(@accepted).any(at => @is_free(at)) }
+pub fn Fitting.free_surfaces(self) -> List<Int> {
+  claim every at: Int { result.has(at) == @is_free(at) }
+
+  unheld(@accepted).filter(at => @is_free(at))
+}
+
+pub fn Fitting.has_free_surface(self) -> Bool { not @free_surfaces().is_empty() }
 
 pub fn Fitting.breaches(self) -> List<limits.Breach> { limits.breaches(@design, @revised) }
 
@@ -151,6 +157,37 @@ pub fn Fitting.accept(edit self, substitution: Substitution) -> Bool {
   next = @after(substitution)
   if not next.breaches().is_empty() { return false }
   self = next
+  true
+}
+
+pub fn Fitting.can_hold(self) -> Bool {
+  claim result
+    == ((any at in 0..@accepted.size { @is_free(at) }) and limits.is_within(@design, @revised))
+
+  @has_free_surface() and @breaches().is_empty()
+}
+
+// Accepts every free curve at the radius that it has. Returns false if that can't be done, or if
+// the lens is no longer the one that was `shown`.
+pub fn Fitting.hold(edit self, shown: [Surface]) -> Bool {
+  claim result == (old @can_hold() and old @revised == shown)
+  claim if result {
+    every at: Int { not @is_free(at) }
+  } else {
+    identical(self, old self)
+  }
+
+  claim @design == old @design
+  claim every at, plate in old @accepted {
+    if plate is not none { @accepted[at] == plate }
+  }
+
+  // The harm is a radius that moves, now or when the saved job is opened.
+  claim @revised == old @revised
+  claim if result { @plan().open().revised == shown }
+
+  if not @can_hold() or @revised != shown { return false }
+  @accepted = @revised.map(surface => surface.plate_radius())
   true
 }
 

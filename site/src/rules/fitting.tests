@@ -75,6 +75,17 @@ test "releasing every plate brings back the drawing" {
   expect fitting.revised == samples.triplet.surfaces
 }
 
+test "holding gives each curve a plate of its own radius, and leaves flats alone" {
+  var fitting = Fitting(design_of(singlet(60, -40) + singlet(0, 0)))
+  expect fitting.accept(plate(0, 50))
+  shown = copy fitting.revised
+  expect fitting.free_surfaces() == [1]
+  expect not fitting.hold(singlet(60, -40) + singlet(0, 0))
+  expect fitting.hold(shown)
+  expect fitting.accepted == [50, 46.08, none, none]
+  expect not fitting.hold(shown)
+}
+
 type Thousandths = Int where -20 <= it <= 20
 type Step = accept(surface: u8, off_by: Thousandths) | release(surface: u8)
 

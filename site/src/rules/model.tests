@@ -69,10 +69,34 @@ fn model_effect(lens: [Surface], substitution: Substitution) -> F64 {
   })
 }
 
-// Each choice picks one of the acceptable offers.
+// Holds the radii, saves them and opens them again, and then releases the surfaces that `choice`
+// has a bit for.
+fn hold_and_release(edit current: Fitting, edit held: Map<Int, PlateRadius>, choice: u8) {
+  shown = copy current.revised
+  curves = shown.count(surface => surface.radius != 0)
+  can_hold = held.size < curves and slow_optics.is_within(current.design, shown)
+  expect current.hold(shown) == can_hold
+  current = current.plan().open()
+  expect current.revised == shown
+  if not can_hold { return }
+
+  for at, surface in shown {
+    if (choice >> (at % 8)) & 1 == 1 {
+      current.release(at)
+      _ = held.swap_remove(at)
+    } else if surface.radius != 0 {
+      held[at] = surface.radius.abs()
+    }
+  }
+
+  for at, _ in held { expect current.revised[at] == shown[at] }
+}
+
+// Each choice picks one of the acceptable offers, and some first hold the radii.
 fn play(drawn: Design, plates: [Plate], choices: [u8]) {
   var current = Fitting(drawn), held = Map<Int, PlateRadius>()
   for choice in choices {
+    if choice % 5 == 4 { hold_and_release(edit current, edit held, choice) }
     ranked = offers.ranked(current, plates)
     expect Set.of(ranked.map(offer => offer.substitution))
       == model_offers(current.revised, held, plates)
