@@ -76,6 +76,7 @@ pub view Order() {
         <Icon name={icons.clipboard_copy}/>"Copy order"
       </button>
     </header>
+    if caution() is some(text) { <p id="may-move" class="alert warning">{text}</p> }
     if @to_make.is_empty() {
       <p class="alert success">"None. The shop has every plate that this lens needs."</p>
     }
@@ -97,6 +98,15 @@ pub view Order() {
   </section>
 }
 
+fn caution() -> Text? {
+  free = bench.current.free_surfaces()
+  match free.size {
+    0 => none
+    1 => "{words.surfaces(free)} is free, so its radius may still move."
+    else => "{words.surfaces(free)} are free, so their radii may still move."
+  }
+}
+
 fn new_plate_text(need: Need) -> Text {
   "{words.surfaces(need.surfaces)}, Ø {need.diameter(@lens)} mm or more"
 }
@@ -108,6 +118,7 @@ fn stock_plate_text(need: Need) -> Text {
 fn order_text() -> Text {
   var text = "{bench.current.design.name}\n{figures()}\n"
   if warning() is some(complaint) { text.add("{complaint}\n") }
+  if caution() is some(note) { text.add("{note}\n") }
   text.add("\nPlates to make: {@to_make.size}\n")
   for need in @to_make { text.add("R {need.radius}: {new_plate_text(need)}\n") }
   text.add("\nPlates from the rack: {@in_stock.size}\n")

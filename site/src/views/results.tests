@@ -45,6 +45,7 @@ test "the order can be copied" {
   expect tab.copied() == """
     Cooke triplet
     Focal length 50.020 mm, back focus 42.623 mm
+    Surfaces 5 and 6 are free, so their radii may still move.
 
     Plates to make: 3
     R 22.113: Surfaces 1 and 3, Ø 17 mm or more
@@ -161,4 +162,35 @@ test "all that leaves the page names each breach of the limits, and none if ther
       == (outlet, complaints)
     expect text.lower_ascii().contains("out of limits.") == not complaints.is_empty()
   }
+}
+
+test "the order names the free curves in print and when copied, and taking it away holds none" {
+  tab = open_tab("/")
+  tab.click("Examples")
+  tab.click("Double Gauss")
+  tab.click(css("[aria-label^='Accept Surface 2 ']"))
+  saved = tab.stored(:local, "job")
+
+  // Surfaces 4 and 7 are flat.
+  caution = "Surfaces 1, 3, 5, 6, 8, 9 and 10 are free, so their radii may still move."
+  tab.click("Print")
+  expect Outlet.all.filter(outlet => taken_away(tab, outlet).contains(caution))
+    == [:copied, :printed]
+  expect tab.texts(css("#may-move")) == [caution]
+  expect tab.stored(:local, "job") == saved
+}
+
+test "a free curve is named even if it matches a plate, and there's nothing to make" {
+  tab = open_tab("/")
+  tab.click("Edit design")
+  tab.click("Paste a prescription")
+  tab.type(css("textarea"), "50.8 5 N-BK7 25\nflat 0 air 25")
+  tab.click("Use these surfaces")
+  tab.click("Save design")
+  expect tab.texts(css(".order .alert")) == [
+    "Surface 1 is free, so its radius may still move.",
+    "None. The shop has every plate that this lens needs.",
+  ]
+  tab.click("Accept Surface 1 to plate B12")
+  expect tab.count(css("#may-move")) == 0
 }
