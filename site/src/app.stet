@@ -33,6 +33,9 @@ claim never uses fitting.Fitting.of except [
 // Nor may one put a refused offer's lens on the bench. Only a whole new design goes there unjudged.
 claim never uses bench.put_on_bench except [editor.DesignEditor, toolbar.open_example]
 
+// Only the button holds the radii, so copying, printing and downloading don't.
+claim never uses fitting.Fitting.hold except [results.HoldRadii]
+
 type Shortcut = undo | redo | show_all
 
 const commands = [

@@ -49,6 +49,12 @@ fn refit(make_change: pure fn(edit Fitting)) -> ignorable Bool {
 // Returns false if the substitution isn't acceptable.
 pub fn accept(substitution: Substitution) -> Bool { refit(lens => _ = lens.accept(substitution)) }
 
+// Returns false if the radii can't be held, or if another tab has moved them from those shown here.
+pub fn hold() -> Bool {
+  shown = copy @current.revised
+  refit(lens => _ = lens.hold(shown))
+}
+
 pub fn release(surface: Int) { refit(lens => lens.release(surface)) }
 
 pub fn release_all() { refit(lens => lens = Fitting(lens.design)) }

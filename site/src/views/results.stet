@@ -76,6 +76,7 @@ pub view Order() {
         <Icon name={icons.clipboard_copy}/>"Copy order"
       </button>
     </header>
+    <HoldRadii/>
     if caution() is some(text) { <p id="may-move" class="alert warning">{text}</p> }
     if @to_make.is_empty() {
       <p class="alert success">"None. The shop has every plate that this lens needs."</p>
@@ -96,6 +97,22 @@ pub view Order() {
       </ul>
     }
   </section>
+}
+
+pub view HoldRadii() {
+  <div class="row no-print">
+    <button class="small" disabled={not bench.current.can_hold()} on.click={hold_radii()}>
+      <Icon name={icons.lock}/>"Hold these radii"
+    </button>
+    if not bench.current.breaches().is_empty() {
+      <small class="danger">"The radii can’t be held, because the lens is out of limits."</small>
+    }
+  </div>
+}
+
+fn hold_radii() {
+  if bench.hold() { return }
+  toasts.show("Another tab has changed the job. Check the radii again.", kind: :warning)
 }
 
 fn caution() -> Text? {

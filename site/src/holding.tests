@@ -1,0 +1,118 @@
+// Holding the radii, so that a plate that has been ordered is still the one that's needed.
+import test_tabs { BrowserTab, css, open_tab }
+
+with test_tabs
+
+const hold = "Hold these radii"
+const why_not = "The radii can’t be held, because the lens is out of limits."
+
+fn radii(tab: BrowserTab) -> List<Text> { tab.texts(css(".curves .now")) }
+
+fn held(tab: BrowserTab) -> List<Text> { tab.texts(css(".hold b")) }
+
+fn to_make(tab: BrowserTab) -> List<Text> { tab.texts(css("#to-make b")) }
+
+fn copied_order(tab: BrowserTab) -> Text {
+  tab.click("Copy order")
+  tab.copied() else panic("nothing was copied")
+}
+
+// Its first three radii are on the example's rack.
+pub fn doublet_tab() -> BrowserTab {
+  tab = open_tab("/")
+  tab.click("Edit design")
+  tab.click("Paste a prescription")
+  tab.type(css("textarea"), "60.96 6 N-BK7 25\n-35.56 0.5 air 25\n-36.83 2.5 F2 25\n-150 0 air 25")
+  tab.click("Use these surfaces")
+  tab.click("Save design")
+  expect tab.texts(css("#focal-gauge .figure")) == ["96.620 mm"]
+  tab
+}
+
+test "held radii stay put through a reload and a release" {
+  set_time_limit(120s)
+  tab = open_tab("/")
+  for choice in ["4 to plate A8", "2 to plate D8", "5 to plate C6", "6 to plate A6"] {
+    tab.click("Accept Surface {choice}")
+  }
+
+  caution = "Surfaces 1 and 3 are free, so their radii may still move."
+  expect to_make(tab) == ["R 22.031", "R 22.200"]
+  expect tab.is_visible(caution) and copied_order(tab).contains(caution)
+
+  before = radii(tab)
+  tab.click(hold)
+  expect radii(tab) == before and to_make(tab) == ["R 22.031", "R 22.200"]
+  expect not tab.screen().contains("may still move")
+  expect not copied_order(tab).contains("may still move")
+
+  tab.reload()
+  tab.click("Release surface 5")
+  expect radii(tab) == ["22.031", "-457.200", "-22.200", "20.320", "81.274", "-18.288"]
+  expect tab.texts(css("#may-move")) == ["Surface 5 is free, so its radius may still move."]
+  expect to_make(tab) == ["R 22.031", "R 22.200", "R 81.274"]
+}
+
+test "a curve is held to the rack's plate if there is one, all in one step to undo" {
+  set_time_limit(120s)
+  tab = doublet_tab()
+  tab.click(hold)
+  expect held(tab) == ["C1", "B4", "B5", "New plate"] and to_make(tab) == ["R 150.000"]
+  expect tab.is_disabled(hold) and not tab.is_visible(why_not)
+  tab.click("Undo")
+  expect tab.texts(css(".hold")) == ["Free", "Free", "Free", "Free"]
+
+  tab.click("Redo")
+  tab.click("Release surface 4")
+  tab.click("Plates for surface 4")
+  expect tab.texts(css(".refused h3")).first() == "Surface 4 to plate D2"
+  expect tab.texts(css(".reason")).first() == "Focal length 97.198 mm, outside 96.137 to 97.103 mm."
+}
+
+test "surfaces that share a radius share a plate, whether they're held or free" {
+  tab = open_tab("/")
+  tab.click("Examples")
+  tab.click("Symmetrical eyepiece")
+  tab.click(hold)
+  order: List<Text> = [
+    "R 112.600 Surfaces 1 and 6, Ø 24 mm or more",
+    "R 27.350 Surfaces 2 and 5, Ø 24 mm or more",
+    "R 38.900 Surfaces 3 and 4, Ø 24 mm or more",
+  ]
+  expect held(tab).size == 6 and tab.texts(css("#to-make li")) == order
+
+  tab.click("Release surface 6")
+  expect held(tab).size == 5 and tab.texts(css("#to-make li")) == order
+  expect tab.texts(css(".choice .summary"))
+    == ["Surface 6 to a new plate R 112.600 · effect 0.000 mm"]
+}
+
+test "a lens that's out of limits can't be held, and the page says why" {
+  tab = open_tab("/")
+  tab.click("Accept Surface 2 to plate D8")
+  tab.click("Plates for surface 5")
+  tab.click("Accept Surface 5 to plate C8")
+  expect tab.is_enabled(hold) and not tab.is_visible(why_not)
+  tab.click("Release surface 2")
+  expect tab.is_visible(
+    "This lens is out of limits. Edge 1–2 is 1.447 mm, under the 1.450 mm limit."
+  )
+  expect tab.is_disabled(hold) and tab.is_visible(why_not)
+}
+
+test "radii that another tab has just moved aren't held unseen" {
+  (tab, other) = (open_tab("/"), open_tab("/", browser: "other"))
+  other.click("Accept Surface 4 to plate A8")
+  tab.store(:local, "job", other.stored(:local, "job"), is_heard: false)
+  tab.click(hold)
+  expect held(tab) == ["A8"] and radii(tab) == radii(other)
+  expect tab.is_visible("Another tab has changed the job. Check the radii again.")
+}
+
+test "the keyboard can hold the radii, and undo that" {
+  tab = open_tab("/")
+  tab.press_in(hold, "enter")
+  expect held(tab).size == 6
+  tab.press("ctrl+z")
+  expect held(tab) == []
+}
