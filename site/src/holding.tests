@@ -1,5 +1,6 @@
 // Holding the radii, so that a plate that has been ordered is still the one that's needed.
 import test_tabs { BrowserTab, css, open_tab }
+import ./doublet { doublet_tab }
 
 with test_tabs
 
@@ -15,18 +16,6 @@ fn to_make(tab: BrowserTab) -> List<Text> { tab.texts(css("#to-make b")) }
 fn copied_order(tab: BrowserTab) -> Text {
   tab.click("Copy order")
   tab.copied() else panic("nothing was copied")
-}
-
-// Its first three radii are on the example's rack.
-pub fn doublet_tab() -> BrowserTab {
-  tab = open_tab("/")
-  tab.click("Edit design")
-  tab.click("Paste a prescription")
-  tab.type(css("textarea"), "60.96 6 N-BK7 25\n-35.56 0.5 air 25\n-36.83 2.5 F2 25\n-150 0 air 25")
-  tab.click("Use these surfaces")
-  tab.click("Save design")
-  expect tab.texts(css("#focal-gauge .figure")) == ["96.620 mm"]
-  tab
 }
 
 test "held radii stay put through a reload and a release" {
@@ -51,6 +40,7 @@ test "held radii stay put through a reload and a release" {
   expect radii(tab) == ["22.031", "-457.200", "-22.200", "20.320", "81.274", "-18.288"]
   expect tab.texts(css("#may-move")) == ["Surface 5 is free, so its radius may still move."]
   expect to_make(tab) == ["R 22.031", "R 22.200", "R 81.274"]
+  expect tab.texts(css(".choice h3, .cost")) == ["Surface 5 to plate C6", "2 plates left to make"]
 }
 
 test "a curve is held to the rack's plate if there is one, all in one step to undo" {

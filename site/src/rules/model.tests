@@ -122,6 +122,7 @@ fn play(drawn: Design, plates: [Plate], choices: [u8]) {
     radii = current.revised.map(surface => surface.radius.abs()).filter(radius => radius != 0)
     new_radii = Set.of(radii.filter(radius => plates.all(plate => plate.radius != radius)))
     expect order.to_make(current.revised, plates).size == new_radii.size
+    expect offer.count_to_make(plates) == new_radii.size
   }
 }
 

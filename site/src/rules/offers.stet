@@ -27,6 +27,23 @@ pub fn Offer.is_acceptable(self) -> Bool {
   @breaches.is_empty()
 }
 
+// How many plates would be left to make after it.
+pub fn Offer.count_to_make(self, plates: [Plate]) -> Int {
+  order.to_make(@outcome.revised, plates).size
+}
+
+// The size of the order once the offer has been accepted, and the job saved and opened again.
+spec fn count_on_accepting(fitting: Fitting, plates: [Plate], offer: Offer) -> Int? {
+  var lens = fitting
+  if not lens.accept(offer.substitution) { return none }
+  order.to_make(lens.plan().open().revised, plates).size
+}
+
+pub proof fn count_is_kept(fitting: Fitting, plates: [Plate], offer: Offer) {
+  require is_true_of(offer, fitting) and offer.is_acceptable()
+  claim count_on_accepting(fitting, plates, offer) == offer.count_to_make(plates)
+}
+
 // The offer shows just what accepting it would do to this fitting.
 spec fn is_true_of(offer: Offer, fitting: Fitting) -> Bool {
   fitting.can_take(offer.substitution)

@@ -5,11 +5,14 @@ import ../attention
 import ../bench
 import ../rules/fringes
 import ../rules/offers { Offer }
+import ../rules/order
 import ../rules/paraxial
 import ../rules/rays
 import ../rules/shape
 import ./rings { Rings }
 import ./words
+
+live count_now = order.to_make(bench.current.revised, bench.plates).size
 
 pub view Choices() {
   <section class="choices no-print" aria-labelledby="choices-title" tabindex="-1">
@@ -66,6 +69,7 @@ view Choice(offer: Offer) {
   live title =
     "{words.surfaces(@substitution.surfaces)} to {words.plate(bench.plates, @substitution.radius)}"
   live mismatch = fringes.worst_count(bench.current.revised, @substitution)
+  live count = offer.count_to_make(bench.plates)
 
   fn accept() {
     if bench.accept(@substitution) { return }
@@ -95,12 +99,22 @@ view Choice(offer: Offer) {
     </div>
     if offer.is_acceptable() {
       <button class="small" aria-label="Accept {@title}" on.click={accept()}>"Accept"</button>
+      <Cost count={@count}/>
       <Outcome offer={offer}/>
     } else {
       <span class="verdict"><Icon name={icons.ban}/>"Out of limits"</span>
       <p class="reason">{words.breaches(offer.outcome.design, offer.breaches)}</p>
     }
   </li>
+}
+
+view Cost(count: Int) {
+  extra = count - @count_now
+
+  <p class="cost" class.dearer={extra > 0}>
+    <b>{count.with_noun("plate", "plates")}</b>" left to make"
+    if extra > 0 { ", {extra} more than now" }
+  </p>
 }
 
 view Outcome(offer: Offer) {

@@ -1,6 +1,7 @@
 // The figures in the page's tests were worked out by a separate program, with ray-transfer matrices
 // for the focal length and Newton's method to refocus.
 import test_tabs { css, open_tab, role, wait }
+import ../doublet { doublet_tab }
 
 with test_tabs
 
@@ -146,4 +147,24 @@ test "the keyboard finds a plate's fringes, and where a refused one would take t
   tab.press("tab")
   tab.press("tab")
   expect tab.texts(css(".foreseen")).first() == "→ 21.430"
+}
+
+test "an offer that saves a plate shows the lower count, unmarked" {
+  tab = open_tab("/")
+  expect tab.texts(css(".cost")) == List.filled(7, Text("5 plates left to make"))
+  expect tab.count(css(".dearer")) == 0
+}
+
+test "an offer that would move free curves off their plates is marked, and keeps its place" {
+  tab = doublet_tab()
+  expect tab.texts(css("#plate-gauge .figure")) == ["1"]
+  expect tab.texts(css(".choice h3, .cost")) == [
+    "Surface 1 to plate C1", "1 plate left to make",
+    "Surface 2 to plate B4", "1 plate left to make",
+    "Surface 3 to plate B5", "1 plate left to make",
+    "Surface 4 to plate D2", "3 plates left to make, 2 more than now",
+  ]
+  expect tab.texts(css(".choice:has(.dearer) h3")) == ["Surface 4 to plate D2"]
+  tab.click("Accept Surface 4 to plate D2")
+  expect tab.texts(css("#plate-gauge .figure")) == ["3"]
 }
