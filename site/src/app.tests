@@ -75,6 +75,31 @@ test "a plate is judged by the limits that another tab has just tightened" {
   expect tab.is_visible("The design has changed, and that plate no longer fits.")
 }
 
+test "a plate that another tab has just taken off the rack isn't accepted at its old count" {
+  (tab, other) = (open_tab("/"), open_tab("/", browser: "other"))
+  other.click("Edit plates")
+  other.type(css("textarea"), "K1 20.3")
+  other.click("Save 1 plate")
+  tab.store(:local, "job", other.stored(:local, "job"), is_heard: false)
+  expect tab.texts(css(".cost")).first() == "5 plates left to make"
+  tab.click("Accept Surface 4 to plate A8")
+  expect held(tab) == []
+}
+
+test "a count that another tab has just changed is shown before it's accepted" {
+  (tab, other) = (open_tab("/"), open_tab("/", browser: "other"))
+  other.click("Accept Surface 2 to plate D8")
+  tab.store(:local, "job", other.stored(:local, "job"), is_heard: false)
+  tab.click("Accept Surface 4 to plate A8")
+  expect held(tab) == ["D8"]
+  expect tab.is_visible(
+    "Another tab has changed the job, and that offer’s count of plates. Check it again."
+  )
+  expect tab.texts(css(".cost")).first() == "4 plates left to make"
+  tab.click("Accept Surface 4 to plate A8")
+  expect tab.texts(css("#plate-gauge .figure")) == ["4"]
+}
+
 test "a damaged job gives way to the example, and the page says so" {
   tab = open_tab("/")
   tab.click("Accept Surface 4 to plate A8")

@@ -5,6 +5,7 @@ import storage
 import extra/undo
 import ./rules/fitting { Fitting, Plan, Substitution }
 import ./rules/offers
+import ./rules/order
 import ./rules/rack { Rack }
 import ./rules/samples
 
@@ -46,8 +47,16 @@ fn refit(make_change: pure fn(edit Fitting)) -> ignorable Bool {
   })
 }
 
-// Returns false if the substitution isn't acceptable.
-pub fn accept(substitution: Substitution) -> Bool { refit(lens => _ = lens.accept(substitution)) }
+// Returns false if the substitution isn't acceptable, or wouldn't leave `count` plates to make.
+// Another tab may have changed either since it was offered.
+pub fn accept(substitution: Substitution, count: Int) -> Bool {
+  change(job => {
+    var lens = job.fitting.open()
+    if lens.accept(substitution) and order.to_make(lens.revised, job.plates).size == count {
+      job.fitting = lens.plan()
+    }
+  })
+}
 
 // Returns false if the radii can't be held, or if another tab has moved them from those shown here.
 pub fn hold() -> Bool {

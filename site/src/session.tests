@@ -1,17 +1,20 @@
-// Plays generated sessions on the page, and checks the brief's three rules against what it shows.
+// Plays generated sessions on the page, and checks README.md's rules against what it shows.
 import random
 import test_tabs { BrowserTab, css, open_tab, wait }
 import ./rules/samples
 
 with test_tabs
 
-type Step = accept | release | widen_air_space | add_element | undo
+type Step = accept | hold | release | widen_air_space | add_element | undo
 
 // A page is slow to drive, so every session has each kind of step, and only the order is drawn.
 const kinds: List<Step> = [
   :accept, :accept, :accept, :accept, :accept, :accept, :release, :release, :widen_air_space,
   :add_element, :undo, :undo,
 ]
+
+// Holding comes late, since it leaves nothing to accept.
+const ending: List<Step> = [:hold, :widen_air_space, :release, :accept]
 
 // The plate's radius, as it was offered, for each surface's number.
 type Held = Map<Int, Text>
@@ -22,13 +25,24 @@ fn accept(tab: BrowserTab, choice: Int, edit held: Held) {
   at = choice % titles.size
   radius = tab.texts(css(".choice:not(.refused) .change"))[at].words().list()[1]
   for word in titles[at].words() { held[word.to_int() else continue] = radius }
+  count = Text(tab.texts(css(".cost"))[at].cut(' ').0)
   tab.click("Accept {titles[at]}")
+  expect tab.texts(css("#plate-gauge .figure")) == [count]
 
   // No lens that it offers as acceptable is outside the limits that its gauges give.
   [focal_length, target, allowance] =
     figures(tab, "#focal-gauge .figure, #focal-gauge .note") else panic("the gauge has changed")
   expect (focal_length - target).abs() <= allowance + 0.0015
   expect figures(tab, "#revised td:nth-child(7)").all(edge => edge >= 1.45)
+}
+
+fn hold(tab: BrowserTab, edit held: Held) {
+  if tab.is_disabled("Hold these radii") { return }
+  for at, radius in tab.texts(css(".curves .now")) {
+    if radius != "flat" { held[at + 1] = radius.replace("-", "") }
+  }
+
+  tab.click("Hold these radii")
 }
 
 fn figures(tab: BrowserTab, selector: Literal) -> List<F64> {
@@ -52,12 +66,13 @@ test "all through a session, plates are kept, limits hold and each new radius is
   rng.shuffle(edit steps)
   tab = open_tab("/")
   var held = Held(), history = List<Held>(), air_space = 6008
-  for step in [Step.accept] + steps {
+  for step in [Step.accept] + steps + ending {
     choice = rng.below(1000)
     before = copy held
     var is_edited = false
     match step {
       :accept => accept(tab, choice, edit held)
+      :hold => hold(tab, edit held)
       :release => if held.size > 0 {
         number = held.keys()[choice % held.size]
         tab.click("Release surface {number}")

@@ -11,6 +11,7 @@ import ../rules/rays
 import ../rules/shape
 import ./rings { Rings }
 import ./words
+import ../rules/fitting { Substitution }
 
 live count_now = order.to_make(bench.current.revised, bench.plates).size
 
@@ -72,8 +73,8 @@ view Choice(offer: Offer) {
   live count = offer.count_to_make(bench.plates)
 
   fn accept() {
-    if bench.accept(@substitution) { return }
-    toasts.show("The design has changed, and that plate no longer fits.", kind: :warning)
+    if bench.accept(@substitution, @count) { return }
+    toasts.show(refusal(@substitution), kind: :warning)
   }
 
   <li
@@ -106,6 +107,14 @@ view Choice(offer: Offer) {
       <p class="reason">{words.breaches(offer.outcome.design, offer.breaches)}</p>
     }
   </li>
+}
+
+fn refusal(substitution: Substitution) -> Text {
+  if bench.ranked.any(offer => offer.substitution == substitution and offer.is_acceptable()) {
+    "Another tab has changed the job, and that offer’s count of plates. Check it again."
+  } else {
+    "The design has changed, and that plate no longer fits."
+  }
 }
 
 view Cost(count: Int) {
