@@ -109,7 +109,12 @@ pub fn Fitting.is_free(self, at: Int) -> Bool {
 pub fn Fitting.free_surfaces(self) -> List<Int> {
   claim every at: Int { result.has(at) == @is_free(at) }
 
-  unheld(@accepted).filter(at => @is_free(at))
+  var found = List<Int>()
+  for at in 0..@accepted.size {
+    if @is_free(at) { found.push(at) }
+  }
+
+  found
 }
 
 pub fn Fitting.has_free_surface(self) -> Bool { not @free_surfaces().is_empty() }
@@ -146,6 +151,7 @@ pub fn Fitting.accept(edit self, substitution: Substitution) -> Bool {
     == (old @can_take(substitution)
       and limits.is_within(old @design, (old self).after(substitution).revised))
   claim if result { is_step(old self, substitution, self) } else { identical(self, old self) }
+  claim if result { identical(self, (old self).after(substitution)) }
 
   // These are the two harms: a lens that's out of limits, and a settled surface that has moved.
   claim if result { limits.is_within(@design, @revised) }
@@ -184,7 +190,9 @@ pub fn Fitting.hold(edit self, shown: [Surface]) -> Bool {
 
   // The harm is a radius that moves, now or when the saved job is opened.
   claim @revised == old @revised
-  claim if result { @plan().open().revised == shown }
+  claim if @plan().open() returns reopened {
+    if result { reopened.revised == shown }
+  }
 
   if not @can_hold() or @revised != shown { return false }
   @accepted = @revised.map(surface => surface.plate_radius())

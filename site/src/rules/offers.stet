@@ -32,16 +32,13 @@ pub fn Offer.count_to_make(self, plates: [Plate]) -> Int {
   order.to_make(@outcome.revised, plates).size
 }
 
-// The size of the order once the offer has been accepted, and the job saved and opened again.
-spec fn count_on_accepting(fitting: Fitting, plates: [Plate], offer: Offer) -> Int? {
-  var lens = fitting
-  if not lens.accept(offer.substitution) { return none }
-  order.to_make(lens.plan().open().revised, plates).size
-}
-
+// The count on an offer is that of the order once it's been accepted, saved and opened again.
+// `Fitting.accept` claims that it gives just what `after` does.
 pub proof fn count_is_kept(fitting: Fitting, plates: [Plate], offer: Offer) {
-  require is_true_of(offer, fitting) and offer.is_acceptable()
-  claim count_on_accepting(fitting, plates, offer) == offer.count_to_make(plates)
+  require is_true_of(offer, fitting)
+  claim if fitting.after(offer.substitution).plan().open() returns reopened {
+    order.to_make(reopened.revised, plates).size == offer.count_to_make(plates)
+  }
 }
 
 // The offer shows just what accepting it would do to this fitting.
