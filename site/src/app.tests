@@ -165,4 +165,7 @@ test "the largest lens can be fitted to a large rack" {
   expect tab.count(css(".curves .now")) == 40
   tab.click(css(".choice:first-child button"))
   expect tab.count(css(".hold b")) >= 1
+  radii = tab.texts(css(".curves .now"))
+  tab.click("Hold these radii")
+  expect tab.count(css(".hold b")) == 40 and tab.texts(css(".curves .now")) == radii
 }

@@ -105,7 +105,7 @@ pub view HoldRadii() {
       <Icon name={icons.lock}/>"Hold these radii"
     </button>
     if not bench.current.breaches().is_empty() {
-      <small class="danger">"The radii can’t be held, because the lens is out of limits."</small>
+      <small>"The radii can’t be held, because the lens is out of limits."</small>
     }
   </div>
 }
