@@ -28,12 +28,14 @@ The job is saved in the browser. Escape and a reload ask before they discard wha
 The claims are in site/src/rules, and `stet prove` checks them. They're about calls that return, and none says what a view draws.
 
 - **Plates are kept** (fitting.stet). In every revised lens, an accepted surface has exactly its plate's radius. Accepting or releasing a plate leaves every other surface's plate alone. What's saved is the design and its plates, and it opens with just those. Turning that into text and back is only tested.
+- **Holding moves nothing** (fitting.stet). It succeeds if, and only if, some curve is free, the lens is within its limits, and it's the lens that the caller says was shown. No curve is then free, earlier plates are kept, and every radius is as it was, also once the job is saved and opened. A held curve is an accepted one, so the claims above cover it. The compiler checks that only the button's view can hold (app.stet). The list of free surfaces has just the curves with no plate. That the page passes the lens that it shows, and the order's note, are only tested.
 - **Refocusing stays in bounds** (fitting.stet, refocus.stet). It changes only radii, and no free curvature by more than 25% of its drawn value, even after rounding. It never turns a surface inside out or curves a flat, and never parts free surfaces that were drawn with one radius. A refocus that did nothing would keep these claims, so that it works is only tested.
 - **The editor keeps plates too** (draft.stet). Its rows start with their surfaces' plates, and are saved with the plates that they carry. Inserting a surface, adding an element or removing a surface leaves every other row's plate and radius alone, and a new row has no plate. No other file can write a row's plate. That each button acts on the right row, and that the rows' figures read back, are only tested.
 - **Limits hold** (limits.stet, offers.stet, fitting.stet). An offer is marked acceptable if, and only if, its refocused lens is within the limits. That lens is the very one that accepting it gives, and accepting checks it again. The compiler checks that no handler calls the two functions that skip this, and that only the editor and the examples put a whole lens on the bench (app.stet). Neither of those asks the limits, and nor does a release. The focal length, and whether a curve is too steep or two elements collide, are taken as the page computes them, which is only tested.
 - **Edges are taken at the rim** (shape.stet). An element is as wide as its wider face. A bulging face runs to its element's rim, cemented or not, and a curved face that bulges from no element ends at its own diameter. An edge is the centre thickness adjusted by the two faces' sags, each taken at the rim or where its curve ends. Short of a hemisphere, a sag puts its point within a millionth of a millimetre of the sphere that has the given curvature. Turning a radius into that curvature is only tested.
 - **Offers are in order** (offers.stet). Acceptable ones come first, then those with the least effect, and on a tie the plate whose radius is nearest. The list of best substitutions is the first offer for each set of surfaces, in that order. Which plates are offered, the size of each effect and how near a plate is are only tested.
 - **Plates are counted once** (order.stet). A radius is on the list to make if, and only if, some surface has it and the rack doesn't. It's there once, with just the surfaces that have it. Every other radius that a surface has is once on the list to take from the rack, also with just its surfaces.
+- **An offer's count is kept** (offers.stet, fitting.stet). It's the length of the list to make once that offer is accepted, and the job saved and opened, with the same rack. In case another tab has changed the job, the count is also checked on every click, and that check is only tested.
 - **The revised design's lines give each radius exactly** (sheet.stet). The other columns, and writing the CSV, are only tested.
 
 ### What's only tested
@@ -41,9 +43,9 @@ The claims are in site/src/rules, and `stet prove` checks them. They're about ca
 slow_optics.tests is a model that shares no optics with the page. The generated lenses that it judges have up to twelve surfaces, with cemented doublets and triplets, flats, shared radii and faces of different widths.
 
 - **The optics.** Focal lengths, edges, steepness and collisions are compared with the model and with hand calculations. The blur and the fringes are compared with hand calculations and with figures from a separate program.
-- **The offers.** model.tests plays generated sessions, and asks the model which plates should be offered, what effect each has, and which are acceptable.
+- **The offers.** model.tests plays generated sessions that accept, hold and release, and asks the model which plates should be offered, what effect each has, and which are acceptable.
 - **That refocusing restores the focal length, with the least change.** refocus.tests puts plates up to 40% from the drawn radii, and searches blindly for other ways to restore it. If there's one, the page has to restore it too, with a change at most 0.1% larger, apart from rounding. Refocusing is a search, and can't promise the very least. In one run of 1.2 million such cases it never failed to restore the focal length where the other search did, and passed that margin once, at 0.24%. An offer that it leaves outside the limits is refused.
-- **The page.** That covers reading pasted tables, saving, undo, two tabs at once, the keyboard, and all that's shown. tables.tests writes tables in each style, and expects their true figures or a refusal. Page tests read back the figures, the lists and the drawing, and session.tests checks the three rules on the screen through shuffled sessions.
+- **The page.** That covers reading pasted tables, saving, undo, two tabs at once, the keyboard, and all that's shown. tables.tests writes tables in each style, and expects their true figures or a refusal, also with aspheres and with mixed points and commas. Page tests read back the figures, the lists and the drawing, and session.tests checks the rules above on the screen through shuffled sessions.
 
 ## Limits
 
@@ -64,6 +66,7 @@ slow_optics.tests is a model that shares no optics with the page. The generated 
 - **The offers** are the three nearest plates on each side of a curve, counting new plates that have been accepted, and a shared new plate for neighbouring radii within 6%. Free surfaces of one radius take a plate together.
 - **A free curve** moves with each choice, even if it matches a plate, until it's accepted or held. While any is free, the order names them and says that their radii may still move. Copying, printing and downloading hold nothing.
 - **Hold these radii** accepts every free curve at the radius shown, as one step to undo. Each is held to the rack's plate if there is one, and otherwise to a new plate. It can't be used when no curve is free, or when the lens is out of limits.
+- **If another tab changes the job just before a click,** the page won't hold radii that it hasn't shown, or accept an offer at a count that it hasn't shown. It says so, and shows the new ones.
 - **A new plate** is ordered in whole millimetres across, unless that's wider than its sphere. Flats need none. A lens has up to 40 spherical surfaces.
 - **A table with headings** is split as its headings are, though a line may have tabs or spaces instead. A line with too many cells is refused, and so is one that's split at spaces and has too few. Of several headings that start alike, the plainest one in mm is taken. A length whose heading names inches, cm, m or µm is refused.
 - **An element** is as wide as its wider face. A narrower hollow face ends in a flat ring, and a bulging one runs to the rim. A cemented face runs to the rim of the element that it bulges from.
