@@ -55,7 +55,7 @@ slow_optics.tests is a model that shares no optics with the page. The generated 
 - **Refocusing doesn't look at edges.** So a plate can be refused for an edge that another way of refocusing would have kept.
 - **A figure that's exactly on its limit may be refused,** since it's worked out in floating point.
 - **There's no file for a whole job.** The browser has the only copy, and the download has just the revised surfaces.
-- **Thousands separators aren't read.** A comma in a length is a decimal comma, so "1,250" by itself is 1.250 mm. But a length with a comma and then exactly three digits is refused, with its line, if another length in that table has a decimal point. The lengths are a plate list's radii, and a prescription's radii, thicknesses and diameters. A name, an index or an ignored column doesn't count.
+- **Thousands separators aren't read.** A comma in a length is a decimal comma, so write 1250 and not "1,250", which is 1.250 mm. A length with a comma and then exactly three digits is refused, with its line, if another length in that table has a decimal point. The lengths are a plate list's radii, and a prescription's radii, thicknesses and diameters. A name, an index or an ignored column doesn't count.
 - **An asphere** is refused, with its line, since a spherical plate can't test it. That's a surface with a number other than zero under any heading that starts with "Conic", or with "asph" under one that has "Type" in it, in capitals or not. No other column is looked at for this, so one of aspheric coefficients is ignored.
 
 ## Where the brief was silent

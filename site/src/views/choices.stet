@@ -3,6 +3,7 @@ import icons { Icon }
 import widgets/toasts
 import ../attention
 import ../bench
+import ../rules/fitting { Substitution }
 import ../rules/fringes
 import ../rules/offers { Offer }
 import ../rules/order
@@ -11,7 +12,6 @@ import ../rules/rays
 import ../rules/shape
 import ./rings { Rings }
 import ./words
-import ../rules/fitting { Substitution }
 
 live count_now = order.to_make(bench.current.revised, bench.plates).size
 
