@@ -10,18 +10,33 @@ Lens makers check each polished surface against a *test plate*, a reference glas
 1. Start from an example, or choose **Edit design** to type or paste your surfaces and set your limits. **Edit plates** takes the shop's list, typed, pasted or from a CSV file.
 2. Look down the substitutions, which have the least effect first. Point at one to see where the free curves would go, or click a surface's number for more of its plates. The green rings are what the plate would show on that surface now, and the fewer the better. Each acceptable offer says how many plates would be left to make, and is marked if that's more than now.
 3. **Accept** one. The free curves move to restore the focal length, and the rest are ranked again. Two close curves can also share one new plate. **Release** and **Undo** take a choice back.
-4. Before you order, choose **Hold these radii**, so that no later choice moves a curve whose plate is being made.
-5. Download or print the revised design, and copy the order for the plates still to make.
+4. Or choose **Find whole sets**, which tries plates on all the free curves at once. It lists up to five sets that keep the lens within every limit. Point at one to see where the curves would go, and accept it as one step.
+5. Before you order, choose **Hold these radii**, so that no later choice moves a curve whose plate is being made.
+6. Download or print the revised design, and copy the order for the plates still to make.
 
 The job is saved in the browser. Escape and a reload ask before they discard what's been typed in a dialog. The Cooke triplet can be fitted with no new plate at all, though not by always taking the first offer.
 
 ## The rules it keeps
 
 - An accepted surface keeps exactly its plate's radius through all later adjustments.
-- A substitution is never shown as acceptable if the focal length or an edge thickness leaves its limits.
+- A substitution is never shown as acceptable if the focal length, an edge thickness, the back focus or a blur leaves its limits, and such a lens can't be held. An unknown blur breaks its limit.
 - Surfaces that share a new radius count as one plate to make, held or free.
 - Holding changes no radius, and a held curve keeps exactly that radius until it's released.
 - The count on an offer is the count that accepting it gives.
+- A listed set is within every limit. Accepting it gives exactly the radii and the count shown, and moves no accepted surface.
+- A finished search has missed no better set, and only a finished search says that there's none.
+
+### The image
+
+- A design may have a **field angle**, above 0 and up to 60°, and an **entrance pupil**, in mm behind the first surface. That's negative in front, and blank for 0.
+- **Field blur** is the RMS radius, about its own centre, of the spot from a distant point at that angle, on the plane where the axial spot is smallest. Its rays fill a disc as wide as the beam, square to the axis, at the pupil, and rims don't cut them. It's unknown if the axial blur is, or if a ray misses a sphere or is reflected. It's good to 2%.
+- **Back focus ±, greatest blur and greatest field blur** are limits that may be left blank. Each is above zero, and the last needs an angle. They count wherever the other limits do, and refocusing ignores them. The examples have none, and a job from before they were added has no angle either.
+
+### Whole sets
+
+- In a **set**, accepted surfaces stay. Each free curve takes one of the two nearest plates on each side of its drawn radius, or stays free and is refocused. At least one takes a plate. Accepted new plates count as plates, an exact match counts as larger, and free surfaces that were drawn with one radius go together. Only the final lens has to be within limits, so the search also works on a lens that isn't.
+- Of the sets within every limit, **the list** has only those with the fewest curves left free: five at most, least change first. Change is refocusing's measure, over all the curves that are free now. On a tie, the smaller radius at the first surface that differs goes first, whatever its sign.
+- **The search** changes nothing, and the page can be used while it runs. It can be stopped, and stops itself within half a minute. It then lists the best so far, and says that it's unfinished. Any change to the job, even in another tab, ends it and clears its list.
 
 ### What's proved
 
@@ -52,7 +67,8 @@ slow_optics.tests is a model that shares no optics with the page. The generated 
 - **A release or an edit may leave the lens out of limits.** The page, the print, the download and the copied order then say so.
 - **Lengths are kept to 0.001 mm,** and are rounded as they're entered. A plate of 25.4004 is taken as 25.400, with a warning.
 - **Every plate is taken as a convex and concave pair, wide enough for any surface.** If a plate list has headed columns besides the name and the radius, the editor says that they're ignored. With no heading that starts with "Name" or "Plate", the first column that isn't the radius is the name.
-- **Refocusing doesn't look at edges.** So a plate can be refused for an edge that another way of refocusing would have kept.
+- **Refocusing doesn't look at edges, the back focus or the blurs.** So a plate or a set can be refused for a limit that another way of refocusing would have kept.
+- **The search doesn't try** a plate beyond the two nearest on each side, a new plate that hasn't been accepted, or different plates for free surfaces of one radius. It never releases a surface, or changes a thickness or a glass. So "no set" means none of those that it tries.
 - **A figure that's exactly on its limit may be refused,** since it's worked out in floating point.
 - **There's no file for a whole job.** The browser has the only copy, and the download has just the revised surfaces.
 - **Thousands separators aren't read.** A comma in a length is a decimal comma, so write 1250 and not "1,250", which is 1.250 mm. A length with a comma and then exactly three digits is refused, with its line, if another length in that table has a decimal point. The lengths are a plate list's radii, and a prescription's radii, thicknesses and diameters. A name, an index or an ignored column doesn't count.
@@ -62,7 +78,7 @@ slow_optics.tests is a model that shares no optics with the page. The generated 
 
 - **The focal length to restore** is that of the design as drawn, and its limit is a percentage either way. Edges have a least thickness, and may have a greatest. A substitution is also refused if any two elements would collide, even around a narrower one, or a curve couldn't span its diameter.
 - **Effect** is how far a substitution moves the paraxial focal length before refocusing, to 0.001 mm. For several surfaces it's the sum of their separate shifts, so they can't cancel.
-- **Refocusing** changes the free curvatures as little as it can, and none by more than 25% of its drawn value. The measure is the root of the sum of the squares of those percentages, in which free surfaces of one radius count once. If it can't restore the focal length, it keeps the attempt that came nearest. It doesn't correct aberrations. The page shows the blur on the axis, in one colour and for a distant object, and marks an offer that has over 1.5 times the drawn blur. Check the revised design off the axis and in colour before you order it.
+- **Refocusing** changes the free curvatures as little as it can, and none by more than 25% of its drawn value. The measure is the root of the sum of the squares of those percentages, in which free surfaces of one radius count once. If it can't restore the focal length, it keeps the attempt that came nearest. It doesn't correct aberrations. The page shows the blur on the axis and at the field angle, in one colour and for a distant object, and marks either on an offer or a set if it's over 1.5 times the drawn one. Check the revised design at other angles and in colour before you order it.
 - **The offers** are the three nearest plates on each side of a curve, counting new plates that have been accepted, and a shared new plate for neighbouring radii within 6%. Free surfaces of one radius take a plate together.
 - **A free curve** moves with each choice, even if it matches a plate, until it's accepted or held. While any is free, the order names them and says that their radii may still move. Copying, printing and downloading hold nothing.
 - **Hold these radii** accepts every free curve at the radius shown, as one step to undo. Each is held to the rack's plate if there is one, and otherwise to a new plate. It can't be used when no curve is free, or when the lens is out of limits.
