@@ -18,6 +18,9 @@ pub type TwoPlaces = Decimal(2)
 pub type Index = FivePlaces where 1 < it <= 5
 pub type Percent = TwoPlaces where 0 < it <= 50
 
+pub type ThreePlaces = Decimal(3)
+pub type Degrees = ThreePlaces where 0 < it <= 60
+
 pub const max_surfaces = 40
 
 pub data Glass { name: Text, index: Index }
@@ -27,8 +30,16 @@ pub data Surface { radius: Radius, thickness: Length, glass: Glass? = none, diam
 
 pub data Limits { focal_tolerance: Percent, min_edge: Length, max_edge: Length? = none }
 
-// `beam` is the diameter of the light that enters, from a distant point on the axis.
-pub data Design { name: Text, surfaces: List<Surface>, beam: Diameter, limits: Limits }
+// `beam` is the diameter of the light that enters from a distant point. The light that comes in at
+// the `field_angle` crosses the axis at the `pupil`, which is measured from the first surface.
+pub data Design {
+  name: Text,
+  surfaces: List<Surface>,
+  beam: Diameter,
+  field_angle: Degrees? = none,
+  pupil: Mm = 0,
+  limits: Limits,
+}
   where 2 <= surfaces.size <= max_surfaces
 
 pub fn radius_text(radius: Radius) -> Text {

@@ -1,5 +1,7 @@
 // A design while it's being edited. It's all text, since a half-typed number isn't a number yet.
-import ./design { Design, Diameter, Length, Limits, Percent, PlateRadius, Radius, Surface }
+import ./design {
+  Degrees, Design, Diameter, Length, Limits, Mm, Percent, PlateRadius, Radius, Surface, ThreePlaces,
+}
 import ./fitting { Accepted, Fitting }
 import ./glasses
 import ./paraxial
@@ -26,6 +28,8 @@ pub data Draft {
   name: Text,
   rows: List<Row>,
   beam: Text,
+  field_angle: Text,
+  pupil: Text,
   tolerance: Text,
   min_edge: Text,
   max_edge: Text,
@@ -46,6 +50,8 @@ pub fn Draft.of(fitting: Fitting) -> Draft {
       at => row_of(at, drawn.surfaces[at], fitting.accepted[at]),
     ),
     beam: short(drawn.beam),
+    field_angle: if drawn.field_angle is some(angle) { short(angle) } else { "" },
+    pupil: if drawn.pupil == 0 { "" } else { short(drawn.pupil) },
     tolerance: short(limits.focal_tolerance),
     min_edge: short(limits.min_edge),
     max_edge: if limits.max_edge is some(most) { short(most) } else { "" },
@@ -134,13 +140,41 @@ pub fn Draft.read(self) -> Fitting {
 
   beam = read_diameter(@beam)
     else fail Mistake { message: "The beam has to be from 0.001 to 10000 mm.", field: "beam" }
-  drawn = Design { name: @name.trim(), surfaces, beam, limits: @read_limits() }
+  drawn = Design {
+    name: @name.trim(),
+    surfaces,
+    beam,
+    field_angle: @read_field_angle(),
+    pupil: @read_pupil(),
+    limits: @read_limits(),
+  }
+
   accepted: Accepted = @rows.map(row => row.plate)
   if not fitting.suits(drawn, accepted) {
     fail Mistake { message: "A surface that has a plate can’t be flat." }
   }
 
   Fitting.of(drawn, accepted)
+}
+
+fn Draft.read_field_angle(self) -> Degrees? {
+  if @field_angle.is_blank() { return none }
+  if read_three_places(@field_angle) is some(number) and Degrees.of(number) is some(angle) {
+    return angle
+  }
+
+  fail Mistake {
+    message: "The field angle has to be blank, or from 0.001 to 60 degrees.",
+    field: "field_angle",
+  }
+}
+
+fn Draft.read_pupil(self) -> Mm {
+  if @pupil.is_blank() { return 0 }
+  pasted.length(@pupil) else fail Mistake {
+    message: "The entrance pupil has to be blank, or its distance in mm behind the first surface.",
+    field: "pupil",
+  }
 }
 
 fn Draft.read_limits(self) -> Limits {
@@ -202,4 +236,8 @@ fn read_diameter(text: Str) -> Diameter? { Diameter.of(try pasted.length(text)) 
 
 fn read_percent(text: Str) -> Percent? {
   Percent.of(try design.TwoPlaces.read(text.trim().replace(",", ".")))
+}
+
+fn read_three_places(text: Str) -> ThreePlaces? {
+  ThreePlaces.from_float(try pasted.number(text), :half_up)
 }

@@ -103,6 +103,19 @@ test "limits that make no sense are refused" {
   expect Draft { ..triplet(), max_edge: "1.4" }.read() fails Mistake { field: "max_edge", .. }
 }
 
+test "a field angle is blank, or above 0 and up to 60, and the pupil is blank or any distance" {
+  expect Draft {
+    ..triplet(),
+    field_angle: each("0", "-5", "60.001", "61", "wide"),
+  }.read() fails Mistake { field: "field_angle", .. }
+
+  expect Draft { ..triplet(), pupil: "near" }.read() fails Mistake { field: "pupil", .. }
+  widest = Draft { ..triplet(), field_angle: "60", pupil: "-2,5" }.read().design
+  expect widest.field_angle == 60 and widest.pupil == -2.5
+  blank = Draft { ..triplet(), field_angle: " ", pupil: "" }.read().design
+  expect blank.field_angle is none and blank.pupil == 0
+}
+
 test "a lens of flats is refused" {
   var draft = triplet()
   for edit row in draft.rows { row.radius = "Infinity" }

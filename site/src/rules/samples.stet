@@ -14,6 +14,8 @@ pub const triplet = Design {
     Surface { radius: -18.395, thickness: 0, diameter: 13 },
   ],
   beam: 10,
+  field_angle: 20,
+  pupil: 11.5,
   limits: Limits { focal_tolerance: 0.5, min_edge: 1.45 },
 }
 
@@ -57,6 +59,8 @@ pub const double_gauss = Design {
     Surface { radius: -67.148, thickness: 0, diameter: 43 },
   ],
   beam: 33.3,
+  field_angle: 14,
+  pupil: 58.9,
   limits: Limits { focal_tolerance: 0.5, min_edge: 2 },
 }
 

@@ -53,7 +53,7 @@ pub view DesignEditor(on.close) {
           <Icon name={icons.clipboard_paste}/>"Paste a prescription"
         </button>
         <small class="muted">
-          "Lengths are in mm. A radius is positive if its centre is to the right."
+          "Lengths are in mm. A radius is positive if its centre is to the right, and the pupil if it’s behind the first surface."
         </small>
       </div>
       if bench.current != @opened_on {
@@ -77,6 +77,17 @@ view Settings(edit edited: Draft, faulty: Str) {
   <div class="settings">
     <label>"Name" <input aria-invalid={faulty == "name"} value={edit @edited.name}/></label>
     <Number label="Beam, mm" text={edit @edited.beam} is_faulty={faulty == "beam"}/>
+    <Number
+      label="Field angle, °"
+      text={edit @edited.field_angle}
+      is_faulty={faulty == "field_angle"}
+      placeholder="None"
+    />
+    // A phone's keypad for decimals has no minus sign.
+    <label>
+      "Entrance pupil, mm"
+      <input aria-invalid={faulty == "pupil"} value={edit @edited.pupil} placeholder="0"/>
+    </label>
     <Number
       label="Focal length ± %"
       text={edit @edited.tolerance}

@@ -70,7 +70,7 @@ view Examples() {
 action open_example(sample: Design) {
   skip if running
 
-  if not samples.designs.has(bench.current.design) {
+  if not is_example(bench.current.design) {
     detail = "This page keeps one design. A download has only the revised surfaces, and not your drawn radii, limits or accepted plates."
     if not await dialog.confirm(
       "Replace {bench.current.design.name}?",
@@ -82,4 +82,11 @@ action open_example(sample: Design) {
   }
 
   bench.put_on_bench(Fitting(sample))
+}
+
+// An example may have been saved before it had a field angle.
+fn is_example(drawn: Design) -> Bool {
+  samples.designs.any(sample => {
+    drawn == sample or drawn == Design { ..sample, field_angle: none, pupil: 0 }
+  })
 }

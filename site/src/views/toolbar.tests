@@ -38,6 +38,16 @@ test "an example replaces a designer's own lens only if she agrees" {
   expect tab.texts(css(".toolbar strong")) == ["Cemented achromat"]
 }
 
+test "an example that was saved with no field angle is replaced without a question" {
+  tab = open_tab("/")
+  tab.click("Accept Surface 4 to plate A8")
+  saved = tab.stored(:local, "job") else panic("nothing was saved")
+  expect saved.contains(`"field_angle":20.000,"pupil":11.500,`)
+  tab.store(:local, "job", saved.replace(`"field_angle":20.000,"pupil":11.500,`, ""))
+  choose_example(tab, "Cemented achromat")
+  expect tab.texts(css(".toolbar strong")) == ["Cemented achromat"]
+}
+
 test "the question doesn't promise that a download keeps the design" {
   tab = open_tab("/")
   tab.click("Edit design")
