@@ -20,16 +20,14 @@ ol { display: grid; gap: 0.5rem; margin: 0; padding: 0; list-style: none }
 .choice:is(:hover, :focus-within) { border-color: var(--primary) }
 .choice h3 { margin: 0; font-size: 0.9375rem; text-wrap: wrap; overflow-wrap: anywhere }
 .choice p { margin: 0; font-size: 0.8125rem; color: var(--muted-foreground) }
-.choice :is(strong, b) { color: var(--foreground); font-weight: 500 }
+.choice strong { color: var(--foreground); font-weight: 500 }
 
 figure { grid-row: span 2; display: grid; margin: 0 }
 .choice:not(.refused) figure { grid-row: span 3 }
 .refused figure { filter: grayscale(1); opacity: 0.5 }
 
-.cost, .outcome, .reason { grid-column: -3 / -1 }
-.outcome { display: flex; flex-wrap: wrap; gap: 0 0.875rem }
+.choice :global(.cost), .choice :global(.outcome), .reason { grid-column: -3 / -1 }
 
-.choice :is(.soft, .dearer), .choice :is(.soft, .dearer) b { color: var(--new); font-weight: 600 }
 .dead-end { margin: 0; font-size: 0.875rem }
 
 .refused { background: transparent; border-style: dashed }

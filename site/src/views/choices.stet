@@ -6,14 +6,9 @@ import ../bench
 import ../rules/fitting { Substitution }
 import ../rules/fringes
 import ../rules/offers { Offer }
-import ../rules/order
-import ../rules/paraxial
-import ../rules/rays
-import ../rules/shape
+import ./outcome { Cost, Outcome }
 import ./rings { Rings }
 import ./words
-
-live count_now = order.to_make(bench.current.revised, bench.plates).size
 
 pub view Choices() {
   <section class="choices no-print" aria-labelledby="choices-title" tabindex="-1">
@@ -101,7 +96,7 @@ view Choice(offer: Offer) {
     if offer.is_acceptable() {
       <button class="small" aria-label="Accept {@title}" on.click={accept()}>"Accept"</button>
       <Cost count={@count}/>
-      <Outcome offer={offer}/>
+      <Outcome fitting={offer.outcome}/>
     } else {
       <span class="verdict"><Icon name={icons.ban}/>"Out of limits"</span>
       <p class="reason">{words.breaches(offer.outcome.design, offer.breaches)}</p>
@@ -115,35 +110,4 @@ fn refusal(substitution: Substitution) -> Text {
   } else {
     "The design has changed, and that plate no longer fits."
   }
-}
-
-view Cost(count: Int) {
-  extra = count - @count_now
-
-  <p class="cost" class.dearer={extra > 0}>
-    <b>{count.with_noun("plate", "plates")}</b>" left to make"
-    if extra > 0 { ", {extra} more than now" }
-  </p>
-}
-
-view Outcome(offer: Offer) {
-  lens = offer.outcome.revised
-  drawn = offer.outcome.design
-  blur = rays.blur(lens, F64(drawn.beam))
-
-  // The limits say nothing of sharpness, so a plate that spoils it is pointed out.
-  is_soft = rays.blur(drawn.surfaces, F64(drawn.beam)) is some(at_first)
-    and (blur else F64.infinity()) > 1.5 * at_first
-
-  <p class="outcome">
-    <span>"Focal " <b>{paraxial.focal_length(lens).to_fixed(3)}</b></span>
-    if shape.edges(lens).min() is some(edge) { <span>"Edge " <b>{edge.to_fixed(3)}</b></span> }
-    <span
-      class.soft={is_soft}
-      tabindex={if is_soft { some(0) } else { none }}
-      data-tip={if is_soft { some("Clearly less sharp than the lens as drawn") } else { none }}
-    >
-      "Blur " <b>{words.blur(blur)}</b>
-    </span>
-  </p>
 }

@@ -17,7 +17,8 @@ test "the best plate for each surface is listed, with the least effect first" {
     // Plate A9 has less effect on this surface, but it leaves too thin an edge.
     "Surface 1 to plate A10 R 22.860 · effect 2.029 mm",
   ]
-  expect tab.texts(css(".choice:last-child .outcome")) == ["Focal 50.021 Edge 1.479 Blur 6.7 µm"]
+  expect tab.texts(css(".choice:last-child .outcome"))
+    == ["Focal 50.021 Back focus 43.249 Edge 1.479 Blur 6.7 µm Field blur 12.9 µm"]
 }
 
 test "accepting a plate changes the choices that remain" {
@@ -115,7 +116,15 @@ test "each plate shows the rings that it would make on its surface" {
 
 test "a plate that spoils the sharpness is pointed out" {
   tab = open_tab("/")
-  expect tab.texts(css(".soft")) == ["Blur 6.7 µm"]
+  expect tab.texts(css(".soft")) == ["Field blur 18.0 µm", "Blur 6.7 µm"]
+}
+
+test "so is one that spoils it only in the field" {
+  tab = open_tab("/")
+  tab.click("Plates for surface 4")
+  expect tab.texts(css(".choice:has([aria-label='Accept Surface 4 to plate A9']) .soft"))
+    .has("Field blur 27.1 µm")
+  expect tab.count(css(".choice:has([aria-label='Accept Surface 4 to plate A8']) .soft")) == 0
 }
 
 test "when no plate that's left is acceptable, the list says what to do" {
@@ -144,8 +153,9 @@ test "the keyboard finds a plate's fringes, and where a refused one would take t
 
   tab.click("Plates for surface 1")
   tab.focus(css(".choice:not(.refused):has(+ .refused) button"))
-  tab.press("tab")
-  tab.press("tab")
+
+  // Both of that offer's blurs are marked, so the focus stops at each on the way.
+  for _ in 0..3 { tab.press("tab") }
   expect tab.texts(css(".foreseen")).first() == "→ 21.430"
 }
 

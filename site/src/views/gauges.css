@@ -1,6 +1,6 @@
 .gauges {
-  display: grid;
-  grid-template-columns: repeat(4, minmax(0, 1fr));
+  display: flex;
+  flex-wrap: wrap;
   gap: 1px;
   margin: 0;
   overflow: hidden;
@@ -11,6 +11,7 @@
 }
 
 .gauges > div {
+  flex: 1 1 9rem;
   display: grid;
   grid-template-columns: minmax(0, 1fr);
   align-content: space-between;
@@ -51,6 +52,11 @@ dd { margin: 0 }
 
 .breached .needle { background: var(--bad) }
 
+/* Too narrow for one row, so the gauges go three to a row, or two on a phone. */
+@media (max-width: 84rem) {
+  .gauges > div { flex-basis: 30% }
+}
+
 @media (max-width: 40rem) {
-  .gauges { grid-template-columns: repeat(2, minmax(0, 1fr)) }
+  .gauges > div { flex-basis: 45% }
 }

@@ -12,8 +12,9 @@ pub view Gauges(fitting: Fitting, plates: [Plate]) {
   <dl class="gauges">
     <PlateGauge fitting={fitting} plates={plates}/>
     <FocalGauge fitting={fitting}/>
+    <BackFocusGauge fitting={fitting}/>
     <EdgeGauge fitting={fitting}/>
-    <BlurGauge fitting={fitting}/>
+    <BlurGauges fitting={fitting}/>
   </dl>
 }
 
@@ -52,6 +53,17 @@ view FocalGauge(fitting: Fitting) {
   </div>
 }
 
+view BackFocusGauge(fitting: Fitting) {
+  (now, at_first) =
+    (paraxial.back_focus(fitting.revised), paraxial.back_focus(fitting.design.surfaces))
+
+  <div id="back-focus-gauge">
+    <dt>"Back focus"</dt>
+    <dd class="figure">{words.mm(now)}</dd>
+    <dd class="note">"{words.mm(at_first)} as drawn"</dd>
+  </div>
+}
+
 // The meter has a needle for each element.
 view EdgeGauge(fitting: Fitting) {
   edges = shape.edges(fitting.revised)
@@ -75,12 +87,28 @@ view EdgeGauge(fitting: Fitting) {
   </div>
 }
 
-view BlurGauge(fitting: Fitting) {
-  beam = F64(fitting.design.beam)
-  (now, at_first) = (rays.blur(fitting.revised, beam), rays.blur(fitting.design.surfaces, beam))
+view BlurGauges(fitting: Fitting) {
+  drawn = fitting.design
 
-  <div id="blur-gauge">
-    <dt>"Blur on the axis"</dt>
+  <BlurGauge
+    id="blur-gauge"
+    label="Blur on the axis"
+    now={rays.blur(fitting.revised, F64(drawn.beam))}
+    at_first={rays.blur(drawn.surfaces, F64(drawn.beam))}
+  />
+  if drawn.field_angle is some(angle) {
+    <BlurGauge
+      id="field-gauge"
+      label="Field blur at {F64(angle)}°"
+      now={rays.field_blur(drawn, fitting.revised)}
+      at_first={rays.field_blur(drawn, drawn.surfaces)}
+    />
+  }
+}
+
+view BlurGauge(label: Str, now: F64?, at_first: F64?, ...div) {
+  <div ...>
+    <dt>{label}</dt>
     <dd class="figure">{words.blur(now)}</dd>
     if now is some(size) and at_first is some(drawn) {
       <Meter from={0.0} to={max(4.0 * drawn, 1.1 * size)} low={0.0} high={drawn} needles={[size]}/>

@@ -4,9 +4,16 @@ with test_tabs
 
 test "the gauges start at the drawn design's figures" {
   tab = open_tab("/")
-  expect tab.texts(css(".figure")) == ["6", "50.022 mm", "1.469 mm", "4.1 µm"]
-  expect tab.texts(css(".gauges .note"))
-    == ["6 as drawn", "50.022 ± 0.250 mm", "At least 1.450 mm", "4.1 µm RMS as drawn"]
+  expect tab.texts(css(".figure"))
+    == ["6", "50.022 mm", "42.436 mm", "1.469 mm", "4.1 µm", "11.8 µm"]
+  expect tab.texts(css(".gauges .note")) == [
+    "6 as drawn",
+    "50.022 ± 0.250 mm",
+    "42.436 mm as drawn",
+    "At least 1.450 mm",
+    "4.1 µm RMS as drawn",
+    "11.8 µm RMS as drawn",
+  ]
   expect tab.attribute(css("#focal-gauge .band"), "style") == "left: 25%; right: 25%;"
   expect tab.count(css("#edge-gauge .needle")) == 3
 
@@ -17,7 +24,8 @@ test "the gauges start at the drawn design's figures" {
 test "the gauges follow the revised lens" {
   tab = open_tab("/")
   tab.click("Accept Surface 1 to plate A10")
-  expect tab.texts(css(".figure")) == ["5", "50.021 mm", "1.479 mm", "6.7 µm"]
+  expect tab.texts(css(".figure"))
+    == ["5", "50.021 mm", "43.249 mm", "1.479 mm", "6.7 µm", "12.9 µm"]
   expect tab.texts(css("#plate-gauge .note, #blur-gauge .note"))
     == ["6 as drawn", "4.1 µm RMS as drawn"]
   expect tab.count(css(".discs .saved")) == 1
@@ -44,4 +52,18 @@ test "the focal gauge warns when a tighter tolerance leaves the held lens outsid
   tab.type("Focal length ± %", "0.4")
   tab.click("Save design")
   expect tab.texts(css(".breached .figure")) == ["49.775 mm"]
+}
+
+test "the field blur follows the pupil, and isn't shown without an angle" {
+  tab = open_tab("/")
+  tab.click("Edit design")
+  expect (tab.value("Field angle, °"), tab.value("Entrance pupil, mm")) == ("20", "11.5")
+  tab.type("Entrance pupil, mm", "")
+  tab.click("Save design")
+  expect tab.texts(css("#field-gauge :is(dt, .figure)")) == ["Field blur at 20°", "159.6 µm"]
+
+  tab.click("Edit design")
+  tab.type("Field angle, °", "")
+  tab.click("Save design")
+  expect not tab.screen().contains("Field blur")
 }
