@@ -28,6 +28,10 @@ test "a job that the first version saved opens with the same radii" {
   tab.reload()
   expect held(tab) == ["C2"]
   expect tab.texts(css(".curves .now")) == ["63.500", "-46.070", "-126.635"]
+  tab.click("Edit design")
+  for field in ["Field angle, °", "Entrance pupil, mm", "Back focus ± mm", "Greatest blur, µm", "Greatest field blur, µm"] {
+    expect tab.value(field) == ""
+  }
 }
 
 test "each step can be undone and redone, by button or by key" {

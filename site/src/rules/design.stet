@@ -20,6 +20,7 @@ pub type Percent = TwoPlaces where 0 < it <= 50
 
 pub type ThreePlaces = Decimal(3)
 pub type Degrees = ThreePlaces where 0 < it <= 60
+pub type ImageLimit = ThreePlaces where it > 0
 
 pub const max_surfaces = 40
 
@@ -28,7 +29,15 @@ pub data Glass { name: Text, index: Index }
 // `thickness` and `glass` describe what lies between this surface and the next. No glass is air.
 pub data Surface { radius: Radius, thickness: Length, glass: Glass? = none, diameter: Diameter }
 
-pub data Limits { focal_tolerance: Percent, min_edge: Length, max_edge: Length? = none }
+// `back_focus_tolerance` is in millimetres either way, and the blurs are in micrometres.
+pub data Limits {
+  focal_tolerance: Percent,
+  min_edge: Length,
+  max_edge: Length? = none,
+  back_focus_tolerance: ImageLimit? = none,
+  max_blur: ImageLimit? = none,
+  max_field_blur: ImageLimit? = none,
+}
 
 // `beam` is the diameter of the light that enters from a distant point. The light that comes in at
 // the `field_angle` crosses the axis at the `pupil`, which is measured from the first surface.

@@ -1,6 +1,7 @@
 // A design while it's being edited. It's all text, since a half-typed number isn't a number yet.
 import ./design {
-  Degrees, Design, Diameter, Length, Limits, Mm, Percent, PlateRadius, Radius, Surface, ThreePlaces,
+  Degrees, Design, Diameter, ImageLimit, Length, Limits, Mm, Percent, PlateRadius, Radius, Surface,
+  ThreePlaces,
 }
 import ./fitting { Accepted, Fitting }
 import ./glasses
@@ -33,6 +34,9 @@ pub data Draft {
   tolerance: Text,
   min_edge: Text,
   max_edge: Text,
+  back_focus: Text,
+  max_blur: Text,
+  max_field_blur: Text,
 }
 
 // A mistake in a `row`'s field has that row's position.
@@ -50,11 +54,14 @@ pub fn Draft.of(fitting: Fitting) -> Draft {
       at => row_of(at, drawn.surfaces[at], fitting.accepted[at]),
     ),
     beam: short(drawn.beam),
-    field_angle: if drawn.field_angle is some(angle) { short(angle) } else { "" },
+    field_angle: short_or_blank(drawn.field_angle),
     pupil: if drawn.pupil == 0 { "" } else { short(drawn.pupil) },
     tolerance: short(limits.focal_tolerance),
     min_edge: short(limits.min_edge),
     max_edge: if limits.max_edge is some(most) { short(most) } else { "" },
+    back_focus: short_or_blank(limits.back_focus_tolerance),
+    max_blur: short_or_blank(limits.max_blur),
+    max_field_blur: short_or_blank(limits.max_field_blur),
   }
 }
 
@@ -71,6 +78,10 @@ fn row_of(id: Int, surface: Surface, plate: PlateRadius?) -> Row {
 
 // A number without its trailing zeros.
 fn short<D: Decimal>(number: D) -> Text { "{F64(number.units) / F64(10).powi(D.places)}" }
+
+fn short_or_blank(number: ThreePlaces?) -> Text {
+  if number is some(given) { short(given) } else { "" }
+}
 
 // Adds a flat surface behind the one at `at`, as wide as that one.
 pub fn Draft.insert_after(edit self, at: Int, glass: Str = "air") {
@@ -188,15 +199,41 @@ fn Draft.read_limits(self) -> Limits {
     field: "min_edge",
   }
 
-  if @max_edge.is_blank() { return Limits { focal_tolerance, min_edge } }
-  if read_length(@max_edge) is some(max_edge) and max_edge >= min_edge {
-    return Limits { focal_tolerance, min_edge, max_edge }
+  if @field_angle.is_blank() and not @max_field_blur.is_blank() {
+    fail Mistake { message: "A greatest field blur needs a field angle.", field: "max_field_blur" }
   }
 
+  Limits {
+    focal_tolerance,
+    min_edge,
+    max_edge: @read_max_edge(min_edge),
+    back_focus_tolerance: read_image_limit(@back_focus, "back_focus", "back focus’s limit", "mm"),
+    max_blur: read_image_limit(@max_blur, "max_blur", "greatest blur", "µm"),
+    max_field_blur: read_image_limit(
+      @max_field_blur,
+      "max_field_blur",
+      "greatest field blur",
+      "µm",
+    ),
+  }
+}
+
+fn Draft.read_max_edge(self, min_edge: Length) -> Length? {
+  if @max_edge.is_blank() { return none }
+  if read_length(@max_edge) is some(max_edge) and max_edge >= min_edge { return max_edge }
   fail Mistake {
     message: "The thickest edge has to be blank, or from the thinnest to 10000 mm.",
     field: "max_edge",
   }
+}
+
+fn read_image_limit(text: Str, field: Str, name: Str, unit: Str) -> ImageLimit? {
+  if text.is_blank() { return none }
+  if read_three_places(text) is some(number) and ImageLimit.of(number) is some(limit) {
+    return limit
+  }
+
+  fail Mistake { message: "The {name} has to be blank, or at least 0.001 {unit}.", field }
 }
 
 // Air lies behind the last surface, whatever its row says.

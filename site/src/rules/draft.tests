@@ -116,6 +116,21 @@ test "a field angle is blank, or above 0 and up to 60, and the pupil is blank or
   expect blank.field_angle is none and blank.pupil == 0
 }
 
+test "each limit on the image is blank or above zero, and reads back as it was typed" {
+  bad: Text = each("0", "-1", "0.0004", "sharp")
+  expect Draft { ..triplet(), back_focus: bad }.read() fails Mistake { field: "back_focus", .. }
+  expect Draft { ..triplet(), max_blur: bad }.read() fails Mistake { field: "max_blur", .. }
+  expect Draft { ..triplet(), max_field_blur: bad }.read() fails Mistake {
+    field: "max_field_blur",
+    ..,
+  }
+
+  typed = Draft { ..triplet(), back_focus: "0.5", max_blur: "3.5", max_field_blur: "19" }
+  expect Draft.of(typed.read()) == typed
+  expect complaint(Draft { ..typed, field_angle: "" })
+    == "A greatest field blur needs a field angle."
+}
+
 test "a lens of flats is refused" {
   var draft = triplet()
   for edit row in draft.rows { row.radius = "Infinity" }

@@ -1,6 +1,7 @@
 // Judges a revised lens against the limits of the design that it came from.
 import ./design { Design, Surface }
 import ./paraxial
+import ./rays
 import ./shape
 
 // Surfaces are given by their positions, and an element by that of its first surface.
@@ -10,6 +11,9 @@ pub type Breach =
   | thin_edge(element: Int, thickness: F64)
   | thick_edge(element: Int, thickness: F64)
   | collision(front: Int, back: Int)
+  | back_focus(F64)
+  | blur(F64?)
+  | field_blur(F64?)
 
 // The focal length to restore is that of the lens as it was drawn.
 pub fn target(design: Design) -> F64 { paraxial.focal_length(design.surfaces) }
@@ -41,10 +45,25 @@ pub spec fn can_be_built(surfaces: [Surface], at: Int) -> Bool {
   }
 }
 
+// A blur that's unknown is outside any limit.
+pub spec fn is_image_within(design: Design, surfaces: [Surface]) -> Bool {
+  (if design.limits.back_focus_tolerance is some(most) {
+    (paraxial.back_focus(surfaces) - paraxial.back_focus(design.surfaces)).abs() <= F64(most)
+  })
+    and (if design.limits.max_blur is some(most) {
+      rays.blur(surfaces, F64(design.beam)) is some(size) and size <= F64(most)
+    })
+    and if design.limits.max_field_blur is some(most) {
+      rays.field_blur(design, surfaces) is some(size) and size <= F64(most)
+    }
+}
+
 pub spec fn is_within(design: Design, surfaces: [Surface]) -> Bool {
-  is_focal_length_within(design, surfaces) and every at in 0..surfaces.size {
-    is_edge_within(design, surfaces, at) and can_be_built(surfaces, at)
-  }
+  is_focal_length_within(design, surfaces)
+    and is_image_within(design, surfaces)
+    and every at in 0..surfaces.size {
+      is_edge_within(design, surfaces, at) and can_be_built(surfaces, at)
+    }
 }
 
 // Each test asks whether a figure is good, so one that isn't a number counts as a breach.
@@ -64,6 +83,29 @@ pub fn breaches(design: Design, surfaces: [Surface]) -> List<Breach> {
       })
 
     if breach_at(design, surfaces, at) is some(breach) { found.push(breach) }
+  }
+
+  found + image_breaches(design, surfaces)
+}
+
+fn image_breaches(design: Design, surfaces: [Surface]) -> List<Breach> {
+  claim result.is_empty() == is_image_within(design, surfaces)
+
+  var found = List<Breach>()
+  if design.limits.back_focus_tolerance is some(most) {
+    back_focus = paraxial.back_focus(surfaces)
+    shift = back_focus - paraxial.back_focus(design.surfaces)
+    if not (shift.abs() <= F64(most)) { found.push(:back_focus(back_focus)) }
+  }
+
+  if design.limits.max_blur is some(most) {
+    blur = rays.blur(surfaces, F64(design.beam))
+    if not (blur is some(size) and size <= F64(most)) { found.push(:blur(blur)) }
+  }
+
+  if design.limits.max_field_blur is some(most) {
+    blur = rays.field_blur(design, surfaces)
+    if not (blur is some(size) and size <= F64(most)) { found.push(:field_blur(blur)) }
   }
 
   found

@@ -1,10 +1,11 @@
 import random
 import ./design
-import ./design { Limits }
+import ./design { ImageLimit, Limits }
 import ./helpers { design_of, singlet }
 import ./random_lenses
 import ./samples
 import ./slow_optics
+import ./slow_rays
 
 test "each sample is within its own limits" {
   for sample in samples.designs { expect breaches(sample, sample.surfaces) == [] }
@@ -75,4 +76,34 @@ test "a lens is refused as impossible to build just when the model says so" (see
 test "a curve has to span its surface" {
   lens = singlet(9, 0, thickness: 20)
   expect breaches(design_of(lens), lens) == [:too_steep(0)]
+}
+
+test "the back focus may be off by its tolerance either way, and no more" {
+  // This lens's back focus is twice its radius, less 4 mm.
+  limits = Limits { focal_tolerance: 50, min_edge: 0, back_focus_tolerance: 1 }
+  drawn = design_of(singlet(50, 0), limits: limits)
+  expect breaches(drawn, singlet(each(design.Mm(50.499), 49.501), 0)) == []
+  expect breaches(drawn, singlet(each(design.Mm(50.501), 49.499), 0)) is [:back_focus(_)]
+}
+
+test "a blur breaks its limit just when the model's is over it or unknown" (seed: u32) {
+  var rng = random.new(seed)
+  var drawn = Design { ..random_lenses.sound_design(edit rng), field_angle: 25, pupil: 3 }
+  drawn.beam = random_lenses.length(edit rng, 3.0, 12.0)
+  lens = copy drawn.surfaces
+  (axial, field) = (slow_rays.blur(drawn, lens), slow_rays.field_blur(drawn, lens))
+  (blur_limit, field_limit) = (limit_near(edit rng, axial), limit_near(edit rng, field))
+  (drawn.limits.max_blur, drawn.limits.max_field_blur) = (blur_limit, field_limit)
+
+  found = breaches(drawn, lens)
+  expect found.any(breach => breach is :blur(_)) == ((axial else 1e9) > F64(blur_limit))
+  expect found.any(breach => breach is :field_blur(_)) == ((field else 1e9) > F64(field_limit))
+}
+
+// A limit that's just above a blur or just below it. If the blur is unknown, it's huge.
+fn limit_near(edit rng: random.Rng, blur: F64?) -> ImageLimit {
+  size = blur else return 1_000_000
+  below = (980.0 * size).floor().to_int_clamped()
+  above = (1020.0 * size).ceil().to_int_clamped()
+  design.ThreePlaces.units(if below > 0 and rng.chance(0.5) { below } else { above })
 }

@@ -1,7 +1,7 @@
 // Lenses for generated tests. A generated `Design` is nearly always far out of its limits, so these
 // are drawn from a seed, at the sizes that a shop sees.
 import random { Rng }
-import ./design { Design, Diameter, FivePlaces, Glass, Limits, Mm, Radius, Surface, TwoPlaces }
+import ./design { Design, Diameter, FivePlaces, Glass, Limits, Mm, Radius, Surface, ThreePlaces, TwoPlaces }
 import ./slow_optics
 
 // Up to three groups, each a singlet or two or three cemented elements. The faces differ in width,
@@ -57,6 +57,7 @@ pub fn sound_design(edit rng: Rng) -> Design {
       focal_tolerance: TwoPlaces.units(10 + rng.below(200)),
       min_edge: micrometres(edges[0]) - length(edit rng, 0.01, 0.5),
       max_edge: if rng.chance(0.7) { some(max_edge) } else { none },
+      back_focus_tolerance: if rng.chance(0.3) { some(ThreePlaces.units(100 + rng.below(5000))) } else { none },
     }
 
     return Design { name: "Random lens", surfaces, beam: 5, limits }

@@ -23,6 +23,20 @@ pub fn power(lens: [Surface], shares: [F64]) -> F64 {
 
 pub fn focal_length(lens: [Surface]) -> F64 { 1.0 / power(lens, List.filled(lens.size, 0.0)) }
 
+// Where a ray that came in parallel to the axis would cross it, measured from the last surface.
+// This finds each surface's image in turn, by the lensmaker's equation.
+pub fn back_focus(lens: [Surface]) -> F64 {
+  var vergence = 0.0, before = 1.0, distance = 0.0
+  for surface in lens {
+    after = if surface.glass is some(glass) { F64(glass.index) } else { 1.0 }
+    vergence /= 1.0 - distance * vergence / before
+    if surface.radius != 0 { vergence += (after - before) / F64(surface.radius) }
+    (before, distance) = (after, F64(surface.thickness))
+  }
+
+  before / vergence
+}
+
 // One side of an element. It's a sphere out to the height `end`, and flat from there.
 pub data Face { vertex: F64, radius: F64, end: F64 }
 
@@ -86,11 +100,14 @@ pub fn has_collision(lens: [Surface]) -> Bool {
   false
 }
 
+// This leaves out the blurs, which slow_rays.tests gives only to 2%.
 pub fn is_within(drawn: Design, lens: [Surface]) -> Bool {
   limits = drawn.limits
   percent_off = 100.0 * (focal_length(lens) / focal_length(drawn.surfaces) - 1.0).abs()
   most = if limits.max_edge is some(limit) { F64(limit) } else { F64.infinity() }
+  shift = (back_focus(lens) - back_focus(drawn.surfaces)).abs()
   percent_off <= F64(limits.focal_tolerance)
+    and (if limits.back_focus_tolerance is some(limit) { shift <= F64(limit) } else { true })
     and not is_too_steep(lens)
     and elements(lens).all(element => F64(limits.min_edge) <= element.edge() <= most)
     and not has_collision(lens)

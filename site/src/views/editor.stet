@@ -100,6 +100,24 @@ view Settings(edit edited: Draft, faulty: Str) {
       is_faulty={faulty == "max_edge"}
       placeholder="No limit"
     />
+    <Number
+      label="Back focus ± mm"
+      text={edit @edited.back_focus}
+      is_faulty={faulty == "back_focus"}
+      placeholder="No limit"
+    />
+    <Number
+      label="Greatest blur, µm"
+      text={edit @edited.max_blur}
+      is_faulty={faulty == "max_blur"}
+      placeholder="No limit"
+    />
+    <Number
+      label="Greatest field blur, µm"
+      text={edit @edited.max_field_blur}
+      is_faulty={faulty == "max_field_blur"}
+      placeholder="No limit"
+    />
   </div>
 }
 

@@ -42,26 +42,37 @@ view FocalGauge(fitting: Fitting) {
   >
     <dt>"Focal length"</dt>
     <dd class="figure">{words.mm(focal_length)}</dd>
-    <Meter
-      from={target - 2.0 * allowance}
-      to={target + 2.0 * allowance}
-      low={target - allowance}
-      high={target + allowance}
-      needles={[focal_length]}
-    />
-    <dd class="note">"{target.to_fixed(3)} ± {words.mm(allowance)}"</dd>
+    <Tolerance value={focal_length} target={target} allowance={allowance}/>
   </div>
 }
 
 view BackFocusGauge(fitting: Fitting) {
-  (now, at_first) =
-    (paraxial.back_focus(fitting.revised), paraxial.back_focus(fitting.design.surfaces))
+  now = paraxial.back_focus(fitting.revised)
+  target = paraxial.back_focus(fitting.design.surfaces)
 
-  <div id="back-focus-gauge">
+  <div
+    id="back-focus-gauge"
+    class.breached={fitting.breaches().any(breach => breach is :back_focus(_))}
+  >
     <dt>"Back focus"</dt>
     <dd class="figure">{words.mm(now)}</dd>
-    <dd class="note">"{words.mm(at_first)} as drawn"</dd>
+    if fitting.design.limits.back_focus_tolerance is some(allowance) {
+      <Tolerance value={now} target={target} allowance={F64(allowance)}/>
+    } else {
+      <dd class="note">"{words.mm(target)} as drawn"</dd>
+    }
   </div>
+}
+
+view Tolerance(value: F64, target: F64, allowance: F64) {
+  <Meter
+    from={target - 2.0 * allowance}
+    to={target + 2.0 * allowance}
+    low={target - allowance}
+    high={target + allowance}
+    needles={[value]}
+  />
+  <dd class="note">"{target.to_fixed(3)} ± {words.mm(allowance)}"</dd>
 }
 
 // The meter has a needle for each element.
@@ -88,35 +99,40 @@ view EdgeGauge(fitting: Fitting) {
 }
 
 view BlurGauges(fitting: Fitting) {
-  drawn = fitting.design
+  (drawn, breaches) = (fitting.design, fitting.breaches())
 
-  <BlurGauge
-    id="blur-gauge"
-    label="Blur on the axis"
-    now={rays.blur(fitting.revised, F64(drawn.beam))}
-    at_first={rays.blur(drawn.surfaces, F64(drawn.beam))}
-  />
-  if drawn.field_angle is some(angle) {
-    <BlurGauge
-      id="field-gauge"
-      label="Field blur at {F64(angle)}°"
-      now={rays.field_blur(drawn, fitting.revised)}
-      at_first={rays.field_blur(drawn, drawn.surfaces)}
+  <div id="blur-gauge" class.breached={breaches.any(breach => breach is :blur(_))}>
+    <dt>"Blur on the axis"</dt>
+    <Blur
+      now={rays.blur(fitting.revised, F64(drawn.beam))}
+      at_first={rays.blur(drawn.surfaces, F64(drawn.beam))}
+      limit={drawn.limits.max_blur.map(most => F64(most))}
     />
+  </div>
+  if drawn.field_angle is some(angle) {
+    <div id="field-gauge" class.breached={breaches.any(breach => breach is :field_blur(_))}>
+      <dt>"Field blur at {F64(angle)}°"</dt>
+      <Blur
+        now={rays.field_blur(drawn, fitting.revised)}
+        at_first={rays.field_blur(drawn, drawn.surfaces)}
+        limit={drawn.limits.max_field_blur.map(most => F64(most))}
+      />
+    </div>
   }
 }
 
-view BlurGauge(label: Str, now: F64?, at_first: F64?, ...div) {
-  <div ...>
-    <dt>{label}</dt>
-    <dd class="figure">{words.blur(now)}</dd>
-    if now is some(size) and at_first is some(drawn) {
-      <Meter from={0.0} to={max(4.0 * drawn, 1.1 * size)} low={0.0} high={drawn} needles={[size]}/>
-      <dd class="note">"{words.blur(drawn)} RMS as drawn"</dd>
-    } else {
-      <dd class="note">"Part of the beam doesn’t get through."</dd>
-    }
-  </div>
+// The meter is shaded up to the limit, or to the drawn blur if there's none.
+view Blur(now: F64?, at_first: F64?, limit: F64?) {
+  <dd class="figure">{words.blur(now)}</dd>
+  if now is some(size) and limit is some(most) {
+    <Meter from={0.0} to={max(2.0 * most, 1.1 * size)} low={0.0} high={most} needles={[size]}/>
+    <dd class="note">"At most {most} µm RMS"</dd>
+  } else if now is some(size) and at_first is some(drawn) {
+    <Meter from={0.0} to={max(4.0 * drawn, 1.1 * size)} low={0.0} high={drawn} needles={[size]}/>
+    <dd class="note">"{words.blur(drawn)} RMS as drawn"</dd>
+  } else {
+    <dd class="note">"Part of the beam doesn’t get through."</dd>
+  }
 }
 
 // A scale that runs `from` one value `to` another, and is shaded between `low` and `high`.

@@ -146,6 +146,8 @@ test "all that leaves the page names each breach of the limits, and none if ther
     ("Beam, mm", "9", List<Text>()),
     ("Thickest edge", "2", ["Edge 3–4 is 2.451 mm, over the 2.000 mm limit."]),
     ("Thickness 4", "0.1", ["Surfaces 4 and 5 run into each other."]),
+    ("Greatest blur, µm", "3.5", ["Blur is 4.1 µm, over the 3.5 µm limit."]),
+    ("Greatest field blur, µm", "10", ["Field blur is 11.8 µm, over the 10 µm limit."]),
     ("Thinnest edge", "2", ["Edge 1–2 is 1.469 mm, under", "Edge 5–6 is 1.500 mm, under"]),
   )
 
