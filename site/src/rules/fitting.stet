@@ -7,6 +7,9 @@ import ./refocus
 // One plate, for the surfaces at these positions.
 pub data Substitution { surfaces: List<Int>, radius: PlateRadius }
 
+// Plates for several free curves at once, each under its curve's drawn radius.
+pub type PlateSet = Map<PlateRadius, PlateRadius>
+
 // The plate that each surface is held to, or none for one that's free or flat.
 pub type Accepted = List<PlateRadius?>
 
@@ -161,6 +164,37 @@ pub fn Fitting.accept(edit self, substitution: Substitution) -> Bool {
 
   if not @can_take(substitution) { return false }
   next = @after(substitution)
+  if not next.breaches().is_empty() { return false }
+  self = next
+  true
+}
+
+// The fitting that a set of plates would lead to, whether or not that's within the limits.
+pub fn Fitting.after_set(self, plates: PlateSet) -> Fitting {
+  claim result.design == @design
+  claim every at, drawn in @design.surfaces {
+    result.accepted[at] == if @is_free(at) { plates.get(drawn.radius.abs()) } else { @accepted[at] }
+  }
+
+  accepted: Accepted = List.filled_by(@accepted.size, at => {
+    if @is_free(at) { plates.get(@design.surfaces[at].radius.abs()) } else { @accepted[at] }
+  })
+
+  Fitting.of(@design, accepted)
+}
+
+// Returns false if the lens would be outside its limits once it had all of the plates.
+pub fn Fitting.accept_set(edit self, plates: PlateSet) -> Bool {
+  claim result == limits.is_within(old @design, (old self).after_set(plates).revised)
+  claim if result { identical(self, (old self).after_set(plates)) } else { identical(self, old self) }
+
+  // The harms are those of accepting one plate.
+  claim if result { limits.is_within(@design, @revised) }
+  claim every at, plate in old @accepted {
+    if plate is not none { @accepted[at] == plate and @revised[at].radius == old @revised[at].radius }
+  }
+
+  next = @after_set(plates)
   if not next.breaches().is_empty() { return false }
   self = next
   true

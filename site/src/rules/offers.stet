@@ -1,5 +1,5 @@
 // The substitutions that a designer can choose from, ranked by their effect.
-import ./design { Mm, PlateRadius }
+import ./design { Mm, PlateRadius, Surface }
 import ./fitting { Fitting, Substitution }
 import ./limits
 import ./order { Need }
@@ -139,15 +139,12 @@ fn effect_of(fitting: Fitting, substitution: Substitution) -> Mm {
 
 // Free surfaces that share a radius take a plate together, since moving just one would save none.
 fn substitutions(fitting: Fitting, plates: [Plate]) -> List<Substitution> {
-  curves = free_curves(fitting)
-
-  // A new plate that has been accepted is as good as one on the rack.
-  available =
-    Set.of(plates.map(plate => plate.radius) + fitting.accepted.filter_map(plate => plate))
+  curves = free_curves(fitting, fitting.revised)
+  available = available_radii(fitting, plates)
   radii = available.keys().sorted()
   var found = List<Substitution>()
   for curve in curves {
-    for radius in nearest(radii, curve.radius) {
+    for radius in nearest(radii, curve.radius, neighbours) {
       found.push(Substitution { surfaces: curve.surfaces, radius })
     }
   }
@@ -155,15 +152,22 @@ fn substitutions(fitting: Fitting, plates: [Plate]) -> List<Substitution> {
   found + sharings(curves.filter(curve => not available.has(curve.radius)))
 }
 
-fn free_curves(fitting: Fitting) -> List<Need> {
-  order.needs(fitting.revised)
+// A new plate that has been accepted is as good as one on the rack.
+pub fn available_radii(fitting: Fitting, plates: [Plate]) -> Set<PlateRadius> {
+  Set.of(plates.map(plate => plate.radius) + fitting.accepted.filter_map(plate => plate))
+}
+
+// The free surfaces, grouped by their radii in `lens`, which is the drawn lens or the revised one.
+pub fn free_curves(fitting: Fitting, lens: [Surface]) -> List<Need> {
+  order.needs(lens)
     .map(need => Need { ..need, surfaces: need.surfaces.filter(at => fitting.is_free(at)) })
     .filter(need => not need.surfaces.is_empty())
 }
 
-fn nearest(sorted_radii: [PlateRadius], radius: PlateRadius) -> List<PlateRadius> {
+// Up to `count` radii from each side of one. An exact match counts as larger.
+pub fn nearest(sorted_radii: [PlateRadius], radius: PlateRadius, count: Int) -> List<PlateRadius> {
   middle = sorted_radii.partition_point(other => other < radius)
-  sorted_radii[max(0, middle - neighbours)..min(sorted_radii.size, middle + neighbours)]
+  sorted_radii[max(0, middle - count)..min(sorted_radii.size, middle + count)]
 }
 
 // Two curves that are close can meet halfway, on one new plate in place of two.
