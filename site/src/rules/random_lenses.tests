@@ -2,6 +2,9 @@
 // are drawn from a seed, at the sizes that a shop sees.
 import random { Rng }
 import ./design { Design, Diameter, FivePlaces, Glass, Limits, Mm, Radius, Surface, ThreePlaces, TwoPlaces }
+import ./fitting { Accepted, Fitting }
+import ./rack { Plate }
+import ./rays
 import ./slow_optics
 
 // Up to three groups, each a singlet or two or three cemented elements. The faces differ in width,
@@ -62,4 +65,34 @@ pub fn sound_design(edit rng: Rng) -> Design {
 
     return Design { name: "Random lens", surfaces, beam: 5, limits }
   }
+}
+
+// A lens with a few curves free and the rest held as drawn. Some are out of limits to begin with.
+pub fn any_job(edit rng: Rng) -> Fitting {
+  var drawn = sound_design(edit rng)
+  if rng.chance(0.3) and rays.blur(drawn.surfaces, F64(drawn.beam)) is some(blur) {
+    drawn.limits.max_blur =
+      ThreePlaces.units(1 + (blur * (900.0 + 400.0 * rng.float())).to_int_clamped())
+  }
+
+  if rng.chance(0.2) { drawn.limits.min_edge += 0.1 }
+  var accepted: Accepted = drawn.surfaces.map(surface => surface.plate_radius())
+  for _ in 0..5 { accepted[rng.below(accepted.size)] = none }
+
+  Fitting.of(drawn, accepted)
+}
+
+// Plates around each of a lens's curves, near or far, of which some match exactly.
+pub fn any_rack(edit rng: Rng, drawn: Design) -> List<Plate> {
+  spread = rng.choice([1.01, 1.05, 1.4]) else 1.05
+  var plates = List<Plate>()
+  for radius in drawn.surfaces.filter_map(surface => surface.plate_radius()) {
+    if rng.chance(0.1) { plates.push(Plate { name: "Exact", radius }) }
+    for _ in 0..rng.below(5) {
+      near = length(edit rng, F64(radius) / spread, F64(radius) * spread)
+      plates.push(Plate { name: "Near", radius: near })
+    }
+  }
+
+  plates
 }

@@ -25,6 +25,11 @@ pub fn kept_near(drawn: PlateRadius, proposed: PlateRadius) -> PlateRadius {
   Mm.units(proposed.units.clamp(shortest, longest))
 }
 
+// The shortest and the longest radius that refocusing can give a curve.
+pub fn extremes(drawn: PlateRadius) -> (PlateRadius, PlateRadius) {
+  (kept_near(drawn, 0.001), kept_near(drawn, 100_000))
+}
+
 // A curve is all the free surfaces that were drawn with one radius. They move together, so that
 // they go on sharing a plate.
 data Curve { radius: PlateRadius, surfaces: List<Int> }

@@ -2,6 +2,7 @@
 //
 // Twenty curves have too many sets to try. So the search splits them into branches, takes the most
 // promising first, and drops a whole branch when none of its sets could be listed.
+import ./bounds { Bounds }
 import ./fitting { Fitting }
 import ./rack { Plate }
 import ./sets { Curve, Score, Shortlist }
@@ -65,6 +66,7 @@ fn Pending.pop(edit self) -> Branch? {
 pub type Search {
   fitting: Fitting,
   curves: List<Curve>,
+  bounds: Bounds,
   pending: Pending,
   pub readonly best: Shortlist,
 }
@@ -77,7 +79,7 @@ pub fn Search.new(
   curves = sets.curves_of(fitting, plates)
   var pending = Pending { max_queued }
   pending.push(Branch(curves, curves.map(_ => 0), curves.map(curve => curve.options.size - 1)))
-  Search { fitting, curves, pending, best: Shortlist() }
+  Search { bounds: Bounds(fitting, curves), fitting, curves, pending, best: Shortlist() }
 }
 
 pub fn Search.is_finished(self) -> Bool {
@@ -93,7 +95,7 @@ pub fn Search.advance(edit self, effort: Int) {
 // Deals with one branch, and returns the effort that it took.
 fn Search.step(edit self) -> Int {
   branch = @pending.pop() else return 1
-  if @best.shuts_out(branch.least) { return 1 }
+  if @best.shuts_out(branch.least) or @bounds.rule_out(branch.first, branch.last) { return 1 }
 
   (number, middle) = branch.fork(@curves) else {
     if sets.try_out(@fitting, @curves, branch.first) is some(set) { @best.consider(set) }

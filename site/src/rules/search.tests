@@ -1,10 +1,10 @@
-import random { Rng }
-import ./design { Design, PlateRadius, ThreePlaces }
+import random
+import ./design { Mm, Surface }
+import ./glasses
 import ./fitting { Accepted }
 import ./helpers { is_close }
 import ./order
 import ./random_lenses
-import ./rays
 import ./samples
 import ./sets { WholeSet }
 import ./slow_optics
@@ -80,43 +80,13 @@ test "there's no set without a plate, or without a free curve" {
   expect best_sets(Fitting.of(samples.achromat, [63.5, 46.23, 127])) == []
 }
 
-// A lens with a few curves free and the rest held as drawn. Some are out of limits to begin with.
-fn any_job(edit rng: Rng) -> Fitting {
-  var drawn = random_lenses.sound_design(edit rng)
-  if rng.chance(0.3) and rays.blur(drawn.surfaces, F64(drawn.beam)) is some(blur) {
-    drawn.limits.max_blur =
-      ThreePlaces.units(1 + (blur * (900.0 + 400.0 * rng.float())).to_int_clamped())
-  }
-
-  if rng.chance(0.2) { drawn.limits.min_edge += 0.1 }
-  var accepted: Accepted = drawn.surfaces.map(surface => surface.plate_radius())
-  for _ in 0..5 { accepted[rng.below(accepted.size)] = none }
-
-  Fitting.of(drawn, accepted)
-}
-
-// Plates around each of a lens's curves, near or far, of which some match exactly.
-fn any_rack(edit rng: Rng, drawn: Design) -> List<Plate> {
-  spread = rng.choice([1.01, 1.05, 1.4]) else 1.05
-  var plates = List<Plate>()
-  for radius in drawn.surfaces.filter_map(surface => surface.plate_radius()) {
-    if rng.chance(0.1) { plates.push(Plate { name: "Exact", radius }) }
-    for _ in 0..rng.below(5) {
-      near = random_lenses.length(edit rng, F64(radius) / spread, F64(radius) * spread)
-      plates.push(Plate { name: "Near", radius: near })
-    }
-  }
-
-  plates
-}
-
 test "a finished search lists just what trying every set does, however little it may queue" (
   seed: u32,
 ) {
   set_time_limit(120s)
   var rng = random.new(seed)
-  start = any_job(edit rng)
-  plates = any_rack(edit rng, start.design)
+  start = random_lenses.any_job(edit rng)
+  plates = random_lenses.any_rack(edit rng, start.design)
   var search = Search(start, plates, max_queued: rng.choice([0, 3, 50_000]) else 0)
   while not search.is_finished() {
     search.advance(1 + rng.below(500))
@@ -132,4 +102,36 @@ test "a finished search lists just what trying every set does, however little it
     var lens = copy start
     expect lens.accept_set(set.plates) and lens.plan().open() == set.outcome
   }
+}
+
+// Ten elements, which have a million million full sets.
+fn long_lens() -> design.Design {
+  surfaces = List.filled_by(20, at => {
+    step = Mm(10 * (at / 2))
+    if at % 2 == 0 {
+      Surface { radius: 110 + step, thickness: 3, glass: glasses.n_bk7, diameter: 20 }
+    } else {
+      Surface { radius: -315 - step, thickness: if at < 19 { 1 } else { 0 }, diameter: 20 }
+    }
+  })
+
+  design.Design { ..samples.triplet, surfaces }
+}
+
+test "the search finishes on twenty curves" {
+  found = best_sets(Fitting(long_lens()))
+  expect found.size == 5 and found.all(set => set.score.left_free == 0)
+  expect summary(found[0]).ends_with(", 21.50%")
+}
+
+test "it finishes too if no plate suits the last of twenty curves, or no set can mend an edge" {
+  // On the longest plate, 609.6, that curve would leave an edge of 1.42 mm.
+  var drawn = long_lens()
+  drawn.surfaces[18] = Surface { ..drawn.surfaces[18], radius: 0, thickness: 1.5 }
+  drawn.surfaces[19].radius = -5000
+  found = best_sets(Fitting(drawn))
+  expect found.size == 5 and found.all(set => set.outcome.free_surfaces() == [19])
+
+  drawn.surfaces[18].thickness = 1.4
+  expect best_sets(Fitting(drawn)) == []
 }

@@ -125,7 +125,7 @@ pub fn clearance(surfaces: [Surface], front: Int, back: Int) -> F64 {
 }
 
 // The height up to which both surfaces have glass.
-fn overlap(surfaces: [Surface], front: Int, back: Int) -> F64 {
+pub fn overlap(surfaces: [Surface], front: Int, back: Int) -> F64 {
   min(outer_height(surfaces, front), outer_height(surfaces, back))
 }
 
