@@ -8,6 +8,7 @@ import ./bench
 import ./rules/draft
 import ./rules/fitting
 import ./rules/offers
+import ./rules/sets
 import ./views/choices { Choices }
 import ./views/curves { Curves }
 import ./views/drawing { Drawing }
@@ -16,18 +17,23 @@ import ./views/gauges { Gauges }
 import ./views/results { Order, RevisedDesign }
 import ./views/shop { Shop }
 import ./views/toolbar { Toolbar }
+import ./views/whole_sets { WholeSets }
 import ./views/words
 
-// `after` and `of` put surfaces on plates without asking the limits, so no handler may call them.
+// `after`, `after_set` and `of` put surfaces on plates without asking the limits, so no handler may call them.
 claim never uses fitting.Fitting.after except [fitting.Fitting.accept, offers.ranked]
+
+claim never uses fitting.Fitting.after_set except [fitting.Fitting.accept_set, sets.try_out]
 
 claim never uses fitting.Fitting.of except [
   fitting.Fitting.new,
   fitting.Fitting.accept,
+  fitting.Fitting.accept_set,
   fitting.Fitting.release,
   fitting.Plan.open,
   draft.Draft.read,
   offers.ranked,
+  sets.try_out,
 ]
 
 // Nor may one put a refused offer's lens on the bench. Only a whole new design goes there unjudged.
@@ -71,6 +77,7 @@ view Page() {
           on.pick={attention.pick(value)}
         />
         <Curves/>
+        <WholeSets/>
       </div>
       <Choices/>
     </div>

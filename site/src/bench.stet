@@ -8,6 +8,7 @@ import ./rules/offers
 import ./rules/order
 import ./rules/rack { Rack }
 import ./rules/samples
+import ./rules/sets { WholeSet }
 
 data Job is Json { fitting: Plan, plates: Rack }
 
@@ -53,6 +54,17 @@ pub fn accept(substitution: Substitution, count: Int) -> Bool {
   change(job => {
     var lens = job.fitting.open()
     if lens.accept(substitution) and order.to_make(lens.revised, job.plates).size == count {
+      job.fitting = lens.plan()
+    }
+  })
+}
+
+// Returns false if another tab has changed the job since the set was found.
+pub fn accept_set(set: WholeSet) -> Bool {
+  shown = copy @store.value
+  change(job => {
+    var lens = job.fitting.open()
+    if job == shown and lens.accept_set(set.plates) and lens == set.outcome {
       job.fitting = lens.plan()
     }
   })

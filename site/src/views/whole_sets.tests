@@ -1,0 +1,126 @@
+import test_tabs { BrowserTab, becomes_true, css, open_tab }
+import ../editor_steps { set_figures }
+
+with test_tabs
+
+const find = "Find whole sets"
+
+fn said(tab: BrowserTab) -> Text { tab.texts(css("#search-status")).join("") }
+
+fn search(tab: BrowserTab) {
+  tab.click(find)
+  expect becomes_true(5s, () => said(tab).starts_with("The search has finished."))
+}
+
+// Each listed set's plates, given how many curved surfaces the lens has.
+fn listed(tab: BrowserTab, curves: Size = 6) -> List<Text> {
+  tab.texts(css(".set .plates b")).chunks(curves).map(names => names.join(" "))
+}
+
+fn held(tab: BrowserTab) -> List<Text> { tab.texts(css(".hold b")) }
+
+test "the triplet's best set gives the figures that it showed, as one step to undo" {
+  tab = open_tab("/")
+  search(tab)
+  expect listed(tab) == [
+    "A10 D8 A10 A8 C5 A6",
+    "A10 D8 A9 A9 C5 A6",
+    "A11 D8 A10 A9 C5 A6",
+    "A10 D8 A10 A8 C7 A5",
+    "A10 D8 A10 A9 C7 A6",
+  ]
+  expect tab.texts(css(".set .change b")) == ["8.06%", "9.92%", "12.50%", "12.77%", "13.41%"]
+  expect tab.texts(css(".set .cost")) == List.filled(5, Text("0 plates left to make"))
+  expect tab.texts(css(".set:first-child .outcome"))
+    == ["Focal 49.775 Back focus 42.968 Edge 1.480 Blur 7.0 µm Field blur 21.2 µm"]
+  expect tab.stored(:local, "job") is none and tab.is_disabled("Undo")
+
+  radii = tab.texts(css(".set:first-child .radius"))
+  tab.click("Accept set 1")
+  expect tab.texts(css(".curves .now")) == radii and held(tab).join(" ") == "A10 D8 A10 A8 C5 A6"
+  expect tab.texts(css(".figure"))
+    == ["0", "49.775 mm", "42.968 mm", "1.480 mm", "7.0 µm", "21.2 µm"]
+  expect listed(tab) == [] and tab.is_disabled(find)
+
+  tab.click("Undo")
+  expect held(tab) == [] and tab.is_disabled("Undo")
+  expect listed(tab) == [] and tab.is_enabled(find)
+}
+
+test "the list keeps to the limits on the image, also after a reload" {
+  tab = open_tab("/")
+  set_figures(tab, [("Greatest field blur, µm", "19")])
+  search(tab)
+  expect listed(tab) == ["A10 D8 A10 A9 C7 A6", "A10 D6 A9 A8 C6 A5"]
+  expect tab.texts(css(".set .outcome > :last-child"))
+    == ["Field blur 16.9 µm", "Field blur 14.1 µm"]
+
+  set_figures(tab, [("Back focus ± mm", "0.5")])
+  expect listed(tab) == []
+  tab.reload()
+  search(tab)
+  expect listed(tab) == ["A10 D8 A10 A9 C7 A6"]
+}
+
+test "a set keeps the accepted plates and may leave a curve free, or there may be no set" {
+  tab = open_tab("/")
+  for choice in ["4 to plate A8", "2 to plate D8", "5 to plate C6", "6 to plate A6"] {
+    tab.click("Accept Surface {choice}")
+  }
+
+  search(tab)
+  expect tab.texts(css(".set .cost")) == List.filled(4, Text("1 plate left to make"))
+  expect listed(tab)[..2] == ["Free D8 A10 A8 C6 A6", "A10 D8 Free A8 C6 A6"]
+  expect tab.texts(css(".set [data-standing=free] .radius"))[..2] == ["22.518", "-23.323"]
+  expect tab.texts(css(".set .change b")).first() == "3.61%"
+  expect tab.has_text(css(".set:first-child"), "Blur 6.5 µm")
+
+  tab.click("Accept set 2")
+  expect tab.texts(css(".hold"))[2] == "Free" and tab.texts(css("#to-make b")) == ["R 23.323"]
+  tab.click("Undo")
+
+  set_figures(tab, [("Greatest blur, µm", "6")])
+  expect tab.texts(css("#blur-gauge:not(.breached) .figure")) == ["4.6 µm"]
+  search(tab)
+  expect said(tab).contains("There’s no set") and listed(tab) == []
+}
+
+test "a set can bring a lens back within its limits" {
+  tab = open_tab("/")
+  set_figures(tab, [("Greatest blur, µm", "3.5")])
+  expect tab.screen().contains("This lens is out of limits.")
+  search(tab)
+  expect listed(tab).size == 2 and listed(tab)[0] == "A10 D6 A10 A8 C4 A7"
+  expect tab.has_text(css(".set:first-child"), "Blur 3.1 µm")
+  tab.click("Accept set 1")
+  expect not tab.screen().contains("out of limits")
+}
+
+test "the other examples' sets name a plate for each curved surface" {
+  tab = open_tab("/")
+  tab.click("Examples")
+  tab.click("Cemented achromat")
+  search(tab)
+  expect listed(tab, curves: 3) == ["C2 B10 C12", "C3 B10 C11", "C1 B11 D1"]
+  expect not tab.screen().contains("Field blur")
+
+  tab.click("Examples")
+  tab.click("Symmetrical eyepiece")
+  search(tab)
+  expect listed(tab)[0] == "C10 A14 B7 B7 A14 C10"
+
+  tab.click("Examples")
+  tab.click("Double Gauss")
+  search(tab)
+  expect listed(tab, curves: 8)[0] == "B13 D2 B4 A10 A12 B6 D4 C3"
+  expect tab.has_text(css(".set:first-child"), "Back focus 53.245")
+  set_figures(tab, [
+    ("Back focus ± mm", "1"),
+    ("Greatest blur, µm", "10"),
+    ("Greatest field blur, µm", "19"),
+  ])
+  search(tab)
+  expect listed(tab, curves: 8) == ["B14 D2 B4 A10 A13 B6 D2 C5", "C1 D4 B3 A9 A13 B5 D5 C3"]
+  expect tab.texts(css(".set:first-child .outcome b"))[1] == "58.184"
+  expect tab.texts(css(".set:first-child .outcome b"))[3..] == ["4.3 µm", "16.9 µm"]
+}
