@@ -75,9 +75,9 @@ view Choice(offer: Offer) {
   <li
     class="choice"
     class.refused={not offer.is_acceptable()}
-    on.pointerenter={attention.point_at(@substitution)}
+    on.pointerenter={attention.point_at(:offer(@substitution))}
     on.pointerleave={attention.point_at(none)}
-    on.focusin={attention.point_at(@substitution)}
+    on.focusin={attention.point_at(:offer(@substitution))}
     on.focusout={attention.point_at(none)}
   >
     <figure

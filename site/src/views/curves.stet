@@ -64,10 +64,10 @@ view Number(at: Int) {
   </button>
 }
 
-// The radius that a free surface would have, if the offer that's being weighed were accepted.
+// The radius that a free surface would have, if what's being weighed were accepted.
 fn foreseen(row: Row) -> Radius? {
   if row.held_to is not none or row.drawn == 0 { return none }
-  (try (try attention.weighed).outcome.revised.get(row.at)).radius
+  (try (try attention.weighed).revised.get(row.at)).radius
 }
 
 // The dot is the surface's radius now, and the ring is where it was drawn.

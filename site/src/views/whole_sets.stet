@@ -1,6 +1,7 @@
 // The search for whole sets of plates, and the sets that it has found.
 import icons { Icon }
 import widgets/toasts
+import ../attention
 import ../bench
 import ../finder
 import ../rules/fitting { Fitting }
@@ -59,7 +60,13 @@ view Found(at: Int, set: WholeSet) {
     toasts.show("Another tab has changed the job. Find whole sets again.", kind: :warning)
   }
 
-  <li class="set">
+  <li
+    class="set"
+    on.pointerenter={attention.point_at(:set(at))}
+    on.pointerleave={attention.point_at(none)}
+    on.focusin={attention.point_at(:set(at))}
+    on.focusout={attention.point_at(none)}
+  >
     <Plates lens={set.outcome}/>
     <button class="small" aria-label="Accept set {at + 1}" on.click={accept()}>"Accept"</button>
     <div class="figures">

@@ -1,4 +1,4 @@
-import test_tabs { BrowserTab, becomes_true, css, open_tab }
+import test_tabs { BrowserTab, becomes_true, css, open_tab, wait }
 import ../editor_steps { set_figures }
 
 with test_tabs
@@ -123,4 +123,122 @@ test "the other examples' sets name a plate for each curved surface" {
   expect listed(tab, curves: 8) == ["B14 D2 B4 A10 A13 B6 D2 C5", "C1 D4 B3 A9 A13 B5 D5 C3"]
   expect tab.texts(css(".set:first-child .outcome b"))[1] == "58.184"
   expect tab.texts(css(".set:first-child .outcome b"))[3..] == ["4.3 µm", "16.9 µm"]
+}
+
+test "pointing at a set, or giving it the focus, shows where the curves would go" {
+  tab = open_tab("/")
+  tab.click("Accept Surface 4 to plate A8")
+  before = tab.texts(css(".curves .now"))
+  search(tab)
+  tab.hover("Accept set 1")
+  expect tab.texts(css(".hold"))
+    == ["→ 22.860", "→ -457.200", "→ -22.860", "A8 Release", "→ 76.200", "→ -18.288"]
+  expect tab.texts(css(".face.highlighted")) == ["1", "2", "3", "5", "6"]
+  tab.hover(css("h1"))
+  expect tab.count(css(".foreseen, .ghost-dot, .highlighted")) == 0
+
+  tab.focus("Accept set 2")
+  expect tab.texts(css(".foreseen")).last() == "→ -17.780"
+  expect tab.texts(css(".curves .now")) == before
+}
+
+test "a set may use a new plate that's been accepted, and a release in another tab clears the list" {
+  (tab, other) = (open_tab("/"), open_tab("/"))
+  tab.click("Hold these radii")
+  for number in 2..=6 { tab.click("Release surface {number}") }
+
+  search(tab)
+  expect listed(tab)[0] == "New plate D8 New plate A9 C5 A7"
+  expect tab.texts(css(".set:first-child [data-standing=new] .radius")) == ["22.014", "-22.014"]
+  expect tab.texts(css(".set:first-child :is(.change, .cost)"))
+    == ["Change 9.15%", "1 plate left to make"]
+
+  other.click("Release surface 1")
+  expect listed(tab) == [] and not said(tab).contains("finished")
+}
+
+test "a set isn't accepted if another tab has just changed the job" {
+  (tab, other) = (open_tab("/"), open_tab("/", browser: "other"))
+  search(tab)
+
+  // The set has this very plate, but the list was for a job with six curves free.
+  other.click("Accept Surface 4 to plate A8")
+  tab.store(:local, "job", other.stored(:local, "job"), is_heard: false)
+  tab.click("Accept set 1")
+  expect held(tab) == ["A8"] and listed(tab) == []
+  expect tab.is_visible("Another tab has changed the job. Find whole sets again.")
+}
+
+// Ten elements, which have far too many sets to try.
+fn long_lens_tab() -> BrowserTab {
+  tab = open_tab("/")
+  tab.click("Edit design")
+  tab.click("Paste a prescription")
+  tab.paste(
+    css("textarea"),
+    List.filled_by(10, n => "{110 + 10 * n} 3 N-BK7 20\n{-315 - 10 * n} 1 air 20").join("\n"),
+  )
+  tab.click("Use these surfaces")
+  tab.click("Save design")
+  expect tab.texts(css("#focal-gauge .figure")) == ["26.365 mm"]
+  tab
+}
+
+test "twenty curves have five full sets" {
+  set_time_limit(120s)
+  tab = long_lens_tab()
+  search(tab)
+  expect tab.texts(css(".set .cost")) == List.filled(5, Text("0 plates left to make"))
+  expect tab.texts(css(".set .change b")).first() == "21.50%"
+}
+
+test "a search that can't finish leaves the page usable, and stops itself without saying there's no set" {
+  set_time_limit(10m)
+  tab = long_lens_tab()
+  set_figures(tab, [("Greatest blur, µm", "0.1")])
+  tab.click(find)
+  wait(1s)
+  tab.click("Plates for surface 3")
+  expect tab.texts(css("#choices-title")) == ["Plates for surface 3"]
+  expect said(tab).starts_with("Searching")
+
+  wait(28s)
+  expect said(tab).starts_with("The search is unfinished.") and not tab.screen().contains("no set")
+  expect listed(tab) == [] and tab.is_enabled(find) and not tab.is_visible("Stop")
+}
+
+test "a search that's stopped lists the best so far, which can be accepted" {
+  set_time_limit(120s)
+  tab = long_lens_tab()
+
+  // Few sets are this sharp. By the test's clock, the first takes 2 s to find and the search 9 s.
+  set_figures(tab, [("Greatest blur, µm", "10.95")])
+  tab.click(find)
+  wait(3s)
+  expect tab.count(css(".set")) == 0
+  tab.click("Stop")
+  expect said(tab)
+    == "The search is unfinished. These are the best so far, and there may be better."
+
+  shown = tab.texts(css(".set"))
+  wait(1s)
+  expect tab.texts(css(".set")) == shown and said(tab).starts_with("The search is unfinished.")
+  radii = tab.texts(css(".set:first-child .radius"))
+  tab.click("Accept set 1")
+  expect tab.texts(css(".curves .now")) == radii
+}
+
+test "a change to the rack in another tab ends the search" {
+  set_time_limit(120s)
+  (tab, other) = (long_lens_tab(), open_tab("/"))
+  set_figures(tab, [("Greatest blur, µm", "0.1")])
+  other.click("Edit plates")
+  other.type(css("textarea"), "K1 20.3")
+  tab.click(find)
+  wait(100ms)
+  expect tab.is_visible("Stop")
+  other.click("Save 1 plate")
+  expect not tab.is_visible("Stop")
+  wait(30s)
+  expect said(tab) == "Try the nearby plates on all the free curves at once."
 }
