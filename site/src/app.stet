@@ -20,7 +20,8 @@ import ./views/toolbar { Toolbar }
 import ./views/whole_sets { WholeSets }
 import ./views/words
 
-// `after`, `after_set` and `of` put surfaces on plates without asking the limits, so no handler may call them.
+// `after`, `after_set` and `of` put surfaces on plates without asking the limits, so no handler may
+// call them.
 claim never uses fitting.Fitting.after except [fitting.Fitting.accept, offers.ranked]
 
 claim never uses fitting.Fitting.after_set except [fitting.Fitting.accept_set, sets.try_out]

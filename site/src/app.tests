@@ -1,4 +1,4 @@
-import test_tabs { BrowserTab, css, open_tab, role }
+import test_tabs { BrowserTab, becomes_true, css, open_tab, role }
 
 with test_tabs
 
@@ -29,7 +29,13 @@ test "a job that the first version saved opens with the same radii" {
   expect held(tab) == ["C2"]
   expect tab.texts(css(".curves .now")) == ["63.500", "-46.070", "-126.635"]
   tab.click("Edit design")
-  for field in ["Field angle, °", "Entrance pupil, mm", "Back focus ± mm", "Greatest blur, µm", "Greatest field blur, µm"] {
+  for field in [
+    "Field angle, °",
+    "Entrance pupil, mm",
+    "Back focus ± mm",
+    "Greatest blur, µm",
+    "Greatest field blur, µm",
+  ] {
     expect tab.value(field) == ""
   }
 }
@@ -141,6 +147,8 @@ test "the page fits a phone, with no column of the surfaces cut off" {
   tab = open_tab("/")
   tab.resize(375, 800)
   tab.click("Accept Surfaces 1 and 3 to a new plate")
+  tab.click("Find whole sets")
+  expect becomes_true(5s, () => tab.count(css(".set")) > 0)
   expect not tab.overflows_horizontally(css("html"))
   expect not tab.overflows_horizontally(css(".curves"))
 }
@@ -169,6 +177,8 @@ test "the largest lens can be fitted to a large rack" {
   expect tab.count(css(".curves .now")) == 40
   tab.click(css(".choice:first-child button"))
   expect tab.count(css(".hold b")) >= 1
+  tab.click("Find whole sets")
+  expect becomes_true(5s, () => tab.count(css(".set .plates li")) == 5 * 40)
   radii = tab.texts(css(".curves .now"))
   tab.click("Hold these radii")
   expect tab.count(css(".hold b")) == 40 and tab.texts(css(".curves .now")) == radii

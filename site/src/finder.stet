@@ -9,7 +9,7 @@ import ./rules/sets { WholeSet }
 const time_limit = 25s
 
 // The worker reports its best sets after each stretch of this much effort.
-const stretch = 1000
+const stretch = 500
 
 pub type Stage = idle | searching | finished | unfinished
 
@@ -19,7 +19,9 @@ var best: List<WholeSet> = []
 // Nothing is listed during the search, or a set could be replaced just as it's clicked.
 pub live listed: List<WholeSet> = if @stage is :searching { [] } else { @best }
 
-pub fn start() { (@stage, @best) = (:searching, []) }
+pub fn start() {
+  if @stage is not :searching { (@stage, @best) = (:searching, []) }
+}
 
 pub fn stop() {
   if @stage is :searching { @stage = :unfinished }

@@ -1,7 +1,7 @@
 .editor { width: 54rem; max-width: calc(100vw - 1rem); padding-bottom: 0 }
 .editor form { grid-template-columns: minmax(0, 1fr) }
 
-.settings { display: grid; grid-template-columns: repeat(6, 1fr); gap: 0.75rem; align-items: end }
+.settings { display: grid; grid-template-columns: repeat(5, 1fr) 1.3fr; gap: 0.75rem; align-items: end }
 .settings > :first-child { grid-column: span 3 }
 .settings input { width: 100%; min-width: 0 }
 

@@ -14,15 +14,16 @@
   flex: 1 1 9rem;
   display: grid;
   grid-template-columns: minmax(0, 1fr);
-  align-content: space-between;
+  align-content: start;
   gap: 0.125rem;
-  padding: 0.5rem 0.875rem;
+  padding: 0.5rem 0.5rem 0.5rem 0.625rem;
   background: var(--card);
 }
 
 dt, .note { font-size: 0.75rem; color: var(--muted-foreground) }
 dd { margin: 0 }
-.figure { font-size: 1.375rem; font-weight: 600; line-height: 1.2 }
+.figure { font-size: 1.25rem; font-weight: 600; line-height: 1.2 }
+.figure + .note { margin-top: 1rem }
 .breached .figure { color: var(--bad) }
 
 .discs { display: flex; gap: 0.25rem; height: 0.875rem; align-items: center }

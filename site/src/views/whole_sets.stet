@@ -23,9 +23,11 @@ pub view WholeSets() {
           <span class="spinner" aria-hidden="true"></span>
           <button class="small" on.click={finder.stop()}>"Stop"</button>
         }
+        // A button that's disabled outright would lose the keyboard's focus as the search began.
         <button
           class="small"
-          disabled={finder.stage is :searching or not bench.current.has_free_surface()}
+          disabled={not bench.current.has_free_surface()}
+          aria-disabled={finder.stage is :searching}
           on.click={finder.start()}
         >
           <Icon name={icons.search}/>"Find whole sets"

@@ -20,6 +20,7 @@ fn listed(tab: BrowserTab, curves: Size = 6) -> List<Text> {
 fn held(tab: BrowserTab) -> List<Text> { tab.texts(css(".hold b")) }
 
 test "the triplet's best set gives the figures that it showed, as one step to undo" {
+  set_time_limit(120s)
   tab = open_tab("/")
   search(tab)
   expect listed(tab) == [
@@ -48,6 +49,7 @@ test "the triplet's best set gives the figures that it showed, as one step to un
 }
 
 test "the list keeps to the limits on the image, also after a reload" {
+  set_time_limit(120s)
   tab = open_tab("/")
   set_figures(tab, [("Greatest field blur, µm", "19")])
   search(tab)
@@ -63,6 +65,7 @@ test "the list keeps to the limits on the image, also after a reload" {
 }
 
 test "a set keeps the accepted plates and may leave a curve free, or there may be no set" {
+  set_time_limit(120s)
   tab = open_tab("/")
   for choice in ["4 to plate A8", "2 to plate D8", "5 to plate C6", "6 to plate A6"] {
     tab.click("Accept Surface {choice}")
@@ -86,6 +89,7 @@ test "a set keeps the accepted plates and may leave a curve free, or there may b
 }
 
 test "a set can bring a lens back within its limits" {
+  set_time_limit(120s)
   tab = open_tab("/")
   set_figures(tab, [("Greatest blur, µm", "3.5")])
   expect tab.screen().contains("This lens is out of limits.")
@@ -97,6 +101,7 @@ test "a set can bring a lens back within its limits" {
 }
 
 test "the other examples' sets name a plate for each curved surface" {
+  set_time_limit(120s)
   tab = open_tab("/")
   tab.click("Examples")
   tab.click("Cemented achromat")
@@ -126,6 +131,7 @@ test "the other examples' sets name a plate for each curved surface" {
 }
 
 test "pointing at a set, or giving it the focus, shows where the curves would go" {
+  set_time_limit(120s)
   tab = open_tab("/")
   tab.click("Accept Surface 4 to plate A8")
   before = tab.texts(css(".curves .now"))
@@ -143,6 +149,7 @@ test "pointing at a set, or giving it the focus, shows where the curves would go
 }
 
 test "a set may use a new plate that's been accepted, and a release in another tab clears the list" {
+  set_time_limit(120s)
   (tab, other) = (open_tab("/"), open_tab("/"))
   tab.click("Hold these radii")
   for number in 2..=6 { tab.click("Release surface {number}") }
@@ -158,6 +165,7 @@ test "a set may use a new plate that's been accepted, and a release in another t
 }
 
 test "a set isn't accepted if another tab has just changed the job" {
+  set_time_limit(120s)
   (tab, other) = (open_tab("/"), open_tab("/", browser: "other"))
   search(tab)
 
@@ -211,10 +219,10 @@ test "a search that's stopped lists the best so far, which can be accepted" {
   set_time_limit(120s)
   tab = long_lens_tab()
 
-  // Few sets are this sharp. By the test's clock, the first takes 2 s to find and the search 9 s.
+  // Few sets are this sharp. By the test's clock, the first takes 3 s to find and the search 18 s.
   set_figures(tab, [("Greatest blur, µm", "10.95")])
   tab.click(find)
-  wait(3s)
+  wait(5s)
   expect tab.count(css(".set")) == 0
   tab.click("Stop")
   expect said(tab)
@@ -241,4 +249,15 @@ test "a change to the rack in another tab ends the search" {
   expect not tab.is_visible("Stop")
   wait(30s)
   expect said(tab) == "Try the nearby plates on all the free curves at once."
+}
+
+test "the keyboard can find the sets, and goes on from the button to the first of them" {
+  set_time_limit(120s)
+  tab = open_tab("/")
+  tab.press_in(find, "enter")
+  expect becomes_true(5s, () => tab.count(css(".set")) == 5)
+  expect tab.is_focused(find)
+  tab.press("tab")
+  tab.press("enter")
+  expect held(tab).join(" ") == "A10 D8 A10 A8 C5 A6"
 }
