@@ -1,4 +1,5 @@
-// What the designer is looking at: a surface that she has picked, and an offer or a set that she's weighing.
+// What the designer is looking at: a surface that she has picked, and an offer or a set that she's
+// weighing.
 import ./bench
 import ./finder
 import ./rules/fitting { Fitting, Substitution }
@@ -20,7 +21,8 @@ pub live listed: List<Offer> = if @surface is some(at) {
 
 // The lens that the offer or the set would give.
 pub live weighed: Fitting? = match @pointed_at {
-  some(:offer(substitution)) => @listed.first_where(offer => offer.substitution == substitution)?.outcome
+  some(:offer(substitution)) =>
+    @listed.first_where(offer => offer.substitution == substitution)?.outcome
   some(:set(place)) => finder.listed.get(place)?.outcome
   none => none
 }

@@ -1,6 +1,6 @@
 // The search for whole sets. It runs in a worker, so that the page can be used meanwhile.
-import widgets/toasts
 import worker
+import widgets/toasts
 import ./bench
 import ./rules/search { Search }
 import ./rules/sets { WholeSet }

@@ -48,8 +48,7 @@ pub data Design {
   field_angle: Degrees? = none,
   pupil: Mm = 0,
   limits: Limits,
-}
-  where 2 <= surfaces.size <= max_surfaces
+} where 2 <= surfaces.size <= max_surfaces
 
 pub fn radius_text(radius: Radius) -> Text {
   if radius == 0 { "flat" } else { "{radius}" }

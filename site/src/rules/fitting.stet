@@ -186,12 +186,18 @@ pub fn Fitting.after_set(self, plates: PlateSet) -> Fitting {
 // Returns false if the lens would be outside its limits once it had all of the plates.
 pub fn Fitting.accept_set(edit self, plates: PlateSet) -> Bool {
   claim result == limits.is_within(old @design, (old self).after_set(plates).revised)
-  claim if result { identical(self, (old self).after_set(plates)) } else { identical(self, old self) }
+  claim if result {
+    identical(self, (old self).after_set(plates))
+  } else {
+    identical(self, old self)
+  }
 
   // The harms are those of accepting one plate.
   claim if result { limits.is_within(@design, @revised) }
   claim every at, plate in old @accepted {
-    if plate is not none { @accepted[at] == plate and @revised[at].radius == old @revised[at].radius }
+    if plate is not none {
+      @accepted[at] == plate and @revised[at].radius == old @revised[at].radius
+    }
   }
 
   next = @after_set(plates)

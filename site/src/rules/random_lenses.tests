@@ -1,7 +1,9 @@
 // Lenses for generated tests. A generated `Design` is nearly always far out of its limits, so these
 // are drawn from a seed, at the sizes that a shop sees.
 import random { Rng }
-import ./design { Design, Diameter, FivePlaces, Glass, Limits, Mm, Radius, Surface, ThreePlaces, TwoPlaces }
+import ./design {
+  Design, Diameter, FivePlaces, Glass, Limits, Mm, Radius, Surface, ThreePlaces, TwoPlaces,
+}
 import ./fitting { Accepted, Fitting }
 import ./rack { Plate }
 import ./rays
@@ -60,7 +62,11 @@ pub fn sound_design(edit rng: Rng) -> Design {
       focal_tolerance: TwoPlaces.units(10 + rng.below(200)),
       min_edge: micrometres(edges[0]) - length(edit rng, 0.01, 0.5),
       max_edge: if rng.chance(0.7) { some(max_edge) } else { none },
-      back_focus_tolerance: if rng.chance(0.3) { some(ThreePlaces.units(100 + rng.below(5000))) } else { none },
+      back_focus_tolerance: if rng.chance(0.3) {
+        some(ThreePlaces.units(100 + rng.below(5000)))
+      } else {
+        none
+      },
     }
 
     return Design { name: "Random lens", surfaces, beam: 5, limits }

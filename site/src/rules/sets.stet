@@ -53,14 +53,30 @@ pub type WholeSet {
 }
   claim limits.is_within(@outcome.design, @outcome.revised)
 
-// The set in which each curve takes the option at its place in `picks`. It's none if that's outside
-// the limits, or if no curve takes a plate.
-pub fn try_out(fitting: Fitting, curves: [Curve], picks: [Int]) -> WholeSet? {
+// The plates that the curves take, when each has the option at its place in `picks`.
+pub fn plates_of(curves: [Curve], picks: [Int]) -> PlateSet {
   var plates = PlateSet()
   for number, curve in curves {
     if curve.options[picks[number]] is some(plate) { plates[curve.radius] = plate }
   }
 
+  plates
+}
+
+// The set shows just what accepting it would do to this fitting, and has a plate.
+pub spec fn is_true_of(set: WholeSet, fitting: Fitting) -> Bool {
+  not set.plates.is_empty() and identical(set.outcome, fitting.after_set(set.plates))
+}
+
+pub fn try_out(fitting: Fitting, curves: [Curve], picks: [Int]) -> WholeSet? {
+  claim (result is not none)
+    == (not plates_of(curves, picks).is_empty()
+      and limits.is_within(fitting.design, fitting.after_set(plates_of(curves, picks)).revised))
+  claim if result is some(set) {
+    is_true_of(set, fitting) and identical(set.plates, plates_of(curves, picks))
+  }
+
+  plates = plates_of(curves, picks)
   if plates.is_empty() { return none }
   outcome = fitting.after_set(plates)
   if not outcome.breaches().is_empty() { return none }
@@ -74,20 +90,71 @@ fn WholeSet.beats(self, other: WholeSet) -> Bool {
   @score < other.score or (@score == other.score and @radii < other.radii)
 }
 
+// `beats` is a strict order, so a list that's kept in that order stays in it.
+proof fn beats_is_an_order(a: WholeSet, b: WholeSet, c: WholeSet) {
+  claim not a.beats(a) and not (a.beats(b) and b.beats(a))
+  claim if a.beats(c) { a.beats(b) or b.beats(c) }
+}
+
 // The best of the sets that it has been shown.
 pub type Shortlist { pub readonly sets: List<WholeSet> = [] }
+  claim @sets.size <= 5
+  claim every later in 0..@sets.size {
+    every earlier in 0..later {
+      @sets[earlier].score.left_free == @sets[later].score.left_free
+        and not @sets[later].beats(@sets[earlier])
+    }
+  }
 
 pub fn Shortlist.new() -> Shortlist { Shortlist {} }
 
+pub spec fn Shortlist.lists(self, set: WholeSet) -> Bool {
+  any at in 0..@sets.size { identical(@sets[at], set) }
+}
+
+// The set is listed, or those that are leave fewer curves free, or it beats none of five.
+pub spec fn Shortlist.accounts_for(self, set: WholeSet) -> Bool {
+  @lists(set)
+    or (@sets.size > 0 and @sets[0].score.left_free < set.score.left_free)
+    or (@sets.size == 5 and every listed in @sets { not set.beats(listed) })
+}
+
 // Whether it's too late for any set with this score, or a worse one.
 pub fn Shortlist.shuts_out(self, score: Score) -> Bool {
+  claim if result {
+    every set: WholeSet {
+      if score <= set.score { @accounts_for(set) }
+    }
+  }
+
   last = @sets.last() else return false
   last.score.left_free < score.left_free or (@sets.size == max_listed and last.score < score)
 }
 
 pub fn Shortlist.consider(edit self, take set: WholeSet) {
+  claim @accounts_for(set)
+  claim every other: WholeSet {
+    if old @accounts_for(other) { @accounts_for(other) }
+  }
+
+  claim every listed in @sets { identical(listed, set) or old @lists(listed) }
+
   if @shuts_out(set.score) { return }
   if @sets.last() is some(last) and set.score.left_free < last.score.left_free { @sets.clear() }
-  @sets.insert(@sets.count(other => not set.beats(other)), set)
+  place = @sets.find_where(other => set.beats(other)) else @sets.size
+  prove every at in place..@sets.size { set.beats(@sets[at]) and not @sets[at].beats(set) } by {
+    beats_is_an_order(set, @sets[at], @sets[place])
+    beats_is_an_order(set, @sets[at], set)
+  }
+
+  if place < @sets.size {
+    prove every other: WholeSet {
+      if other.beats(set) { other.beats(@sets[place]) }
+    } by {
+      beats_is_an_order(other, @sets[place], set)
+    }
+  }
+
+  @sets.insert(place, set)
   @sets.truncate(max_listed)
 }

@@ -1,5 +1,5 @@
-// A slow model of the two blurs, written from README.md. It shares no optics with the page, and must
-// not: it meets each sphere from its centre, and spreads many equal rays over the whole pupil.
+// A slow model of the two blurs, written from README.md. It shares no optics with the page, and
+// must not: it meets each sphere from its centre, and spreads many equal rays over the whole pupil.
 import ./design { Design, Surface }
 
 data Vector { x: F64, y: F64, z: F64 }

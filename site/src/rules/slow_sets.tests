@@ -1,5 +1,5 @@
-// A slow model of the search, written from README.md. It tries every set, and shares only refocusing
-// and the limits with the page.
+// A slow model of the search, written from README.md. It tries every set, and shares only
+// refocusing and the limits with the page.
 import ./design { Mm, PlateRadius }
 import ./fitting { Accepted, Fitting }
 import ./rack { Plate }
@@ -8,12 +8,16 @@ pub data Entry { left_free: Int, change: F64, lens: Fitting }
 
 // What each surface might be held to, in every way that the rules allow.
 fn every_set(start: Fitting, plates: [Plate], curves: [Mm]) -> List<Accepted> {
-  available = Set.of(plates.map(plate => plate.radius) + start.accepted.filter_map(plate => plate)).keys()
+  available =
+    Set.of(plates.map(plate => plate.radius) + start.accepted.filter_map(plate => plate)).keys()
   var found: List<Accepted> = [start.accepted]
   for radius in curves {
     for earlier in copy found {
       for plate in available {
-        if available.count(other => plate < other < radius or radius <= other < plate) >= 2 { continue }
+        if available.count(other => plate < other < radius or radius <= other < plate) >= 2 {
+          continue
+        }
+
         var held = copy earlier
         for at, surface in start.design.surfaces {
           if held[at] is none and surface.radius.abs() == radius { held[at] = plate }

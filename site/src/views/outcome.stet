@@ -30,7 +30,11 @@ pub view Outcome(fitting: Fitting) {
     if shape.edges(lens).min() is some(edge) { <span>"Edge " <b>{edge.to_fixed(3)}</b></span> }
     <Blur label="Blur" size={rays.blur(lens, F64(fitting.design.beam))} at_first={@drawn_blur}/>
     if fitting.design.field_angle is not none {
-      <Blur label="Field blur" size={rays.field_blur(fitting.design, lens)} at_first={@drawn_field_blur}/>
+      <Blur
+        label="Field blur"
+        size={rays.field_blur(fitting.design, lens)}
+        at_first={@drawn_field_blur}
+      />
     }
   </p>
 }
