@@ -5,7 +5,7 @@
 import ./bounds { Bounds }
 import ./fitting { Fitting }
 import ./rack { Plate }
-import ./sets { Curve, Score, Shortlist }
+import ./sets { Curve, Score, Shortlist, WholeSet }
 
 // Past this many waiting branches the search goes depth first, which takes no more memory.
 const usual_max_queued = 50_000
@@ -18,6 +18,11 @@ const effort_to_judge = 20
 data Branch { first: List<Int>, last: List<Int>, least: Score }
 
 fn Branch.new(curves: [Curve], take first: List<Int>, take last: List<Int>) -> Branch {
+  Branch { least: least_score(curves, first), first, last }
+}
+
+// A curve's later options change it more, or leave it free, and a free curve may not move at all.
+fn least_score(curves: [Curve], first: [Int]) -> Score {
   var left_free = 0, squared_shares = 0.0
   for number, curve in curves {
     if curve.options[first[number]] is some(plate) {
@@ -27,7 +32,34 @@ fn Branch.new(curves: [Curve], take first: List<Int>, take last: List<Int>) -> B
     }
   }
 
-  Branch { first, last, least: Score { left_free, change: sets.change_of(squared_shares) } }
+  Score { left_free, change: sets.change_of(squared_shares) }
+}
+
+spec fn are_picks(curves: [Curve], picks: [Int]) -> Bool {
+  picks.size == curves.size and every n in 0..curves.size { 0 <= picks[n] < curves[n].options.size }
+}
+
+spec fn lie_between(curves: [Curve], first: [Int], picks: [Int], last: [Int]) -> Bool {
+  are_picks(curves, first)
+    and are_picks(curves, picks)
+    and are_picks(curves, last)
+    and every n in 0..curves.size { first[n] <= picks[n] <= last[n] }
+}
+
+spec fn Branch.has(self, curves: [Curve], picks: [Int], set: WholeSet) -> Bool {
+  lie_between(curves, @first, picks, @last) and @least <= set.score
+}
+
+// The two estimates by which a branch is dropped are never too harsh on this set. The proof takes
+// that on trust, and search.tests and bounds.tests try it.
+spec fn is_estimated_fairly(curves: [Curve], bounds: Bounds, picks: [Int], set: WholeSet) -> Bool {
+  every first: List<Int> {
+    every last: List<Int> {
+      if lie_between(curves, first, picks, last) {
+        least_score(curves, first) <= set.score and not bounds.rule_out(first, last)
+      }
+    }
+  }
 }
 
 fn is_more_promising(one: Branch, other: Branch) -> Bool { one.least < other.least }
@@ -35,6 +67,12 @@ fn is_more_promising(one: Branch, other: Branch) -> Bool { one.least < other.lea
 // The curve whose options to split, and the last of them that goes in the better half. It's none
 // if the branch has just one set. Which curves stay free is settled before any plate is.
 fn Branch.fork(self, curves: [Curve]) -> (Int, Int)? {
+  claim if result is some((number, middle)) {
+    0 <= number < curves.size and @first[number] <= middle < @last[number]
+  } else {
+    every number in 0..curves.size { @first[number] >= @last[number] }
+  }
+
   for number, curve in curves {
     if @first[number] < @last[number] and curve.options[@last[number]] is none {
       return (number, @last[number] - 1)
@@ -51,7 +89,16 @@ fn Branch.fork(self, curves: [Curve]) -> (Int, Int)? {
 // The branches that are still to be looked at.
 type Pending { queue: Heap<Branch> = Heap(), overflow: List<Branch> = [], max_queued: Int }
 
+spec fn Pending.has(self, branch: Branch) -> Bool {
+  @queue.items().has(branch) or @overflow.has(branch)
+}
+
 fn Pending.push(edit self, take branch: Branch) {
+  claim @has(branch)
+  claim every other: Branch {
+    if old @has(other) { @has(other) }
+  }
+
   if @queue.size < @max_queued {
     @queue.push(branch, is_more_promising)
   } else {
@@ -60,6 +107,10 @@ fn Pending.push(edit self, take branch: Branch) {
 }
 
 fn Pending.pop(edit self) -> Branch? {
+  claim every other: Branch {
+    if old @has(other) { @has(other) or result == other }
+  }
+
   if @overflow.is_empty() { @queue.pop(is_more_promising) } else { @overflow.pop() }
 }
 
@@ -70,12 +121,24 @@ pub type Search {
   pending: Pending,
   pub readonly best: Shortlist,
 }
+  claim every set in @best.sets { sets.is_true_of(set, @fitting) }
+  // No set is lost: the list accounts for it, or its branch is still waiting.
+  claim every picks: List<Int> {
+    if are_picks(@curves, picks)
+        and sets.try_out(@fitting, @curves, picks) is some(set)
+        and is_estimated_fairly(@curves, @bounds, picks, set) {
+      @best.accounts_for(set)
+        or any branch: Branch { @pending.has(branch) and branch.has(@curves, picks, set) }
+    }
+  }
 
 pub fn Search.new(
   take fitting: Fitting,
   plates: [Plate],
   max_queued: Int = usual_max_queued,
 ) -> Search {
+  claim identical(result.fitting, fitting) and result.curves == sets.curves_of(fitting, plates)
+
   curves = sets.curves_of(fitting, plates)
   var pending = Pending { max_queued }
   pending.push(Branch(curves, curves.map(_ => 0), curves.map(curve => curve.options.size - 1)))
@@ -83,11 +146,24 @@ pub fn Search.new(
 }
 
 pub fn Search.is_finished(self) -> Bool {
+  // A finished search has missed no better set.
+  claim if result {
+    every picks: List<Int> {
+      if are_picks(@curves, picks)
+          and sets.try_out(@fitting, @curves, picks) is some(set)
+          and is_estimated_fairly(@curves, @bounds, picks, set) {
+        @best.accounts_for(set)
+      }
+    }
+  }
+
   @pending.queue.is_empty() and @pending.overflow.is_empty()
 }
 
 // Goes on for about as long as it takes to split `effort` branches.
 pub fn Search.advance(edit self, effort: Int) {
+  claim identical(@fitting, old @fitting) and @curves == old @curves
+
   var spent = 0
   while spent < effort and not @is_finished() { spent += @step() }
 }

@@ -68,6 +68,16 @@ pub spec fn is_true_of(set: WholeSet, fitting: Fitting) -> Bool {
   not set.plates.is_empty() and identical(set.outcome, fitting.after_set(set.plates))
 }
 
+// Accepting a set gives the radii that it shows, also once the job is saved and opened again.
+// `Fitting.accept_set` claims that it gives just what `after_set` does.
+pub proof fn radii_are_kept(fitting: Fitting, set: WholeSet) {
+  require is_true_of(set, fitting)
+  claim if fitting.after_set(set.plates).plan().open() returns reopened {
+    reopened.revised == set.outcome.revised
+  }
+}
+
+// It's none if the lens would be outside its limits, or if no curve takes a plate.
 pub fn try_out(fitting: Fitting, curves: [Curve], picks: [Int]) -> WholeSet? {
   claim (result is not none)
     == (not plates_of(curves, picks).is_empty()
