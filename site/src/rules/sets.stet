@@ -152,16 +152,15 @@ pub fn Shortlist.consider(edit self, take set: WholeSet) {
   if @shuts_out(set.score) { return }
   if @sets.last() is some(last) and set.score.left_free < last.score.left_free { @sets.clear() }
   place = @sets.find_where(other => set.beats(other)) else @sets.size
+
+  // The list stays in order, and a set that beat none of it doesn't beat the newcomer either.
   prove every at in place..@sets.size { set.beats(@sets[at]) and not @sets[at].beats(set) } by {
     beats_is_an_order(set, @sets[at], @sets[place])
-    beats_is_an_order(set, @sets[at], set)
   }
 
   if place < @sets.size {
     prove every other: WholeSet {
       if other.beats(set) { other.beats(@sets[place]) }
-    } by {
-      beats_is_an_order(other, @sets[place], set)
     }
   }
 
