@@ -147,3 +147,19 @@ test "no set scores better than the estimate for a branch that has it" (seed: u3
     expect least_score(curves, picks.map(pick => rng.below(pick + 1))) <= set.score
   }
 }
+
+test "the search copes with the longest curves and the shortest plate, and the other way round" {
+  (radius, plate) = each((Mm(100_000), Mm(0.001)), (Mm(0.04), Mm(100_000)))
+  surfaces = List.filled_by(40, at => Surface {
+    radius: (radius - Mm.units(at)) * if at % 2 == 0 { 1 } else { -1 },
+    thickness: 3,
+    glass: if at % 2 == 0 { some(glasses.n_bk7) } else { none },
+    diameter: 20,
+  })
+
+  var search = Search(Fitting(design.Design { ..samples.triplet, surfaces }), [
+    Plate { name: "P", radius: plate },
+  ])
+  search.advance(2000)
+  expect search.best.sets == []
+}
