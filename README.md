@@ -35,8 +35,8 @@ The job is saved in the browser. Escape and a reload ask before they discard wha
 ### Whole sets
 
 - In a **set**, accepted surfaces stay. Each free curve takes one of the two nearest plates on each side of its drawn radius, or stays free and is refocused. At least one takes a plate. Accepted new plates count as plates, an exact match counts as larger, and free surfaces that were drawn with one radius go together. Only the final lens has to be within limits, so the search also works on a lens that isn't.
-- Of the sets within every limit, **the list** has only those with the fewest curves left free: five at most, least change first. Change is refocusing's measure, over all the curves that are free now. On a tie, the smaller radius at the first surface that differs goes first, whatever its sign.
-- **The search** changes nothing, and the page can be used while it runs. It can be stopped, and stops itself within half a minute. It then lists the best so far, and says that it's unfinished. Any change to the job, even in another tab, ends it and clears its list.
+- Of the sets within every limit, **the list** has only those with the fewest curves left free: five at most, least change first. Change is refocusing's measure, over all the curves that are free now, and is compared to eight places of a percent. On a tie, the smaller radius at the first surface that differs goes first, whatever its sign.
+- **The search** changes nothing, and the page can be used while it runs. Its list appears when it ends. It can be stopped, and stops itself within half a minute. It then lists the best so far, and says that it's unfinished. Any change to the job, even in another tab, ends it and clears its list.
 
 ### What's proved
 
@@ -46,29 +46,33 @@ The claims are in site/src/rules, and `stet prove` checks them. They're about ca
 - **Holding moves nothing** (fitting.stet). It succeeds if, and only if, some curve is free, the lens is within its limits, and it's the lens that the caller says was shown. No curve is then free, earlier plates are kept, and every radius is as it was, also once the job is saved and opened. A held curve is an accepted one, so the claims above cover it. The compiler checks that only the button's view can hold (app.stet). The list of free surfaces has just the curves with no plate. That the page passes the lens that it shows, and the order's note, are only tested.
 - **Refocusing stays in bounds** (fitting.stet, refocus.stet). It changes only radii, and no free curvature by more than 25% of its drawn value, even after rounding. It never turns a surface inside out or curves a flat, and never parts free surfaces that were drawn with one radius. A refocus that did nothing would keep these claims, so that it works is only tested.
 - **The editor keeps plates too** (draft.stet). Its rows start with their surfaces' plates, and are saved with the plates that they carry. Inserting a surface, adding an element or removing a surface leaves every other row's plate and radius alone, and a new row has no plate. No other file can write a row's plate. That each button acts on the right row, and that the rows' figures read back, are only tested.
-- **Limits hold** (limits.stet, offers.stet, fitting.stet). An offer is marked acceptable if, and only if, its refocused lens is within the limits. That lens is the very one that accepting it gives, and accepting checks it again. The compiler checks that no handler calls the two functions that skip this, and that only the editor and the examples put a whole lens on the bench (app.stet). Neither of those asks the limits, and nor does a release. The focal length, and whether a curve is too steep or two elements collide, are taken as the page computes them, which is only tested.
+- **Limits hold** (limits.stet, offers.stet, fitting.stet). An offer is marked acceptable if, and only if, its refocused lens is within the limits. Those include the back focus and both blurs, where an unknown blur is outside its limit, here and in every other claim. That lens is the very one that accepting it gives, and accepting checks it again. The compiler checks that no handler calls the three functions that skip this, and that only the editor and the examples put a whole lens on the bench (app.stet). Neither of those asks the limits, and nor does a release. The focal length, the back focus, the blurs, and whether a curve is too steep or two elements collide, are taken as the page computes them, which is only tested.
 - **Edges are taken at the rim** (shape.stet). An element is as wide as its wider face. A bulging face runs to its element's rim, cemented or not, and a curved face that bulges from no element ends at its own diameter. An edge is the centre thickness adjusted by the two faces' sags, each taken at the rim or where its curve ends. Short of a hemisphere, a sag puts its point within a millionth of a millimetre of the sphere that has the given curvature. Turning a radius into that curvature is only tested.
 - **Offers are in order** (offers.stet). Acceptable ones come first, then those with the least effect, and on a tie the plate whose radius is nearest. The list of best substitutions is the first offer for each set of surfaces, in that order. Which plates are offered, the size of each effect and how near a plate is are only tested.
 - **Plates are counted once** (order.stet). A radius is on the list to make if, and only if, some surface has it and the rack doesn't. It's there once, with just the surfaces that have it. Every other radius that a surface has is once on the list to take from the rack, also with just its surfaces.
 - **An offer's count is kept** (offers.stet, fitting.stet). It's the length of the list to make once that offer is accepted, and the job saved and opened, with the same rack. In case another tab has changed the job, the count is also checked on every click, and that check is only tested.
+- **A listed set is true** (sets.stet, search.stet, fitting.stet). Whenever the search is stopped, each set on its list has a plate and is within every limit. Its lens is the very one that accepting it gives, also once the job is saved and opened, and accepting checks the limits again and moves no accepted surface. That the page shows that lens's radii and count, and refuses the set if the job has changed, is only tested.
+- **A finished search has missed no better set, if two estimates are fair** (search.stet, sets.stet). The list has five sets at most, in order, and they leave the same number of curves free. Once the search has finished, every other set that's within the limits leaves more curves free, or beats none of five that are listed. So an empty list means that there's no set. The proof takes on trust the two estimates by which many sets are dropped at once: the least change that they could have, and that all are outside a limit (bounds.stet). Those are only tested. So are which plates a curve may take, the sums for a set's change and its free curves, that no set is listed twice, and that the search ever finishes.
 - **The revised design's lines give each radius exactly** (sheet.stet). The other columns, and writing the CSV, are only tested.
 
 ### What's only tested
 
 slow_optics.tests is a model that shares no optics with the page. The generated lenses that it judges have up to twelve surfaces, with cemented doublets and triplets, flats, shared radii and faces of different widths.
 
-- **The optics.** Focal lengths, edges, steepness and collisions are compared with the model and with hand calculations. The blur and the fringes are compared with hand calculations and with figures from a separate program.
+- **The optics.** Focal lengths, edges, steepness and collisions are compared with the model and with hand calculations. The blur and the fringes are compared with hand calculations and with figures from a separate program. Both blurs are also compared, to 2%, with slow_rays.tests, a model that traces thousands of rays.
 - **The offers.** model.tests plays generated sessions that accept, hold and release, and asks the model which plates should be offered, what effect each has, and which are acceptable.
+- **The search.** search.tests compares its list with that of slow_sets.tests, which tries every set, on generated jobs with up to five free curves. That model shares refocusing and the limits with the page. The two estimates are also tried directly, on random sets.
 - **That refocusing restores the focal length, with the least change.** refocus.tests puts plates up to 40% from the drawn radii, and searches blindly for other ways to restore it. If there's one, the page has to restore it too, with a change at most 0.1% larger, apart from rounding. Refocusing is a search, and can't promise the very least. In one run of 1.2 million such cases it never failed to restore the focal length where the other search did, and passed that margin once, at 0.24%. An offer that it leaves outside the limits is refused.
-- **The page.** That covers reading pasted tables, saving, undo, two tabs at once, the keyboard, and all that's shown. tables.tests writes tables in each style, and expects their true figures or a refusal, also with aspheres and with mixed points and commas. Page tests read back the figures, the lists and the drawing, and session.tests checks the rules above on the screen through shuffled sessions.
+- **The page.** That covers reading pasted tables, saving, undo, stopping the search, two tabs at once, the keyboard, and all that's shown. tables.tests writes tables in each style, and expects their true figures or a refusal, also with aspheres and with mixed points and commas. Page tests read back the figures, the lists and the drawing, and session.tests checks the rules above on the screen through shuffled sessions.
 
 ## Limits
 
 - **A release or an edit may leave the lens out of limits.** The page, the print, the download and the copied order then say so.
-- **Lengths are kept to 0.001 mm,** and are rounded as they're entered. A plate of 25.4004 is taken as 25.400, with a warning.
+- **Lengths are kept to 0.001 mm,** and are rounded as they're entered, as are the field angle and the blurs' limits, to three places. A plate of 25.4004 is taken as 25.400, with a warning.
 - **Every plate is taken as a convex and concave pair, wide enough for any surface.** If a plate list has headed columns besides the name and the radius, the editor says that they're ignored. With no heading that starts with "Name" or "Plate", the first column that isn't the radius is the name.
 - **Refocusing doesn't look at edges, the back focus or the blurs.** So a plate or a set can be refused for a limit that another way of refocusing would have kept.
 - **The search doesn't try** a plate beyond the two nearest on each side, a new plate that hasn't been accepted, or different plates for free surfaces of one radius. It never releases a surface, or changes a thickness or a glass. So "no set" means none of those that it tries.
+- **A search may not finish** if a limit on a blur leaves few sets or none, since a blur has to be traced for each set in turn. It stops after 25 seconds. It tries those with the fewest free curves first, so it may then list nothing, though a set with more free curves would do. Accepting a few plates first makes it much shorter.
 - **A figure that's exactly on its limit may be refused,** since it's worked out in floating point.
 - **There's no file for a whole job.** The browser has the only copy, and the download has just the revised surfaces.
 - **Thousands separators aren't read.** A comma in a length is a decimal comma, so write 1250 and not "1,250", which is 1.250 mm. A length with a comma and then exactly three digits is refused, with its line, if another length in that table has a decimal point. The lengths are a plate list's radii, and a prescription's radii, thicknesses and diameters. A name, an index or an ignored column doesn't count.
@@ -82,7 +86,7 @@ slow_optics.tests is a model that shares no optics with the page. The generated 
 - **The offers** are the three nearest plates on each side of a curve, counting new plates that have been accepted, and a shared new plate for neighbouring radii within 6%. Free surfaces of one radius take a plate together.
 - **A free curve** moves with each choice, even if it matches a plate, until it's accepted or held. While any is free, the order names them and says that their radii may still move. Copying, printing and downloading hold nothing.
 - **Hold these radii** accepts every free curve at the radius shown, as one step to undo. Each is held to the rack's plate if there is one, and otherwise to a new plate. It can't be used when no curve is free, or when the lens is out of limits.
-- **If another tab changes the job just before a click,** the page won't hold radii that it hasn't shown, or accept an offer at a count that it hasn't shown. It says so, and shows the new ones.
+- **If another tab changes the job just before a click,** the page won't hold radii that it hasn't shown, or accept an offer at a count that it hasn't shown. It says so, and shows the new ones. Nor will it accept a set, and it clears the list.
 - **A new plate** is ordered in whole millimetres across, unless that's wider than its sphere. Flats need none. A lens has up to 40 spherical surfaces.
 - **A table with headings** is split as its headings are, though a line may have tabs or spaces instead. A line with too many cells is refused, and so is one that's split at spaces and has too few. Of several headings that start alike, the plainest one in mm is taken. A length whose heading names inches, cm, m or µm is refused.
 - **An element** is as wide as its wider face. A narrower hollow face ends in a flat ring, and a bulging one runs to the rim. A cemented face runs to the rim of the element that it bulges from.
@@ -92,11 +96,12 @@ The example shop is invented, and the glasses' indices are catalogue values for 
 
 ## The code
 
-site/src/rules has the optics and the rules, with no page in them. bench.stet holds the job, attention.stet holds what's being pointed at, and site/src/views draws them.
+site/src/rules has the optics and the rules, with no page in them. bench.stet holds the job, finder.stet runs the search in a worker, attention.stet holds what's being pointed at, and site/src/views draws them.
 
 The page uses Stet's look, data_table, undo, uploads, icons, dialog, menus, combobox, toasts, tooltips and shortcuts. It leaves these:
 
 - **data_table's grid,** since a half-filled row has to stay as typed, and the grid refuses a cell that isn't valid.
+- **data_table, for the sets,** since they're choices in a fixed order, drawn as cards like the offers, and up to 40 plates have to wrap.
 - **sortable,** since a surface's thickness and glass belong to the gap behind it, so dragging one elsewhere makes no sense.
 - **zoomable,** since a substitution is far too small to see in the drawing. The scale beside each surface shows it.
 - **panes and tabs,** since the point is to see the surfaces and the choices together, on a page that scrolls and prints.
