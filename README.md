@@ -72,7 +72,7 @@ slow_optics.tests is a model that shares no optics with the page. The generated 
 - **Every plate is taken as a convex and concave pair, wide enough for any surface.** If a plate list has headed columns besides the name and the radius, the editor says that they're ignored. With no heading that starts with "Name" or "Plate", the first column that isn't the radius is the name.
 - **Refocusing doesn't look at edges, the back focus or the blurs.** So a plate or a set can be refused for a limit that another way of refocusing would have kept.
 - **The search doesn't try** a plate beyond the two nearest on each side, a new plate that hasn't been accepted, or different plates for free surfaces of one radius. It never releases a surface, or changes a thickness or a glass. So "no set" means none of those that it tries.
-- **A search may not finish** if a limit on a blur leaves few sets or none, since a blur has to be traced for each set in turn. It stops after 25 seconds. It tries those with the fewest free curves first, so it may then list nothing, though a set with more free curves would do. Accepting a few plates first makes it much shorter.
+- **A search may not finish** if the limits leave few sets or none among eight or more curves. That's likeliest with a limit on a blur, which has to be traced for each set in turn. It stops after 25 seconds. It tries those with the fewest free curves first, so it may then list nothing, though a set with more free curves would do. Accepting a few plates first makes it much shorter.
 - **A figure that's exactly on its limit may be refused,** since it's worked out in floating point.
 - **There's no file for a whole job.** The browser has the only copy, and the download has just the revised surfaces.
 - **Thousands separators aren't read.** A comma in a length is a decimal comma, so write 1250 and not "1,250", which is 1.250 mm. A length with a comma and then exactly three digits is refused, with its line, if another length in that table has a decimal point. The lengths are a plate list's radii, and a prescription's radii, thicknesses and diameters. A name, an index or an ignored column doesn't count.
