@@ -7,7 +7,7 @@ Lens makers check each polished surface against a *test plate*, a reference glas
 
 ## Using it
 
-1. Start from an example, or choose **Edit design** to type or paste your surfaces and set your limits. **Edit plates** takes the shop's list, typed, pasted or from a CSV file.
+1. Start from an example, or choose **Edit design** to type or paste your surfaces and set your limits. **Scale** takes the design to another focal length. **Edit plates** takes the shop's list, typed, pasted or from a CSV file.
 2. Look down the substitutions, which have the least effect first. Point at one to see where the free curves would go, or click a surface's number for more of its plates. The green rings are what the plate would show on that surface now, and the fewer the better. Each acceptable offer says how many plates would be left to make, and is marked if that's more than now.
 3. **Accept** one. The free curves move to restore the focal length, and the rest are ranked again. Two close curves can also share one new plate. **Release** and **Undo** take a choice back.
 4. Or choose **Find whole sets**, which tries plates on all the free curves at once. It lists up to five sets that keep the lens within every limit. Point at one to see where the curves would go, and accept it as one step.
@@ -25,6 +25,8 @@ The job is saved in the browser. Escape and a reload ask before they discard wha
 - The count on an offer is the count that accepting it gives.
 - A listed set is within every limit. Accepting it gives exactly the radii and the count shown, and moves no accepted surface.
 - A finished search has missed no better set, and only a finished search says that there's none.
+- Scaling uses one factor for every length, and surfaces that were drawn with one radius still have one.
+- A refused or cancelled scale changes nothing, and one Undo gives back exactly the job from before a scale.
 
 ### The image
 
@@ -37,6 +39,13 @@ The job is saved in the browser. Escape and a reload ask before they discard wha
 - In a **set**, accepted surfaces stay. Each free curve takes one of the two nearest plates on each side of its drawn radius, or stays free and is refocused. At least one takes a plate. Accepted new plates count as plates, an exact match counts as larger, and free surfaces that were drawn with one radius go together. Only the final lens has to be within limits, so the search also works on a lens that isn't.
 - Of the sets within every limit, **the list** has only those with the fewest curves left free: five at most, least change first. Change is refocusing's measure, over all the curves that are free now, and is compared to eight places of a percent. On a tie, the smaller radius at the first surface that differs goes first, whatever its sign.
 - **The search** changes nothing, and the page can be used while it runs. Its list appears when it ends. It can be stopped, and stops itself within half a minute. It then lists the best so far, and says that it's unfinished. Any change to the job, even in another tab, ends it and clears its list.
+
+### Scaling
+
+- **Scale** asks for a focal length in mm, which is read as the editor's lengths are. The factor is that figure over the drawn design's unrounded focal length. Every radius, thickness and diameter is multiplied by it, as are the beam and the entrance pupil, and each is rounded to the nearest 0.001 mm. Flats stay flat. The name, glasses, field angle, limits and shop's plates don't change.
+- **The result is the new drawn design,** as one step to undo. Rounding may leave its focal length a little off the one that was typed, and refocusing restores its own. The dialog first shows the factor, that focal length and any limit that the lens would break, and you may go ahead anyway.
+- **It's refused,** with the reason, if the figure isn't a number, is zero or has the opposite sign, if the editor wouldn't take the result, or if a curve's radius would round to zero.
+- **It's also refused while any surface is accepted or held.** The ticket didn't say what becomes of those. Such a surface has to keep its plate's radius, and scaling has to multiply every radius, so the dialog names them and asks you to release them first.
 
 ### What's proved
 
@@ -67,7 +76,7 @@ slow_optics.tests is a model that shares no optics with the page. The generated 
 
 ## Limits
 
-- **A release or an edit may leave the lens out of limits.** The page, the print, the download and the copied order then say so.
+- **A release, an edit or a scale may leave the lens out of limits.** The page, the print, the download and the copied order then say so.
 - **Lengths are kept to 0.001 mm,** and are rounded as they're entered, as are the field angle and the blurs' limits, to three places. A plate of 25.4004 is taken as 25.400, with a warning.
 - **Every plate is taken as a convex and concave pair, wide enough for any surface.** If a plate list has headed columns besides the name and the radius, the editor says that they're ignored. With no heading that starts with "Name" or "Plate", the first column that isn't the radius is the name.
 - **Refocusing doesn't look at edges, the back focus or the blurs.** So a plate or a set can be refused for a limit that another way of refocusing would have kept.
@@ -86,7 +95,8 @@ slow_optics.tests is a model that shares no optics with the page. The generated 
 - **The offers** are the three nearest plates on each side of a curve, counting new plates that have been accepted, and a shared new plate for neighbouring radii within 6%. Free surfaces of one radius take a plate together.
 - **A free curve** moves with each choice, even if it matches a plate, until it's accepted or held. While any is free, the order names them and says that their radii may still move. Copying, printing and downloading hold nothing.
 - **Hold these radii** accepts every free curve at the radius shown, as one step to undo. Each is held to the rack's plate if there is one, and otherwise to a new plate. It can't be used when no curve is free, or when the lens is out of limits.
-- **If another tab changes the job just before a click,** the page won't hold radii that it hasn't shown, or accept an offer at a count that it hasn't shown. It says so, and shows the new ones. Nor will it accept a set, and it clears the list.
+- **If another tab changes the job just before a click,** the page won't hold radii that it hasn't shown, or accept an offer at a count that it hasn't shown. It says so, and shows the new ones. Nor will it accept a set, and it clears the list. Nor will it scale a lens that it hasn't shown.
+- **Pasting a prescription** replaces the surfaces and their plates. It keeps the earlier design's beam, field angle, pupil and limits, and the editor then says so until it's closed.
 - **A new plate** is ordered in whole millimetres across, unless that's wider than its sphere. Flats need none. A lens has up to 40 spherical surfaces.
 - **A table with headings** is split as its headings are, though a line may have tabs or spaces instead. A line with too many cells is refused, and so is one that's split at spaces and has too few. Of several headings that start alike, the plainest one in mm is taken. A length whose heading names inches, cm, m or µm is refused.
 - **An element** is as wide as its wider face. A narrower hollow face ends in a flat ring, and a bulging one runs to the rim. A cemented face runs to the rim of the element that it bulges from.
