@@ -143,7 +143,7 @@ pub fn Draft.read(self) -> Fitting {
   }
 
   surfaces = List.filled_by(@rows.size, at => read_surface(@rows, at))
-  if not (paraxial.focal_length(surfaces).abs() <= 1e6) {
+  if not paraxial.has_focal_length(surfaces) {
     fail Mistake {
       message: "This lens has no focal length to restore, since it doesn’t bend the light.",
     }

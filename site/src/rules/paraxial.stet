@@ -1,6 +1,9 @@
 // Traces a ray that stays near the axis, where a lens is linear.
 import ./design { Surface }
 
+// A lens whose focal length is more than this many millimetres is taken not to bend the light.
+pub const max_focal_length = 1_000_000
+
 // A ray as it leaves the last surface, having entered parallel to the axis at a height of 1.
 data Ray { height: F64, slope: F64 }
 
@@ -59,6 +62,10 @@ pub fn power(surfaces: [Surface]) -> F64 { power_with(surfaces, curvatures_of(su
 
 // This is infinite for a lens that has no power.
 pub fn focal_length(surfaces: [Surface]) -> F64 { 1.0 / power(surfaces) }
+
+pub fn has_focal_length(surfaces: [Surface]) -> Bool {
+  focal_length(surfaces).abs() <= F64(max_focal_length)
+}
 
 // The distance from the last surface to the focus.
 pub fn back_focus(surfaces: [Surface]) -> F64 {
