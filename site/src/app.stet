@@ -93,7 +93,7 @@ view Page() {
   </main>
 }
 
-// No plate can put the lens out of limits, but a change to the design or a release can.
+// No plate can put the lens out of limits, but an edit, a scale or a release can.
 view Warnings() {
   breaches = bench.current.breaches()
 

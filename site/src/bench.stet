@@ -8,6 +8,7 @@ import ./rules/offers
 import ./rules/order
 import ./rules/rack { Rack }
 import ./rules/samples
+import ./rules/scaling
 import ./rules/sets { WholeSet }
 
 data Job is Json { fitting: Plan, plates: Rack }
@@ -74,6 +75,14 @@ pub fn accept_set(set: WholeSet) -> Bool {
 pub fn hold() -> Bool {
   shown = copy @current.revised
   refit(lens => _ = lens.hold(shown))
+}
+
+// Returns false if the scale is refused, or if another tab has changed the lens that's shown here.
+pub fn scale(focal_length: Str) -> Bool {
+  shown = copy @current
+  scaled = scaling.scale(shown, focal_length) catch _ { return false }
+  refit(lens => if lens == shown { lens = copy scaled.lens })
+  @current == scaled.lens
 }
 
 pub fn release(surface: Int) { refit(lens => lens.release(surface)) }

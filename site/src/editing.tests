@@ -3,10 +3,15 @@ import test_tabs { BrowserTab, css, open_tab }
 
 with test_tabs
 
-type Editor = design | plates | prescription
+type Editor = design | plates | prescription | scale
 
 fn Editor.open(self, tab: BrowserTab) {
-  tab.click(if self is :plates { "Edit plates" } else { "Edit design" })
+  tab.click(match self {
+    :design | :prescription => "Edit design"
+    :plates => "Edit plates"
+    :scale => "Scale"
+  })
+
   if self is :prescription { tab.click("Paste a prescription") }
 }
 
@@ -16,6 +21,7 @@ fn Editor.entry(self) -> (Text, Text) {
     :design => ("Thickness 2", "6.5")
     :plates => (css("textarea"), "K1 22")
     :prescription => (css("textarea"), "50 4 F2 25")
+    :scale => ("Focal length, mm", "75")
   }
 }
 
@@ -43,7 +49,7 @@ test "an editor warns just when saving would replace another tab's work" {
 
 test "Escape asks before it discards any typing, however often it's pressed" {
   set_time_limit(120s)
-  editor = each(Editor.design, :plates, :prescription)
+  editor = each(Editor.design, :plates, :prescription, :scale)
   (field, text) = editor.entry()
   tab = open_tab("/")
   editor.open(tab)
@@ -58,7 +64,7 @@ test "Escape asks before it discards any typing, however often it's pressed" {
 
 test "the browser asks before a reload just when there's typing to lose" {
   set_time_limit(120s)
-  editor = each(Editor.design, :plates, :prescription)
+  editor = each(Editor.design, :plates, :prescription, :scale)
   (field, text) = editor.entry()
   tab = open_tab("/")
   editor.open(tab)
@@ -73,7 +79,7 @@ test "the browser asks before a reload just when there's typing to lose" {
 
 test "an editor that's untouched or saved goes without a question" {
   set_time_limit(120s)
-  editor = each(Editor.design, :plates)
+  editor = each(Editor.design, :plates, :scale)
   (field, text) = editor.entry()
   tab = open_tab("/")
   editor.open(tab)

@@ -7,5 +7,6 @@ strong { color: var(--primary-text); overflow-wrap: anywhere }
 
 @media (max-width: 40rem) {
   .row { --gap: 0; flex: 1; justify-content: space-between }
-  .row :global(button:not(.icon)) { padding-inline: 0.5rem; font-size: 0.8125rem }
+  .row :global(button:not(.icon)) { padding-inline: 0.3125rem; font-size: 0.8125rem }
+  .primary :global(svg) { display: none }
 }

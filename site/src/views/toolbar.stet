@@ -7,9 +7,11 @@ import ../rules/design { Design }
 import ../rules/fitting { Fitting }
 import ../rules/samples
 import ./editor { DesignEditor }
+import ./scale_dialog { ScaleDialog }
 
 pub view Toolbar() {
   var is_editing = false
+  var is_scaling = false
 
   <header class="toolbar">
     <hgroup>
@@ -49,12 +51,14 @@ pub view Toolbar() {
         "Release all"
       </button>
       <Examples/>
+      <button class="ghost" on.click={@is_scaling = true}>"Scale"</button>
       <button class="primary" on.click={@is_editing = true}>
         <Icon name={icons.pencil}/>"Edit design"
       </button>
     </div>
   </header>
   if @is_editing { <DesignEditor on.close={@is_editing = false}/> }
+  if @is_scaling { <ScaleDialog on.close={@is_scaling = false}/> }
 }
 
 view Examples() {

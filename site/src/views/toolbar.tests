@@ -1,11 +1,7 @@
 import test_tabs { BrowserTab, css, open_tab }
+import ../editor_steps { choose_example }
 
 with test_tabs
-
-fn choose_example(tab: BrowserTab, name: Str) {
-  tab.click("Examples")
-  tab.click(css("[role=menuitem]", text: name))
-}
 
 test "an example starts with no plates, and its flats need none" {
   tab = open_tab("/")
@@ -89,4 +85,10 @@ test "the question names just what a download wouldn't bring back" {
   after = parts_of_job(tab)
   named = before.filter(part => question.contains(part.0))
   expect named.map(part => part.0) == before.filter(part => not after.has(part)).map(part => part.0)
+}
+
+test "the toolbar keeps to one line on a phone" {
+  tab = open_tab("/")
+  tab.resize(375, 800)
+  expect tab.bounding_box("Edit design").y == tab.bounding_box("Release all").y
 }
