@@ -2,7 +2,7 @@
 import icons { Icon }
 import ../bench
 import ../rules/design
-import ../rules/draft { Draft, Mistake }
+import ../rules/draft { Draft, Mistake, Row }
 import ../rules/fitting { Fitting }
 import ../rules/limits
 import ./drawing { Drawing }
@@ -21,6 +21,7 @@ pub view DesignEditor(on.close) {
   var opened_on = bench.current
   var edited = Draft.of(bench.current)
   var is_pasting = false
+  var has_pasted = false
   live reading = reading_of(@edited)
   live mistake: Mistake? = if @reading is :mistake(found) { found } else { none }
 
@@ -29,6 +30,8 @@ pub view DesignEditor(on.close) {
     bench.put_on_bench(lens)
     on.close()
   }
+
+  fn use_pasted(rows: List<Row>) { (@edited.rows, @has_pasted) = (rows, true) }
 
   <TypingDialog
     has_changes={@edited != Draft.of(@opened_on)}
@@ -62,6 +65,11 @@ pub view DesignEditor(on.close) {
         </p>
       }
       <footer>
+        if @has_pasted {
+          <p class="alert warning reminder" role="alert">
+            "The beam, field angle, pupil and limits are still the earlier design’s, unless you’ve changed them. Check them for this lens."
+          </p>
+        }
         <Verdict reading={@reading}/>
         <button type="button" on.click={on.close()}>"Cancel"</button>
         <button class="primary" disabled={@mistake is not none}>"Save design"</button>
@@ -69,7 +77,7 @@ pub view DesignEditor(on.close) {
     </form>
   </TypingDialog>
   if @is_pasting {
-    <Importer on.rows={@edited.rows = value} on.close={@is_pasting = false}/>
+    <Importer on.rows={use_pasted(value)} on.close={@is_pasting = false}/>
   }
 }
 

@@ -149,6 +149,29 @@ test "a pasted prescription replaces the surfaces and their plates" {
   expect tab.texts(css(".hold b")) == []
 }
 
+test "a paste keeps the beam, field angle, pupil and limits, and the editor then says so" {
+  tab = open_tab("/")
+  tab.click("Edit design")
+  tab.click("Paste a prescription")
+  tab.type(css("textarea"), "-51.68 2")
+  tab.click("Use these surfaces")
+  expect tab.count(css(".reminder")) == 0
+
+  tab.type(css("textarea"), "-51.68 2 N-BK7 20\nflat 0 air 20")
+  tab.click("Use these surfaces")
+  expect tab.texts(css(".reminder")) == [
+    "The beam, field angle, pupil and limits are still the earlier design’s, unless you’ve changed them. Check them for this lens.",
+  ]
+
+  tab.click("Save design")
+  tab.click("Edit design")
+  kept: List<Text> = [
+    "Beam, mm", "Field angle, °", "Entrance pupil, mm", "Focal length ± %", "Thinnest edge",
+  ]
+  expect kept.map(label => tab.value(label)) == ["10", "20", "11.5", "0.5", "1.45"]
+  expect tab.count(css(".reminder")) == 0
+}
+
 test "a second Escape at the list of glasses doesn't throw the design away" {
   tab = open_tab("/")
   tab.click("Edit design")
