@@ -20,7 +20,7 @@ ol { display: grid; gap: 0.5rem }
 
 .set:is(:hover, :focus-within) { border-color: var(--primary) }
 
-.plates { display: grid; grid-template-columns: repeat(auto-fill, minmax(7.25rem, 1fr)); gap: 0.125rem 0.5rem; align-self: center }
+.plates { display: grid; grid-template-columns: repeat(auto-fill, minmax(6.5rem, 1fr)); gap: 0.125rem 0.5rem; align-self: center }
 .plates li { margin: 0; font-size: 0.9375rem; overflow-wrap: anywhere }
 .plates b { color: var(--standing) }
 .plates small, .radius { font-size: 0.75rem; color: var(--muted-foreground) }

@@ -261,3 +261,16 @@ test "the keyboard can find the sets, and goes on from the button to the first o
   tab.press("enter")
   expect held(tab).join(" ") == "A10 D8 A10 A8 C5 A6"
 }
+
+test "a set's six plates fit on one line in a window 1280 pixels wide" {
+  set_time_limit(120s)
+  tab = open_tab("/")
+
+  // A scroll bar may take 17 pixels of the window.
+  tab.resize(each(1280, 1263), 800)
+  search(tab)
+  line = tab.bounding_box(css(".set:first-child .plates"))
+  first = tab.bounding_box(css(".set:first-child .plates li:first-child"))
+  last = tab.bounding_box(css(".set:first-child .plates li:last-child .radius"))
+  expect line.height == first.height and last.y < first.y + first.height / 2.0
+}
