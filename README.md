@@ -55,7 +55,8 @@ The claims are in site/src/rules, and `stet prove` checks them. They're about ca
 - **Holding moves nothing** (fitting.stet). It succeeds if, and only if, some curve is free, the lens is within its limits, and it's the lens that the caller says was shown. No curve is then free, earlier plates are kept, and every radius is as it was, also once the job is saved and opened. A held curve is an accepted one, so the claims above cover it. The compiler checks that only the button's view can hold (app.stet). The list of free surfaces has just the curves with no plate. That the page passes the lens that it shows, and the order's note, are only tested.
 - **Refocusing stays in bounds** (fitting.stet, refocus.stet). It changes only radii, and no free curvature by more than 25% of its drawn value, even after rounding. It never turns a surface inside out or curves a flat, and never parts free surfaces that were drawn with one radius. A refocus that did nothing would keep these claims, so that it works is only tested.
 - **The editor keeps plates too** (draft.stet). Its rows start with their surfaces' plates, and are saved with the plates that they carry. Inserting a surface, adding an element or removing a surface leaves every other row's plate and radius alone, and a new row has no plate. No other file can write a row's plate. That each button acts on the right row, and that the rows' figures read back, are only tested.
-- **Limits hold** (limits.stet, offers.stet, fitting.stet). An offer is marked acceptable if, and only if, its refocused lens is within the limits. Those include the back focus and both blurs, where an unknown blur is outside its limit, here and in every other claim. That lens is the very one that accepting it gives, and accepting checks it again. The compiler checks that no handler calls the three functions that skip this, and that only the editor and the examples put a whole lens on the bench (app.stet). Neither of those asks the limits, and nor does a release. The focal length, the back focus, the blurs, and whether a curve is too steep or two elements collide, are taken as the page computes them, which is only tested.
+- **Scaling uses one factor** (scaling.stet). It's the figure that was read over the drawn focal length. Each radius, thickness and diameter, the beam and the pupil are multiplied by it in floating point and rounded, and nothing else in the design changes. Flats stay flat, curves bulge the same way, and surfaces that were drawn with one radius still have one. A lens with an accepted or held surface is always refused. Refusing everything would keep these claims, so the other refusals are only tested. So are reading the figure, the focal length, what the dialog shows, and that the job is saved, left alone by a refusal or Cancel, and given back by Undo.
+- **Limits hold** (limits.stet, offers.stet, fitting.stet). An offer is marked acceptable if, and only if, its refocused lens is within the limits. Those include the back focus and both blurs, where an unknown blur is outside its limit, here and in every other claim. That lens is the very one that accepting it gives, and accepting checks it again. The compiler checks that no handler calls the three functions that skip this, that only the editor and the examples put a whole lens on the bench, and that only its dialog makes a scale (app.stet). None of those asks the limits, and nor does a release. The focal length, the back focus, the blurs, and whether a curve is too steep or two elements collide, are taken as the page computes them, which is only tested.
 - **Edges are taken at the rim** (shape.stet). An element is as wide as its wider face. A bulging face runs to its element's rim, cemented or not, and a curved face that bulges from no element ends at its own diameter. An edge is the centre thickness adjusted by the two faces' sags, each taken at the rim or where its curve ends. Short of a hemisphere, a sag puts its point within a millionth of a millimetre of the sphere that has the given curvature. Turning a radius into that curvature is only tested.
 - **Offers are in order** (offers.stet). Acceptable ones come first, then those with the least effect, and on a tie the plate whose radius is nearest. The list of best substitutions is the first offer for each set of surfaces, in that order. Which plates are offered, the size of each effect and how near a plate is are only tested.
 - **Plates are counted once** (order.stet). A radius is on the list to make if, and only if, some surface has it and the rack doesn't. It's there once, with just the surfaces that have it. Every other radius that a surface has is once on the list to take from the rack, also with just its surfaces.
@@ -72,6 +73,7 @@ slow_optics.tests is a model that shares no optics with the page. The generated 
 - **The offers.** model.tests plays generated sessions that accept, hold and release, and asks the model which plates should be offered, what effect each has, and which are acceptable.
 - **The search.** search.tests compares its list with that of slow_sets.tests, which tries every set, on generated jobs with up to five free curves. That model shares refocusing and the limits with the page. The two estimates are also tried directly, on random sets.
 - **That refocusing restores the focal length, with the least change.** refocus.tests puts plates up to 40% from the drawn radii, and searches blindly for other ways to restore it. If there's one, the page has to restore it too, with a change at most 0.1% larger, apart from rounding. Refocusing is a search, and can't promise the very least. In one run of 1.2 million such cases it never failed to restore the focal length where the other search did, and passed that margin once, at 0.24%. An offer that it leaves outside the limits is refused.
+- **Which scales are refused.** scaling.tests scales generated lenses to focal lengths from 0.001 mm to 2 km, and expects what the editor makes of the same products when they're typed in, or a refusal if that has flattened a curve.
 - **The page.** That covers reading pasted tables, saving, undo, stopping the search, two tabs at once, the keyboard, and all that's shown. tables.tests writes tables in each style, and expects their true figures or a refusal, also with aspheres and with mixed points and commas. Page tests read back the figures, the lists and the drawing, and session.tests checks the rules above on the screen through shuffled sessions.
 
 ## Limits

@@ -15,6 +15,7 @@ import ./views/drawing { Drawing }
 import ./views/editor
 import ./views/gauges { Gauges }
 import ./views/results { Order, RevisedDesign }
+import ./views/scale_dialog
 import ./views/shop { Shop }
 import ./views/toolbar { Toolbar }
 import ./views/whole_sets { WholeSets }
@@ -39,6 +40,9 @@ claim never uses fitting.Fitting.of except [
 
 // Nor may one put a refused offer's lens on the bench. Only a whole new design goes there unjudged.
 claim never uses bench.put_on_bench except [editor.DesignEditor, toolbar.open_example]
+
+// A scale doesn't ask the limits either, so only the dialog that shows its breaches may make one.
+claim never uses bench.scale except [scale_dialog.ScaleDialog]
 
 // Only the button holds the radii, so copying, printing and downloading don't.
 claim never uses fitting.Fitting.hold except [results.HoldRadii]

@@ -8,8 +8,50 @@ pub data Scaled { factor: F64, lens: Fitting }
 
 pub data Refusal { message: Text }
 
+spec fn is_product(before: Mm, factor: F64, after: Mm) -> Bool {
+  Mm.from_float(F64(before) * factor, :half_up) == some(after)
+}
+
+// A curve still bulges the same way, so it can't become a flat, and a flat can't become a curve.
+spec fn is_scaled_surface(before: Surface, factor: F64, after: Surface) -> Bool {
+  (after.radius > 0) == (before.radius > 0)
+    and (after.radius < 0) == (before.radius < 0)
+    and (if before.radius != 0 { is_product(before.radius.abs(), factor, after.radius.abs()) })
+    and is_product(before.thickness, factor, after.thickness)
+    and is_product(before.diameter, factor, after.diameter)
+    and after.glass == before.glass
+}
+
+spec fn is_scaled(before: Design, factor: F64, after: Design) -> Bool {
+  after == Design { ..before, surfaces: after.surfaces, beam: after.beam, pupil: after.pupil }
+    and is_product(before.beam, factor, after.beam)
+    and is_product(before.pupil, factor, after.pupil)
+    and after.surfaces.size == before.surfaces.size
+    and every at, surface in before.surfaces {
+      is_scaled_surface(surface, factor, after.surfaces[at])
+    }
+}
+
 // `typed` is the focal length that's wanted. Fails with a Refusal, but doesn't ask the limits.
 pub fn scale(lens: Fitting, typed: Str) -> Scaled {
+  claim if succeeds { is_scaled(lens.design, result.factor, result.lens.design) }
+  claim if succeeds {
+    pasted.length(typed) is some(wanted)
+      and identical(result.factor, F64(wanted) / paraxial.focal_length(lens.design.surfaces))
+  }
+
+  // The harms are a plate that's lost, and one plate to make that has turned into two.
+  claim if lens.accepted.any(plate => plate is not none) { fails }
+  claim if succeeds {
+    every a, first in lens.design.surfaces {
+      every b, second in lens.design.surfaces {
+        if first.plate_radius() == second.plate_radius() {
+          result.lens.revised[a].plate_radius() == result.lens.revised[b].plate_radius()
+        }
+      }
+    }
+  }
+
   // Multiplying every radius would take a surface off its plate.
   if lens.accepted.any(plate => plate is not none) {
     fail Refusal {
@@ -41,6 +83,8 @@ fn read_factor(drawn: Design, typed: Str) -> F64 {
 }
 
 fn scale_design(drawn: Design, factor: F64) -> Design {
+  claim if succeeds { is_scaled(drawn, factor, result) }
+
   surfaces =
     List.filled_by(drawn.surfaces.size, at => scale_surface(drawn.surfaces[at], at + 1, factor))
   if not paraxial.has_focal_length(surfaces) { fail too_long() }
@@ -51,6 +95,8 @@ fn scale_design(drawn: Design, factor: F64) -> Design {
 }
 
 fn scale_surface(drawn: Surface, number: Int, factor: F64) -> Surface {
+  claim if succeeds { is_scaled_surface(drawn, factor, result) }
+
   var surface = copy drawn
 
   // The sign is left out, so that a convex and a concave surface of one radius round alike.
