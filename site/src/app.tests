@@ -158,8 +158,7 @@ test "clicking and typing at random breaks nothing" {
   open_tab("/").run_random_steps(80)
 }
 
-test "the largest lens can be fitted to a large rack" {
-  set_time_limit(120s)
+fn largest_job_tab() -> BrowserTab {
   tab = open_tab("/")
   tab.click("Edit plates")
   tab.type(css("textarea"), "")
@@ -175,6 +174,12 @@ test "the largest lens can be fitted to a large rack" {
   expect tab.is_disabled("Add an element")
   tab.click("Save design")
   expect tab.count(css(".curves .now")) == 40
+  tab
+}
+
+test "the largest lens can be fitted to a large rack" {
+  set_time_limit(120s)
+  tab = largest_job_tab()
   tab.click(css(".choice:first-child button"))
   expect tab.count(css(".hold b")) >= 1
   tab.click("Find whole sets")
@@ -182,4 +187,14 @@ test "the largest lens can be fitted to a large rack" {
   radii = tab.texts(css(".curves .now"))
   tab.click("Hold these radii")
   expect tab.count(css(".hold b")) == 40 and tab.texts(css(".curves .now")) == radii
+}
+
+test "the largest lens can be scaled" {
+  set_time_limit(120s)
+  tab = largest_job_tab()
+  tab.click("Scale")
+  tab.type("Focal length, mm", "100")
+  tab.click("Scale design")
+  radii = tab.texts(css(".curves .now"))
+  expect (radii.size, radii[0], radii[39]) == (40, "1783.712", "-2253.422")
 }
