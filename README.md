@@ -45,7 +45,7 @@ The job is saved in the browser. Escape and a reload ask before they discard wha
 - **Scale** asks for a focal length in mm, which is read as the editor's lengths are. The factor is that figure over the drawn design's unrounded focal length. Every radius, thickness and diameter is multiplied by it, as are the beam and the entrance pupil, and each is rounded to the nearest 0.001 mm. Flats stay flat. The name, glasses, field angle, limits and shop's plates don't change.
 - **The result is the new drawn design,** as one step to undo. Rounding may leave its focal length a little off the one that was typed, and refocusing restores its own. The dialog first shows the factor, that focal length and any limit that the lens would break, and you may go ahead anyway.
 - **It's refused,** with the reason, if the figure isn't a number, is zero or has the opposite sign, if the editor wouldn't take the result, or if a curve's radius would round to zero.
-- **It's also refused while any surface is accepted or held.** The ticket didn't say what becomes of those. Such a surface has to keep its plate's radius, and scaling has to multiply every radius, so the dialog names them and asks you to release them first.
+- **It's also refused while any surface is accepted or held.** The ticket didn't say what becomes of those. Such a surface has to keep its plate's radius, and scaling has to multiply every radius, so the dialog asks you to release them first.
 
 ### What's proved
 
