@@ -49,21 +49,29 @@ The job is saved in the browser. Escape and a reload ask before they discard wha
 
 ### What's proved
 
-The claims are in site/src/rules, and `stet prove` checks them. They're about calls that return, and none says what a view draws.
+The claims are in site/src/rules, and `stet prove` checks them. Three gaps are common to all of them:
 
-- **Plates are kept** (fitting.stet). In every revised lens, an accepted surface has exactly its plate's radius. Accepting or releasing a plate leaves every other surface's plate alone. What's saved is the design and its plates, and it opens with just those. Turning that into text and back is only tested.
-- **Holding moves nothing** (fitting.stet). It succeeds if, and only if, some curve is free, the lens is within its limits, and it's the lens that the caller says was shown. No curve is then free, earlier plates are kept, and every radius is as it was, also once the job is saved and opened. A held curve is an accepted one, so the claims above cover it. The compiler checks that only the button's view can hold (app.stet). The list of free surfaces has just the curves with no plate. That the page passes the lens that it shows, and the order's note, are only tested.
-- **Refocusing stays in bounds** (fitting.stet, refocus.stet). It changes only radii, and no free curvature by more than 25% of its drawn value, even after rounding. It never turns a surface inside out or curves a flat, and never parts free surfaces that were drawn with one radius. A refocus that did nothing would keep these claims, so that it works is only tested.
-- **The editor keeps plates too** (draft.stet). Its rows start with their surfaces' plates, and are saved with the plates that they carry. Inserting a surface, adding an element or removing a surface leaves every other row's plate and radius alone, and a new row has no plate. No other file can write a row's plate. That each button acts on the right row, and that the rows' figures read back, are only tested.
-- **Scaling uses one factor** (scaling.stet). It's the figure that was read over the drawn focal length. Each radius, thickness and diameter, the beam and the pupil are multiplied by it in floating point and rounded, and nothing else in the design changes. Flats stay flat, curves bulge the same way, and surfaces that were drawn with one radius still have one. A lens with an accepted or held surface is always refused. Refusing everything would keep these claims, so the other refusals are only tested. So are reading the figure, the focal length, what the dialog shows, and that the job is saved, left alone by a refusal or Cancel, and given back by Undo.
-- **Limits hold** (limits.stet, offers.stet, fitting.stet). An offer is marked acceptable if, and only if, its refocused lens is within the limits. Those include the back focus and both blurs, where an unknown blur is outside its limit, here and in every other claim. That lens is the very one that accepting it gives, and accepting checks it again. The compiler checks that no handler calls the three functions that skip this, that only the editor and the examples put a whole lens on the bench, and that only its dialog makes a scale (app.stet). None of those asks the limits, and nor does a release. The focal length, the back focus, the blurs, and whether a curve is too steep or two elements collide, are taken as the page computes them, which is only tested.
-- **Edges are taken at the rim** (shape.stet). An element is as wide as its wider face. A bulging face runs to its element's rim, cemented or not, and a curved face that bulges from no element ends at its own diameter. An edge is the centre thickness adjusted by the two faces' sags, each taken at the rim or where its curve ends. Short of a hemisphere, a sag puts its point within a millionth of a millimetre of the sphere that has the given curvature. Turning a radius into that curvature is only tested.
-- **Offers are in order** (offers.stet). Acceptable ones come first, then those with the least effect, and on a tie the plate whose radius is nearest. The list of best substitutions is the first offer for each set of surfaces, in that order. Which plates are offered, the size of each effect and how near a plate is are only tested.
-- **Plates are counted once** (order.stet). A radius is on the list to make if, and only if, some surface has it and the rack doesn't. It's there once, with just the surfaces that have it. Every other radius that a surface has is once on the list to take from the rack, also with just its surfaces.
-- **An offer's count is kept** (offers.stet, fitting.stet). It's the length of the list to make once that offer is accepted, and the job saved and opened, with the same rack. In case another tab has changed the job, the count is also checked on every click, and that check is only tested.
-- **A listed set is true** (sets.stet, search.stet, fitting.stet). Whenever the search is stopped, each set on its list has a plate and is within every limit. Its lens is the very one that accepting it gives, also once the job is saved and opened, and accepting checks the limits again and moves no accepted surface. That the page shows that lens's radii and count, and refuses the set if the job has changed, is only tested.
-- **A finished search has missed no better set, if two estimates are fair** (search.stet, sets.stet). The list has five sets at most, in order, and they leave the same number of curves free. Once the search has finished, every other set that's within the limits leaves more curves free, or beats none of five that are listed. So an empty list means that there's no set. The proof takes on trust the two estimates by which many sets are dropped at once: the least change that they could have, and that all are outside a limit (bounds.stet). Those are only tested. So are which plates a curve may take, the sums for a set's change and its free curves, that no set is listed twice, and that the search ever finishes.
-- **The revised design's lines give each radius exactly** (sheet.stet). The other columns, and writing the CSV, are only tested.
+- **They start from the figures as they were read.** Reading what you type or paste is only tested, so a misread radius or diameter can still give a wrong offer or order. REVIEWS.md has tables that are misread today.
+- **They take the optics as the page works them out.** The focal length, the back focus, the blurs, and whether a curve is too steep or two elements collide, are only tested.
+- **They cover the calculations, and not the screen.** It's only tested that each button acts on the right thing, that the page shows the answers, and that it doesn't crash. So are the browser's copy of the job, Undo, and what happens when another tab changes the job.
+
+Within those, this is proved:
+
+- **An accepted surface has exactly its plate's radius** (fitting.stet). Accepting or releasing one plate leaves every other surface's plate alone. The job that's handed over to be saved has the design and its plates, and opens with just those.
+- **Holding moves nothing** (fitting.stet). It works if, and only if, some curve is free, the lens is within its limits, and the radii are still those that you were shown. Afterwards no curve is free, earlier plates are kept, and every radius is as it was, also when the job is opened again. A held curve is then kept like any accepted one.
+- **Refocusing stays in bounds** (fitting.stet, refocus.stet). It changes only radii, and no free curvature by more than 25% of its drawn value. It never turns a surface inside out, curves a flat, or parts free surfaces that were drawn with one radius. That it restores the focal length is only tested.
+- **The editor keeps plates** (draft.stet). Each row starts with its surface's plate, and is saved with it. Adding or removing surfaces leaves the other rows' plates and radii alone, and a new row has no plate. Pasting a prescription isn't covered, since it replaces the rows and their plates.
+- **Scaling uses one factor** (scaling.stet), which is your figure over the drawn focal length. Each radius, thickness and diameter, the beam and the pupil are multiplied by it and rounded, and nothing else in the design changes. Flats stay flat, curves bulge the same way, and surfaces that were drawn with one radius still have one. A lens with an accepted or held surface is always refused. Which other scales are taken or refused, and that a refusal or Cancel changes nothing, are only tested.
+- **An offer is acceptable if, and only if, its lens is within every limit** (limits.stet, offers.stet, fitting.stet). That's the refocused lens, and the very one that accepting gives. An unknown blur breaks its limit. A release, an edit or a scale may still leave the lens out of limits.
+- **Edges are measured at the rim** (shape.stet). An element is as wide as its wider face. A bulging face runs to that rim, cemented or not, and any other curve ends at its own diameter. The edge is the centre thickness adjusted by the depths of the two curves. Short of a hemisphere, each depth is on its sphere to a millionth of a millimetre. Turning a radius into that sphere's curvature is only tested.
+- **Offers are in order** (offers.stet): acceptable ones first, then least effect, then nearest plate. The list of best substitutions has the first offer for each surface, or group of surfaces. Which plates are offered, and the figures for effect and nearness, are only tested.
+- **Each plate is counted once** (order.stet). Every radius that the lens has is listed once, with just its surfaces: under plates to make if the rack hasn't got it, and otherwise under plates to take from the rack. Nothing else is listed. The diameter that's ordered, and the note on free surfaces, are only tested.
+- **The count on an offer is the count that accepting it gives** (offers.stet, fitting.stet), as long as the rack is the same.
+- **A listed set has a plate and is within every limit** (sets.stet, search.stet, fitting.stet), even if the search was stopped. Accepting it gives exactly that lens, and moves no accepted surface.
+- **That a finished search has missed no better set is proved only in part** (search.stet, sets.stet). The search drops many sets at once by two estimates: that they change the lens too much, or that all are outside a limit. The proof assumes that those never drop a good set, which is only tested. Given that, a set that the search covers is left off the list only if it's outside a limit, leaves more curves free, or is no better than any of five that are listed. The list is in order, and has five sets at most. Which plates the search covers, the figures that sets are ranked by, that none is listed twice, and that the search finishes, are only tested.
+- **The revised design's table has each radius exactly** (sheet.stet). Its other columns, and writing the CSV, are only tested.
+
+The compiler also checks that no button takes a short cut (app.stet). Accepting always goes through the limits. Only the editor and the examples can bring in a new design, only Scale can scale one, and only Hold these radii can hold.
 
 ### What's only tested
 
