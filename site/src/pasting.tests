@@ -1,0 +1,98 @@
+// The page fits the lens and the plates that were pasted, or says why it can't.
+import test_tabs { BrowserTab, css, open_tab }
+
+with test_tabs
+
+// A fresh page whose editor has been given this prescription.
+fn pasted_tab(lines: [Str]) -> BrowserTab {
+  tab = open_tab("/")
+  tab.click("Edit design")
+  paste(tab, lines)
+  tab
+}
+
+fn paste(tab: BrowserTab, lines: [Str]) {
+  tab.click("Paste a prescription")
+  tab.type(css("textarea"), lines.join("\n"))
+  tab.click("Use these surfaces")
+}
+
+// A fresh page whose plates' editor has been given this list.
+fn listed_tab(list: Str) -> BrowserTab {
+  tab = open_tab("/")
+  tab.click("Edit plates")
+  tab.type(css("textarea"), list)
+  tab
+}
+
+fn problems(tab: BrowserTab) -> List<Text> { tab.texts(css(".problems li")) }
+
+fn focal_length(tab: BrowserTab) -> Text { tab.texts(css("#focal-gauge .figure")).join("") }
+
+fn revised(tab: BrowserTab) -> List<Text> { tab.texts(css("#revised tbody tr")) }
+
+const cemented_triplet: List<Str> = [
+  "Radius,Thickness,Glass,Refractive index,Diameter",
+  "40,6,N-BK7,1.5168,20",
+  "-30,2,,1.7,20",
+  "30,6,N-BK7,1.5168,20",
+  "-40,,,,20",
+]
+
+const with_tolerances: List<Str> = [
+  "Radius of curvature,Radius tolerance,Thickness,Glass,Semi-diameter,Diameter tolerance",
+  "62.8,0.05,4,N-BK7,12.7,0.1",
+  "-45.7,0.05,2.5,SF5,12.7,0.1",
+  "-128.2,0.05,,air,12.7,0.1",
+]
+
+test "a glass that has only an index, under Refractive index, isn't taken for air" {
+  tab = pasted_tab(cemented_triplet)
+  tab.click("Save design")
+  expect focal_length(tab) == "74.279 mm"
+  expect revised(tab)[1].starts_with("2 -30.000 2.000 Glass 1.70000 20.000")
+}
+
+test "the indices under nd override the catalogue's" {
+  tab = pasted_tab([
+    "Radius,Thickness,Glass,nd,Diameter",
+    "62.8,5,N-BK7,1.50663,25.4",
+    "-45.7,2.5,SF5,1.65104,25.4",
+    "-128.2,,air,,25.4",
+  ])
+  tab.click("Save design")
+  expect focal_length(tab) == "101.051 mm"
+}
+
+test "a prescription's tolerances aren't its lengths, so a thin edge still stops the offers" {
+  tab = pasted_tab(with_tolerances)
+  tab.click("Save design")
+  expect focal_length(tab) == "100.130 mm"
+  expect revised(tab).count(row => row.contains(" 25.400 ")) == 3
+  expect tab.is_visible(
+    "This lens is out of limits. Edge 1–2 is 0.902 mm, under the 1.450 mm limit."
+  )
+  expect tab.count(css(".choice")) == 3 and tab.count(css(".choice button")) == 0
+}
+
+test "a prescription that has only a tolerance for its diameters is refused" {
+  tab = pasted_tab([
+    "Radius of curvature,Radius tolerance,Thickness,Glass,Diameter tolerance",
+    "62.8,0.05,4,N-BK7,0.1",
+    "-45.7,0.05,2.5,SF5,0.1",
+    "-128.2,0.05,,air,0.1",
+  ])
+  expect problems(tab) == [
+    "The headings need Radius, Thickness, Glass or Index, and Diameter. A tolerance doesn’t count.",
+  ]
+}
+
+test "a plate's tolerance isn't its radius" {
+  tab = listed_tab("Plate,Radius tolerance (mm)\nA1,0.01")
+  expect problems(tab) == ["Line 1: the headings need Radius. A tolerance doesn’t count."]
+  expect tab.is_disabled("Save 0 plates")
+  tab.type(css("textarea"), "Plate,Radius of curvature (mm),Radius tolerance (mm)\nA1,25.4,0.01")
+  expect tab.has_text(css(".ignored"), "The column Radius tolerance (mm) is ignored.")
+  tab.click("Save 1 plate")
+  expect tab.texts(css(".rack li")) == ["A1 25.400"]
+}
