@@ -2,6 +2,7 @@
 import csv
 import random { Rng }
 import ./design { Mm }
+import ./glasses
 import ./pasted
 import ./plate_list
 import ./prescription
@@ -146,6 +147,100 @@ test "a length that's given only in another unit is refused" (seed: u32) {
   text = any_style(edit rng).write(rows, edit rng)
   expect prescription.read(text) fails _
   expect plate_list.read(text).plates.is_empty() == (column == 0)
+}
+
+// A column of a made-up table is its heading and then its cells.
+fn rows_of(columns: [List<Text>]) -> List<List<Text>> {
+  List.filled_by(columns[0].size, at => columns.map(column => column[at]))
+}
+
+fn in_any_case(edit rng: Rng, heading: Str) -> Text {
+  pick(edit rng, [heading, heading.upper_ascii(), heading.lower_ascii()])
+}
+
+// Up to two columns that give the tolerance of a figure with one of these headings.
+fn any_tolerances(edit rng: Rng, headings: [Text], lines: Int) -> List<List<Text>> {
+  List.filled_by(rng.below(3), _ => {
+    of = pick(edit rng, headings)
+    heading = pick(edit rng, [
+      "{of} tolerance",
+      "{of} tol. (mm)",
+      "{of}Tol",
+      "{of} ±",
+      "{of} (± mm)",
+      "{of} +/-",
+      "± {of}",
+    ])
+    [in_any_case(edit rng, heading)] + List.filled(lines, Text("1.25"))
+  })
+}
+
+const radius_headings: List<Text> = ["Radius", "Radius of curvature", "Radius of the plate (mm)"]
+
+test "a plate has its true radius, whatever tolerances there are, or the list is refused" (
+  seed: u32,
+) {
+  var rng = random.new(seed)
+  for _ in 0..20 {
+    has_radius = rng.chance(0.7)
+    var columns = any_tolerances(edit rng, radius_headings, 1)
+    if has_radius { columns.push([pick(edit rng, radius_headings), "25.4"]) }
+    if columns.is_empty() or rng.chance(0.7) { columns.push(["Plate", "A1"]) }
+
+    (style, rows) = (any_style(edit rng), rows_of(columns))
+    reading = plate_list.read(style.write(rows, edit rng))
+    if reading.problems.is_empty() {
+      expect has_radius and reading.plates.map(plate => plate.radius) == [25.4]
+    } else {
+      expect not (has_radius and style.is_clear(rows))
+    }
+  }
+}
+
+test "a prescription has its true figures, whatever tolerances there are, or is refused" (
+  seed: u32,
+) {
+  var rng = random.new(seed)
+  lengths: List<(List<Text>, Text)> = [
+    (radius_headings, "50"),
+    (["Thickness", "Thickness to next"], "4"),
+    (["Diameter", "Diameter of the glass"], "25"),
+    (["Semi-diameter", "Clear Semi-Dia"], "12.5"),
+  ]
+
+  // The first of these that a table has gives its index, so each has a different one.
+  indices: List<(List<Text>, Text)> = [
+    (["Index", "Index at the d line"], "1.7"),
+    (["Refractive index", "Refractive"], "1.8"),
+    (["nd", "nd (587.6 nm)"], "1.9"),
+    (["Glass", "Material"], "F2"),
+  ]
+  for _ in 0..20 {
+    var columns: List<List<Text>> = [["Surf", "1", "2"]], given = List<Text>()
+    for at, (headings, cell) in lengths + indices {
+      columns += any_tolerances(edit rng, headings, 2)
+      if rng.chance(if at < 2 { 0.9 } else { 0.6 }) {
+        behind = if at < lengths.size { cell } else { Text("") }
+        columns.push([in_any_case(edit rng, pick(edit rng, headings)), cell, behind])
+        given.push(cell)
+      }
+    }
+
+    glass = indices.map(((_, cell)) => cell).first_where(cell => given.has(cell))
+    is_complete = given.has("50")
+      and given.has("4")
+      and (given.has("25") or given.has("12.5"))
+      and glass is not none
+    (style, rows) = (any_style(edit rng), rows_of(columns))
+    found = prescription.read(style.write(rows, edit rng)) catch _ {
+      expect not (is_complete and style.is_clear(rows))
+      continue
+    }
+
+    expect is_complete
+    expect found.map(row => "{row.radius} {row.thickness} {row.diameter}") == ["50 4 25", "50 4 25"]
+    expect glasses.read(found[0].glass)?.index == glasses.read(glass else "")?.index
+  }
 }
 
 // A column that gives each surface's shape, with what it may say of a sphere and of an asphere.
