@@ -47,6 +47,11 @@ The job is saved in the browser. Escape and a reload ask before they discard wha
 - **It's refused,** with the reason, if the figure isn't a number, is zero or has the opposite sign, if the editor wouldn't take the result, or if a curve's radius would round to zero.
 - **It's also refused while any surface is accepted or held.** The ticket didn't say what becomes of those. Such a surface has to keep its plate's radius, and scaling has to multiply every radius, so the dialog asks you to release them first.
 
+### Reading tables
+
+- **A glass's index** is under a heading that starts with "Index", or else "Refractive", or else "nd", in capitals or not.
+- **A tolerance never gives a length or an index,** in a prescription or a plate list. That's any heading with "tol", "±" or "+/-" in it. A table that then lacks a column that it needs is refused.
+
 ### What's proved
 
 The claims are in site/src/rules, and `stet prove` checks them. Three gaps are common to all of them:
@@ -108,7 +113,7 @@ slow_optics.tests is a model that shares no optics with the page. The generated 
 - **If another tab changes the job just before a click,** the page won't hold radii that it hasn't shown, or accept an offer at a count that it hasn't shown. It says so, and shows the new ones. Nor will it accept a set, and it clears the list. Nor will it scale a lens that it hasn't shown.
 - **Pasting a prescription** replaces the surfaces and their plates. It keeps the earlier design's beam, field angle, pupil and limits, and the editor then says so until it's closed.
 - **A new plate** is ordered in whole millimetres across, unless that's wider than its sphere. Flats need none. A lens has up to 40 spherical surfaces.
-- **A table with headings** is split as its headings are, though a line may have tabs or spaces instead. A line with too many cells is refused, and so is one that's split at spaces and has too few. Of several headings that start alike, the plainest one in mm is taken. A length whose heading names inches, cm, m or µm is refused.
+- **A table with headings** is split as its headings are, though a line may have tabs or spaces instead. A line with too many cells is refused, and so is one that's split at spaces and has too few. If the headings are split at spaces, words that have no cell below them go with the last one that has. Of several headings that start alike, the plainest one in mm is taken. A length whose heading names inches, cm, m or µm is refused.
 - **An element** is as wide as its wider face. A narrower hollow face ends in a flat ring, and a bulging one runs to the rim. A cemented face runs to the rim of the element that it bulges from.
 - **If an accepted plate is taken off the rack,** its surface keeps that radius and the plate has to be made.
 

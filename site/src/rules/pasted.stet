@@ -93,14 +93,45 @@ pub fn Line.misalignment(self) -> Text {
 // A cell that's past the end of its line is empty.
 pub fn Line.cell(self, column: Int?) -> Str { @cells.get(column else return "") else "" }
 
-// The cell that starts with a lower-case word, if this line is a row of headings. Of several it's
-// the plainest, so "Radius (mm)" wins over "Radius (in)" and "Radius tolerance".
-pub fn Line.column(self, word: Str) -> Int? {
-  named =
-    List.filled_by(@cells.size, at => at).filter(at => @cells[at].lower_ascii().starts_with(word))
-  named.min_by(at => {
+// Whether this could be a row of headings. It is even if it has only a radius's tolerance, so that
+// such a table isn't read by position.
+pub fn Line.names_radius(self) -> Bool {
+  @cells.any(cell => {
+    lower = cell.lower_ascii()
+    lower.starts_with("radius") or (lower.contains("radius") and is_tolerance(cell))
+  })
+}
+
+// This row of headings, as it stands over these lines. Spaces also part the words of one heading,
+// as in "Radius tolerance", so words that have no cell below them go with the last one that has.
+pub fn Line.over(self, below: [Line]) -> Line {
+  if separator_in(@text) != ' ' { return self }
+  width = below.map(line => (line.under(self) else self).cells.size).max() else return self
+  if not (0 < width < @cells.size) { return self }
+  Line { ..self, cells: @cells[..width - 1] + [@cells[width - 1..].join(" ")] }
+}
+
+// The column whose heading starts with a lower-case word.
+pub fn Line.column(self, word: Str) -> Int? { @plainest(@starting_with(word)) }
+
+// The same, for a column that gives a length or an index, which a tolerance never does.
+pub fn Line.figure_column(self, word: Str) -> Int? {
+  @plainest(@starting_with(word).filter(at => not is_tolerance(@cells[at])))
+}
+
+fn Line.starting_with(self, word: Str) -> List<Int> {
+  List.filled_by(@cells.size, at => at).filter(at => @cells[at].lower_ascii().starts_with(word))
+}
+
+// "Radius (mm)" wins over "Radius (in)" and "Radius as measured".
+fn Line.plainest(self, columns: [Int]) -> Int? {
+  columns.min_by(at => {
     (is_in_other_unit(@cells[at]), terms(@cells[at]).count(term => not units.has(term)))
   })
+}
+
+pub fn is_tolerance(heading: Str) -> Bool {
+  heading.lower_ascii().contains("tol") or heading.contains("±") or heading.contains("+/-")
 }
 
 // What's wrong, if one of these headings is of a length that isn't in millimetres.

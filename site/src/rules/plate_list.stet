@@ -27,16 +27,28 @@ pub fn write(plates: [Plate]) -> Text {
 // The plates come out in order of radius.
 pub fn read(text: Str) -> Reading {
   lines = pasted.lines(text)
-  if lines.first() is some(headings) and columns_named_in(headings) is some(columns) {
-    if headings.unit_problem([columns.radius]) is some(problem) {
-      return Reading { problems: [problem] }
-    }
-
-    entries = lines[1..].map(line => headed_entry(line, headings, columns))
-    return Reading { ..reading_of(entries), ignored: other_headings(headings, columns) }
+  if lines.first() is some(first) and is_headings(first) {
+    return read_headed(first.over(lines[1..]), lines[1..])
   }
 
   reading_of(lines.map(plain_entry))
+}
+
+fn is_headings(line: Line) -> Bool {
+  line.names_radius() and line.cells.all(cell => pasted.number(cell) is none)
+}
+
+fn read_headed(headings: Line, lines: [Line]) -> Reading {
+  columns = columns_named_in(headings) else return Reading {
+    problems: ["Line {headings.number}: the headings need Radius. A tolerance doesn’t count."],
+  }
+
+  if headings.unit_problem([columns.radius]) is some(problem) {
+    return Reading { problems: [problem] }
+  }
+
+  entries = lines.map(line => headed_entry(line, headings, columns))
+  Reading { ..reading_of(entries), ignored: other_headings(headings, columns) }
 }
 
 fn headed_entry(line: Line, headings: Line, columns: Columns) -> Entry {
@@ -75,8 +87,7 @@ fn reading_of(entries: [Entry]) -> Reading {
 }
 
 fn columns_named_in(line: Line) -> Columns? {
-  if line.cells.any(cell => pasted.number(cell) is not none) { return none }
-  radius = try line.column("radius")
+  radius = try line.figure_column("radius")
   other = if radius == 0 { 1 } else { 0 }
   Columns { name: line.column("name") else line.column("plate") else other, radius }
 }

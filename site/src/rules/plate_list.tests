@@ -89,6 +89,17 @@ test "the radius comes from the column that has it in millimetres" {
     == Reading { problems: ["Line 1: lengths have to be in mm, and “Radius (in)” isn’t."] }
 }
 
+test "the words of one heading aren't taken for several headings" {
+  expect plates_in("Radius of curvature\n25.4") == ["25.400=25.400"]
+  expect plates_in("Name Radius Tolerance\nA1 25.4 0.01") == ["A1=25.400"]
+  expect read(each("Radius tolerance\n0.01", "Name Radius tolerance\nA1\t0.01"))
+    == Reading { problems: ["Line 1: the headings need Radius. A tolerance doesn’t count."] }
+}
+
+test "a name's heading may have tol in it" {
+  expect plates_in("Radius,Side,Plate (Bristol)\n25.4,CX,A1") == ["A1=25.400"]
+}
+
 test "a comma that may mark thousands is refused beside a decimal point" {
   reading = read("Name,Radius\nA1,914.4\nA2,\"1,250\"")
   expect reading.plates.map(plate => plate.name) == ["A1"]

@@ -44,7 +44,8 @@ pub fn read(text: Str) -> List<Row> {
 }
 
 fn entries_of(lines: [Line]) -> List<Entry> {
-  if lines.first() is some(headings) and headings.column("radius") is not none {
+  if lines.first() is some(first) and first.names_radius() {
+    headings = first.over(lines[1..])
     columns = columns_named_in(headings)
     return lines[1..].map(line => {
       aligned = line.under(headings) else fail Mistake { message: line.misalignment() }
@@ -57,11 +58,17 @@ fn entries_of(lines: [Line]) -> List<Entry> {
 }
 
 fn columns_named_in(line: Line) -> Columns {
-  semi = line.cells.find_where(cell => cell.lower_ascii().contains("semi"))
-  (glass, index) = (line.column("glass") else line.column("material"), line.column("index"))
-  if line.column("radius") is some(radius)
-      and line.column("thick") is some(thickness)
-      and (line.column("diam") else semi) is some(diameter)
+  semi = line.cells.find_where(cell => {
+    cell.lower_ascii().contains("semi") and not pasted.is_tolerance(cell)
+  })
+
+  // A glass may be given as its index, so that can't come from a tolerance either.
+  glass = line.figure_column("glass") else line.figure_column("material")
+  index =
+    line.figure_column("index") else line.figure_column("refractive") else line.figure_column("nd")
+  if line.figure_column("radius") is some(radius)
+      and line.figure_column("thick") is some(thickness)
+      and (line.figure_column("diam") else semi) is some(diameter)
       and (glass else index) is not none {
     if line.unit_problem([radius, thickness, diameter]) is some(message) {
       fail Mistake { message }
@@ -70,7 +77,9 @@ fn columns_named_in(line: Line) -> Columns {
     return Columns { radius, thickness, glass, index, diameter, is_semi: diameter == semi }
   }
 
-  fail Mistake { message: "The headings need Radius, Thickness, Glass or Index, and Diameter." }
+  fail Mistake {
+    message: "The headings need Radius, Thickness, Glass or Index, and Diameter. A tolerance doesn’t count.",
+  }
 }
 
 fn refuse_asphere(line: Line, headings: Line) {
