@@ -51,6 +51,7 @@ The job is saved in the browser. Escape and a reload ask before they discard wha
 
 - **A glass's index** is under a heading that starts with "Index", or else "Refractive", or else "nd", in capitals or not.
 - **A tolerance never gives a length or an index,** in a prescription or a plate list. That's any heading with "tol", "±" or "+/-" in it. A table that then lacks a column that it needs is refused.
+- **No headed column is left out unsaid.** After a prescription is pasted, the editor names each one that gave no length, glass or index, until it's closed or another is pasted. The plates' editor names those besides the name and the radius.
 
 ### What's proved
 

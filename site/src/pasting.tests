@@ -96,3 +96,33 @@ test "a plate's tolerance isn't its radius" {
   tab.click("Save 1 plate")
   expect tab.texts(css(".rack li")) == ["A1 25.400"]
 }
+
+test "the editor names the columns that a prescription didn't use, until it's closed" {
+  tab = pasted_tab(with_tolerances)
+  tab.type("Name", "Achromat")
+  expect tab.texts(css(".ignored"))
+    == ["The columns Radius tolerance and Diameter tolerance are ignored."]
+  tab.click("Save design")
+  tab.click("Edit design")
+  expect tab.count(css(".ignored")) == 0
+}
+
+const two_diameters: List<Str> = [
+  "Surf,Radius,Thickness,Glass,Clear Semi-Dia,Mech Semi-Dia",
+  "1,62.8,4,N-BK7,11,14",
+  "2,-45.7,2.5,SF5,11,14",
+  "3,-128.2,,air,11,14",
+]
+
+test "of two semi-diameters the first is read, and the other is named" {
+  tab = pasted_tab(two_diameters)
+  expect tab.texts(css(".ignored")) == ["The columns Surf and Mech Semi-Dia are ignored."]
+  tab.click("Save design")
+  expect revised(tab)[0] == "1 62.800 4.000 N-BK7 1.51680 22.000 1.686 to make"
+}
+
+test "the columns that are named are those of the last prescription" {
+  tab = pasted_tab(two_diameters)
+  paste(tab, cemented_triplet)
+  expect tab.count(css(".ignored")) == 0
+}

@@ -130,6 +130,16 @@ fn Line.plainest(self, columns: [Int]) -> Int? {
   })
 }
 
+// The headings that are left when these columns have been read.
+pub fn Line.headings_besides(self, columns: [Int?]) -> List<Text> {
+  var others = List<Text>()
+  for at, heading in @cells {
+    if not columns.has(at) and not heading.is_empty() { others.push(heading) }
+  }
+
+  others
+}
+
 pub fn is_tolerance(heading: Str) -> Bool {
   heading.lower_ascii().contains("tol") or heading.contains("±") or heading.contains("+/-")
 }

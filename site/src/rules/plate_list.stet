@@ -48,7 +48,10 @@ fn read_headed(headings: Line, lines: [Line]) -> Reading {
   }
 
   entries = lines.map(line => headed_entry(line, headings, columns))
-  Reading { ..reading_of(entries), ignored: other_headings(headings, columns) }
+  Reading {
+    ..reading_of(entries),
+    ignored: headings.headings_besides([columns.name, columns.radius]),
+  }
 }
 
 fn headed_entry(line: Line, headings: Line, columns: Columns) -> Entry {
@@ -90,17 +93,6 @@ fn columns_named_in(line: Line) -> Columns? {
   radius = try line.figure_column("radius")
   other = if radius == 0 { 1 } else { 0 }
   Columns { name: line.column("name") else line.column("plate") else other, radius }
-}
-
-fn other_headings(headings: Line, columns: Columns) -> List<Text> {
-  var others = List<Text>()
-  for at, heading in headings.cells {
-    if at != columns.radius and at != columns.name and not heading.is_empty() {
-      others.push(heading)
-    }
-  }
-
-  others
 }
 
 // Without headings, it would be a guess which of several numbers is the radius.

@@ -4,6 +4,9 @@ import ./draft { Mistake, Row }
 import ./glasses
 import ./pasted { Line }
 
+// `ignored` has the headings of the columns that gave no length, glass or index.
+pub data Reading { rows: List<Row>, ignored: List<Text> }
+
 data Columns {
   radius: Int,
   thickness: Int,
@@ -17,8 +20,35 @@ data Columns {
 data Entry { line: Line, columns: Columns }
 
 // Fails with a Mistake.
-pub fn read(text: Str) -> List<Row> {
-  entries = entries_of(pasted.lines(text))
+pub fn read(text: Str) -> Reading {
+  lines = pasted.lines(text)
+  if lines.first() is some(first) and first.names_radius() {
+    return read_headed(first.over(lines[1..]), lines[1..])
+  }
+
+  entries = lines.map(line => Entry { line, columns: plain_columns(line) })
+  Reading { rows: rows_of(entries), ignored: [] }
+}
+
+fn read_headed(headings: Line, lines: [Line]) -> Reading {
+  columns = columns_named_in(headings)
+  entries = lines.map(line => {
+    aligned = line.under(headings) else fail Mistake { message: line.misalignment() }
+    refuse_asphere(aligned, headings)
+    Entry { line: aligned, columns }
+  })
+
+  used: List<Int?> = [
+    columns.radius,
+    columns.thickness,
+    columns.glass,
+    columns.index,
+    columns.diameter,
+  ]
+  Reading { rows: rows_of(entries), ignored: headings.headings_besides(used) }
+}
+
+fn rows_of(entries: [Entry]) -> List<Row> {
   refuse_thousands(entries)
   var rows = List<Row>()
   for entry in entries {
@@ -41,20 +71,6 @@ pub fn read(text: Str) -> List<Row> {
   }
 
   rows
-}
-
-fn entries_of(lines: [Line]) -> List<Entry> {
-  if lines.first() is some(first) and first.names_radius() {
-    headings = first.over(lines[1..])
-    columns = columns_named_in(headings)
-    return lines[1..].map(line => {
-      aligned = line.under(headings) else fail Mistake { message: line.misalignment() }
-      refuse_asphere(aligned, headings)
-      Entry { line: aligned, columns }
-    })
-  }
-
-  lines.map(line => Entry { line, columns: plain_columns(line) })
 }
 
 fn columns_named_in(line: Line) -> Columns {

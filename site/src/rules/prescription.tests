@@ -4,7 +4,7 @@ import ./samples
 import ./sheet
 
 fn summary(text: Str) -> List<Text> {
-  read(text).map(row => "{row.radius}|{row.thickness}|{row.glass}|{row.diameter}")
+  read(text).rows.map(row => "{row.radius}|{row.thickness}|{row.glass}|{row.diameter}")
 }
 
 test "without headings, a line is a radius, a thickness, a glass and a diameter" {
@@ -31,7 +31,7 @@ test "a design program's table loses its object, stop and image, and keeps its s
 test "a downloaded design can be read back in" {
   warning = each(none, some(Text("OUT OF LIMITS. Edge 1–2 is 1.2 mm, under the 1.450 mm limit.")))
   for sample in samples.designs {
-    rows = read(sheet.to_csv(sample.surfaces, samples.plates, warning))
+    rows = read(sheet.to_csv(sample.surfaces, samples.plates, warning)).rows
     expect Draft { ..Draft.of(Fitting(sample)), rows }.read().design == sample
   }
 }

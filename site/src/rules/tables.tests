@@ -86,7 +86,7 @@ test "a prescription is read with its true figures, or refused if it isn't clear
       ])
     }
 
-    found = prescription.read(style.write(rows, edit rng)) catch _ {
+    found = prescription.read(style.write(rows, edit rng)).rows catch _ {
       expect not style.is_clear(rows)
       continue
     }
@@ -131,7 +131,7 @@ test "a length comes from its own column in millimetres, whatever is beside it" 
 
   text = style.write(rows, edit rng)
   expect plate_list.read(text).plates.map(plate => plate.radius) == [50, 50]
-  expect prescription.read(text).map(row => "{row.radius} {row.thickness} {row.diameter}")
+  expect prescription.read(text).rows.map(row => "{row.radius} {row.thickness} {row.diameter}")
     == ["50 4 25", "50 4 25"]
 }
 
@@ -197,9 +197,7 @@ test "a plate has its true radius, whatever tolerances there are, or the list is
   }
 }
 
-test "a prescription has its true figures, whatever tolerances there are, or is refused" (
-  seed: u32,
-) {
+test "a prescription has its true figures and names its other columns, or is refused" (seed: u32) {
   var rng = random.new(seed)
   lengths: List<(List<Text>, Text)> = [
     (radius_headings, "50"),
@@ -238,8 +236,14 @@ test "a prescription has its true figures, whatever tolerances there are, or is 
     }
 
     expect is_complete
-    expect found.map(row => "{row.radius} {row.thickness} {row.diameter}") == ["50 4 25", "50 4 25"]
-    expect glasses.read(found[0].glass)?.index == glasses.read(glass else "")?.index
+    expect found.rows.map(row => "{row.radius} {row.thickness} {row.diameter}")
+      == ["50 4 25", "50 4 25"]
+    expect glasses.read(found.rows[0].glass)?.index == glasses.read(glass else "")?.index
+
+    diameter = if given.has("25") { "25" } else { "12.5" }
+    used: List<Text> = ["50", "4", diameter, "F2", glass else ""]
+    unused = columns.filter(column => not used.has(column[1])).map(column => column[0])
+    expect found.ignored.sorted() == unused.sorted()
   }
 }
 
@@ -283,7 +287,7 @@ test "a prescription loads just when all of it is spherical, or names the line t
     }
 
     if not style.is_clear(rows) { continue }
-    expect prescription.read(style.write(rows, edit rng)).size == rows.size - 1
+    expect prescription.read(style.write(rows, edit rng)).rows.size == rows.size - 1
 
     (row, column) = (1 + rng.below(rows.size - 1), rng.below(shapes.size))
     rows[row][5 + column] = pick(edit rng, shapes[column].aspheres)
@@ -363,7 +367,7 @@ test "a prescription is refused just when a length's comma may mark thousands" (
     if doubts(lines).find(true) is some(at) {
       expect refusal(text).starts_with("Line {at + 2}: ")
     } else {
-      expect prescription.read(text).map(row => pasted.length(row.radius))
+      expect prescription.read(text).rows.map(row => pasted.length(row.radius))
         == lines.map(line => some(line[0].length))
     }
   }

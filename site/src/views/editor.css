@@ -5,7 +5,7 @@
 .settings > :first-child { grid-column: span 3 }
 .settings input { width: 100%; min-width: 0 }
 
-/* The verdict and the reminder stay in view while a long lens is scrolled. */
+/* The verdict and the warnings stay in view while a long lens is scrolled. */
 footer {
   position: sticky;
   bottom: 0;
@@ -15,7 +15,7 @@ footer {
   border-top: 1px solid var(--border);
 }
 
-.reminder { flex: 1 1 100%; margin: 0 }
+footer .alert { flex: 1 1 100%; margin: 0 }
 .verdict { flex: 1 1 22rem; display: flex; gap: 0.875rem; align-items: center }
 .verdict p { margin: 0; max-height: 5.5rem; overflow-y: auto; font-size: 0.875rem }
 .preview { flex: none; width: 16rem; aspect-ratio: 800 / 280; border-radius: var(--radius); background: var(--muted) }

@@ -2,9 +2,10 @@
 import icons { Icon }
 import ../bench
 import ../rules/design
-import ../rules/draft { Draft, Mistake, Row }
+import ../rules/draft { Draft, Mistake }
 import ../rules/fitting { Fitting }
 import ../rules/limits
+import ../rules/prescription
 import ./drawing { Drawing }
 import ./editor_rows { SurfaceRows }
 import ./importer { Importer }
@@ -22,6 +23,7 @@ pub view DesignEditor(on.close) {
   var edited = Draft.of(bench.current)
   var is_pasting = false
   var has_pasted = false
+  var ignored = List<Text>()
   live reading = reading_of(@edited)
   live mistake: Mistake? = if @reading is :mistake(found) { found } else { none }
 
@@ -31,7 +33,9 @@ pub view DesignEditor(on.close) {
     on.close()
   }
 
-  fn use_pasted(rows: List<Row>) { (@edited.rows, @has_pasted) = (rows, true) }
+  fn use_pasted(table: prescription.Reading) {
+    (@edited.rows, @ignored, @has_pasted) = (table.rows, table.ignored, true)
+  }
 
   <TypingDialog
     has_changes={@edited != Draft.of(@opened_on)}
@@ -70,6 +74,9 @@ pub view DesignEditor(on.close) {
             "The beam, field angle, pupil and limits are still the earlier design’s, unless you’ve changed them. Check them for this lens."
           </p>
         }
+        if not @ignored.is_empty() {
+          <p class="alert warning ignored" role="alert">{words.ignored_columns(@ignored)}</p>
+        }
         <Verdict reading={@reading}/>
         <button type="button" on.click={on.close()}>"Cancel"</button>
         <button class="primary" disabled={@mistake is not none}>"Save design"</button>
@@ -77,7 +84,7 @@ pub view DesignEditor(on.close) {
     </form>
   </TypingDialog>
   if @is_pasting {
-    <Importer on.rows={use_pasted(value)} on.close={@is_pasting = false}/>
+    <Importer on.read={use_pasted(value)} on.close={@is_pasting = false}/>
   }
 }
 

@@ -1,20 +1,19 @@
 // The dialog that replaces a draft's surfaces with a pasted table.
-import ../rules/draft { Mistake, Row }
-import ../rules/prescription
+import ../rules/prescription { Reading }
 import ./paste_box { PasteBox, Problems }
 import ./typing_dialog { TypingDialog }
 
-pub view Importer(on.rows: List<Row>, on.close) {
+pub view Importer(on.read: Reading, on.close) {
   var text = ""
   var problems = List<Text>()
 
   fn use_table() {
-    rows = prescription.read(@text) catch mistake {
+    reading = prescription.read(@text) catch mistake {
       @problems = [mistake.message]
       return
     }
 
-    on.rows(rows)
+    on.read(reading)
     on.close()
   }
 

@@ -82,14 +82,8 @@ view PlateEditor(on.close) {
 view IgnoredColumns(headings: [Text]) {
   if headings.is_empty() { return }
 
-  names = words.series(headings)
-
   <p class="alert warning ignored">
-    if headings.size == 1 {
-      "The column {names} is ignored. "
-    } else {
-      "The columns {names} are ignored. "
-    }
+    "{words.ignored_columns(headings)} "
     "Every plate is taken as a convex and concave pair that’s wide enough for any surface."
   </p>
 }

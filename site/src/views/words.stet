@@ -12,6 +12,11 @@ pub fn series(names: [Text]) -> Text {
   "{names[..names.size - 1].join(", ")} and {names[names.size - 1]}"
 }
 
+pub fn ignored_columns(headings: [Text]) -> Text {
+  names = series(headings)
+  if headings.size == 1 { "The column {names} is ignored." } else { "The columns {names} are ignored." }
+}
+
 pub fn surfaces(positions: [Int]) -> Text {
   if positions.size == 1 { "Surface {numbers(positions)}" } else { "Surfaces {numbers(positions)}" }
 }
