@@ -126,3 +126,14 @@ test "the columns that are named are those of the last prescription" {
   paste(tab, cemented_triplet)
   expect tab.count(css(".ignored")) == 0
 }
+
+test "a plate's radius isn't cut at its comma, and the editor says how to write it" {
+  tab = listed_tab("A1 12.7\nD10 1,219.2")
+  expect problems(tab) == [
+    "Line 2: the comma in “D10 1,219.2” may be inside a number. Put a semicolon after the name, and no comma in the radius, as in “A7;1219.2”.",
+  ]
+  expect tab.is_disabled("Save 1 plate")
+  tab.type(css("textarea"), "A1 12.7\nD10;1219.2")
+  tab.click("Save 2 plates")
+  expect tab.texts(css(".rack li")) == ["A1 12.700", "D10 1219.200"]
+}

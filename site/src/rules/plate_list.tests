@@ -28,6 +28,23 @@ test "a line that could be misread is refused" {
   expect reading.problems is [problem] and problem.starts_with("Line 3: ")
 }
 
+test "a line whose name would end inside a number is refused" {
+  line = each("D10 1,219.2", "1,219.2", "A7 R19,05", "A7 −19,05", "A7\u{a0}19,05", "41,127.0")
+  reading = read("A1 12.7\n{line}")
+  expect reading.plates.map(plate => plate.name) == ["A1"]
+  expect reading.problems is [problem] and problem.starts_with("Line 2: ")
+}
+
+test plates_in {
+  "A7,19.05"              => ["A7=19.050"]
+  "C1,127"                => ["C1=127.000"]
+  "D1,127.0"              => ["D1=127.000"]
+  "7,60.5"                => ["7=60.500"]
+  "Plate 7,20.32"         => ["Plate 7=20.320"]
+  "B;20,5"                => ["B=20.500"]
+  "Name,Radius\n41,127.0" => ["41=127.000"]
+}
+
 test "the list that's written reads back the same" {
   expect read(write(samples.plates)) == Reading { plates: samples.plates }
 }
