@@ -70,6 +70,40 @@ test "a plate list is read with its true radii, or refused if it isn't clear" (s
   }
 }
 
+const spaces: List<Text> = [" ", "  ", "\u{a0}", "\u{2009}", "\u{202f}", "\u{3000}", "\u{200b}"]
+
+test "a radius with a comma in it is never cut there, whatever stands before it" (seed: u32) {
+  var rng = random.new(seed)
+  for _ in 0..20 {
+    radius = random_lenses.length(edit rng, 5.0, 9000.0)
+    spelled = pick(edit rng, ["{radius}", "{radius}".without_trailing_zeros()])
+    typed = if radius < 1000 { spelled.replace(".", ",") } else { spelled.with_commas() }
+
+    // With no name, "R19,05" can't be told from a plate called R19.
+    name = pick(edit rng, ["", "A7", "7", "Old one", "Ø2"])
+    mark = pick(edit rng, ["", "-", "+", "−", "–", if name.is_empty() { "" } else { "R" }])
+    reading = plate_list.read("{name}{pick(edit rng, spaces)}{mark}{typed}")
+    expect reading.plates.all(plate => plate.radius == radius)
+    expect reading.plates.size + reading.problems.size == 1
+  }
+}
+
+test "a comma after a name is read wherever it can't be inside a number" (seed: u32) {
+  var rng = random.new(seed)
+  for _ in 0..20 {
+    radius = random_lenses.length(edit rng, 5.0, 9000.0)
+    typed = pick(edit rng, ["{radius}", "{radius.to_int(:half_up)}"])
+
+    var starts: List<Text> = ["C1,", "Ø2,", "k-12,", "Old one,", "A 7, ", `"A 7",`]
+
+    // No number has both a comma and a point, unless there are three digits between them.
+    if typed.has('.') and not (100 <= radius < 1000) { starts += ["7,", "Plate 7,"] }
+    start = pick(edit rng, starts)
+    expect plate_list.read("{start}{typed}").plates.map(plate => some(Mm(plate.radius)))
+      == [pasted.length(typed)]
+  }
+}
+
 test "a prescription is read with its true figures, or refused if it isn't clear" (seed: u32) {
   var rng = random.new(seed)
   for _ in 0..20 {
