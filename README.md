@@ -52,6 +52,7 @@ The job is saved in the browser. Escape and a reload ask before they discard wha
 - **A glass's index** is under a heading that starts with "Index", or else "Refractive", or else "nd", in capitals or not.
 - **A tolerance never gives a length or an index,** in a prescription or a plate list. That's any heading with "tol", "±" or "+/-" in it. A table that then lacks a column that it needs is refused.
 - **No headed column is left out unsaid.** After a prescription is pasted, the editor names each one that gave no length, glass or index, until it's closed or another is pasted. The plates' editor names those besides the name and the radius.
+- **A plate's radius isn't cut at its comma.** Without headings, a line is refused if the comma that would end its name could be inside a number. That's when a digit is just before it, and after it come only digits, or exactly three digits and a point, as in `A7 19,05` and `D10 1,219.2`. The exception is a name that's one word and starts with a letter, as in `C1,127`. Any kind of space parts words. The editor gives the line, and says how to write it.
 
 ### What's proved
 

@@ -1,5 +1,6 @@
 // The shop's plates as text, with a line for each.
 import csv
+import unicode
 import ./design { PlateRadius }
 import ./pasted { Line }
 import ./rack { Plate, Rack }
@@ -59,10 +60,16 @@ fn headed_entry(line: Line, headings: Line, columns: Columns) -> Entry {
   entry_of(aligned, columns)
 }
 
+// Without headings, it would be a guess which of several numbers is the radius.
 fn plain_entry(line: Line) -> Entry {
-  columns = plain_columns(line)
-    else return :unclear("Line {line.number}: give a name and one radius, as in “A7 19.05”.")
-  entry_of(line, columns)
+  match line.cells.size {
+    1 => entry_of(line, Columns { name: none, radius: 0 })
+    2 if may_be_cut_in_number(line) => :unclear(
+      "Line {line.number}: the comma in “{line.text.trim()}” may be inside a number. Put a semicolon after the name, and no comma in the radius, as in “A7;1219.2”."
+    )
+    2 => entry_of(line, Columns { name: 0, radius: 1 })
+    else => :unclear("Line {line.number}: give a name and one radius, as in “A7 19.05”.")
+  }
 }
 
 fn entry_of(line: Line, columns: Columns) -> Entry {
@@ -95,22 +102,21 @@ fn columns_named_in(line: Line) -> Columns? {
   Columns { name: line.column("name") else line.column("plate") else other, radius }
 }
 
-// Without headings, it would be a guess which of several numbers is the radius.
-fn plain_columns(line: Line) -> Columns? {
-  match line.cells.size {
-    1 => Columns { name: none, radius: 0 }
-    2 if not may_have_decimal_comma(line) => Columns { name: 0, radius: 1 }
-    else => none
-  }
+// "19,05" could be one radius, or plate 19 with a radius of 5, and "D10 1,219.2" is as unclear.
+fn may_be_cut_in_number(line: Line) -> Bool {
+  (name, radius) = (line.cells[0], line.cells[1])
+  (whole, fraction) = radius.cut('.')
+  line.text.trim() == "{name},{radius}"
+    and name.bytes.last() is some('0'..='9')
+    and whole.bytes.all(byte => byte.is_digit())
+    and (if fraction is none { whole.size > 0 } else { whole.size == 3 })
+    and not is_plain_name(name)
 }
 
-// "19,05" could be one radius, or plate 19 with a radius of 5.
-fn may_have_decimal_comma(line: Line) -> Bool {
-  (before, after) = (line.cells[0], line.cells[1])
-  last_word = before.split(' ').list().last() else ""
-  line.text.trim() == "{before},{after}"
-    and last_word.to_int() is not none
-    and after.to_int() is not none
+// A name such as "C1" is one word that starts with a letter, so it's not the start of a radius.
+fn is_plain_name(name: Str) -> Bool {
+  // Unicode doesn't count the space that has no width among its spaces.
+  unicode.words(name.replace("\u{200b}", " ")) is [word] and unicode.is_letter(word.char_list()[0])
 }
 
 // A plate comes as a convex and concave pair, so the sign of its radius is dropped.
