@@ -106,6 +106,25 @@ test "the radius comes from the column that has it in millimetres" {
     == Reading { problems: ["Line 1: lengths have to be in mm, and “Radius (in)” isn’t."] }
 }
 
+test "a radius whose heading names millimetres is read, however they're spelled" {
+  heading = each("Radius in millimetres", "Radius (millimeters)", "Radius [mm]")
+  expect plates_in("Name,{heading},Weight (g)\nA,25.4,80") == ["A=25.400"]
+}
+
+test "a radius in any other unit is refused, with its heading" {
+  heading = each(
+    "Radius (centimetres)",
+    "Radius in meters",
+    "Radius microns",
+    "Radius (ins)",
+    "Radius (\u{2033})",
+    "Radius ”",
+    "Radius [ft]",
+  )
+  expect read("Name,{heading}\nA,25.4")
+    == Reading { problems: ["Line 1: lengths have to be in mm, and “{heading}” isn’t."] }
+}
+
 test "the words of one heading aren't taken for several headings" {
   expect plates_in("Radius of curvature\n25.4") == ["25.400=25.400"]
   expect plates_in("Name Radius Tolerance\nA1 25.4 0.01") == ["A1=25.400"]

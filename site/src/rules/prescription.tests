@@ -56,6 +56,20 @@ test "a table in inches is refused" {
   }
 }
 
+test "a thickness in centimetres is refused, with its heading" {
+  expect read(
+    "Radius,Thickness (centimetres),Glass,Diameter\n50,0.4,F2,25\n-50,,,25"
+  ) fails Mistake {
+    message: "Line 1: lengths have to be in mm, and “Thickness (centimetres)” isn’t.",
+    ..,
+  }
+}
+
+test "an index's heading may have anything in brackets" {
+  expect summary("Radius,Thickness,Index (d),Index F,Diameter\n50,4,1.5,1.6,25\n-50,,,,25")[0]
+    == "50|4|Glass 1.50000|25"
+}
+
 test "a comma that may mark thousands is refused beside a decimal point" {
   expect read("50.8;5;N-BK7;25\n-1,250;0;air;25") fails Mistake {
     message: "Line 2: the comma in “-1,250” may mark thousands, since another length has a decimal point. Leave it out, or make it a point.",
