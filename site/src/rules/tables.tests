@@ -135,18 +135,42 @@ test "a prescription is read with its true figures, or refused if it isn't clear
   }
 }
 
-const millimetres: List<Text> = ["", " (mm)", " [MM]", " mm", " in mm"]
+const millimetres: List<Text> = ["mm", "millimetre", "millimetres", "millimeter", "millimeters"]
 
-const other_units: List<Text> = [
-  " (in)",
-  " [inch]",
-  " inches",
-  " in",
-  " (cm)",
-  " m",
-  " (µm)",
-  `(")`,
-]
+const other_units: List<Text> = inches + centimetres + metres + microns + micrometres
+const inches: List<Text> = ["in", "ins", "inch", "inches", `"`, "\u{2033}", "”", "''"]
+const centimetres: List<Text> = ["cm", "centimetre", "centimetres", "centimeter", "centimeters"]
+const metres: List<Text> = ["m", "metre", "metres", "meter", "meters"]
+const microns: List<Text> = ["µm", "\u{3bc}m", "um", "µ", "micron", "microns"]
+const micrometres: List<Text> = ["micrometre", "micrometres", "micrometer", "micrometers"]
+
+// These end a heading with its unit.
+fn in_brackets(edit rng: Rng, unit: Str) -> Text {
+  pick(edit rng, [
+    " ({unit})",
+    "({unit})",
+    " [{unit}]",
+    " \{{unit}}",
+    " ( {unit} )",
+    " (in {unit})",
+  ])
+}
+
+fn in_any_of(edit rng: Rng, units: [Text]) -> Text {
+  unit = in_any_case(edit rng, pick(edit rng, units))
+  pick(edit rng, [" {unit}", " in {unit}", "/{unit}", in_brackets(edit rng, unit)])
+}
+
+fn in_millimetres(edit rng: Rng) -> Text {
+  if rng.chance(0.2) { "" } else { in_any_of(edit rng, millimetres) }
+}
+
+// No list has every unit, so some are made up.
+fn in_other_unit(edit rng: Rng) -> Text {
+  if rng.chance(0.7) { return in_any_of(edit rng, other_units) }
+  letters: List<Text> = ["f", "t", "y", "d", "k", "Å", "寸", "'"]
+  in_brackets(edit rng, List.filled_by(1 + rng.below(3), _ => pick(edit rng, letters)).join(""))
+}
 
 test "a length comes from its own column in millimetres, whatever is beside it" (seed: u32) {
   var rng = random.new(seed)
@@ -154,12 +178,12 @@ test "a length comes from its own column in millimetres, whatever is beside it" 
   extra = if style.separator != ' ' and rng.chance(0.3) {
     pick(edit rng, [" tolerance", " error (mm)", " tol"])
   } else {
-    pick(edit rng, other_units)
+    in_other_unit(edit rng)
   }
 
   var rows: List<List<Text>> = [["Glass"], ["F2"], ["air"]]
   for (heading, length) in [("Radius", "50"), ("Thickness", "4"), ("Diameter", "25")] {
-    rows[0] += ["{heading}{pick(edit rng, millimetres)}", "{heading}{extra}"]
+    rows[0] += ["{heading}{in_millimetres(edit rng)}", "{heading}{extra}"]
     for at in 1..=2 { rows[at] += [length, "1"] }
   }
 
@@ -177,10 +201,17 @@ test "a length that's given only in another unit is refused" (seed: u32) {
     ["2", "1", "1", "air"],
   ]
   column = rng.below(3)
-  rows[0][column].add(pick(edit rng, other_units))
+  rows[0][column].add(in_other_unit(edit rng))
   text = any_style(edit rng).write(rows, edit rng)
   expect prescription.read(text) fails _
   expect plate_list.read(text).plates.is_empty() == (column == 0)
+}
+
+test "a list of radii alone is read just when its heading is in millimetres" (seed: u32) {
+  var rng = random.new(seed)
+  heading = pick(edit rng, radius_headings[..2])
+  expect plate_list.read("{heading}{in_millimetres(edit rng)}\n25.4").plates.size == 1
+  expect plate_list.read("{heading}{in_other_unit(edit rng)}\n25.4").plates == []
 }
 
 // A column of a made-up table is its heading and then its cells.
