@@ -53,6 +53,7 @@ The job is saved in the browser. Escape and a reload ask before they discard wha
 - **A tolerance never gives a length or an index,** in a prescription or a plate list. That's any heading with "tol", "±" or "+/-" in it. A table that then lacks a column that it needs is refused.
 - **No headed column is left out unsaid.** After a prescription is pasted, the editor names each one that gave no length, glass or index, until it's closed or another is pasted. The plates' editor names those besides the name and the radius.
 - **A plate's radius isn't cut at its comma.** Without headings, a line is refused if the comma that would end its name could be inside a number. That's when a digit is just before it, and after it come only digits, or exactly three digits and a point, as in `A7 19,05` and `D10 1,219.2`. The exception is a name that's one word and starts with a letter, as in `C1,127`. Any kind of space parts words. The editor gives the line, and says how to write it.
+- **Lengths have to be in mm,** in either kind of table. A length whose heading names mm, short or in either spelling, is in mm. Otherwise it's refused, with its heading, if that has anything in brackets or an inch mark, or names inches, cm, m or microns, short or in either spelling. An ignored column may have any unit.
 
 ### What's proved
 
@@ -115,7 +116,7 @@ slow_optics.tests is a model that shares no optics with the page. The generated 
 - **If another tab changes the job just before a click,** the page won't hold radii that it hasn't shown, or accept an offer at a count that it hasn't shown. It says so, and shows the new ones. Nor will it accept a set, and it clears the list. Nor will it scale a lens that it hasn't shown.
 - **Pasting a prescription** replaces the surfaces and their plates. It keeps the earlier design's beam, field angle, pupil and limits, and the editor then says so until it's closed.
 - **A new plate** is ordered in whole millimetres across, unless that's wider than its sphere. Flats need none. A lens has up to 40 spherical surfaces.
-- **A table with headings** is split as its headings are, though a line may have tabs or spaces instead. A line with too many cells is refused, and so is one that's split at spaces and has too few. If the headings are split at spaces, words that have no cell below them go with the last one that has. Of several headings that start alike, the plainest one in mm is taken. A length whose heading names inches, cm, m or µm is refused.
+- **A table with headings** is split as its headings are, though a line may have tabs or spaces instead. A line with too many cells is refused, and so is one that's split at spaces and has too few. If the headings are split at spaces, words that have no cell below them go with the last one that has. Of several headings that start alike, the plainest one in mm is taken.
 - **An element** is as wide as its wider face. A narrower hollow face ends in a flat ring, and a bulging one runs to the rim. A cemented face runs to the rim of the element that it bulges from.
 - **If an accepted plate is taken off the rack,** its surface keeps that radius and the plate has to be made.
 

@@ -2,8 +2,17 @@
 import csv
 import ./design { Mm }
 
-// The units that a heading may name.
-const units: List<Text> = ["mm", "in", "inch", "inches", "cm", "m", "um"]
+// The units that a heading may name, each of which may also end in an s.
+const millimetres: List<Text> = ["mm", "millimetre", "millimeter"]
+
+const other_units: List<Text> = [
+  "in", "inch", "inches", "cm", "centimetre", "centimeter", "m", "metre", "meter", "um", "micron",
+  "micrometre", "micrometer",
+]
+
+const inch_marks: List<Text> = [`"`, "\u{2033}", "”", "“", "''", "’’", "\u{2032}\u{2032}"]
+const opening_brackets: List<Text> = ["(", "[", "\{", "<", "\u{ff08}"]
+const closing_brackets: List<Text> = [")", "]", "}", ">", "\u{ff09}"]
 const not_letters = ascii_set_where(c => c is not 'a'..='z')
 const digits = ascii_set_where(c => c is '0'..='9')
 
@@ -50,8 +59,7 @@ fn cells_of(line: Str, separator: csv.Separator) -> List<Text> {
 fn words_of(line: Str) -> List<Text> {
   var cells = List<Text>()
   for word in line.words() {
-    is_unit = word.starts_with("(") or word.starts_with("[") or units.has(word.lower_ascii())
-    if is_unit and cells.size > 0 and number(cells[cells.size - 1]) is none {
+    if cells.last() is some(last) and continues(last, word) {
       cells[cells.size - 1].add(" {word}")
     } else {
       cells.push(word)
@@ -59,6 +67,14 @@ fn words_of(line: Str) -> List<Text> {
   }
 
   cells
+}
+
+fn continues(cell: Str, word: Str) -> Bool {
+  if number(cell) is not none or number(word) is not none { return false }
+  is_unit(spelled_plainly(word))
+    or inch_marks.has(word)
+    or opening_brackets.any(bracket => word.starts_with(bracket))
+    or opening_brackets.sum(bracket => cell.count(bracket)) > closing_brackets.sum(bracket => cell.count(bracket))
 }
 
 // This line with each cell under its own heading, or none if they don't line up. It's split as the
@@ -114,9 +130,17 @@ pub fn Line.over(self, below: [Line]) -> Line {
 // The column whose heading starts with a lower-case word.
 pub fn Line.column(self, word: Str) -> Int? { @plainest(@starting_with(word)) }
 
-// The same, for a column that gives a length or an index, which a tolerance never does.
-pub fn Line.figure_column(self, word: Str) -> Int? {
-  @plainest(@starting_with(word).filter(at => not is_tolerance(@cells[at])))
+// The same, for a column of indices or glasses, which a tolerance never is.
+pub fn Line.figure_column(self, word: Str) -> Int? { @plainest(@figure_columns(word)) }
+
+// The same, for a column of lengths. It's in millimetres if any of them is.
+pub fn Line.length_column(self, word: Str) -> Int? {
+  columns = @figure_columns(word)
+  @plainest(columns.filter(at => is_in_mm(@cells[at]))) else @plainest(columns)
+}
+
+fn Line.figure_columns(self, word: Str) -> List<Int> {
+  @starting_with(word).filter(at => not is_tolerance(@cells[at]))
 }
 
 fn Line.starting_with(self, word: Str) -> List<Int> {
@@ -126,7 +150,7 @@ fn Line.starting_with(self, word: Str) -> List<Int> {
 // "Radius (mm)" wins over "Radius (in)" and "Radius as measured".
 fn Line.plainest(self, columns: [Int]) -> Int? {
   columns.min_by(at => {
-    (is_in_other_unit(@cells[at]), terms(@cells[at]).count(term => not units.has(term)))
+    (names_other_unit(@cells[at]), terms(@cells[at]).count(term => not is_unit(term)))
   })
 }
 
@@ -146,18 +170,40 @@ pub fn is_tolerance(heading: Str) -> Bool {
 
 // What's wrong, if one of these headings is of a length that isn't in millimetres.
 pub fn Line.unit_problem(self, columns: [Int]) -> Text? {
-  column = try columns.first_where(at => is_in_other_unit(@cells[at]))
+  column = try columns.first_where(at => not is_in_mm(@cells[at]))
   "Line {@number}: lengths have to be in mm, and “{@cells[column]}” isn’t."
 }
 
-fn is_in_other_unit(heading: Str) -> Bool {
-  named = terms(heading)
-  not named.has("mm") and (heading.has('"') or named.any(term => units.has(term)))
+// Whatever is in brackets may be a unit, so it needn't be a known one.
+fn is_in_mm(heading: Str) -> Bool {
+  names_mm(heading) or not (names_other_unit(heading) or has_brackets(heading))
 }
 
+fn names_mm(heading: Str) -> Bool { terms(heading).any(term => is_one_of(millimetres, term)) }
+
+fn names_other_unit(heading: Str) -> Bool {
+  not names_mm(heading)
+    and (inch_marks.any(mark => heading.contains(mark)) or terms(heading).any(term => is_unit(term)))
+}
+
+// Empty brackets don't count.
+fn has_brackets(heading: Str) -> Bool {
+  opening_brackets.any(opening => heading.split_text(opening)[1..].any(rest => {
+    not closing_brackets.any(closing => rest.trim().starts_with(closing))
+  }))
+}
+
+fn is_unit(term: Str) -> Bool { is_one_of(millimetres, term) or is_one_of(other_units, term) }
+
+fn is_one_of(units: [Text], term: Str) -> Bool { units.has(term) or units.has(term.trim_suffix("s")) }
+
 fn terms(heading: Str) -> List<Text> {
-  plain = heading.replace("µ", "u").replace("μ", "u").lower_ascii()
-  plain.split_in(not_letters).filter(term => not term.is_empty()).map(term => Text(term))
+  spelled_plainly(heading).split_in(not_letters).filter(term => not term.is_empty()).map(term => Text(term))
+}
+
+// Either kind of µ stands for microns, with or without an m.
+fn spelled_plainly(text: Str) -> Text {
+  text.lower_ascii().replace("\u{3bc}", "µ").replace("µm", "um").replace("µ", "um")
 }
 
 pub fn number(text: Str) -> F64? {

@@ -97,7 +97,7 @@ fn reading_of(entries: [Entry]) -> Reading {
 }
 
 fn columns_named_in(line: Line) -> Columns? {
-  radius = try line.figure_column("radius")
+  radius = try line.length_column("radius")
   other = if radius == 0 { 1 } else { 0 }
   Columns { name: line.column("name") else line.column("plate") else other, radius }
 }

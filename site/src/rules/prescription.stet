@@ -82,9 +82,9 @@ fn columns_named_in(line: Line) -> Columns {
   glass = line.figure_column("glass") else line.figure_column("material")
   index =
     line.figure_column("index") else line.figure_column("refractive") else line.figure_column("nd")
-  if line.figure_column("radius") is some(radius)
-      and line.figure_column("thick") is some(thickness)
-      and (line.figure_column("diam") else semi) is some(diameter)
+  if line.length_column("radius") is some(radius)
+      and line.length_column("thick") is some(thickness)
+      and (line.length_column("diam") else semi) is some(diameter)
       and (glass else index) is not none {
     if line.unit_problem([radius, thickness, diameter]) is some(message) {
       fail Mistake { message }
