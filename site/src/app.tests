@@ -40,6 +40,28 @@ test "a job that the first version saved opens with the same radii" {
   }
 }
 
+test "a job that was saved with air as a glass opens as it was, and the editor makes that air" {
+  saved = [
+    `{"fitting":{"design":{"name":"Spaced pair","surfaces":[`,
+    `{"radius":60.000,"thickness":2.000,"glass":{"name":"N-BK7","index":1.51680},"diameter":30.000},`,
+    `{"radius":30.000,"thickness":10.000,"glass":{"name":"air","index":1.00027},"diameter":16.000},`,
+    `{"radius":40.000,"thickness":5.000,"glass":{"name":"N-BK7","index":1.51680},"diameter":30.000},`,
+    `{"radius":0.000,"thickness":0.000,"diameter":30.000}],`,
+    `"beam":10.000,"limits":{"focal_tolerance":0.50,"min_edge":1.450}},`,
+    `"accepted":[60.000,null,null,null]},"plates":[{"name":"K1","radius":60.000}]}`,
+  ]
+  tab = open_tab("/")
+  tab.store(:local, "job", saved.join(""))
+  tab.reload()
+  expect held(tab) == ["K1"]
+  expect tab.texts(css("#revised tbody tr"))[1]
+    == "2 30.000 10.000 air 1.00027 16.000 8.900 to make"
+  tab.click("Edit design")
+  tab.click("Save design")
+  expect held(tab) == ["K1"]
+  expect tab.texts(css("#revised tbody tr"))[1] == "2 30.000 10.000 air 16.000 to make"
+}
+
 test "each step can be undone and redone, by button or by key" {
   tab = open_tab("/")
   expect tab.is_disabled("Undo") and tab.is_disabled("Release all")

@@ -137,3 +137,40 @@ test "a plate's radius isn't cut at its comma, and the editor says how to write 
   tab.click("Save 2 plates")
   expect tab.texts(css(".rack li")) == ["A1 12.700", "D10 1219.200"]
 }
+
+fn spaced_pair(gap: Str) -> BrowserTab {
+  pasted_tab([
+    "Radius,Thickness,Glass,Index,Diameter",
+    "60,2,N-BK7,,30",
+    "30,10,{gap},16",
+    "40,5,N-BK7,,30",
+    "flat,,air,,30",
+  ])
+}
+
+test "air that's given its index is still air, so it can't hide a thin edge" {
+  tab = spaced_pair(each("air,1.00027", ",1.00027"))
+  tab.click("Save design")
+  expect focal_length(tab) == "183.717 mm"
+  expect revised(tab)[..2]
+    == ["1 60.000 2.000 N-BK7 1.51680 30.000 1.181 to make", "2 30.000 10.000 air 16.000 to make"]
+  expect tab.count(css(".choice")) > 0 and tab.count(css(".choice button")) == 0
+  expect tab.texts(css("#to-make li")).has("R 30.000 Surface 2, Ø 16 mm or more")
+}
+
+test "air with another index is refused" {
+  expect problems(spaced_pair("air,1.33"))
+    == ["Line 3: air has an index from 0.999 to 1.001, so this can’t be “air 1.33”."]
+}
+
+test "a typed index of air leaves the lens as it was, and air with another can't be saved" {
+  tab = open_tab("/")
+  before = revised(tab)
+  tab.click("Edit design")
+  tab.type("Glass 2", "air 1.33")
+  expect tab.is_visible("Surface 2 has air with an index that isn’t from 0.999 to 1.001.")
+  expect tab.is_disabled("Save design")
+  tab.type("Glass 2", "1.00027")
+  tab.click("Save design")
+  expect focal_length(tab) == "50.022 mm" and revised(tab) == before
+}
