@@ -134,6 +134,13 @@ pub fn Draft.read(self) -> Fitting {
   // No edit changes the plate of a surface that's still there.
   claim if succeeds { result.accepted == @rows.map(row => row.plate) }
 
+  // An air space that became an element would hide the true edges beside it.
+  claim if succeeds {
+    every surface in result.design.surfaces {
+      if surface.glass is some(glass) { glass.index > 1.001 }
+    }
+  }
+
   if @name.is_blank() {
     fail Mistake { message: "Give the design a name.", field: "name" }
   }

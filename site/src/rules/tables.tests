@@ -1,12 +1,15 @@
 // Writes tables the way that people and their programs do, and reads them back.
 import csv
 import random { Rng }
-import ./design { Mm }
+import ./design { FivePlaces, Mm }
+import ./draft { Draft }
+import ./fitting { Fitting }
 import ./glasses
 import ./pasted
 import ./plate_list
 import ./prescription
 import ./random_lenses
+import ./samples
 
 // A table that's `careful` is written by a program, which quotes a cell that needs it. Any other is
 // just its cells with the separator between them.
@@ -309,6 +312,43 @@ test "a prescription has its true figures and names its other columns, or is ref
     used: List<Text> = ["50", "4", diameter, "F2", glass else ""]
     unused = columns.filter(column => not used.has(column[1])).map(column => column[0])
     expect found.ignored.sorted() == unused.sorted()
+  }
+}
+
+// The index that's saved behind a draft's second surface, which is 1 for air, or none if it's
+// refused.
+fn second_index(draft: Draft) -> FivePlaces? {
+  lens = draft.read() catch _ { return none }
+  if lens.design.surfaces[1].glass is some(glass) { FivePlaces(glass.index) } else { 1 }
+}
+
+fn pasted_index(headings: Str, cells: Str) -> FivePlaces? {
+  text = "Radius;Thickness;Diameter;{headings}\n60;2;30;1.5\n30;9;16;{cells}\n40;5;30;1.5\n0;0;30"
+  rows = prescription.read(text).rows catch _ { return none }
+  second_index(Draft { ..Draft.of(Fitting(samples.triplet)), rows })
+}
+
+test "a space is air just when its index is air's, however that's entered" (seed: u32) {
+  var rng = random.new(seed)
+  for _ in 0..10 {
+    units = rng.choice([99_899, 99_900, 100_100, 100_101, 99_000 + rng.below(2000), 133_000])
+    index = FivePlaces.units(units else panic("there's a choice"))
+    name = pick(edit rng, ["", "air", "AIR", "Vacuum", "N-BK7", "Dry nitrogen", "1"])
+    expected: FivePlaces? = if 0.999 <= index <= 1.001 {
+      1
+    } else if index < 1 or name.lower_ascii() == "air" {
+      none
+    } else {
+      index
+    }
+
+    // A sixth place is dropped.
+    typed = "{index}{pick(edit rng, ["", "4"])}".replace(".", pick(edit rng, [".", ","]))
+    var draft = Draft.of(Fitting(samples.triplet))
+    draft.rows[1].glass = "{name} {typed}"
+    expect second_index(draft) == expected
+    expect pasted_index("Glass;Index", "{name};{typed}") == expected
+    expect pasted_index("Glass", "{name} {typed}") == expected
   }
 }
 
