@@ -54,6 +54,7 @@ The job is saved in the browser. Escape and a reload ask before they discard wha
 - **No headed column is left out unsaid.** After a prescription is pasted, the editor names each one that gave no length, glass or index, until it's closed or another is pasted. The plates' editor names those besides the name and the radius.
 - **A plate's radius isn't cut at its comma.** Without headings, a line is refused if the comma that would end its name could be inside a number. That's when a digit is just before it, and after it come only digits, or exactly three digits and a point, as in `A7 19,05` and `D10 1,219.2`. The exception is a name that's one word and starts with a letter, as in `C1,127`. Any kind of space parts words. The editor gives the line, and says how to write it.
 - **Lengths have to be in mm,** in either kind of table. A length whose heading names mm, short or in either spelling, is in mm. Otherwise it's refused, with its heading, if that has anything in brackets or an inch mark, or names inches, cm, m or microns, short or in either spelling. An ignored column may have any unit.
+- **An index from 0.999 to 1.001 is plain air,** pasted or typed, whatever name is with it. That's judged to five places, as indices are kept. "air" with any other index is refused. A saved job that has such a glass opens as it was saved, until it's next saved from the editor.
 
 ### What's proved
 

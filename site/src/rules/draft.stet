@@ -245,6 +245,8 @@ fn read_image_limit(text: Str, field: Str, name: Str, unit: Str) -> ImageLimit? 
 
 // Air lies behind the last surface, whatever its row says.
 fn read_surface(rows: [Row], at: Int) -> Surface {
+  claim if succeeds and result.glass is some(glass) { glass.index > 1.001 }
+
   (row, is_last) = (rows[at], at == rows.size - 1)
   radius = read_radius(row.radius)
     else fail mistake(at, "radius", "needs a radius of up to 100000 mm, or “flat”")
@@ -252,6 +254,10 @@ fn read_surface(rows: [Row], at: Int) -> Surface {
     else fail mistake(at, "thickness", "needs a thickness from 0 to 10000 mm")
   has_glass = not is_last and not glasses.is_air(row.glass)
   glass = if has_glass { glasses.read(row.glass) } else { none }
+  if has_glass and glasses.is_air_with_other_index(row.glass) {
+    fail mistake(at, "glass", "has air with an index that isn’t from 0.999 to 1.001")
+  }
+
   if has_glass and glass is none {
     fail mistake(at, "glass", "needs a known glass, or an index such as 1.5168")
   }

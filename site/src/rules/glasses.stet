@@ -34,21 +34,42 @@ pub const catalogue: List<Glass> = [
   Glass { name: "N-LASF9", index: 1.85025 },
 ]
 
-pub fn is_air(text: Str) -> Bool { text.is_blank() or text.trim().equals_no_case_ascii("air") }
+// An index that's near enough to 1 makes air, whatever name is before it.
+pub fn is_air(text: Str) -> Bool {
+  text.is_blank() or says_air(text) or (name_and_index(text) is some((_, index)) and is_airy(index))
+}
+
+// Such as "air 1.33", in which either the name or the index is wrong.
+pub fn is_air_with_other_index(text: Str) -> Bool {
+  name_and_index(text) is some((name, index)) and says_air(name) and not is_airy(index)
+}
+
+fn says_air(name: Str) -> Bool { name.trim().equals_no_case_ascii("air") }
+
+fn is_airy(index: FivePlaces) -> Bool { 0.999 <= index <= 1.001 }
 
 // Reads a name from the catalogue, an index, or any name and then its index.
 pub fn read(text: Str) -> Glass? {
+  claim if result is some(glass) { glass.index > 1.001 }
+
   typed = text.trim()
   if catalogue.first_where(glass => glass.name.equals_no_case_ascii(typed)) is some(glass) {
     return glass
   }
 
+  (name, index) = try name_and_index(typed)
+  if says_air(name) or is_airy(index) { return none }
+  Glass { name, index: try Index.of(index) }
+}
+
+fn name_and_index(text: Str) -> (Text, FivePlaces)? {
+  typed = text.trim()
   (before, last_word) = typed.cut_last(' ')
 
-  // A whole number after a name is part of it, as in "SF 5".
-  if last_word?.to_int() is not none { return none }
-  index = try Index.of(try FivePlaces.from_float(try pasted.number(last_word else typed), :half_up))
-  Glass { name: if last_word is none { "Glass" } else { before.trim() }, index }
+  // A whole number after a glass's name is part of it, as in "SF 5".
+  if last_word?.to_int() is not none and not says_air(before) { return none }
+  index = try FivePlaces.from_float(try pasted.number(last_word else typed), :half_up)
+  (if last_word is none { "Glass" } else { before.trim() }, index)
 }
 
 pub fn write(glass: Glass) -> Text {
@@ -62,13 +83,15 @@ test "a glass is a known name, an index, or both" {
   expect read(each("Unknown", "1", "0.9", "Lead 7", "")) is none
 }
 
-test "a glass reads back as it was written" (index: Index) {
+test "a glass reads back as it was written, unless it has air's index" (index: Index) {
   glass = Glass { name: each("Glass", "N-BK7", "Old crown"), index }
-  expect read(write(glass)) == glass
+  expect is_air(write(glass)) == (index <= 1.001)
+  expect read(write(glass)) == if index <= 1.001 { none } else { some(glass) }
 }
 
 test "the number in a glass's name isn't its index" {
   expect read(each("SF 5", "F 2", "SK 4")) is none
+  expect not is_air("SF 1") and is_air(each("1", "air 1"))
   expect read("Germanium 4.0") == Glass { name: "Germanium", index: 4 }
 }
 

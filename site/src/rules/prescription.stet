@@ -158,16 +158,21 @@ fn row_of(line: Line, columns: Columns) -> Row {
   }
 
   glass = glass_text(line.cell(columns.glass), line.cell(columns.index))
+  if glasses.is_air_with_other_index(glass) {
+    fail Mistake {
+      message: "Line {line.number}: air has an index from 0.999 to 1.001, so this can’t be “{glass}”.",
+    }
+  }
+
   Row(line.number, line.cell(columns.radius), line.cell(columns.thickness), glass, diameter)
 }
 
 // A given index overrides the catalogue's.
 fn glass_text(name: Str, index: Str) -> Text {
   text = "{name} {index}"
-  if glasses.is_air(text) or pasted.number(name) == 1.0 or pasted.number(index) == 1.0 {
-    return "air"
-  }
 
+  // After a name, a bare 1 would be taken as part of it.
+  if glasses.is_air(text) or pasted.number(index) == 1.0 { return "air" }
   if glasses.read(text) is some(glass) { glasses.write(glass) } else { text.trim() }
 }
 
