@@ -174,3 +174,30 @@ test "a typed index of air leaves the lens as it was, and air with another can't
   tab.click("Save design")
   expect focal_length(tab) == "50.022 mm" and revised(tab) == before
 }
+
+test "the editor says how many pasted lengths will be rounded, and saves them" {
+  tab = pasted_tab(["0.54425 0.08791 1.60738 0.563", "-1.53288 0 air 0.563"])
+  expect tab.texts(css(".rounded")) == ["3 lengths will be rounded to 0.001 mm."]
+  tab.click("Save design")
+  expect revised(tab)[0].starts_with("1 0.544 0.088 ") and revised(tab)[1].starts_with("2 -1.533 ")
+}
+
+test "the editor says so of a typed length too, unless it would lose only zeros" {
+  tab = open_tab("/")
+  tab.click("Edit design")
+  tab.type("Radius 1", "22.0144")
+  expect tab.texts(css(".rounded")) == ["1 length will be rounded to 0.001 mm."]
+  tab.type("Radius 1", "22.0140")
+  expect tab.count(css(".rounded")) == 0
+}
+
+test "a curve isn't rounded to a flat, though a radius of 0 is one" {
+  tab = open_tab("/")
+  tab.click("Edit design")
+  tab.type("Radius 1", "0.0004")
+  expect tab.is_visible("Surface 1 has a radius that would round to zero, which is a flat.")
+  expect tab.is_disabled("Save design") and tab.count(css(".rounded")) == 0
+  tab.type("Radius 1", "0")
+  tab.click("Save design")
+  expect revised(tab)[0].starts_with("1 flat ")
+}
