@@ -276,8 +276,15 @@ fn mistake(at: Int, field: Str, complaint: Str) -> Mistake {
 }
 
 pub fn read_radius(text: Str) -> Radius? {
-  if text.trim().lower_ascii() is "flat" | "plano" | "inf" | "infinity" | "∞" { return 0 }
+  // A curve is never taken for a flat.
+  claim if result == 0 and not says_flat(text) { pasted.number(text) == 0.0 }
+
+  if says_flat(text) { return 0 }
   Radius.of(try pasted.length(text))
+}
+
+fn says_flat(text: Str) -> Bool {
+  text.trim().lower_ascii() is "flat" | "plano" | "inf" | "infinity" | "∞"
 }
 
 fn read_length(text: Str) -> Length? { Length.of(try pasted.length(text)) }
