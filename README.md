@@ -55,6 +55,7 @@ The job is saved in the browser. Escape and a reload ask before they discard wha
 - **A plate's radius isn't cut at its comma.** Without headings, a line is refused if the comma that would end its name could be inside a number. That's when a digit is just before it, and after it come only digits, or exactly three digits and a point, as in `A7 19,05` and `D10 1,219.2`. The exception is a name that's one word and starts with a letter, as in `C1,127`. Any kind of space parts words. The editor gives the line, and says how to write it.
 - **Lengths have to be in mm,** in either kind of table. A length whose heading names mm, short or in either spelling, is in mm. Otherwise it's refused, with its heading, if that has anything in brackets or an inch mark, or names inches, cm, m or microns, short or in either spelling. An ignored column may have any unit.
 - **An index from 0.999 to 1.001 is plain air,** pasted or typed, whatever name is with it. That's judged to five places, as indices are kept. "air" with any other index is refused. A saved job that has such a glass opens as it was saved, until it's next saved from the editor.
+- **No radius, thickness or diameter is rounded unsaid,** pasted or typed. Before you save, the editor says how many will be rounded to 0.001 mm, and you may go ahead. A semi-diameter is doubled first, and the thicknesses on each side of a dropped stop are added. A radius that isn't zero and would round to zero is refused.
 
 ### What's proved
 

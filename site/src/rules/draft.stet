@@ -129,6 +129,22 @@ pub fn Draft.remove(edit self, at: Int) {
   _ = @rows.remove(at)
 }
 
+// How many radii, thicknesses and diameters will lose places when they're saved.
+pub fn Draft.rounded(self) -> Int {
+  List.filled_by(@rows.size, at => rounded_in(@rows[at], is_last: at == @rows.size - 1)).sum()
+}
+
+// The last row's thickness is neither shown nor kept.
+fn rounded_in(row: Row, is_last: Bool) -> Int {
+  [
+    read_radius(row.radius) is some(kept) and pasted.is_rounded(row.radius, kept),
+    not is_last
+      and read_length(row.thickness) is some(kept)
+      and pasted.is_rounded(row.thickness, kept),
+    read_diameter(row.diameter) is some(kept) and pasted.is_rounded(row.diameter, kept),
+  ].count(is_rounded => is_rounded)
+}
+
 // Fails with the first Mistake.
 pub fn Draft.read(self) -> Fitting {
   // No edit changes the plate of a surface that's still there.
@@ -248,6 +264,10 @@ fn read_surface(rows: [Row], at: Int) -> Surface {
   claim if succeeds and result.glass is some(glass) { glass.index > 1.001 }
 
   (row, is_last) = (rows[at], at == rows.size - 1)
+  if rounds_to_zero(row.radius) {
+    fail mistake(at, "radius", "has a radius that would round to zero, which is a flat")
+  }
+
   radius = read_radius(row.radius)
     else fail mistake(at, "radius", "needs a radius of up to 100000 mm, or “flat”")
   thickness = (if is_last { some(Length(0)) } else { read_length(row.thickness) })
@@ -280,12 +300,15 @@ pub fn read_radius(text: Str) -> Radius? {
   claim if result == 0 and not says_flat(text) { pasted.number(text) == 0.0 }
 
   if says_flat(text) { return 0 }
+  if rounds_to_zero(text) { return none }
   Radius.of(try pasted.length(text))
 }
 
 fn says_flat(text: Str) -> Bool {
   text.trim().lower_ascii() is "flat" | "plano" | "inf" | "infinity" | "∞"
 }
+
+fn rounds_to_zero(text: Str) -> Bool { pasted.length(text) == 0 and pasted.number(text) != 0.0 }
 
 fn read_length(text: Str) -> Length? { Length.of(try pasted.length(text)) }
 

@@ -25,6 +25,7 @@ test "saving without an edit changes no figure and no plate of any design" (seed
   }
 
   expect Draft.of(fitted).read() == fitted
+  expect Draft.of(fitted).rounded() == 0
 }
 
 test "a plate stays with its surface when others are added, removed or changed" {
@@ -91,6 +92,12 @@ test "each mistake in a row names its surface" {
   expect complaint(draft) == "Surface 2 needs a thickness from 0 to 10000 mm."
   draft.rows[0].radius = ""
   expect complaint(draft) == "Surface 1 needs a radius of up to 100000 mm, or “flat”."
+}
+
+test "a radius is refused just when it would round to zero and isn't zero" {
+  expect read_radius(each("0.0004", "-0,00049", "1e-30")) is none
+  expect read_radius(each("0", "-0.0000", "0e5", "Plano")) == 0
+  expect read_radius("0.0005") == 0.001
 }
 
 test "limits that make no sense are refused" {

@@ -214,6 +214,9 @@ pub fn number(text: Str) -> F64? {
 // A length, rounded to the nearest micrometre.
 pub fn length(text: Str) -> Mm? { Mm.from_float(try number(text), :half_up) }
 
+// Whether a number that was typed differs from the length that's kept for it.
+pub fn is_rounded(typed: Str, kept: Mm) -> Bool { number(typed) is some(value) and value != F64(kept) }
+
 pub fn has_decimal_point(typed: Str) -> Bool { typed.has('.') and number(typed) is not none }
 
 // What's wrong with a length such as "1,250", in a table where another has a decimal point.

@@ -125,7 +125,7 @@ fn Reading.add(edit self, line_number: Int, name: Str, typed: Str) {
       and signed > -1_000_000
       and PlateRadius.of(signed.abs()) is some(radius) {
     @plates.push(Plate { name: if name.is_empty() { "{radius}" } else { name }, radius })
-    if pasted.number(typed) != F64(signed) { @rounded += 1 }
+    if pasted.is_rounded(typed, signed) { @rounded += 1 }
   } else {
     @problems.push("Line {line_number}: “{typed}” isn’t a radius from 0.001 to 100000 mm.")
   }

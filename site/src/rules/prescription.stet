@@ -187,7 +187,9 @@ fn lengthen(edit row: Row, plane: Row) {
   extra = plane.thickness
   if extra.is_blank() or extra == "-" { return }
   if pasted.number(row.thickness) is some(before) and pasted.number(extra) is some(after) {
-    row.thickness = "{(before + after).round_to(6)}"
+    // This rounds away only the error of adding. Finer figures are left for the editor to count.
+    is_coarse = before.round_to(6) == before and after.round_to(6) == after
+    row.thickness = "{if is_coarse { (before + after).round_to(6) } else { before + after }}"
   } else {
     fail Mistake {
       message: "Line {plane.id}: the thicknesses on each side of this plane have to be numbers.",

@@ -28,6 +28,10 @@ test "a design program's table loses its object, stop and image, and keeps its s
     == ["50|4|F2|25", "Infinity|5.3|air|25", "-60|3|F5|20", "-40|70|air|20"]
 }
 
+test "a tiny curve in air isn't dropped as if it were a stop" {
+  expect summary("0.0004 1 air 9\n50 4 F2 25\n-50 0 air 25").size == 3
+}
+
 test "a downloaded design can be read back in" {
   warning = each(none, some(Text("OUT OF LIMITS. Edge 1–2 is 1.2 mm, under the 1.450 mm limit.")))
   for sample in samples.designs {

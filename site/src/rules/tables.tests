@@ -362,7 +362,9 @@ fn in_mm(picometres: Int) -> Text {
   "{picometres / 1_000_000_000}.{(picometres % 1_000_000_000).zero_pad(9)}"
 }
 
-test "pasting loses no place of a length, even one that's doubled or added to another" (seed: u32) {
+test "a pasted length keeps its places and is counted if it's finer, even if doubled or added to" (
+  seed: u32,
+) {
   var rng = random.new(seed)
   for _ in 0..20 {
     [radius, gap, beyond_stop, half] =
@@ -382,6 +384,10 @@ test "pasting loses no place of a length, even one that's doubled or added to an
     for at, length in lengths {
       expect (pasted.number(found[at]) else 0.0).to_fixed(9) == in_mm(length)
     }
+
+    // The stop's width and the last thickness aren't kept, so they don't count.
+    expect Draft { ..Draft.of(Fitting(samples.triplet)), rows }.rounded()
+      == lengths.count(length => length % 1_000_000 != 0)
   }
 }
 

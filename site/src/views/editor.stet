@@ -25,6 +25,7 @@ pub view DesignEditor(on.close) {
   var has_pasted = false
   var ignored = List<Text>()
   live reading = reading_of(@edited)
+  live rounded = @edited.rounded()
   live mistake: Mistake? = if @reading is :mistake(found) { found } else { none }
 
   fn save() {
@@ -76,6 +77,11 @@ pub view DesignEditor(on.close) {
         }
         if not @ignored.is_empty() {
           <p class="alert warning ignored" role="alert">{words.ignored_columns(@ignored)}</p>
+        }
+        if @rounded > 0 {
+          <p class="alert warning rounded" role="alert">
+            "{@rounded.with_noun("length", "lengths")} will be rounded to 0.001 mm."
+          </p>
         }
         <Verdict reading={@reading}/>
         <button type="button" on.click={on.close()}>"Cancel"</button>
