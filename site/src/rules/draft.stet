@@ -131,7 +131,21 @@ pub fn Draft.remove(edit self, at: Int) {
 
 // How many radii, thicknesses and diameters will lose places when they're saved.
 pub fn Draft.rounded(self) -> Int {
-  List.filled_by(@rows.size, at => rounded_in(@rows[at], is_last: at == @rows.size - 1)).sum()
+  claim if result == 0 {
+    every at, row in @rows { rounded_in(row, at == @rows.size - 1) == 0 }
+  }
+
+  var count = 0
+  for at, row in @rows {
+    invariant count >= 0
+    invariant if count == 0 {
+      every done in 0..at { rounded_in(@rows[done], done == @rows.size - 1) == 0 }
+    }
+
+    count += rounded_in(row, at == @rows.size - 1)
+  }
+
+  count
 }
 
 // The last row's thickness is neither shown nor kept.
@@ -145,6 +159,12 @@ fn rounded_in(row: Row, is_last: Bool) -> Int {
   ].count(is_rounded => is_rounded)
 }
 
+spec fn is_as_typed(surface: Surface, row: Row, is_last: Bool) -> Bool {
+  (says_flat(row.radius) or pasted.number(row.radius) == F64(surface.radius))
+    and (is_last or pasted.number(row.thickness) == F64(surface.thickness))
+    and pasted.number(row.diameter) == F64(surface.diameter)
+}
+
 // Fails with the first Mistake.
 pub fn Draft.read(self) -> Fitting {
   // No edit changes the plate of a surface that's still there.
@@ -154,6 +174,13 @@ pub fn Draft.read(self) -> Fitting {
   claim if succeeds {
     every surface in result.design.surfaces {
       if surface.glass is some(glass) { glass.index > 1.001 }
+    }
+  }
+
+  // If the editor counts nothing as rounded, each length is saved as the number that was typed.
+  claim if succeeds and @rounded() == 0 {
+    every at, surface in result.design.surfaces {
+      is_as_typed(surface, @rows[at], at == @rows.size - 1)
     }
   }
 
@@ -262,6 +289,9 @@ fn read_image_limit(text: Str, field: Str, name: Str, unit: Str) -> ImageLimit? 
 // Air lies behind the last surface, whatever its row says.
 fn read_surface(rows: [Row], at: Int) -> Surface {
   claim if succeeds and result.glass is some(glass) { glass.index > 1.001 }
+  claim if succeeds and rounded_in(rows[at], at == rows.size - 1) == 0 {
+    is_as_typed(result, rows[at], at == rows.size - 1)
+  }
 
   (row, is_last) = (rows[at], at == rows.size - 1)
   if rounds_to_zero(row.radius) {

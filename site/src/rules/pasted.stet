@@ -74,7 +74,8 @@ fn continues(cell: Str, word: Str) -> Bool {
   is_unit(spelled_plainly(word))
     or inch_marks.has(word)
     or opening_brackets.any(bracket => word.starts_with(bracket))
-    or opening_brackets.sum(bracket => cell.count(bracket)) > closing_brackets.sum(bracket => cell.count(bracket))
+    or opening_brackets.sum(bracket => cell.count(bracket))
+      > closing_brackets.sum(bracket => cell.count(bracket))
 }
 
 // This line with each cell under its own heading, or none if they don't line up. It's split as the
@@ -156,8 +157,14 @@ fn Line.plainest(self, columns: [Int]) -> Int? {
 
 // The headings that are left when these columns have been read.
 pub fn Line.headings_besides(self, columns: [Int?]) -> List<Text> {
+  claim every at, heading in @cells { columns.has(at) or heading.is_empty() or result.has(heading) }
+
   var others = List<Text>()
   for at, heading in @cells {
+    invariant every done in 0..at {
+      columns.has(done) or @cells[done].is_empty() or others.has(@cells[done])
+    }
+
     if not columns.has(at) and not heading.is_empty() { others.push(heading) }
   }
 
@@ -175,7 +182,7 @@ pub fn Line.unit_problem(self, columns: [Int]) -> Text? {
 }
 
 // Whatever is in brackets may be a unit, so it needn't be a known one.
-fn is_in_mm(heading: Str) -> Bool {
+pub fn is_in_mm(heading: Str) -> Bool {
   names_mm(heading) or not (names_other_unit(heading) or has_brackets(heading))
 }
 
@@ -183,7 +190,8 @@ fn names_mm(heading: Str) -> Bool { terms(heading).any(term => is_one_of(millime
 
 fn names_other_unit(heading: Str) -> Bool {
   not names_mm(heading)
-    and (inch_marks.any(mark => heading.contains(mark)) or terms(heading).any(term => is_unit(term)))
+    and (inch_marks.any(mark => heading.contains(mark))
+      or terms(heading).any(term => is_unit(term)))
 }
 
 // Empty brackets don't count.
@@ -195,10 +203,15 @@ fn has_brackets(heading: Str) -> Bool {
 
 fn is_unit(term: Str) -> Bool { is_one_of(millimetres, term) or is_one_of(other_units, term) }
 
-fn is_one_of(units: [Text], term: Str) -> Bool { units.has(term) or units.has(term.trim_suffix("s")) }
+fn is_one_of(units: [Text], term: Str) -> Bool {
+  units.has(term) or units.has(term.trim_suffix("s"))
+}
 
 fn terms(heading: Str) -> List<Text> {
-  spelled_plainly(heading).split_in(not_letters).filter(term => not term.is_empty()).map(term => Text(term))
+  spelled_plainly(heading)
+    .split_in(not_letters)
+    .filter(term => not term.is_empty())
+    .map(term => Text(term))
 }
 
 // Either kind of µ stands for microns, with or without an m.
@@ -215,7 +228,9 @@ pub fn number(text: Str) -> F64? {
 pub fn length(text: Str) -> Mm? { Mm.from_float(try number(text), :half_up) }
 
 // Whether a number that was typed differs from the length that's kept for it.
-pub fn is_rounded(typed: Str, kept: Mm) -> Bool { number(typed) is some(value) and value != F64(kept) }
+pub fn is_rounded(typed: Str, kept: Mm) -> Bool {
+  number(typed) is some(value) and value != F64(kept)
+}
 
 pub fn has_decimal_point(typed: Str) -> Bool { typed.has('.') and number(typed) is not none }
 

@@ -40,6 +40,9 @@ fn is_headings(line: Line) -> Bool {
 }
 
 fn read_headed(headings: Line, lines: [Line]) -> Reading {
+  claim result.plates.is_empty()
+    or (columns_named_in(headings) is some(found) and pasted.is_in_mm(headings.cells[found.radius]))
+
   columns = columns_named_in(headings) else return Reading {
     problems: ["Line {headings.number}: the headings need Radius. A tolerance doesn’t count."],
   }
@@ -97,6 +100,8 @@ fn reading_of(entries: [Entry]) -> Reading {
 }
 
 fn columns_named_in(line: Line) -> Columns? {
+  claim if result is some(columns) { not pasted.is_tolerance(line.cells[columns.radius]) }
+
   radius = try line.length_column("radius")
   other = if radius == 0 { 1 } else { 0 }
   Columns { name: line.column("name") else line.column("plate") else other, radius }

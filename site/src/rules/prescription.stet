@@ -74,6 +74,16 @@ fn rows_of(entries: [Entry]) -> List<Row> {
 }
 
 fn columns_named_in(line: Line) -> Columns {
+  claim if succeeds {
+    every at, heading in line.cells {
+      is_length = at == result.radius or at == result.thickness or at == result.diameter
+      (if is_length { pasted.is_in_mm(heading) })
+        and (if is_length or at == result.glass or at == result.index {
+          not pasted.is_tolerance(heading)
+        })
+    }
+  }
+
   semi = line.cells.find_where(cell => {
     cell.lower_ascii().contains("semi") and not pasted.is_tolerance(cell)
   })

@@ -14,7 +14,11 @@ pub fn series(names: [Text]) -> Text {
 
 pub fn ignored_columns(headings: [Text]) -> Text {
   names = series(headings)
-  if headings.size == 1 { "The column {names} is ignored." } else { "The columns {names} are ignored." }
+  if headings.size == 1 {
+    "The column {names} is ignored."
+  } else {
+    "The columns {names} are ignored."
+  }
 }
 
 pub fn surfaces(positions: [Int]) -> Text {
