@@ -1,19 +1,8 @@
 // Reads the tables that people type, or paste from a spreadsheet or a lens design program.
 import csv
 import ./design { Mm }
+import ./units
 
-// The units that a heading may name, each of which may also end in an s.
-const millimetres: List<Text> = ["mm", "millimetre", "millimeter"]
-
-const other_units: List<Text> = [
-  "in", "inch", "inches", "cm", "centimetre", "centimeter", "m", "metre", "meter", "um", "micron",
-  "micrometre", "micrometer",
-]
-
-const inch_marks: List<Text> = [`"`, "\u{2033}", "”", "“", "''", "’’", "\u{2032}\u{2032}"]
-const opening_brackets: List<Text> = ["(", "[", "\{", "<", "\u{ff08}"]
-const closing_brackets: List<Text> = [")", "]", "}", ">", "\u{ff09}"]
-const not_letters = ascii_set_where(c => c is not 'a'..='z')
 const digits = ascii_set_where(c => c is '0'..='9')
 
 // `number` counts every line of the text from 1, though blank ones are left out.
@@ -59,7 +48,10 @@ fn cells_of(line: Str, separator: csv.Separator) -> List<Text> {
 fn words_of(line: Str) -> List<Text> {
   var cells = List<Text>()
   for word in line.words() {
-    if cells.last() is some(last) and continues(last, word) {
+    if cells.last() is some(last)
+        and number(last) is none
+        and number(word) is none
+        and units.continues(last, word) {
       cells[cells.size - 1].add(" {word}")
     } else {
       cells.push(word)
@@ -67,15 +59,6 @@ fn words_of(line: Str) -> List<Text> {
   }
 
   cells
-}
-
-fn continues(cell: Str, word: Str) -> Bool {
-  if number(cell) is not none or number(word) is not none { return false }
-  is_unit(spelled_plainly(word))
-    or inch_marks.has(word)
-    or opening_brackets.any(bracket => word.starts_with(bracket))
-    or opening_brackets.sum(bracket => cell.count(bracket))
-      > closing_brackets.sum(bracket => cell.count(bracket))
 }
 
 // This line with each cell under its own heading, or none if they don't line up. It's split as the
@@ -137,7 +120,7 @@ pub fn Line.figure_column(self, word: Str) -> Int? { @plainest(@figure_columns(w
 // The same, for a column of lengths. It's in millimetres if any of them is.
 pub fn Line.length_column(self, word: Str) -> Int? {
   columns = @figure_columns(word)
-  @plainest(columns.filter(at => is_in_mm(@cells[at]))) else @plainest(columns)
+  @plainest(columns.filter(at => units.is_in_mm(@cells[at]))) else @plainest(columns)
 }
 
 fn Line.figure_columns(self, word: Str) -> List<Int> {
@@ -150,9 +133,7 @@ fn Line.starting_with(self, word: Str) -> List<Int> {
 
 // "Radius (mm)" wins over "Radius (in)" and "Radius as measured".
 fn Line.plainest(self, columns: [Int]) -> Int? {
-  columns.min_by(at => {
-    (names_other_unit(@cells[at]), terms(@cells[at]).count(term => not is_unit(term)))
-  })
+  columns.min_by(at => (units.names_other_unit(@cells[at]), units.other_words(@cells[at])))
 }
 
 // The headings that are left when these columns have been read.
@@ -177,46 +158,8 @@ pub fn is_tolerance(heading: Str) -> Bool {
 
 // What's wrong, if one of these headings is of a length that isn't in millimetres.
 pub fn Line.unit_problem(self, columns: [Int]) -> Text? {
-  column = try columns.first_where(at => not is_in_mm(@cells[at]))
+  column = try columns.first_where(at => not units.is_in_mm(@cells[at]))
   "Line {@number}: lengths have to be in mm, and “{@cells[column]}” isn’t."
-}
-
-// Whatever is in brackets may be a unit, so it needn't be a known one.
-pub fn is_in_mm(heading: Str) -> Bool {
-  names_mm(heading) or not (names_other_unit(heading) or has_brackets(heading))
-}
-
-fn names_mm(heading: Str) -> Bool { terms(heading).any(term => is_one_of(millimetres, term)) }
-
-fn names_other_unit(heading: Str) -> Bool {
-  not names_mm(heading)
-    and (inch_marks.any(mark => heading.contains(mark))
-      or terms(heading).any(term => is_unit(term)))
-}
-
-// Empty brackets don't count.
-fn has_brackets(heading: Str) -> Bool {
-  opening_brackets.any(opening => heading.split_text(opening)[1..].any(rest => {
-    not closing_brackets.any(closing => rest.trim().starts_with(closing))
-  }))
-}
-
-fn is_unit(term: Str) -> Bool { is_one_of(millimetres, term) or is_one_of(other_units, term) }
-
-fn is_one_of(units: [Text], term: Str) -> Bool {
-  units.has(term) or units.has(term.trim_suffix("s"))
-}
-
-fn terms(heading: Str) -> List<Text> {
-  spelled_plainly(heading)
-    .split_in(not_letters)
-    .filter(term => not term.is_empty())
-    .map(term => Text(term))
-}
-
-// Either kind of µ stands for microns, with or without an m.
-fn spelled_plainly(text: Str) -> Text {
-  text.lower_ascii().replace("\u{3bc}", "µ").replace("µm", "um").replace("µ", "um")
 }
 
 pub fn number(text: Str) -> F64? {

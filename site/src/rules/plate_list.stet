@@ -4,6 +4,7 @@ import unicode
 import ./design { PlateRadius }
 import ./pasted { Line }
 import ./rack { Plate, Rack }
+import ./units
 
 // `rounded` counts the radii that were given more finely than a micrometre, and `ignored` has the
 // headings of the columns that weren't read.
@@ -41,7 +42,7 @@ fn is_headings(line: Line) -> Bool {
 
 fn read_headed(headings: Line, lines: [Line]) -> Reading {
   claim result.plates.is_empty()
-    or (columns_named_in(headings) is some(found) and pasted.is_in_mm(headings.cells[found.radius]))
+    or (columns_named_in(headings) is some(found) and units.is_in_mm(headings.cells[found.radius]))
 
   columns = columns_named_in(headings) else return Reading {
     problems: ["Line {headings.number}: the headings need Radius. A tolerance doesn’t count."],

@@ -3,6 +3,7 @@ import ./design
 import ./draft { Mistake, Row }
 import ./glasses
 import ./pasted { Line }
+import ./units
 
 // `ignored` has the headings of the columns that gave no length, glass or index.
 pub data Reading { rows: List<Row>, ignored: List<Text> }
@@ -77,7 +78,7 @@ fn columns_named_in(line: Line) -> Columns {
   claim if succeeds {
     every at, heading in line.cells {
       is_length = at == result.radius or at == result.thickness or at == result.diameter
-      (if is_length { pasted.is_in_mm(heading) })
+      (if is_length { units.is_in_mm(heading) })
         and (if is_length or at == result.glass or at == result.index {
           not pasted.is_tolerance(heading)
         })
