@@ -15,7 +15,7 @@ footer {
   border-top: 1px solid var(--border);
 }
 
-footer .alert { flex: 1 1 100%; margin: 0 }
+footer .alert { flex: 1 1 100%; margin: 0; padding-block: 0.375rem; max-height: 5.5rem; overflow-y: auto; overflow-wrap: anywhere }
 .verdict { flex: 1 1 22rem; display: flex; gap: 0.875rem; align-items: center }
 .verdict p { margin: 0; max-height: 5.5rem; overflow-y: auto; font-size: 0.875rem }
 .preview { flex: none; width: 16rem; aspect-ratio: 800 / 280; border-radius: var(--radius); background: var(--muted) }
