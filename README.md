@@ -118,7 +118,7 @@ slow_optics.tests is a model that shares no optics with the page. The generated 
 - **If another tab changes the job just before a click,** the page won't hold radii that it hasn't shown, or accept an offer at a count that it hasn't shown. It says so, and shows the new ones. Nor will it accept a set, and it clears the list. Nor will it scale a lens that it hasn't shown.
 - **Pasting a prescription** replaces the surfaces and their plates. It keeps the earlier design's beam, field angle, pupil and limits, and the editor then says so until it's closed.
 - **A new plate** is ordered in whole millimetres across, unless that's wider than its sphere. Flats need none. A lens has up to 40 spherical surfaces.
-- **A table with headings** is split as its headings are, though a line may have tabs or spaces instead. A line with too many cells is refused, and so is one that's split at spaces and has too few. If the headings are split at spaces, words that have no cell below them go with the last one that has. Of several headings that start alike, the plainest one in mm is taken.
+- **A table with headings** is split as its headings are, though a line may have tabs or spaces instead. A line with too many cells is refused, and so is one that's split at spaces and has too few. Words that were split off at a space, and a unit that was split off at a comma, go with the heading before them if they have no cell below them. Of several headings that start alike, the plainest one in mm is taken.
 - **An element** is as wide as its wider face. A narrower hollow face ends in a flat ring, and a bulging one runs to the rim. A cemented face runs to the rim of the element that it bulges from.
 - **If an accepted plate is taken off the rack,** its surface keeps that radius and the plate has to be made.
 

@@ -102,13 +102,19 @@ pub fn Line.names_radius(self) -> Bool {
   })
 }
 
-// This row of headings, as it stands over these lines. Spaces also part the words of one heading,
-// as in "Radius tolerance", so words that have no cell below them go with the last one that has.
+// This row of headings, as it stands over these lines. One heading may have been split at its
+// spaces, as in "Radius tolerance", or at the comma before its unit, as in "Radius, cm". So such
+// parts go with the heading before them, if they have no cell below them.
 pub fn Line.over(self, below: [Line]) -> Line {
-  if separator_in(@text) != ' ' { return self }
   width = below.map(line => (line.under(self) else self).cells.size).max() else return self
   if not (0 < width < @cells.size) { return self }
-  Line { ..self, cells: @cells[..width - 1] + [@cells[width - 1..].join(" ")] }
+  joint = match separator_in(@text) {
+    ' ' => " "
+    ',' if units.continues(@cells[width - 1], @cells[width]) => ", "
+    else => return self
+  }
+
+  Line { ..self, cells: @cells[..width - 1] + [@cells[width - 1..].join(joint)] }
 }
 
 // The column whose heading starts with a lower-case word.

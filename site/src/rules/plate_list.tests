@@ -132,6 +132,13 @@ test "the words of one heading aren't taken for several headings" {
     == Reading { problems: ["Line 1: the headings need Radius. A tolerance doesn’t count."] }
 }
 
+test "a unit after a comma is the radius's, if it has no column" {
+  expect plates_in("Radius, mm\n25.4") == ["25.400=25.400"]
+  expect plates_in("Name,Radius,Weight (g)\nA1,25.4") == ["A1=25.400"]
+  expect read("Radius, cm\n2.54")
+    == Reading { problems: ["Line 1: lengths have to be in mm, and “Radius, cm” isn’t."] }
+}
+
 test "a name's heading may have tol in it" {
   expect plates_in("Radius,Side,Plate (Bristol)\n25.4,CX,A1") == ["A1=25.400"]
 }

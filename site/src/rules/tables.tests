@@ -215,6 +215,7 @@ test "a list of radii alone is read just when its heading is in millimetres" (se
   heading = pick(edit rng, radius_headings[..2])
   expect plate_list.read("{heading}{in_millimetres(edit rng)}\n25.4").plates.size == 1
   expect plate_list.read("{heading}{in_other_unit(edit rng)}\n25.4").plates == []
+  expect plate_list.read("{heading}, {pick(edit rng, other_units)}\n25.4").plates == []
 }
 
 // A column of a made-up table is its heading and then its cells.
