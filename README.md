@@ -57,16 +57,26 @@ The job is saved in the browser. Escape and a reload ask before they discard wha
 - **An index from 0.999 to 1.001 is plain air,** pasted or typed, whatever name is with it. That's judged to five places, as indices are kept. "air" with any other index is refused. A saved job that has such a glass opens as it was saved, until it's next saved from the editor.
 - **No radius, thickness or diameter is rounded unsaid,** pasted or typed. Before you save, the editor says how many will be rounded to 0.001 mm, and you may go ahead. A semi-diameter is doubled first, and the thicknesses on each side of a dropped stop are added. A radius that isn't zero and would round to zero is refused.
 
+These rules can't tell some tables apart, and read them with no warning:
+
+- `R19,05` is plate R19 of 5.000 mm, just as `C1,127` is plate C1. Under headings a comma always parts cells, so there `D10 1,219.2` is plate "D10 1" of 219.200 mm, just as `41,127.0` is plate 41.
+- Any other unit is taken as mm unless it's in brackets, as in "Radius feet". So is one that's run into another word, as in "RadiusCm". A heading that names mm is in mm, whatever else it names.
+- A tolerance that's headed otherwise, such as "Radius error", is a length if no plainer heading starts alike.
+
+They also refuse some that are sound, such as those headed "Radius (measured)" or "Thickness in air", until you add "mm", and "Radius (Bristol)", which has "tol" in it.
+
 ### What's proved
 
 The claims are in site/src/rules, and `stet prove` checks them. Three gaps are common to all of them:
 
-- **They start from the figures as they were read.** Reading what you type or paste is only tested, so a misread radius or diameter can still give a wrong offer or order. REVIEWS.md has tables that are misread today.
+- **They start from the figures as they were read.** Apart from the first two points below, reading what you type or paste is only tested, so a misread radius or diameter can still give a wrong offer or order. "Reading tables", above, has its rules and what they can't tell apart.
 - **They take the optics as the page works them out.** The focal length, the back focus, the blurs, and whether a curve is too steep or two elements collide, are only tested.
 - **They cover the calculations, and not the screen.** It's only tested that each button acts on the right thing, that the page shows the answers, and that it doesn't crash. So are the browser's copy of the job, Undo, and what happens when another tab changes the job.
 
 Within those, this is proved:
 
+- **No column that's chosen for a length, a glass or an index is a tolerance, and a length's is in mm** (prescription.stet, plate_list.stet). The list of ignored columns has every heading besides the columns that it's given (pasted.stet). Splitting the headings, telling which are tolerances or in mm, and that the right columns are chosen, read and left off that list, are only tested.
+- **If the editor counts no length as rounded, it saves each radius, thickness and diameter as the number in its field** (draft.stet). It saves no curve as a flat, and no glass with an index of 1.001 or less. The size of the count, and that air's index gives air and not a refusal, are only tested.
 - **An accepted surface has exactly its plate's radius** (fitting.stet). Accepting or releasing one plate leaves every other surface's plate alone. The job that's handed over to be saved has the design and its plates, and opens with just those.
 - **Holding moves nothing** (fitting.stet). It works if, and only if, some curve is free, the lens is within its limits, and the radii are still those that you were shown. Afterwards no curve is free, earlier plates are kept, and every radius is as it was, also when the job is opened again. A held curve is then kept like any accepted one.
 - **Refocusing stays in bounds** (fitting.stet, refocus.stet). It changes only radii, and no free curvature by more than 25% of its drawn value. It never turns a surface inside out, curves a flat, or parts free surfaces that were drawn with one radius. That it restores the focal length is only tested.
@@ -92,20 +102,28 @@ slow_optics.tests is a model that shares no optics with the page. The generated 
 - **The search.** search.tests compares its list with that of slow_sets.tests, which tries every set, on generated jobs with up to five free curves. That model shares refocusing and the limits with the page. The two estimates are also tried directly, on random sets.
 - **That refocusing restores the focal length, with the least change.** refocus.tests puts plates up to 40% from the drawn radii, and searches blindly for other ways to restore it. If there's one, the page has to restore it too, with a change at most 0.1% larger, apart from rounding. Refocusing is a search, and can't promise the very least. In one run of 1.2 million such cases it never failed to restore the focal length where the other search did, and passed that margin once, at 0.24%. An offer that it leaves outside the limits is refused.
 - **Which scales are refused.** scaling.tests scales generated lenses to focal lengths from 0.001 mm to 2 km, and expects what the editor makes of the same products when they're typed in, or a refusal if that has flattened a curve.
-- **The page.** That covers reading pasted tables, saving, undo, stopping the search, two tabs at once, the keyboard, and all that's shown. tables.tests writes tables in each style, and expects their true figures or a refusal, also with aspheres and with mixed points and commas. Page tests read back the figures, the lists and the drawing, and session.tests checks the rules above on the screen through shuffled sessions.
+- **The page.** That covers reading pasted tables, saving, undo, stopping the search, two tabs at once, the keyboard, and all that's shown. tables.tests writes tables in each style, and expects their true figures or a refusal, also with aspheres, tolerances, other units, air's index, finer lengths, and mixed points and commas. Page tests read back the figures, the lists and the drawing, and session.tests checks the rules above on the screen through shuffled sessions.
 
 ## Limits
 
 - **A release, an edit or a scale may leave the lens out of limits.** The page, the print, the download and the copied order then say so.
-- **Lengths are kept to 0.001 mm,** and are rounded as they're entered, as are the field angle and the blurs' limits, to three places. A plate of 25.4004 is taken as 25.400, with a warning.
-- **Every plate is taken as a convex and concave pair, wide enough for any surface.** If a plate list has headed columns besides the name and the radius, the editor says that they're ignored. With no heading that starts with "Name" or "Plate", the first column that isn't the radius is the name.
+- **Lengths are kept to 0.001 mm,** and are rounded as they're entered, as are the field angle and the blurs' limits, to three places. A plate of 25.4004 is taken as 25.400, with a warning. There's none for the beam, the pupil, the field angle, the limits or an index, or for a difference past the 15th figure.
+- **Every plate is taken as a convex and concave pair, wide enough for any surface.** So a plate that's only convex, or too narrow, is still offered, and left off the plates to make. If a plate list has headed columns besides the name and the radius, the plates' editor says that they're ignored, and nothing else does. That includes a column of units, so the radii beside "in" are taken as mm. With no heading that starts with "Name" or "Plate", the first column that isn't the radius is the name.
+- **Two plates may have one name,** with no warning, and both are then offered under it.
+- **A file has to be UTF-8.** One in Windows-1252 with a sign such as Ø, or in UTF-16, is refused as not being a text or CSV file.
+- **Edges are taken at the one diameter that's read.** That's "Diameter" if there is one, and otherwise the first semi-diameter. So with "Clear Semi-Dia" before "Mech Semi-Dia", the glass's own edge may be thinner than the one that's checked. "Diameter/2" is read as a whole diameter, with no warning.
+- **A prescription's ignored columns are named, but not understood.** Radii need their signs, whatever "CX" under "Shape" says. Of "Index F", "Index d" and "Index C", the first is used. Dropped rows aren't named, and any flat with air on both sides is dropped, even one of Type "PARAXIAL" that has a focal length.
+- **Any edit to the design moves the focal length to restore,** and its limits with it. So typing a melt's index can take a held lens further from its earlier focal length than the limit allows, and that earlier figure is no longer shown.
+- **The blurs have no limits until you set them,** so an offer or a set that makes them much worse can be accepted.
+- **A dead end's advice looks only at single substitutions.** It may say to order what remains, or to edit the design, when Find whole sets has a set that fits.
 - **Refocusing doesn't look at edges, the back focus or the blurs.** So a plate or a set can be refused for a limit that another way of refocusing would have kept.
 - **The search doesn't try** a plate beyond the two nearest on each side, a new plate that hasn't been accepted, or different plates for free surfaces of one radius. It never releases a surface, or changes a thickness or a glass. So "no set" means none of those that it tries.
 - **A search may not finish** if the limits leave few sets or none among eight or more curves. That's likeliest with a limit on a blur, which has to be traced for each set in turn. It stops after 25 seconds. It tries those with the fewest free curves first, so it may then list nothing, though a set with more free curves would do. Accepting a few plates first makes it much shorter.
 - **A figure that's exactly on its limit may be refused,** since it's worked out in floating point.
 - **There's no file for a whole job.** The browser has the only copy, and the download has just the revised surfaces.
-- **Thousands separators aren't read.** A comma in a length is a decimal comma, so write 1250 and not "1,250", which is 1.250 mm. A length with a comma and then exactly three digits is refused, with its line, if another length in that table has a decimal point. The lengths are a plate list's radii, and a prescription's radii, thicknesses and diameters. A name, an index or an ignored column doesn't count.
-- **An asphere** is refused, with its line, since a spherical plate can't test it. That's a surface with a number other than zero under any heading that starts with "Conic", or with "asph" under one that has "Type" in it, in capitals or not. No other column is looked at for this, so one of aspheric coefficients is ignored.
+- **An example replaces another without asking,** even if its radii are held. Undo brings them back, but not after a reload.
+- **Thousands separators aren't read.** A comma in a length is a decimal comma, so write 1250 and not "1,250", which is 1.250 mm. A length with a comma and then exactly three digits is refused, with its line, if another length in that table has a decimal point. The lengths are a plate list's radii, and a prescription's radii, thicknesses and diameters. A name, an index or an ignored column doesn't count. Otherwise there's no warning, and a point is always a decimal one, so "1.250" beside "19,05" is 1.250 mm too.
+- **An asphere** is refused, with its line, since a spherical plate can't test it. That's a surface with a number other than zero under any heading that starts with "Conic", or with "asph" under one that has "Type" in it, in capitals or not. No other column is looked at for this, so a conic under "K" or a coefficient under "A4" loads as a sphere, as does a Type of "Toroidal". The editor only names those columns as ignored.
 
 ## Where the brief was silent
 
@@ -116,7 +134,7 @@ slow_optics.tests is a model that shares no optics with the page. The generated 
 - **A free curve** moves with each choice, even if it matches a plate, until it's accepted or held. While any is free, the order names them and says that their radii may still move. Copying, printing and downloading hold nothing.
 - **Hold these radii** accepts every free curve at the radius shown, as one step to undo. Each is held to the rack's plate if there is one, and otherwise to a new plate. It can't be used when no curve is free, or when the lens is out of limits.
 - **If another tab changes the job just before a click,** the page won't hold radii that it hasn't shown, or accept an offer at a count that it hasn't shown. It says so, and shows the new ones. Nor will it accept a set, and it clears the list. Nor will it scale a lens that it hasn't shown.
-- **Pasting a prescription** replaces the surfaces and their plates. It keeps the earlier design's beam, field angle, pupil and limits, and the editor then says so until it's closed.
+- **Pasting a prescription** replaces the surfaces and their plates. It keeps the earlier design's beam, field angle, pupil and limits, and the editor then says so until it's closed. It keeps the design's name too, and doesn't say so.
 - **A new plate** is ordered in whole millimetres across, unless that's wider than its sphere. Flats need none. A lens has up to 40 spherical surfaces.
 - **A table with headings** is split as its headings are, though a line may have tabs or spaces instead. A line with too many cells is refused, and so is one that's split at spaces and has too few. Words that were split off at a space, and a unit that was split off at a comma, go with the heading before them if they have no cell below them. Of several headings that start alike, the plainest one in mm is taken.
 - **An element** is as wide as its wider face. A narrower hollow face ends in a flat ring, and a bulging one runs to the rim. A cemented face runs to the rim of the element that it bulges from.
