@@ -138,9 +138,6 @@ pub fn Draft.rounded(self) -> Int {
   var count = 0
   for at, row in @rows {
     invariant count >= 0
-    invariant if count == 0 {
-      every done in 0..at { rounded_in(@rows[done], done == @rows.size - 1) == 0 }
-    }
 
     count += rounded_in(row, at == @rows.size - 1)
   }

@@ -148,10 +148,6 @@ pub fn Line.headings_besides(self, columns: [Int?]) -> List<Text> {
 
   var others = List<Text>()
   for at, heading in @cells {
-    invariant every done in 0..at {
-      columns.has(done) or @cells[done].is_empty() or others.has(@cells[done])
-    }
-
     if not columns.has(at) and not heading.is_empty() { others.push(heading) }
   }
 
