@@ -60,23 +60,23 @@ The job is saved in the browser. Escape and a reload ask before they discard wha
 These rules can't tell some tables apart, and read them with no warning:
 
 - `R19,05` is plate R19 of 5.000 mm, just as `C1,127` is plate C1. Under headings a comma always parts cells, so there `D10 1,219.2` is plate "D10 1" of 219.200 mm, just as `41,127.0` is plate 41.
-- Any other unit is taken as mm unless it's in brackets, as in "Radius feet". So is one that's run into another word, as in "RadiusCm". A heading that names mm is in mm, whatever else it names.
+- A unit that isn't listed above and isn't in brackets, as in "Radius feet", is taken as mm. So is one that's run into another word, as in "RadiusCm". A heading that names mm is in mm, whatever else it names.
 - A tolerance that's headed otherwise, such as "Radius error", is a length if no plainer heading starts alike.
 
-They also refuse some that are sound, such as those headed "Radius (measured)" or "Thickness in air", until you add "mm", and "Radius (Bristol)", which has "tol" in it.
+They also refuse some that are sound. "Radius (measured)" and "Thickness in air" need "mm" added, and "Radius at Bristol" has "tol" in it.
 
 ### What's proved
 
 The claims are in site/src/rules, and `stet prove` checks them. Three gaps are common to all of them:
 
-- **They start from the figures as they were read.** Apart from the first two points below, reading what you type or paste is only tested, so a misread radius or diameter can still give a wrong offer or order. "Reading tables", above, has its rules and what they can't tell apart.
+- **They start from the figures as they were read.** Apart from what's said below of columns and of the editor's figures, reading what you type or paste is only tested, so a misread radius or diameter can still give a wrong offer or order. "Reading tables", above, has its rules and what they can't tell apart.
 - **They take the optics as the page works them out.** The focal length, the back focus, the blurs, and whether a curve is too steep or two elements collide, are only tested.
 - **They cover the calculations, and not the screen.** It's only tested that each button acts on the right thing, that the page shows the answers, and that it doesn't crash. So are the browser's copy of the job, Undo, and what happens when another tab changes the job.
 
 Within those, this is proved:
 
 - **No column that's chosen for a length, a glass or an index is a tolerance, and a length's is in mm** (prescription.stet, plate_list.stet). The list of ignored columns has every heading besides the columns that it's given (pasted.stet). Splitting the headings, telling which are tolerances or in mm, and that the right columns are chosen, read and left off that list, are only tested.
-- **If the editor counts no length as rounded, it saves each radius, thickness and diameter as the number in its field** (draft.stet). It saves no curve as a flat, and no glass with an index of 1.001 or less. The size of the count, and that air's index gives air and not a refusal, are only tested.
+- **If the editor counts no length as rounded, it saves each radius, thickness and diameter as the number in its field** (draft.stet). It reads no curve's radius as a flat, and saves no glass with an index of 1.001 or less. The size of the count, and that air's index gives air and not a refusal, are only tested.
 - **An accepted surface has exactly its plate's radius** (fitting.stet). Accepting or releasing one plate leaves every other surface's plate alone. The job that's handed over to be saved has the design and its plates, and opens with just those.
 - **Holding moves nothing** (fitting.stet). It works if, and only if, some curve is free, the lens is within its limits, and the radii are still those that you were shown. Afterwards no curve is free, earlier plates are kept, and every radius is as it was, also when the job is opened again. A held curve is then kept like any accepted one.
 - **Refocusing stays in bounds** (fitting.stet, refocus.stet). It changes only radii, and no free curvature by more than 25% of its drawn value. It never turns a surface inside out, curves a flat, or parts free surfaces that were drawn with one radius. That it restores the focal length is only tested.
@@ -113,7 +113,7 @@ slow_optics.tests is a model that shares no optics with the page. The generated 
 - **A file has to be UTF-8.** One in Windows-1252 with a sign such as Ø, or in UTF-16, is refused as not being a text or CSV file.
 - **Edges are taken at the one diameter that's read.** That's "Diameter" if there is one, and otherwise the first semi-diameter. So with "Clear Semi-Dia" before "Mech Semi-Dia", the glass's own edge may be thinner than the one that's checked. "Diameter/2" is read as a whole diameter, with no warning.
 - **A prescription's ignored columns are named, but not understood.** Radii need their signs, whatever "CX" under "Shape" says. Of "Index F", "Index d" and "Index C", the first is used. Dropped rows aren't named, and any flat with air on both sides is dropped, even one of Type "PARAXIAL" that has a focal length.
-- **Any edit to the design moves the focal length to restore,** and its limits with it. So typing a melt's index can take a held lens further from its earlier focal length than the limit allows, and that earlier figure is no longer shown.
+- **The focal length to restore follows an edit to the design,** and so do its limits. So typing a melt's index can take a held lens further from its earlier focal length than the limit allows, and that earlier figure is no longer shown.
 - **The blurs have no limits until you set them,** so an offer or a set that makes them much worse can be accepted.
 - **A dead end's advice looks only at single substitutions.** It may say to order what remains, or to edit the design, when Find whole sets has a set that fits.
 - **Refocusing doesn't look at edges, the back focus or the blurs.** So a plate or a set can be refused for a limit that another way of refocusing would have kept.
