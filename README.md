@@ -5,6 +5,8 @@ Lens makers check each polished surface against a *test plate*, a reference glas
     stet run --watch    # serves it at http://127.0.0.1:8080, and needs Node 22.15 or later
     stet release        # writes the site to site/dist
 
+The released site has to be served from the root of its address.
+
 ## Using it
 
 1. Start from an example, or choose **Edit design** to type or paste your surfaces and set your limits. **Scale** takes the design to another focal length. **Edit plates** takes the shop's list, typed, pasted or from a CSV file.
@@ -110,7 +112,8 @@ slow_optics.tests is a model that shares no optics with the page. The generated 
 - **Lengths are kept to 0.001 mm,** and are rounded as they're entered, as are the field angle and the blurs' limits, to three places. A plate of 25.4004 is taken as 25.400, with a warning. There's none for the beam, the pupil, the field angle, the limits or an index, or for a difference past the 15th figure.
 - **Every plate is taken as a convex and concave pair, wide enough for any surface.** So a plate that's only convex, or too narrow, is still offered, and left off the plates to make. If a plate list has headed columns besides the name and the radius, the plates' editor says that they're ignored, and nothing else does. That includes a column of units, so the radii beside "in" are taken as mm. With no heading that starts with "Name" or "Plate", the first column that isn't the radius is the name.
 - **Two plates may have one name,** with no warning, and both are then offered under it.
-- **A file has to be UTF-8.** One in Windows-1252 with a sign such as Ø, or in UTF-16, is refused as not being a text or CSV file.
+- **Undo keeps 200 steps.**
+- **A file may have up to 1 MB, and has to be UTF-8.** One in Windows-1252 with a sign such as Ø, or in UTF-16, is refused as not being a text or CSV file.
 - **Edges are taken at the one diameter that's read.** That's "Diameter" if there is one, and otherwise the first semi-diameter. So with "Clear Semi-Dia" before "Mech Semi-Dia", the glass's own edge may be thinner than the one that's checked. "Diameter/2" is read as a whole diameter, with no warning.
 - **A prescription's ignored columns are named, but not understood.** Radii need their signs, whatever "CX" under "Shape" says. Of "Index F", "Index d" and "Index C", the first is used. Dropped rows aren't named, and any flat with air on both sides is dropped, even one of Type "PARAXIAL" that has a focal length.
 - **The focal length to restore follows an edit to the design,** and so do its limits. So typing a melt's index can take a held lens further from its earlier focal length than the limit allows, and that earlier figure is no longer shown.
