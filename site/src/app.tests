@@ -1,4 +1,5 @@
-import test_tabs { BrowserTab, becomes_true, css, open_tab, role }
+import test_tabs { BrowserTab, becomes_true, css, open_tab }
+import ./testing/steps { paste_prescription, paste_table, replace_rack, set_figures }
 
 with test_tabs
 
@@ -98,9 +99,7 @@ test "a plate can't replace one that another tab has just accepted" {
 
 test "a plate is judged by the limits that another tab has just tightened" {
   (tab, other) = (open_tab("/"), open_tab("/", browser: "other"))
-  other.click("Edit design")
-  other.type("Thinnest edge", "1.5")
-  other.click("Save design")
+  set_figures(other, [("Thinnest edge", "1.5")])
   tab.store(:local, "job", other.stored(:local, "job"), is_heard: false)
   tab.click("Accept Surface 4 to plate A8")
   expect held(tab) == []
@@ -109,9 +108,7 @@ test "a plate is judged by the limits that another tab has just tightened" {
 
 test "a plate that another tab has just taken off the rack isn't accepted at its old count" {
   (tab, other) = (open_tab("/"), open_tab("/", browser: "other"))
-  other.click("Edit plates")
-  other.type(css("textarea"), "K1 20.3")
-  other.click("Save 1 plate")
+  replace_rack(other, ["K1 20.3"])
   tab.store(:local, "job", other.stored(:local, "job"), is_heard: false)
   expect tab.texts(css(".cost")).first() == "5 plates left to make"
   tab.click("Accept Surface 4 to plate A8")
@@ -183,16 +180,13 @@ test "clicking and typing at random breaks nothing" {
 fn largest_job_tab() -> BrowserTab {
   tab = open_tab("/")
   tab.click("Edit plates")
-  tab.type(css("textarea"), "")
-  tab.paste(css("textarea"), List.filled_by(2000, n => "P{n} {100 + n}.5").join("\n"))
+  paste_table(tab, List.filled_by(2000, n => "P{n} {100 + n}.5"))
   tab.click("Save 2,000 plates")
   tab.click("Edit design")
-  tab.click("Paste a prescription")
-  tab.paste(
-    css("textarea"),
-    List.filled_by(20, n => "{900 + 17 * n} 3 F2 30\n{-700 - 23 * n} 1 air 30").join("\n"),
+  paste_prescription(
+    tab,
+    List.filled_by(20, n => "{900 + 17 * n} 3 F2 30\n{-700 - 23 * n} 1 air 30"),
   )
-  tab.click("Use these surfaces")
   expect tab.is_disabled("Add an element")
   tab.click("Save design")
   expect tab.count(css(".curves .now")) == 40

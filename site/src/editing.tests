@@ -1,5 +1,6 @@
 // What holds for every dialog that a designer types in: nothing that she has made is lost unasked.
 import test_tabs { BrowserTab, css, open_tab }
+import ./testing/steps { table_box }
 
 with test_tabs
 
@@ -19,8 +20,8 @@ fn Editor.open(self, tab: BrowserTab) {
 fn Editor.entry(self) -> (Text, Text) {
   match self {
     :design => ("Thickness 2", "6.5")
-    :plates => (css("textarea"), "K1 22")
-    :prescription => (css("textarea"), "50 4 F2 25")
+    :plates => (table_box, "K1 22")
+    :prescription => (table_box, "50 4 F2 25")
     :scale => ("Focal length, mm", "75")
   }
 }

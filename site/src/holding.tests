@@ -1,6 +1,7 @@
 // Holding the radii, so that a plate that has been ordered is still the one that's needed.
 import test_tabs { BrowserTab, css, open_tab }
-import ./doublet { doublet_tab }
+import ./testing/steps { choose_example }
+import ./testing/tabs { doublet_tab }
 
 with test_tabs
 
@@ -61,8 +62,7 @@ test "a curve is held to the rack's plate if there is one, all in one step to un
 
 test "surfaces that share a radius share a plate, whether they're held or free" {
   tab = open_tab("/")
-  tab.click("Examples")
-  tab.click("Symmetrical eyepiece")
+  choose_example(tab, "Symmetrical eyepiece")
   tab.click(hold)
   order: List<Text> = [
     "R 112.600 Surfaces 1 and 6, Ø 24 mm or more",

@@ -1,6 +1,6 @@
 // The limits on the back focus and the blurs, as a designer meets them.
 import test_tabs { css, open_tab }
-import ./editor_steps { set_figures }
+import ./testing/steps { set_figures }
 
 with test_tabs
 

@@ -1,29 +1,9 @@
 // The page fits the lens and the plates that were pasted, or says why it can't.
 import test_tabs { BrowserTab, css, open_tab }
+import ./testing/steps { paste_prescription, type_figures, type_plates, type_table }
+import ./testing/tabs { lens_tab, pasted_tab }
 
 with test_tabs
-
-// A fresh page whose editor has been given this prescription.
-fn pasted_tab(lines: [Str]) -> BrowserTab {
-  tab = open_tab("/")
-  tab.click("Edit design")
-  paste(tab, lines)
-  tab
-}
-
-fn paste(tab: BrowserTab, lines: [Str]) {
-  tab.click("Paste a prescription")
-  tab.type(css("textarea"), lines.join("\n"))
-  tab.click("Use these surfaces")
-}
-
-// A fresh page whose plates' editor has been given this list.
-fn listed_tab(list: Str) -> BrowserTab {
-  tab = open_tab("/")
-  tab.click("Edit plates")
-  tab.type(css("textarea"), list)
-  tab
-}
 
 fn problems(tab: BrowserTab) -> List<Text> { tab.texts(css(".problems li")) }
 
@@ -31,7 +11,7 @@ fn focal_length(tab: BrowserTab) -> Text { tab.texts(css("#focal-gauge .figure")
 
 fn revised(tab: BrowserTab) -> List<Text> { tab.texts(css("#revised tbody tr")) }
 
-const cemented_triplet: List<Str> = [
+const cemented_triplet: List<Text> = [
   "Radius,Thickness,Glass,Refractive index,Diameter",
   "40,6,N-BK7,1.5168,20",
   "-30,2,,1.7,20",
@@ -39,7 +19,7 @@ const cemented_triplet: List<Str> = [
   "-40,,,,20",
 ]
 
-const with_tolerances: List<Str> = [
+const with_tolerances: List<Text> = [
   "Radius of curvature,Radius tolerance,Thickness,Glass,Semi-diameter,Diameter tolerance",
   "62.8,0.05,4,N-BK7,12.7,0.1",
   "-45.7,0.05,2.5,SF5,12.7,0.1",
@@ -47,26 +27,23 @@ const with_tolerances: List<Str> = [
 ]
 
 test "a glass that has only an index, under Refractive index, isn't taken for air" {
-  tab = pasted_tab(cemented_triplet)
-  tab.click("Save design")
+  tab = lens_tab(cemented_triplet)
   expect focal_length(tab) == "74.279 mm"
   expect revised(tab)[1].starts_with("2 -30.000 2.000 Glass 1.70000 20.000")
 }
 
 test "the indices under nd override the catalogue's" {
-  tab = pasted_tab([
+  tab = lens_tab([
     "Radius,Thickness,Glass,nd,Diameter",
     "62.8,5,N-BK7,1.50663,25.4",
     "-45.7,2.5,SF5,1.65104,25.4",
     "-128.2,,air,,25.4",
   ])
-  tab.click("Save design")
   expect focal_length(tab) == "101.051 mm"
 }
 
 test "a prescription's tolerances aren't its lengths, so a thin edge still stops the offers" {
-  tab = pasted_tab(with_tolerances)
-  tab.click("Save design")
+  tab = lens_tab(with_tolerances)
   expect focal_length(tab) == "100.130 mm"
   expect revised(tab).count(row => row.contains(" 25.400 ")) == 3
   expect tab.is_visible(
@@ -88,10 +65,11 @@ test "a prescription that has only a tolerance for its diameters is refused" {
 }
 
 test "a plate's tolerance isn't its radius" {
-  tab = listed_tab("Plate,Radius tolerance (mm)\nA1,0.01")
+  tab = open_tab("/")
+  type_plates(tab, ["Plate,Radius tolerance (mm)", "A1,0.01"])
   expect problems(tab) == ["Line 1: the headings need Radius. A tolerance doesn’t count."]
   expect tab.is_disabled("Save 0 plates")
-  tab.type(css("textarea"), "Plate,Radius of curvature (mm),Radius tolerance (mm)\nA1,25.4,0.01")
+  type_table(tab, ["Plate,Radius of curvature (mm),Radius tolerance (mm)", "A1,25.4,0.01"])
   expect tab.has_text(css(".ignored"), "The column Radius tolerance (mm) is ignored.")
   tab.click("Save 1 plate")
   expect tab.texts(css(".rack li")) == ["A1 25.400"]
@@ -107,7 +85,7 @@ test "the editor names the columns that a prescription didn't use, until it's cl
   expect tab.count(css(".ignored")) == 0
 }
 
-const two_diameters: List<Str> = [
+const two_diameters: List<Text> = [
   "Surf,Radius,Thickness,Glass,Clear Semi-Dia,Mech Semi-Dia",
   "1,62.8,4,N-BK7,11,14",
   "2,-45.7,2.5,SF5,11,14",
@@ -123,17 +101,18 @@ test "of two semi-diameters the first is read, and the other is named" {
 
 test "the columns that are named are those of the last prescription" {
   tab = pasted_tab(two_diameters)
-  paste(tab, cemented_triplet)
+  paste_prescription(tab, cemented_triplet)
   expect tab.count(css(".ignored")) == 0
 }
 
 test "a plate's radius isn't cut at its comma, and the editor says how to write it" {
-  tab = listed_tab("A1 12.7\nD10 1,219.2")
+  tab = open_tab("/")
+  type_plates(tab, ["A1 12.7", "D10 1,219.2"])
   expect problems(tab) == [
     "Line 2: the comma in “D10 1,219.2” may be inside a number. Put a semicolon after the name, and no comma in the radius, as in “A7;1219.2”.",
   ]
   expect tab.is_disabled("Save 1 plate")
-  tab.type(css("textarea"), "A1 12.7\nD10;1219.2")
+  type_table(tab, ["A1 12.7", "D10;1219.2"])
   tab.click("Save 2 plates")
   expect tab.texts(css(".rack li")) == ["A1 12.700", "D10 1219.200"]
 }
@@ -166,8 +145,7 @@ test "air with another index is refused" {
 test "a typed index of air leaves the lens as it was, and air with another can't be saved" {
   tab = open_tab("/")
   before = revised(tab)
-  tab.click("Edit design")
-  tab.type("Glass 2", "air 1.33")
+  type_figures(tab, [("Glass 2", "air 1.33")])
   expect tab.is_visible("Surface 2 has air with an index that isn’t from 0.999 to 1.001.")
   expect tab.is_disabled("Save design")
   tab.type("Glass 2", "1.00027")
@@ -184,8 +162,7 @@ test "the editor says how many pasted lengths will be rounded, and saves them" {
 
 test "the editor says so of a typed length too, unless it would lose only zeros" {
   tab = open_tab("/")
-  tab.click("Edit design")
-  tab.type("Radius 1", "22.0144")
+  type_figures(tab, [("Radius 1", "22.0144")])
   expect tab.texts(css(".rounded")) == ["1 length will be rounded to 0.001 mm."]
   tab.type("Radius 1", "22.0140")
   expect tab.count(css(".rounded")) == 0
@@ -193,8 +170,7 @@ test "the editor says so of a typed length too, unless it would lose only zeros"
 
 test "a curve isn't rounded to a flat, though a radius of 0 is one" {
   tab = open_tab("/")
-  tab.click("Edit design")
-  tab.type("Radius 1", "0.0004")
+  type_figures(tab, [("Radius 1", "0.0004")])
   expect tab.is_visible("Surface 1 has a radius that would round to zero, which is a flat.")
   expect tab.is_disabled("Save design") and tab.count(css(".rounded")) == 0
   tab.type("Radius 1", "0")

@@ -1,7 +1,7 @@
 // The figures in the page's tests were worked out by a separate program, with ray-transfer matrices
 // for the focal length and Newton's method to refocus.
 import test_tabs { css, open_tab, role, wait }
-import ../doublet { doublet_tab }
+import ../testing/tabs { doublet_tab }
 
 with test_tabs
 

@@ -1,4 +1,6 @@
 import test_tabs { BrowserTab, css, open_tab, role, wait }
+import ../testing/steps { paste_prescription, retry_prescription, set_figures, type_figures }
+import ../testing/tabs { pasted_tab }
 
 with test_tabs
 
@@ -67,10 +69,7 @@ test "the first and the last surface keep their plates as rows come and go aroun
 
 test "a tighter limit refuses plates that were acceptable" {
   tab = open_tab("/")
-  tab.click("Edit design")
-  tab.type("Thinnest edge", "1.468")
-  tab.type("Thickest edge", "2.453")
-  tab.click("Save design")
+  set_figures(tab, [("Thinnest edge", "1.468"), ("Thickest edge", "2.453")])
   expect tab.texts(css(".reason")).has("Edge 3–4 is 2.455 mm, over the 2.453 mm limit.")
   tab.click("Plates for surface 5")
   expect tab.texts(css(".reason")).has("Edge 1–2 is 1.466 mm, under the 1.468 mm limit.")
@@ -78,9 +77,7 @@ test "a tighter limit refuses plates that were acceptable" {
 
 test "a design that's out of its own limits can be saved, and the page and the order say so" {
   tab = open_tab("/")
-  tab.click("Edit design")
-  tab.type("Thickness 1", "3")
-  tab.click("Save design")
+  set_figures(tab, [("Thickness 1", "3")])
   complaint = "Edge 1–2 is 1.210 mm, under the 1.450 mm limit."
   expect tab.is_visible("This lens is out of limits. {complaint}")
   expect tab.count(css("#edge-gauge.breached")) == 1
@@ -92,16 +89,10 @@ test "a design that's out of its own limits can be saved, and the page and the o
 }
 
 test "a plate that would make two elements meet around a third is refused" {
-  tab = open_tab("/")
-  tab.click("Edit design")
-  tab.click("Paste a prescription")
-
   // As drawn, the two hollow faces are 0.01 mm apart at their rims.
-  tab.type(
-    css("textarea"),
-    "flat 3 1.5 48\n26 13 48\nflat 6 1.5 8\nflat 13.01 8\n-26 3 1.5 48\nflat 0 48",
-  )
-  tab.click("Use these surfaces")
+  tab = pasted_tab([
+    "flat 3 1.5 48", "26 13 48", "flat 6 1.5 8", "flat 13.01 8", "-26 3 1.5 48", "flat 0 48",
+  ])
   tab.type("Focal length ± %", "10")
   tab.click("Save design")
   tab.click("Plates for surface 2")
@@ -137,12 +128,9 @@ test "a pasted prescription replaces the surfaces and their plates" {
   tab = open_tab("/")
   tab.click("Accept Surface 2 to plate D8")
   tab.click("Edit design")
-  tab.click("Paste a prescription")
-  tab.type(css("textarea"), "62.8 4")
-  tab.click("Use these surfaces")
+  paste_prescription(tab, ["62.8 4"])
   expect tab.is_visible("Line 1: give a radius, a thickness, a glass and a diameter.")
-  tab.type(css("textarea"), "62.8 4 N-BK7 20\n-45.7 2.5 SF5 20\n-128.2 97 air 20")
-  tab.click("Use these surfaces")
+  retry_prescription(tab, ["62.8 4 N-BK7 20", "-45.7 2.5 SF5 20", "-128.2 97 air 20"])
   expect verdict(tab) == "Focal length 100.130 mm."
   tab.click("Save design")
   expect tab.texts(css(".curves .now")) == ["62.800", "-45.700", "-128.200"]
@@ -150,15 +138,10 @@ test "a pasted prescription replaces the surfaces and their plates" {
 }
 
 test "a paste keeps the beam, field angle, pupil and limits, and the editor then says so" {
-  tab = open_tab("/")
-  tab.click("Edit design")
-  tab.click("Paste a prescription")
-  tab.type(css("textarea"), "-51.68 2")
-  tab.click("Use these surfaces")
+  tab = pasted_tab(["-51.68 2"])
   expect tab.count(css(".reminder")) == 0
 
-  tab.type(css("textarea"), "-51.68 2 N-BK7 20\nflat 0 air 20")
-  tab.click("Use these surfaces")
+  retry_prescription(tab, ["-51.68 2 N-BK7 20", "flat 0 air 20"])
   expect tab.texts(css(".reminder")) == [
     "The beam, field angle, pupil and limits are still the earlier design’s, unless you’ve changed them. Check them for this lens.",
   ]
@@ -174,9 +157,7 @@ test "a paste keeps the beam, field angle, pupil and limits, and the editor then
 
 test "a second Escape at the list of glasses doesn't throw the design away" {
   tab = open_tab("/")
-  tab.click("Edit design")
-  tab.type("Radius 1", "25")
-  tab.type("Glass 1", "F2")
+  type_figures(tab, [("Radius 1", "25"), ("Glass 1", "F2")])
   tab.press("escape")
   tab.press("escape")
   expect tab.is_visible("Discard your changes?")
@@ -188,16 +169,11 @@ test "a pasted asphere is refused, so no spherical plate is ordered for it" {
   (heading, asphere, sphere, back) =
     each(("Conic", "-1", "0", ""), ("Type", "EVENASPH", "STANDARD", "STANDARD"))
   start = "Radius,Thickness,Glass,Diameter,{heading}\n50,5,N-BK7,25,"
-  tab = open_tab("/")
-  tab.click("Edit design")
-  tab.click("Paste a prescription")
-  tab.type(css("textarea"), "{start}{asphere}\n-200,0,air,25,{back}")
-  tab.click("Use these surfaces")
+  tab = pasted_tab(["{start}{asphere}", "-200,0,air,25,{back}"])
   expect tab.texts(css(".problems li")) == [
     "Line 2: “{asphere}” under {heading} makes this an asphere, which a spherical plate can’t test.",
   ]
 
-  tab.type(css("textarea"), "{start}{sphere}\n-200,0,air,25,{back}")
-  tab.click("Use these surfaces")
+  retry_prescription(tab, ["{start}{sphere}", "-200,0,air,25,{back}"])
   expect verdict(tab) == "Focal length 77.930 mm."
 }

@@ -1,4 +1,5 @@
 import test_tabs { css, open_tab }
+import ../testing/steps { set_figures }
 
 with test_tabs
 
@@ -48,9 +49,7 @@ test "the focal gauge warns when a tighter tolerance leaves the held lens outsid
   }
 
   expect tab.count(css(".breached")) == 0
-  tab.click("Edit design")
-  tab.type("Focal length ± %", "0.4")
-  tab.click("Save design")
+  set_figures(tab, [("Focal length ± %", "0.4")])
   expect tab.texts(css(".breached .figure")) == ["49.775 mm"]
 }
 
@@ -62,8 +61,6 @@ test "the field blur follows the pupil, and isn't shown without an angle" {
   tab.click("Save design")
   expect tab.texts(css("#field-gauge :is(dt, .figure)")) == ["Field blur at 20°", "159.6 µm"]
 
-  tab.click("Edit design")
-  tab.type("Field angle, °", "")
-  tab.click("Save design")
+  set_figures(tab, [("Field angle, °", "")])
   expect not tab.screen().contains("Field blur")
 }

@@ -1,5 +1,7 @@
 import csv
 import test_tabs { BrowserTab, css, open_tab }
+import ../testing/steps { choose_example, set_figures }
+import ../testing/tabs { lens_tab }
 
 with test_tabs
 
@@ -87,18 +89,12 @@ test "with every surface on the rack, there's nothing to make" {
 
 test "a plate's diameter is rounded up" {
   tab = open_tab("/")
-  tab.click("Examples")
-  tab.click("Cemented achromat")
+  choose_example(tab, "Cemented achromat")
   expect tab.texts(css("#to-make span")).first() == "Surface 1, Ø 26 mm or more"
 }
 
 test "a plate's diameter isn't rounded up past its sphere" {
-  tab = open_tab("/")
-  tab.click("Edit design")
-  tab.click("Paste a prescription")
-  tab.type(css("textarea"), "1.6 3 N-BK7 3.1\nflat 0 air 3.1")
-  tab.click("Use these surfaces")
-  tab.click("Save design")
+  tab = lens_tab(["1.6 3 N-BK7 3.1", "flat 0 air 3.1"])
   expect tab.texts(css("#to-make li")) == ["R 1.600 Surface 1, Ø 3.1 mm or more"]
 }
 
@@ -152,9 +148,7 @@ test "all that leaves the page names each breach of the limits, and none if ther
   )
 
   tab = open_tab("/")
-  tab.click("Edit design")
-  tab.type(field, figure)
-  tab.click("Save design")
+  set_figures(tab, [(field, figure)])
 
   // A new way to take the lens away needs an Outlet.
   expect tab.count(css("#revised header button, .order header button")) == Outlet.all.size
@@ -168,8 +162,7 @@ test "all that leaves the page names each breach of the limits, and none if ther
 
 test "the order names the free curves in print and when copied, and taking it away holds none" {
   tab = open_tab("/")
-  tab.click("Examples")
-  tab.click("Double Gauss")
+  choose_example(tab, "Double Gauss")
   tab.click(css("[aria-label^='Accept Surface 2 ']"))
   saved = tab.stored(:local, "job")
 
@@ -183,12 +176,7 @@ test "the order names the free curves in print and when copied, and taking it aw
 }
 
 test "a free curve is named even if it matches a plate, and there's nothing to make" {
-  tab = open_tab("/")
-  tab.click("Edit design")
-  tab.click("Paste a prescription")
-  tab.type(css("textarea"), "50.8 5 N-BK7 25\nflat 0 air 25")
-  tab.click("Use these surfaces")
-  tab.click("Save design")
+  tab = lens_tab(["50.8 5 N-BK7 25", "flat 0 air 25"])
   expect tab.texts(css(".order .alert")) == [
     "Surface 1 is free, so its radius may still move.",
     "None. The shop has every plate that this lens needs.",

@@ -1,5 +1,6 @@
 import test_tabs { BrowserTab, becomes_true, css, open_tab }
-import ../editor_steps { choose_example }
+import ../testing/steps { choose_example, replace_rack }
+import ../testing/tabs { lens_tab }
 
 with test_tabs
 
@@ -85,9 +86,7 @@ test "a cancelled scale changes nothing, and a confirmed one is one step to undo
 
 test "one Undo gives back the very job that was saved, however much rounding lost" {
   tab = open_tab("/")
-  tab.click("Edit plates")
-  tab.type(css("textarea"), "K1 20.3")
-  tab.click("Save 1 plate")
+  replace_rack(tab, ["K1 20.3"])
   before = tab.stored(:local, "job")
   scale_to(tab, "0.05")
   expect radii(tab)[0] == "0.022" and tab.texts(css(".rack li")) == ["K1 20.300"]
@@ -158,12 +157,7 @@ test "a refused figure says why, and changes nothing" {
 }
 
 fn negative_lens_tab() -> BrowserTab {
-  tab = open_tab("/")
-  tab.click("Edit design")
-  tab.click("Paste a prescription")
-  tab.type(css("textarea"), "-51.68 2 N-BK7 20\nflat 0 air 20")
-  tab.click("Use these surfaces")
-  tab.click("Save design")
+  tab = lens_tab(["-51.68 2 N-BK7 20", "flat 0 air 20"])
   expect focal_length(tab) == "-100.000 mm"
   tab
 }

@@ -1,4 +1,5 @@
 import test_tabs { css, open_tab }
+import ../testing/steps { replace_rack, type_plates, type_table }
 
 with test_tabs
 
@@ -11,8 +12,7 @@ test "the rack shows which plates the lens uses" {
 
 test "a new list changes the choices, and can be undone" {
   tab = open_tab("/")
-  tab.click("Edit plates")
-  tab.type(css("textarea"), "Exact 79.684\nFine 18.4001")
+  type_plates(tab, ["Exact 79.684", "Fine 18.4001"])
   expect tab.is_visible("1 radius will be rounded to 0.001 mm.")
   tab.click("Save 2 plates")
   expect tab.texts(css(".rack li")) == ["Fine 18.400", "Exact 79.684"]
@@ -26,17 +26,14 @@ test "a new list changes the choices, and can be undone" {
 test "a surface keeps its radius when its plate leaves the rack, and the plate has to be made" {
   tab = open_tab("/")
   tab.click("Accept Surface 4 to plate A8")
-  tab.click("Edit plates")
-  tab.type(css("textarea"), "")
-  tab.click("Save 0 plates")
+  replace_rack(tab, [])
   expect tab.texts(css(".hold b")) == ["New plate"]
   expect tab.texts(css("#to-make b")).has("R 20.320")
 }
 
 test "a list with a mistake can't be saved, and cancelling forgets it" {
   tab = open_tab("/")
-  tab.click("Edit plates")
-  tab.type(css("textarea"), "A 20\nB 2o")
+  type_plates(tab, ["A 20", "B 2o"])
   expect tab.is_visible("Line 2: “2o” isn’t a radius from 0.001 to 100000 mm.")
   expect tab.is_disabled("Save 1 plate")
   tab.click("Cancel")
@@ -59,21 +56,18 @@ test "a list can come from a file, unless that isn't text" {
 test "the list's editor warns if another tab changes the rack meanwhile" {
   (tab, other) = (open_tab("/"), open_tab("/"))
   tab.click("Edit plates")
-  other.click("Edit plates")
-  other.type(css("textarea"), "K1 22")
-  other.click("Save 1 plate")
+  replace_rack(other, ["K1 22"])
   expect tab.is_visible("Another tab has changed the plates. Saving will replace its changes.")
 }
 
 test "the list's editor names the columns that it ignores, and still saves" {
   pair = "Every plate is taken as a convex and concave pair that’s wide enough for any surface."
   tab = open_tab("/")
-  tab.click("Edit plates")
-  tab.type(css("textarea"), "Plate,Radius\nA,25.4")
+  type_plates(tab, ["Plate,Radius", "A,25.4"])
   expect tab.count(css("dialog .alert")) == 0
-  tab.type(css("textarea"), "Plate,Radius,Side\nA,25.4,CX")
+  type_table(tab, ["Plate,Radius,Side", "A,25.4,CX"])
   expect tab.texts(css("dialog .alert")) == ["The column Side is ignored. {pair}"]
-  tab.type(css("textarea"), "Plate,Radius,Diameter,Side\nA,25.4,10,CX")
+  type_table(tab, ["Plate,Radius,Diameter,Side", "A,25.4,10,CX"])
   expect tab.texts(css("dialog .alert")) == ["The columns Diameter and Side are ignored. {pair}"]
   tab.click("Save 1 plate")
   expect tab.texts(css(".rack li")) == ["A 25.400"]

@@ -1,5 +1,5 @@
 import test_tabs { BrowserTab, css, open_tab }
-import ../editor_steps { choose_example }
+import ../testing/steps { choose_example, replace_lens, set_figures }
 
 with test_tabs
 
@@ -24,9 +24,7 @@ test "a symmetrical lens stays symmetrical, and its twin surfaces share plates" 
 
 test "an example replaces a designer's own lens only if she agrees" {
   tab = open_tab("/")
-  tab.click("Edit design")
-  tab.type("Name", "My triplet")
-  tab.click("Save design")
+  set_figures(tab, [("Name", "My triplet")])
   choose_example(tab, "Cemented achromat")
   tab.click("Cancel")
   expect tab.texts(css(".toolbar strong")) == ["My triplet"]
@@ -47,9 +45,7 @@ test "an example that was saved with no field angle is replaced without a questi
 
 test "the question doesn't promise that a download keeps the design" {
   tab = open_tab("/")
-  tab.click("Edit design")
-  tab.type("Name", "My triplet")
-  tab.click("Save design")
+  set_figures(tab, [("Name", "My triplet")])
   choose_example(tab, "Cemented achromat")
   expect tab.has_text(css("dialog"), "A download has only the revised surfaces")
 }
@@ -68,20 +64,14 @@ fn parts_of_job(tab: BrowserTab) -> List<(Text, List<Text>)> {
 test "the question names just what a download wouldn't bring back" {
   tab = open_tab("/")
   tab.click("Accept Surface 4 to plate A8")
-  tab.click("Edit design")
-  tab.type("Thinnest edge", "1.2")
-  tab.click("Save design")
+  set_figures(tab, [("Thinnest edge", "1.2")])
   before = parts_of_job(tab)
   tab.click("Download CSV")
   choose_example(tab, "Cemented achromat")
   question = tab.texts(css("dialog")).join("")
   tab.click("Replace")
 
-  tab.click("Edit design")
-  tab.click("Paste a prescription")
-  tab.paste(css("textarea"), tab.downloads()[0].text())
-  tab.click("Use these surfaces")
-  tab.click("Save design")
+  replace_lens(tab, [tab.downloads()[0].text()])
   after = parts_of_job(tab)
   named = before.filter(part => question.contains(part.0))
   expect named.map(part => part.0) == before.filter(part => not after.has(part)).map(part => part.0)

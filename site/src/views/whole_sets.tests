@@ -1,5 +1,6 @@
 import test_tabs { BrowserTab, becomes_true, css, open_tab, wait }
-import ../editor_steps { set_figures }
+import ../testing/steps { choose_example, set_figures, type_plates }
+import ../testing/tabs { lens_tab }
 
 with test_tabs
 
@@ -103,19 +104,16 @@ test "a set can bring a lens back within its limits" {
 test "the other examples' sets name a plate for each curved surface" {
   set_time_limit(120s)
   tab = open_tab("/")
-  tab.click("Examples")
-  tab.click("Cemented achromat")
+  choose_example(tab, "Cemented achromat")
   search(tab)
   expect listed(tab, curves: 3) == ["C2 B10 C12", "C3 B10 C11", "C1 B11 D1"]
   expect not tab.screen().contains("Field blur")
 
-  tab.click("Examples")
-  tab.click("Symmetrical eyepiece")
+  choose_example(tab, "Symmetrical eyepiece")
   search(tab)
   expect listed(tab)[0] == "C10 A14 B7 B7 A14 C10"
 
-  tab.click("Examples")
-  tab.click("Double Gauss")
+  choose_example(tab, "Double Gauss")
   search(tab)
   expect listed(tab, curves: 8)[0] == "B13 D2 B4 A10 A12 B6 D4 C3"
   expect tab.has_text(css(".set:first-child"), "Back focus 53.245")
@@ -179,15 +177,7 @@ test "a set isn't accepted if another tab has just changed the job" {
 
 // Ten elements, which have far too many sets to try.
 fn long_lens_tab() -> BrowserTab {
-  tab = open_tab("/")
-  tab.click("Edit design")
-  tab.click("Paste a prescription")
-  tab.paste(
-    css("textarea"),
-    List.filled_by(10, n => "{110 + 10 * n} 3 N-BK7 20\n{-315 - 10 * n} 1 air 20").join("\n"),
-  )
-  tab.click("Use these surfaces")
-  tab.click("Save design")
+  tab = lens_tab(List.filled_by(10, n => "{110 + 10 * n} 3 N-BK7 20\n{-315 - 10 * n} 1 air 20"))
   expect tab.texts(css("#focal-gauge .figure")) == ["26.365 mm"]
   tab
 }
@@ -240,8 +230,7 @@ test "a change to the rack in another tab ends the search" {
   set_time_limit(120s)
   (tab, other) = (long_lens_tab(), open_tab("/"))
   set_figures(tab, [("Greatest blur, µm", "0.1")])
-  other.click("Edit plates")
-  other.type(css("textarea"), "K1 20.3")
+  type_plates(other, ["K1 20.3"])
   tab.click(find)
   wait(100ms)
   expect tab.is_visible("Stop")

@@ -1,0 +1,59 @@
+// What a designer does on the page, for the page's tests to share.
+import test_tabs { BrowserTab, css }
+
+// The box in which a prescription or a plate list is entered.
+pub const table_box = css("textarea")
+
+pub fn choose_example(tab: BrowserTab, name: Str) {
+  tab.click("Examples")
+  tab.click(css("[role=menuitem]", text: name))
+}
+
+// Opens the editor, and types these figures in the fields that have these labels.
+pub fn type_figures(tab: BrowserTab, figures: [(Str, Str)]) {
+  tab.click("Edit design")
+  for (label, figure) in figures { tab.type(label, figure) }
+}
+
+pub fn set_figures(tab: BrowserTab, figures: [(Str, Str)]) {
+  type_figures(tab, figures)
+  tab.click("Save design")
+}
+
+// Starts from the editor, and ends there unless the prescription is refused.
+pub fn paste_prescription(tab: BrowserTab, lines: [Text]) {
+  tab.click("Paste a prescription")
+  retry_prescription(tab, lines)
+}
+
+// Starts from the dialog that a refused prescription has left open.
+pub fn retry_prescription(tab: BrowserTab, lines: [Text]) {
+  paste_table(tab, lines)
+  tab.click("Use these surfaces")
+}
+
+pub fn replace_lens(tab: BrowserTab, lines: [Text]) {
+  tab.click("Edit design")
+  paste_prescription(tab, lines)
+  tab.click("Save design")
+}
+
+// Opens the plates' editor, and types these lines in place of its list.
+pub fn type_plates(tab: BrowserTab, lines: [Text]) {
+  tab.click("Edit plates")
+  type_table(tab, lines)
+}
+
+// Each line has to be a plate.
+pub fn replace_rack(tab: BrowserTab, lines: [Text]) {
+  type_plates(tab, lines)
+  tab.click("Save {lines.size.with_noun("plate", "plates")}")
+}
+
+// This goes a key at a time, so a plate list is also read at each stage of being half typed.
+pub fn type_table(tab: BrowserTab, lines: [Text]) { tab.type(table_box, lines.join("\n")) }
+
+pub fn paste_table(tab: BrowserTab, lines: [Text]) {
+  type_table(tab, [])
+  tab.paste(table_box, lines.join("\n"))
+}
