@@ -1,17 +1,18 @@
-import test_tabs { BrowserTab, becomes_true, css, open_tab }
-import ./testing/steps { paste_prescription, paste_table, replace_rack, set_figures }
+import test_tabs { BrowserTab, css, open_tab }
+import ./testing/screen { accepted_plates, radii, revised_rows }
+import ./testing/steps {
+  find_sets, overtake, paste_prescription, paste_table, replace_rack, set_figures,
+}
 
 with test_tabs
-
-fn held(tab: BrowserTab) -> List<Text> { tab.texts(css(".hold b")) }
 
 test "the job is still there after a reload" {
   tab = open_tab("/")
   tab.click("Accept Surface 1 to plate A10")
-  before = tab.texts(css(".curves .now"))
+  before = radii(tab)
   tab.reload()
-  expect held(tab) == ["A10"]
-  expect tab.texts(css(".curves .now")) == before
+  expect accepted_plates(tab) == ["A10"]
+  expect radii(tab) == before
 }
 
 // A designer may have ordered plates for these free radii, so they shouldn't drift.
@@ -27,8 +28,8 @@ test "a job that the first version saved opens with the same radii" {
   tab = open_tab("/")
   tab.store(:local, "job", saved.join(""))
   tab.reload()
-  expect held(tab) == ["C2"]
-  expect tab.texts(css(".curves .now")) == ["63.500", "-46.070", "-126.635"]
+  expect accepted_plates(tab) == ["C2"]
+  expect radii(tab) == ["63.500", "-46.070", "-126.635"]
   tab.click("Edit design")
   for field in [
     "Field angle, °",
@@ -54,13 +55,12 @@ test "a job that was saved with air as a glass opens as it was, and the editor m
   tab = open_tab("/")
   tab.store(:local, "job", saved.join(""))
   tab.reload()
-  expect held(tab) == ["K1"]
-  expect tab.texts(css("#revised tbody tr"))[1]
-    == "2 30.000 10.000 air 1.00027 16.000 8.900 to make"
+  expect accepted_plates(tab) == ["K1"]
+  expect revised_rows(tab)[1] == "2 30.000 10.000 air 1.00027 16.000 8.900 to make"
   tab.click("Edit design")
   tab.click("Save design")
-  expect held(tab) == ["K1"]
-  expect tab.texts(css("#revised tbody tr"))[1] == "2 30.000 10.000 air 16.000 to make"
+  expect accepted_plates(tab) == ["K1"]
+  expect revised_rows(tab)[1] == "2 30.000 10.000 air 16.000 to make"
 }
 
 test "each step can be undone and redone, by button or by key" {
@@ -69,58 +69,58 @@ test "each step can be undone and redone, by button or by key" {
   tab.click("Accept Surface 4 to plate A8")
   tab.click("Accept Surface 2 to plate D8")
   tab.click("Release all")
-  expect held(tab) == []
+  expect accepted_plates(tab) == []
   tab.click("Undo")
-  expect held(tab) == ["D8", "A8"]
+  expect accepted_plates(tab) == ["D8", "A8"]
   tab.press("ctrl+z")
-  expect held(tab) == ["A8"]
+  expect accepted_plates(tab) == ["A8"]
   tab.press("ctrl+shift+z")
-  expect held(tab) == ["D8", "A8"]
+  expect accepted_plates(tab) == ["D8", "A8"]
   tab.click("Redo")
-  expect held(tab) == [] and tab.is_disabled("Redo")
+  expect accepted_plates(tab) == [] and tab.is_disabled("Redo")
 }
 
 test "two tabs work on one job, and neither can undo the other's plates" {
   (first, second) = (open_tab("/"), open_tab("/"))
   first.click("Accept Surface 4 to plate A8")
   second.click("Accept Surface 2 to plate D8")
-  expect held(first) == ["D8", "A8"] and held(second) == ["D8", "A8"]
+  expect accepted_plates(first) == ["D8", "A8"] and accepted_plates(second) == ["D8", "A8"]
   expect first.is_disabled("Undo") and second.is_enabled("Undo")
 }
 
 test "a plate can't replace one that another tab has just accepted" {
   (tab, other) = (open_tab("/"), open_tab("/", browser: "other"))
   other.click("Accept Surfaces 1 and 3 to a new plate")
-  tab.store(:local, "job", other.stored(:local, "job"), is_heard: false)
+  overtake(tab, other)
   tab.click("Accept Surface 1 to plate A10")
-  expect held(tab) == ["New plate", "New plate"]
+  expect accepted_plates(tab) == ["New plate", "New plate"]
   expect tab.is_visible("The design has changed, and that plate no longer fits.")
 }
 
 test "a plate is judged by the limits that another tab has just tightened" {
   (tab, other) = (open_tab("/"), open_tab("/", browser: "other"))
   set_figures(other, [("Thinnest edge", "1.5")])
-  tab.store(:local, "job", other.stored(:local, "job"), is_heard: false)
+  overtake(tab, other)
   tab.click("Accept Surface 4 to plate A8")
-  expect held(tab) == []
+  expect accepted_plates(tab) == []
   expect tab.is_visible("The design has changed, and that plate no longer fits.")
 }
 
 test "a plate that another tab has just taken off the rack isn't accepted at its old count" {
   (tab, other) = (open_tab("/"), open_tab("/", browser: "other"))
   replace_rack(other, ["K1 20.3"])
-  tab.store(:local, "job", other.stored(:local, "job"), is_heard: false)
+  overtake(tab, other)
   expect tab.texts(css(".cost")).first() == "5 plates left to make"
   tab.click("Accept Surface 4 to plate A8")
-  expect held(tab) == []
+  expect accepted_plates(tab) == []
 }
 
 test "a count that another tab has just changed is shown before it's accepted" {
   (tab, other) = (open_tab("/"), open_tab("/", browser: "other"))
   other.click("Accept Surface 2 to plate D8")
-  tab.store(:local, "job", other.stored(:local, "job"), is_heard: false)
+  overtake(tab, other)
   tab.click("Accept Surface 4 to plate A8")
-  expect held(tab) == ["D8"]
+  expect accepted_plates(tab) == ["D8"]
   expect tab.is_visible(
     "Another tab has changed the job, and that offer’s count of plates. Check it again."
   )
@@ -135,7 +135,7 @@ test "a damaged job gives way to the example, and the page says so" {
   saved = tab.stored(:local, "job") else panic("nothing was saved")
   tab.store(:local, "job", saved.replace("[null,null,null,20.320", "[20.320"))
   tab.reload()
-  expect held(tab) == []
+  expect accepted_plates(tab) == []
   expect tab.is_visible("The saved job couldn’t be read, so this is the example.")
 }
 
@@ -166,8 +166,8 @@ test "the page fits a phone, with no column of the surfaces cut off" {
   tab = open_tab("/")
   tab.resize(375, 800)
   tab.click("Accept Surfaces 1 and 3 to a new plate")
-  tab.click("Find whole sets")
-  expect becomes_true(5s, () => tab.count(css(".set")) > 0)
+  find_sets(tab)
+  expect tab.count(css(".set")) > 0
   expect not tab.overflows_horizontally(css("html"))
   expect not tab.overflows_horizontally(css(".curves"))
 }
@@ -189,7 +189,7 @@ fn largest_job_tab() -> BrowserTab {
   )
   expect tab.is_disabled("Add an element")
   tab.click("Save design")
-  expect tab.count(css(".curves .now")) == 40
+  expect radii(tab).size == 40
   tab
 }
 
@@ -197,12 +197,12 @@ test "the largest lens can be fitted to a large rack" {
   set_time_limit(120s)
   tab = largest_job_tab()
   tab.click(css(".choice:first-child button"))
-  expect tab.count(css(".hold b")) >= 1
-  tab.click("Find whole sets")
-  expect becomes_true(5s, () => tab.count(css(".set .plates li")) == 5 * 40)
-  radii = tab.texts(css(".curves .now"))
+  expect accepted_plates(tab).size >= 1
+  find_sets(tab)
+  expect tab.count(css(".set .plates li")) == 5 * 40
+  before = radii(tab)
   tab.click("Hold these radii")
-  expect tab.count(css(".hold b")) == 40 and tab.texts(css(".curves .now")) == radii
+  expect accepted_plates(tab).size == 40 and radii(tab) == before
 }
 
 test "the largest lens can be scaled" {
@@ -211,6 +211,6 @@ test "the largest lens can be scaled" {
   tab.click("Scale")
   tab.type("Focal length, mm", "100")
   tab.click("Scale design")
-  radii = tab.texts(css(".curves .now"))
-  expect (radii.size, radii[0], radii[39]) == (40, "1783.712", "-2253.422")
+  scaled = radii(tab)
+  expect (scaled.size, scaled[0], scaled[39]) == (40, "1783.712", "-2253.422")
 }

@@ -1,38 +1,24 @@
 // Holding the radii, so that a plate that has been ordered is still the one that's needed.
-import test_tabs { BrowserTab, css, open_tab }
-import ./testing/steps { choose_example }
-import ./testing/tabs { doublet_tab }
+import test_tabs { css, open_tab }
+import ./testing/screen { accepted_plates, radii, radii_to_make }
+import ./testing/steps { choose_example, copied_order, overtake }
+import ./testing/tabs { doublet_tab, propped_tab, two_free_tab }
 
 with test_tabs
 
 const hold = "Hold these radii"
 const why_not = "The radii can’t be held, because the lens is out of limits."
 
-fn radii(tab: BrowserTab) -> List<Text> { tab.texts(css(".curves .now")) }
-
-fn held(tab: BrowserTab) -> List<Text> { tab.texts(css(".hold b")) }
-
-fn to_make(tab: BrowserTab) -> List<Text> { tab.texts(css("#to-make b")) }
-
-fn copied_order(tab: BrowserTab) -> Text {
-  tab.click("Copy order")
-  tab.copied() else panic("nothing was copied")
-}
-
 test "held radii stay put through a reload and a release" {
   set_time_limit(120s)
-  tab = open_tab("/")
-  for choice in ["4 to plate A8", "2 to plate D8", "5 to plate C6", "6 to plate A6"] {
-    tab.click("Accept Surface {choice}")
-  }
-
+  tab = two_free_tab()
   caution = "Surfaces 1 and 3 are free, so their radii may still move."
-  expect to_make(tab) == ["R 22.031", "R 22.200"]
+  expect radii_to_make(tab) == ["R 22.031", "R 22.200"]
   expect tab.is_visible(caution) and copied_order(tab).contains(caution)
 
   before = radii(tab)
   tab.click(hold)
-  expect radii(tab) == before and to_make(tab) == ["R 22.031", "R 22.200"]
+  expect radii(tab) == before and radii_to_make(tab) == ["R 22.031", "R 22.200"]
   expect not tab.screen().contains("may still move")
   expect not copied_order(tab).contains("may still move")
 
@@ -40,7 +26,7 @@ test "held radii stay put through a reload and a release" {
   tab.click("Release surface 5")
   expect radii(tab) == ["22.031", "-457.200", "-22.200", "20.320", "81.274", "-18.288"]
   expect tab.texts(css("#may-move")) == ["Surface 5 is free, so its radius may still move."]
-  expect to_make(tab) == ["R 22.031", "R 22.200", "R 81.274"]
+  expect radii_to_make(tab) == ["R 22.031", "R 22.200", "R 81.274"]
   expect tab.texts(css(".choice h3, .cost")) == ["Surface 5 to plate C6", "2 plates left to make"]
 }
 
@@ -48,7 +34,8 @@ test "a curve is held to the rack's plate if there is one, all in one step to un
   set_time_limit(120s)
   tab = doublet_tab()
   tab.click(hold)
-  expect held(tab) == ["C1", "B4", "B5", "New plate"] and to_make(tab) == ["R 150.000"]
+  expect accepted_plates(tab) == ["C1", "B4", "B5", "New plate"]
+    and radii_to_make(tab) == ["R 150.000"]
   expect tab.is_disabled(hold) and not tab.is_visible(why_not)
   tab.click("Undo")
   expect tab.texts(css(".hold")) == ["Free", "Free", "Free", "Free"]
@@ -69,19 +56,16 @@ test "surfaces that share a radius share a plate, whether they're held or free" 
     "R 27.350 Surfaces 2 and 5, Ø 24 mm or more",
     "R 38.900 Surfaces 3 and 4, Ø 24 mm or more",
   ]
-  expect held(tab).size == 6 and tab.texts(css("#to-make li")) == order
+  expect accepted_plates(tab).size == 6 and tab.texts(css("#to-make li")) == order
 
   tab.click("Release surface 6")
-  expect held(tab).size == 5 and tab.texts(css("#to-make li")) == order
+  expect accepted_plates(tab).size == 5 and tab.texts(css("#to-make li")) == order
   expect tab.texts(css(".choice .summary"))
     == ["Surface 6 to a new plate R 112.600 · effect 0.000 mm"]
 }
 
 test "a lens that's out of limits can't be held, and the page says why" {
-  tab = open_tab("/")
-  tab.click("Accept Surface 2 to plate D8")
-  tab.click("Plates for surface 5")
-  tab.click("Accept Surface 5 to plate C8")
+  tab = propped_tab()
   expect tab.is_enabled(hold) and not tab.is_visible(why_not)
   tab.click("Release surface 2")
   expect tab.is_visible(
@@ -93,16 +77,16 @@ test "a lens that's out of limits can't be held, and the page says why" {
 test "radii that another tab has just moved aren't held unseen" {
   (tab, other) = (open_tab("/"), open_tab("/", browser: "other"))
   other.click("Accept Surface 4 to plate A8")
-  tab.store(:local, "job", other.stored(:local, "job"), is_heard: false)
+  overtake(tab, other)
   tab.click(hold)
-  expect held(tab) == ["A8"] and radii(tab) == radii(other)
+  expect accepted_plates(tab) == ["A8"] and radii(tab) == radii(other)
   expect tab.is_visible("Another tab has changed the job. Check the radii again.")
 }
 
 test "the keyboard can hold the radii, and undo that" {
   tab = open_tab("/")
   tab.press_in(hold, "enter")
-  expect held(tab).size == 6
+  expect accepted_plates(tab).size == 6
   tab.press("ctrl+z")
-  expect held(tab) == []
+  expect accepted_plates(tab) == []
 }

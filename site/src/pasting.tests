@@ -1,15 +1,10 @@
 // The page fits the lens and the plates that were pasted, or says why it can't.
 import test_tabs { BrowserTab, css, open_tab }
+import ./testing/screen { focal_length, problems, rack_plates, revised_rows }
 import ./testing/steps { paste_prescription, type_figures, type_plates, type_table }
 import ./testing/tabs { lens_tab, pasted_tab }
 
 with test_tabs
-
-fn problems(tab: BrowserTab) -> List<Text> { tab.texts(css(".problems li")) }
-
-fn focal_length(tab: BrowserTab) -> Text { tab.texts(css("#focal-gauge .figure")).join("") }
-
-fn revised(tab: BrowserTab) -> List<Text> { tab.texts(css("#revised tbody tr")) }
 
 const cemented_triplet: List<Text> = [
   "Radius,Thickness,Glass,Refractive index,Diameter",
@@ -29,7 +24,7 @@ const with_tolerances: List<Text> = [
 test "a glass that has only an index, under Refractive index, isn't taken for air" {
   tab = lens_tab(cemented_triplet)
   expect focal_length(tab) == "74.279 mm"
-  expect revised(tab)[1].starts_with("2 -30.000 2.000 Glass 1.70000 20.000")
+  expect revised_rows(tab)[1].starts_with("2 -30.000 2.000 Glass 1.70000 20.000")
 }
 
 test "the indices under nd override the catalogue's" {
@@ -45,7 +40,7 @@ test "the indices under nd override the catalogue's" {
 test "a prescription's tolerances aren't its lengths, so a thin edge still stops the offers" {
   tab = lens_tab(with_tolerances)
   expect focal_length(tab) == "100.130 mm"
-  expect revised(tab).count(row => row.contains(" 25.400 ")) == 3
+  expect revised_rows(tab).count(row => row.contains(" 25.400 ")) == 3
   expect tab.is_visible(
     "This lens is out of limits. Edge 1–2 is 0.902 mm, under the 1.450 mm limit."
   )
@@ -72,7 +67,7 @@ test "a plate's tolerance isn't its radius" {
   type_table(tab, ["Plate,Radius of curvature (mm),Radius tolerance (mm)", "A1,25.4,0.01"])
   expect tab.has_text(css(".ignored"), "The column Radius tolerance (mm) is ignored.")
   tab.click("Save 1 plate")
-  expect tab.texts(css(".rack li")) == ["A1 25.400"]
+  expect rack_plates(tab) == ["A1 25.400"]
 }
 
 test "the editor names the columns that a prescription didn't use, until it's closed" {
@@ -96,7 +91,7 @@ test "of two semi-diameters the first is read, and the other is named" {
   tab = pasted_tab(two_diameters)
   expect tab.texts(css(".ignored")) == ["The columns Surf and Mech Semi-Dia are ignored."]
   tab.click("Save design")
-  expect revised(tab)[0] == "1 62.800 4.000 N-BK7 1.51680 22.000 1.686 to make"
+  expect revised_rows(tab)[0] == "1 62.800 4.000 N-BK7 1.51680 22.000 1.686 to make"
 }
 
 test "the columns that are named are those of the last prescription" {
@@ -114,7 +109,7 @@ test "a plate's radius isn't cut at its comma, and the editor says how to write 
   expect tab.is_disabled("Save 1 plate")
   type_table(tab, ["A1 12.7", "D10;1219.2"])
   tab.click("Save 2 plates")
-  expect tab.texts(css(".rack li")) == ["A1 12.700", "D10 1219.200"]
+  expect rack_plates(tab) == ["A1 12.700", "D10 1219.200"]
 }
 
 fn spaced_pair(gap: Str) -> BrowserTab {
@@ -131,7 +126,7 @@ test "air that's given its index is still air, so it can't hide a thin edge" {
   tab = spaced_pair(each("air,1.00027", ",1.00027"))
   tab.click("Save design")
   expect focal_length(tab) == "183.717 mm"
-  expect revised(tab)[..2]
+  expect revised_rows(tab)[..2]
     == ["1 60.000 2.000 N-BK7 1.51680 30.000 1.181 to make", "2 30.000 10.000 air 16.000 to make"]
   expect tab.count(css(".choice")) > 0 and tab.count(css(".choice button")) == 0
   expect tab.texts(css("#to-make li")).has("R 30.000 Surface 2, Ø 16 mm or more")
@@ -144,20 +139,21 @@ test "air with another index is refused" {
 
 test "a typed index of air leaves the lens as it was, and air with another can't be saved" {
   tab = open_tab("/")
-  before = revised(tab)
+  before = revised_rows(tab)
   type_figures(tab, [("Glass 2", "air 1.33")])
   expect tab.is_visible("Surface 2 has air with an index that isn’t from 0.999 to 1.001.")
   expect tab.is_disabled("Save design")
   tab.type("Glass 2", "1.00027")
   tab.click("Save design")
-  expect focal_length(tab) == "50.022 mm" and revised(tab) == before
+  expect focal_length(tab) == "50.022 mm" and revised_rows(tab) == before
 }
 
 test "the editor says how many pasted lengths will be rounded, and saves them" {
   tab = pasted_tab(["0.54425 0.08791 1.60738 0.563", "-1.53288 0 air 0.563"])
   expect tab.texts(css(".rounded")) == ["3 lengths will be rounded to 0.001 mm."]
   tab.click("Save design")
-  expect revised(tab)[0].starts_with("1 0.544 0.088 ") and revised(tab)[1].starts_with("2 -1.533 ")
+  expect revised_rows(tab)[0].starts_with("1 0.544 0.088 ")
+    and revised_rows(tab)[1].starts_with("2 -1.533 ")
 }
 
 test "the editor says so of a typed length too, unless it would lose only zeros" {
@@ -175,5 +171,5 @@ test "a curve isn't rounded to a flat, though a radius of 0 is one" {
   expect tab.is_disabled("Save design") and tab.count(css(".rounded")) == 0
   tab.type("Radius 1", "0")
   tab.click("Save design")
-  expect revised(tab)[0].starts_with("1 flat ")
+  expect revised_rows(tab)[0].starts_with("1 flat ")
 }

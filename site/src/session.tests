@@ -2,6 +2,7 @@
 import random
 import test_tabs { BrowserTab, css, open_tab, wait }
 import ./rules/samples
+import ./testing/screen { accepted_plates, radii, radii_to_make }
 
 with test_tabs
 
@@ -38,7 +39,7 @@ fn accept(tab: BrowserTab, choice: Int, edit held: Held) {
 
 fn hold(tab: BrowserTab, edit held: Held) {
   if tab.is_disabled("Hold these radii") { return }
-  for at, radius in tab.texts(css(".curves .now")) {
+  for at, radius in radii(tab) {
     if radius != "flat" { held[at + 1] = radius.replace("-", "") }
   }
 
@@ -50,13 +51,13 @@ fn figures(tab: BrowserTab, selector: Literal) -> List<F64> {
 }
 
 fn expect_plates(tab: BrowserTab, held: Held) {
-  radii = tab.texts(css("#revised td:nth-child(2)")).map(radius => radius.replace("-", ""))
-  for number, radius in held { expect radii[number - 1] == radius }
-  expect tab.count(css(".hold b")) == held.size
+  sizes = tab.texts(css("#revised td:nth-child(2)")).map(radius => radius.replace("-", ""))
+  for number, radius in held { expect sizes[number - 1] == radius }
+  expect accepted_plates(tab).size == held.size
 
   on_rack = samples.plates.map(plate => "{plate.radius}")
-  new_radii = Set.of(radii.filter(radius => radius != "flat" and not on_rack.has(radius)))
-  expect tab.texts(css("#to-make b")) == new_radii.keys().map(radius => "R {radius}")
+  new_radii = Set.of(sizes.filter(radius => radius != "flat" and not on_rack.has(radius)))
+  expect radii_to_make(tab) == new_radii.keys().map(radius => "R {radius}")
   expect tab.texts(css("#plate-gauge .figure")) == ["{new_radii.size}"]
 }
 

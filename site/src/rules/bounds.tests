@@ -1,7 +1,6 @@
 import random
 import ./design { Limits }
-import ./helpers { design_of, singlet }
-import ./rack
+import ./helpers { design_of, rack_of, singlet }
 import ./random_lenses
 
 test "no range of options is ruled out if it has a set that's within the limits" (seed: u32) {
@@ -30,6 +29,6 @@ test "the bounds rule out a full set for each limit but the blurs, and for that 
   )
 
   start = Fitting(design_of(singlet(25, 0), limits: limits))
-  curves = sets.curves_of(start, [rack.Plate { name: "P", radius: 26 }])
+  curves = sets.curves_of(start, rack_of([26]))
   expect Bounds(start, curves).rule_out([0], [0]) == is_ruled_out
 }

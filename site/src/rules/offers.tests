@@ -1,9 +1,7 @@
 import ./design { Surface }
 import ./glasses
-import ./helpers { design_of, singlet }
+import ./helpers { design_of, rack_of, singlet }
 import ./samples
-
-fn rack_of(radii: [PlateRadius]) -> List<Plate> { radii.map(radius => Plate { name: "P", radius }) }
 
 fn summary(offers: [Offer]) -> List<Text> {
   offers.map(offer => {

@@ -1,9 +1,7 @@
 import ./design { Limits }
 import ./fitting { Substitution }
-import ./helpers { design_of, singlet }
+import ./helpers { design_of, rack_of, singlet }
 import ./samples
-
-fn rack_of(radii: [PlateRadius]) -> List<Plate> { radii.map(radius => Plate { name: "P", radius }) }
 
 fn set_of(pairs: [(PlateRadius, PlateRadius)]) -> PlateSet { Map.of(pairs, pair => pair) }
 

@@ -1,5 +1,6 @@
 // What a designer does on the page, for the page's tests to share.
-import test_tabs { BrowserTab, css }
+import test_tabs { BrowserTab, becomes_true, css }
+import ./screen { search_status }
 
 // The box in which a prescription or a plate list is entered.
 pub const table_box = css("textarea")
@@ -56,4 +57,19 @@ pub fn type_table(tab: BrowserTab, lines: [Text]) { tab.type(table_box, lines.jo
 pub fn paste_table(tab: BrowserTab, lines: [Text]) {
   type_table(tab, [])
   tab.paste(table_box, lines.join("\n"))
+}
+
+pub fn find_sets(tab: BrowserTab) {
+  tab.click("Find whole sets")
+  expect becomes_true(5s, () => search_status(tab).starts_with("The search has finished."))
+}
+
+pub fn copied_order(tab: BrowserTab) -> Text {
+  tab.click("Copy order")
+  tab.copied() else panic("nothing was copied")
+}
+
+// The job of `other`, which is in another browser, is saved under `tab` before it can hear of that.
+pub fn overtake(tab: BrowserTab, other: BrowserTab) {
+  tab.store(:local, "job", other.stored(:local, "job"), is_heard: false)
 }

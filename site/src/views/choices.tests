@@ -1,7 +1,8 @@
 // The figures in the page's tests were worked out by a separate program, with ray-transfer matrices
 // for the focal length and Newton's method to refocus.
 import test_tabs { css, open_tab, role, wait }
-import ../testing/tabs { doublet_tab }
+import ../testing/screen { radii }
+import ../testing/tabs { all_on_rack_tab, doublet_tab, shared_plate_tab, two_free_tab }
 
 with test_tabs
 
@@ -35,11 +36,7 @@ test "accepting a plate changes the choices that remain" {
 }
 
 test "a substitution that loses the focal length says so, and can't be accepted" {
-  tab = open_tab("/")
-  for choice in ["4 to plate A8", "2 to plate D8", "5 to plate C6", "6 to plate A6"] {
-    tab.click("Accept Surface {choice}")
-  }
-
+  tab = two_free_tab()
   expect tab.texts(css(".refused h3")) == ["Surfaces 1 and 3 to a new plate"]
   expect tab.texts(css(".reason")) == ["Focal length 50.376 mm, outside 49.772 to 50.272 mm."]
   expect tab.count(css(".refused button")) == 0
@@ -83,20 +80,13 @@ test "pointing at a substitution shows where the free curves would go, and chang
   expect tab.texts(css(".hold"))
     == ["→ 22.007", "→ -457.200", "→ -22.218", "A8 Release", "→ 79.677", "→ -18.387"]
   expect tab.texts(css(".face.highlighted")) == ["2"]
-  expect tab.texts(css(".curves .now")).first() == "22.021"
+  expect radii(tab).first() == "22.021"
   tab.hover(css("h1"))
   expect tab.count(css(".foreseen, .ghost-dot, .highlighted")) == 0
 }
 
 test "when every curve has a plate, the list says so" {
-  tab = open_tab("/")
-  for choice in [
-    "4 to plate A8", "2 to plate D8", "6 to plate A6", "3 to plate A10", "1 to plate A10",
-    "5 to plate C5",
-  ] {
-    tab.click("Accept Surface {choice}")
-  }
-
+  tab = all_on_rack_tab()
   expect tab.has_text(css(".choices .empty"), "Every curve has its plate.")
 }
 
@@ -128,15 +118,7 @@ test "so is one that spoils it only in the field" {
 }
 
 test "when no plate that's left is acceptable, the list says what to do" {
-  tab = open_tab("/")
-  for choice in [
-    "Surfaces 1 and 3 to a new plate",
-    "Surface 4 to plate A8",
-    "Surface 2 to plate D8",
-  ] {
-    tab.click("Accept {choice}")
-  }
-
+  tab = shared_plate_tab()
   expect tab.count(css(".dead-end")) == 0
   tab.click("Accept Surface 5 to plate C6")
   expect tab.has_text(css(".dead-end"), "Order what remains, or release a surface")

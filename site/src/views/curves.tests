@@ -1,4 +1,5 @@
 import test_tabs { css, open_tab }
+import ../testing/screen { accepted_plates, radii }
 
 with test_tabs
 
@@ -7,8 +8,7 @@ test "an accepted surface takes its plate's radius, and the free curves move" {
   tab.click("Accept Surface 1 to plate A10")
   expect tab.texts(css(".curves .drawn"))
     == ["22.014", "-435.760", "-22.213", "20.292", "79.684", "-18.395"]
-  expect tab.texts(css(".curves .now"))
-    == ["22.860", "-435.525", "-22.404", "20.485", "79.419", "-18.110"]
+  expect radii(tab) == ["22.860", "-435.525", "-22.404", "20.485", "79.419", "-18.110"]
   expect tab.texts(css(".hold")) == ["A10 Release", "Free", "Free", "Free", "Free", "Free"]
 }
 
@@ -19,9 +19,8 @@ test "accepted surfaces stay put while later plates are accepted and released" {
   tab.click("Accept Surface 6 to plate A6")
   tab.click("Accept Surface 2 to plate D8")
   tab.click("Release surface 6")
-  expect tab.texts(css(".curves .now"))
-    == ["22.113", "-457.200", "-22.113", "20.320", "79.578", "-18.280"]
-  expect tab.texts(css(".hold b")) == ["New plate", "D8", "New plate", "A8"]
+  expect radii(tab) == ["22.113", "-457.200", "-22.113", "20.320", "79.578", "-18.280"]
+  expect accepted_plates(tab) == ["New plate", "D8", "New plate", "A8"]
   expect tab.texts(css(".face[data-standing=new]")) == ["1", "3"]
   expect tab.texts(css(".face[data-standing=rack]")) == ["2", "4"]
 }

@@ -1,10 +1,11 @@
-import test_tabs { BrowserTab, css, open_tab, role, wait }
-import ../testing/steps { paste_prescription, retry_prescription, set_figures, type_figures }
+import test_tabs { css, open_tab, role, wait }
+import ../testing/screen { accepted_plates, problems, radii, revised_rows, verdict }
+import ../testing/steps {
+  copied_order, paste_prescription, retry_prescription, set_figures, type_figures,
+}
 import ../testing/tabs { pasted_tab }
 
 with test_tabs
-
-fn verdict(tab: BrowserTab) -> Text { tab.texts(css("dialog [role=status]:is(p)")).join("") }
 
 test "a designer can turn the example into a lens of her own" {
   tab = open_tab("/")
@@ -17,7 +18,7 @@ test "a designer can turn the example into a lens of her own" {
   tab.type("Glass 1", "1.5")
   expect verdict(tab) == "Focal length 102.000 mm."
   tab.click("Save design")
-  expect tab.texts(css("#revised tbody tr"))
+  expect revised_rows(tab)
     == ["1 51.000 3.259 Glass 1.50000 17.000 2.546 to make", "2 flat air 17.000 flat"]
   expect tab.texts(css(".choice .summary")) == ["Surface 1 to plate B12 R 50.800 · effect 0.400 mm"]
   expect tab.texts(css(".hold")).last() == "None needed"
@@ -35,7 +36,7 @@ test "an accepted surface keeps its plate's radius through a change to the desig
   tab.type("Glass 2", "N-BK")
   tab.click(css("[role=option]", text: "N-BK7 1.51680"))
   tab.click("Save design")
-  expect tab.texts(css(".curves .now"))[4] == "20.320"
+  expect radii(tab)[4] == "20.320"
   expect tab.texts(css(".face[data-standing=rack]")) == ["5"]
 }
 
@@ -63,7 +64,7 @@ test "the first and the last surface keep their plates as rows come and go aroun
   tab.click("Save design")
   tab.reload()
   expect tab.texts(css(".face[data-standing=rack]")) == ["1", "5"]
-  now = tab.texts(css(".curves .now"))
+  now = radii(tab)
   expect (now[0], now[4]) == ("22.860", "-18.288")
 }
 
@@ -84,8 +85,7 @@ test "a design that's out of its own limits can be saved, and the page and the o
     and tab.count(css("#focal-gauge.breached")) == 0
   expect tab.count(css(".choice button")) == 0
   expect tab.has_text(css(".dead-end"), "Edit the design, or release a surface.")
-  tab.click("Copy order")
-  expect (tab.copied() else "").contains("OUT OF LIMITS. {complaint}")
+  expect copied_order(tab).contains("OUT OF LIMITS. {complaint}")
 }
 
 test "a plate that would make two elements meet around a third is refused" {
@@ -133,8 +133,8 @@ test "a pasted prescription replaces the surfaces and their plates" {
   retry_prescription(tab, ["62.8 4 N-BK7 20", "-45.7 2.5 SF5 20", "-128.2 97 air 20"])
   expect verdict(tab) == "Focal length 100.130 mm."
   tab.click("Save design")
-  expect tab.texts(css(".curves .now")) == ["62.800", "-45.700", "-128.200"]
-  expect tab.texts(css(".hold b")) == []
+  expect radii(tab) == ["62.800", "-45.700", "-128.200"]
+  expect accepted_plates(tab) == []
 }
 
 test "a paste keeps the beam, field angle, pupil and limits, and the editor then says so" {
@@ -170,7 +170,7 @@ test "a pasted asphere is refused, so no spherical plate is ordered for it" {
     each(("Conic", "-1", "0", ""), ("Type", "EVENASPH", "STANDARD", "STANDARD"))
   start = "Radius,Thickness,Glass,Diameter,{heading}\n50,5,N-BK7,25,"
   tab = pasted_tab(["{start}{asphere}", "-200,0,air,25,{back}"])
-  expect tab.texts(css(".problems li")) == [
+  expect problems(tab) == [
     "Line 2: “{asphere}” under {heading} makes this an asphere, which a spherical plate can’t test.",
   ]
 

@@ -1,5 +1,6 @@
 import test_tabs { css, open_tab }
 import ../testing/steps { set_figures }
+import ../testing/tabs { all_on_rack_tab }
 
 with test_tabs
 
@@ -40,14 +41,7 @@ test "two surfaces on one new plate count once" {
 }
 
 test "the focal gauge warns when a tighter tolerance leaves the held lens outside it" {
-  tab = open_tab("/")
-  for choice in [
-    "4 to plate A8", "2 to plate D8", "6 to plate A6", "3 to plate A10", "1 to plate A10",
-    "5 to plate C5",
-  ] {
-    tab.click("Accept Surface {choice}")
-  }
-
+  tab = all_on_rack_tab()
   expect tab.count(css(".breached")) == 0
   set_figures(tab, [("Focal length ± %", "0.4")])
   expect tab.texts(css(".breached .figure")) == ["49.775 mm"]

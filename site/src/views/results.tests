@@ -1,26 +1,14 @@
 import csv
 import test_tabs { BrowserTab, css, open_tab }
-import ../testing/steps { choose_example, set_figures }
-import ../testing/tabs { lens_tab }
+import ../testing/screen { revised_rows }
+import ../testing/steps { choose_example, copied_order, set_figures }
+import ../testing/tabs { all_on_rack_tab, lens_tab, propped_tab, shared_plate_tab }
 
 with test_tabs
 
-fn fitted_tab() -> BrowserTab {
-  tab = open_tab("/")
-  for choice in [
-    "Surfaces 1 and 3 to a new plate",
-    "Surface 4 to plate A8",
-    "Surface 2 to plate D8",
-  ] {
-    tab.click("Accept {choice}")
-  }
-
-  tab
-}
-
 test "the revised design gives every surface, with its edge and its plate" {
-  tab = fitted_tab()
-  expect tab.texts(css("#revised tbody tr")) == [
+  tab = shared_plate_tab()
+  expect revised_rows(tab) == [
     "1 22.113 3.259 N-SK16 1.62041 17.000 1.481 to make",
     "2 -457.200 6.008 air 17.000 D8",
     "3 -22.113 1.000 F2 1.62004 11.000 2.453 to make",
@@ -31,7 +19,7 @@ test "the revised design gives every surface, with its edge and its plate" {
 }
 
 test "the order lists a shared plate once, large enough for its wider surface" {
-  tab = fitted_tab()
+  tab = shared_plate_tab()
   expect tab.texts(css("#to-make li")) == [
     "R 22.113 Surfaces 1 and 3, Ø 17 mm or more",
     "R 79.578 Surface 5, Ø 13 mm or more",
@@ -42,9 +30,8 @@ test "the order lists a shared plate once, large enough for its wider surface" {
 }
 
 test "the order can be copied" {
-  tab = fitted_tab()
-  tab.click("Copy order")
-  expect tab.copied() == """
+  tab = shared_plate_tab()
+  expect copied_order(tab) == """
     Cooke triplet
     Focal length 50.020 mm, back focus 42.623 mm
     Surfaces 5 and 6 are free, so their radii may still move.
@@ -62,7 +49,7 @@ test "the order can be copied" {
 }
 
 test "the revised design can be downloaded" {
-  tab = fitted_tab()
+  tab = shared_plate_tab()
   tab.click("Download CSV")
   [file] = tab.downloads() else panic("there should be one file")
   expect file.name == "Cooke triplet, revised.csv"
@@ -74,14 +61,7 @@ test "the revised design can be downloaded" {
 }
 
 test "with every surface on the rack, there's nothing to make" {
-  tab = open_tab("/")
-  for choice in [
-    "4 to plate A8", "2 to plate D8", "6 to plate A6", "3 to plate A10", "1 to plate A10",
-    "5 to plate C5",
-  ] {
-    tab.click("Accept Surface {choice}")
-  }
-
+  tab = all_on_rack_tab()
   expect tab.is_visible("None. The shop has every plate that this lens needs.")
   expect tab.texts(css("#in-stock li")).first() == "R 22.860 Surfaces 1 and 3, plate A10"
   expect tab.texts(css(".figure"))[..2] == ["0", "49.775 mm"]
@@ -98,17 +78,9 @@ test "a plate's diameter isn't rounded up past its sphere" {
   expect tab.texts(css("#to-make li")) == ["R 1.600 Surface 1, Ø 3.1 mm or more"]
 }
 
-// Both plates are acceptable, but the second is only so while the first is held.
-fn release_too_much(tab: BrowserTab) {
-  tab.click("Accept Surface 2 to plate D8")
-  tab.click("Plates for surface 5")
-  tab.click("Accept Surface 5 to plate C8")
-  tab.click("Release surface 2")
-}
-
 test "the download says that a release has left the lens out of limits" {
-  tab = open_tab("/")
-  release_too_much(tab)
+  tab = propped_tab()
+  tab.click("Release surface 2")
   tab.click("Download CSV")
   expect tab.downloads()[0]
     .text()
@@ -119,10 +91,7 @@ type Outlet = copied | downloaded | printed
 
 fn taken_away(tab: BrowserTab, outlet: Outlet) -> Text {
   match outlet {
-    :copied => {
-      tab.click("Copy order")
-      tab.copied() else panic("nothing was copied")
-    }
+    :copied => copied_order(tab)
     :downloaded => {
       tab.click("Download CSV")
       tab.downloads().last()?.text() else panic("nothing was downloaded")

@@ -1,5 +1,6 @@
-import test_tabs { BrowserTab, becomes_true, css, open_tab }
-import ../testing/steps { choose_example, replace_rack }
+import test_tabs { BrowserTab, css, open_tab }
+import ../testing/screen { focal_length, rack_plates, radii }
+import ../testing/steps { choose_example, find_sets, overtake, replace_rack }
 import ../testing/tabs { lens_tab }
 
 with test_tabs
@@ -21,10 +22,6 @@ fn scale_to(tab: BrowserTab, figure: Str) {
   tab.click(confirm)
 }
 
-fn radii(tab: BrowserTab) -> List<Text> { tab.texts(css(".curves .now")) }
-
-fn focal_length(tab: BrowserTab) -> Text { tab.texts(css("#focal-gauge .figure")).join("") }
-
 // What the editor has in these fields.
 fn in_editor(tab: BrowserTab, labels: [Text]) -> Text {
   tab.click("Edit design")
@@ -36,11 +33,6 @@ fn in_editor(tab: BrowserTab, labels: [Text]) -> Text {
 fn column(name: Str, rows: Size) -> List<Text> { List.filled_by(rows, at => "{name} {at + 1}") }
 
 const beam_and_pupil: List<Text> = ["Beam, mm", "Entrance pupil, mm"]
-
-fn find_sets(tab: BrowserTab) {
-  tab.click("Find whole sets")
-  expect becomes_true(5s, () => tab.count(css(".set")) > 0)
-}
 
 test "the scaled triplet is the new drawn design, also after a reload" {
   set_time_limit(120s)
@@ -89,7 +81,7 @@ test "one Undo gives back the very job that was saved, however much rounding los
   replace_rack(tab, ["K1 20.3"])
   before = tab.stored(:local, "job")
   scale_to(tab, "0.05")
-  expect radii(tab)[0] == "0.022" and tab.texts(css(".rack li")) == ["K1 20.300"]
+  expect radii(tab)[0] == "0.022" and rack_plates(tab) == ["K1 20.300"]
   tab.click("Undo")
   expect tab.stored(:local, "job") == before
 }
@@ -217,7 +209,7 @@ test "a scale can't replace what another tab has just done" {
   }
 
   _ = ask(tab, "135")
-  tab.store(:local, "job", other.stored(:local, "job"), is_heard: false)
+  overtake(tab, other)
   tab.click(confirm)
   expect tab.is_visible("Another tab has changed the job, so nothing was scaled. Check it again.")
   expect tab.stored(:local, "job") == other.stored(:local, "job")

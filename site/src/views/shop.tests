@@ -1,11 +1,12 @@
 import test_tabs { css, open_tab }
+import ../testing/screen { accepted_plates, rack_plates, radii_to_make }
 import ../testing/steps { replace_rack, type_plates, type_table }
 
 with test_tabs
 
 test "the rack shows which plates the lens uses" {
   tab = open_tab("/")
-  expect tab.count(css(".rack li")) == 50
+  expect rack_plates(tab).size == 50
   tab.click("Accept Surface 2 to plate D8")
   expect tab.texts(css(".in-use")) == ["D8 457.200"]
 }
@@ -15,20 +16,20 @@ test "a new list changes the choices, and can be undone" {
   type_plates(tab, ["Exact 79.684", "Fine 18.4001"])
   expect tab.is_visible("1 radius will be rounded to 0.001 mm.")
   tab.click("Save 2 plates")
-  expect tab.texts(css(".rack li")) == ["Fine 18.400", "Exact 79.684"]
+  expect rack_plates(tab) == ["Fine 18.400", "Exact 79.684"]
   expect tab.texts(css(".choice .summary")).first()
     == "Surface 5 to plate Exact R 79.684 · effect 0.000 mm"
   expect tab.texts(css("#plate-gauge .figure")) == ["5"]
   tab.click("Undo")
-  expect tab.count(css(".rack li")) == 50
+  expect rack_plates(tab).size == 50
 }
 
 test "a surface keeps its radius when its plate leaves the rack, and the plate has to be made" {
   tab = open_tab("/")
   tab.click("Accept Surface 4 to plate A8")
   replace_rack(tab, [])
-  expect tab.texts(css(".hold b")) == ["New plate"]
-  expect tab.texts(css("#to-make b")).has("R 20.320")
+  expect accepted_plates(tab) == ["New plate"]
+  expect radii_to_make(tab).has("R 20.320")
 }
 
 test "a list with a mistake can't be saved, and cancelling forgets it" {
@@ -50,7 +51,7 @@ test "a list can come from a file, unless that isn't text" {
   expect tab.is_visible("That isn’t a text or CSV file of up to 1 MB.")
   tab.drop_files(css(".drop-zone"), ["plates.csv"])
   tab.click("Save 2 plates")
-  expect tab.texts(css(".rack li")) == ["K1 22.000", "K2 80.000"]
+  expect rack_plates(tab) == ["K1 22.000", "K2 80.000"]
 }
 
 test "the list's editor warns if another tab changes the rack meanwhile" {
@@ -70,5 +71,5 @@ test "the list's editor names the columns that it ignores, and still saves" {
   type_table(tab, ["Plate,Radius,Diameter,Side", "A,25.4,10,CX"])
   expect tab.texts(css("dialog .alert")) == ["The columns Diameter and Side are ignored. {pair}"]
   tab.click("Save 1 plate")
-  expect tab.texts(css(".rack li")) == ["A 25.400"]
+  expect rack_plates(tab) == ["A 25.400"]
 }

@@ -1,4 +1,5 @@
 import test_tabs { BrowserTab, css, open_tab }
+import ../testing/screen { accepted_plates }
 import ../testing/steps { choose_example, replace_lens, set_figures }
 
 with test_tabs
@@ -10,7 +11,7 @@ test "an example starts with no plates, and its flats need none" {
   expect tab.texts(css(".figure"))[..4] == ["8", "99.501 mm", "57.498 mm", "2.143 mm"]
   expect tab.texts(css("#field-gauge .figure")) == ["7.6 µm"]
   expect tab.count(css(".hold", text: "None needed")) == 2
-  expect tab.texts(css(".hold b")) == []
+  expect accepted_plates(tab) == []
 }
 
 test "a symmetrical lens stays symmetrical, and its twin surfaces share plates" {
@@ -55,7 +56,7 @@ fn parts_of_job(tab: BrowserTab) -> List<(Text, List<Text>)> {
   [
     ("drawn radii", tab.texts(css(".curves .drawn"))),
     ("limits", tab.texts(css("#edge-gauge .note"))),
-    ("accepted plates", tab.texts(css(".hold b"))),
+    ("accepted plates", accepted_plates(tab)),
     ("glasses", tab.texts(css("#revised td:nth-child(4)"))),
     ("thicknesses", tab.texts(css("#revised td:nth-child(3)"))),
   ]
