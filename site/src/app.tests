@@ -1,14 +1,15 @@
 import test_tabs { BrowserTab, css, open_tab }
+import ./testing/buttons
 import ./testing/screen { accepted_plates, radii, revised_rows }
 import ./testing/steps {
-  find_sets, overtake, paste_prescription, paste_table, replace_rack, set_figures,
+  accept, find_sets, overtake, paste_prescription, paste_table, replace_rack, set_figures,
 }
 
 with test_tabs
 
 test "the job is still there after a reload" {
   tab = open_tab("/")
-  tab.click("Accept Surface 1 to plate A10")
+  accept(tab, "Surface 1 to plate A10")
   before = radii(tab)
   tab.reload()
   expect accepted_plates(tab) == ["A10"]
@@ -30,7 +31,7 @@ test "a job that the first version saved opens with the same radii" {
   tab.reload()
   expect accepted_plates(tab) == ["C2"]
   expect radii(tab) == ["63.500", "-46.070", "-126.635"]
-  tab.click("Edit design")
+  tab.click(buttons.edit_design)
   for field in [
     "Field angle, °",
     "Entrance pupil, mm",
@@ -57,42 +58,42 @@ test "a job that was saved with air as a glass opens as it was, and the editor m
   tab.reload()
   expect accepted_plates(tab) == ["K1"]
   expect revised_rows(tab)[1] == "2 30.000 10.000 air 1.00027 16.000 8.900 to make"
-  tab.click("Edit design")
-  tab.click("Save design")
+  tab.click(buttons.edit_design)
+  tab.click(buttons.save_design)
   expect accepted_plates(tab) == ["K1"]
   expect revised_rows(tab)[1] == "2 30.000 10.000 air 16.000 to make"
 }
 
 test "each step can be undone and redone, by button or by key" {
   tab = open_tab("/")
-  expect tab.is_disabled("Undo") and tab.is_disabled("Release all")
-  tab.click("Accept Surface 4 to plate A8")
-  tab.click("Accept Surface 2 to plate D8")
-  tab.click("Release all")
+  expect tab.is_disabled(buttons.undo) and tab.is_disabled(buttons.release_all)
+  accept(tab, "Surface 4 to plate A8")
+  accept(tab, "Surface 2 to plate D8")
+  tab.click(buttons.release_all)
   expect accepted_plates(tab) == []
-  tab.click("Undo")
+  tab.click(buttons.undo)
   expect accepted_plates(tab) == ["D8", "A8"]
   tab.press("ctrl+z")
   expect accepted_plates(tab) == ["A8"]
   tab.press("ctrl+shift+z")
   expect accepted_plates(tab) == ["D8", "A8"]
-  tab.click("Redo")
-  expect accepted_plates(tab) == [] and tab.is_disabled("Redo")
+  tab.click(buttons.redo)
+  expect accepted_plates(tab) == [] and tab.is_disabled(buttons.redo)
 }
 
 test "two tabs work on one job, and neither can undo the other's plates" {
   (first, second) = (open_tab("/"), open_tab("/"))
-  first.click("Accept Surface 4 to plate A8")
-  second.click("Accept Surface 2 to plate D8")
+  accept(first, "Surface 4 to plate A8")
+  accept(second, "Surface 2 to plate D8")
   expect accepted_plates(first) == ["D8", "A8"] and accepted_plates(second) == ["D8", "A8"]
-  expect first.is_disabled("Undo") and second.is_enabled("Undo")
+  expect first.is_disabled(buttons.undo) and second.is_enabled(buttons.undo)
 }
 
 test "a plate can't replace one that another tab has just accepted" {
   (tab, other) = (open_tab("/"), open_tab("/", browser: "other"))
-  other.click("Accept Surfaces 1 and 3 to a new plate")
+  accept(other, "Surfaces 1 and 3 to a new plate")
   overtake(tab, other)
-  tab.click("Accept Surface 1 to plate A10")
+  accept(tab, "Surface 1 to plate A10")
   expect accepted_plates(tab) == ["New plate", "New plate"]
   expect tab.is_visible("The design has changed, and that plate no longer fits.")
 }
@@ -101,7 +102,7 @@ test "a plate is judged by the limits that another tab has just tightened" {
   (tab, other) = (open_tab("/"), open_tab("/", browser: "other"))
   set_figures(other, [("Thinnest edge", "1.5")])
   overtake(tab, other)
-  tab.click("Accept Surface 4 to plate A8")
+  accept(tab, "Surface 4 to plate A8")
   expect accepted_plates(tab) == []
   expect tab.is_visible("The design has changed, and that plate no longer fits.")
 }
@@ -111,27 +112,27 @@ test "a plate that another tab has just taken off the rack isn't accepted at its
   replace_rack(other, ["K1 20.3"])
   overtake(tab, other)
   expect tab.texts(css(".cost")).first() == "5 plates left to make"
-  tab.click("Accept Surface 4 to plate A8")
+  accept(tab, "Surface 4 to plate A8")
   expect accepted_plates(tab) == []
 }
 
 test "a count that another tab has just changed is shown before it's accepted" {
   (tab, other) = (open_tab("/"), open_tab("/", browser: "other"))
-  other.click("Accept Surface 2 to plate D8")
+  accept(other, "Surface 2 to plate D8")
   overtake(tab, other)
-  tab.click("Accept Surface 4 to plate A8")
+  accept(tab, "Surface 4 to plate A8")
   expect accepted_plates(tab) == ["D8"]
   expect tab.is_visible(
     "Another tab has changed the job, and that offer’s count of plates. Check it again."
   )
   expect tab.texts(css(".cost")).first() == "4 plates left to make"
-  tab.click("Accept Surface 4 to plate A8")
+  accept(tab, "Surface 4 to plate A8")
   expect tab.texts(css("#plate-gauge .figure")) == ["4"]
 }
 
 test "a damaged job gives way to the example, and the page says so" {
   tab = open_tab("/")
-  tab.click("Accept Surface 4 to plate A8")
+  accept(tab, "Surface 4 to plate A8")
   saved = tab.stored(:local, "job") else panic("nothing was saved")
   tab.store(:local, "job", saved.replace("[null,null,null,20.320", "[20.320"))
   tab.reload()
@@ -141,16 +142,16 @@ test "a damaged job gives way to the example, and the page says so" {
 
 test "Escape goes back to all the surfaces" {
   tab = open_tab("/")
-  tab.click("Plates for surface 2")
+  tab.click(buttons.plates_for(2))
   tab.press("escape")
   expect tab.is_visible("Best substitution for each surface")
 }
 
 test "all that answers to the pointer can also take the keyboard's focus" {
   tab = open_tab("/")
-  tab.click("Accept Surface 4 to plate A8")
-  tab.click("Plates for surface 1")
-  tab.click("Edit design")
+  accept(tab, "Surface 4 to plate A8")
+  tab.click(buttons.plates_for(1))
+  tab.click(buttons.edit_design)
   expect tab.count(css(".refused")) > 0 and tab.count(css(".soft")) > 0
 
   // The browser shows a title only to the pointer.
@@ -165,7 +166,7 @@ test "all that answers to the pointer can also take the keyboard's focus" {
 test "the page fits a phone, with no column of the surfaces cut off" {
   tab = open_tab("/")
   tab.resize(375, 800)
-  tab.click("Accept Surfaces 1 and 3 to a new plate")
+  accept(tab, "Surfaces 1 and 3 to a new plate")
   find_sets(tab)
   expect tab.count(css(".set")) > 0
   expect not tab.overflows_horizontally(css("html"))
@@ -179,16 +180,16 @@ test "clicking and typing at random breaks nothing" {
 
 fn largest_job_tab() -> BrowserTab {
   tab = open_tab("/")
-  tab.click("Edit plates")
+  tab.click(buttons.edit_plates)
   paste_table(tab, List.filled_by(2000, n => "P{n} {100 + n}.5"))
-  tab.click("Save 2,000 plates")
-  tab.click("Edit design")
+  tab.click(buttons.save_plates(2000))
+  tab.click(buttons.edit_design)
   paste_prescription(
     tab,
     List.filled_by(20, n => "{900 + 17 * n} 3 F2 30\n{-700 - 23 * n} 1 air 30"),
   )
-  expect tab.is_disabled("Add an element")
-  tab.click("Save design")
+  expect tab.is_disabled(buttons.add_element)
+  tab.click(buttons.save_design)
   expect radii(tab).size == 40
   tab
 }
@@ -201,16 +202,16 @@ test "the largest lens can be fitted to a large rack" {
   find_sets(tab)
   expect tab.count(css(".set .plates li")) == 5 * 40
   before = radii(tab)
-  tab.click("Hold these radii")
+  tab.click(buttons.hold_radii)
   expect accepted_plates(tab).size == 40 and radii(tab) == before
 }
 
 test "the largest lens can be scaled" {
   set_time_limit(120s)
   tab = largest_job_tab()
-  tab.click("Scale")
+  tab.click(buttons.scale)
   tab.type("Focal length, mm", "100")
-  tab.click("Scale design")
+  tab.click(buttons.scale_design)
   scaled = radii(tab)
   expect (scaled.size, scaled[0], scaled[39]) == (40, "1783.712", "-2253.422")
 }

@@ -1,5 +1,6 @@
 // What holds for every dialog that a designer types in: nothing that she has made is lost unasked.
 import test_tabs { BrowserTab, css, open_tab }
+import ./testing/buttons
 import ./testing/steps { table_box }
 
 with test_tabs
@@ -8,12 +9,12 @@ type Editor = design | plates | prescription | scale
 
 fn Editor.open(self, tab: BrowserTab) {
   tab.click(match self {
-    :design | :prescription => "Edit design"
-    :plates => "Edit plates"
-    :scale => "Scale"
+    :design | :prescription => buttons.edit_design
+    :plates => buttons.edit_plates
+    :scale => buttons.scale
   })
 
-  if self is :prescription { tab.click("Paste a prescription") }
+  if self is :prescription { tab.click(buttons.paste_prescription) }
 }
 
 // A field, and something new to type in it.
@@ -59,7 +60,7 @@ test "Escape asks before it discards any typing, however often it's pressed" {
   expect tab.is_visible(field) and tab.value(field) == text
 
   tab.press("escape")
-  tab.click("Discard")
+  tab.click(buttons.discard)
   expect not tab.is_visible(field)
 }
 

@@ -1,5 +1,6 @@
 // The page fits the lens and the plates that were pasted, or says why it can't.
 import test_tabs { BrowserTab, css, open_tab }
+import ./testing/buttons
 import ./testing/screen { focal_length, problems, rack_plates, revised_rows }
 import ./testing/steps { paste_prescription, type_figures, type_plates, type_table }
 import ./testing/tabs { lens_tab, pasted_tab }
@@ -63,10 +64,10 @@ test "a plate's tolerance isn't its radius" {
   tab = open_tab("/")
   type_plates(tab, ["Plate,Radius tolerance (mm)", "A1,0.01"])
   expect problems(tab) == ["Line 1: the headings need Radius. A tolerance doesn’t count."]
-  expect tab.is_disabled("Save 0 plates")
+  expect tab.is_disabled(buttons.save_plates(0))
   type_table(tab, ["Plate,Radius of curvature (mm),Radius tolerance (mm)", "A1,25.4,0.01"])
   expect tab.has_text(css(".ignored"), "The column Radius tolerance (mm) is ignored.")
-  tab.click("Save 1 plate")
+  tab.click(buttons.save_plates(1))
   expect rack_plates(tab) == ["A1 25.400"]
 }
 
@@ -75,8 +76,8 @@ test "the editor names the columns that a prescription didn't use, until it's cl
   tab.type("Name", "Achromat")
   expect tab.texts(css(".ignored"))
     == ["The columns Radius tolerance and Diameter tolerance are ignored."]
-  tab.click("Save design")
-  tab.click("Edit design")
+  tab.click(buttons.save_design)
+  tab.click(buttons.edit_design)
   expect tab.count(css(".ignored")) == 0
 }
 
@@ -90,7 +91,7 @@ const two_diameters: List<Text> = [
 test "of two semi-diameters the first is read, and the other is named" {
   tab = pasted_tab(two_diameters)
   expect tab.texts(css(".ignored")) == ["The columns Surf and Mech Semi-Dia are ignored."]
-  tab.click("Save design")
+  tab.click(buttons.save_design)
   expect revised_rows(tab)[0] == "1 62.800 4.000 N-BK7 1.51680 22.000 1.686 to make"
 }
 
@@ -106,9 +107,9 @@ test "a plate's radius isn't cut at its comma, and the editor says how to write 
   expect problems(tab) == [
     "Line 2: the comma in “D10 1,219.2” may be inside a number. Put a semicolon after the name, and no comma in the radius, as in “A7;1219.2”.",
   ]
-  expect tab.is_disabled("Save 1 plate")
+  expect tab.is_disabled(buttons.save_plates(1))
   type_table(tab, ["A1 12.7", "D10;1219.2"])
-  tab.click("Save 2 plates")
+  tab.click(buttons.save_plates(2))
   expect rack_plates(tab) == ["A1 12.700", "D10 1219.200"]
 }
 
@@ -124,7 +125,7 @@ fn spaced_pair(gap: Str) -> BrowserTab {
 
 test "air that's given its index is still air, so it can't hide a thin edge" {
   tab = spaced_pair(each("air,1.00027", ",1.00027"))
-  tab.click("Save design")
+  tab.click(buttons.save_design)
   expect focal_length(tab) == "183.717 mm"
   expect revised_rows(tab)[..2]
     == ["1 60.000 2.000 N-BK7 1.51680 30.000 1.181 to make", "2 30.000 10.000 air 16.000 to make"]
@@ -142,16 +143,16 @@ test "a typed index of air leaves the lens as it was, and air with another can't
   before = revised_rows(tab)
   type_figures(tab, [("Glass 2", "air 1.33")])
   expect tab.is_visible("Surface 2 has air with an index that isn’t from 0.999 to 1.001.")
-  expect tab.is_disabled("Save design")
+  expect tab.is_disabled(buttons.save_design)
   tab.type("Glass 2", "1.00027")
-  tab.click("Save design")
+  tab.click(buttons.save_design)
   expect focal_length(tab) == "50.022 mm" and revised_rows(tab) == before
 }
 
 test "the editor says how many pasted lengths will be rounded, and saves them" {
   tab = pasted_tab(["0.54425 0.08791 1.60738 0.563", "-1.53288 0 air 0.563"])
   expect tab.texts(css(".rounded")) == ["3 lengths will be rounded to 0.001 mm."]
-  tab.click("Save design")
+  tab.click(buttons.save_design)
   expect revised_rows(tab)[0].starts_with("1 0.544 0.088 ")
     and revised_rows(tab)[1].starts_with("2 -1.533 ")
 }
@@ -168,8 +169,8 @@ test "a curve isn't rounded to a flat, though a radius of 0 is one" {
   tab = open_tab("/")
   type_figures(tab, [("Radius 1", "0.0004")])
   expect tab.is_visible("Surface 1 has a radius that would round to zero, which is a flat.")
-  expect tab.is_disabled("Save design") and tab.count(css(".rounded")) == 0
+  expect tab.is_disabled(buttons.save_design) and tab.count(css(".rounded")) == 0
   tab.type("Radius 1", "0")
-  tab.click("Save design")
+  tab.click(buttons.save_design)
   expect revised_rows(tab)[0].starts_with("1 flat ")
 }

@@ -2,7 +2,9 @@
 import random
 import test_tabs { BrowserTab, css, open_tab, wait }
 import ./rules/samples
+import ./testing/buttons
 import ./testing/screen { accepted_plates, radii, radii_to_make }
+import ./testing/steps { accept }
 
 with test_tabs
 
@@ -20,14 +22,14 @@ const ending: List<Step> = [:hold, :widen_air_space, :release, :accept]
 // The plate's radius, as it was offered, for each surface's number.
 type Held = Map<Int, Text>
 
-fn accept(tab: BrowserTab, choice: Int, edit held: Held) {
+fn accept_one(tab: BrowserTab, choice: Int, edit held: Held) {
   titles = tab.texts(css(".choice:not(.refused) h3"))
   if titles.is_empty() { return }
   at = choice % titles.size
   radius = tab.texts(css(".choice:not(.refused) .change"))[at].words().list()[1]
   for word in titles[at].words() { held[word.to_int() else continue] = radius }
   count = Text(tab.texts(css(".cost"))[at].cut(' ').0)
-  tab.click("Accept {titles[at]}")
+  accept(tab, titles[at])
   expect tab.texts(css("#plate-gauge .figure")) == [count]
 
   // No lens that it offers as acceptable is outside the limits that its gauges give.
@@ -38,12 +40,12 @@ fn accept(tab: BrowserTab, choice: Int, edit held: Held) {
 }
 
 fn hold(tab: BrowserTab, edit held: Held) {
-  if tab.is_disabled("Hold these radii") { return }
+  if tab.is_disabled(buttons.hold_radii) { return }
   for at, radius in radii(tab) {
     if radius != "flat" { held[at + 1] = radius.replace("-", "") }
   }
 
-  tab.click("Hold these radii")
+  tab.click(buttons.hold_radii)
 }
 
 fn figures(tab: BrowserTab, selector: Literal) -> List<F64> {
@@ -72,27 +74,27 @@ test "all through a session, plates are kept, limits hold and each new radius is
     before = copy held
     var is_edited = false
     match step {
-      :accept => accept(tab, choice, edit held)
+      :accept => accept_one(tab, choice, edit held)
       :hold => hold(tab, edit held)
       :release => if held.size > 0 {
         number = held.keys()[choice % held.size]
-        tab.click("Release surface {number}")
+        tab.click(buttons.release(number))
         _ = held.swap_remove(number)
       }
       :widen_air_space | :add_element => {
-        tab.click("Edit design")
+        tab.click(buttons.edit_design)
         air_space += 50
         if step is :add_element {
-          tab.click("Add an element")
+          tab.click(buttons.add_element)
         } else {
           tab.type("Thickness 2", "{F64(air_space) / 1000.0}")
         }
 
-        tab.click("Save design")
+        tab.click(buttons.save_design)
         is_edited = true
       }
       :undo => if history.pop() is some(earlier) {
-        tab.click("Undo")
+        tab.click(buttons.undo)
         held = earlier
       }
     }

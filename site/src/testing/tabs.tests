@@ -1,12 +1,13 @@
 // Fresh pages that have been taken to where several tests begin.
 import test_tabs { BrowserTab, open_tab }
+import ./buttons
 import ./screen { focal_length }
-import ./steps { paste_prescription, replace_lens }
+import ./steps { accept, paste_prescription, replace_lens }
 
 // The editor has been given this prescription, and is still open.
 pub fn pasted_tab(lines: [Text]) -> BrowserTab {
   tab = open_tab("/")
-  tab.click("Edit design")
+  tab.click(buttons.edit_design)
   paste_prescription(tab, lines)
   tab
 }
@@ -27,7 +28,7 @@ pub fn doublet_tab() -> BrowserTab {
 
 fn triplet_after(offers: [Text]) -> BrowserTab {
   tab = open_tab("/")
-  for offer in offers { tab.click("Accept {offer}") }
+  for offer in offers { accept(tab, offer) }
 
   tab
 }
@@ -66,7 +67,7 @@ pub fn all_on_rack_tab() -> BrowserTab {
 // The triplet with a plate on surface 5 that's within the limits only while surface 2 has its own.
 pub fn propped_tab() -> BrowserTab {
   tab = triplet_after(["Surface 2 to plate D8"])
-  tab.click("Plates for surface 5")
-  tab.click("Accept Surface 5 to plate C8")
+  tab.click(buttons.plates_for(5))
+  accept(tab, "Surface 5 to plate C8")
   tab
 }

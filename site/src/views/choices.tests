@@ -1,7 +1,9 @@
 // The figures in the page's tests were worked out by a separate program, with ray-transfer matrices
 // for the focal length and Newton's method to refocus.
-import test_tabs { css, open_tab, role, wait }
+import test_tabs { BrowserTab, css, open_tab, role, wait }
+import ../testing/buttons
 import ../testing/screen { radii }
+import ../testing/steps { accept }
 import ../testing/tabs { all_on_rack_tab, doublet_tab, shared_plate_tab, two_free_tab }
 
 with test_tabs
@@ -24,7 +26,7 @@ test "the best plate for each surface is listed, with the least effect first" {
 
 test "accepting a plate changes the choices that remain" {
   tab = open_tab("/")
-  tab.click("Accept Surface 1 to plate A10")
+  accept(tab, "Surface 1 to plate A10")
   expect tab.texts(css(".choice .summary")) == [
     "Surface 2 to plate D8 R 457.200 · effect 0.118 mm",
     "Surface 4 to plate A8 R 20.320 · effect 0.353 mm",
@@ -44,22 +46,22 @@ test "a substitution that loses the focal length says so, and can't be accepted"
 
 test "a double click accepts only one plate" {
   tab = open_tab("/")
-  pressed = tab.bounding_box("Accept Surface 4 to plate A8")
-  tab.double_click("Accept Surface 4 to plate A8")
-  expect tab.bounding_box("Accept Surface 2 to plate D8").overlaps(pressed)
+  pressed = tab.bounding_box(buttons.accept("Surface 4 to plate A8"))
+  tab.double_click(buttons.accept("Surface 4 to plate A8"))
+  expect tab.bounding_box(buttons.accept("Surface 2 to plate D8")).overlaps(pressed)
   expect tab.count(css(".choice")) == 6
 }
 
 test "picking a surface lists all its plates, and says why one is refused" {
   tab = open_tab("/")
-  tab.click("Plates for surface 1")
+  tab.click(buttons.plates_for(1))
   expect tab.count(css(".choice")) == 7
   expect tab.texts(css(".choice h3"))
     .all(title => title.starts_with("Surface 1 to") or title.starts_with("Surfaces 1 and"))
   expect tab.texts(css(".refused h3")).first() == "Surface 1 to plate A9"
   expect tab.texts(css(".reason")).first() == "Edge 1–2 is 1.418 mm, under the 1.450 mm limit."
   expect tab.count(css(".refused button")) == 0
-  tab.click("Show all surfaces")
+  tab.click(buttons.show_all)
   expect tab.is_visible("Best substitution for each surface")
 }
 
@@ -67,16 +69,16 @@ test "a surface can be picked in the drawing, and is let go once it has a plate"
   tab = open_tab("/")
   tab.click(css(".face text", text: "4"))
   expect tab.texts(css("#choices-title")) == ["Plates for surface 4"]
-  tab.click("Accept Surface 4 to plate A8")
-  expect tab.is_disabled("Plates for surface 4")
-  tab.click("Release surface 4")
+  accept(tab, "Surface 4 to plate A8")
+  expect tab.is_disabled(buttons.plates_for(4))
+  tab.click(buttons.release(4))
   expect tab.texts(css("#choices-title")) == ["Best substitution for each surface"]
 }
 
 test "pointing at a substitution shows where the free curves would go, and changes nothing" {
   tab = open_tab("/")
-  tab.click("Accept Surface 4 to plate A8")
-  tab.hover("Accept Surface 2 to plate D8")
+  accept(tab, "Surface 4 to plate A8")
+  tab.hover(buttons.accept("Surface 2 to plate D8"))
   expect tab.texts(css(".hold"))
     == ["→ 22.007", "→ -457.200", "→ -22.218", "A8 Release", "→ 79.677", "→ -18.387"]
   expect tab.texts(css(".face.highlighted")) == ["2"]
@@ -99,7 +101,7 @@ test "each plate shows the rings that it would make on its surface" {
   expect tab.count(css(".choice:nth-child(3) circle")) == 3
 
   // That surface then moves to 79.419, and the gap grows to 6.12 µm.
-  tab.click("Accept Surface 1 to plate A10")
+  accept(tab, "Surface 1 to plate A10")
   expect tab.attribute(css(".choice:nth-child(3) figure"), "data-tip")
     == "The plate would show 22 fringes on the surface as it is now"
 }
@@ -109,31 +111,35 @@ test "a plate that spoils the sharpness is pointed out" {
   expect tab.texts(css(".soft")) == ["Field blur 18.0 µm", "Blur 6.7 µm"]
 }
 
+// The blurs that are marked on an acceptable offer.
+fn marked_blurs(tab: BrowserTab, offer: Str) -> List<Text> {
+  tab.texts(css(".choice:has([aria-label='{buttons.accept(offer)}']) .soft"))
+}
+
 test "so is one that spoils it only in the field" {
   tab = open_tab("/")
-  tab.click("Plates for surface 4")
-  expect tab.texts(css(".choice:has([aria-label='Accept Surface 4 to plate A9']) .soft"))
-    .has("Field blur 27.1 µm")
-  expect tab.count(css(".choice:has([aria-label='Accept Surface 4 to plate A8']) .soft")) == 0
+  tab.click(buttons.plates_for(4))
+  expect marked_blurs(tab, "Surface 4 to plate A9").has("Field blur 27.1 µm")
+  expect marked_blurs(tab, "Surface 4 to plate A8") == []
 }
 
 test "when no plate that's left is acceptable, the list says what to do" {
   tab = shared_plate_tab()
   expect tab.count(css(".dead-end")) == 0
-  tab.click("Accept Surface 5 to plate C6")
+  accept(tab, "Surface 5 to plate C6")
   expect tab.has_text(css(".dead-end"), "Order what remains, or release a surface")
   expect tab.texts(css(".reason")) == ["Focal length 50.375 mm, outside 49.772 to 50.272 mm."]
 }
 
 test "the keyboard finds a plate's fringes, and where a refused one would take the curves" {
   tab = open_tab("/")
-  tab.focus("Accept Surface 2 to plate D8")
+  tab.focus(buttons.accept("Surface 2 to plate D8"))
   tab.press("tab")
   wait(1s)
   expect tab.texts(role(:tooltip))
     == ["The plate would show 19 fringes on the surface as it is now"]
 
-  tab.click("Plates for surface 1")
+  tab.click(buttons.plates_for(1))
   tab.focus(css(".choice:not(.refused):has(+ .refused) button"))
 
   // Both of that offer's blurs are marked, so the focus stops at each on the way.
@@ -157,6 +163,6 @@ test "an offer that would move free curves off their plates is marked, and keeps
     "Surface 4 to plate D2", "3 plates left to make, 2 more than now",
   ]
   expect tab.texts(css(".choice:has(.dearer) h3")) == ["Surface 4 to plate D2"]
-  tab.click("Accept Surface 4 to plate D2")
+  accept(tab, "Surface 4 to plate D2")
   expect tab.texts(css("#plate-gauge .figure")) == ["3"]
 }

@@ -1,4 +1,5 @@
 import test_tabs { BrowserTab, css, open_tab }
+import ../testing/steps { accept }
 
 with test_tabs
 
@@ -33,7 +34,7 @@ test "the drawing shows the triplet to scale, with its rays meeting at the focus
 
 test "the glass, its faces and the focus are drawn from the revised lens" {
   tab = open_tab("/")
-  tab.click("Accept Surface 1 to plate A10")
+  accept(tab, "Surface 1 to plate A10")
 
   // The first element's edge is now 1.537 mm, and the focus is 61.218 mm from its vertex.
   glass = points_of(tab, "polygon:nth-of-type(1)")

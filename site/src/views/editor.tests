@@ -1,7 +1,8 @@
 import test_tabs { css, open_tab, role, wait }
+import ../testing/buttons
 import ../testing/screen { accepted_plates, problems, radii, revised_rows, verdict }
 import ../testing/steps {
-  copied_order, paste_prescription, retry_prescription, set_figures, type_figures,
+  accept, copied_order, paste_prescription, retry_prescription, set_figures, type_figures,
 }
 import ../testing/tabs { pasted_tab }
 
@@ -9,42 +10,42 @@ with test_tabs
 
 test "a designer can turn the example into a lens of her own" {
   tab = open_tab("/")
-  tab.click("Edit design")
-  for number in reverse 3..=6 { tab.click("Remove surface {number}") }
-  expect tab.is_disabled("Remove surface 1")
+  tab.click(buttons.edit_design)
+  for number in reverse 3..=6 { tab.click(buttons.remove(number)) }
+  expect tab.is_disabled(buttons.remove(1))
   tab.type("Name", "Magnifier")
   tab.type("Radius 1", "51")
   tab.type("Radius 2", "flat")
   tab.type("Glass 1", "1.5")
   expect verdict(tab) == "Focal length 102.000 mm."
-  tab.click("Save design")
+  tab.click(buttons.save_design)
   expect revised_rows(tab)
     == ["1 51.000 3.259 Glass 1.50000 17.000 2.546 to make", "2 flat air 17.000 flat"]
   expect tab.texts(css(".choice .summary")) == ["Surface 1 to plate B12 R 50.800 · effect 0.400 mm"]
   expect tab.texts(css(".hold")).last() == "None needed"
-  tab.click("Undo")
+  tab.click(buttons.undo)
   expect tab.is_visible("Cooke triplet")
 }
 
 test "an accepted surface keeps its plate's radius through a change to the design" {
   tab = open_tab("/")
-  tab.click("Accept Surface 4 to plate A8")
-  tab.click("Edit design")
+  accept(tab, "Surface 4 to plate A8")
+  tab.click(buttons.edit_design)
   expect tab.is_disabled("Radius 4") and tab.is_enabled("Radius 3")
   tab.type("Thickness 2", "7")
-  tab.click("Insert a surface after 1")
+  tab.click(buttons.insert_after(1))
   tab.type("Glass 2", "N-BK")
   tab.click(css("[role=option]", text: "N-BK7 1.51680"))
-  tab.click("Save design")
+  tab.click(buttons.save_design)
   expect radii(tab)[4] == "20.320"
   expect tab.texts(css(".face[data-standing=rack]")) == ["5"]
 }
 
 test "the keyboard finds why a radius is locked" {
   tab = open_tab("/")
-  tab.click("Accept Surface 4 to plate A8")
-  tab.click("Edit design")
-  tab.press_in("Remove surface 3", "tab")
+  accept(tab, "Surface 4 to plate A8")
+  tab.click(buttons.edit_design)
+  tab.press_in(buttons.remove(3), "tab")
   wait(1s)
   expect tab.texts(role(:tooltip))
     == ["Held to a plate of 20.320. Release it to change its radius."]
@@ -52,16 +53,16 @@ test "the keyboard finds why a radius is locked" {
 
 test "the first and the last surface keep their plates as rows come and go around them" {
   tab = open_tab("/")
-  tab.click("Accept Surface 6 to plate A6")
-  tab.click("Accept Surface 1 to plate A10")
-  tab.click("Edit design")
-  tab.click("Add an element")
-  tab.click("Insert a surface after 1")
+  accept(tab, "Surface 6 to plate A6")
+  accept(tab, "Surface 1 to plate A10")
+  tab.click(buttons.edit_design)
+  tab.click(buttons.add_element)
+  tab.click(buttons.insert_after(1))
   tab.type("Glass 2", "1.5")
-  tab.click("Remove surface 5")
-  tab.click("Remove surface 4")
+  tab.click(buttons.remove(5))
+  tab.click(buttons.remove(4))
   expect [1, 2, 3, 4, 5, 6, 7].filter(number => tab.is_disabled("Radius {number}")) == [1, 5]
-  tab.click("Save design")
+  tab.click(buttons.save_design)
   tab.reload()
   expect tab.texts(css(".face[data-standing=rack]")) == ["1", "5"]
   now = radii(tab)
@@ -72,7 +73,7 @@ test "a tighter limit refuses plates that were acceptable" {
   tab = open_tab("/")
   set_figures(tab, [("Thinnest edge", "1.468"), ("Thickest edge", "2.453")])
   expect tab.texts(css(".reason")).has("Edge 3–4 is 2.455 mm, over the 2.453 mm limit.")
-  tab.click("Plates for surface 5")
+  tab.click(buttons.plates_for(5))
   expect tab.texts(css(".reason")).has("Edge 1–2 is 1.466 mm, under the 1.468 mm limit.")
 }
 
@@ -94,45 +95,45 @@ test "a plate that would make two elements meet around a third is refused" {
     "flat 3 1.5 48", "26 13 48", "flat 6 1.5 8", "flat 13.01 8", "-26 3 1.5 48", "flat 0 48",
   ])
   tab.type("Focal length ± %", "10")
-  tab.click("Save design")
-  tab.click("Plates for surface 2")
-  expect tab.is_visible("Accept Surfaces 2 and 5 to plate A13")
+  tab.click(buttons.save_design)
+  tab.click(buttons.plates_for(2))
+  expect tab.is_visible(buttons.accept("Surfaces 2 and 5 to plate A13"))
   expect tab.texts(css(".refused h3")).first() == "Surfaces 2 and 5 to plate A12"
   expect tab.texts(css(".reason")).first() == "Surfaces 2 and 5 run into each other."
 }
 
 test "a half-filled design can't be saved, and Escape leaves the job alone" {
   tab = open_tab("/")
-  tab.click("Edit design")
-  tab.click("Add an element")
+  tab.click(buttons.edit_design)
+  tab.click(buttons.add_element)
   tab.type("Diameter 8", "")
   expect verdict(tab) == "Surface 8 needs a diameter from 0.001 to 10000 mm."
   expect tab.attribute("Diameter 8", "aria-invalid") == "true"
   tab.press_in("Diameter 8", "enter")
-  expect tab.is_disabled("Save design")
+  expect tab.is_disabled(buttons.save_design)
   tab.press("escape")
-  tab.click("Discard")
-  expect tab.count(css("dialog")) == 0 and tab.is_disabled("Undo")
+  tab.click(buttons.discard)
+  expect tab.count(css("dialog")) == 0 and tab.is_disabled(buttons.undo)
 }
 
 test "the editor warns if another tab changes the job meanwhile" {
   (tab, other) = (open_tab("/"), open_tab("/"))
   warning = "Another tab has changed this job. Saving will replace its changes."
-  tab.click("Edit design")
+  tab.click(buttons.edit_design)
   expect not tab.is_visible(warning)
-  other.click("Accept Surface 4 to plate A8")
+  accept(other, "Surface 4 to plate A8")
   expect tab.is_visible(warning)
 }
 
 test "a pasted prescription replaces the surfaces and their plates" {
   tab = open_tab("/")
-  tab.click("Accept Surface 2 to plate D8")
-  tab.click("Edit design")
+  accept(tab, "Surface 2 to plate D8")
+  tab.click(buttons.edit_design)
   paste_prescription(tab, ["62.8 4"])
   expect tab.is_visible("Line 1: give a radius, a thickness, a glass and a diameter.")
   retry_prescription(tab, ["62.8 4 N-BK7 20", "-45.7 2.5 SF5 20", "-128.2 97 air 20"])
   expect verdict(tab) == "Focal length 100.130 mm."
-  tab.click("Save design")
+  tab.click(buttons.save_design)
   expect radii(tab) == ["62.800", "-45.700", "-128.200"]
   expect accepted_plates(tab) == []
 }
@@ -146,8 +147,8 @@ test "a paste keeps the beam, field angle, pupil and limits, and the editor then
     "The beam, field angle, pupil and limits are still the earlier design’s, unless you’ve changed them. Check them for this lens.",
   ]
 
-  tab.click("Save design")
-  tab.click("Edit design")
+  tab.click(buttons.save_design)
+  tab.click(buttons.edit_design)
   kept: List<Text> = [
     "Beam, mm", "Field angle, °", "Entrance pupil, mm", "Focal length ± %", "Thinnest edge",
   ]
@@ -161,7 +162,7 @@ test "a second Escape at the list of glasses doesn't throw the design away" {
   tab.press("escape")
   tab.press("escape")
   expect tab.is_visible("Discard your changes?")
-  tab.click("Keep editing")
+  tab.click(buttons.keep_editing)
   expect tab.value("Radius 1") == "25"
 }
 

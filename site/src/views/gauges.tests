@@ -1,5 +1,6 @@
 import test_tabs { css, open_tab }
-import ../testing/steps { set_figures }
+import ../testing/buttons
+import ../testing/steps { accept, set_figures }
 import ../testing/tabs { all_on_rack_tab }
 
 with test_tabs
@@ -25,7 +26,7 @@ test "the gauges start at the drawn design's figures" {
 
 test "the gauges follow the revised lens" {
   tab = open_tab("/")
-  tab.click("Accept Surface 1 to plate A10")
+  accept(tab, "Surface 1 to plate A10")
   expect tab.texts(css(".figure"))
     == ["5", "50.021 mm", "43.249 mm", "1.479 mm", "6.7 µm", "12.9 µm"]
   expect tab.texts(css("#plate-gauge .note, #blur-gauge .note"))
@@ -36,7 +37,7 @@ test "the gauges follow the revised lens" {
 
 test "two surfaces on one new plate count once" {
   tab = open_tab("/")
-  tab.click("Accept Surfaces 1 and 3 to a new plate")
+  accept(tab, "Surfaces 1 and 3 to a new plate")
   expect tab.texts(css("#plate-gauge .figure")) == ["5"]
 }
 
@@ -49,10 +50,10 @@ test "the focal gauge warns when a tighter tolerance leaves the held lens outsid
 
 test "the field blur follows the pupil, and isn't shown without an angle" {
   tab = open_tab("/")
-  tab.click("Edit design")
+  tab.click(buttons.edit_design)
   expect (tab.value("Field angle, °"), tab.value("Entrance pupil, mm")) == ("20", "11.5")
   tab.type("Entrance pupil, mm", "")
-  tab.click("Save design")
+  tab.click(buttons.save_design)
   expect tab.texts(css("#field-gauge :is(dt, .figure)")) == ["Field blur at 20°", "159.6 µm"]
 
   set_figures(tab, [("Field angle, °", "")])

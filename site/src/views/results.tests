@@ -1,7 +1,8 @@
 import csv
 import test_tabs { BrowserTab, css, open_tab }
+import ../testing/buttons
 import ../testing/screen { revised_rows }
-import ../testing/steps { choose_example, copied_order, set_figures }
+import ../testing/steps { accept, choose_example, copied_order, set_figures }
 import ../testing/tabs { all_on_rack_tab, lens_tab, propped_tab, shared_plate_tab }
 
 with test_tabs
@@ -50,7 +51,7 @@ test "the order can be copied" {
 
 test "the revised design can be downloaded" {
   tab = shared_plate_tab()
-  tab.click("Download CSV")
+  tab.click(buttons.download)
   [file] = tab.downloads() else panic("there should be one file")
   expect file.name == "Cooke triplet, revised.csv"
   expect csv.rows(file.text(), ',')[..3].map(row => row.join("|")) == [
@@ -80,8 +81,8 @@ test "a plate's diameter isn't rounded up past its sphere" {
 
 test "the download says that a release has left the lens out of limits" {
   tab = propped_tab()
-  tab.click("Release surface 2")
-  tab.click("Download CSV")
+  tab.click(buttons.release(2))
+  tab.click(buttons.download)
   expect tab.downloads()[0]
     .text()
     .contains("OUT OF LIMITS. Edge 1–2 is 1.447 mm, under the 1.450 mm limit.")
@@ -93,7 +94,7 @@ fn taken_away(tab: BrowserTab, outlet: Outlet) -> Text {
   match outlet {
     :copied => copied_order(tab)
     :downloaded => {
-      tab.click("Download CSV")
+      tab.click(buttons.download)
       tab.downloads().last()?.text() else panic("nothing was downloaded")
     }
     :printed => {
@@ -132,12 +133,12 @@ test "all that leaves the page names each breach of the limits, and none if ther
 test "the order names the free curves in print and when copied, and taking it away holds none" {
   tab = open_tab("/")
   choose_example(tab, "Double Gauss")
-  tab.click(css("[aria-label^='Accept Surface 2 ']"))
+  tab.click(css("[aria-label^='{buttons.accept("Surface 2")} ']"))
   saved = tab.stored(:local, "job")
 
   // Surfaces 4 and 7 are flat.
   caution = "Surfaces 1, 3, 5, 6, 8, 9 and 10 are free, so their radii may still move."
-  tab.click("Print")
+  tab.click(buttons.print)
   expect Outlet.all.filter(outlet => taken_away(tab, outlet).contains(caution))
     == [:copied, :printed]
   expect tab.texts(css("#may-move")) == [caution]
@@ -150,6 +151,6 @@ test "a free curve is named even if it matches a plate, and there's nothing to m
     "Surface 1 is free, so its radius may still move.",
     "None. The shop has every plate that this lens needs.",
   ]
-  tab.click("Accept Surface 1 to plate B12")
+  accept(tab, "Surface 1 to plate B12")
   expect tab.count(css("#may-move")) == 0
 }

@@ -1,32 +1,32 @@
 import test_tabs { BrowserTab, css, open_tab }
+import ../testing/buttons
 import ../testing/screen { focal_length, rack_plates, radii }
-import ../testing/steps { choose_example, find_sets, overtake, replace_rack }
+import ../testing/steps { accept, choose_example, find_sets, overtake, replace_rack }
 import ../testing/tabs { lens_tab }
 
 with test_tabs
 
 const field = "Focal length, mm"
-const confirm = "Scale design"
 
 fn preview(tab: BrowserTab) -> List<Text> { tab.texts(css("dialog .preview p")) }
 
 // Opens the dialog, types the figure and returns what the dialog then says.
 fn ask(tab: BrowserTab, figure: Str) -> List<Text> {
-  tab.click("Scale")
+  tab.click(buttons.scale)
   tab.type(field, figure)
   preview(tab)
 }
 
 fn scale_to(tab: BrowserTab, figure: Str) {
   _ = ask(tab, figure)
-  tab.click(confirm)
+  tab.click(buttons.scale_design)
 }
 
 // What the editor has in these fields.
 fn in_editor(tab: BrowserTab, labels: [Text]) -> Text {
-  tab.click("Edit design")
+  tab.click(buttons.edit_design)
   values = labels.map(label => tab.value(label))
-  tab.click("Cancel")
+  tab.click(buttons.cancel)
   values.join(" ")
 }
 
@@ -38,7 +38,7 @@ test "the scaled triplet is the new drawn design, also after a reload" {
   set_time_limit(120s)
   tab = open_tab("/")
   expect ask(tab, "75") == ["A factor of 1.4993 gives a focal length of 74.996 mm."]
-  tab.click(confirm)
+  tab.click(buttons.scale_design)
   expect tab.texts(css(".figure"))
     == ["6", "74.996 mm", "63.623 mm", "2.202 mm", "6.1 µm", "17.7 µm"]
   expect tab.texts(css("#focal-gauge .note")) == ["74.996 ± 0.375 mm"]
@@ -61,18 +61,20 @@ test "a cancelled scale changes nothing, and a confirmed one is one step to undo
   tab = open_tab("/")
   find_sets(tab)
   _ = ask(tab, "50")
-  tab.click("Cancel")
-  expect tab.count(css(".set")) == 5 and tab.is_disabled("Undo")
+  tab.click(buttons.cancel)
+  expect tab.count(css(".set")) == 5 and tab.is_disabled(buttons.undo)
   expect tab.stored(:local, "job") is none
 
   expect ask(tab, "50") == ["A factor of 0.9996 gives a focal length of 50.000 mm."]
   tab.press_in(field, "enter")
   expect radii(tab)[0] == "22.004" and focal_length(tab) == "50.000 mm"
   expect tab.count(css(".set")) == 0
-  tab.click("Undo")
-  expect radii(tab)[0] == "22.014" and focal_length(tab) == "50.022 mm" and tab.is_disabled("Undo")
+  tab.click(buttons.undo)
+  expect radii(tab)[0] == "22.014"
+    and focal_length(tab) == "50.022 mm"
+    and tab.is_disabled(buttons.undo)
   expect in_editor(tab, beam_and_pupil) == "10 11.5"
-  tab.click("Redo")
+  tab.click(buttons.redo)
   expect radii(tab)[0] == "22.004"
 }
 
@@ -82,7 +84,7 @@ test "one Undo gives back the very job that was saved, however much rounding los
   before = tab.stored(:local, "job")
   scale_to(tab, "0.05")
   expect radii(tab)[0] == "0.022" and rack_plates(tab) == ["K1 20.300"]
-  tab.click("Undo")
+  tab.click(buttons.undo)
   expect tab.stored(:local, "job") == before
 }
 
@@ -93,9 +95,9 @@ test "a scale that breaks a limit says so, and may go ahead" {
     "A factor of 0.7996 gives a focal length of 40.001 mm.",
     "The lens would be out of limits. {edges}",
   ]
-  tab.click(confirm)
+  tab.click(buttons.scale_design)
   expect tab.is_visible("This lens is out of limits. {edges}")
-  expect tab.is_disabled("Hold these radii")
+  expect tab.is_disabled(buttons.hold_radii)
 }
 
 test "a scaled symmetrical lens still shares its plates" {
@@ -120,7 +122,7 @@ test "flats stay flat" {
   tab = open_tab("/")
   choose_example(tab, "Double Gauss")
   expect ask(tab, "135") == ["A factor of 1.3568 gives a focal length of 135.001 mm."]
-  tab.click(confirm)
+  tab.click(buttons.scale_design)
   expect in_editor(tab, ["Radius 4", "Radius 7", "Radius 5", "Thickness 5", "Entrance pupil, mm"])
     == "flat flat 30.215 36.2 79.914"
   expect tab.texts(css("#back-focus-gauge .figure")) == ["78.012 mm"]
@@ -128,7 +130,7 @@ test "flats stay flat" {
 
 test "a refused figure says why, and changes nothing" {
   tab = open_tab("/")
-  tab.click("Scale")
+  tab.click(buttons.scale)
   for (figure, reason) in [
     ("", "Give the focal length as a number of millimetres."),
     ("abc", "Give the focal length as a number of millimetres."),
@@ -139,11 +141,11 @@ test "a refused figure says why, and changes nothing" {
   ] {
     tab.type(field, figure)
     tab.press_in(field, "enter")
-    expect preview(tab) == [Text(reason)] and tab.is_disabled(confirm)
+    expect preview(tab) == [Text(reason)] and tab.is_disabled(buttons.scale_design)
   }
 
-  tab.click("Cancel")
-  expect tab.is_disabled("Undo") and tab.stored(:local, "job") is none
+  tab.click(buttons.cancel)
+  expect tab.is_disabled(buttons.undo) and tab.stored(:local, "job") is none
   scale_to(tab, "11000")
   expect focal_length(tab) == "11000.002 mm"
 }
@@ -158,7 +160,7 @@ test "a negative lens is scaled to a negative focal length" {
   tab = negative_lens_tab()
   expect ask(tab, "150") == ["The focal length has to be negative, as it is now."]
   tab.type(field, "-150")
-  tab.click(confirm)
+  tab.click(buttons.scale_design)
   expect in_editor(tab, ["Radius 1", "Thickness 1", "Diameter 1", "Diameter 2"]) == "-77.52 3 30 30"
   expect in_editor(tab, beam_and_pupil) == "15 17.25"
 }
@@ -167,7 +169,7 @@ test "scaling to the focal length that the design has adds no step to undo" {
   tab = negative_lens_tab()
   scale_to(tab, "-100")
   expect tab.count(css("dialog")) == 0
-  tab.click("Undo")
+  tab.click(buttons.undo)
   expect focal_length(tab) == "50.022 mm"
 }
 
@@ -176,17 +178,17 @@ const has_plates =
 
 test "a lens with an accepted or a held surface is scaled only once that's released" {
   tab = open_tab("/")
-  tab.click(each("Accept Surface 4 to plate A8", "Hold these radii"))
+  tab.click(each(buttons.accept("Surface 4 to plate A8"), buttons.hold_radii))
   before = tab.stored(:local, "job")
-  tab.click("Scale")
+  tab.click(buttons.scale)
   expect preview(tab) == [has_plates]
   tab.type(field, "75")
   tab.press_in(field, "enter")
-  expect preview(tab) == [has_plates] and tab.is_disabled(confirm)
-  tab.click("Cancel")
+  expect preview(tab) == [has_plates] and tab.is_disabled(buttons.scale_design)
+  tab.click(buttons.cancel)
   expect tab.stored(:local, "job") == before
 
-  tab.click("Release all")
+  tab.click(buttons.release_all)
   scale_to(tab, "75")
   expect radii(tab)[3] == "30.425"
 }
@@ -196,21 +198,21 @@ test "the dialog follows what another tab does meanwhile" {
   _ = ask(tab, "135")
   choose_example(other, "Double Gauss")
   expect preview(tab) == ["A factor of 1.3568 gives a focal length of 135.001 mm."]
-  other.click("Hold these radii")
+  other.click(buttons.hold_radii)
   expect preview(tab) == [has_plates]
 }
 
 test "a scale can't replace what another tab has just done" {
   (tab, other) = (open_tab("/"), open_tab("/", browser: "other"))
   if each(true, false) {
-    other.click("Accept Surface 4 to plate A8")
+    accept(other, "Surface 4 to plate A8")
   } else {
     choose_example(other, "Double Gauss")
   }
 
   _ = ask(tab, "135")
   overtake(tab, other)
-  tab.click(confirm)
+  tab.click(buttons.scale_design)
   expect tab.is_visible("Another tab has changed the job, so nothing was scaled. Check it again.")
   expect tab.stored(:local, "job") == other.stored(:local, "job")
   expect preview(tab) == ask(other, "135")

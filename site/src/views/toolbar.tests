@@ -1,12 +1,13 @@
 import test_tabs { BrowserTab, css, open_tab }
+import ../testing/buttons
 import ../testing/screen { accepted_plates }
-import ../testing/steps { choose_example, replace_lens, set_figures }
+import ../testing/steps { accept, choose_example, replace_lens, set_figures }
 
 with test_tabs
 
 test "an example starts with no plates, and its flats need none" {
   tab = open_tab("/")
-  tab.click("Accept Surface 4 to plate A8")
+  accept(tab, "Surface 4 to plate A8")
   choose_example(tab, "Double Gauss")
   expect tab.texts(css(".figure"))[..4] == ["8", "99.501 mm", "57.498 mm", "2.143 mm"]
   expect tab.texts(css("#field-gauge .figure")) == ["7.6 µm"]
@@ -18,7 +19,7 @@ test "a symmetrical lens stays symmetrical, and its twin surfaces share plates" 
   tab = open_tab("/")
   choose_example(tab, "Symmetrical eyepiece")
   expect tab.texts(css("#plate-gauge .figure")) == ["3"]
-  tab.click("Accept Surfaces 3 and 4 to plate B7")
+  accept(tab, "Surfaces 3 and 4 to plate B7")
   expect tab.texts(css("#to-make span"))
     == ["Surfaces 1 and 6, Ø 24 mm or more", "Surfaces 2 and 5, Ø 24 mm or more"]
 }
@@ -27,16 +28,16 @@ test "an example replaces a designer's own lens only if she agrees" {
   tab = open_tab("/")
   set_figures(tab, [("Name", "My triplet")])
   choose_example(tab, "Cemented achromat")
-  tab.click("Cancel")
+  tab.click(buttons.cancel)
   expect tab.texts(css(".toolbar strong")) == ["My triplet"]
   choose_example(tab, "Cemented achromat")
-  tab.click("Replace")
+  tab.click(buttons.replace_design)
   expect tab.texts(css(".toolbar strong")) == ["Cemented achromat"]
 }
 
 test "an example that was saved with no field angle is replaced without a question" {
   tab = open_tab("/")
-  tab.click("Accept Surface 4 to plate A8")
+  accept(tab, "Surface 4 to plate A8")
   saved = tab.stored(:local, "job") else panic("nothing was saved")
   expect saved.contains(`"field_angle":20.000,"pupil":11.500,`)
   tab.store(:local, "job", saved.replace(`"field_angle":20.000,"pupil":11.500,`, ""))
@@ -64,13 +65,13 @@ fn parts_of_job(tab: BrowserTab) -> List<(Text, List<Text>)> {
 
 test "the question names just what a download wouldn't bring back" {
   tab = open_tab("/")
-  tab.click("Accept Surface 4 to plate A8")
+  accept(tab, "Surface 4 to plate A8")
   set_figures(tab, [("Thinnest edge", "1.2")])
   before = parts_of_job(tab)
-  tab.click("Download CSV")
+  tab.click(buttons.download)
   choose_example(tab, "Cemented achromat")
   question = tab.texts(css("dialog")).join("")
-  tab.click("Replace")
+  tab.click(buttons.replace_design)
 
   replace_lens(tab, [tab.downloads()[0].text()])
   after = parts_of_job(tab)
@@ -81,5 +82,5 @@ test "the question names just what a download wouldn't bring back" {
 test "the toolbar keeps to one line on a phone" {
   tab = open_tab("/")
   tab.resize(375, 800)
-  expect tab.bounding_box("Edit design").y == tab.bounding_box("Release all").y
+  expect tab.bounding_box(buttons.edit_design).y == tab.bounding_box(buttons.release_all).y
 }

@@ -1,11 +1,10 @@
 import test_tabs { BrowserTab, becomes_true, css, open_tab, wait }
+import ../testing/buttons
 import ../testing/screen { accepted_plates, focal_length, radii, radii_to_make, search_status }
-import ../testing/steps { choose_example, find_sets, overtake, set_figures, type_plates }
+import ../testing/steps { accept, choose_example, find_sets, overtake, set_figures, type_plates }
 import ../testing/tabs { lens_tab, two_free_tab }
 
 with test_tabs
-
-const find = "Find whole sets"
 
 // Each listed set's plates, given how many curved surfaces the lens has.
 fn listed(tab: BrowserTab, curves: Size = 6) -> List<Text> {
@@ -27,18 +26,18 @@ test "the triplet's best set gives the figures that it showed, as one step to un
   expect tab.texts(css(".set .cost")) == List.filled(5, Text("0 plates left to make"))
   expect tab.texts(css(".set:first-child .outcome"))
     == ["Focal 49.775 Back focus 42.968 Edge 1.480 Blur 7.0 µm Field blur 21.2 µm"]
-  expect tab.stored(:local, "job") is none and tab.is_disabled("Undo")
+  expect tab.stored(:local, "job") is none and tab.is_disabled(buttons.undo)
 
   promised = tab.texts(css(".set:first-child .radius"))
-  tab.click("Accept set 1")
+  tab.click(buttons.accept_set(1))
   expect radii(tab) == promised and accepted_plates(tab).join(" ") == "A10 D8 A10 A8 C5 A6"
   expect tab.texts(css(".figure"))
     == ["0", "49.775 mm", "42.968 mm", "1.480 mm", "7.0 µm", "21.2 µm"]
-  expect listed(tab) == [] and tab.is_disabled(find)
+  expect listed(tab) == [] and tab.is_disabled(buttons.find_sets)
 
-  tab.click("Undo")
-  expect accepted_plates(tab) == [] and tab.is_disabled("Undo")
-  expect listed(tab) == [] and tab.is_enabled(find)
+  tab.click(buttons.undo)
+  expect accepted_plates(tab) == [] and tab.is_disabled(buttons.undo)
+  expect listed(tab) == [] and tab.is_enabled(buttons.find_sets)
 }
 
 test "the list keeps to the limits on the image, also after a reload" {
@@ -67,9 +66,9 @@ test "a set keeps the accepted plates and may leave a curve free, or there may b
   expect tab.texts(css(".set .change b")).first() == "3.61%"
   expect tab.has_text(css(".set:first-child"), "Blur 6.5 µm")
 
-  tab.click("Accept set 2")
+  tab.click(buttons.accept_set(2))
   expect tab.texts(css(".hold"))[2] == "Free" and radii_to_make(tab) == ["R 23.323"]
-  tab.click("Undo")
+  tab.click(buttons.undo)
 
   set_figures(tab, [("Greatest blur, µm", "6")])
   expect tab.texts(css("#blur-gauge:not(.breached) .figure")) == ["4.6 µm"]
@@ -85,7 +84,7 @@ test "a set can bring a lens back within its limits" {
   find_sets(tab)
   expect listed(tab).size == 2 and listed(tab)[0] == "A10 D6 A10 A8 C4 A7"
   expect tab.has_text(css(".set:first-child"), "Blur 3.1 µm")
-  tab.click("Accept set 1")
+  tab.click(buttons.accept_set(1))
   expect not tab.screen().contains("out of limits")
 }
 
@@ -119,17 +118,17 @@ test "the other examples' sets name a plate for each curved surface" {
 test "pointing at a set, or giving it the focus, shows where the curves would go" {
   set_time_limit(120s)
   tab = open_tab("/")
-  tab.click("Accept Surface 4 to plate A8")
+  accept(tab, "Surface 4 to plate A8")
   before = radii(tab)
   find_sets(tab)
-  tab.hover("Accept set 1")
+  tab.hover(buttons.accept_set(1))
   expect tab.texts(css(".hold"))
     == ["→ 22.860", "→ -457.200", "→ -22.860", "A8 Release", "→ 76.200", "→ -18.288"]
   expect tab.texts(css(".face.highlighted")) == ["1", "2", "3", "5", "6"]
   tab.hover(css("h1"))
   expect tab.count(css(".foreseen, .ghost-dot, .highlighted")) == 0
 
-  tab.focus("Accept set 2")
+  tab.focus(buttons.accept_set(2))
   expect tab.texts(css(".foreseen")).last() == "→ -17.780"
   expect radii(tab) == before
 }
@@ -137,8 +136,8 @@ test "pointing at a set, or giving it the focus, shows where the curves would go
 test "a set may use a new plate that's been accepted, and a release in another tab clears the list" {
   set_time_limit(120s)
   (tab, other) = (open_tab("/"), open_tab("/"))
-  tab.click("Hold these radii")
-  for number in 2..=6 { tab.click("Release surface {number}") }
+  tab.click(buttons.hold_radii)
+  for number in 2..=6 { tab.click(buttons.release(number)) }
 
   find_sets(tab)
   expect listed(tab)[0] == "New plate D8 New plate A9 C5 A7"
@@ -146,7 +145,7 @@ test "a set may use a new plate that's been accepted, and a release in another t
   expect tab.texts(css(".set:first-child :is(.change, .cost)"))
     == ["Change 9.15%", "1 plate left to make"]
 
-  other.click("Release surface 1")
+  other.click(buttons.release(1))
   expect listed(tab) == [] and not search_status(tab).contains("finished")
 }
 
@@ -156,9 +155,9 @@ test "a set isn't accepted if another tab has just changed the job" {
   find_sets(tab)
 
   // The set has this very plate, but the list was for a job with six curves free.
-  other.click("Accept Surface 4 to plate A8")
+  accept(other, "Surface 4 to plate A8")
   overtake(tab, other)
-  tab.click("Accept set 1")
+  tab.click(buttons.accept_set(1))
   expect accepted_plates(tab) == ["A8"] and listed(tab) == []
   expect tab.is_visible("Another tab has changed the job. Find whole sets again.")
 }
@@ -182,16 +181,18 @@ test "a search that can't finish leaves the page usable, and stops itself withou
   set_time_limit(10m)
   tab = long_lens_tab()
   set_figures(tab, [("Greatest blur, µm", "0.1")])
-  tab.click(find)
+  tab.click(buttons.find_sets)
   wait(1s)
-  tab.click("Plates for surface 3")
+  tab.click(buttons.plates_for(3))
   expect tab.texts(css("#choices-title")) == ["Plates for surface 3"]
   expect search_status(tab).starts_with("Searching")
 
   wait(28s)
   expect search_status(tab).starts_with("The search is unfinished.")
     and not tab.screen().contains("no set")
-  expect listed(tab) == [] and tab.is_enabled(find) and not tab.is_visible("Stop")
+  expect listed(tab) == []
+    and tab.is_enabled(buttons.find_sets)
+    and not tab.is_visible(buttons.stop)
 }
 
 test "a search that's stopped lists the best so far, which can be accepted" {
@@ -200,10 +201,10 @@ test "a search that's stopped lists the best so far, which can be accepted" {
 
   // Few sets are this sharp. By the test's clock, the first takes 3 s to find and the search 18 s.
   set_figures(tab, [("Greatest blur, µm", "10.95")])
-  tab.click(find)
+  tab.click(buttons.find_sets)
   wait(5s)
   expect tab.count(css(".set")) == 0
-  tab.click("Stop")
+  tab.click(buttons.stop)
   expect search_status(tab)
     == "The search is unfinished. These are the best so far, and there may be better."
 
@@ -212,7 +213,7 @@ test "a search that's stopped lists the best so far, which can be accepted" {
   expect tab.texts(css(".set")) == shown
     and search_status(tab).starts_with("The search is unfinished.")
   promised = tab.texts(css(".set:first-child .radius"))
-  tab.click("Accept set 1")
+  tab.click(buttons.accept_set(1))
   expect radii(tab) == promised
 }
 
@@ -221,11 +222,11 @@ test "a change to the rack in another tab ends the search" {
   (tab, other) = (long_lens_tab(), open_tab("/"))
   set_figures(tab, [("Greatest blur, µm", "0.1")])
   type_plates(other, ["K1 20.3"])
-  tab.click(find)
+  tab.click(buttons.find_sets)
   wait(100ms)
-  expect tab.is_visible("Stop")
-  other.click("Save 1 plate")
-  expect not tab.is_visible("Stop")
+  expect tab.is_visible(buttons.stop)
+  other.click(buttons.save_plates(1))
+  expect not tab.is_visible(buttons.stop)
   wait(30s)
   expect search_status(tab) == "Try the nearby plates on all the free curves at once."
 }
@@ -233,9 +234,9 @@ test "a change to the rack in another tab ends the search" {
 test "the keyboard can find the sets, and goes on from the button to the first of them" {
   set_time_limit(120s)
   tab = open_tab("/")
-  tab.press_in(find, "enter")
+  tab.press_in(buttons.find_sets, "enter")
   expect becomes_true(5s, () => tab.count(css(".set")) == 5)
-  expect tab.is_focused(find)
+  expect tab.is_focused(buttons.find_sets)
   tab.press("tab")
   tab.press("enter")
   expect accepted_plates(tab).join(" ") == "A10 D8 A10 A8 C5 A6"
