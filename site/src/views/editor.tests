@@ -1,10 +1,7 @@
 import test_tabs { css, open_tab, role, wait }
 import ../testing/buttons
-import ../testing/screen { accepted_plates, problems, radii, revised_rows, verdict }
-import ../testing/steps {
-  accept, copied_order, paste_prescription, retry_prescription, set_figures, type_figures,
-}
-import ../testing/tabs { pasted_tab }
+import ../testing/screen { focal_length, radii, revised_rows, verdict }
+import ../testing/steps { accept, type_figures }
 
 with test_tabs
 
@@ -69,39 +66,6 @@ test "the first and the last surface keep their plates as rows come and go aroun
   expect (now[0], now[4]) == ("22.860", "-18.288")
 }
 
-test "a tighter limit refuses plates that were acceptable" {
-  tab = open_tab("/")
-  set_figures(tab, [("Thinnest edge", "1.468"), ("Thickest edge", "2.453")])
-  expect tab.texts(css(".reason")).has("Edge 3–4 is 2.455 mm, over the 2.453 mm limit.")
-  tab.click(buttons.plates_for(5))
-  expect tab.texts(css(".reason")).has("Edge 1–2 is 1.466 mm, under the 1.468 mm limit.")
-}
-
-test "a design that's out of its own limits can be saved, and the page and the order say so" {
-  tab = open_tab("/")
-  set_figures(tab, [("Thickness 1", "3")])
-  complaint = "Edge 1–2 is 1.210 mm, under the 1.450 mm limit."
-  expect tab.is_visible("This lens is out of limits. {complaint}")
-  expect tab.count(css("#edge-gauge.breached")) == 1
-    and tab.count(css("#focal-gauge.breached")) == 0
-  expect tab.count(css(".choice button")) == 0
-  expect tab.has_text(css(".dead-end"), "Edit the design, or release a surface.")
-  expect copied_order(tab).contains("OUT OF LIMITS. {complaint}")
-}
-
-test "a plate that would make two elements meet around a third is refused" {
-  // As drawn, the two hollow faces are 0.01 mm apart at their rims.
-  tab = pasted_tab([
-    "flat 3 1.5 48", "26 13 48", "flat 6 1.5 8", "flat 13.01 8", "-26 3 1.5 48", "flat 0 48",
-  ])
-  tab.type("Focal length ± %", "10")
-  tab.click(buttons.save_design)
-  tab.click(buttons.plates_for(2))
-  expect tab.is_visible(buttons.accept("Surfaces 2 and 5 to plate A13"))
-  expect tab.texts(css(".refused h3")).first() == "Surfaces 2 and 5 to plate A12"
-  expect tab.texts(css(".reason")).first() == "Surfaces 2 and 5 run into each other."
-}
-
 test "a half-filled design can't be saved, and Escape leaves the job alone" {
   tab = open_tab("/")
   tab.click(buttons.edit_design)
@@ -125,37 +89,6 @@ test "the editor warns if another tab changes the job meanwhile" {
   expect tab.is_visible(warning)
 }
 
-test "a pasted prescription replaces the surfaces and their plates" {
-  tab = open_tab("/")
-  accept(tab, "Surface 2 to plate D8")
-  tab.click(buttons.edit_design)
-  paste_prescription(tab, ["62.8 4"])
-  expect tab.is_visible("Line 1: give a radius, a thickness, a glass and a diameter.")
-  retry_prescription(tab, ["62.8 4 N-BK7 20", "-45.7 2.5 SF5 20", "-128.2 97 air 20"])
-  expect verdict(tab) == "Focal length 100.130 mm."
-  tab.click(buttons.save_design)
-  expect radii(tab) == ["62.800", "-45.700", "-128.200"]
-  expect accepted_plates(tab) == []
-}
-
-test "a paste keeps the beam, field angle, pupil and limits, and the editor then says so" {
-  tab = pasted_tab(["-51.68 2"])
-  expect tab.count(css(".reminder")) == 0
-
-  retry_prescription(tab, ["-51.68 2 N-BK7 20", "flat 0 air 20"])
-  expect tab.texts(css(".reminder")) == [
-    "The beam, field angle, pupil and limits are still the earlier design’s, unless you’ve changed them. Check them for this lens.",
-  ]
-
-  tab.click(buttons.save_design)
-  tab.click(buttons.edit_design)
-  kept: List<Text> = [
-    "Beam, mm", "Field angle, °", "Entrance pupil, mm", "Focal length ± %", "Thinnest edge",
-  ]
-  expect kept.map(label => tab.value(label)) == ["10", "20", "11.5", "0.5", "1.45"]
-  expect tab.count(css(".reminder")) == 0
-}
-
 test "a second Escape at the list of glasses doesn't throw the design away" {
   tab = open_tab("/")
   type_figures(tab, [("Radius 1", "25"), ("Glass 1", "F2")])
@@ -166,15 +99,49 @@ test "a second Escape at the list of glasses doesn't throw the design away" {
   expect tab.value("Radius 1") == "25"
 }
 
-test "a pasted asphere is refused, so no spherical plate is ordered for it" {
-  (heading, asphere, sphere, back) =
-    each(("Conic", "-1", "0", ""), ("Type", "EVENASPH", "STANDARD", "STANDARD"))
-  start = "Radius,Thickness,Glass,Diameter,{heading}\n50,5,N-BK7,25,"
-  tab = pasted_tab(["{start}{asphere}", "-200,0,air,25,{back}"])
-  expect problems(tab) == [
-    "Line 2: “{asphere}” under {heading} makes this an asphere, which a spherical plate can’t test.",
-  ]
+test "the editor refuses an angle or a limit that makes no sense, and marks its field" {
+  tab = open_tab("/")
+  tab.click(buttons.edit_design)
+  for (label, bad) in [
+    ("Field angle, °", "0"), ("Field angle, °", "61"), ("Back focus ± mm", "0"),
+    ("Greatest blur, µm", "0"), ("Greatest field blur, µm", "0"),
+  ] {
+    tab.type(label, bad)
+    expect tab.is_disabled(buttons.save_design) and tab.attribute(label, "aria-invalid") == "true"
+    tab.type(label, "19")
+    expect tab.is_enabled(buttons.save_design)
+  }
 
-  retry_prescription(tab, ["{start}{sphere}", "-200,0,air,25,{back}"])
-  expect verdict(tab) == "Focal length 77.930 mm."
+  tab.type("Field angle, °", "")
+  expect tab.is_disabled(buttons.save_design)
+  expect tab.is_visible("A greatest field blur needs a field angle.")
+}
+
+test "a typed index of air leaves the lens as it was, and air with another can't be saved" {
+  tab = open_tab("/")
+  before = revised_rows(tab)
+  type_figures(tab, [("Glass 2", "air 1.33")])
+  expect tab.is_visible("Surface 2 has air with an index that isn’t from 0.999 to 1.001.")
+  expect tab.is_disabled(buttons.save_design)
+  tab.type("Glass 2", "1.00027")
+  tab.click(buttons.save_design)
+  expect focal_length(tab) == "50.022 mm" and revised_rows(tab) == before
+}
+
+test "the editor says that a typed length will be rounded, unless it would lose only zeros" {
+  tab = open_tab("/")
+  type_figures(tab, [("Radius 1", "22.0144")])
+  expect tab.texts(css(".rounded")) == ["1 length will be rounded to 0.001 mm."]
+  tab.type("Radius 1", "22.0140")
+  expect tab.count(css(".rounded")) == 0
+}
+
+test "a curve isn't rounded to a flat, though a radius of 0 is one" {
+  tab = open_tab("/")
+  type_figures(tab, [("Radius 1", "0.0004")])
+  expect tab.is_visible("Surface 1 has a radius that would round to zero, which is a flat.")
+  expect tab.is_disabled(buttons.save_design) and tab.count(css(".rounded")) == 0
+  tab.type("Radius 1", "0")
+  tab.click(buttons.save_design)
+  expect revised_rows(tab)[0].starts_with("1 flat ")
 }

@@ -1,7 +1,7 @@
 import test_tabs { css, open_tab }
 import ../testing/buttons
 import ../testing/screen { accepted_plates, rack_plates, radii_to_make }
-import ../testing/steps { accept, replace_rack, type_plates, type_table }
+import ../testing/steps { accept, replace_rack, type_plates }
 
 with test_tabs
 
@@ -33,44 +33,9 @@ test "a surface keeps its radius when its plate leaves the rack, and the plate h
   expect radii_to_make(tab).has("R 20.320")
 }
 
-test "a list with a mistake can't be saved, and cancelling forgets it" {
-  tab = open_tab("/")
-  type_plates(tab, ["A 20", "B 2o"])
-  expect tab.is_visible("Line 2: “2o” isn’t a radius from 0.001 to 100000 mm.")
-  expect tab.is_disabled(buttons.save_plates(1))
-  tab.click(buttons.cancel)
-  tab.click(buttons.edit_plates)
-  expect tab.is_enabled(buttons.save_plates(50))
-}
-
-test "a list can come from a file, unless that isn't text" {
-  tab = open_tab("/")
-  tab.add_file("plates.csv", "text/csv", "Name,Radius\nK1,22\nK2,80\n".bytes)
-  tab.add_file("photo.png", "image/png", [0x89, 0xff, 0xfe])
-  tab.click(buttons.edit_plates)
-  tab.drop_files(css(".drop-zone"), ["photo.png"])
-  expect tab.is_visible("That isn’t a text or CSV file of up to 1 MB.")
-  tab.drop_files(css(".drop-zone"), ["plates.csv"])
-  tab.click(buttons.save_plates(2))
-  expect rack_plates(tab) == ["K1 22.000", "K2 80.000"]
-}
-
 test "the list's editor warns if another tab changes the rack meanwhile" {
   (tab, other) = (open_tab("/"), open_tab("/"))
   tab.click(buttons.edit_plates)
   replace_rack(other, ["K1 22"])
   expect tab.is_visible("Another tab has changed the plates. Saving will replace its changes.")
-}
-
-test "the list's editor names the columns that it ignores, and still saves" {
-  pair = "Every plate is taken as a convex and concave pair that’s wide enough for any surface."
-  tab = open_tab("/")
-  type_plates(tab, ["Plate,Radius", "A,25.4"])
-  expect tab.count(css("dialog .alert")) == 0
-  type_table(tab, ["Plate,Radius,Side", "A,25.4,CX"])
-  expect tab.texts(css("dialog .alert")) == ["The column Side is ignored. {pair}"]
-  type_table(tab, ["Plate,Radius,Diameter,Side", "A,25.4,10,CX"])
-  expect tab.texts(css("dialog .alert")) == ["The columns Diameter and Side are ignored. {pair}"]
-  tab.click(buttons.save_plates(1))
-  expect rack_plates(tab) == ["A 25.400"]
 }

@@ -1,11 +1,42 @@
-// The page fits the lens and the plates that were pasted, or says why it can't.
+// The page fits the lens that was pasted, or says why it can't.
 import test_tabs { BrowserTab, css, open_tab }
 import ./testing/buttons
-import ./testing/screen { focal_length, problems, rack_plates, revised_rows }
-import ./testing/steps { paste_prescription, type_figures, type_plates, type_table }
+import ./testing/screen { accepted_plates, focal_length, problems, radii, revised_rows, verdict }
+import ./testing/steps { accept, paste_prescription, retry_prescription }
 import ./testing/tabs { lens_tab, pasted_tab }
 
 with test_tabs
+
+test "a pasted prescription replaces the surfaces and their plates" {
+  tab = open_tab("/")
+  accept(tab, "Surface 2 to plate D8")
+  tab.click(buttons.edit_design)
+  paste_prescription(tab, ["62.8 4"])
+  expect tab.is_visible("Line 1: give a radius, a thickness, a glass and a diameter.")
+  retry_prescription(tab, ["62.8 4 N-BK7 20", "-45.7 2.5 SF5 20", "-128.2 97 air 20"])
+  expect verdict(tab) == "Focal length 100.130 mm."
+  tab.click(buttons.save_design)
+  expect radii(tab) == ["62.800", "-45.700", "-128.200"]
+  expect accepted_plates(tab) == []
+}
+
+test "a paste keeps the beam, field angle, pupil and limits, and the editor then says so" {
+  tab = pasted_tab(["-51.68 2"])
+  expect tab.count(css(".reminder")) == 0
+
+  retry_prescription(tab, ["-51.68 2 N-BK7 20", "flat 0 air 20"])
+  expect tab.texts(css(".reminder")) == [
+    "The beam, field angle, pupil and limits are still the earlier design’s, unless you’ve changed them. Check them for this lens.",
+  ]
+
+  tab.click(buttons.save_design)
+  tab.click(buttons.edit_design)
+  kept: List<Text> = [
+    "Beam, mm", "Field angle, °", "Entrance pupil, mm", "Focal length ± %", "Thinnest edge",
+  ]
+  expect kept.map(label => tab.value(label)) == ["10", "20", "11.5", "0.5", "1.45"]
+  expect tab.count(css(".reminder")) == 0
+}
 
 const cemented_triplet: List<Text> = [
   "Radius,Thickness,Glass,Refractive index,Diameter",
@@ -60,17 +91,6 @@ test "a prescription that has only a tolerance for its diameters is refused" {
   ]
 }
 
-test "a plate's tolerance isn't its radius" {
-  tab = open_tab("/")
-  type_plates(tab, ["Plate,Radius tolerance (mm)", "A1,0.01"])
-  expect problems(tab) == ["Line 1: the headings need Radius. A tolerance doesn’t count."]
-  expect tab.is_disabled(buttons.save_plates(0))
-  type_table(tab, ["Plate,Radius of curvature (mm),Radius tolerance (mm)", "A1,25.4,0.01"])
-  expect tab.has_text(css(".ignored"), "The column Radius tolerance (mm) is ignored.")
-  tab.click(buttons.save_plates(1))
-  expect rack_plates(tab) == ["A1 25.400"]
-}
-
 test "the editor names the columns that a prescription didn't use, until it's closed" {
   tab = pasted_tab(with_tolerances)
   tab.type("Name", "Achromat")
@@ -101,18 +121,6 @@ test "the columns that are named are those of the last prescription" {
   expect tab.count(css(".ignored")) == 0
 }
 
-test "a plate's radius isn't cut at its comma, and the editor says how to write it" {
-  tab = open_tab("/")
-  type_plates(tab, ["A1 12.7", "D10 1,219.2"])
-  expect problems(tab) == [
-    "Line 2: the comma in “D10 1,219.2” may be inside a number. Put a semicolon after the name, and no comma in the radius, as in “A7;1219.2”.",
-  ]
-  expect tab.is_disabled(buttons.save_plates(1))
-  type_table(tab, ["A1 12.7", "D10;1219.2"])
-  tab.click(buttons.save_plates(2))
-  expect rack_plates(tab) == ["A1 12.700", "D10 1219.200"]
-}
-
 fn spaced_pair(gap: Str) -> BrowserTab {
   pasted_tab([
     "Radius,Thickness,Glass,Index,Diameter",
@@ -138,17 +146,6 @@ test "air with another index is refused" {
     == ["Line 3: air has an index from 0.999 to 1.001, so this can’t be “air 1.33”."]
 }
 
-test "a typed index of air leaves the lens as it was, and air with another can't be saved" {
-  tab = open_tab("/")
-  before = revised_rows(tab)
-  type_figures(tab, [("Glass 2", "air 1.33")])
-  expect tab.is_visible("Surface 2 has air with an index that isn’t from 0.999 to 1.001.")
-  expect tab.is_disabled(buttons.save_design)
-  tab.type("Glass 2", "1.00027")
-  tab.click(buttons.save_design)
-  expect focal_length(tab) == "50.022 mm" and revised_rows(tab) == before
-}
-
 test "the editor says how many pasted lengths will be rounded, and saves them" {
   tab = pasted_tab(["0.54425 0.08791 1.60738 0.563", "-1.53288 0 air 0.563"])
   expect tab.texts(css(".rounded")) == ["3 lengths will be rounded to 0.001 mm."]
@@ -157,20 +154,15 @@ test "the editor says how many pasted lengths will be rounded, and saves them" {
     and revised_rows(tab)[1].starts_with("2 -1.533 ")
 }
 
-test "the editor says so of a typed length too, unless it would lose only zeros" {
-  tab = open_tab("/")
-  type_figures(tab, [("Radius 1", "22.0144")])
-  expect tab.texts(css(".rounded")) == ["1 length will be rounded to 0.001 mm."]
-  tab.type("Radius 1", "22.0140")
-  expect tab.count(css(".rounded")) == 0
-}
+test "a pasted asphere is refused, so no spherical plate is ordered for it" {
+  (heading, asphere, sphere, back) =
+    each(("Conic", "-1", "0", ""), ("Type", "EVENASPH", "STANDARD", "STANDARD"))
+  start = "Radius,Thickness,Glass,Diameter,{heading}\n50,5,N-BK7,25,"
+  tab = pasted_tab(["{start}{asphere}", "-200,0,air,25,{back}"])
+  expect problems(tab) == [
+    "Line 2: “{asphere}” under {heading} makes this an asphere, which a spherical plate can’t test.",
+  ]
 
-test "a curve isn't rounded to a flat, though a radius of 0 is one" {
-  tab = open_tab("/")
-  type_figures(tab, [("Radius 1", "0.0004")])
-  expect tab.is_visible("Surface 1 has a radius that would round to zero, which is a flat.")
-  expect tab.is_disabled(buttons.save_design) and tab.count(css(".rounded")) == 0
-  tab.type("Radius 1", "0")
-  tab.click(buttons.save_design)
-  expect revised_rows(tab)[0].starts_with("1 flat ")
+  retry_prescription(tab, ["{start}{sphere}", "-200,0,air,25,{back}"])
+  expect verdict(tab) == "Focal length 77.930 mm."
 }

@@ -1,7 +1,7 @@
 // What holds for every dialog that a designer types in: nothing that she has made is lost unasked.
 import test_tabs { BrowserTab, css, open_tab }
-import ./testing/buttons
-import ./testing/steps { table_box }
+import ../testing/buttons
+import ../testing/steps { table_box }
 
 with test_tabs
 

@@ -1,9 +1,43 @@
-// The limits on the back focus and the blurs, as a designer meets them.
+// The limits on the glass, the back focus and the blurs, as a designer meets them.
 import test_tabs { css, open_tab }
 import ./testing/buttons
-import ./testing/steps { accept, set_figures }
+import ./testing/steps { accept, copied_order, set_figures }
+import ./testing/tabs { pasted_tab }
 
 with test_tabs
+
+test "a tighter limit refuses plates that were acceptable" {
+  tab = open_tab("/")
+  set_figures(tab, [("Thinnest edge", "1.468"), ("Thickest edge", "2.453")])
+  expect tab.texts(css(".reason")).has("Edge 3–4 is 2.455 mm, over the 2.453 mm limit.")
+  tab.click(buttons.plates_for(5))
+  expect tab.texts(css(".reason")).has("Edge 1–2 is 1.466 mm, under the 1.468 mm limit.")
+}
+
+test "a design that's out of its own limits can be saved, and the page and the order say so" {
+  tab = open_tab("/")
+  set_figures(tab, [("Thickness 1", "3")])
+  complaint = "Edge 1–2 is 1.210 mm, under the 1.450 mm limit."
+  expect tab.is_visible("This lens is out of limits. {complaint}")
+  expect tab.count(css("#edge-gauge.breached")) == 1
+    and tab.count(css("#focal-gauge.breached")) == 0
+  expect tab.count(css(".choice button")) == 0
+  expect tab.has_text(css(".dead-end"), "Edit the design, or release a surface.")
+  expect copied_order(tab).contains("OUT OF LIMITS. {complaint}")
+}
+
+test "a plate that would make two elements meet around a third is refused" {
+  // As drawn, the two hollow faces are 0.01 mm apart at their rims.
+  tab = pasted_tab([
+    "flat 3 1.5 48", "26 13 48", "flat 6 1.5 8", "flat 13.01 8", "-26 3 1.5 48", "flat 0 48",
+  ])
+  tab.type("Focal length ± %", "10")
+  tab.click(buttons.save_design)
+  tab.click(buttons.plates_for(2))
+  expect tab.is_visible(buttons.accept("Surfaces 2 and 5 to plate A13"))
+  expect tab.texts(css(".refused h3")).first() == "Surfaces 2 and 5 to plate A12"
+  expect tab.texts(css(".reason")).first() == "Surfaces 2 and 5 run into each other."
+}
 
 test "an offer is refused for its field blur, or for its back focus after a reload" {
   tab = open_tab("/")
@@ -27,24 +61,6 @@ test "an offer is refused for its field blur, or for its back focus after a relo
     css(".refused", showing: "plate A10"),
     "Back focus 43.249 mm, outside 41.936 to 42.936 mm.",
   )
-}
-
-test "the editor refuses an angle or a limit that makes no sense, and marks its field" {
-  tab = open_tab("/")
-  tab.click(buttons.edit_design)
-  for (label, bad) in [
-    ("Field angle, °", "0"), ("Field angle, °", "61"), ("Back focus ± mm", "0"),
-    ("Greatest blur, µm", "0"), ("Greatest field blur, µm", "0"),
-  ] {
-    tab.type(label, bad)
-    expect tab.is_disabled(buttons.save_design) and tab.attribute(label, "aria-invalid") == "true"
-    tab.type(label, "19")
-    expect tab.is_enabled(buttons.save_design)
-  }
-
-  tab.type("Field angle, °", "")
-  expect tab.is_disabled(buttons.save_design)
-  expect tab.is_visible("A greatest field blur needs a field angle.")
 }
 
 test "a lens whose blur is over its limit, or unknown, is out of limits and can't be held" {
