@@ -2,7 +2,7 @@
 import test_tabs { css, open_tab }
 import ./testing/buttons
 import ./testing/steps { accept, copied_order, set_figures }
-import ./testing/tabs { pasted_tab }
+import ./testing/tabs { lens_tab, pasted_tab }
 
 with test_tabs
 
@@ -24,6 +24,11 @@ test "a design that's out of its own limits can be saved, and the page and the o
   expect tab.count(css(".choice button")) == 0
   expect tab.has_text(css(".dead-end"), "Edit the design, or release a surface.")
   expect copied_order(tab).contains("OUT OF LIMITS. {complaint}")
+}
+
+test "a lens that's too steep to make can be saved, and the page says so" {
+  tab = lens_tab(["9 20 N-BK7 20", "flat 0 air 20"])
+  expect tab.is_visible("This lens is out of limits. Surface 1 is too steep to span its diameter.")
 }
 
 test "a plate that would make two elements meet around a third is refused" {

@@ -51,3 +51,14 @@ test "a plate's radius isn't cut at its comma, and the editor says how to write 
   tab.click(buttons.save_plates(2))
   expect rack_plates(tab) == ["A1 12.700", "D10 1219.200"]
 }
+
+test "four mistakes are given, and any more are counted" {
+  bad: List<Text> = ["B1 x", "B2 x", "B3 x", "B4 x", "B5 x", "B6 x"]
+  first_four = [2, 3, 4, 5].map(line => "Line {line}: “x” isn’t a radius from 0.001 to 100000 mm.")
+  tab = open_tab("/")
+  type_plates(tab, ["A 20"] + bad)
+  expect problems(tab) == first_four + ["There are 2 more."]
+  expect tab.is_disabled(buttons.save_plates(1))
+  type_table(tab, ["A 20"] + bad[..4])
+  expect problems(tab) == first_four
+}

@@ -115,6 +115,36 @@ test "of two semi-diameters the first is read, and the other is named" {
   expect revised_rows(tab)[0] == "1 62.800 4.000 N-BK7 1.51680 22.000 1.686 to make"
 }
 
+test "a diameter is read before a semi-diameter, and the first semi-diameter before a plainer one" {
+  (headings, widths, ignored) = each(
+    ("Semi-diameter,Diameter", "10,25", "Semi-diameter"),
+    ("Mech Semi-Dia,Semi-Dia", "12.5,10", "Semi-Dia"),
+  )
+
+  tab = pasted_tab([
+    "Radius,Thickness,Material,{headings}",
+    "50,5,N-BK7,{widths}",
+    "-200,,air,{widths}",
+  ])
+  expect tab.texts(css(".ignored")) == ["The column {ignored} is ignored."]
+  tab.click(buttons.save_design)
+  expect revised_rows(tab)
+    == ["1 50.000 5.000 N-BK7 1.51680 25.000 3.021 to make", "2 -200.000 air 25.000 to make"]
+  expect focal_length(tab) == "77.930 mm"
+}
+
+test "Refractive index is read before nd" {
+  tab = pasted_tab([
+    "Radius,Thickness,nd,Refractive index,Diameter",
+    "50,5,1.6,1.5,25",
+    "-200,,,,25",
+  ])
+  expect tab.texts(css(".ignored")) == ["The column nd is ignored."]
+  tab.click(buttons.save_design)
+  expect revised_rows(tab)[0].starts_with("1 50.000 5.000 Glass 1.50000 ")
+  expect focal_length(tab) == "80.537 mm"
+}
+
 test "the columns that are named are those of the last prescription" {
   tab = pasted_tab(two_diameters)
   paste_prescription(tab, cemented_triplet)
@@ -165,4 +195,42 @@ test "a pasted asphere is refused, so no spherical plate is ordered for it" {
 
   retry_prescription(tab, ["{start}{sphere}", "-200,0,air,25,{back}"])
   expect verdict(tab) == "Focal length 77.930 mm."
+}
+
+// Two elements, with these thicknesses in front of a stop and behind it.
+fn stopped_pair(before: Str, behind: Str) -> BrowserTab {
+  pasted_tab([
+    "Radius,Thickness,Glass,Diameter",
+    "50,5,N-BK7,25",
+    "-200,{before},air,25",
+    "flat,{behind},air,10",
+    "80,4,F2,25",
+    "flat,,air,25",
+  ])
+}
+
+test "a stop is dropped, and a dash for its thickness adds nothing to the space" {
+  tab = stopped_pair("3", "-")
+  tab.click(buttons.save_design)
+  expect radii(tab) == ["50.000", "-200.000", "80.000", "flat"] and focal_length(tab) == "49.950 mm"
+  expect revised_rows(tab)[1] == "2 -200.000 3.000 air 25.000 to make"
+}
+
+test "the thicknesses on each side of a stop are added, with nothing to round" {
+  tab = stopped_pair("1.1", "2.2")
+  expect tab.count(css(".rounded")) == 0
+  tab.click(buttons.save_design)
+  expect revised_rows(tab)[1] == "2 -200.000 3.300 air 25.000 to make"
+}
+
+test "a stop whose thickness isn't a number is refused, with its line" {
+  expect problems(stopped_pair("3", "x"))
+    == ["Line 4: the thicknesses on each side of this plane have to be numbers."]
+}
+
+test "a lens that ends in glass, or has too many surfaces, is refused" {
+  tab = pasted_tab(["50 5 N-BK7 25", "-200 3 F2 25"])
+  expect problems(tab) == ["The last surface has glass behind it, so one seems to be missing."]
+  retry_prescription(tab, List.filled(40, Text("50 5 F2 25")) + ["-200 0 air 25"])
+  expect problems(tab) == ["A lens has from 2 to 40 surfaces, and this has 41."]
 }

@@ -1,4 +1,4 @@
-import test_tabs { css, open_tab, role, wait }
+import test_tabs { BrowserTab, css, open_tab, role, wait }
 import ../testing/buttons
 import ../testing/screen { focal_length, radii, revised_rows, verdict }
 import ../testing/steps { accept, type_figures }
@@ -97,6 +97,46 @@ test "a second Escape at the list of glasses doesn't throw the design away" {
   expect tab.is_visible("Discard your changes?")
   tab.click(buttons.keep_editing)
   expect tab.value("Radius 1") == "25"
+}
+
+fn expect_only_mistake_in(tab: BrowserTab, label: Str) {
+  expect tab.attribute(label, "aria-invalid") == "true"
+  expect tab.count(css("[aria-invalid=true]")) == 1 and tab.is_disabled(buttons.save_design)
+}
+
+test "a mistake marks its own field, and no other" {
+  set_time_limit(120s)
+  (label, entry, complaint) = each(
+    ("Name", "", "Give the design a name."),
+    ("Beam, mm", "0", "The beam has to be from 0.001 to 10000 mm."),
+    (
+      "Entrance pupil, mm",
+      "near",
+      "The entrance pupil has to be blank, or its distance in mm behind the first surface.",
+    ),
+    ("Focal length ± %", "0.005", "The tolerance has to be from 0.01 to 50%, to two places."),
+    ("Thinnest edge", "-1", "The thinnest edge has to be from 0 to 10000 mm."),
+    (
+      "Thickest edge",
+      "1.4",
+      "The thickest edge has to be blank, or from the thinnest to 10000 mm.",
+    ),
+    ("Radius 2", "x", "Surface 2 needs a radius of up to 100000 mm, or “flat”."),
+    ("Thickness 3", "-1", "Surface 3 needs a thickness from 0 to 10000 mm."),
+    ("Glass 5", "cheese", "Surface 5 needs a known glass, or an index such as 1.5168."),
+  )
+
+  tab = open_tab("/")
+  type_figures(tab, [(label, entry)])
+  expect_only_mistake_in(tab, label)
+  expect verdict(tab) == complaint
+}
+
+test "a surface's mistake is given before the beam's" {
+  tab = open_tab("/")
+  type_figures(tab, [("Beam, mm", "0"), ("Diameter 6", "0")])
+  expect_only_mistake_in(tab, "Diameter 6")
+  expect verdict(tab) == "Surface 6 needs a diameter from 0.001 to 10000 mm."
 }
 
 test "the editor refuses an angle or a limit that makes no sense, and marks its field" {

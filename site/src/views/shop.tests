@@ -1,7 +1,7 @@
 import test_tabs { css, open_tab }
 import ../testing/buttons
-import ../testing/screen { accepted_plates, rack_plates, radii_to_make }
-import ../testing/steps { accept, replace_rack, type_plates }
+import ../testing/screen { accepted_plates, rack_plates, radii_to_make, search_status }
+import ../testing/steps { accept, choose_example, find_sets, replace_rack, type_plates }
 
 with test_tabs
 
@@ -38,4 +38,34 @@ test "the list's editor warns if another tab changes the rack meanwhile" {
   tab.click(buttons.edit_plates)
   replace_rack(other, ["K1 22"])
   expect tab.is_visible("Another tab has changed the plates. Saving will replace its changes.")
+}
+
+test "with an empty rack, distant curves have no offer and no set" {
+  tab = open_tab("/")
+  choose_example(tab, "Cemented achromat")
+  replace_rack(tab, [])
+  expect tab.count(css(".choice")) == 0
+  expect tab.is_visible("There are no plates to try. Add the shop’s plates below.")
+  expect radii_to_make(tab) == ["R 62.800", "R 45.700", "R 128.200"]
+  find_sets(tab)
+  expect search_status(tab)
+    == "The search has finished. There’s no set of nearby plates within the limits."
+}
+
+test "with an empty rack, close curves can still share a new plate" {
+  tab = open_tab("/")
+  replace_rack(tab, [])
+  expect tab.texts(css(".choice .summary"))
+    == ["Surfaces 1 and 3 to a new plate R 22.113 · effect 0.415 mm"]
+}
+
+test "of two plates of one radius, the rack shows both and the first is used" {
+  tab = open_tab("/")
+  replace_rack(tab, ["New 20.32", "Bay -20.320", "7,-5"])
+  expect rack_plates(tab) == ["7 5.000", "New 20.320", "Bay 20.320"]
+  tab.click(buttons.plates_for(4))
+  expect tab.texts(css(".choice h3")) == ["Surface 4 to plate New", "Surface 4 to plate 7"]
+  accept(tab, "Surface 4 to plate New")
+  expect tab.texts(css("#in-stock li")) == ["R 20.320 Surface 4, plate New"]
+  expect radii_to_make(tab).size == 5 and tab.texts(css("#plate-gauge .figure")) == ["5"]
 }

@@ -1,7 +1,8 @@
 // What holds for every dialog that a designer types in: nothing that she has made is lost unasked.
 import test_tabs { BrowserTab, css, open_tab }
 import ../testing/buttons
-import ../testing/steps { table_box }
+import ../testing/steps { paste_prescription, table_box }
+import ../testing/tabs { lens_tab }
 
 with test_tabs
 
@@ -62,6 +63,15 @@ test "Escape asks before it discards any typing, however often it's pressed" {
   tab.press("escape")
   tab.click(buttons.discard)
   expect not tab.is_visible(field)
+}
+
+test "Escape asks after a paste, even of the surfaces that the editor already had" {
+  lens: List<Text> = ["50 5 N-BK7 25", "flat 0 air 25"]
+  tab = lens_tab(lens)
+  tab.click(buttons.edit_design)
+  paste_prescription(tab, lens)
+  tab.press("escape")
+  expect tab.is_visible("Discard your changes?")
 }
 
 test "the browser asks before a reload just when there's typing to lose" {
