@@ -6,7 +6,7 @@ import ./design {
 import ./fitting { Accepted, Fitting }
 import ./glasses
 import ./paraxial
-import ./pasted
+import ./figures
 
 // A row carries its accepted plate with it, whatever is added or removed around it. Other files can
 // type in a row, but can't change its plate.
@@ -148,18 +148,18 @@ pub fn Draft.rounded(self) -> Int {
 // The last row's thickness is neither shown nor kept.
 fn rounded_in(row: Row, is_last: Bool) -> Int {
   [
-    read_radius(row.radius) is some(kept) and pasted.is_rounded(row.radius, kept),
+    read_radius(row.radius) is some(kept) and figures.is_rounded(row.radius, kept),
     not is_last
       and read_length(row.thickness) is some(kept)
-      and pasted.is_rounded(row.thickness, kept),
-    read_diameter(row.diameter) is some(kept) and pasted.is_rounded(row.diameter, kept),
+      and figures.is_rounded(row.thickness, kept),
+    read_diameter(row.diameter) is some(kept) and figures.is_rounded(row.diameter, kept),
   ].count(is_rounded => is_rounded)
 }
 
 spec fn is_as_typed(surface: Surface, row: Row, is_last: Bool) -> Bool {
-  (says_flat(row.radius) or pasted.number(row.radius) == F64(surface.radius))
-    and (is_last or pasted.number(row.thickness) == F64(surface.thickness))
-    and pasted.number(row.diameter) == F64(surface.diameter)
+  (says_flat(row.radius) or figures.number(row.radius) == F64(surface.radius))
+    and (is_last or figures.number(row.thickness) == F64(surface.thickness))
+    and figures.number(row.diameter) == F64(surface.diameter)
 }
 
 // Fails with the first Mistake.
@@ -229,7 +229,7 @@ fn Draft.read_field_angle(self) -> Degrees? {
 
 fn Draft.read_pupil(self) -> Mm {
   if @pupil.is_blank() { return 0 }
-  pasted.length(@pupil) else fail Mistake {
+  figures.length(@pupil) else fail Mistake {
     message: "The entrance pupil has to be blank, or its distance in mm behind the first surface.",
     field: "pupil",
   }
@@ -324,27 +324,27 @@ fn mistake(at: Int, field: Str, complaint: Str) -> Mistake {
 
 pub fn read_radius(text: Str) -> Radius? {
   // A curve is never taken for a flat.
-  claim if result == 0 and not says_flat(text) { pasted.number(text) == 0.0 }
+  claim if result == 0 and not says_flat(text) { figures.number(text) == 0.0 }
 
   if says_flat(text) { return 0 }
   if rounds_to_zero(text) { return none }
-  Radius.of(try pasted.length(text))
+  Radius.of(try figures.length(text))
 }
 
 fn says_flat(text: Str) -> Bool {
   text.trim().lower_ascii() is "flat" | "plano" | "inf" | "infinity" | "∞"
 }
 
-fn rounds_to_zero(text: Str) -> Bool { pasted.length(text) == 0 and pasted.number(text) != 0.0 }
+fn rounds_to_zero(text: Str) -> Bool { figures.length(text) == 0 and figures.number(text) != 0.0 }
 
-fn read_length(text: Str) -> Length? { Length.of(try pasted.length(text)) }
+fn read_length(text: Str) -> Length? { Length.of(try figures.length(text)) }
 
-fn read_diameter(text: Str) -> Diameter? { Diameter.of(try pasted.length(text)) }
+fn read_diameter(text: Str) -> Diameter? { Diameter.of(try figures.length(text)) }
 
 fn read_percent(text: Str) -> Percent? {
   Percent.of(try design.TwoPlaces.read(text.trim().replace(",", ".")))
 }
 
 fn read_three_places(text: Str) -> ThreePlaces? {
-  ThreePlaces.from_float(try pasted.number(text), :half_up)
+  ThreePlaces.from_float(try figures.number(text), :half_up)
 }

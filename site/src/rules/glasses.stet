@@ -1,6 +1,6 @@
 // Common optical glasses, with their refractive indices in the yellow light of helium's d line.
 import ./design { FivePlaces, Glass, Index }
-import ./pasted
+import ./figures
 
 pub const n_bk7 = Glass { name: "N-BK7", index: 1.5168 }
 pub const n_sk2 = Glass { name: "N-SK2", index: 1.60738 }
@@ -68,7 +68,7 @@ fn name_and_index(text: Str) -> (Text, FivePlaces)? {
 
   // A whole number after a glass's name is part of it, as in "SF 5".
   if last_word?.to_int() is not none and not says_air(before) { return none }
-  index = try FivePlaces.from_float(try pasted.number(last_word else typed), :half_up)
+  index = try FivePlaces.from_float(try figures.number(last_word else typed), :half_up)
   (if last_word is none { "Glass" } else { before.trim() }, index)
 }
 

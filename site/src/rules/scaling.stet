@@ -2,7 +2,7 @@
 import ./design { Design, Diameter, Length, Mm, PlateRadius, Surface }
 import ./fitting { Fitting }
 import ./paraxial
-import ./pasted
+import ./figures
 
 pub data Scaled { factor: F64, lens: Fitting }
 
@@ -36,7 +36,7 @@ spec fn is_scaled(before: Design, factor: F64, after: Design) -> Bool {
 pub fn scale(lens: Fitting, typed: Str) -> Scaled {
   claim if succeeds { is_scaled(lens.design, result.factor, result.lens.design) }
   claim if succeeds {
-    pasted.length(typed) is some(wanted)
+    figures.length(typed) is some(wanted)
       and identical(result.factor, F64(wanted) / paraxial.focal_length(lens.design.surfaces))
   }
 
@@ -64,11 +64,11 @@ pub fn scale(lens: Fitting, typed: Str) -> Scaled {
 }
 
 fn read_factor(drawn: Design, typed: Str) -> F64 {
-  if pasted.number(typed) is none {
+  if figures.number(typed) is none {
     fail Refusal { message: "Give the focal length as a number of millimetres." }
   }
 
-  wanted = pasted.length(typed) else fail too_long()
+  wanted = figures.length(typed) else fail too_long()
   if wanted == 0 {
     fail Refusal { message: "The focal length can’t be zero, or round to zero." }
   }

@@ -5,7 +5,7 @@ import ../rules/design
 import ../rules/draft { Draft, Mistake }
 import ../rules/fitting { Fitting }
 import ../rules/limits
-import ../rules/prescription
+import ../rules/tables/prescription
 import ./drawing { Drawing }
 import ./editor_rows { SurfaceRows }
 import ./importer { Importer }

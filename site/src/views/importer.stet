@@ -1,5 +1,5 @@
 // The dialog that replaces a draft's surfaces with a pasted table.
-import ../rules/prescription { Reading }
+import ../rules/tables/prescription { Reading }
 import ./paste_box { PasteBox, Problems }
 import ./typing_dialog { TypingDialog }
 

@@ -2,7 +2,7 @@
 import icons { Icon }
 import ../bench
 import ../rules/order
-import ../rules/plate_list
+import ../rules/tables/plate_list
 import ./paste_box { PasteBox, Problems }
 import ./typing_dialog { TypingDialog }
 import ./words

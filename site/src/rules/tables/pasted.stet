@@ -1,7 +1,7 @@
 // Reads the tables that people type, or paste from a spreadsheet or a lens design program.
 import csv
-import ./design { Mm }
 import ./units
+import ../figures
 
 const digits = ascii_set_where(c => c is '0'..='9')
 
@@ -49,8 +49,8 @@ fn words_of(line: Str) -> List<Text> {
   var cells = List<Text>()
   for word in line.words() {
     if cells.last() is some(last)
-        and number(last) is none
-        and number(word) is none
+        and figures.number(last) is none
+        and figures.number(word) is none
         and units.continues(last, word) {
       cells[cells.size - 1].add(" {word}")
     } else {
@@ -164,20 +164,9 @@ pub fn Line.unit_problem(self, columns: [Int]) -> Text? {
   "Line {@number}: lengths have to be in mm, and “{@cells[column]}” isn’t."
 }
 
-pub fn number(text: Str) -> F64? {
-  value = try text.trim().replace(",", ".").replace("−", "-").to_float()
-  if value.is_finite() { value } else { none }
+pub fn has_decimal_point(typed: Str) -> Bool {
+  typed.has('.') and figures.number(typed) is not none
 }
-
-// A length, rounded to the nearest micrometre.
-pub fn length(text: Str) -> Mm? { Mm.from_float(try number(text), :half_up) }
-
-// Whether a number that was typed differs from the length that's kept for it.
-pub fn is_rounded(typed: Str, kept: Mm) -> Bool {
-  number(typed) is some(value) and value != F64(kept)
-}
-
-pub fn has_decimal_point(typed: Str) -> Bool { typed.has('.') and number(typed) is not none }
 
 // What's wrong with a length such as "1,250", in a table where another has a decimal point.
 pub fn thousands_problem(line_number: Int, typed: Str) -> Text? {

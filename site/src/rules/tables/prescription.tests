@@ -1,7 +1,7 @@
-import ./draft { Draft }
-import ./fitting { Fitting }
-import ./samples
-import ./sheet
+import ../draft { Draft }
+import ../fitting { Fitting }
+import ../samples
+import ../sheet
 
 fn summary(text: Str) -> List<Text> {
   read(text).rows.map(row => "{row.radius}|{row.thickness}|{row.glass}|{row.diameter}")

@@ -1,15 +1,15 @@
 // Writes tables the way that people and their programs do, and reads them back.
 import csv
 import random { Rng }
-import ./design { FivePlaces, Mm }
-import ./draft { Draft }
-import ./fitting { Fitting }
-import ./glasses
-import ./pasted
+import ../design { FivePlaces, Mm }
+import ../draft { Draft }
+import ../fitting { Fitting }
+import ../glasses
 import ./plate_list
 import ./prescription
-import ./random_lenses
-import ./samples
+import ../random_lenses
+import ../samples
+import ../figures
 
 // A table that's `careful` is written by a program, which quotes a cell that needs it. Any other is
 // just its cells with the separator between them.
@@ -103,7 +103,7 @@ test "a comma after a name is read wherever it can't be inside a number" (seed: 
     if typed.has('.') and not (100 <= radius < 1000) { starts += ["7,", "Plate 7,"] }
     start = pick(edit rng, starts)
     expect plate_list.read("{start}{typed}").plates.map(plate => some(Mm(plate.radius)))
-      == [pasted.length(typed)]
+      == [figures.length(typed)]
   }
 }
 
@@ -130,10 +130,10 @@ test "a prescription is read with its true figures, or refused if it isn't clear
 
     expect found.size == lens.size
     for at, surface in lens {
-      expect pasted.length(found[at].radius) == surface.radius
-      expect pasted.length(found[at].thickness) == surface.thickness
+      expect figures.length(found[at].radius) == surface.radius
+      expect figures.length(found[at].thickness) == surface.thickness
       expect found[at].glass == if surface.glass is none { "air" } else { "F2" }
-      expect pasted.length(found[at].diameter) == surface.diameter
+      expect figures.length(found[at].diameter) == surface.diameter
     }
   }
 }
@@ -383,7 +383,7 @@ test "a pasted length keeps its places and is counted if it's finer, even if dou
     found: List<Text> = [rows[0].radius, rows[1].thickness, rows[0].diameter]
     lengths = [radius, gap + beyond_stop, 2 * half]
     for at, length in lengths {
-      expect (pasted.number(found[at]) else 0.0).to_fixed(9) == in_mm(length)
+      expect (figures.number(found[at]) else 0.0).to_fixed(9) == in_mm(length)
     }
 
     // The stop's width and the last thickness aren't kept, so they don't count.
@@ -512,7 +512,7 @@ test "a prescription is refused just when a length's comma may mark thousands" (
     if doubts(lines).find(true) is some(at) {
       expect refusal(text).starts_with("Line {at + 2}: ")
     } else {
-      expect prescription.read(text).rows.map(row => pasted.length(row.radius))
+      expect prescription.read(text).rows.map(row => figures.length(row.radius))
         == lines.map(line => some(line[0].length))
     }
   }

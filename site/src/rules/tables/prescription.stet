@@ -1,9 +1,10 @@
 // Turns a pasted table of surfaces into a draft's rows. The draft then checks each field.
-import ./design
-import ./draft { Mistake, Row }
-import ./glasses
+import ../design
+import ../draft { Mistake, Row }
+import ../glasses
 import ./pasted { Line }
 import ./units
+import ../figures
 
 // `ignored` has the headings of the columns that gave no length, glass or index.
 pub data Reading { rows: List<Row>, ignored: List<Text> }
@@ -128,7 +129,7 @@ fn marks_asphere(heading: Str, cell: Str) -> Bool {
 
 // The number may have a mark beside it, as in "-1 V", or a dash for its sign.
 fn has_nonzero_number(cell: Str) -> Bool {
-  if pasted.number(cell) is some(value) { return value != 0.0 }
+  if figures.number(cell) is some(value) { return value != 0.0 }
   cell.bytes.any(byte => byte is '1'..='9')
 }
 
@@ -162,7 +163,7 @@ fn Entry.lengths(self) -> List<Str> {
 // A row's id is the number of its line.
 fn row_of(line: Line, columns: Columns) -> Row {
   width = line.cell(columns.diameter)
-  diameter: Text = if columns.is_semi and pasted.number(width) is some(half) {
+  diameter: Text = if columns.is_semi and figures.number(width) is some(half) {
     "{2.0 * half}"
   } else {
     width
@@ -183,7 +184,7 @@ fn glass_text(name: Str, index: Str) -> Text {
   text = "{name} {index}"
 
   // After a name, a bare 1 would be taken as part of it.
-  if glasses.is_air(text) or pasted.number(index) == 1.0 { return "air" }
+  if glasses.is_air(text) or figures.number(index) == 1.0 { return "air" }
   if glasses.read(text) is some(glass) { glasses.write(glass) } else { text.trim() }
 }
 
@@ -197,7 +198,7 @@ fn is_bare_plane(row: Row, earlier: [Row]) -> Bool {
 fn lengthen(edit row: Row, plane: Row) {
   extra = plane.thickness
   if extra.is_blank() or extra == "-" { return }
-  if pasted.number(row.thickness) is some(before) and pasted.number(extra) is some(after) {
+  if figures.number(row.thickness) is some(before) and figures.number(extra) is some(after) {
     // This rounds away only the error of adding. Finer figures are left for the editor to count.
     is_coarse = before.round_to(6) == before and after.round_to(6) == after
     row.thickness = "{if is_coarse { (before + after).round_to(6) } else { before + after }}"

@@ -1,4 +1,4 @@
-import ./samples
+import ../samples
 
 fn plates_in(text: Str) -> List<Text> {
   reading = read(text)

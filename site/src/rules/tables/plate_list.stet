@@ -1,10 +1,11 @@
 // The shop's plates as text, with a line for each.
 import csv
 import unicode
-import ./design { PlateRadius }
+import ../design { PlateRadius }
 import ./pasted { Line }
-import ./rack { Plate, Rack }
+import ../rack { Plate, Rack }
 import ./units
+import ../figures
 
 // `rounded` counts the radii that were given more finely than a micrometre, and `ignored` has the
 // headings of the columns that weren't read.
@@ -37,7 +38,7 @@ pub fn read(text: Str) -> Reading {
 }
 
 fn is_headings(line: Line) -> Bool {
-  line.names_radius() and line.cells.all(cell => pasted.number(cell) is none)
+  line.names_radius() and line.cells.all(cell => figures.number(cell) is none)
 }
 
 fn read_headed(headings: Line, lines: [Line]) -> Reading {
@@ -127,11 +128,11 @@ fn is_plain_name(name: Str) -> Bool {
 
 // A plate comes as a convex and concave pair, so the sign of its radius is dropped.
 fn Reading.add(edit self, line_number: Int, name: Str, typed: Str) {
-  if pasted.length(typed) is some(signed)
+  if figures.length(typed) is some(signed)
       and signed > -1_000_000
       and PlateRadius.of(signed.abs()) is some(radius) {
     @plates.push(Plate { name: if name.is_empty() { "{radius}" } else { name }, radius })
-    if pasted.is_rounded(typed, signed) { @rounded += 1 }
+    if figures.is_rounded(typed, signed) { @rounded += 1 }
   } else {
     @problems.push("Line {line_number}: “{typed}” isn’t a radius from 0.001 to 100000 mm.")
   }
