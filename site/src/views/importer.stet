@@ -8,8 +8,8 @@ pub view Importer(on.read: Reading, on.close) {
   var problems = List<Text>()
 
   fn use_table() {
-    reading = prescription.read(@text) catch mistake {
-      @problems = [mistake.message]
+    reading = prescription.read(@text) catch problem {
+      @problems = [problem.message]
       return
     }
 

@@ -2,10 +2,13 @@
 import csv
 import unicode
 import ../design { PlateRadius }
-import ./pasted { Line }
-import ../rack { Plate, Rack }
-import ./units
 import ../figures
+import ../rack { Plate, Rack }
+import ./headings { Headings, is_tolerance }
+import ./lines { Line, Problem, problem_at }
+import ./pasted
+import ./thousands { TypedLength }
+import ./units
 
 // `rounded` counts the radii that were given more finely than a micrometre, and `ignored` has the
 // headings of the columns that weren't read.
@@ -19,7 +22,7 @@ pub data Reading {
 data Columns { name: Int?, radius: Int }
 
 // What one line says, as it was typed.
-type Entry = plate(line_number: Int, name: Text, radius: Text) | unclear(problem: Text)
+type Entry = plate(line_number: Int, name: Text, radius: Text) | unclear(Problem)
 
 pub fn write(plates: [Plate]) -> Text {
   var out = csv.Writer.for_programs('\t', line_ending: :lf)
@@ -29,40 +32,45 @@ pub fn write(plates: [Plate]) -> Text {
 
 // The plates come out in order of radius.
 pub fn read(text: Str) -> Reading {
-  lines = pasted.lines(text)
-  if lines.first() is some(first) and is_headings(first) {
-    return read_headed(first.over(lines[1..]), lines[1..])
+  // A plate may be called "Radius", so a line that has a number in it isn't the headings.
+  match pasted.split(text, cell => figures.number(cell) is none) {
+    :plain(lines) => reading_of(lines.map(plain_entry))
+    :headed(headings, lines) => read_headed(headings, lines)
   }
-
-  reading_of(lines.map(plain_entry))
 }
 
-fn is_headings(line: Line) -> Bool {
-  line.names_radius() and line.cells.all(cell => figures.number(cell) is none)
-}
-
-fn read_headed(headings: Line, lines: [Line]) -> Reading {
+fn read_headed(headings: Headings, lines: [Line]) -> Reading {
   claim result.plates.is_empty()
-    or (columns_named_in(headings) is some(found) and units.is_in_mm(headings.cells[found.radius]))
+    or (headings.column_of(:radius) is some(radius) and units.is_in_mm(headings.titles[radius]))
 
-  columns = columns_named_in(headings) else return Reading {
-    problems: ["Line {headings.number}: the headings need Radius. A tolerance doesn’t count."],
+  columns = columns_named_in(headings) catch problem {
+    return Reading { problems: [problem.message] }
   }
 
-  if headings.unit_problem([columns.radius]) is some(problem) {
-    return Reading { problems: [problem] }
-  }
-
-  entries = lines.map(line => headed_entry(line, headings, columns))
   Reading {
-    ..reading_of(entries),
-    ignored: headings.headings_besides([columns.name, columns.radius]),
+    ..reading_of(lines.map(line => headed_entry(line, headings, columns))),
+    ignored: headings.titles_besides([columns.name, columns.radius]),
   }
 }
 
-fn headed_entry(line: Line, headings: Line, columns: Columns) -> Entry {
-  aligned = line.under(headings) else return :unclear(line.misalignment())
-  entry_of(aligned, columns)
+fn columns_named_in(headings: Headings) -> Columns {
+  claim if succeeds {
+    units.is_in_mm(headings.titles[result.radius])
+      and not is_tolerance(headings.titles[result.radius])
+  }
+
+  radius = headings.column_of(:radius) else fail problem_at(
+    headings.line_number,
+    "the headings need Radius. A tolerance doesn’t count.",
+  )
+
+  headings.refuse_other_units([radius])
+  other = if radius == 0 { 1 } else { 0 }
+  Columns { name: headings.column_of(:plate_name) else other, radius }
+}
+
+fn headed_entry(line: Line, headings: Headings, columns: Columns) -> Entry {
+  entry_of(headings.line_up(line) catch problem { return :unclear(problem) }, columns)
 }
 
 // Without headings, it would be a guess which of several numbers is the radius.
@@ -70,10 +78,13 @@ fn plain_entry(line: Line) -> Entry {
   match line.cells.size {
     1 => entry_of(line, Columns { name: none, radius: 0 })
     2 if may_be_cut_in_number(line) => :unclear(
-      "Line {line.number}: the comma in “{line.text.trim()}” may be inside a number. Put a semicolon after the name, and no comma in the radius, as in “A7;1219.2”."
+      problem_at(
+        line.number,
+        "the comma in “{line.text.trim()}” may be inside a number. Put a semicolon after the name, and no comma in the radius, as in “A7;1219.2”.",
+      )
     )
     2 => entry_of(line, Columns { name: 0, radius: 1 })
-    else => :unclear("Line {line.number}: give a name and one radius, as in “A7 19.05”.")
+    else => :unclear(problem_at(line.number, "give a name and one radius, as in “A7 19.05”."))
   }
 }
 
@@ -81,15 +92,20 @@ fn entry_of(line: Line, columns: Columns) -> Entry {
   :plate(line.number, line.cell(columns.name), line.cell(columns.radius))
 }
 
+fn Entry.length(self) -> TypedLength? {
+  :plate(line_number, _, text) = self else return none
+  TypedLength { line_number, text }
+}
+
 fn reading_of(entries: [Entry]) -> Reading {
-  has_point = entries.any(entry => entry is :plate(_, _, typed) and pasted.has_decimal_point(typed))
+  doubts = thousands.problems(entries.filter_map(entry => entry.length()))
   var reading = Reading {}
   for entry in entries {
     match entry {
-      :unclear(problem) => reading.problems.push(problem)
+      :unclear(problem) => reading.problems.push(problem.message)
       :plate(line_number, name, typed) => {
-        if has_point and pasted.thousands_problem(line_number, typed) is some(problem) {
-          reading.problems.push(problem)
+        if doubts.get(line_number) is some(problem) {
+          reading.problems.push(problem.message)
         } else {
           reading.add(line_number, name, typed)
         }
@@ -99,14 +115,6 @@ fn reading_of(entries: [Entry]) -> Reading {
 
   reading.plates.sort_by(plate => plate.radius)
   reading
-}
-
-fn columns_named_in(line: Line) -> Columns? {
-  claim if result is some(columns) { not pasted.is_tolerance(line.cells[columns.radius]) }
-
-  radius = try line.length_column("radius")
-  other = if radius == 0 { 1 } else { 0 }
-  Columns { name: line.column("name") else line.column("plate") else other, radius }
 }
 
 // "19,05" could be one radius, or plate 19 with a radius of 5, and "D10 1,219.2" is as unclear.
@@ -134,6 +142,7 @@ fn Reading.add(edit self, line_number: Int, name: Str, typed: Str) {
     @plates.push(Plate { name: if name.is_empty() { "{radius}" } else { name }, radius })
     if figures.is_rounded(typed, signed) { @rounded += 1 }
   } else {
-    @problems.push("Line {line_number}: “{typed}” isn’t a radius from 0.001 to 100000 mm.")
+    problem = problem_at(line_number, "“{typed}” isn’t a radius from 0.001 to 100000 mm.")
+    @problems.push(problem.message)
   }
 }

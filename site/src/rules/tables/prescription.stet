@@ -1,10 +1,13 @@
 // Turns a pasted table of surfaces into a draft's rows. The draft then checks each field.
 import ../design
-import ../draft { Mistake, Row }
-import ../glasses
-import ./pasted { Line }
-import ./units
+import ../draft { Row }
 import ../figures
+import ../glasses
+import ./headings { Headings, is_tolerance }
+import ./lines { Line, Problem, problem_at }
+import ./pasted
+import ./thousands { TypedLength }
+import ./units
 
 // `ignored` has the headings of the columns that gave no length, glass or index.
 pub data Reading { rows: List<Row>, ignored: List<Text> }
@@ -21,25 +24,17 @@ data Columns {
 // One surface's line, and where its figures are.
 data Entry { line: Line, columns: Columns }
 
-// Fails with a Mistake.
+// Fails with the first Problem.
 pub fn read(text: Str) -> Reading {
-  lines = pasted.lines(text)
-  if lines.first() is some(first) and first.names_radius() {
-    return read_headed(first.over(lines[1..]), lines[1..])
+  match pasted.split(text, _ => true) {
+    :plain(lines) => Reading { rows: rows_of(lines.map(plain_entry)), ignored: [] }
+    :headed(headings, lines) => read_headed(headings, lines)
   }
-
-  entries = lines.map(line => Entry { line, columns: plain_columns(line) })
-  Reading { rows: rows_of(entries), ignored: [] }
 }
 
-fn read_headed(headings: Line, lines: [Line]) -> Reading {
+fn read_headed(headings: Headings, lines: [Line]) -> Reading {
   columns = columns_named_in(headings)
-  entries = lines.map(line => {
-    aligned = line.under(headings) else fail Mistake { message: line.misalignment() }
-    refuse_asphere(aligned, headings)
-    Entry { line: aligned, columns }
-  })
-
+  entries = lines.map(line => headed_entry(line, headings, columns))
   used: List<Int?> = [
     columns.radius,
     columns.thickness,
@@ -47,78 +42,46 @@ fn read_headed(headings: Line, lines: [Line]) -> Reading {
     columns.index,
     columns.diameter,
   ]
-  Reading { rows: rows_of(entries), ignored: headings.headings_besides(used) }
+  Reading { rows: rows_of(entries), ignored: headings.titles_besides(used) }
 }
 
-fn rows_of(entries: [Entry]) -> List<Row> {
-  refuse_thousands(entries)
-  var rows = List<Row>()
-  for entry in entries {
-    row = row_of(entry.line, entry.columns)
-    if not is_bare_plane(row, rows) {
-      rows.push(row)
-    } else if rows.size > 0 {
-      lengthen(edit rows[rows.size - 1], row)
-    }
-  }
-
-  if not (2 <= rows.size <= design.max_surfaces) {
-    fail Mistake {
-      message: "A lens has from 2 to {design.max_surfaces} surfaces, and this has {rows.size}.",
-    }
-  }
-
-  if not glasses.is_air(rows[rows.size - 1].glass) {
-    fail Mistake { message: "The last surface has glass behind it, so one seems to be missing." }
-  }
-
-  rows
-}
-
-fn columns_named_in(line: Line) -> Columns {
+fn columns_named_in(headings: Headings) -> Columns {
   claim if succeeds {
-    every at, heading in line.cells {
+    every at, title in headings.titles {
       is_length = at == result.radius or at == result.thickness or at == result.diameter
-      (if is_length { units.is_in_mm(heading) })
-        and (if is_length or at == result.glass or at == result.index {
-          not pasted.is_tolerance(heading)
-        })
+      (if is_length { units.is_in_mm(title) })
+        and (if is_length or at == result.glass or at == result.index { not is_tolerance(title) })
     }
   }
 
-  semi = line.cells.find_where(cell => {
-    cell.lower_ascii().contains("semi") and not pasted.is_tolerance(cell)
-  })
-
-  // A glass may be given as its index, so that can't come from a tolerance either.
-  glass = line.figure_column("glass") else line.figure_column("material")
-  index =
-    line.figure_column("index") else line.figure_column("refractive") else line.figure_column("nd")
-  if line.length_column("radius") is some(radius)
-      and line.length_column("thick") is some(thickness)
-      and (line.length_column("diam") else semi) is some(diameter)
+  (glass, index) = (headings.column_of(:glass), headings.column_of(:index))
+  semi = headings.column_of(:semi_diameter)
+  if headings.column_of(:radius) is some(radius)
+      and headings.column_of(:thickness) is some(thickness)
+      and (headings.column_of(:diameter) else semi) is some(diameter)
       and (glass else index) is not none {
-    if line.unit_problem([radius, thickness, diameter]) is some(message) {
-      fail Mistake { message }
-    }
-
+    headings.refuse_other_units([radius, thickness, diameter])
     return Columns { radius, thickness, glass, index, diameter, is_semi: diameter == semi }
   }
 
-  fail Mistake {
+  fail Problem {
     message: "The headings need Radius, Thickness, Glass or Index, and Diameter. A tolerance doesn’t count.",
   }
 }
 
-fn refuse_asphere(line: Line, headings: Line) {
-  for column, cell in line.cells {
-    heading = headings.cell(column)
-    if marks_asphere(heading.lower_ascii(), cell.lower_ascii()) {
-      fail Mistake {
-        message: "Line {line.number}: “{cell}” under {heading} makes this an asphere, which a spherical plate can’t test.",
-      }
+fn headed_entry(line: Line, headings: Headings, columns: Columns) -> Entry {
+  aligned = headings.line_up(line)
+  for column, cell in aligned.cells {
+    title = headings.titles.get(column) else break
+    if marks_asphere(title.lower_ascii(), cell.lower_ascii()) {
+      fail problem_at(
+        line.number,
+        "“{cell}” under {title} makes this an asphere, which a spherical plate can’t test.",
+      )
     }
   }
+
+  Entry { line: aligned, columns }
 }
 
 // Design programs also head a column "Surf:Type".
@@ -134,30 +97,49 @@ fn has_nonzero_number(cell: Str) -> Bool {
 }
 
 // A line that's split at its spaces has no cell for air.
-fn plain_columns(line: Line) -> Columns {
-  match line.cells.size {
+fn plain_entry(line: Line) -> Entry {
+  columns = match line.cells.size {
     3 => Columns { radius: 0, thickness: 1, glass: none, diameter: 2 }
     4 => Columns { radius: 0, thickness: 1, glass: 2, diameter: 3 }
-    else => fail Mistake {
-      message: "Line {line.number}: give a radius, a thickness, a glass and a diameter.",
-    }
+    else => fail problem_at(line.number, "give a radius, a thickness, a glass and a diameter.")
   }
-}
 
-fn refuse_thousands(entries: [Entry]) {
-  if not entries.any(entry => entry.lengths().any(pasted.has_decimal_point)) { return }
-  for entry in entries {
-    for typed in entry.lengths() {
-      if pasted.thousands_problem(entry.line.number, typed) is some(message) {
-        fail Mistake { message }
-      }
-    }
-  }
+  Entry { line, columns }
 }
 
 // These are as typed, before a semi-diameter is doubled or two thicknesses are added.
-fn Entry.lengths(self) -> List<Str> {
-  [@line.cell(@columns.radius), @line.cell(@columns.thickness), @line.cell(@columns.diameter)]
+fn Entry.lengths(self) -> List<TypedLength> {
+  [@columns.radius, @columns.thickness, @columns.diameter].map(column => TypedLength {
+    line_number: @line.number,
+    text: @line.cell(column),
+  })
+}
+
+fn rows_of(entries: [Entry]) -> List<Row> {
+  doubts = thousands.problems(entries.flat_map(entry => entry.lengths()))
+  if doubts.values().first() is some(problem) { fail problem }
+
+  var rows = List<Row>()
+  for entry in entries {
+    row = row_of(entry.line, entry.columns)
+    if not is_bare_plane(row, rows) {
+      rows.push(row)
+    } else if rows.size > 0 {
+      lengthen(edit rows[rows.size - 1], row)
+    }
+  }
+
+  if not (2 <= rows.size <= design.max_surfaces) {
+    fail Problem {
+      message: "A lens has from 2 to {design.max_surfaces} surfaces, and this has {rows.size}.",
+    }
+  }
+
+  if not glasses.is_air(rows[rows.size - 1].glass) {
+    fail Problem { message: "The last surface has glass behind it, so one seems to be missing." }
+  }
+
+  rows
 }
 
 // A row's id is the number of its line.
@@ -171,9 +153,10 @@ fn row_of(line: Line, columns: Columns) -> Row {
 
   glass = glass_text(line.cell(columns.glass), line.cell(columns.index))
   if glasses.is_air_with_other_index(glass) {
-    fail Mistake {
-      message: "Line {line.number}: air has an index from 0.999 to 1.001, so this can’t be “{glass}”.",
-    }
+    fail problem_at(
+      line.number,
+      "air has an index from 0.999 to 1.001, so this can’t be “{glass}”.",
+    )
   }
 
   Row(line.number, line.cell(columns.radius), line.cell(columns.thickness), glass, diameter)
@@ -203,8 +186,6 @@ fn lengthen(edit row: Row, plane: Row) {
     is_coarse = before.round_to(6) == before and after.round_to(6) == after
     row.thickness = "{if is_coarse { (before + after).round_to(6) } else { before + after }}"
   } else {
-    fail Mistake {
-      message: "Line {plane.id}: the thicknesses on each side of this plane have to be numbers.",
-    }
+    fail problem_at(plane.id, "the thicknesses on each side of this plane have to be numbers.")
   }
 }

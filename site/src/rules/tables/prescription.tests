@@ -43,7 +43,7 @@ test "a downloaded design can be read back in" {
 test "a table that can't be a lens is refused" {
   text =
     each("", "50 4 F2 25", "50 4\n-50 0", "50 4 F2 25\n-50 2 F5 25", "Radius,Glass\n50,F2\n-50,")
-  expect read(text) fails Mistake { .. }
+  expect read(text) fails Problem { .. }
 }
 
 test "a line that doesn't line up with its headings is refused" {
@@ -51,11 +51,11 @@ test "a line that doesn't line up with its headings is refused" {
     "Radius,Thickness,Glass,Diameter\n50,4,F2,25,4\n-50,0,,25,4",
     "Radius Thickness Glass Diameter Edge\n9 2 F2 4 3\n-9 2 4 3\n9 2 F2 4 3\n-9 0 air 4 3",
   )
-  expect read(text) fails Mistake { .. }
+  expect read(text) fails Problem { .. }
 }
 
 test "a table in inches is refused" {
-  expect read("Radius (in),Thickness (in),Glass,Diameter (in)\n2,0.2,F2,1\n-2,0,,1") fails Mistake {
+  expect read("Radius (in),Thickness (in),Glass,Diameter (in)\n2,0.2,F2,1\n-2,0,,1") fails Problem {
     ..,
   }
 }
@@ -63,9 +63,8 @@ test "a table in inches is refused" {
 test "a thickness in centimetres is refused, with its heading" {
   expect read(
     "Radius,Thickness (centimetres),Glass,Diameter\n50,0.4,F2,25\n-50,,,25"
-  ) fails Mistake {
+  ) fails Problem {
     message: "Line 1: lengths have to be in mm, and “Thickness (centimetres)” isn’t.",
-    ..,
   }
 }
 
@@ -75,8 +74,7 @@ test "an index's heading may have anything in brackets" {
 }
 
 test "a comma that may mark thousands is refused beside a decimal point" {
-  expect read("50.8;5;N-BK7;25\n-1,250;0;air;25") fails Mistake {
+  expect read("50.8;5;N-BK7;25\n-1,250;0;air;25") fails Problem {
     message: "Line 2: the comma in “-1,250” may mark thousands, since another length has a decimal point. Leave it out, or make it a point.",
-    ..,
   }
 }

@@ -442,7 +442,7 @@ test "a prescription loads just when all of it is spherical, or names the line t
 
 // What's wrong with a prescription, or nothing if it loads.
 fn refusal(text: Str) -> Text {
-  _ = prescription.read(text) catch mistake { return mistake.message }
+  _ = prescription.read(text) catch problem { return problem.message }
   ""
 }
 
