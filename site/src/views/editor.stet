@@ -5,16 +5,16 @@ import ../rules/design
 import ../rules/draft { Draft, Mistake }
 import ../rules/fitting { Fitting }
 import ../rules/limits
-import ../rules/tables/prescription
+import ../rules/tables/prescription { Prescription }
 import ./drawing { Drawing }
 import ./editor_rows { SurfaceRows }
 import ./importer { Importer }
 import ./typing_dialog { TypingDialog }
 import ./words
 
-type Reading = lens(Fitting) | mistake(Mistake)
+type Preview = lens(Fitting) | mistake(Mistake)
 
-fn reading_of(edited: Draft) -> Reading {
+fn preview_of(edited: Draft) -> Preview {
   :lens(edited.read() catch mistake { return :mistake(mistake) })
 }
 
@@ -22,24 +22,21 @@ pub view DesignEditor(on.close) {
   var opened_on = bench.current
   var edited = Draft.of(bench.current)
   var is_pasting = false
-  var has_pasted = false
-  var ignored = List<Text>()
-  live reading = reading_of(@edited)
+  var last_paste: Prescription? = none
+  live preview = preview_of(@edited)
   live rounded = @edited.rounded()
-  live mistake: Mistake? = if @reading is :mistake(found) { found } else { none }
+  live mistake: Mistake? = if @preview is :mistake(found) { found } else { none }
 
   fn save() {
-    :lens(lens) = @reading else return
+    :lens(lens) = @preview else return
     bench.put_on_bench(lens)
     on.close()
   }
 
-  fn use_pasted(table: prescription.Reading) {
-    (@edited.rows, @ignored, @has_pasted) = (table.rows, table.ignored, true)
-  }
+  fn use_pasted(pasted: Prescription) { (@edited.rows, @last_paste) = (pasted.rows, pasted) }
 
   <TypingDialog
-    has_changes={@edited != Draft.of(@opened_on)}
+    has_changes={@last_paste is not none or @edited != Draft.of(@opened_on)}
     class="editor"
     aria-label="Edit the design"
     on.close={on.close()}
@@ -70,20 +67,13 @@ pub view DesignEditor(on.close) {
         </p>
       }
       <footer>
-        if @has_pasted {
-          <p class="alert warning reminder" role="alert">
-            "The beam, field angle, pupil and limits are still the earlier design’s, unless you’ve changed them. Check them for this lens."
-          </p>
-        }
-        if not @ignored.is_empty() {
-          <p class="alert warning ignored" role="alert">{words.ignored_columns(@ignored)}</p>
-        }
+        if @last_paste is some(pasted) { <PasteWarnings ignored={pasted.ignored}/> }
         if @rounded > 0 {
           <p class="alert warning rounded" role="alert">
             "{@rounded.with_noun("length", "lengths")} will be rounded to 0.001 mm."
           </p>
         }
-        <Verdict reading={@reading}/>
+        <Verdict preview={@preview}/>
         <button type="button" on.click={on.close()}>"Cancel"</button>
         <button class="primary" disabled={@mistake is not none}>"Save design"</button>
       </footer>
@@ -148,13 +138,22 @@ view Number(label: Str, edit text: Text, is_faulty: Bool, ...input) {
   </label>
 }
 
-view Verdict(reading: Reading) {
+view PasteWarnings(ignored: [Text]) {
+  <p class="alert warning reminder" role="alert">
+    "The beam, field angle, pupil and limits are still the earlier design’s, unless you’ve changed them. Check them for this lens."
+  </p>
+  if not ignored.is_empty() {
+    <p class="alert warning ignored" role="alert">{words.ignored_columns(ignored)}</p>
+  }
+}
+
+view Verdict(preview: Preview) {
   <div class="verdict">
     <div class="preview">
-      if reading is :lens(lens) { <Drawing fitting={lens} plates={bench.plates}/> }
+      if preview is :lens(lens) { <Drawing fitting={lens} plates={bench.plates}/> }
     </div>
     <p role="status">
-      match reading {
+      match preview {
         :mistake(mistake) => <span class="danger">{mistake.message}</span>
         :lens(lens) => {
           <b>"Focal length {words.mm(limits.target(lens.design))}. "</b>

@@ -1,19 +1,19 @@
 // The dialog that replaces a draft's surfaces with a pasted table.
-import ../rules/tables/prescription { Reading }
+import ../rules/tables/prescription { Prescription }
 import ./paste_box { PasteBox, Problems }
 import ./typing_dialog { TypingDialog }
 
-pub view Importer(on.read: Reading, on.close) {
+pub view Importer(on.read: Prescription, on.close) {
   var text = ""
   var problems = List<Text>()
 
   fn use_table() {
-    reading = prescription.read(@text) catch problem {
+    surfaces = prescription.read(@text) catch problem {
       @problems = [problem.message]
       return
     }
 
-    on.read(reading)
+    on.read(surfaces)
     on.close()
   }
 

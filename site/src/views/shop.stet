@@ -37,11 +37,11 @@ pub view Shop() {
 view PlateEditor(on.close) {
   var opened_on = bench.plates
   var text = plate_list.write(bench.plates)
-  live reading = plate_list.read(@text)
+  live list = plate_list.read(@text)
 
   fn save() {
-    if not @reading.problems.is_empty() { return }
-    bench.set_plates(@reading.plates)
+    if not @list.problems.is_empty() { return }
+    bench.set_plates(@list.plates)
     on.close()
   }
 
@@ -57,13 +57,13 @@ view PlateEditor(on.close) {
         hint="A name and a radius in mm on each line. A wider table needs a heading that says Radius."
         text={edit @text}
       />
-      <Problems problems={@reading.problems}/>
-      if @reading.rounded > 0 {
+      <Problems problems={@list.problems}/>
+      if @list.rounded > 0 {
         <p class="alert warning">
-          "{@reading.rounded.with_noun("radius", "radii")} will be rounded to 0.001 mm."
+          "{@list.rounded.with_noun("radius", "radii")} will be rounded to 0.001 mm."
         </p>
       }
-      <IgnoredColumns headings={@reading.ignored}/>
+      <IgnoredColumns headings={@list.ignored}/>
       if bench.plates != @opened_on {
         <p class="alert warning">
           "Another tab has changed the plates. Saving will replace its changes."
@@ -71,8 +71,8 @@ view PlateEditor(on.close) {
       }
       <footer>
         <button type="button" on.click={on.close()}>"Cancel"</button>
-        <button class="primary" disabled={not @reading.problems.is_empty()}>
-          "Save {@reading.plates.size.with_noun("plate", "plates")}"
+        <button class="primary" disabled={not @list.problems.is_empty()}>
+          "Save {@list.plates.size.with_noun("plate", "plates")}"
         </button>
       </footer>
     </form>

@@ -12,7 +12,7 @@ import ./units
 
 // `rounded` counts the radii that were given more finely than a micrometre, and `ignored` has the
 // headings of the columns that weren't read.
-pub data Reading {
+pub data PlateList {
   plates: Rack = [],
   problems: List<Text> = [],
   rounded: Int = 0,
@@ -31,24 +31,24 @@ pub fn write(plates: [Plate]) -> Text {
 }
 
 // The plates come out in order of radius.
-pub fn read(text: Str) -> Reading {
+pub fn read(text: Str) -> PlateList {
   // A plate may be called "Radius", so a line that has a number in it isn't the headings.
   match pasted.split(text, cell => figures.number(cell) is none) {
-    :plain(lines) => reading_of(lines.map(plain_entry))
+    :plain(lines) => list_of(lines.map(plain_entry))
     :headed(headings, lines) => read_headed(headings, lines)
   }
 }
 
-fn read_headed(headings: Headings, lines: [Line]) -> Reading {
+fn read_headed(headings: Headings, lines: [Line]) -> PlateList {
   claim result.plates.is_empty()
     or (headings.column_of(:radius) is some(radius) and units.is_in_mm(headings.titles[radius]))
 
   columns = columns_named_in(headings) catch problem {
-    return Reading { problems: [problem.message] }
+    return PlateList { problems: [problem.message] }
   }
 
-  Reading {
-    ..reading_of(lines.map(line => headed_entry(line, headings, columns))),
+  PlateList {
+    ..list_of(lines.map(line => headed_entry(line, headings, columns))),
     ignored: headings.titles_besides([columns.name, columns.radius]),
   }
 }
@@ -97,24 +97,24 @@ fn Entry.length(self) -> TypedLength? {
   TypedLength { line_number, text }
 }
 
-fn reading_of(entries: [Entry]) -> Reading {
+fn list_of(entries: [Entry]) -> PlateList {
   doubts = thousands.problems(entries.filter_map(entry => entry.length()))
-  var reading = Reading {}
+  var list = PlateList {}
   for entry in entries {
     match entry {
-      :unclear(problem) => reading.problems.push(problem.message)
+      :unclear(problem) => list.problems.push(problem.message)
       :plate(line_number, name, typed) => {
         if doubts.get(line_number) is some(problem) {
-          reading.problems.push(problem.message)
+          list.problems.push(problem.message)
         } else {
-          reading.add(line_number, name, typed)
+          list.add(line_number, name, typed)
         }
       }
     }
   }
 
-  reading.plates.sort_by(plate => plate.radius)
-  reading
+  list.plates.sort_by(plate => plate.radius)
+  list
 }
 
 // "19,05" could be one radius, or plate 19 with a radius of 5, and "D10 1,219.2" is as unclear.
@@ -135,7 +135,7 @@ fn is_plain_name(name: Str) -> Bool {
 }
 
 // A plate comes as a convex and concave pair, so the sign of its radius is dropped.
-fn Reading.add(edit self, line_number: Int, name: Str, typed: Str) {
+fn PlateList.add(edit self, line_number: Int, name: Str, typed: Str) {
   if figures.length(typed) is some(signed)
       and signed > -1_000_000
       and PlateRadius.of(signed.abs()) is some(radius) {

@@ -46,7 +46,7 @@ test plates_in {
 }
 
 test "the list that's written reads back the same" {
-  expect read(write(samples.plates)) == Reading { plates: samples.plates }
+  expect read(write(samples.plates)) == PlateList { plates: samples.plates }
 }
 
 test "whatever was read survives being written and read again" (
@@ -54,7 +54,7 @@ test "whatever was read survives being written and read again" (
   radius: PlateRadius,
 ) {
   plates = read(names.map(name => "{name};{radius}\n").join("")).plates
-  expect read(write(plates)) == Reading { plates }
+  expect read(write(plates)) == PlateList { plates }
 }
 
 test "a name can have quotes in it" {
@@ -103,7 +103,7 @@ test "the radius comes from the column that has it in millimetres" {
   expect plates_in("Name,Radius (in),Radius (mm)\nA1,1,25.4") == ["A1=25.400"]
   expect plates_in("Name,Radius tolerance,Radius\nA1,0.01,25.4") == ["A1=25.400"]
   expect read("Name,Radius (in)\nA1,1")
-    == Reading { problems: ["Line 1: lengths have to be in mm, and “Radius (in)” isn’t."] }
+    == PlateList { problems: ["Line 1: lengths have to be in mm, and “Radius (in)” isn’t."] }
 }
 
 test "a radius whose heading names millimetres is read, however they're spelled" {
@@ -122,21 +122,21 @@ test "a radius in any other unit is refused, with its heading" {
     "Radius [ft]",
   )
   expect read("Name,{heading}\nA,25.4")
-    == Reading { problems: ["Line 1: lengths have to be in mm, and “{heading}” isn’t."] }
+    == PlateList { problems: ["Line 1: lengths have to be in mm, and “{heading}” isn’t."] }
 }
 
 test "the words of one heading aren't taken for several headings" {
   expect plates_in("Radius of curvature\n25.4") == ["25.400=25.400"]
   expect plates_in("Name Radius Tolerance\nA1 25.4 0.01") == ["A1=25.400"]
   expect read(each("Radius tolerance\n0.01", "Name Radius tolerance\nA1\t0.01"))
-    == Reading { problems: ["Line 1: the headings need Radius. A tolerance doesn’t count."] }
+    == PlateList { problems: ["Line 1: the headings need Radius. A tolerance doesn’t count."] }
 }
 
 test "a unit after a comma is the radius's, if it has no column" {
   expect plates_in("Radius, mm\n25.4") == ["25.400=25.400"]
   expect plates_in("Name,Radius,Weight (g)\nA1,25.4") == ["A1=25.400"]
   expect read("Radius, cm\n2.54")
-    == Reading { problems: ["Line 1: lengths have to be in mm, and “Radius, cm” isn’t."] }
+    == PlateList { problems: ["Line 1: lengths have to be in mm, and “Radius, cm” isn’t."] }
 }
 
 test "a name's heading may have tol in it" {

@@ -10,7 +10,7 @@ import ./thousands { TypedLength }
 import ./units
 
 // `ignored` has the headings of the columns that gave no length, glass or index.
-pub data Reading { rows: List<Row>, ignored: List<Text> }
+pub data Prescription { rows: List<Row>, ignored: List<Text> }
 
 data Columns {
   radius: Int,
@@ -25,14 +25,14 @@ data Columns {
 data Entry { line: Line, columns: Columns }
 
 // Fails with the first Problem.
-pub fn read(text: Str) -> Reading {
+pub fn read(text: Str) -> Prescription {
   match pasted.split(text, _ => true) {
-    :plain(lines) => Reading { rows: rows_of(lines.map(plain_entry)), ignored: [] }
+    :plain(lines) => Prescription { rows: rows_of(lines.map(plain_entry)), ignored: [] }
     :headed(headings, lines) => read_headed(headings, lines)
   }
 }
 
-fn read_headed(headings: Headings, lines: [Line]) -> Reading {
+fn read_headed(headings: Headings, lines: [Line]) -> Prescription {
   columns = columns_named_in(headings)
   entries = lines.map(line => headed_entry(line, headings, columns))
   used: List<Int?> = [
@@ -42,7 +42,7 @@ fn read_headed(headings: Headings, lines: [Line]) -> Reading {
     columns.index,
     columns.diameter,
   ]
-  Reading { rows: rows_of(entries), ignored: headings.titles_besides(used) }
+  Prescription { rows: rows_of(entries), ignored: headings.titles_besides(used) }
 }
 
 fn columns_named_in(headings: Headings) -> Columns {
@@ -121,11 +121,11 @@ fn rows_of(entries: [Entry]) -> List<Row> {
 
   var rows = List<Row>()
   for entry in entries {
-    row = row_of(entry.line, entry.columns)
+    row = row_of(entry.line, entry.columns, rows.size)
     if not is_bare_plane(row, rows) {
       rows.push(row)
     } else if rows.size > 0 {
-      lengthen(edit rows[rows.size - 1], row)
+      lengthen(edit rows[rows.size - 1], row.thickness, entry.line.number)
     }
   }
 
@@ -142,8 +142,7 @@ fn rows_of(entries: [Entry]) -> List<Row> {
   rows
 }
 
-// A row's id is the number of its line.
-fn row_of(line: Line, columns: Columns) -> Row {
+fn row_of(line: Line, columns: Columns, id: Int) -> Row {
   width = line.cell(columns.diameter)
   diameter: Text = if columns.is_semi and figures.number(width) is some(half) {
     "{2.0 * half}"
@@ -159,7 +158,7 @@ fn row_of(line: Line, columns: Columns) -> Row {
     )
   }
 
-  Row(line.number, line.cell(columns.radius), line.cell(columns.thickness), glass, diameter)
+  Row(id, line.cell(columns.radius), line.cell(columns.thickness), glass, diameter)
 }
 
 // A given index overrides the catalogue's.
@@ -178,14 +177,14 @@ fn is_bare_plane(row: Row, earlier: [Row]) -> Bool {
     and glasses.is_air(earlier.last()?.glass else "")
 }
 
-fn lengthen(edit row: Row, plane: Row) {
-  extra = plane.thickness
+// Adds the `extra` thickness of a plane that was dropped from this line.
+fn lengthen(edit row: Row, extra: Str, line_number: Int) {
   if extra.is_blank() or extra == "-" { return }
   if figures.number(row.thickness) is some(before) and figures.number(extra) is some(after) {
     // This rounds away only the error of adding. Finer figures are left for the editor to count.
     is_coarse = before.round_to(6) == before and after.round_to(6) == after
     row.thickness = "{if is_coarse { (before + after).round_to(6) } else { before + after }}"
   } else {
-    fail problem_at(plane.id, "the thicknesses on each side of this plane have to be numbers.")
+    fail problem_at(line_number, "the thicknesses on each side of this plane have to be numbers.")
   }
 }
