@@ -5,7 +5,7 @@ import widgets/toasts
 import widgets/tooltips
 import ./attention
 import ./bench
-import ./rules/draft
+import ./rules/editing/draft
 import ./rules/fitting
 import ./rules/offers
 import ./rules/sets

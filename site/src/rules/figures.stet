@@ -1,4 +1,4 @@
-// Reads a figure as people write it, with a decimal point or a decimal comma.
+// Figures as people write them. One that's typed may have a decimal point or a decimal comma.
 import ./design { Mm }
 
 pub fn number(text: Str) -> F64? {
@@ -13,3 +13,6 @@ pub fn length(text: Str) -> Mm? { Mm.from_float(try number(text), :half_up) }
 pub fn is_rounded(typed: Str, kept: Mm) -> Bool {
   number(typed) is some(value) and value != F64(kept)
 }
+
+// A number without its trailing zeros.
+pub fn short<D: Decimal>(number: D) -> Text { "{F64(number.units) / F64(10).powi(D.places)}" }

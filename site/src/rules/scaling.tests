@@ -1,5 +1,5 @@
 import random
-import ./draft { Draft }
+import ./editing/draft { Draft }
 import ./fitting { Substitution }
 import ./helpers { design_of, is_close, singlet }
 import ./random_lenses
@@ -83,8 +83,8 @@ fn by_hand(drawn: Design, factor: F64) -> Fitting? {
     typed.rows[at].diameter = (F64(surface.diameter) * factor).to_fixed(3)
   }
 
-  typed.beam = (F64(drawn.beam) * factor).to_fixed(3)
-  typed.pupil = (F64(drawn.pupil) * factor).to_fixed(3)
+  typed.settings.text(:beam) = (F64(drawn.beam) * factor).to_fixed(3)
+  typed.settings.text(:pupil) = (F64(drawn.pupil) * factor).to_fixed(3)
   lens = typed.read() catch _ { return none }
   flats = lens.design.surfaces.count(surface => surface.is_flat())
   if flats == drawn.surfaces.count(surface => surface.is_flat()) { lens } else { none }

@@ -1,10 +1,6 @@
 .editor { width: 54rem; max-width: calc(100vw - 1rem); padding-bottom: 0 }
 .editor form { grid-template-columns: minmax(0, 1fr) }
 
-.settings { display: grid; grid-template-columns: repeat(5, 1fr) 1.3fr; gap: 0.75rem; align-items: end }
-.settings > :first-child { grid-column: span 3 }
-.settings input { width: 100%; min-width: 0 }
-
 /* The verdict and the warnings stay in view while a long lens is scrolled. */
 footer {
   position: sticky;
@@ -22,7 +18,5 @@ footer .alert { flex: 1 1 100%; margin: 0; padding-block: 0.375rem; max-height: 
 .preview :global(text), .preview :global(.marker), .preview :global(.leader) { display: none }
 
 @media (max-width: 40rem) {
-  .settings { grid-template-columns: 1fr 1fr }
-  .settings > :first-child { grid-column: 1 / -1 }
   .preview { width: 8rem }
 }

@@ -2,12 +2,14 @@
 import icons { Icon }
 import ../bench
 import ../rules/design
-import ../rules/draft { Draft, Mistake }
+import ../rules/editing/draft { Draft }
+import ../rules/editing/mistakes { Mistake }
 import ../rules/fitting { Fitting }
 import ../rules/limits
 import ../rules/tables/prescription { Prescription }
 import ./drawing { Drawing }
 import ./editor_rows { SurfaceRows }
+import ./editor_settings { SettingFields }
 import ./importer { Importer }
 import ./typing_dialog { TypingDialog }
 import ./words
@@ -43,8 +45,8 @@ pub view DesignEditor(on.close) {
   >
     <form on.submit={save()}>
       <h2>"The design, as drawn"</h2>
-      <Settings edited={edit @edited} faulty={@mistake?.field else ""}/>
-      <SurfaceRows edited={edit @edited} mistake={@mistake}/>
+      <SettingFields settings={edit @edited.settings} faulty={@mistake?.field}/>
+      <SurfaceRows edited={edit @edited} faulty={@mistake?.field}/>
       <div class="row">
         <button
           type="button"
@@ -82,60 +84,6 @@ pub view DesignEditor(on.close) {
   if @is_pasting {
     <Importer on.read={use_pasted(value)} on.close={@is_pasting = false}/>
   }
-}
-
-view Settings(edit edited: Draft, faulty: Str) {
-  <div class="settings">
-    <label>"Name" <input aria-invalid={faulty == "name"} value={edit @edited.name}/></label>
-    <Number label="Beam, mm" text={edit @edited.beam} is_faulty={faulty == "beam"}/>
-    <Number
-      label="Field angle, °"
-      text={edit @edited.field_angle}
-      is_faulty={faulty == "field_angle"}
-      placeholder="None"
-    />
-    // A phone's keypad for decimals has no minus sign.
-    <label>
-      "Entrance pupil, mm"
-      <input aria-invalid={faulty == "pupil"} value={edit @edited.pupil} placeholder="0"/>
-    </label>
-    <Number
-      label="Focal length ± %"
-      text={edit @edited.tolerance}
-      is_faulty={faulty == "tolerance"}
-    />
-    <Number label="Thinnest edge" text={edit @edited.min_edge} is_faulty={faulty == "min_edge"}/>
-    <Number
-      label="Thickest edge"
-      text={edit @edited.max_edge}
-      is_faulty={faulty == "max_edge"}
-      placeholder="No limit"
-    />
-    <Number
-      label="Back focus ± mm"
-      text={edit @edited.back_focus}
-      is_faulty={faulty == "back_focus"}
-      placeholder="No limit"
-    />
-    <Number
-      label="Greatest blur, µm"
-      text={edit @edited.max_blur}
-      is_faulty={faulty == "max_blur"}
-      placeholder="No limit"
-    />
-    <Number
-      label="Greatest field blur, µm"
-      text={edit @edited.max_field_blur}
-      is_faulty={faulty == "max_field_blur"}
-      placeholder="No limit"
-    />
-  </div>
-}
-
-view Number(label: Str, edit text: Text, is_faulty: Bool, ...input) {
-  <label>
-    {label} <input inputmode="decimal" aria-invalid={is_faulty} value={edit @text} .../>
-  </label>
 }
 
 view PasteWarnings(ignored: [Text]) {

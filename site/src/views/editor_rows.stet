@@ -5,21 +5,22 @@ import text_search
 import extra/data_table
 import widgets/combobox { Combobox }
 import ../rules/design
-import ../rules/draft { Draft, Mistake }
+import ../rules/editing/draft { Draft }
+import ../rules/editing/mistakes { Column, Field }
 import ../rules/glasses
 
 data Place is fields.Fields { id: Int, at: Int }
 
 const columns = [
   data_table.column("number", "No.", has_data: false),
-  data_table.column("radius", "Radius", has_data: false),
-  data_table.column("thickness", "Thickness", has_data: false),
-  data_table.column("glass", "Glass", has_data: false),
-  data_table.column("diameter", "Diameter", has_data: false),
+  data_table.column(Column.radius.name, "Radius", has_data: false),
+  data_table.column(Column.thickness.name, "Thickness", has_data: false),
+  data_table.column(Column.glass.name, "Glass", has_data: false),
+  data_table.column(Column.diameter.name, "Diameter", has_data: false),
   data_table.actions_column("Actions", width: 84),
 ]
 
-pub view SurfaceRows(edit edited: Draft, mistake: Mistake?) {
+pub view SurfaceRows(edit edited: Draft, faulty: Field?) {
   live places = List.filled_by(@edited.rows.size, at => Place { id: @edited.rows[at].id, at })
   live table = data_table.table(@places, place => "{place.id}", columns, data_table.Query {
     page_size: design.max_surfaces,
@@ -28,25 +29,27 @@ pub view SurfaceRows(edit edited: Draft, mistake: Mistake?) {
   <data_table.Table table={@table} label="Surfaces to edit" class="rows" cards={false}>
     view cell(place, field) {
       if place.at >= @edited.rows.size { return }
-      match field {
-        "number" => "{place.at + 1}"
-        "actions" => <RowButtons edited={edit @edited} at={place.at}/>
-        else => <Field
+      if Column.from_name(field) is some(column) {
+        <Cell
           row={edit @edited.rows[place.at]}
-          field={field}
+          column={column}
           number={place.at + 1}
           is_last={place.at == @edited.rows.size - 1}
-          is_faulty={mistake is some(found) and found.row == place.at and found.field == field}
+          is_faulty={faulty == :cell(place.at, column)}
         />
+      } else if field == "number" {
+        "{place.at + 1}"
+      } else {
+        <RowButtons edited={edit @edited} at={place.at}/>
       }
     }
   </data_table.Table>
 }
 
-view Field(edit row: draft.Row, field: Str, number: Int, is_last: Bool, is_faulty: Bool) {
-  match field {
+view Cell(edit row: draft.Row, column: Column, number: Int, is_last: Bool, is_faulty: Bool) {
+  match column {
     // A disabled field can't take the focus, so the box around it does, to say why.
-    "radius" => <div
+    :radius => <div
       tabindex={@row.plate.map(_ => 0)}
       data-tip={@row.plate.map(
         plate => "Held to a plate of {plate}. Release it to change its radius."
@@ -59,25 +62,25 @@ view Field(edit row: draft.Row, field: Str, number: Int, is_last: Bool, is_fault
         value={edit @row.radius}
       />
     </div>
-    "diameter" => <input
+    :diameter => <input
       aria-label="Diameter {number}"
       inputmode="decimal"
       aria-invalid={is_faulty}
       value={edit @row.diameter}
     />
-    "thickness" if not is_last => <input
+    :thickness if not is_last => <input
       aria-label="Thickness {number}"
       inputmode="decimal"
       aria-invalid={is_faulty}
       value={edit @row.thickness}
     />
-    "glass" if not is_last => <GlassField
+    :glass if not is_last => <GlassField
       text={edit @row.glass}
       aria-label="Glass {number}"
       aria-invalid={is_faulty}
     />
-    "glass" => <span class="muted last">"air"</span>
-    else => {}
+    :glass => <span class="muted last">"air"</span>
+    :thickness => {}
   }
 }
 

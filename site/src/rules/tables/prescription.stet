@@ -1,6 +1,7 @@
 // Turns a pasted table of surfaces into a draft's rows. The draft then checks each field.
 import ../design
-import ../draft { Row }
+import ../editing/draft { Row }
+import ../editing/lengths { read_radius }
 import ../figures
 import ../glasses
 import ./headings { Headings, is_tolerance }
@@ -172,7 +173,7 @@ fn glass_text(name: Str, index: Str) -> Text {
 
 // Design programs list the object, the stop and the image as flat surfaces in air.
 fn is_bare_plane(row: Row, earlier: [Row]) -> Bool {
-  draft.read_radius(row.radius) == 0
+  read_radius(row.radius) == 0
     and glasses.is_air(row.glass)
     and glasses.is_air(earlier.last()?.glass else "")
 }

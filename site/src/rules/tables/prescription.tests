@@ -1,4 +1,4 @@
-import ../draft { Draft }
+import ../editing/draft { Draft }
 import ../fitting { Fitting }
 import ../samples
 import ../sheet

@@ -2,7 +2,7 @@
 import csv
 import random { Rng }
 import ../design { FivePlaces, Mm }
-import ../draft { Draft }
+import ../editing/draft { Draft }
 import ../fitting { Fitting }
 import ../glasses
 import ./plate_list

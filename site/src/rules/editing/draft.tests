@@ -1,7 +1,8 @@
 import random
-import ./fitting { Substitution }
-import ./random_lenses
-import ./samples
+import ../design { Radius }
+import ../fitting { Substitution }
+import ../random_lenses
+import ../samples
 
 fn triplet() -> Draft { Draft.of(Fitting(samples.triplet)) }
 
@@ -92,50 +93,6 @@ test "each mistake in a row names its surface" {
   expect complaint(draft) == "Surface 2 needs a thickness from 0 to 10000 mm."
   draft.rows[0].radius = ""
   expect complaint(draft) == "Surface 1 needs a radius of up to 100000 mm, or “flat”."
-}
-
-test "a radius is refused just when it would round to zero and isn't zero" {
-  expect read_radius(each("0.0004", "-0,00049", "1e-30")) is none
-  expect read_radius(each("0", "-0.0000", "0e5", "Plano")) == 0
-  expect read_radius("0.0005") == 0.001
-}
-
-test "limits that make no sense are refused" {
-  expect Draft { ..triplet(), tolerance: each("", "0", "0.005", "51") }.read() fails Mistake {
-    field: "tolerance",
-    ..,
-  }
-
-  expect Draft { ..triplet(), min_edge: "-1" }.read() fails Mistake { field: "min_edge", .. }
-  expect Draft { ..triplet(), max_edge: "1.4" }.read() fails Mistake { field: "max_edge", .. }
-}
-
-test "a field angle is blank, or above 0 and up to 60, and the pupil is blank or any distance" {
-  expect Draft {
-    ..triplet(),
-    field_angle: each("0", "-5", "60.001", "61", "wide"),
-  }.read() fails Mistake { field: "field_angle", .. }
-
-  expect Draft { ..triplet(), pupil: "near" }.read() fails Mistake { field: "pupil", .. }
-  widest = Draft { ..triplet(), field_angle: "60", pupil: "-2,5" }.read().design
-  expect widest.field_angle == 60 and widest.pupil == -2.5
-  blank = Draft { ..triplet(), field_angle: " ", pupil: "" }.read().design
-  expect blank.field_angle is none and blank.pupil == 0
-}
-
-test "each limit on the image is blank or above zero, and reads back as it was typed" {
-  bad: Text = each("0", "-1", "0.0004", "sharp")
-  expect Draft { ..triplet(), back_focus: bad }.read() fails Mistake { field: "back_focus", .. }
-  expect Draft { ..triplet(), max_blur: bad }.read() fails Mistake { field: "max_blur", .. }
-  expect Draft { ..triplet(), max_field_blur: bad }.read() fails Mistake {
-    field: "max_field_blur",
-    ..,
-  }
-
-  typed = Draft { ..triplet(), back_focus: "0.5", max_blur: "3.5", max_field_blur: "19" }
-  expect Draft.of(typed.read()) == typed
-  expect complaint(Draft { ..typed, field_angle: "" })
-    == "A greatest field blur needs a field angle."
 }
 
 test "a lens of flats is refused" {

@@ -1,12 +1,12 @@
 // A design while it's being edited. It's all text, since a half-typed number isn't a number yet.
-import ./design {
-  Degrees, Design, Diameter, ImageLimit, Length, Limits, Mm, Percent, PlateRadius, Radius, Surface,
-  ThreePlaces,
-}
-import ./fitting { Accepted, Fitting }
-import ./glasses
-import ./paraxial
-import ./figures
+import ../design { Length, PlateRadius, Surface }
+import ../figures { short }
+import ../fitting { Accepted, Fitting }
+import ../glasses
+import ../paraxial
+import ./lengths { read_diameter, read_radius, read_thickness, rounds_to_zero, says_flat }
+import ./mistakes { Column, Mistake }
+import ./settings { Settings }
 
 // A row carries its accepted plate with it, whatever is added or removed around it. Other files can
 // type in a row, but can't change its plate.
@@ -25,43 +25,19 @@ pub fn Row.new(id: Int, radius: Str, thickness: Str, glass: Str, diameter: Str) 
   Row { id, radius, thickness, glass, diameter }
 }
 
-pub data Draft {
-  name: Text,
-  rows: List<Row>,
-  beam: Text,
-  field_angle: Text,
-  pupil: Text,
-  tolerance: Text,
-  min_edge: Text,
-  max_edge: Text,
-  back_focus: Text,
-  max_blur: Text,
-  max_field_blur: Text,
-}
-
-// A mistake in a `row`'s field has that row's position.
-pub data Mistake { message: Text, field: Text = "", row: Int? = none }
+pub data Draft { rows: List<Row>, settings: Settings }
 
 pub fn Draft.of(fitting: Fitting) -> Draft {
   claim result.rows.size == fitting.accepted.size
   claim every at, row in result.rows { row.plate == fitting.accepted[at] }
 
-  (drawn, limits) = (fitting.design, fitting.design.limits)
+  drawn = fitting.design
   Draft {
-    name: drawn.name,
     rows: List.filled_by(
       drawn.surfaces.size,
       at => row_of(at, drawn.surfaces[at], fitting.accepted[at]),
     ),
-    beam: short(drawn.beam),
-    field_angle: short_or_blank(drawn.field_angle),
-    pupil: if drawn.pupil == 0 { "" } else { short(drawn.pupil) },
-    tolerance: short(limits.focal_tolerance),
-    min_edge: short(limits.min_edge),
-    max_edge: if limits.max_edge is some(most) { short(most) } else { "" },
-    back_focus: short_or_blank(limits.back_focus_tolerance),
-    max_blur: short_or_blank(limits.max_blur),
-    max_field_blur: short_or_blank(limits.max_field_blur),
+    settings: Settings.of(drawn),
   }
 }
 
@@ -74,13 +50,6 @@ fn row_of(id: Int, surface: Surface, plate: PlateRadius?) -> Row {
     diameter: short(surface.diameter),
     plate,
   }
-}
-
-// A number without its trailing zeros.
-fn short<D: Decimal>(number: D) -> Text { "{F64(number.units) / F64(10).powi(D.places)}" }
-
-fn short_or_blank(number: ThreePlaces?) -> Text {
-  if number is some(given) { short(given) } else { "" }
 }
 
 // Adds a flat surface behind the one at `at`, as wide as that one.
@@ -150,7 +119,7 @@ fn rounded_in(row: Row, is_last: Bool) -> Int {
   [
     read_radius(row.radius) is some(kept) and figures.is_rounded(row.radius, kept),
     not is_last
-      and read_length(row.thickness) is some(kept)
+      and read_thickness(row.thickness) is some(kept)
       and figures.is_rounded(row.thickness, kept),
     read_diameter(row.diameter) is some(kept) and figures.is_rounded(row.diameter, kept),
   ].count(is_rounded => is_rounded)
@@ -181,10 +150,7 @@ pub fn Draft.read(self) -> Fitting {
     }
   }
 
-  if @name.is_blank() {
-    fail Mistake { message: "Give the design a name.", field: "name" }
-  }
-
+  name = @settings.read_name()
   if not (2 <= @rows.size <= design.max_surfaces) {
     fail Mistake { message: "A lens has from 2 to {design.max_surfaces} surfaces." }
   }
@@ -196,91 +162,13 @@ pub fn Draft.read(self) -> Fitting {
     }
   }
 
-  beam = read_diameter(@beam)
-    else fail Mistake { message: "The beam has to be from 0.001 to 10000 mm.", field: "beam" }
-  drawn = Design {
-    name: @name.trim(),
-    surfaces,
-    beam,
-    field_angle: @read_field_angle(),
-    pupil: @read_pupil(),
-    limits: @read_limits(),
-  }
-
+  drawn = @settings.read_design(name, surfaces)
   accepted: Accepted = @rows.map(row => row.plate)
   if not fitting.suits(drawn, accepted) {
     fail Mistake { message: "A surface that has a plate can’t be flat." }
   }
 
   Fitting.of(drawn, accepted)
-}
-
-fn Draft.read_field_angle(self) -> Degrees? {
-  if @field_angle.is_blank() { return none }
-  if read_three_places(@field_angle) is some(number) and Degrees.of(number) is some(angle) {
-    return angle
-  }
-
-  fail Mistake {
-    message: "The field angle has to be blank, or from 0.001 to 60 degrees.",
-    field: "field_angle",
-  }
-}
-
-fn Draft.read_pupil(self) -> Mm {
-  if @pupil.is_blank() { return 0 }
-  figures.length(@pupil) else fail Mistake {
-    message: "The entrance pupil has to be blank, or its distance in mm behind the first surface.",
-    field: "pupil",
-  }
-}
-
-fn Draft.read_limits(self) -> Limits {
-  focal_tolerance = read_percent(@tolerance) else fail Mistake {
-    message: "The tolerance has to be from 0.01 to 50%, to two places.",
-    field: "tolerance",
-  }
-
-  min_edge = read_length(@min_edge) else fail Mistake {
-    message: "The thinnest edge has to be from 0 to 10000 mm.",
-    field: "min_edge",
-  }
-
-  if @field_angle.is_blank() and not @max_field_blur.is_blank() {
-    fail Mistake { message: "A greatest field blur needs a field angle.", field: "max_field_blur" }
-  }
-
-  Limits {
-    focal_tolerance,
-    min_edge,
-    max_edge: @read_max_edge(min_edge),
-    back_focus_tolerance: read_image_limit(@back_focus, "back_focus", "back focus’s limit", "mm"),
-    max_blur: read_image_limit(@max_blur, "max_blur", "greatest blur", "µm"),
-    max_field_blur: read_image_limit(
-      @max_field_blur,
-      "max_field_blur",
-      "greatest field blur",
-      "µm",
-    ),
-  }
-}
-
-fn Draft.read_max_edge(self, min_edge: Length) -> Length? {
-  if @max_edge.is_blank() { return none }
-  if read_length(@max_edge) is some(max_edge) and max_edge >= min_edge { return max_edge }
-  fail Mistake {
-    message: "The thickest edge has to be blank, or from the thinnest to 10000 mm.",
-    field: "max_edge",
-  }
-}
-
-fn read_image_limit(text: Str, field: Str, name: Str, unit: Str) -> ImageLimit? {
-  if text.is_blank() { return none }
-  if read_three_places(text) is some(number) and ImageLimit.of(number) is some(limit) {
-    return limit
-  }
-
-  fail Mistake { message: "The {name} has to be blank, or at least 0.001 {unit}.", field }
 }
 
 // Air lies behind the last surface, whatever its row says.
@@ -292,59 +180,32 @@ fn read_surface(rows: [Row], at: Int) -> Surface {
 
   (row, is_last) = (rows[at], at == rows.size - 1)
   if rounds_to_zero(row.radius) {
-    fail mistake(at, "radius", "has a radius that would round to zero, which is a flat")
+    fail mistake(at, :radius, "has a radius that would round to zero, which is a flat")
   }
 
   radius = read_radius(row.radius)
-    else fail mistake(at, "radius", "needs a radius of up to 100000 mm, or “flat”")
-  thickness = (if is_last { some(Length(0)) } else { read_length(row.thickness) })
-    else fail mistake(at, "thickness", "needs a thickness from 0 to 10000 mm")
+    else fail mistake(at, :radius, "needs a radius of up to 100000 mm, or “flat”")
+  thickness = (if is_last { some(Length(0)) } else { read_thickness(row.thickness) })
+    else fail mistake(at, :thickness, "needs a thickness from 0 to 10000 mm")
   has_glass = not is_last and not glasses.is_air(row.glass)
   glass = if has_glass { glasses.read(row.glass) } else { none }
   if has_glass and glasses.is_air_with_other_index(row.glass) {
-    fail mistake(at, "glass", "has air with an index that isn’t from 0.999 to 1.001")
+    fail mistake(at, :glass, "has air with an index that isn’t from 0.999 to 1.001")
   }
 
   if has_glass and glass is none {
-    fail mistake(at, "glass", "needs a known glass, or an index such as 1.5168")
+    fail mistake(at, :glass, "needs a known glass, or an index such as 1.5168")
   }
 
   if not has_glass and (at == 0 or glasses.is_air(rows[at - 1].glass)) {
-    fail mistake(at, "glass", "has air on both sides")
+    fail mistake(at, :glass, "has air on both sides")
   }
 
   diameter = read_diameter(row.diameter)
-    else fail mistake(at, "diameter", "needs a diameter from 0.001 to 10000 mm")
+    else fail mistake(at, :diameter, "needs a diameter from 0.001 to 10000 mm")
   Surface { radius, thickness, glass, diameter }
 }
 
-fn mistake(at: Int, field: Str, complaint: Str) -> Mistake {
-  Mistake { message: "Surface {at + 1} {complaint}.", field, row: at }
-}
-
-pub fn read_radius(text: Str) -> Radius? {
-  // A curve is never taken for a flat.
-  claim if result == 0 and not says_flat(text) { figures.number(text) == 0.0 }
-
-  if says_flat(text) { return 0 }
-  if rounds_to_zero(text) { return none }
-  Radius.of(try figures.length(text))
-}
-
-fn says_flat(text: Str) -> Bool {
-  text.trim().lower_ascii() is "flat" | "plano" | "inf" | "infinity" | "∞"
-}
-
-fn rounds_to_zero(text: Str) -> Bool { figures.length(text) == 0 and figures.number(text) != 0.0 }
-
-fn read_length(text: Str) -> Length? { Length.of(try figures.length(text)) }
-
-fn read_diameter(text: Str) -> Diameter? { Diameter.of(try figures.length(text)) }
-
-fn read_percent(text: Str) -> Percent? {
-  Percent.of(try design.TwoPlaces.read(text.trim().replace(",", ".")))
-}
-
-fn read_three_places(text: Str) -> ThreePlaces? {
-  ThreePlaces.from_float(try figures.number(text), :half_up)
+fn mistake(at: Int, column: Column, complaint: Str) -> Mistake {
+  Mistake { message: "Surface {at + 1} {complaint}.", field: :cell(at, column) }
 }
