@@ -4,6 +4,8 @@ import ../bench
 import ../rules/design
 import ../rules/editing/draft { Draft }
 import ../rules/editing/mistakes { Mistake }
+import ../rules/editing/rounding { count_rounded }
+import ../rules/editing/rows { add_element }
 import ../rules/fitting { Fitting }
 import ../rules/limits
 import ../rules/tables/prescription { Prescription }
@@ -26,7 +28,7 @@ pub view DesignEditor(on.close) {
   var is_pasting = false
   var last_paste: Prescription? = none
   live preview = preview_of(@edited)
-  live rounded = @edited.rounded()
+  live rounded = count_rounded(@edited.rows)
   live mistake: Mistake? = if @preview is :mistake(found) { found } else { none }
 
   fn save() {
@@ -46,13 +48,13 @@ pub view DesignEditor(on.close) {
     <form on.submit={save()}>
       <h2>"The design, as drawn"</h2>
       <SettingFields settings={edit @edited.settings} faulty={@mistake?.field}/>
-      <SurfaceRows edited={edit @edited} faulty={@mistake?.field}/>
+      <SurfaceRows rows={edit @edited.rows} faulty={@mistake?.field}/>
       <div class="row">
         <button
           type="button"
           class="small"
           disabled={@edited.rows.size + 2 > design.max_surfaces}
-          on.click={@edited.add_element()}
+          on.click={add_element(edit @edited.rows)}
         >
           <Icon name={icons.plus}/>"Add an element"
         </button>

@@ -5,8 +5,8 @@ import text_search
 import extra/data_table
 import widgets/combobox { Combobox }
 import ../rules/design
-import ../rules/editing/draft { Draft }
 import ../rules/editing/mistakes { Column, Field }
+import ../rules/editing/rows { Row, insert_after, remove_row }
 import ../rules/glasses
 
 data Place is fields.Fields { id: Int, at: Int }
@@ -20,33 +20,33 @@ const columns = [
   data_table.actions_column("Actions", width: 84),
 ]
 
-pub view SurfaceRows(edit edited: Draft, faulty: Field?) {
-  live places = List.filled_by(@edited.rows.size, at => Place { id: @edited.rows[at].id, at })
+pub view SurfaceRows(edit rows: List<Row>, faulty: Field?) {
+  live places = List.filled_by(@rows.size, at => Place { id: @rows[at].id, at })
   live table = data_table.table(@places, place => "{place.id}", columns, data_table.Query {
     page_size: design.max_surfaces,
   })
 
   <data_table.Table table={@table} label="Surfaces to edit" class="rows" cards={false}>
     view cell(place, field) {
-      if place.at >= @edited.rows.size { return }
+      if place.at >= @rows.size { return }
       if Column.from_name(field) is some(column) {
         <Cell
-          row={edit @edited.rows[place.at]}
+          row={edit @rows[place.at]}
           column={column}
           number={place.at + 1}
-          is_last={place.at == @edited.rows.size - 1}
+          is_last={place.at == @rows.size - 1}
           is_faulty={faulty == :cell(place.at, column)}
         />
       } else if field == "number" {
         "{place.at + 1}"
       } else {
-        <RowButtons edited={edit @edited} at={place.at}/>
+        <RowButtons rows={edit @rows} at={place.at}/>
       }
     }
   </data_table.Table>
 }
 
-view Cell(edit row: draft.Row, column: Column, number: Int, is_last: Bool, is_faulty: Bool) {
+view Cell(edit row: Row, column: Column, number: Int, is_last: Bool, is_faulty: Bool) {
   match column {
     // A disabled field can't take the focus, so the box around it does, to say why.
     :radius => <div
@@ -101,15 +101,15 @@ view GlassField(edit text: Text, ...Combobox) {
   </Combobox>
 }
 
-view RowButtons(edit edited: Draft, at: Int) {
+view RowButtons(edit rows: List<Row>, at: Int) {
   <div class="buttons">
     <button
       type="button"
       class="ghost icon small"
       aria-label="Insert a surface after {at + 1}"
       data-tip="Insert a surface after this one"
-      disabled={@edited.rows.size >= design.max_surfaces}
-      on.click={@edited.insert_after(at)}
+      disabled={@rows.size >= design.max_surfaces}
+      on.click={insert_after(edit @rows, at)}
     >
       <Icon name={icons.plus}/>
     </button>
@@ -118,8 +118,8 @@ view RowButtons(edit edited: Draft, at: Int) {
       class="ghost icon small"
       aria-label="Remove surface {at + 1}"
       data-tip="Remove this surface"
-      disabled={@edited.rows.size <= 2}
-      on.click={@edited.remove(at)}
+      disabled={@rows.size <= 2}
+      on.click={remove_row(edit @rows, at)}
     >
       <Icon name={icons.trash}/>
     </button>

@@ -1,10 +1,9 @@
-import ../fitting { Fitting }
-import ../samples
 import ./draft { Draft }
+import ./helpers { complaint, triplet }
 
 // The triplet in the editor, with these texts typed in.
 fn triplet_with(entries: [(Setting, Str)]) -> Draft {
-  var draft = Draft.of(Fitting(samples.triplet))
+  var draft = triplet()
   for (setting, text) in entries { draft.settings.text(setting) = text }
 
   draft
@@ -43,5 +42,5 @@ test "each limit on the image is blank or above zero, and reads back as it was t
   var typed = triplet_with([(:back_focus, "0.5"), (:max_blur, "3.5"), (:max_field_blur, "19")])
   expect Draft.of(typed.read()) == typed
   typed.settings.text(:field_angle) = ""
-  expect typed.read() fails Mistake { message: "A greatest field blur needs a field angle.", .. }
+  expect complaint(typed) == "A greatest field blur needs a field angle."
 }

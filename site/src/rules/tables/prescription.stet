@@ -1,7 +1,7 @@
 // Turns a pasted table of surfaces into a draft's rows. The draft then checks each field.
 import ../design
-import ../editing/draft { Row }
 import ../editing/lengths { read_radius }
+import ../editing/rows { Row }
 import ../figures
 import ../glasses
 import ./headings { Headings, is_tolerance }

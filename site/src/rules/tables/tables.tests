@@ -3,6 +3,7 @@ import csv
 import random { Rng }
 import ../design { FivePlaces, Mm }
 import ../editing/draft { Draft }
+import ../editing/rounding { count_rounded }
 import ../fitting { Fitting }
 import ../glasses
 import ./plate_list
@@ -387,8 +388,7 @@ test "a pasted length keeps its places and is counted if it's finer, even if dou
     }
 
     // The stop's width and the last thickness aren't kept, so they don't count.
-    expect Draft { ..Draft.of(Fitting(samples.triplet)), rows }.rounded()
-      == lengths.count(length => length % 1_000_000 != 0)
+    expect count_rounded(rows) == lengths.count(length => length % 1_000_000 != 0)
   }
 }
 
