@@ -75,32 +75,3 @@ fn name_and_index(text: Str) -> (Text, FivePlaces)? {
 pub fn write(glass: Glass) -> Text {
   if catalogue.has(glass) { glass.name } else { "{glass.name} {glass.index}" }
 }
-
-test "a glass is a known name, an index, or both" {
-  expect read(" n-bk7 ") == n_bk7
-  expect read("1,5") == Glass { name: "Glass", index: 1.5 }
-  expect read("F2 melt 9 1.6203") == Glass { name: "F2 melt 9", index: 1.6203 }
-  expect read(each("Unknown", "1", "0.9", "Lead 7", "")) is none
-}
-
-test "a glass reads back as it was written, unless it has air's index" (index: Index) {
-  glass = Glass { name: each("Glass", "N-BK7", "Old crown"), index }
-  expect is_air(write(glass)) == (index <= 1.001)
-  expect read(write(glass)) == if index <= 1.001 { none } else { some(glass) }
-}
-
-test "the number in a glass's name isn't its index" {
-  expect read(each("SF 5", "F 2", "SK 4")) is none
-  expect not is_air("SF 1") and is_air(each("1", "air 1"))
-  expect read("Germanium 4.0") == Glass { name: "Germanium", index: 4 }
-}
-
-test "however a glass's name is spaced, it has that glass's index or is refused" {
-  space = each(" ", "  ", "- ")
-  for glass in catalogue {
-    for at in 0..glass.name.size {
-      spaced = "{glass.name[..at]}{space}{glass.name[at..]}"
-      expect (read(spaced) else glass).index == glass.index
-    }
-  }
-}

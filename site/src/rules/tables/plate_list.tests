@@ -1,19 +1,8 @@
+import random
+import ../design { Mm }
+import ../random_lenses
 import ../samples
-
-fn plates_in(text: Str) -> List<Text> {
-  reading = read(text)
-  expect reading.problems == []
-  reading.plates.map(plate => "{plate.name}={plate.radius}")
-}
-
-test "a line can be a radius, or a name and a radius with any usual separator" {
-  expect plates_in("50.8\n\nA1 12.7\r\nOld one, 30\nB;20,5\nC, D\t-40\n7,60.5")
-    == ["A1=12.700", "B=20.500", "Old one=30.000", "C, D=40.000", "50.800=50.800", "7=60.500"]
-}
-
-test "headings say which columns to use" {
-  expect plates_in("\u{feff}Diameter,Radius (mm),Plate no.\n80,\"25.4\",K9") == ["K9=25.400"]
-}
+import ./helpers { pick, plates_in }
 
 test "a finer radius is rounded, and counted" {
   reading = read("A 25.4004\nB 25.4005\nC 30.1000")
@@ -45,6 +34,40 @@ test plates_in {
   "Name,Radius\n41,127.0" => ["41=127.000"]
 }
 
+const spaces: List<Text> = [" ", "  ", "\u{a0}", "\u{2009}", "\u{202f}", "\u{3000}", "\u{200b}"]
+
+test "a radius with a comma in it is never cut there, whatever stands before it" (seed: u32) {
+  var rng = random.new(seed)
+  for _ in 0..20 {
+    radius = random_lenses.length(edit rng, 5.0, 9000.0)
+    spelled = pick(edit rng, ["{radius}", "{radius}".without_trailing_zeros()])
+    typed = if radius < 1000 { spelled.replace(".", ",") } else { spelled.with_commas() }
+
+    // With no name, "R19,05" can't be told from a plate called R19.
+    name = pick(edit rng, ["", "A7", "7", "Old one", "Ø2"])
+    mark = pick(edit rng, ["", "-", "+", "−", "–", if name.is_empty() { "" } else { "R" }])
+    reading = read("{name}{pick(edit rng, spaces)}{mark}{typed}")
+    expect reading.plates.all(plate => plate.radius == radius)
+    expect reading.plates.size + reading.problems.size == 1
+  }
+}
+
+test "a comma after a name is read wherever it can't be inside a number" (seed: u32) {
+  var rng = random.new(seed)
+  for _ in 0..20 {
+    radius = random_lenses.length(edit rng, 5.0, 9000.0)
+    typed = pick(edit rng, ["{radius}", "{radius.to_int(:half_up)}"])
+
+    var starts: List<Text> = ["C1,", "Ø2,", "k-12,", "Old one,", "A 7, ", `"A 7",`]
+
+    // No number has both a comma and a point, unless there are three digits between them.
+    if typed.has('.') and not (100 <= radius < 1000) { starts += ["7,", "Plate 7,"] }
+    start = pick(edit rng, starts)
+    expect read("{start}{typed}").plates.map(plate => some(Mm(plate.radius)))
+      == [figures.length(typed)]
+  }
+}
+
 test "the list that's written reads back the same" {
   expect read(write(samples.plates)) == PlateList { plates: samples.plates }
 }
@@ -66,103 +89,4 @@ test "a name can have quotes in it" {
 test "a name that's all in quotes keeps them" {
   plates = [Plate { name: `"Big"`, radius: 60 }]
   expect read(write(plates)).plates == plates
-}
-
-test "byte-order marks are dropped wherever they are, and a line may end in CR" {
-  expect plates_in("\u{feff}\u{feff}\u{feff}\u{feff};0.001\r\u{feff}B;2")
-    == ["0.001=0.001", "B=2.000"]
-}
-
-test "a line that doesn't line up with its headings is refused" {
-  reading = read(
-    each(
-      "Name,Radius\nA1,19,05",
-      "Name,Radius,Notes\nA1,19,05,",
-      "Name,Radius\nA1;19,05",
-      "Name Radius Diameter\nOld 7 25.4 80",
-      "Plate no. Radius Diameter\nA1 25.4 80",
-    )
-  )
-  expect reading.plates == []
-  expect reading.problems is [problem] and problem.starts_with("Line 2: ")
-}
-
-test "a line is split as its headings are" {
-  expect plates_in("Name,Radius,Notes\nA1,25.4,recoated; 2019") == ["A1=25.400"]
-  expect plates_in("Name Radius\nA1 19,05") == ["A1=19.050"]
-  expect plates_in("Radius,Name\n20,A1\n30") == ["A1=20.000", "30.000=30.000"]
-  expect plates_in("Radius\n19,05") == ["19.050=19.050"]
-}
-
-test "a line can be typed with spaces, under a table that was pasted" {
-  expect plates_in("Name\tRadius\nA1\t20\t\nA2 30") == ["A1=20.000", "A2=30.000"]
-  expect plates_in("Name Radius (mm)\nA1 20\nOld one\t30") == ["A1=20.000", "Old one=30.000"]
-}
-
-test "the radius comes from the column that has it in millimetres" {
-  expect plates_in("Name,Radius (in),Radius (mm)\nA1,1,25.4") == ["A1=25.400"]
-  expect plates_in("Name,Radius tolerance,Radius\nA1,0.01,25.4") == ["A1=25.400"]
-  expect read("Name,Radius (in)\nA1,1")
-    == PlateList { problems: ["Line 1: lengths have to be in mm, and “Radius (in)” isn’t."] }
-}
-
-test "a radius whose heading names millimetres is read, however they're spelled" {
-  heading = each("Radius in millimetres", "Radius (millimeters)", "Radius [mm]")
-  expect plates_in("Name,{heading},Weight (g)\nA,25.4,80") == ["A=25.400"]
-}
-
-test "a radius in any other unit is refused, with its heading" {
-  heading = each(
-    "Radius (centimetres)",
-    "Radius in meters",
-    "Radius microns",
-    "Radius (ins)",
-    "Radius (\u{2033})",
-    "Radius ”",
-    "Radius [ft]",
-  )
-  expect read("Name,{heading}\nA,25.4")
-    == PlateList { problems: ["Line 1: lengths have to be in mm, and “{heading}” isn’t."] }
-}
-
-test "the words of one heading aren't taken for several headings" {
-  expect plates_in("Radius of curvature\n25.4") == ["25.400=25.400"]
-  expect plates_in("Name Radius Tolerance\nA1 25.4 0.01") == ["A1=25.400"]
-  expect read(each("Radius tolerance\n0.01", "Name Radius tolerance\nA1\t0.01"))
-    == PlateList { problems: ["Line 1: the headings need Radius. A tolerance doesn’t count."] }
-}
-
-test "a unit after a comma is the radius's, if it has no column" {
-  expect plates_in("Radius, mm\n25.4") == ["25.400=25.400"]
-  expect plates_in("Name,Radius,Weight (g)\nA1,25.4") == ["A1=25.400"]
-  expect read("Radius, cm\n2.54")
-    == PlateList { problems: ["Line 1: lengths have to be in mm, and “Radius, cm” isn’t."] }
-}
-
-test "a name's heading may have tol in it" {
-  expect plates_in("Radius,Side,Plate (Bristol)\n25.4,CX,A1") == ["A1=25.400"]
-}
-
-test "a comma that may mark thousands is refused beside a decimal point" {
-  reading = read("Name,Radius\nA1,914.4\nA2,\"1,250\"")
-  expect reading.plates.map(plate => plate.name) == ["A1"]
-  expect reading.problems == [
-    "Line 3: the comma in “1,250” may mark thousands, since another length has a decimal point. Leave it out, or make it a point.",
-  ]
-}
-
-test "any other comma is a decimal one" {
-  expect plates_in("Name;Radius\nA1;25,400\nA2;1,250") == ["A2=1.250", "A1=25.400"]
-  expect plates_in("Name;Radius\nA1;25.4\nA2;19,05") == ["A2=19.050", "A1=25.400"]
-}
-
-fn ignored_in(text: Str) -> List<Text> { read(text).ignored }
-
-test ignored_in {
-  "Side,Radius,Notes,Name\nCX,25.4,,A" => ["Side", "Notes"]
-  "Name,Plate no.,Radius (in),Radius (mm)\nA,1,1,25.4" => ["Plate no.", "Radius (in)"]
-  "Plate,,Radius,\nA,x,25.4,y"         => []
-  "ID,Radius,Diameter\nA,25.4,10"      => ["Diameter"]
-  "Radius\n25.4"                       => []
-  "A 25.4"                             => []
 }

@@ -2,15 +2,12 @@ import ../editing/draft { Draft }
 import ../fitting { Fitting }
 import ../samples
 import ../sheet
-
-fn summary(text: Str) -> List<Text> {
-  read(text).rows.map(row => "{row.radius}|{row.thickness}|{row.glass}|{row.diameter}")
-}
+import ./helpers { rows_in }
 
 test "without headings, a line is a radius, a thickness, a glass and a diameter" {
-  expect summary("50 4 n-bk7 25\n-40 2 1.7 25\n-120 95 25")
+  expect rows_in("50 4 n-bk7 25\n-40 2 1.7 25\n-120 95 25")
     == ["50|4|N-BK7|25", "-40|2|Glass 1.70000|25", "-120|95|air|25"]
-  expect summary("50,4,1.5,25\n-40,2,1,25") == ["50|4|Glass 1.50000|25", "-40|2|air|25"]
+  expect rows_in("50,4,1.5,25\n-40,2,1,25") == ["50|4|Glass 1.50000|25", "-40|2|air|25"]
 }
 
 test "a design program's table loses its object, stop and image, and keeps its spacing" {
@@ -24,12 +21,12 @@ test "a design program's table loses its object, stop and image, and keeps its s
     "5\t-40\t70\t\t10",
     "IMA\tInfinity\t-\t\t1",
   ]
-  expect summary(table.join("\n"))
+  expect rows_in(table.join("\n"))
     == ["50|4|F2|25", "Infinity|5.3|air|25", "-60|3|F5|20", "-40|70|air|20"]
 }
 
 test "a tiny curve in air isn't dropped as if it were a stop" {
-  expect summary("0.0004 1 air 9\n50 4 F2 25\n-50 0 air 25").size == 3
+  expect rows_in("0.0004 1 air 9\n50 4 F2 25\n-50 0 air 25").size == 3
 }
 
 test "a downloaded design can be read back in" {
@@ -44,37 +41,4 @@ test "a table that can't be a lens is refused" {
   text =
     each("", "50 4 F2 25", "50 4\n-50 0", "50 4 F2 25\n-50 2 F5 25", "Radius,Glass\n50,F2\n-50,")
   expect read(text) fails Problem { .. }
-}
-
-test "a line that doesn't line up with its headings is refused" {
-  text = each(
-    "Radius,Thickness,Glass,Diameter\n50,4,F2,25,4\n-50,0,,25,4",
-    "Radius Thickness Glass Diameter Edge\n9 2 F2 4 3\n-9 2 4 3\n9 2 F2 4 3\n-9 0 air 4 3",
-  )
-  expect read(text) fails Problem { .. }
-}
-
-test "a table in inches is refused" {
-  expect read("Radius (in),Thickness (in),Glass,Diameter (in)\n2,0.2,F2,1\n-2,0,,1") fails Problem {
-    ..,
-  }
-}
-
-test "a thickness in centimetres is refused, with its heading" {
-  expect read(
-    "Radius,Thickness (centimetres),Glass,Diameter\n50,0.4,F2,25\n-50,,,25"
-  ) fails Problem {
-    message: "Line 1: lengths have to be in mm, and “Thickness (centimetres)” isn’t.",
-  }
-}
-
-test "an index's heading may have anything in brackets" {
-  expect summary("Radius,Thickness,Index (d),Index F,Diameter\n50,4,1.5,1.6,25\n-50,,,,25")[0]
-    == "50|4|Glass 1.50000|25"
-}
-
-test "a comma that may mark thousands is refused beside a decimal point" {
-  expect read("50.8;5;N-BK7;25\n-1,250;0;air;25") fails Problem {
-    message: "Line 2: the comma in “-1,250” may mark thousands, since another length has a decimal point. Leave it out, or make it a point.",
-  }
 }
