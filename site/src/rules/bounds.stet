@@ -5,7 +5,7 @@ import ./fitting { Fitting }
 import ./limits
 import ./paraxial
 import ./refocus
-import ./sets { Curve }
+import ./sets { Slot }
 import ./shape
 
 // Each limit is eased by this share, and each thickness by this many mm, to allow for rounding.
@@ -33,27 +33,27 @@ fn around(target: F64, allowance: F64) -> Span {
   between(target - eased, target + eased)
 }
 
-// A surface's curvatures under each of its curve's options. If it isn't free it has no `curve`, and
+// A surface's curvatures under each of its slot's options. If it isn't free it has no `slot`, and
 // one option.
-data Face { curve: Int?, options: List<Span>, reach: F64, thickness: F64, index: F64 }
+data Face { slot: Int?, options: List<Span>, reach: F64, thickness: F64, index: F64 }
 
 // The edge of an element, or the air between the rims of two.
 data Gap { front: Int, back: Int, on_axis: F64, height: F64, allowed: Span }
 
 pub type Bounds { faces: List<Face>, gaps: List<Gap>, power: Span, back_focus: Span? }
 
-pub fn Bounds.new(fitting: Fitting, curves: [Curve]) -> Bounds {
+pub fn Bounds.new(fitting: Fitting, slots: [Slot]) -> Bounds {
   (drawn, lens) = (fitting.design, fitting.revised)
   faces = List.filled_by(lens.size, at => {
-    curve = curves.find_where(it => it.surfaces.has(at))
-    options: List<Span> = if curve is some(number) {
-      curves[number].options.map(option => curvatures(lens[at], curves[number].radius, option))
+    slot = slots.find_where(it => it.curve.surfaces.has(at))
+    options: List<Span> = if slot is some(number) {
+      slots[number].options.map(option => curvatures(lens[at], slots[number].curve.radius, option))
     } else {
       [between(lens[at].curvature(), lens[at].curvature())]
     }
 
     Face {
-      curve,
+      slot,
       options,
       reach: shape.reach(lens, at),
       thickness: F64(lens[at].thickness),
@@ -99,13 +99,13 @@ fn gaps_of(drawn: Design) -> List<Gap> {
   gaps
 }
 
-// Whether every lens is out of limits in which each curve has an option from its `first` to its
+// Whether every lens is out of limits in which each slot has an option from its `first` to its
 // `last`. This knows nothing of the blurs.
 pub fn Bounds.rule_out(self, first: [Int], last: [Int]) -> Bool {
   spans = @faces.map(face => {
-    curve = face.curve else return face.options[0]
-    var span = face.options[first[curve]]
-    for option in first[curve] + 1..=last[curve] { span = span.joined(face.options[option]) }
+    slot = face.slot else return face.options[0]
+    var span = face.options[first[slot]]
+    for option in first[slot] + 1..=last[slot] { span = span.joined(face.options[option]) }
 
     span
   })

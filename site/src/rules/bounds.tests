@@ -6,13 +6,13 @@ import ./random_lenses
 test "no range of options is ruled out if it has a set that's within the limits" (seed: u32) {
   var rng = random.new(seed)
   start = random_lenses.any_job(edit rng)
-  curves = sets.curves_of(start, random_lenses.any_rack(edit rng, start.design))
-  bounds = Bounds(start, curves)
+  slots = sets.slots_of(start, random_lenses.any_rack(edit rng, start.design))
+  bounds = Bounds(start, slots)
   for _ in 0..100 {
-    picks = curves.map(curve => rng.below(curve.options.size))
-    if sets.try_out(start, curves, picks) is none { continue }
+    picks = slots.map(slot => rng.below(slot.options.size))
+    if sets.try_out(start, slots, picks) is none { continue }
     first = picks.map(pick => rng.below(pick + 1))
-    last = List.filled_by(picks.size, n => picks[n] + rng.below(curves[n].options.size - picks[n]))
+    last = List.filled_by(picks.size, n => picks[n] + rng.below(slots[n].options.size - picks[n]))
     expect not bounds.rule_out(picks, picks) and not bounds.rule_out(first, last)
   }
 }
@@ -29,6 +29,6 @@ test "the bounds rule out a full set for each limit but the blurs, and for that 
   )
 
   start = Fitting(design_of(singlet(25, 0), limits: limits))
-  curves = sets.curves_of(start, rack_of([26]))
-  expect Bounds(start, curves).rule_out([0], [0]) == is_ruled_out
+  slots = sets.slots_of(start, rack_of([26]))
+  expect Bounds(start, slots).rule_out([0], [0]) == is_ruled_out
 }

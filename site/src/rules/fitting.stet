@@ -1,4 +1,5 @@
 // A design, the plates that have been accepted for it, and the revised lens that they give.
+import ./curve { Curve, curves_of }
 import ./design { Design, PlateRadius, Surface }
 import ./limits
 import ./paraxial
@@ -118,6 +119,14 @@ pub fn Fitting.free_surfaces(self) -> List<Int> {
   }
 
   found
+}
+
+// The free surfaces, grouped by their radii in `lens`, which is the drawn lens or the revised one.
+// A curve's place in the list is that of its first surface, even if that one isn't free.
+pub fn Fitting.free_curves(self, lens: [Surface]) -> List<Curve> {
+  curves_of(lens)
+    .map(curve => Curve { ..curve, surfaces: curve.surfaces.filter(at => @is_free(at)) })
+    .filter(curve => not curve.surfaces.is_empty())
 }
 
 pub fn Fitting.has_free_surface(self) -> Bool { not @free_surfaces().is_empty() }

@@ -1,8 +1,9 @@
 // The substitutions that a designer can choose from, ranked by their effect.
-import ./design { Mm, PlateRadius, Surface }
+import ./curve { Curve }
+import ./design { Mm }
 import ./fitting { Fitting, Substitution }
 import ./limits
-import ./order { Need }
+import ./order
 import ./paraxial
 import ./rack { Plate }
 
@@ -139,12 +140,12 @@ fn effect_of(fitting: Fitting, substitution: Substitution) -> Mm {
 
 // Free surfaces that share a radius take a plate together, since moving just one would save none.
 fn substitutions(fitting: Fitting, plates: [Plate]) -> List<Substitution> {
-  curves = free_curves(fitting, fitting.revised)
-  available = available_radii(fitting, plates)
+  curves = fitting.free_curves(fitting.revised)
+  available = rack.available_radii(plates, fitting.accepted)
   radii = available.keys().sorted()
   var found = List<Substitution>()
   for curve in curves {
-    for radius in nearest(radii, curve.radius, neighbours) {
+    for radius in rack.nearest(radii, curve.radius, neighbours) {
       found.push(Substitution { surfaces: curve.surfaces, radius })
     }
   }
@@ -152,26 +153,8 @@ fn substitutions(fitting: Fitting, plates: [Plate]) -> List<Substitution> {
   found + sharings(curves.filter(curve => not available.has(curve.radius)))
 }
 
-// A new plate that has been accepted is as good as one on the rack.
-pub fn available_radii(fitting: Fitting, plates: [Plate]) -> Set<PlateRadius> {
-  Set.of(plates.map(plate => plate.radius) + fitting.accepted.filter_map(plate => plate))
-}
-
-// The free surfaces, grouped by their radii in `lens`, which is the drawn lens or the revised one.
-pub fn free_curves(fitting: Fitting, lens: [Surface]) -> List<Need> {
-  order.needs(lens)
-    .map(need => Need { ..need, surfaces: need.surfaces.filter(at => fitting.is_free(at)) })
-    .filter(need => not need.surfaces.is_empty())
-}
-
-// Up to `count` radii from each side of one. An exact match counts as larger.
-pub fn nearest(sorted_radii: [PlateRadius], radius: PlateRadius, count: Int) -> List<PlateRadius> {
-  middle = sorted_radii.partition_point(other => other < radius)
-  sorted_radii[max(0, middle - count)..min(sorted_radii.size, middle + count)]
-}
-
 // Two curves that are close can meet halfway, on one new plate in place of two.
-fn sharings(curves: [Need]) -> List<Substitution> {
+fn sharings(curves: [Curve]) -> List<Substitution> {
   by_radius = curves.sorted_by(curve => curve.radius)
   var found = List<Substitution>()
   for at in 1..by_radius.size {

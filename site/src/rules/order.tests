@@ -6,7 +6,7 @@ import ./slow_optics
 
 test "surfaces that share a radius need one plate, whichever way they curve" {
   expect to_make(singlet(50, -50) + singlet(50, 80), [])
-    == [Need { radius: 50, surfaces: [0, 1, 2] }, Need { radius: 80, surfaces: [3] }]
+    == [Curve { radius: 50, surfaces: [0, 1, 2] }, Curve { radius: 80, surfaces: [3] }]
   expect to_make(samples.symmetric.surfaces, []).size == 3
 }
 
@@ -17,14 +17,14 @@ test "radii a micrometre apart need two plates" {
 test "neither a flat nor a radius that's in stock needs a new plate" {
   lens = singlet(50, 0) + singlet(-80, 0)
   plates = [Plate { name: "A", radius: 80 }, Plate { name: "B", radius: 50.001 }]
-  expect to_make(lens, plates) == [Need { radius: 50, surfaces: [0] }]
-  expect in_stock(lens, plates) == [Need { radius: 80, surfaces: [2] }]
+  expect to_make(lens, plates) == [Curve { radius: 50, surfaces: [0] }]
+  expect in_stock(lens, plates) == [Curve { radius: 80, surfaces: [2] }]
 }
 
 test "a plate covers a bulging face out to its rim, and a hollow one to its flat ring" {
   var lens = singlet(50, 80, diameter: 30)
   lens[each(0, 1)].diameter = 12
-  diameters = to_make(lens, []).map(need => need.diameter(lens))
+  diameters = to_make(lens, []).map(curve => plate_diameter(curve, lens))
   expect diameters == [30.0, F64(lens[1].diameter)]
 }
 
@@ -49,9 +49,9 @@ test "each plate on the order can be made, and covers its curves with under 1 mm
     (widths[element.at], widths[element.at + 1]) = (2.0 * element.front.end, 2.0 * element.back.end)
   }
 
-  for need in to_make(lens, []) {
-    widest = need.surfaces.map(at => widths[at]).max() else panic("the plate tests no surface")
-    expect widest <= need.diameter(lens) < widest + 1.0
-    expect need.diameter(lens) <= 2.0 * F64(need.radius)
+  for curve in to_make(lens, []) {
+    widest = curve.surfaces.map(at => widths[at]).max() else panic("the plate tests no surface")
+    expect widest <= plate_diameter(curve, lens) < widest + 1.0
+    expect plate_diameter(curve, lens) <= 2.0 * F64(curve.radius)
   }
 }

@@ -14,3 +14,14 @@ pub fn find(rack: [Plate], radius: PlateRadius) -> Plate? {
 }
 
 pub fn stocks(rack: [Plate], radius: PlateRadius) -> Bool { find(rack, radius) is not none }
+
+// A new plate that has been `accepted` is as good as one on the rack.
+pub fn available_radii(rack: [Plate], accepted: [PlateRadius?]) -> Set<PlateRadius> {
+  Set.of(rack.map(plate => plate.radius) + accepted.filter_map(plate => plate))
+}
+
+// Up to `count` radii from each side of one. An exact match counts as larger.
+pub fn nearest(sorted_radii: [PlateRadius], radius: PlateRadius, count: Int) -> List<PlateRadius> {
+  middle = sorted_radii.partition_point(other => other < radius)
+  sorted_radii[max(0, middle - count)..min(sorted_radii.size, middle + count)]
+}

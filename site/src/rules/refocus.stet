@@ -3,6 +3,7 @@
 // A change is measured by the root of the sum of the squares of the shares by which the curvatures
 // move. That's least when each curve gives way in proportion to its pull on the lens's power. This
 // only proposes radii. The lens that they make is judged by limits.stet.
+import ./curve { Curve, curves_among }
 import ./design { Mm, PlateRadius, Radius, Surface }
 import ./paraxial
 
@@ -30,10 +31,6 @@ pub fn extremes(drawn: PlateRadius) -> (PlateRadius, PlateRadius) {
   (kept_near(drawn, 0.001), kept_near(drawn, 100_000))
 }
 
-// A curve is all the free surfaces that were drawn with one radius. They move together, so that
-// they go on sharing a plate.
-data Curve { radius: PlateRadius, surfaces: List<Int> }
-
 // `sign` is 1 if the lens has to gain power, and -1 if it has to lose some.
 data Search {
   surfaces: [Surface],
@@ -47,7 +44,8 @@ data Search {
 // `miss` is how far the power falls short of its target, which is 0 once it's restored.
 data Attempt { aim: List<F64>, shares: List<F64>, miss: F64 }
 
-// Maps each drawn radius of the `free` surfaces to the radius that should replace it.
+// Maps each drawn radius of the `free` surfaces to the radius that should replace it. Those of
+// one radius move together, so that they go on sharing a plate.
 pub fn new_radii(
   surfaces: [Surface],
   free: [Int],
@@ -56,7 +54,7 @@ pub fn new_radii(
   search = Search {
     surfaces,
     curvatures: paraxial.curvatures_of(surfaces),
-    curves: curves_of(surfaces, free),
+    curves: curves_among(surfaces, free),
     target_power,
     sign: if paraxial.power(surfaces) < target_power { 1.0 } else { -1.0 },
   }
@@ -68,16 +66,6 @@ pub fn new_radii(
   }
 
   radii
-}
-
-fn curves_of(surfaces: [Surface], free: [Int]) -> List<Curve> {
-  var curves = Map<PlateRadius, Curve>()
-  for at in free {
-    radius = surfaces[at].plate_radius() else continue
-    curves.get_or_insert(radius, Curve { radius, surfaces: [] }).surfaces.push(at)
-  }
-
-  curves.values()
 }
 
 // If a curve has run into its limit, or the power isn't restored, there may be a better way that

@@ -5,7 +5,7 @@
 import ./bounds { Bounds }
 import ./fitting { Fitting }
 import ./rack { Plate }
-import ./sets { Curve, Score, Shortlist, WholeSet }
+import ./sets { Score, Shortlist, Slot, WholeSet }
 
 // Past this many waiting branches the search goes depth first, which takes no more memory.
 const usual_max_queued = 50_000
@@ -13,20 +13,21 @@ const usual_max_queued = 50_000
 // Judging a lens takes about as long as splitting this many branches.
 const effort_to_judge = 20
 
-// The sets in which each curve takes an option from its `first` to its `last`. None of them has a
+// The sets in which each slot takes an option from its `first` to its `last`. None of them has a
 // better score than `least`.
 data Branch { first: List<Int>, last: List<Int>, least: Score }
 
-fn Branch.new(curves: [Curve], take first: List<Int>, take last: List<Int>) -> Branch {
-  Branch { least: least_score(curves, first), first, last }
+fn Branch.new(slots: [Slot], take first: List<Int>, take last: List<Int>) -> Branch {
+  Branch { least: least_score(slots, first), first, last }
 }
 
-// A curve's later options change it more, or leave it free, and a free curve may not move at all.
-fn least_score(curves: [Curve], first: [Int]) -> Score {
+// A slot's later options change its curve more, or leave it free, and a free curve may not move at
+// all.
+fn least_score(slots: [Slot], first: [Int]) -> Score {
   var left_free = 0, squared_shares = 0.0
-  for number, curve in curves {
-    if curve.options[first[number]] is some(plate) {
-      squared_shares += sets.squared_share(curve.radius, plate)
+  for number, slot in slots {
+    if slot.options[first[number]] is some(plate) {
+      squared_shares += sets.squared_share(slot.curve.radius, plate)
     } else {
       left_free += 1
     }
@@ -35,28 +36,28 @@ fn least_score(curves: [Curve], first: [Int]) -> Score {
   Score { left_free, change: sets.change_of(squared_shares) }
 }
 
-spec fn are_picks(curves: [Curve], picks: [Int]) -> Bool {
-  picks.size == curves.size and every n in 0..curves.size { 0 <= picks[n] < curves[n].options.size }
+spec fn are_picks(slots: [Slot], picks: [Int]) -> Bool {
+  picks.size == slots.size and every n in 0..slots.size { 0 <= picks[n] < slots[n].options.size }
 }
 
-spec fn lie_between(curves: [Curve], first: [Int], picks: [Int], last: [Int]) -> Bool {
-  are_picks(curves, first)
-    and are_picks(curves, picks)
-    and are_picks(curves, last)
-    and every n in 0..curves.size { first[n] <= picks[n] <= last[n] }
+spec fn lie_between(slots: [Slot], first: [Int], picks: [Int], last: [Int]) -> Bool {
+  are_picks(slots, first)
+    and are_picks(slots, picks)
+    and are_picks(slots, last)
+    and every n in 0..slots.size { first[n] <= picks[n] <= last[n] }
 }
 
-spec fn Branch.has(self, curves: [Curve], picks: [Int], set: WholeSet) -> Bool {
-  lie_between(curves, @first, picks, @last) and @least <= set.score
+spec fn Branch.has(self, slots: [Slot], picks: [Int], set: WholeSet) -> Bool {
+  lie_between(slots, @first, picks, @last) and @least <= set.score
 }
 
 // The two estimates by which a branch is dropped are never too harsh on this set. The proof takes
 // that on trust, and search.tests and bounds.tests try it.
-spec fn is_estimated_fairly(curves: [Curve], bounds: Bounds, picks: [Int], set: WholeSet) -> Bool {
+spec fn is_estimated_fairly(slots: [Slot], bounds: Bounds, picks: [Int], set: WholeSet) -> Bool {
   every first: List<Int> {
     every last: List<Int> {
-      if lie_between(curves, first, picks, last) {
-        least_score(curves, first) <= set.score and not bounds.rule_out(first, last)
+      if lie_between(slots, first, picks, last) {
+        least_score(slots, first) <= set.score and not bounds.rule_out(first, last)
       }
     }
   }
@@ -64,22 +65,22 @@ spec fn is_estimated_fairly(curves: [Curve], bounds: Bounds, picks: [Int], set: 
 
 fn is_more_promising(one: Branch, other: Branch) -> Bool { one.least < other.least }
 
-// The curve whose options to split, and the last of them that goes in the better half. It's none
+// The slot whose options to split, and the last of them that goes in the better half. It's none
 // if the branch has just one set. Which curves stay free is settled before any plate is.
-fn Branch.fork(self, curves: [Curve]) -> (Int, Int)? {
+fn Branch.fork(self, slots: [Slot]) -> (Int, Int)? {
   claim if result is some((number, middle)) {
-    0 <= number < curves.size and @first[number] <= middle < @last[number]
+    0 <= number < slots.size and @first[number] <= middle < @last[number]
   } else {
-    every number in 0..curves.size { @first[number] >= @last[number] }
+    every number in 0..slots.size { @first[number] >= @last[number] }
   }
 
-  for number, curve in curves {
-    if @first[number] < @last[number] and curve.options[@last[number]] is none {
+  for number, slot in slots {
+    if @first[number] < @last[number] and slot.options[@last[number]] is none {
       return (number, @last[number] - 1)
     }
   }
 
-  for number in 0..curves.size {
+  for number in 0..slots.size {
     if @first[number] < @last[number] { return (number, @first[number]) }
   }
 
@@ -116,7 +117,7 @@ fn Pending.pop(edit self) -> Branch? {
 
 pub type Search {
   fitting: Fitting,
-  curves: List<Curve>,
+  slots: List<Slot>,
   bounds: Bounds,
   pending: Pending,
   pub readonly best: Shortlist,
@@ -124,11 +125,11 @@ pub type Search {
   claim every set in @best.sets { sets.is_true_of(set, @fitting) }
   // No set is lost: the list accounts for it, or its branch is still waiting.
   claim every picks: List<Int> {
-    if are_picks(@curves, picks)
-        and sets.try_out(@fitting, @curves, picks) is some(set)
-        and is_estimated_fairly(@curves, @bounds, picks, set) {
+    if are_picks(@slots, picks)
+        and sets.try_out(@fitting, @slots, picks) is some(set)
+        and is_estimated_fairly(@slots, @bounds, picks, set) {
       @best.accounts_for(set)
-        or any branch: Branch { @pending.has(branch) and branch.has(@curves, picks, set) }
+        or any branch: Branch { @pending.has(branch) and branch.has(@slots, picks, set) }
     }
   }
 
@@ -137,21 +138,21 @@ pub fn Search.new(
   plates: [Plate],
   max_queued: Int = usual_max_queued,
 ) -> Search {
-  claim identical(result.fitting, fitting) and result.curves == sets.curves_of(fitting, plates)
+  claim identical(result.fitting, fitting) and result.slots == sets.slots_of(fitting, plates)
 
-  curves = sets.curves_of(fitting, plates)
+  slots = sets.slots_of(fitting, plates)
   var pending = Pending { max_queued }
-  pending.push(Branch(curves, curves.map(_ => 0), curves.map(curve => curve.options.size - 1)))
-  Search { bounds: Bounds(fitting, curves), fitting, curves, pending, best: Shortlist() }
+  pending.push(Branch(slots, slots.map(_ => 0), slots.map(slot => slot.options.size - 1)))
+  Search { bounds: Bounds(fitting, slots), fitting, slots, pending, best: Shortlist() }
 }
 
 pub fn Search.is_finished(self) -> Bool {
   // A finished search has missed no better set.
   claim if result {
     every picks: List<Int> {
-      if are_picks(@curves, picks)
-          and sets.try_out(@fitting, @curves, picks) is some(set)
-          and is_estimated_fairly(@curves, @bounds, picks, set) {
+      if are_picks(@slots, picks)
+          and sets.try_out(@fitting, @slots, picks) is some(set)
+          and is_estimated_fairly(@slots, @bounds, picks, set) {
         @best.accounts_for(set)
       }
     }
@@ -162,7 +163,7 @@ pub fn Search.is_finished(self) -> Bool {
 
 // Goes on for about as long as it takes to split `effort` branches.
 pub fn Search.advance(edit self, effort: Int) {
-  claim identical(@fitting, old @fitting) and @curves == old @curves
+  claim identical(@fitting, old @fitting) and @slots == old @slots
 
   var spent = 0
   while spent < effort and not @is_finished() { spent += @step() }
@@ -173,14 +174,14 @@ fn Search.step(edit self) -> Int {
   branch = @pending.pop() else return 1
   if @best.shuts_out(branch.least) or @bounds.rule_out(branch.first, branch.last) { return 1 }
 
-  (number, middle) = branch.fork(@curves) else {
-    if sets.try_out(@fitting, @curves, branch.first) is some(set) { @best.consider(set) }
+  (number, middle) = branch.fork(@slots) else {
+    if sets.try_out(@fitting, @slots, branch.first) is some(set) { @best.consider(set) }
     return effort_to_judge
   }
 
   var (worse_first, better_last) = (copy branch.first, copy branch.last)
   (worse_first[number], better_last[number]) = (middle + 1, middle)
-  @pending.push(Branch(@curves, worse_first, branch.last))
+  @pending.push(Branch(@slots, worse_first, branch.last))
   @pending.push(Branch { ..branch, last: better_last })
   1
 }

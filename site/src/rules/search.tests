@@ -139,12 +139,12 @@ test "it finishes too if no plate suits the last of twenty curves, or no set can
 test "no set scores better than the estimate for a branch that has it" (seed: u32) {
   var rng = random.new(seed)
   start = random_lenses.any_job(edit rng)
-  curves = sets.curves_of(start, random_lenses.any_rack(edit rng, start.design))
+  slots = sets.slots_of(start, random_lenses.any_rack(edit rng, start.design))
   for _ in 0..100 {
-    picks = curves.map(curve => rng.below(curve.options.size))
-    set = sets.try_out(start, curves, picks) else continue
-    expect least_score(curves, picks) <= set.score
-    expect least_score(curves, picks.map(pick => rng.below(pick + 1))) <= set.score
+    picks = slots.map(slot => rng.below(slot.options.size))
+    set = sets.try_out(start, slots, picks) else continue
+    expect least_score(slots, picks) <= set.score
+    expect least_score(slots, picks.map(pick => rng.below(pick + 1))) <= set.score
   }
 }
 

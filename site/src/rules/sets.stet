@@ -1,8 +1,8 @@
 // Whole sets of plates: what each free curve may take, and which sets are the best.
+import ./curve { Curve }
 import ./design { Mm, PlateRadius }
 import ./fitting { Fitting, PlateSet }
 import ./limits
-import ./offers
 import ./rack { Plate }
 
 // How many plates on each side of a drawn radius are tried.
@@ -10,17 +10,16 @@ const neighbours = 2
 
 const max_listed = 5
 
-// The free surfaces that were drawn with one radius. The `options` are its plates, least change
-// first, and then none, for staying free.
-pub data Curve { radius: PlateRadius, surfaces: List<Int>, options: List<PlateRadius?> }
+// A set has a slot for each free curve, as that was drawn. The `options` are its plates, least
+// change first, and then none, for staying free.
+pub data Slot { curve: Curve, options: List<PlateRadius?> }
 
-pub fn curves_of(fitting: Fitting, plates: [Plate]) -> List<Curve> {
-  radii = offers.available_radii(fitting, plates).keys().sorted()
-  offers.free_curves(fitting, fitting.design.surfaces).map(curve => {
-    var near = offers.nearest(radii, curve.radius, neighbours)
+pub fn slots_of(fitting: Fitting, plates: [Plate]) -> List<Slot> {
+  radii = rack.available_radii(plates, fitting.accepted).keys().sorted()
+  fitting.free_curves(fitting.design.surfaces).map(curve => {
+    var near = rack.nearest(radii, curve.radius, neighbours)
     near.sort_with((a, b) => squared_share(curve.radius, a) < squared_share(curve.radius, b))
-    options = near.map(plate => some(plate)) + [none]
-    Curve { radius: curve.radius, surfaces: curve.surfaces, options }
+    Slot { curve, options: near.map(plate => some(plate)) + [none] }
   })
 }
 
@@ -54,10 +53,10 @@ pub type WholeSet {
   claim limits.is_within(@outcome.design, @outcome.revised)
 
 // The plates that the curves take, when each has the option at its place in `picks`.
-pub fn plates_of(curves: [Curve], picks: [Int]) -> PlateSet {
+pub fn plates_of(slots: [Slot], picks: [Int]) -> PlateSet {
   var plates = PlateSet()
-  for number, curve in curves {
-    if curve.options[picks[number]] is some(plate) { plates[curve.radius] = plate }
+  for number, slot in slots {
+    if slot.options[picks[number]] is some(plate) { plates[slot.curve.radius] = plate }
   }
 
   plates
@@ -78,22 +77,23 @@ pub proof fn radii_are_kept(fitting: Fitting, set: WholeSet) {
 }
 
 // It's none if the lens would be outside its limits, or if no curve takes a plate.
-pub fn try_out(fitting: Fitting, curves: [Curve], picks: [Int]) -> WholeSet? {
+pub fn try_out(fitting: Fitting, slots: [Slot], picks: [Int]) -> WholeSet? {
   claim (result is not none)
-    == (not plates_of(curves, picks).is_empty()
-      and limits.is_within(fitting.design, fitting.after_set(plates_of(curves, picks)).revised))
+    == (not plates_of(slots, picks).is_empty()
+      and limits.is_within(fitting.design, fitting.after_set(plates_of(slots, picks)).revised))
   claim if result is some(set) {
-    is_true_of(set, fitting) and identical(set.plates, plates_of(curves, picks))
+    is_true_of(set, fitting) and identical(set.plates, plates_of(slots, picks))
   }
 
-  plates = plates_of(curves, picks)
+  plates = plates_of(slots, picks)
   if plates.is_empty() { return none }
   outcome = fitting.after_set(plates)
   if not outcome.breaches().is_empty() { return none }
 
   radii = outcome.revised.map(surface => surface.radius.abs())
-  change = change_of(curves.sum(curve => squared_share(curve.radius, radii[curve.surfaces[0]])))
-  WholeSet { score: Score { left_free: curves.size - plates.size, change }, plates, outcome, radii }
+  change =
+    change_of(slots.sum(slot => squared_share(slot.curve.radius, radii[slot.curve.surfaces[0]])))
+  WholeSet { score: Score { left_free: slots.size - plates.size, change }, plates, outcome, radii }
 }
 
 fn WholeSet.beats(self, other: WholeSet) -> Bool {

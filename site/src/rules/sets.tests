@@ -7,15 +7,15 @@ fn set_of(pairs: [(PlateRadius, PlateRadius)]) -> PlateSet { Map.of(pairs, pair 
 
 test "a curve may take two plates from each side, where an exact match is larger, or stay free" {
   drawn = Fitting(design_of(singlet(50, 0)))
-  expect curves_of(drawn, rack_of([53, 47, 49, 49, 50, 51.5, 48])).map(curve => curve.options)
+  expect slots_of(drawn, rack_of([53, 47, 49, 49, 50, 51.5, 48])).map(slot => slot.options)
     == [[50, 49, 51.5, 48, none]]
-  expect curves_of(drawn, []).map(curve => curve.options) == [[none]]
+  expect slots_of(drawn, []).map(slot => slot.options) == [[none]]
 }
 
 test "free surfaces of one radius go together, and may take a new plate that's been accepted" {
   var lens = Fitting(samples.symmetric)
   expect lens.accept(Substitution { surfaces: [0], radius: 112 })
-  expect curves_of(lens, []).map(curve => (curve.surfaces, curve.options))
+  expect slots_of(lens, []).map(slot => (slot.curve.surfaces, slot.options))
     == [([5], [112, none]), ([1, 4], [112, none]), ([2, 3], [112, none])]
 }
 
@@ -24,12 +24,12 @@ test "a set's change takes in the curves that stay free, and it has to be within
   expect lens.accept_set(set_of([
     (20.292, 20.32), (435.76, 457.2), (79.684, 81.28), (18.395, 18.288),
   ]))
-  curves = curves_of(lens, samples.plates)
-  set = try_out(lens, curves, [4, 0]) else panic("surface 3 can take A10")
+  slots = slots_of(lens, samples.plates)
+  set = try_out(lens, slots, [4, 0]) else panic("surface 3 can take A10")
   expect set.radii == [22.518, 457.2, 22.86, 20.32, 81.28, 18.288]
   expect set.score.left_free == 1 and F64(set.score.change).to_fixed(4) == "0.0361"
-  expect try_out(lens, curves, [0, 0]) is none
-  expect try_out(lens, curves, [4, 4]) is none
+  expect try_out(lens, slots, [0, 0]) is none
+  expect try_out(lens, slots, [4, 4]) is none
 }
 
 test "only the final lens has to be within the limits" {
@@ -48,7 +48,7 @@ test "the list keeps the best five with the fewest curves free, and a tie goes t
   var surfaces = singlet(-99, 198) + singlet(-297, 0)
   surfaces[1].thickness = 10
   lens = Fitting(design_of(surfaces, limits: Limits { focal_tolerance: 50, min_edge: 1 }))
-  curves = curves_of(lens, rack_of([90, 110, 180, 220, 270, 330]))
+  slots = slots_of(lens, rack_of([90, 110, 180, 220, 270, 330]))
   var best = Shortlist()
   for picks in [
     [0, 4, 0],
@@ -61,7 +61,7 @@ test "the list keeps the best five with the fewest curves free, and a tie goes t
     [0, 1, 0],
     [0, 0, 0],
   ] {
-    best.consider(try_out(lens, curves, picks) else panic("each of these is within the limits"))
+    best.consider(try_out(lens, slots, picks) else panic("each of these is within the limits"))
   }
 
   expect best.sets.map(set => set.radii[..3].map(radius => "{F64(radius)}").join(" "))

@@ -4,8 +4,9 @@ import icons { Icon }
 import extra/data_table
 import widgets/toasts
 import ../bench
+import ../rules/curve { Curve }
 import ../rules/design
-import ../rules/order { Need }
+import ../rules/order
 import ../rules/paraxial
 import ../rules/sheet
 import ./words
@@ -82,16 +83,16 @@ pub view Order() {
       <p class="alert success">"None. The shop has every plate that this lens needs."</p>
     }
     <ul id="to-make">
-      for need in @to_make key need.surfaces {
-        <li data-standing="new"><b>"R {need.radius}"</b><span>{new_plate_text(need)}</span></li>
+      for curve in @to_make key curve.surfaces {
+        <li data-standing="new"><b>"R {curve.radius}"</b><span>{new_plate_text(curve)}</span></li>
       }
     </ul>
     if not @in_stock.is_empty() {
       <h3>"Take from the rack"</h3>
       <ul id="in-stock">
-        for need in @in_stock key need.surfaces {
+        for curve in @in_stock key curve.surfaces {
           <li data-standing="rack">
-            <b>"R {need.radius}"</b><span>{stock_plate_text(need)}</span>
+            <b>"R {curve.radius}"</b><span>{stock_plate_text(curve)}</span>
           </li>
         }
       </ul>
@@ -124,12 +125,12 @@ fn caution() -> Text? {
   }
 }
 
-fn new_plate_text(need: Need) -> Text {
-  "{words.surfaces(need.surfaces)}, Ø {need.diameter(@lens)} mm or more"
+fn new_plate_text(curve: Curve) -> Text {
+  "{words.surfaces(curve.surfaces)}, Ø {order.plate_diameter(curve, @lens)} mm or more"
 }
 
-fn stock_plate_text(need: Need) -> Text {
-  "{words.surfaces(need.surfaces)}, {words.plate(bench.plates, need.radius)}"
+fn stock_plate_text(curve: Curve) -> Text {
+  "{words.surfaces(curve.surfaces)}, {words.plate(bench.plates, curve.radius)}"
 }
 
 fn order_text() -> Text {
@@ -137,9 +138,9 @@ fn order_text() -> Text {
   if warning() is some(complaint) { text.add("{complaint}\n") }
   if caution() is some(note) { text.add("{note}\n") }
   text.add("\nPlates to make: {@to_make.size}\n")
-  for need in @to_make { text.add("R {need.radius}: {new_plate_text(need)}\n") }
+  for curve in @to_make { text.add("R {curve.radius}: {new_plate_text(curve)}\n") }
   text.add("\nPlates from the rack: {@in_stock.size}\n")
-  for need in @in_stock { text.add("R {need.radius}: {stock_plate_text(need)}\n") }
+  for curve in @in_stock { text.add("R {curve.radius}: {stock_plate_text(curve)}\n") }
   text
 }
 

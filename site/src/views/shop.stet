@@ -9,7 +9,8 @@ import ./words
 
 pub view Shop() {
   var is_editing = false
-  live in_use = Set.of(order.in_stock(bench.current.revised, bench.plates).map(need => need.radius))
+  live in_use =
+    Set.of(order.in_stock(bench.current.revised, bench.plates).map(curve => curve.radius))
 
   <section id="shop" class="part no-print" aria-labelledby="shop-title">
     <header>
