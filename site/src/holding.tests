@@ -38,7 +38,7 @@ test "a curve is held to the rack's plate if there is one, all in one step to un
     and radii_to_make(tab) == ["R 150.000"]
   expect tab.is_disabled(buttons.hold_radii) and not tab.is_visible(why_not)
   tab.click(buttons.undo)
-  expect tab.texts(css(".hold")) == ["Free", "Free", "Free", "Free"]
+  expect tab.texts(css(".plate-status")) == ["Free", "Free", "Free", "Free"]
 
   tab.click(buttons.redo)
   tab.click(buttons.release(4))

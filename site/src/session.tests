@@ -20,14 +20,14 @@ const kinds: List<Step> = [
 const ending: List<Step> = [:hold, :widen_air_space, :release, :accept]
 
 // The plate's radius, as it was offered, for each surface's number.
-type Held = Map<Int, Text>
+type Accepted = Map<Int, Text>
 
-fn accept_one(tab: BrowserTab, choice: Int, edit held: Held) {
+fn accept_one(tab: BrowserTab, choice: Int, edit accepted: Accepted) {
   titles = tab.texts(css(".choice:not(.refused) h3"))
   if titles.is_empty() { return }
   at = choice % titles.size
   radius = tab.texts(css(".choice:not(.refused) .change"))[at].words().list()[1]
-  for word in titles[at].words() { held[word.to_int() else continue] = radius }
+  for word in titles[at].words() { accepted[word.to_int() else continue] = radius }
   count = Text(tab.texts(css(".cost"))[at].cut(' ').0)
   accept(tab, titles[at])
   expect tab.texts(css("#plate-gauge .figure")) == [count]
@@ -39,10 +39,10 @@ fn accept_one(tab: BrowserTab, choice: Int, edit held: Held) {
   expect figures(tab, "#revised td:nth-child(7)").all(edge => edge >= 1.45)
 }
 
-fn hold(tab: BrowserTab, edit held: Held) {
+fn hold(tab: BrowserTab, edit accepted: Accepted) {
   if tab.is_disabled(buttons.hold_radii) { return }
   for at, radius in radii(tab) {
-    if radius != "flat" { held[at + 1] = radius.replace("-", "") }
+    if radius != "flat" { accepted[at + 1] = radius.replace("-", "") }
   }
 
   tab.click(buttons.hold_radii)
@@ -52,10 +52,10 @@ fn figures(tab: BrowserTab, selector: Literal) -> List<F64> {
   tab.texts(css(selector)).join(" ").words().list().filter_map(word => word.to_float())
 }
 
-fn expect_plates(tab: BrowserTab, held: Held) {
+fn expect_plates(tab: BrowserTab, accepted: Accepted) {
   sizes = tab.texts(css("#revised td:nth-child(2)")).map(radius => radius.replace("-", ""))
-  for number, radius in held { expect sizes[number - 1] == radius }
-  expect accepted_plates(tab).size == held.size
+  for number, radius in accepted { expect sizes[number - 1] == radius }
+  expect accepted_plates(tab).size == accepted.size
 
   on_rack = samples.plates.map(plate => "{plate.radius}")
   new_radii = Set.of(sizes.filter(radius => radius != "flat" and not on_rack.has(radius)))
@@ -68,18 +68,18 @@ test "all through a session, plates are kept, limits hold and each new radius is
   var rng = random.new(each(0..4)), steps = copy kinds
   rng.shuffle(edit steps)
   tab = open_tab("/")
-  var held = Held(), history = List<Held>(), air_space = 6008
+  var accepted = Accepted(), history = List<Accepted>(), air_space = 6008
   for step in [Step.accept] + steps + ending {
     choice = rng.below(1000)
-    before = copy held
+    before = copy accepted
     var is_edited = false
     match step {
-      :accept => accept_one(tab, choice, edit held)
-      :hold => hold(tab, edit held)
-      :release => if held.size > 0 {
-        number = held.keys()[choice % held.size]
+      :accept => accept_one(tab, choice, edit accepted)
+      :hold => hold(tab, edit accepted)
+      :release => if accepted.size > 0 {
+        number = accepted.keys()[choice % accepted.size]
         tab.click(buttons.release(number))
-        _ = held.swap_remove(number)
+        _ = accepted.swap_remove(number)
       }
       :widen_air_space | :add_element => {
         tab.click(buttons.edit_design)
@@ -95,12 +95,12 @@ test "all through a session, plates are kept, limits hold and each new radius is
       }
       :undo => if history.pop() is some(earlier) {
         tab.click(buttons.undo)
-        held = earlier
+        accepted = earlier
       }
     }
 
-    if step is not :undo and (is_edited or held != before) { history.push(before) }
-    expect_plates(tab, held)
+    if step is not :undo and (is_edited or accepted != before) { history.push(before) }
+    expect_plates(tab, accepted)
 
     // A second press in the same place would be ignored as a double click.
     wait(1s)

@@ -11,7 +11,7 @@ pub data Substitution { surfaces: List<Int>, radius: PlateRadius }
 // Plates for several free curves at once, each under its curve's drawn radius.
 pub type PlateSet = Map<PlateRadius, PlateRadius>
 
-// The plate that each surface is held to, or none for one that's free or flat.
+// The plate that each surface has accepted, or none for one that's free or flat.
 pub type Accepted = List<PlateRadius?>
 
 // The revised lens depends only on the other two fields, so the order in which plates were accepted
@@ -76,7 +76,7 @@ pub fn Fitting.of(take design: Design, take accepted: Accepted) -> Fitting {
 
   drawn = design.surfaces
   on_plates = List.filled_by(drawn.size, at => ground(drawn[at], accepted[at]))
-  radii = refocus.new_radii(on_plates, unheld(accepted), paraxial.power(drawn))
+  radii = refocus.new_radii(on_plates, without_plates(accepted), paraxial.power(drawn))
   revised = List.filled_by(drawn.size, at => revise(drawn[at], accepted[at], radii))
   Fitting { design, accepted, revised }
 }
@@ -96,7 +96,7 @@ fn revise(
   drawn.ground_to(refocus.kept_near(radius, proposed))
 }
 
-fn unheld(accepted: Accepted) -> List<Int> {
+fn without_plates(accepted: Accepted) -> List<Int> {
   var positions = List<Int>()
   for at, plate in accepted {
     if plate is none { positions.push(at) }
@@ -149,7 +149,7 @@ pub fn Fitting.after(self, substitution: Substitution) -> Fitting {
   Fitting.of(@design, accepted)
 }
 
-// The substitution's surfaces are held to its plate, and every other is as held or free as before.
+// The substitution's surfaces have its plate, and every other has the plate that it had, or none.
 pub spec fn is_step(before: Fitting, substitution: Substitution, after: Fitting) -> Bool {
   after.design == before.design and every at in 0..before.accepted.size {
     after.accepted[at]

@@ -60,7 +60,7 @@ test "a plate that would thin another element's edge is refused" {
   expect not fitting.accept(plate(0, 80))
 }
 
-test "a surface that's held, flat or missing takes no plate" {
+test "a surface that's accepted, flat or missing takes no plate" {
   var fitting = Fitting(samples.double_gauss)
   expect fitting.accept(plate(0, 54))
   for surface in [0, 3, -1, 10] { expect not fitting.accept(plate(surface, 54.1)) }
@@ -91,22 +91,22 @@ type Step = accept(surface: u8, off_by: Thousandths) | release(surface: u8)
 
 test "plates are kept, and free curves restore the focal length" (sample: u8, steps: List<Step>) {
   design = samples.designs[Int(sample) % samples.designs.size]
-  var fitting = Fitting(design), held = Map<Int, PlateRadius>()
+  var fitting = Fitting(design), accepted = Map<Int, PlateRadius>()
   for step in steps {
     match step {
       :accept(number, off_by) => {
         at = Int(number) % design.surfaces.size
         drawn = design.surfaces[at].plate_radius() else continue
         radius: PlateRadius = Mm.units(drawn.units * (1000 + off_by) / 1000)
-        if fitting.accept(plate(at, radius)) { held[at] = radius }
+        if fitting.accept(plate(at, radius)) { accepted[at] = radius }
       }
       :release(number) => {
         fitting.release(Int(number) % design.surfaces.size)
-        _ = held.swap_remove(Int(number) % design.surfaces.size)
+        _ = accepted.swap_remove(Int(number) % design.surfaces.size)
       }
     }
 
-    for at, radius in held { expect fitting.revised[at].plate_radius() == radius }
+    for at, radius in accepted { expect fitting.revised[at].plate_radius() == radius }
     if fitting.is_free(design.surfaces.size - 1) and fitting.is_free(0) {
       expect is_close(
         paraxial.focal_length(fitting.revised),

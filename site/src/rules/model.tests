@@ -32,17 +32,17 @@ fn two_elements(faces: [Face]) -> Design {
 // The substitutions that README.md says are offered.
 fn model_offers(
   lens: [Surface],
-  held: Map<Int, PlateRadius>,
+  accepted: Map<Int, PlateRadius>,
   plates: [Plate],
 ) -> Set<Substitution> {
   var curves = Map<PlateRadius, List<Int>>()
   for at, surface in lens {
-    if surface.radius != 0 and not held.has(at) {
+    if surface.radius != 0 and not accepted.has(at) {
       curves.get_or_insert(surface.radius.abs(), []).push(at)
     }
   }
 
-  available = Set.of(plates.map(plate => plate.radius) + held.values()).keys()
+  available = Set.of(plates.map(plate => plate.radius) + accepted.values()).keys()
   unmatched = curves.keys().filter(radius => not available.has(radius))
   var found = Set<Substitution>()
   for radius, surfaces in curves {
@@ -71,10 +71,10 @@ fn model_effect(lens: [Surface], substitution: Substitution) -> F64 {
 
 // Holds the radii, saves them and opens them again, and then releases the surfaces that `choice`
 // has a bit for.
-fn hold_and_release(edit current: Fitting, edit held: Map<Int, PlateRadius>, choice: u8) {
+fn hold_and_release(edit current: Fitting, edit accepted: Map<Int, PlateRadius>, choice: u8) {
   shown = copy current.revised
   curves = shown.count(surface => surface.radius != 0)
-  can_hold = held.size < curves and slow_optics.is_within(current.design, shown)
+  can_hold = accepted.size < curves and slow_optics.is_within(current.design, shown)
   expect current.hold(shown) == can_hold
   current = current.plan().open()
   expect current.revised == shown
@@ -83,23 +83,23 @@ fn hold_and_release(edit current: Fitting, edit held: Map<Int, PlateRadius>, cho
   for at, surface in shown {
     if (choice >> (at % 8)) & 1 == 1 {
       current.release(at)
-      _ = held.swap_remove(at)
+      _ = accepted.swap_remove(at)
     } else if surface.radius != 0 {
-      held[at] = surface.radius.abs()
+      accepted[at] = surface.radius.abs()
     }
   }
 
-  for at, _ in held { expect current.revised[at] == shown[at] }
+  for at, _ in accepted { expect current.revised[at] == shown[at] }
 }
 
 // Each choice picks one of the acceptable offers, and some first hold the radii.
 fn play(drawn: Design, plates: [Plate], choices: [u8]) {
-  var current = Fitting(drawn), held = Map<Int, PlateRadius>()
+  var current = Fitting(drawn), accepted = Map<Int, PlateRadius>()
   for choice in choices {
-    if choice % 5 == 4 { hold_and_release(edit current, edit held, choice) }
+    if choice % 5 == 4 { hold_and_release(edit current, edit accepted, choice) }
     ranked = offers.ranked(current, plates)
     expect Set.of(ranked.map(offer => offer.substitution))
-      == model_offers(current.revised, held, plates)
+      == model_offers(current.revised, accepted, plates)
     for offer in ranked {
       effect = model_effect(current.revised, offer.substitution)
       if effect < 1e6 {
@@ -116,8 +116,8 @@ fn play(drawn: Design, plates: [Plate], choices: [u8]) {
     offer = acceptable[Int(choice) % acceptable.size]
     expect current.accept(offer.substitution)
     expect current == offer.outcome
-    for at in offer.substitution.surfaces { held[at] = offer.substitution.radius }
-    for at, radius in held { expect current.revised[at].radius.abs() == radius }
+    for at in offer.substitution.surfaces { accepted[at] = offer.substitution.radius }
+    for at, radius in accepted { expect current.revised[at].radius.abs() == radius }
 
     radii = current.revised.map(surface => surface.radius.abs()).filter(radius => radius != 0)
     new_radii = Set.of(radii.filter(radius => plates.all(plate => plate.radius != radius)))

@@ -7,7 +7,7 @@ pub const max_focal_length = 1_000_000
 // A ray as it leaves the last surface, having entered parallel to the axis at a height of 1.
 data Ray { height: F64, slope: F64 }
 
-// The curvatures are given apart from the surfaces, so that a search can try unrounded ones.
+// The curvatures are given apart from the surfaces, so that refocusing can try unrounded ones.
 fn trace_ray(surfaces: [Surface], curvatures: [F64]) -> Ray {
   require curvatures.size == surfaces.size
 

@@ -73,7 +73,8 @@ pub fn sound_design(edit rng: Rng) -> Design {
   }
 }
 
-// A lens with a few curves free and the rest held as drawn. Some are out of limits to begin with.
+// A lens with a few curves free and the rest accepted as drawn. Some are out of limits to begin
+// with.
 pub fn any_job(edit rng: Rng) -> Fitting {
   var drawn = sound_design(edit rng)
   if rng.chance(0.3) and rays.blur(drawn.surfaces, F64(drawn.beam)) is some(blur) {

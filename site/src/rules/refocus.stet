@@ -16,7 +16,7 @@ pub spec fn is_near(drawn: Radius, revised: Radius) -> Bool {
   75 * revised.units.abs() <= 100 * drawn.units.abs() <= 125 * revised.units.abs()
 }
 
-// The search keeps to the limit in floats, but rounding its answer can step over it.
+// The solver keeps to the limit in floats, but rounding its answer can step over it.
 pub fn kept_near(drawn: PlateRadius, proposed: PlateRadius) -> PlateRadius {
   claim is_near(drawn, result)
   claim if is_near(drawn, proposed) { result == proposed }
@@ -32,7 +32,7 @@ pub fn extremes(drawn: PlateRadius) -> (PlateRadius, PlateRadius) {
 }
 
 // `sign` is 1 if the lens has to gain power, and -1 if it has to lose some.
-data Search {
+data Solver {
   surfaces: [Surface],
   curvatures: List<F64>,
   curves: List<Curve>,
@@ -51,7 +51,7 @@ pub fn new_radii(
   free: [Int],
   target_power: F64,
 ) -> Map<PlateRadius, PlateRadius> {
-  search = Search {
+  solver = Solver {
     surfaces,
     curvatures: paraxial.curvatures_of(surfaces),
     curves: curves_among(surfaces, free),
@@ -59,9 +59,9 @@ pub fn new_radii(
     sign: if paraxial.power(surfaces) < target_power { 1.0 } else { -1.0 },
   }
 
-  shares = search.least_change()
+  shares = solver.least_change()
   var radii = Map<PlateRadius, PlateRadius>()
-  for number, curve in search.curves {
+  for number, curve in solver.curves {
     radii[curve.radius] = rounded(F64(curve.radius) / (1.0 + shares[number]))
   }
 
@@ -70,7 +70,7 @@ pub fn new_radii(
 
 // If a curve has run into its limit, or the power isn't restored, there may be a better way that
 // starts off in another direction.
-fn Search.least_change(self) -> List<F64> {
+fn Solver.least_change(self) -> List<F64> {
   first = @refine(@pulls_at(List.filled(@curves.size, 0.0)))
   if first.miss == 0.0 and first.shares.all(share => share.abs() < max_change) {
     return first.shares
@@ -81,8 +81,8 @@ fn Search.least_change(self) -> List<F64> {
 }
 
 // The pulls change as the curves move, and across a long air space they can even reverse. So the
-// search turns its aim toward the pulls that it ended on, but only partway, or it would zigzag.
-fn Search.refine(self, aim: [F64]) -> Attempt {
+// solver turns its aim toward the pulls that it ended on, but only partway, or it would zigzag.
+fn Solver.refine(self, aim: [F64]) -> Attempt {
   var best = @follow(aim), turn = 0.5
   for _ in 0..32 {
     pulls = @pulls_at(best.shares)
@@ -101,7 +101,7 @@ fn Attempt.beats(self, other: Attempt) -> Bool {
 
 fn Attempt.change(self) -> F64 { @shares.sum(share => share * share).sqrt() }
 
-fn Search.curvatures_at(self, shares: [F64]) -> List<F64> {
+fn Solver.curvatures_at(self, shares: [F64]) -> List<F64> {
   var curvatures = copy @curvatures
   for number, curve in @curves {
     for at in curve.surfaces { curvatures[at] *= 1.0 + shares[number] }
@@ -111,12 +111,12 @@ fn Search.curvatures_at(self, shares: [F64]) -> List<F64> {
 }
 
 // How much power is still to be made up, with each curve deepened by its share.
-fn Search.shortfall(self, shares: [F64]) -> F64 {
+fn Solver.shortfall(self, shares: [F64]) -> F64 {
   @sign * (@target_power - paraxial.power_with(@surfaces, @curvatures_at(shares)))
 }
 
 // How much it helps to deepen each curve a little further, as a share of the strongest pull.
-fn Search.pulls_at(self, shares: [F64]) -> List<F64> {
+fn Solver.pulls_at(self, shares: [F64]) -> List<F64> {
   slopes = paraxial.power_slopes(@surfaces, @curvatures_at(shares))
   pulls = @curves.map(curve => @sign * curve.surfaces.sum(at => slopes[at] * @curvatures[at]))
   strongest = pulls.map(pull => pull.abs()).max() else 0.0
@@ -125,7 +125,7 @@ fn Search.pulls_at(self, shares: [F64]) -> List<F64> {
 
 // The power is linear in each surface's curvature, so it goes furthest with each at one of its
 // limits. This tries every such corner for the first eight curves, and leaves the rest as they are.
-fn Search.furthest_corner(self, shares: [F64]) -> List<F64> {
+fn Solver.furthest_corner(self, shares: [F64]) -> List<F64> {
   tried = min(shares.size, 8)
   var corner: List<F64> = copy shares
   var best = copy corner, least = F64.infinity()
@@ -147,7 +147,7 @@ fn shares_at(aim: [F64], effort: F64) -> List<F64> {
 
 // Raises the effort until the power is restored, in steps that are small because it may only just
 // get there before it falls back. If it never does, this is the attempt that came nearest.
-fn Search.follow(self, aim: [F64]) -> Attempt {
+fn Solver.follow(self, aim: [F64]) -> Attempt {
   var best = Attempt { aim, shares: shares_at(aim, 0.0), miss: @shortfall(shares_at(aim, 0.0)) }
   if best.miss == 0.0 { return best }
 

@@ -174,7 +174,7 @@ test "the focal length is restored even if following the pulls leads to a dead e
   ])
 }
 
-test "the search doesn't zigzag across the least change" {
+test "the solver doesn't zigzag across the least change" {
   expect_no_better_way_for([
     (-70.772, 2.918, 1.7449, 51.253),
     (-28.607, 71.046, 1, none),
@@ -185,7 +185,7 @@ test "the search doesn't zigzag across the least change" {
   ])
 }
 
-test "the search doesn't step over a short stretch in which the focal length is restored" {
+test "the solver doesn't step over a short stretch in which the focal length is restored" {
   expect_no_better_way_for([
     (15.951, 11.937, 1.45315, none),
     (19.206, 23.608, 1, 15.648),

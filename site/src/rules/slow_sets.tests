@@ -6,7 +6,7 @@ import ./rack { Plate }
 
 pub data Entry { left_free: Int, change: F64, lens: Fitting }
 
-// What each surface might be held to, in every way that the rules allow.
+// The plate that each surface might have, in every way that the rules allow.
 fn every_set(start: Fitting, plates: [Plate], curves: [Mm]) -> List<Accepted> {
   available =
     Set.of(plates.map(plate => plate.radius) + start.accepted.filter_map(plate => plate)).keys()
@@ -18,12 +18,12 @@ fn every_set(start: Fitting, plates: [Plate], curves: [Mm]) -> List<Accepted> {
           continue
         }
 
-        var held = copy earlier
+        var accepted = copy earlier
         for at, surface in start.design.surfaces {
-          if held[at] is none and surface.radius.abs() == radius { held[at] = plate }
+          if accepted[at] is none and surface.radius.abs() == radius { accepted[at] = plate }
         }
 
-        found.push(held)
+        found.push(accepted)
       }
     }
   }
@@ -39,12 +39,12 @@ pub fn best(start: Fitting, plates: [Plate]) -> List<Entry> {
   }
 
   var entries = List<Entry>()
-  for held in every_set(start, plates, curves.keys()) {
-    lens = Fitting.of(start.design, held)
+  for accepted in every_set(start, plates, curves.keys()) {
+    lens = Fitting.of(start.design, accepted)
     if not lens.breaches().is_empty() { continue }
     shares = curves.map((radius, at) => F64(radius) / F64(lens.revised[at].radius).abs() - 1.0)
     entries.push(Entry {
-      left_free: curves.count((_, at) => held[at] is none),
+      left_free: curves.count((_, at) => accepted[at] is none),
       change: shares.sum(share => share * share).sqrt(),
       lens,
     })

@@ -5,7 +5,7 @@ import test_tabs { BrowserTab, css }
 pub fn radii(tab: BrowserTab) -> List<Text> { tab.texts(css(".curves .now")) }
 
 // The name of the plate on each surface that has one, however it came by it.
-pub fn accepted_plates(tab: BrowserTab) -> List<Text> { tab.texts(css(".hold b")) }
+pub fn accepted_plates(tab: BrowserTab) -> List<Text> { tab.texts(css(".plate-status b")) }
 
 pub fn focal_length(tab: BrowserTab) -> Text { tab.texts(css("#focal-gauge .figure")).join("") }
 

@@ -79,7 +79,7 @@ test "pointing at a substitution shows where the free curves would go, and chang
   tab = open_tab("/")
   accept(tab, "Surface 4 to plate A8")
   tab.hover(buttons.accept("Surface 2 to plate D8"))
-  expect tab.texts(css(".hold"))
+  expect tab.texts(css(".plate-status"))
     == ["→ 22.007", "→ -457.200", "→ -22.218", "A8 Release", "→ 79.677", "→ -18.387"]
   expect tab.texts(css(".face.highlighted")) == ["2"]
   expect radii(tab).first() == "22.021"

@@ -1,6 +1,6 @@
 .curves { font-variant-numeric: tabular-nums }
 .curves :global(td) { padding-block: 0.125rem; height: 2.375rem }
-.curves :global(.scale-cell) { width: 55%; min-width: 9rem; padding-inline: 1.5rem }
+.curves :global(.ruler-cell) { width: 55%; min-width: 9rem; padding-inline: 1.5rem }
 
 .number-badge {
   display: inline-grid;
@@ -21,14 +21,14 @@
 .drawn { color: var(--muted-foreground) }
 .now { font-weight: 600 }
 
-.hold { display: flex; gap: 0.75rem; justify-content: space-between; align-items: center; min-width: 8.5rem; color: var(--standing) }
+.plate-status { display: flex; gap: 0.75rem; justify-content: space-between; align-items: center; min-width: 8.5rem; color: var(--standing) }
 
-.hold b { max-width: 7rem; overflow: hidden; text-overflow: ellipsis }
+.plate-status b { max-width: 7rem; overflow: hidden; text-overflow: ellipsis }
 
-.scale { position: relative; height: 2rem; --line: 1.375rem }
-.scale > * { position: absolute; translate: -50% 0 }
+.ruler { position: relative; height: 2rem; --line: 1.375rem }
+.ruler > * { position: absolute; translate: -50% 0 }
 
-.scale::before {
+.ruler::before {
   content: "";
   position: absolute;
   inset: var(--line) 0 auto;
@@ -57,10 +57,10 @@
   .dot, .ghost-dot { transition: none }
 }
 
-/* A phone has no room for the drawn radius, which the ring on the scale still shows. */
+/* A phone has no room for the drawn radius, which the ring on the ruler still shows. */
 @media (max-width: 40rem) {
   .curves :global(tr > :nth-child(2)) { display: none }
   .curves :global(tr > *) { padding-inline: 0.375rem !important }
-  .curves :global(.scale-cell) { min-width: 0 }
-  .hold { min-width: 5.25rem; flex-wrap: wrap; gap: 0 0.375rem; font-size: 0.8125rem }
+  .curves :global(.ruler-cell) { min-width: 0 }
+  .plate-status { min-width: 5.25rem; flex-wrap: wrap; gap: 0 0.375rem; font-size: 0.8125rem }
 }

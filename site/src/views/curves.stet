@@ -6,26 +6,31 @@ import ../bench
 import ../rules/design { PlateRadius, Radius }
 import ../rules/fitting { Fitting }
 import ../rules/rack
-import ../rules/scale
+import ../rules/ruler
 import ./standing
 
-data Row is fields.Fields { at: Int, drawn: Radius, revised: Radius, held_to: PlateRadius? }
+data Row is fields.Fields { at: Int, drawn: Radius, revised: Radius, plate: PlateRadius? }
 
 fn rows_of(fitting: Fitting) -> List<Row> {
   List.filled_by(fitting.revised.size, at => Row {
     at,
     drawn: fitting.design.surfaces[at].radius,
     revised: fitting.revised[at].radius,
-    held_to: fitting.accepted[at],
+    plate: fitting.accepted[at],
   })
 }
 
 const columns = [
   data_table.column("number", "No.", has_data: false),
   data_table.column("drawn", "Drawn", sortable: false),
-  data_table.column("scale", "Plates ± 8%", cell_class: "scale-cell", has_data: false),
+  data_table.column(
+    "ruler",
+    "Plates ± {ruler.half_width_percent}%",
+    cell_class: "ruler-cell",
+    has_data: false,
+  ),
   data_table.column("revised", "Now", sortable: false),
-  data_table.column("hold", "Plate", has_data: false),
+  data_table.column("plate", "Plate", has_data: false),
 ]
 
 pub view Curves() {
@@ -41,9 +46,9 @@ pub view Curves() {
       match field {
         "number" => <Number at={row.at}/>
         "drawn" => <span class="drawn">{design.radius_text(row.drawn)}</span>
-        "scale" => <Scale row={row}/>
+        "ruler" => <Ruler row={row}/>
         "revised" => <span class="now">{design.radius_text(row.revised)}</span>
-        else => <Hold row={row}/>
+        else => <PlateStatus row={row}/>
       }
     }
   </data_table.Table>
@@ -66,36 +71,36 @@ view Number(at: Int) {
 
 // The radius that a free surface would have, if what's being weighed were accepted.
 fn foreseen(row: Row) -> Radius? {
-  if row.held_to is not none or row.drawn == 0 { return none }
+  if row.plate is not none or row.drawn == 0 { return none }
   (try (try attention.weighed).revised.get(row.at)).radius
 }
 
 // The dot is the surface's radius now, and the ring is where it was drawn.
-view Scale(row: Row) {
+view Ruler(row: Row) {
   centre = PlateRadius.of(row.drawn.abs()) else return
   now = PlateRadius.of(row.revised.abs()) else return
 
   <div
-    class="scale"
+    class="ruler"
     aria-hidden="true"
     data-standing={standing.of(bench.current, bench.plates, row.at)}
   >
-    for tick in scale.ticks(centre, bench.plates) key tick.radius {
+    for tick in ruler.ticks(centre, bench.plates) key tick.radius {
       <span class="tick" style.left="{tick.percent.round_to(1)}%">
         <span>{tick.label else ""}</span>
       </span>
     }
     <span class="ring"></span>
     if foreseen(row) is some(radius) and PlateRadius.of(radius.abs()) is some(next) {
-      <span class="ghost-dot" style.left="{scale.percent(centre, next).round_to(1)}%"></span>
+      <span class="ghost-dot" style.left="{ruler.percent(centre, next).round_to(1)}%"></span>
     }
-    <span class="dot" style.left="{scale.percent(centre, now).round_to(1)}%"></span>
+    <span class="dot" style.left="{ruler.percent(centre, now).round_to(1)}%"></span>
   </div>
 }
 
-view Hold(row: Row) {
-  <span class="hold" data-standing={standing.of(bench.current, bench.plates, row.at)}>
-    if row.held_to is some(radius) {
+view PlateStatus(row: Row) {
+  <span class="plate-status" data-standing={standing.of(bench.current, bench.plates, row.at)}>
+    if row.plate is some(radius) {
       <b>{rack.find(bench.plates, radius)?.name else "New plate"}</b>
       <button
         class="link small"

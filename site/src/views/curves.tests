@@ -11,7 +11,7 @@ test "an accepted surface takes its plate's radius, and the free curves move" {
   expect tab.texts(css(".curves .drawn"))
     == ["22.014", "-435.760", "-22.213", "20.292", "79.684", "-18.395"]
   expect radii(tab) == ["22.860", "-435.525", "-22.404", "20.485", "79.419", "-18.110"]
-  expect tab.texts(css(".hold")) == ["A10 Release", "Free", "Free", "Free", "Free", "Free"]
+  expect tab.texts(css(".plate-status")) == ["A10 Release", "Free", "Free", "Free", "Free", "Free"]
 }
 
 test "accepted surfaces stay put while later plates are accepted and released" {
@@ -27,16 +27,17 @@ test "accepted surfaces stay put while later plates are accepted and released" {
   expect tab.texts(css(".face[data-standing=rack]")) == ["2", "4"]
 }
 
-test "a surface's dot moves along its scale to its plate" {
+test "a surface's dot moves along its ruler to its plate" {
   tab = open_tab("/")
-  scale = "tr:has([data-surface='1']) .scale"
-  expect tab.texts(css("{scale} .tick")) == ["A8", "A9", "A10"]
-  expect tab.attribute(css("{scale} .dot"), "style") == "left: 50%;"
+  ruler = "tr:has([data-surface='1']) .ruler"
+  expect tab.texts(css(".curves th")).has("Plates ± 8%")
+  expect tab.texts(css("{ruler} .tick")) == ["A8", "A9", "A10"]
+  expect tab.attribute(css("{ruler} .dot"), "style") == "left: 50%;"
   tab.hover(buttons.accept("Surface 1 to plate A10"))
-  expect tab.attribute(css("{scale} .ghost-dot"), "style") == "left: 74%;"
+  expect tab.attribute(css("{ruler} .ghost-dot"), "style") == "left: 74%;"
   accept(tab, "Surface 1 to plate A10")
 
-  // 22.860 is 3.84% more than 22.014, and the scale is 16% wide.
-  expect tab.attribute(css("{scale} .dot"), "style") == "left: 74%;"
-  expect tab.attribute(css("{scale} .tick", text: "A10"), "style") == "left: 74%;"
+  // 22.860 is 3.84% more than 22.014, and the ruler is 16% wide.
+  expect tab.attribute(css("{ruler} .dot"), "style") == "left: 74%;"
+  expect tab.attribute(css("{ruler} .tick", text: "A10"), "style") == "left: 74%;"
 }

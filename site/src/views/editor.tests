@@ -19,7 +19,7 @@ test "a designer can turn the example into a lens of her own" {
   expect revised_rows(tab)
     == ["1 51.000 3.259 Glass 1.50000 17.000 2.546 to make", "2 flat air 17.000 flat"]
   expect tab.texts(css(".choice .summary")) == ["Surface 1 to plate B12 R 50.800 · effect 0.400 mm"]
-  expect tab.texts(css(".hold")).last() == "None needed"
+  expect tab.texts(css(".plate-status")).last() == "None needed"
   tab.click(buttons.undo)
   expect tab.is_visible("Cooke triplet")
 }

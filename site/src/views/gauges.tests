@@ -41,7 +41,7 @@ test "two surfaces on one new plate count once" {
   expect tab.texts(css("#plate-gauge .figure")) == ["5"]
 }
 
-test "the focal gauge warns when a tighter tolerance leaves the held lens outside it" {
+test "the focal gauge warns when a tighter tolerance leaves the fitted lens outside it" {
   tab = all_on_rack_tab()
   expect tab.count(css(".breached")) == 0
   set_figures(tab, [("Focal length ± %", "0.4")])

@@ -2,7 +2,7 @@
 import ../rules/fitting { Fitting }
 import ../rules/rack { Plate }
 
-// A surface that's held to a plate has one from the `rack`, or one that's `new`.
+// An accepted surface has a plate from the `rack`, or one that's `new`.
 pub type Standing = flat | free | rack | new
 
 pub fn of(fitting: Fitting, plates: [Plate], at: Int) -> Standing {

@@ -11,7 +11,7 @@ test "an example starts with no plates, and its flats need none" {
   choose_example(tab, "Double Gauss")
   expect tab.texts(css(".figure"))[..4] == ["8", "99.501 mm", "57.498 mm", "2.143 mm"]
   expect tab.texts(css("#field-gauge .figure")) == ["7.6 µm"]
-  expect tab.count(css(".hold", text: "None needed")) == 2
+  expect tab.count(css(".plate-status", text: "None needed")) == 2
   expect accepted_plates(tab) == []
 }
 

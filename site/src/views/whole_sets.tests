@@ -67,7 +67,7 @@ test "a set keeps the accepted plates and may leave a curve free, or there may b
   expect tab.has_text(css(".set:first-child"), "Blur 6.5 µm")
 
   tab.click(buttons.accept_set(2))
-  expect tab.texts(css(".hold"))[2] == "Free" and radii_to_make(tab) == ["R 23.323"]
+  expect tab.texts(css(".plate-status"))[2] == "Free" and radii_to_make(tab) == ["R 23.323"]
   tab.click(buttons.undo)
 
   set_figures(tab, [("Greatest blur, µm", "6")])
@@ -122,7 +122,7 @@ test "pointing at a set, or giving it the focus, shows where the curves would go
   before = radii(tab)
   find_sets(tab)
   tab.hover(buttons.accept_set(1))
-  expect tab.texts(css(".hold"))
+  expect tab.texts(css(".plate-status"))
     == ["→ 22.860", "→ -457.200", "→ -22.860", "A8 Release", "→ 76.200", "→ -18.288"]
   expect tab.texts(css(".face.highlighted")) == ["1", "2", "3", "5", "6"]
   tab.hover(css("h1"))

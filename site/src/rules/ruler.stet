@@ -1,11 +1,12 @@
-// A short stretch of the scale of radii, centred on a surface's drawn radius.
+// A short ruler of radii, centred on a surface's drawn radius.
 import ./design { PlateRadius }
 import ./rack { Plate }
 
-// The scale runs this share of the radius to each side.
-pub const half_width = 0.08
+// The ruler runs this far to each side of the radius.
+pub const half_width_percent = 8
+const half_width = F64(half_width_percent) / 100.0
 
-// Labels closer than this many percent of the scale would overlap.
+// Labels closer than this many percent of the ruler would overlap.
 const label_spacing = 13.0
 
 pub data Tick { radius: PlateRadius, percent: F64, label: Text? }
@@ -14,12 +15,12 @@ fn offset(centre: PlateRadius, radius: PlateRadius) -> F64 {
   50.0 + 50.0 * (F64(radius) / F64(centre) - 1.0) / half_width
 }
 
-// How far along the scale a radius is. One that's off the scale rests at its end.
+// How far along the ruler a radius is. One that's off the ruler rests at its end.
 pub fn percent(centre: PlateRadius, radius: PlateRadius) -> F64 {
   offset(centre, radius).clamp(0.0, 100.0)
 }
 
-// The plates that are on the scale, from left to right.
+// The plates that are on the ruler, from left to right.
 pub fn ticks(centre: PlateRadius, plates: [Plate]) -> List<Tick> {
   near = plates.filter(plate => 0.0 <= offset(centre, plate.radius) <= 100.0)
   var found = List<Tick>(), last_label = -label_spacing
@@ -38,7 +39,7 @@ pub fn ticks(centre: PlateRadius, plates: [Plate]) -> List<Tick> {
   found
 }
 
-test "a crowded scale shows each plate once, and labels those that have room" {
+test "a crowded ruler shows each plate once, and labels those that have room" {
   plates = [
     Plate { name: "far", radius: 108.1 },
     Plate { name: "C", radius: 104 },
