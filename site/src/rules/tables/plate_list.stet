@@ -7,7 +7,7 @@ import ../rack { Plate, Rack }
 import ./headings { Headings, is_tolerance }
 import ./lines { Line, Problem, problem_at }
 import ./pasted
-import ./thousands { TypedLength }
+import ./thousands { Commas }
 import ./units
 
 // `rounded` counts the radii that were given more finely than a micrometre, and `ignored` has the
@@ -92,19 +92,18 @@ fn entry_of(line: Line, columns: Columns) -> Entry {
   :plate(line.number, line.cell(columns.name), line.cell(columns.radius))
 }
 
-fn Entry.length(self) -> TypedLength? {
-  :plate(line_number, _, text) = self else return none
-  TypedLength { line_number, text }
+fn Entry.length(self) -> Str? {
+  if self is :plate(_, _, typed) { typed } else { none }
 }
 
 fn list_of(entries: [Entry]) -> PlateList {
-  doubts = thousands.problems(entries.filter_map(entry => entry.length()))
+  commas = Commas.among(entries.filter_map(entry => entry.length()))
   var list = PlateList {}
   for entry in entries {
     match entry {
       :unclear(problem) => list.problems.push(problem.message)
       :plate(line_number, name, typed) => {
-        if doubts.get(line_number) is some(problem) {
+        if commas.problem(line_number, typed) is some(problem) {
           list.problems.push(problem.message)
         } else {
           list.add(line_number, name, typed)

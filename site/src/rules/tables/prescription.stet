@@ -7,7 +7,7 @@ import ../glasses
 import ./headings { Headings, is_tolerance }
 import ./lines { Line, Problem, problem_at }
 import ./pasted
-import ./thousands { TypedLength }
+import ./thousands { Commas }
 import ./units
 
 // `ignored` has the headings of the columns that gave no length, glass or index.
@@ -86,9 +86,9 @@ fn headed_entry(line: Line, headings: Headings, columns: Columns) -> Entry {
 }
 
 // Design programs also head a column "Surf:Type".
-fn marks_asphere(heading: Str, cell: Str) -> Bool {
-  (heading.starts_with("conic") and has_nonzero_number(cell))
-    or (heading.contains("type") and cell.contains("asph"))
+fn marks_asphere(title: Str, cell: Str) -> Bool {
+  (title.starts_with("conic") and has_nonzero_number(cell))
+    or (title.contains("type") and cell.contains("asph"))
 }
 
 // The number may have a mark beside it, as in "-1 V", or a dash for its sign.
@@ -109,16 +109,17 @@ fn plain_entry(line: Line) -> Entry {
 }
 
 // These are as typed, before a semi-diameter is doubled or two thicknesses are added.
-fn Entry.lengths(self) -> List<TypedLength> {
-  [@columns.radius, @columns.thickness, @columns.diameter].map(column => TypedLength {
-    line_number: @line.number,
-    text: @line.cell(column),
-  })
+fn Entry.lengths(self) -> List<Str> {
+  [@line.cell(@columns.radius), @line.cell(@columns.thickness), @line.cell(@columns.diameter)]
 }
 
 fn rows_of(entries: [Entry]) -> List<Row> {
-  doubts = thousands.problems(entries.flat_map(entry => entry.lengths()))
-  if doubts.values().first() is some(problem) { fail problem }
+  commas = Commas.among(entries.flat_map(entry => entry.lengths()))
+  for entry in entries {
+    for typed in entry.lengths() {
+      if commas.problem(entry.line.number, typed) is some(problem) { fail problem }
+    }
+  }
 
   var rows = List<Row>()
   for entry in entries {

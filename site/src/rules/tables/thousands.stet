@@ -4,26 +4,24 @@ import ./lines { Problem, problem_at }
 
 const digits = ascii_set_where(c => c is '0'..='9')
 
-pub data TypedLength { line_number: Int, text: Str }
+// The commas of one table. They're in doubt if any of its lengths has a decimal point.
+pub type Commas { are_in_doubt: Bool }
 
-// Takes all of a table's lengths. If one has a decimal point, this gives the problem with each line
-// that has one such as "1,250", under the line's number.
-pub fn problems(lengths: [TypedLength]) -> Map<Int, Problem> {
-  var found = Map<Int, Problem>()
-  if not lengths.any(length => has_decimal_point(length.text)) { return found }
-  for length in lengths {
-    if not may_mark_thousands(length.text) or found.has(length.line_number) { continue }
-    found[length.line_number] = problem_at(
-      length.line_number,
-      "the comma in “{length.text}” may mark thousands, since another length has a decimal point. Leave it out, or make it a point.",
-    )
+pub fn Commas.among(lengths: [Str]) -> Commas {
+  Commas {
+    are_in_doubt: lengths.any(typed => typed.has('.') and figures.number(typed) is not none),
   }
-
-  found
 }
 
-fn has_decimal_point(text: Str) -> Bool { text.has('.') and figures.number(text) is not none }
+// What's wrong, if this length is one such as "1,250" that could be out by a thousand times.
+pub fn Commas.problem(self, line_number: Int, typed: Str) -> Problem? {
+  if not (@are_in_doubt and may_mark_thousands(typed)) { return none }
+  problem_at(
+    line_number,
+    "the comma in “{typed}” may mark thousands, since another length has a decimal point. Leave it out, or make it a point.",
+  )
+}
 
-fn may_mark_thousands(text: Str) -> Bool {
-  text.split(',').list()[1..].any(rest => rest.bytes.skip(0, digits) == 3)
+fn may_mark_thousands(typed: Str) -> Bool {
+  typed.has(',') and typed.split(',').list()[1..].any(rest => rest.bytes.skip(0, digits) == 3)
 }
